@@ -1,0 +1,103 @@
+// Places and directions in the ring. Lengths are whole inches, so that every check is exact and a
+// mirrored course is measured just as the original was.
+import json { Json }
+
+pub const foot = 12
+
+// x runs east and y runs south, from the ring's north-west corner, as they do on the map.
+pub data Point is Json { x: Int, y: Int }
+
+// The eight ways to walk or face, clockwise. dx and dy are one step that way, in thousandths.
+pub table Heading | label: Str   | dx: Int | dy: Int {
+  north           | "north"      | 0       | -1000
+  north_east      | "north-east" | 707     | -707
+  east            | "east"       | 1000    | 0
+  south_east      | "south-east" | 707     | 707
+  south           | "south"      | 0       | 1000
+  south_west      | "south-west" | -707    | 707
+  west            | "west"       | -1000   | 0
+  north_west      | "north-west" | -707    | -707
+}
+
+// A turn in eighths of a circle, which is positive to the right.
+pub type Turn = Int where -8 <= it <= 8
+
+pub fn Heading.turned(self, turn: Turn) -> Heading {
+  claim Int(result) == (Int(self) + turn + 8) % 8
+
+  Heading.all[(Int(self) + turn + 8) % 8]
+}
+
+pub fn Heading.right(self) -> Heading { @turned(2) }
+pub fn Heading.left(self) -> Heading { @turned(-2) }
+
+pub fn Heading.opposite(self) -> Heading {
+  claim result.dx == -@dx and result.dy == -@dy
+
+  @turned(4)
+}
+
+// The same heading with east and west swapped.
+pub fn Heading.mirrored(self) -> Heading {
+  claim result.dx == -@dx and result.dy == @dy
+
+  Heading.north.turned(-Int(self))
+}
+
+pub fn Heading.degrees(self) -> Int { Int(self) * 45 }
+
+// The smaller angle between two headings, in eighths of a circle.
+pub fn Heading.angle_to(self, other: Heading) -> Int {
+  gap = (Int(self) - Int(other)).abs()
+  min(gap, 8 - gap)
+}
+
+// A diagonal move is rounded up, so that a thing placed three feet away never measures less.
+pub fn Point.moved(self, heading: Heading, inches: Int) -> Point {
+  Point { x: @x + whole_inches(heading.dx * inches), y: @y + whole_inches(heading.dy * inches) }
+}
+
+fn whole_inches(thousandths: Int) -> Int {
+  (thousandths + if thousandths < 0 { -999 } else { 999 }) / 1000
+}
+
+pub fn Point.mirrored(self, ring_width: Int) -> Point { Point { x: ring_width - @x, y: @y } }
+
+pub fn Point.distance_to(self, other: Point) -> Int {
+  F64(other.x - @x).hypot(F64(other.y - @y)).round().to_int_clamped()
+}
+
+// Where something is for a person who's walking. Behind them and to their right are negative.
+pub data Bearing { ahead: Int, left: Int }
+
+pub fn Point.seen_from(self, viewer: Point, heading: Heading) -> Bearing {
+  (east, south) = (@x - viewer.x, @y - viewer.y)
+  Bearing {
+    ahead: (east * heading.dx + south * heading.dy) / 1000,
+    left: (east * heading.dy - south * heading.dx) / 1000,
+  }
+}
+
+// The heading that points most nearly at `target`, or none if that's this very point.
+pub fn Point.heading_to(self, target: Point) -> Heading? {
+  claim (result is none) == (self == target)
+  claim if result is some(way) { (target.x - @x) * way.dx + (target.y - @y) * way.dy > 0 }
+
+  if self == target { return none }
+  (east, south) = (target.x - @x, target.y - @y)
+
+  // A slope of 5 in 12 is about halfway between straight and diagonal.
+  if 12 * east.abs() <= 5 * south.abs() {
+    return if south > 0 { :south } else { :north }
+  }
+
+  if 12 * south.abs() <= 5 * east.abs() {
+    return if east > 0 { :east } else { :west }
+  }
+
+  if south > 0 {
+    return if east > 0 { :south_east } else { :south_west }
+  }
+
+  if east > 0 { :north_east } else { :north_west }
+}

@@ -1,0 +1,123 @@
+// A course, and every way in which it can be changed.
+import json { Json }
+import ./exercise { Exercise }
+import ./geometry { Heading, Point, foot }
+import ./ring { Ring }
+
+// This is over twice what a trial uses. It keeps the checks quick enough to run during a drag.
+pub const most_signs = 50
+
+// `at` is the sign's spot, where the handler does the exercise. The printed side points toward
+// `facing`, so a handler who's walking north can read a sign that faces south.
+pub data Sign { key id: Int, exercise: Exercise, at: Point, facing: Heading }
+
+pub fn Sign.mirrored(self, ring_width: Int) -> Sign {
+  Sign {
+    id: @id,
+    exercise: @exercise.mirrored(),
+    at: @at.mirrored(ring_width),
+    facing: @facing.mirrored(),
+  }
+}
+
+// A sign's number is its place in `signs`. It's stored nowhere else, so there's no way to leave a
+// gap. Start is at place 0 and Finish is last, and neither shows a number.
+pub type Course { pub name: Text, pub readonly ring: Ring, pub readonly signs: List<Sign> }
+  claim 2 <= @signs.size <= most_signs + 2
+  claim @signs[0].exercise == :start and @signs[@signs.size - 1].exercise == :finish
+  claim every number in 1..@signs.size - 1 { @signs[number].exercise.family != :ends }
+  claim every sign in @signs { @ring.holds(sign.at) }
+  // allow(slow-guard): The first claim limits how many signs there are.
+  claim every later in 0..@signs.size {
+    every earlier in 0..later { @signs[earlier].id != @signs[later].id }
+  }
+
+pub Course is Json
+
+// An empty course. It starts northward from the south-west corner, straight toward its Finish.
+pub fn Course.new(name: Str, ring: Ring) -> Course {
+  margin = 4 * foot
+  start = Point { x: margin, y: ring.length - margin }
+  Course {
+    name,
+    ring,
+    signs: [
+      Sign { id: 0, exercise: :start, at: start, facing: :south },
+      Sign { id: 1, exercise: :finish, at: Point { x: margin, y: margin }, facing: :south },
+    ],
+  }
+}
+
+pub fn Course.finish_place(self) -> Size { @signs.size - 1 }
+pub fn Course.numbered_count(self) -> Size { @signs.size - 2 }
+pub fn Course.is_numbered(self, place: Int) -> Bool { 0 < place < @signs.size - 1 }
+pub fn Course.is_full(self) -> Bool { @numbered_count() == most_signs }
+pub fn Course.place_of(self, id: Int) -> Size? { @signs.find_where(sign => sign.id == id) }
+
+fn Course.unused_id(self) -> Int {
+  claim every sign in @signs { sign.id != result }
+
+  var id = 0
+  while @signs.any(sign => sign.id == id) { id += 1 }
+  id
+}
+
+// Adds a sign that has this number.
+pub fn Course.insert(edit self, number: Size, exercise: Exercise, at: Point, facing: Heading) {
+  require 1 <= number <= @finish_place() and exercise.family != :ends and not @is_full()
+  claim @signs[number].exercise == exercise and @signs[number].facing == facing
+  claim if @ring.holds(at) { @signs[number].at == at }
+
+  // The earlier signs keep their numbers, and each later one goes up by one.
+  claim @signs == (old @signs)[..number] + [@signs[number]] + (old @signs)[number..]
+
+  sign = Sign { id: @unused_id(), exercise, at: @ring.nearest_inside(at), facing }
+  @signs.insert(number, sign)
+}
+
+pub fn Course.remove(edit self, number: Size) {
+  require @is_numbered(number)
+  claim @signs == (old @signs)[..number] + (old @signs)[number + 1..]
+
+  _ = @signs.remove(number)
+}
+
+// Gives a sign another number. Those in between close up, and stay in their order.
+pub fn Course.renumber(edit self, from: Size, to: Size) {
+  require @is_numbered(from) and @is_numbered(to)
+  claim @signs[to] == (old @signs)[from]
+  claim @signs[..to] + @signs[to + 1..] == (old @signs)[..from] + (old @signs)[from + 1..]
+
+  sign = @signs.remove(from)
+  @signs.insert(to, sign)
+}
+
+pub fn Course.set_exercise(edit self, number: Size, exercise: Exercise) {
+  require @is_numbered(number) and exercise.family != :ends
+
+  @signs[number].exercise = exercise
+}
+
+pub fn Course.move(edit self, place: Size, to: Point) {
+  @signs[place].at = @ring.nearest_inside(to)
+}
+
+pub fn Course.face(edit self, place: Size, facing: Heading) { @signs[place].facing = facing }
+
+// A sign that a smaller ring would leave outside is brought in to the fence.
+pub fn Course.resize(edit self, ring: Ring) {
+  @signs = @signs.map(sign => Sign { ..sign, at: ring.nearest_inside(sign.at) })
+  @ring = ring
+}
+
+// Flips the course from west to east.
+pub fn Course.mirrored(self) -> Course {
+  claim result.ring == @ring and result.signs.size == @signs.size
+  claim every place, sign in @signs { result.signs[place] == sign.mirrored(@ring.width) }
+
+  Course { ..self, signs: @signs.map(sign => sign.mirrored(@ring.width)) }
+}
+
+pub proof fn mirroring_twice_changes_nothing(course: Course) {
+  claim course.mirrored().mirrored().signs == course.signs
+}

@@ -1,0 +1,47 @@
+const hall = Ring { width: 600, length: 480 }
+
+fn three_halts() -> Course {
+  var course = Course("Halts", hall)
+  course.insert(1, :sit, Point { x: 100, y: 100 }, :south)
+  course.insert(2, :down, Point { x: 200, y: 100 }, :west)
+  course.insert(3, :stand, Point { x: 500, y: 400 }, :north_west)
+  course
+}
+
+fn order(course: Course) -> List<Exercise> { course.signs.map(sign => sign.exercise) }
+
+test "signs close up when one is inserted, renumbered or removed" {
+  var course = three_halts()
+  course.insert(2, :slow, Point { x: 150, y: 100 }, :west)
+  expect order(course) == [:start, :sit, :slow, :down, :stand, :finish]
+  course.renumber(1, 3)
+  expect order(course) == [:start, :slow, :down, :sit, :stand, :finish]
+  course.remove(2)
+  expect order(course) == [:start, :slow, :sit, :stand, :finish]
+}
+
+test "a smaller ring moves only the signs that it would leave outside" {
+  var course = three_halts()
+  course.resize(Ring { width: 300, length: 480 })
+  expect course.signs[2].at == Point { x: 200, y: 100 }
+  expect course.signs[3].at == Point { x: 300, y: 400 }
+}
+
+test "a mirrored sign is as far from the east fence as it was from the west" {
+  expect three_halts().mirrored().signs[3]
+    == Sign { id: 4, exercise: :stand, at: Point { x: 100, y: 400 }, facing: :north_east }
+}
+
+test "a saved course reads back, unless it has been edited to break a rule" {
+  saved = json.encode(three_halts())
+  expect json.try_decode<Course>(saved) == three_halts()
+
+  (good, bad) = each(
+    (`"finish"`, `"sit"`),
+    (`"down"`, `"start"`),
+    (`"x":500`, `"x":601`),
+    (`"id":3`, `"id":2`),
+    (`"width":600`, `"width":6000`),
+  )
+  expect json.try_decode<Course>(saved.replace(good, bad)) is none
+}

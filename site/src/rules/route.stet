@@ -1,0 +1,80 @@
+// Follows the handler from Start to Finish, turning them as each sign says.
+import ./course { Course, Sign }
+import ./exercise { Exercise }
+import ./geometry { Heading, Point, foot }
+
+// A handler drifts this far to one side to reach a sign, without noticing a change of direction.
+pub const drift = 2 * foot
+
+pub const cone_spacing = 6 * foot
+pub const stand_to_right = 3 * foot
+pub const stand_ahead = 4 * foot
+
+// The handler's visit to one sign. They walk to it from `from`, which is where the last exercise
+// ended. `is_on_course` says whether the heading that they had there really leads to it.
+pub data Stop { sign: Sign, from: Point, is_on_course: Bool, arrival: Heading }
+
+pub fn Stop.departure(self) -> Heading { @arrival.turned(@sign.exercise.turn) }
+
+// How far beyond its spot an exercise ends.
+pub table run_on(exercise: Exercise) -> Int {
+  :weave_once                   => 4 * cone_spacing + cone_spacing / 2
+  :spiral_left or :spiral_right => cone_spacing + cone_spacing / 2
+  else                          => 0
+}
+
+pub fn Stop.exit(self) -> Point { @sign.at.moved(@arrival, run_on(@sign.exercise)) }
+
+// The cones stand in a line beyond the spot.
+pub fn Stop.cones(self) -> List<Point> {
+  List.filled_by(@sign.exercise.cones, i => @sign.at.moved(@arrival, (i + 1) * cone_spacing))
+}
+
+// As at a trial, a sign stands on the handler's right, or in their path if they turn away at it.
+pub fn Stop.stands_ahead(self) -> Bool { @sign.exercise.cones == 0 and @departure() != @arrival }
+
+pub fn Stop.stand(self) -> Point {
+  if @stands_ahead() { return @sign.at.moved(@arrival, stand_ahead) }
+  @sign.at.moved(@arrival.right(), stand_to_right)
+}
+
+pub fn leads_to(from: Point, heading: Heading, target: Point) -> Bool {
+  seen = target.seen_from(from, heading)
+
+  // Close up, even a small drift would be a swerve, so it can't be more than one in three.
+  seen.ahead > 0 and seen.left.abs() <= drift and 3 * seen.left.abs() < seen.ahead
+}
+
+fn set_off(start: Sign) -> Stop {
+  Stop { sign: start, from: start.at, is_on_course: true, arrival: start.facing.opposite() }
+}
+
+// The heading on which a handler who leaves this stop reaches `target`. One who has been sent the
+// wrong way heads straight for it, so that a single mistake doesn't condemn the rest of the course.
+pub fn Stop.approach_to(self, target: Point) -> Heading {
+  if leads_to(@exit(), @departure(), target) { return @departure() }
+  @exit().heading_to(target) else @departure()
+}
+
+pub fn Stop.walk_to(self, sign: Sign) -> Stop {
+  Stop {
+    sign,
+    from: @exit(),
+    is_on_course: leads_to(@exit(), @departure(), sign.at),
+    arrival: @approach_to(sign.at),
+  }
+}
+
+// Returns a stop for each sign, in order.
+pub fn follow(course: Course) -> List<Stop> {
+  claim result.size == course.signs.size
+  claim result[0] == set_off(course.signs[0])
+  claim every place in 1..result.size {
+    result[place] == result[place - 1].walk_to(course.signs[place])
+  }
+
+  var stops: List<Stop> = [set_off(course.signs[0])]
+  for place in 1..course.signs.size { stops.push(stops[place - 1].walk_to(course.signs[place])) }
+
+  stops
+}

@@ -56,7 +56,16 @@ pub fn Stop.approach_to(self, target: Point) -> Heading {
   @exit().heading_to(target) else @departure()
 }
 
+// Whether the walk to a sign starts behind its printed side, or level with it. This goes by the
+// two ends of the walk alone, and not by any heading that was worked out for it.
+pub spec fn is_met_from_behind(stop: Stop) -> Bool {
+  (from, at, facing) = (stop.from, stop.sign.at, stop.sign.facing)
+  from != at and (from.x - at.x) * facing.dx + (from.y - at.y) * facing.dy <= 0
+}
+
 pub fn Stop.walk_to(self, sign: Sign) -> Stop {
+  claim if is_met_from_behind(result) { sign.facing.angle_to(result.arrival) <= 2 }
+
   Stop {
     sign,
     from: @exit(),

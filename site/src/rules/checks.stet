@@ -1,0 +1,66 @@
+// Finds everything that's wrong with a course.
+import ./course { Course }
+import ./geometry { foot }
+import ./ring { Ring }
+import ./route { Stop }
+
+// A team needs this far to settle into heel between two exercises.
+pub const shortest_walk = 6 * foot
+
+pub type Problem = off_course | faces_away | at_an_angle | too_close | sign_outside | cones_outside
+
+// A fault stops a team from doing the course as it's drawn. The rest only make it unfair.
+pub fn Problem.is_fault(self) -> Bool { self is not (:at_an_angle | :too_close) }
+
+// One stop, and what's wrong there or on the way to it.
+pub data Verdict { stop: Stop, problems: List<Problem> }
+
+// Returns a verdict for each sign, in order.
+pub fn check(course: Course) -> List<Verdict> {
+  claim result.size == course.signs.size
+  claim every place, verdict in result { verdict.stop.sign == course.signs[place] }
+
+  // A sign is flagged exactly when it's a right angle or more from facing the arriving handler.
+  claim every verdict in result {
+    verdict.problems.has(:faces_away)
+      == (verdict.stop.sign.facing.angle_to(verdict.stop.arrival) <= 2)
+  }
+
+  // So nobody walks up to the back or the edge of a sign that wasn't flagged.
+  claim every verdict in result {
+    if route.is_met_from_behind(verdict.stop) { verdict.problems.has(:faces_away) }
+  }
+
+  // A sign is off course exactly when the last one's heading doesn't lead to it.
+  claim every place in 1..result.size {
+    last = result[place - 1].stop
+    is_led_to = route.leads_to(last.exit(), last.departure(), course.signs[place].at)
+    result[place].stop.from == last.exit()
+      and result[place].problems.has(:off_course) == not is_led_to
+  }
+
+  stops = route.follow(course)
+  List.filled_by(stops.size, place => Verdict {
+    stop: stops[place],
+    problems: problems_at(course.ring, stops, place),
+  })
+}
+
+fn problems_at(ring: Ring, stops: [Stop], place: Size) -> List<Problem> {
+  claim result.has(:off_course) == not stops[place].is_on_course
+  claim result.has(:faces_away) == (stops[place].sign.facing.angle_to(stops[place].arrival) <= 2)
+
+  stop = stops[place]
+  var problems = List<Problem>()
+  if not stop.is_on_course { problems.push(:off_course) }
+
+  askew = stop.sign.facing.angle_to(stop.arrival.opposite())
+  if askew > 0 {
+    problems.push(if askew == 1 { :at_an_angle } else { :faces_away })
+  }
+
+  if place > 0 and stop.from.distance_to(stop.sign.at) < shortest_walk { problems.push(:too_close) }
+  if not ring.holds(stop.stand()) { problems.push(:sign_outside) }
+  if stop.cones().any(cone => not ring.holds(cone)) { problems.push(:cones_outside) }
+  problems
+}

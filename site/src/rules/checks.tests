@@ -1,0 +1,54 @@
+import ./geometry { Heading }
+import ./sketch { sketch }
+
+// Each problem, with the place of its sign.
+fn found(course: Course) -> List<(Int, Problem)> {
+  var all = List<(Int, Problem)>()
+  for place, verdict in check(course) {
+    for problem in verdict.problems { all.push((place, problem)) }
+  }
+
+  all
+}
+
+fn corner() -> Course {
+  sketch(50, 40, [(:start, 5, 35), (:right_turn, 5, 10), (:finish, 30, 10)])
+}
+
+expect found(corner()) == []
+
+test "a turn the wrong way flags the sign that it doesn't lead to" {
+  var course = corner()
+  course.set_exercise(1, :right_270)
+  expect found(course) == [(2, :off_course)]
+}
+
+test "a sign has to face the handler, who comes to this one from the west" {
+  facing = each(Heading.all)
+  var course = corner()
+  course.face(2, facing)
+  match facing {
+    :west => expect found(course) == []
+    :north_west | :south_west => expect found(course) == [(2, :at_an_angle)]
+    else => expect found(course) == [(2, :faces_away)]
+  }
+}
+
+test "a sign that's off course is still flagged if it faces away" {
+  var course = corner()
+  course.set_exercise(1, :left_turn)
+  course.face(2, :east)
+  expect found(course) == [(2, :off_course), (2, :faces_away)]
+}
+
+test "exercises need six feet between them" {
+  course = sketch(50, 40, [(:start, 5, 35), (:sit, 5, 29), (:down, 5, 24), (:finish, 5, 5)])
+  expect found(course) == [(2, :too_close)]
+}
+
+test "signs and cones have to fit in the ring" {
+  expect found(sketch(50, 40, [(:start, 47, 35), (:finish, 48, 5)])) == [(1, :sign_outside)]
+
+  weave = sketch(50, 40, [(:start, 20, 35), (:weave_twice, 20, 23), (:finish, 20, 30)])
+  expect found(weave).has((1, :cones_outside))
+}

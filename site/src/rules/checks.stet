@@ -1,5 +1,6 @@
 // Finds everything that's wrong with a course.
 import ./course { Course }
+import ./dog_room { Pinch, Prop, clears_the_fence }
 import ./geometry { foot }
 import ./ring { Ring }
 import ./route { Stop }
@@ -7,13 +8,28 @@ import ./route { Stop }
 // A team needs this far to settle into heel between two exercises.
 pub const shortest_walk = 6 * foot
 
-pub type Problem = off_course | faces_away | at_an_angle | too_close | sign_outside | cones_outside
+pub type Problem =
+  | off_course
+  | faces_away
+  | at_an_angle
+  | too_close
+  | sign_outside
+  | cones_outside
+  | dog_squeezed(Pinch)
 
 // A fault stops a team from doing the course as it's drawn. The rest only make it unfair.
 pub fn Problem.is_fault(self) -> Bool { self is not (:at_an_angle | :too_close) }
 
 // One stop, and what's wrong there or on the way to it.
 pub data Verdict { stop: Stop, problems: List<Problem> }
+
+spec fn is_dog_looked_after(ring: Ring, stop: Stop, problems: [Problem]) -> Bool {
+  opaque
+
+  is_flagged = any problem in problems { problem is :dog_squeezed(_) }
+  is_clear_there = every stretch in dog_room.workings(stop) { clears_the_fence(ring, stretch) }
+  is_flagged or (clears_the_fence(ring, dog_room.approach(stop)) and is_clear_there)
+}
 
 // Returns a verdict for each sign, in order.
 pub fn check(course: Course) -> List<Verdict> {
@@ -39,14 +55,21 @@ pub fn check(course: Course) -> List<Verdict> {
       and result[place].problems.has(:off_course) == not is_led_to
   }
 
+  // Wherever no squeeze is flagged, the dog's room is inside the fence.
+  claim every verdict in result {
+    is_dog_looked_after(course.ring, verdict.stop, verdict.problems)
+  }
+
   stops = route.follow(course)
+  props = dog_room.props(stops)
   List.filled_by(stops.size, place => Verdict {
     stop: stops[place],
-    problems: problems_at(course.ring, stops, place),
+    problems: problems_at(course.ring, stops, props, place),
   })
 }
 
-fn problems_at(ring: Ring, stops: [Stop], place: Size) -> List<Problem> {
+fn problems_at(ring: Ring, stops: [Stop], props: [Prop], place: Size) -> List<Problem> {
+  claim is_dog_looked_after(ring, stops[place], result)
   claim result.has(:off_course) == not stops[place].is_on_course
   claim result.has(:faces_away) == (stops[place].sign.facing.angle_to(stops[place].arrival) <= 2)
 
@@ -62,5 +85,9 @@ fn problems_at(ring: Ring, stops: [Stop], place: Size) -> List<Problem> {
   if place > 0 and stop.from.distance_to(stop.sign.at) < shortest_walk { problems.push(:too_close) }
   if not ring.holds(stop.stand()) { problems.push(:sign_outside) }
   if stop.cones().any(cone => not ring.holds(cone)) { problems.push(:cones_outside) }
+  if dog_room.tightest(ring, props, place, stop) is some(pinch) {
+    problems.push(:dog_squeezed(pinch))
+  }
+
   problems
 }

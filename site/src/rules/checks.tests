@@ -52,3 +52,9 @@ test "signs and cones have to fit in the ring" {
   weave = sketch(50, 40, [(:start, 20, 35), (:weave_twice, 20, 23), (:finish, 20, 30)])
   expect found(weave).has((1, :cones_outside))
 }
+
+test "a course that's sound can leave the dog no room once it's mirrored" {
+  course = sketch(50, 40, [(:start, 46, 38), (:spiral_left, 46, 30), (:finish, 20, 21)])
+  expect found(course) == []
+  expect found(course.mirrored()) is [(1, :dog_squeezed(Pinch { room: 24, obstacle: :fence, .. }))]
+}

@@ -1,0 +1,141 @@
+// Measures the room on the handler's left, where the dog walks.
+import ./geometry { Heading, Point, foot }
+import ./ring { Ring }
+import ./route { Stop, cone_spacing }
+
+// The dog needs this much clear floor, measured from the handler's line.
+pub const needed = 3 * foot
+
+// The handler passes this far from the middle of a cone.
+pub const swing = 2 * foot
+
+// The team also takes up this much ahead of the handler, behind them and on their right.
+const body = 1 * foot
+
+// A sign or a cone is known by the place of its sign in the course.
+pub type Obstacle = fence | sign(Size) | cone(Size)
+
+// Something that stands on the floor, and the place of the sign that it belongs to.
+pub data Prop { at: Point, owner: Size, obstacle: Obstacle }
+
+// A straight part of the handler's walk. One moment of a turn is a stretch with no length.
+pub data Stretch { from: Point, to: Point, heading: Heading }
+
+// Where the handler is when there's only `room` for the dog.
+pub data Pinch { at: Point, heading: Heading, room: Int, obstacle: Obstacle }
+
+pub fn props(stops: [Stop]) -> List<Prop> {
+  var all = List<Prop>()
+  for owner, stop in stops {
+    all.push(Prop { at: stop.stand(), owner, obstacle: :sign(owner) })
+    for at in stop.cones() { all.push(Prop { at, owner, obstacle: :cone(owner) }) }
+  }
+
+  all
+}
+
+// The walk up to a sign. If the course doesn't lead there, all that's known is where it ends.
+pub fn approach(stop: Stop) -> Stretch {
+  Stretch {
+    from: if stop.is_on_course { stop.from } else { stop.sign.at },
+    to: stop.sign.at,
+    heading: stop.arrival,
+  }
+}
+
+// Where the handler goes during a sign's exercise.
+pub fn workings(stop: Stop) -> List<Stretch> {
+  leaving = standing(stop.exit(), stop.departure())
+  match stop.sign.exercise {
+    :weave_once => [lap(stop, clockwise: true)[0], leaving]
+    :spiral_right | :weave_twice => lap(stop, clockwise: true) + [leaving]
+    :spiral_left => lap(stop, clockwise: false) + [leaving]
+    else => pivot(stop)
+  }
+}
+
+fn standing(at: Point, heading: Heading) -> Stretch { Stretch { from: at, to: at, heading } }
+
+// The handler faces each way in between as they turn, and the dog swings round with them.
+fn pivot(stop: Stop) -> List<Stretch> {
+  turn = stop.sign.exercise.turn
+  List.filled_by(turn.abs() + 1, step => {
+    standing(stop.sign.at, stop.arrival.turned(if turn < 0 { -step } else { step }))
+  })
+}
+
+// Out along one side of the cones, across the far end, and back along the other side.
+fn lap(stop: Stop, clockwise: Bool = true) -> List<Stretch> {
+  out = stop.arrival
+  across = if clockwise { out.right() } else { out.left() }
+  near = stop.sign.at.moved(out, cone_spacing - swing)
+  far = stop.sign.at.moved(out, stop.sign.exercise.cones * cone_spacing + swing)
+  [
+    Stretch { from: near.moved(across, -swing), to: far.moved(across, -swing), heading: out },
+    Stretch { from: far.moved(across, -swing), to: far.moved(across, swing), heading: across },
+    Stretch {
+      from: far.moved(across, swing),
+      to: near.moved(across, swing),
+      heading: out.opposite(),
+    },
+  ]
+}
+
+// Whether the handler and the whole of the dog's room are inside the ring at both ends of a
+// stretch. The ring is a rectangle, so they're then inside it all the way along.
+pub spec fn clears_the_fence(ring: Ring, stretch: Stretch) -> Bool {
+  fits(ring, stretch.from, stretch.heading) and fits(ring, stretch.to, stretch.heading)
+}
+
+// This is in thousandths of an inch. On the map, the left of (dx, dy) is (dy, -dx).
+spec fn fits(ring: Ring, at: Point, heading: Heading) -> Bool {
+  (x, y) = (1000 * at.x + needed * heading.dy, 1000 * at.y - needed * heading.dx)
+  ring.holds(at) and 0 <= x <= 1000 * ring.width and 0 <= y <= 1000 * ring.length
+}
+
+// The tightest spot on the way to a sign or at it, or none if the dog has room throughout.
+pub fn tightest(ring: Ring, props: [Prop], place: Size, stop: Stop) -> Pinch? {
+  claim if result is none { clears_the_fence(ring, approach(stop)) }
+  claim if result is none {
+    every stretch in workings(stop) { clears_the_fence(ring, stretch) }
+  }
+
+  // An exercise's own sign and cones are laid out to leave room, on the way in and on the way out.
+  others = props.filter(prop => prop.owner != place)
+  var pinches = pinches_along(ring, others.filter(prop => prop.owner != place - 1), approach(stop))
+  for stretch in workings(stop) { pinches.append(pinches_along(ring, others, stretch)) }
+
+  pinches.min_by(pinch => pinch.room)
+}
+
+fn pinches_along(ring: Ring, props: [Prop], stretch: Stretch) -> List<Pinch> {
+  claim if result.is_empty() { clears_the_fence(ring, stretch) }
+
+  var pinches = props.filter_map(prop => pinch_at_prop(prop, stretch))
+  if pinch_at_fence(ring, stretch.to, stretch.heading) is some(pinch) { pinches.push(pinch) }
+  if pinch_at_fence(ring, stretch.from, stretch.heading) is some(pinch) { pinches.push(pinch) }
+  pinches
+}
+
+fn pinch_at_fence(ring: Ring, at: Point, heading: Heading) -> Pinch? {
+  claim (result is none) == fits(ring, at, heading)
+
+  room = ring.distance_to_fence(at, heading.left())
+  if room < needed { Pinch { at, heading, room, obstacle: :fence } } else { none }
+}
+
+fn pinch_at_prop(prop: Prop, stretch: Stretch) -> Pinch? {
+  heading = stretch.heading
+  end = stretch.to.seen_from(stretch.from, heading)
+  seen = prop.at.seen_from(stretch.from, heading)
+  if not (-body <= seen.ahead <= end.ahead + body) { return none }
+
+  // The handler may be drifting sideways, so measure from where they are as they pass it.
+  passing = seen.ahead.clamp(0, end.ahead)
+  drifted = if end.ahead == 0 { 0 } else { end.left * passing / end.ahead }
+  room = seen.left - drifted
+  if not (-body < room < needed) { return none }
+
+  at = stretch.from.moved(heading, passing).moved(heading.left(), drifted)
+  Pinch { at, heading, room: max(room, 0), obstacle: prop.obstacle }
+}

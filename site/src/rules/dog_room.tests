@@ -1,0 +1,76 @@
+import ./course { Course }
+import ./exercise { Exercise }
+import ./sketch { sketch }
+
+// The room that's left at the tightest spot for one sign, and what takes the rest.
+fn squeeze(course: Course, place: Size) -> (Int, Obstacle)? {
+  stops = route.follow(course)
+  pinch = try tightest(course.ring, props(stops), place, stops[place])
+  (pinch.room, pinch.obstacle)
+}
+
+fn northward(east: Int) -> Course { sketch(50, 40, [(:start, east, 35), (:finish, east, 5)]) }
+
+test "a fence is in the way only on the handler's left, and only within three feet" {
+  expect squeeze(northward(2), 1) == some((24, :fence))
+  expect squeeze(northward(3), 1) is none
+  expect squeeze(northward(50), 1) is none
+}
+
+test "on a diagonal, the room is measured straight out from the handler's side" {
+  course = sketch(50, 40, [(:start, 2, 30), (:finish, 22, 10)])
+  expect squeeze(course, 0) == some((33, :fence))
+}
+
+test "a full circle swings the dog round to the handler's other side" {
+  var course = sketch(50, 40, [(:start, 48, 35), (:sit, 48, 20), (:finish, 48, 5)])
+  expect squeeze(course, 1) is none
+  course.set_exercise(1, each(Exercise.right_360, Exercise.left_360))
+  expect squeeze(course, 1) == some((24, :fence))
+}
+
+test "the dog goes round the outside of a right turn, and the inside of its mirror image" {
+  course = sketch(50, 40, [(:start, 10, 35), (:right_turn, 10, 1), (:finish, 30, 1)])
+  expect squeeze(course, 1) == some((12, :fence))
+  expect squeeze(course.mirrored(), 1) is none
+}
+
+test "the dog goes round the outside of a right spiral, and the inside of its mirror image" {
+  course = sketch(50, 40, [(:start, 4, 38), (:spiral_right, 4, 30), (:finish, 30, 21)])
+  expect squeeze(course, 1) == some((24, :fence))
+  expect squeeze(course.mirrored(), 1) is none
+}
+
+test "a weave swings the dog wider than its cones" {
+  east = each(4, 5)
+  course = sketch(50, 60, [(:start, east, 55), (:weave_once, east, 45), (:finish, east, 5)])
+  expect squeeze(course, 1) == if east == 4 { some((24, :fence)) } else { none }
+}
+
+// The team goes north past sign 1, which stands at 23 ft, and comes back south at `east`.
+fn hairpin(east: Int) -> Course {
+  turn = if east < 20 { Exercise.left_turn } else { Exercise.right_turn }
+  sketch(50, 40, [
+    (:start, 20, 38),
+    (:sit, 20, 20),
+    (turn, 20, 8),
+    (turn, east, 8),
+    (:finish, east, 30),
+  ])
+}
+
+test "another sign is in the way in the dog's lane or the handler's, but not on their right" {
+  expect squeeze(hairpin(14), 4) is none
+  expect squeeze(hairpin(21), 4) == some((24, :sign(1)))
+  expect squeeze(hairpin(23), 4) == some((0, :sign(1)))
+  expect squeeze(hairpin(25), 4) is none
+}
+
+test "a leg that crosses a line of cones has to leave the dog room between them" {
+  south = each(31, 33)
+  course = sketch(50, 60, [
+    (:start, 20, 56), (:weave_once, 20, 48), (:left_turn, 20, 10), (:left_turn, 8, 10),
+    (:left_turn, 8, south), (:finish, 40, south),
+  ])
+  expect squeeze(course, 5) == if south == 31 { some((12, :cone(1))) } else { none }
+}

@@ -1,12 +1,16 @@
 // Finds everything that's wrong with a course.
 import ./course { Course }
-import ./dog_room { Pinch, Prop, clears_the_fence }
+import ./decoys
+import ./dog_room { Obstacle, Pinch, Prop, clears_the_fence }
 import ./geometry { foot }
 import ./ring { Ring }
 import ./route { Stop }
 
 // A team needs this far to settle into heel between two exercises.
 pub const shortest_walk = 6 * foot
+
+// Two things that are nearer than this can't both be put down.
+const footprint = 18
 
 pub type Problem =
   | off_course
@@ -15,12 +19,14 @@ pub type Problem =
   | too_close
   | sign_outside
   | cones_outside
+  | on_top_of(Obstacle)
   | dog_squeezed(Pinch)
+  | decoy_ahead(place: Size)
 
 // A fault stops a team from doing the course as it's drawn. The rest only make it unfair.
-pub fn Problem.is_fault(self) -> Bool { self is not (:at_an_angle | :too_close) }
+pub fn Problem.is_fault(self) -> Bool { self is not (:at_an_angle | :too_close | :decoy_ahead(_)) }
 
-// One stop, and what's wrong there or on the way to it.
+// One stop, and what's wrong on the way to it, at it, or on looking ahead from it.
 pub data Verdict { stop: Stop, problems: List<Problem> }
 
 spec fn is_dog_looked_after(ring: Ring, stop: Stop, problems: [Problem]) -> Bool {
@@ -85,9 +91,22 @@ fn problems_at(ring: Ring, stops: [Stop], props: [Prop], place: Size) -> List<Pr
   if place > 0 and stop.from.distance_to(stop.sign.at) < shortest_walk { problems.push(:too_close) }
   if not ring.holds(stop.stand()) { problems.push(:sign_outside) }
   if stop.cones().any(cone => not ring.holds(cone)) { problems.push(:cones_outside) }
+  if clash(props, place) is some(other) { problems.push(:on_top_of(other)) }
   if dog_room.tightest(ring, props, place, stop) is some(pinch) {
     problems.push(:dog_squeezed(pinch))
   }
 
+  for decoy in decoys.after(stops, place) { problems.push(:decoy_ahead(decoy)) }
+
   problems
+}
+
+// Finds something of an earlier sign's that's already where this sign or one of its cones goes.
+fn clash(props: [Prop], place: Size) -> Obstacle? {
+  own = props.filter(prop => prop.owner == place)
+  found = props.first_where(other => {
+    other.owner < place and own.any(prop => prop.at.distance_to(other.at) < footprint)
+  })
+
+  found?.obstacle
 }

@@ -58,3 +58,11 @@ test "a course that's sound can leave the dog no room once it's mirrored" {
   expect found(course) == []
   expect found(course.mirrored()) is [(1, :dog_squeezed(Pinch { room: 24, obstacle: :fence, .. }))]
 }
+
+test "a lap that comes back to its first sign puts Finish on top of it, where each is a decoy" {
+  course = sketch(50, 50, [
+    (:start, 10, 35), (:sit, 10, 25), (:right_turn, 10, 10), (:right_turn, 30, 10),
+    (:right_turn, 30, 44), (:right_turn, 10, 44), (:finish, 10, 25),
+  ])
+  expect found(course) == [(0, :decoy_ahead(6)), (5, :decoy_ahead(1)), (6, :on_top_of(:sign(1)))]
+}

@@ -77,6 +77,7 @@ pub fn Stop.walk_to(self, sign: Sign) -> Stop {
 // Returns a stop for each sign, in order.
 pub fn follow(course: Course) -> List<Stop> {
   claim result.size == course.signs.size
+  claim every place, stop in result { stop.sign == course.signs[place] }
   claim result[0] == set_off(course.signs[0])
   claim every place in 1..result.size {
     result[place] == result[place - 1].walk_to(course.signs[place])

@@ -29,6 +29,8 @@ pub fn Problem.is_fault(self) -> Bool { self is not (:at_an_angle | :too_close |
 // One stop, and what's wrong on the way to it, at it, or on looking ahead from it.
 pub data Verdict { stop: Stop, problems: List<Problem> }
 
+pub fn Verdict.has_fault(self) -> Bool { @problems.any(problem => problem.is_fault()) }
+
 spec fn is_dog_looked_after(ring: Ring, stop: Stop, problems: [Problem]) -> Bool {
   opaque
 

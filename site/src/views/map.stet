@@ -1,0 +1,82 @@
+// The layers of a course map, which the editor and the printed sheet share.
+import ../rules/checks { Verdict }
+import ../rules/dog_room
+import ../rules/geometry { Point }
+import ../rules/route { Stop }
+import ../rules/trail
+import ./card { Card }
+
+pub view Route(verdicts: [Verdict]) {
+  <g aria-hidden="true">
+    <g class="dog-lane">
+      for verdict in verdicts key verdict.stop.sign.id { <DogLane stop={verdict.stop}/> }
+    </g>
+    for verdict in verdicts[1..] key verdict.stop.sign.id { <Leg stop={verdict.stop}/> }
+  </g>
+}
+
+fn points(corners: [Point]) -> Text { corners.map(at => "{at.x},{at.y}").join(" ") }
+
+// This shades the very stretches that the check measures. A turn's moments join up into a fan.
+view DogLane(stop: Stop) {
+  <polygon class="approach" points={points(lane([dog_room.approach(stop)]))}/>
+  if stop.sign.exercise.cones == 0 {
+    <polygon points={points(lane(dog_room.workings(stop)))}/>
+  } else {
+    for i, stretch in dog_room.workings(stop) key i { <polygon points={points(lane([stretch]))}/> }
+  }
+}
+
+fn lane(stretches: [dog_room.Stretch]) -> List<Point> {
+  inner = stretches.flat_map(stretch => [stretch.from, stretch.to])
+  outer = stretches.flat_map(stretch => {
+    [stretch.from, stretch.to].map(end => end.moved(stretch.heading.left(), dog_room.needed))
+  })
+
+  inner + outer.reversed()
+}
+
+// The walk to a sign, and through its cones.
+view Leg(stop: Stop) {
+  (from, to) = (stop.from, stop.sign.at)
+  degrees = F64(to.y - from.y).atan2(F64(to.x - from.x)).to_degrees()
+
+  <g class="leg" class.astray={not stop.is_on_course}>
+    <polyline points={points([from, to])}/>
+    <path
+      d="M-5-5L6 0L-5 5Z"
+      transform="translate({(from.x + to.x) / 2} {(from.y + to.y) / 2}) rotate({degrees})"
+    />
+  </g>
+  if stop.sign.exercise.cones > 0 {
+    curve = trail.through(stop).map(dot => "{dot.x.to_fixed(1)},{dot.y.to_fixed(1)}")
+    <polyline class="weave" points={curve.join(" ")}/>
+  }
+}
+
+// A sign, with its cones and its numbered spot.
+pub view Station(place: Size, verdict: Verdict) {
+  (sign, stand) = (verdict.stop.sign, verdict.stop.stand())
+  is_numbered = sign.exercise.family != :ends
+
+  <g
+    class="station"
+    class.flagged={not verdict.problems.is_empty()}
+    class.faulty={verdict.has_fault()}
+  >
+    for i, cone in verdict.stop.cones() key i {
+      <g class="cone" transform="translate({cone.x} {cone.y})">
+        <circle r="6.5"/><circle class="tip" r="2.6"/>
+      </g>
+    }
+    <line class="tether" x1={sign.at.x} y1={sign.at.y} x2={stand.x} y2={stand.y}/>
+    <g class="stand" transform="translate({stand.x} {stand.y})">
+      <circle class="glow" r="32"/>
+      <Card exercise={sign.exercise} facing={sign.facing} shows_front={true}/>
+    </g>
+    <g class="spot" transform="translate({sign.at.x} {sign.at.y})">
+      <circle r={if is_numbered { 11 } else { 7 }}/>
+      if is_numbered { <text>"{place}"</text> }
+    </g>
+  </g>
+}

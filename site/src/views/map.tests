@@ -1,0 +1,23 @@
+import test_tabs { css, open_tab }
+
+with test_tabs
+
+test "the map has the rulers, the numbers and the cones of the first sample" {
+  tab = open_tab("/")
+  expect tab.texts(css(".plan .across")).join(" ") == "0 5 10 15 20 25 30 35 40 45 50"
+  expect tab.texts(css(".plan .down")).join(" ") == "0 5 10 15 20 25 30 35 40"
+  expect tab.attribute(css(".plan .down", text: "15"), "y") == "180"
+  expect tab.texts(css(".plan .spot text")).join(" ") == "1 2 3 4 5 6 7 8 9 10"
+  expect tab.count(css(".plan .cone")) == 3
+  expect tab.count(css(".plan .cone[transform='translate(552 132)']")) == 1
+}
+
+test "a leg that runs west has the dog's lane to its south, and its sign to the north" {
+  tab = open_tab("/")
+  expect tab.count(css(".plan .leg [points='312,84 192,84']")) == 1
+  expect tab.count(css(".plan .approach[points='312,84 192,84 192,120 312,120']")) == 1
+
+  // An unturned card faces south, so this one faces east.
+  expect tab.count(css(".plan .stand[transform='translate(192 48)'] [transform='rotate(270)']"))
+    == 1
+}

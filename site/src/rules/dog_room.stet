@@ -45,12 +45,17 @@ pub fn approach(stop: Stop) -> Stretch {
 
 // Where the handler goes during a sign's exercise.
 pub fn workings(stop: Stop) -> List<Stretch> {
+  exercise = stop.sign.exercise
+  if exercise.cones == 0 { return pivot(stop) }
+
+  sides = lap(stop, clockwise: exercise != :spiral_left)
+  way_in = Stretch { from: stop.sign.at, to: sides[0].from, heading: stop.arrival }
+  way_back = Stretch { from: sides[2].to, to: stop.exit(), heading: stop.departure() }
   leaving = standing(stop.exit(), stop.departure())
-  match stop.sign.exercise {
-    :weave_once => [lap(stop, clockwise: true)[0], leaving]
-    :spiral_right | :weave_twice => lap(stop, clockwise: true) + [leaving]
-    :spiral_left => lap(stop, clockwise: false) + [leaving]
-    else => pivot(stop)
+  match exercise {
+    :weave_once => [way_in, sides[0], leaving]
+    :weave_twice => [way_in, sides[0], sides[1], sides[2], way_back]
+    else => [way_in, sides[0], sides[1], sides[2], sides[3], leaving]
   }
 }
 
@@ -64,21 +69,24 @@ fn pivot(stop: Stop) -> List<Stretch> {
   })
 }
 
-// Out along one side of the cones, across the far end, and back along the other side.
+// The four sides of a lap round the cones, starting with the one that leads away from the sign.
 fn lap(stop: Stop, clockwise: Bool = true) -> List<Stretch> {
   out = stop.arrival
   across = if clockwise { out.right() } else { out.left() }
   near = stop.sign.at.moved(out, cone_spacing - swing)
   far = stop.sign.at.moved(out, stop.sign.exercise.cones * cone_spacing + swing)
-  [
-    Stretch { from: near.moved(across, -swing), to: far.moved(across, -swing), heading: out },
-    Stretch { from: far.moved(across, -swing), to: far.moved(across, swing), heading: across },
-    Stretch {
-      from: far.moved(across, swing),
-      to: near.moved(across, swing),
-      heading: out.opposite(),
-    },
+  corners = [
+    near.moved(across, -swing),
+    far.moved(across, -swing),
+    far.moved(across, swing),
+    near.moved(across, swing),
   ]
+  headings = [out, across, out.opposite(), across.opposite()]
+  List.filled_by(4, i => Stretch {
+    from: corners[i],
+    to: corners[(i + 1) % 4],
+    heading: headings[i],
+  })
 }
 
 // Whether the handler and the whole of the dog's room are inside the ring at both ends of a

@@ -74,3 +74,10 @@ test "a leg that crosses a line of cones has to leave the dog room between them"
   ])
   expect squeeze(course, 5) == if south == 31 { some((12, :cone(1))) } else { none }
 }
+
+test "the dog needs room between a sign's spot and its first cone" {
+  stops = route.follow(sketch(50, 60, [(:start, 20, 56), (:weave_once, 20, 48), (:finish, 20, 5)]))
+  stray = Prop { at: Point { x: 222, y: 552 }, owner: 2, obstacle: :sign(2) }
+  pinch = tightest(Ring { width: 600, length: 720 }, [stray], 1, stops[1])
+  expect pinch?.room == 6
+}

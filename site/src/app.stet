@@ -1,19 +1,15 @@
-import ./rules/checks
-import ./rules/samples
-import ./views/floor { Floor }
-import ./views/map { Route, Station }
-
-var course = samples.saturday_novices()
-live verdicts = checks.check(@course)
+import widgets/tooltips
+import ./views/findings { Findings }
+import ./views/plan { Plan }
+import ./views/top_bar { TopBar }
 
 view Page() {
-  <main>
-    <svg class="plan" viewBox={floor.view_box(@course.ring)} role="img" aria-label="The ring">
-      <Floor ring={@course.ring} units={:feet}/>
-      <Route verdicts={@verdicts}/>
-      for place, verdict in @verdicts key verdict.stop.sign.id {
-        <Station place={place} verdict={verdict}/>
-      }
-    </svg>
-  </main>
+  <div class="app">
+    <TopBar/>
+    <main class="workbench">
+      <div class="middle"><Plan/></div>
+      <div class="review"><Findings/></div>
+    </main>
+    <tooltips.Tooltips/>
+  </div>
 }

@@ -1,0 +1,15 @@
+.app { display: grid; grid-template: auto minmax(0, 1fr) / minmax(0, 1fr); height: 100dvh }
+
+.workbench { display: grid; grid-template: "signs middle review" minmax(0, 1fr) / auto minmax(0, 1fr) 18.5rem }
+.middle { grid-area: middle; display: grid; grid-template: minmax(0, 1fr) auto / minmax(0, 1fr) }
+
+.review {
+  grid-area: review;
+  display: grid;
+  align-content: start;
+  gap: 1.25rem;
+  padding: 1rem;
+  overflow-y: auto;
+  border-inline-start: 1px solid var(--border);
+  background: var(--card);
+}

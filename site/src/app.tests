@@ -1,0 +1,52 @@
+import json
+import test_tabs { css, open_tab }
+import ./helpers { findings, number_at, open_with }
+import ./rules/samples
+import ./rules/shelf { Shelf }
+
+with test_tabs
+
+test "mirroring flips the course and rechecks the dog's room" {
+  tab = open_tab("/")
+  expect tab.is_visible("Ready to walk") and number_at(tab, 46, 29) == "1"
+  tab.click("Mirror")
+  expect tab.is_visible("1 thing to look at") and number_at(tab, 4, 29) == "1"
+  expect findings(tab) == ["The dog has only 2 ft beside the fence, and needs 3 ft."]
+  tab.click("Mirror")
+  expect tab.is_visible("Ready to walk")
+}
+
+test "each problem is marked where it happens" {
+  tab = open_with(samples.spot_the_mistakes())
+  expect tab.is_visible("4 things to look at")
+  expect tab.texts(css(".plan .faulty .spot")) == ["1", "4", ""]
+  expect tab.attribute(css(".plan .paw"), "transform") == "translate(1 240)"
+  expect tab.attribute(css(".plan .true-heading"), "transform") == "translate(336 384) rotate(90)"
+  expect tab.count(css(".plan .glance [cx='384'][cy='180']")) == 1
+}
+
+test "a change can be undone and redone, and is there after a reload" {
+  tab = open_tab("/")
+  expect tab.is_disabled("Undo") and tab.is_disabled("Redo")
+  tab.click("Mirror")
+  tab.click("Undo")
+  expect number_at(tab, 46, 29) == "1"
+  tab.click("Redo")
+  tab.reload()
+  expect number_at(tab, 4, 29) == "1"
+}
+
+test "Undo can't erase what another tab has done" {
+  (first, second) = (open_tab("/"), open_tab("/"))
+  first.click("Mirror")
+  second.click("Mirror")
+  expect number_at(first, 46, 29) == "1" and first.is_disabled("Undo")
+}
+
+test "a tab that slept through a change doesn't overwrite it" {
+  tab = open_tab("/")
+  newer = Shelf { courses: [samples.cones_and_circles()], open: 0 }
+  tab.store(:local, "courses", json.encode(newer), is_heard: false)
+  tab.click("Mirror")
+  expect number_at(tab, 6, 40) == "1" and tab.is_disabled("Undo")
+}

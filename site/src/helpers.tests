@@ -1,0 +1,20 @@
+// Steps and questions that the page tests share.
+import json
+import test_tabs { BrowserTab, css, open_blank_tab }
+import ./rules/course { Course }
+import ./rules/shelf { Shelf }
+
+// Opens the page with just this course saved.
+pub fn open_with(course: Course) -> BrowserTab {
+  tab = open_blank_tab()
+  tab.store(:local, "courses", json.encode(Shelf { courses: [course], open: 0 }))
+  tab.visit("/")
+  tab
+}
+
+pub fn findings(tab: BrowserTab) -> List<Text> { tab.texts(css(".findings li p")) }
+
+// The number on the spot that's drawn this many feet from the west and north fences.
+pub fn number_at(tab: BrowserTab, east: Int, south: Int) -> Text? {
+  tab.texts(css(".plan .spot[transform='translate({east * 12} {south * 12})']")).first()
+}

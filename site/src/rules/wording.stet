@@ -1,0 +1,66 @@
+// Puts the checks' findings into an instructor's words.
+import ./checks { Problem, Verdict }
+import ./dog_room { Obstacle, Pinch }
+import ./units { Units }
+
+// What to call a sign in the middle of a sentence.
+pub fn name(verdicts: [Verdict], place: Size) -> Text {
+  exercise = verdicts[place].stop.sign.exercise
+  if exercise.family == :ends { exercise.label } else { "sign {place}" }
+}
+
+// What to call a sign in a heading or a label.
+pub fn title(verdicts: [Verdict], place: Size) -> Text {
+  exercise = verdicts[place].stop.sign.exercise
+  if exercise.family == :ends { exercise.label } else { "Sign {place}, {exercise.label}" }
+}
+
+pub fn explain(verdicts: [Verdict], place: Size, problem: Problem, units: Units) -> Text {
+  stop = verdicts[place].stop
+  match problem {
+    :off_course => missed(verdicts, place, units)
+    :faces_away =>
+      "It faces away from the handler, who comes from the {stop.arrival.opposite().label}."
+    :at_an_angle =>
+      "It's at an angle to the handler, who comes from the {stop.arrival.opposite().label}."
+    :too_close => {
+      walk = units.show(stop.from.distance_to(stop.sign.at))
+      "The walk to it is only {walk}. A team needs {units.show(checks.shortest_walk)} to settle."
+    }
+    :sign_outside => "The sign would stand outside the ring."
+    :cones_outside => "Its cones run out of the ring."
+    :on_top_of(other) => "It's on top of {obstacle_name(verdicts, other)}."
+    :dog_squeezed(pinch) => squeezed(verdicts, pinch, units)
+    :decoy_ahead(decoy) => {
+      "On leaving it, the handler may take {name(verdicts, decoy)} for {name(verdicts, place + 1)}."
+    }
+  }
+}
+
+fn missed(verdicts: [Verdict], place: Size, units: Units) -> Text {
+  (last, stop) = (verdicts[place - 1].stop, verdicts[place].stop)
+  seen = stop.sign.at.seen_from(stop.from, last.departure())
+  whereabouts = if -seen.ahead > seen.left.abs() {
+    "behind them"
+  } else if seen.left == 0 {
+    "where they already stand"
+  } else {
+    "{units.show(seen.left.abs())} to their {if seen.left > 0 { "left" } else { "right" }}"
+  }
+
+  "The handler leaves {name(verdicts, place - 1)} heading {last.departure().label}, but this is {whereabouts}."
+}
+
+fn squeezed(verdicts: [Verdict], pinch: Pinch, units: Units) -> Text {
+  obstacle = obstacle_name(verdicts, pinch.obstacle)
+  if pinch.room == 0 { return "The team runs into {obstacle}." }
+  "The dog has only {units.show(pinch.room)} beside {obstacle}, and needs {units.show(dog_room.needed)}."
+}
+
+fn obstacle_name(verdicts: [Verdict], obstacle: Obstacle) -> Text {
+  match obstacle {
+    :fence => "the fence"
+    :sign(place) => name(verdicts, place)
+    :cone(place) => "a cone of {name(verdicts, place)}"
+  }
+}

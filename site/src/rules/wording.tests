@@ -1,0 +1,40 @@
+import ./course { Course }
+import ./samples
+import ./sketch { sketch }
+
+fn sentences(course: Course, units: Units = :feet) -> List<Text> {
+  verdicts = checks.check(course)
+  var all = List<Text>()
+  for place, verdict in verdicts {
+    for problem in verdict.problems {
+      all.push("{title(verdicts, place)}: {explain(verdicts, place, problem, units)}")
+    }
+  }
+
+  all
+}
+
+test "the four main mistakes" {
+  expect sentences(samples.spot_the_mistakes()) == [
+    "Sign 1, Right Turn: The dog has only 2 ft beside the fence, and needs 3 ft.",
+    "Sign 1, Right Turn: On leaving it, the handler may take sign 7 for sign 2.",
+    "Sign 4, Sit: It faces away from the handler, who comes from the east.",
+    "Finish: The handler leaves sign 8 heading east, but this is behind them.",
+  ]
+}
+
+test "a miss is told from the handler's side, in the chosen units" {
+  course = sketch(50, 40, [(:start, 20, 5), (:sit, 20, 15), (:finish, 30, 30)])
+  expect sentences(course)
+    == ["Finish: The handler leaves sign 1 heading south, but this is 10 ft to their left."]
+  expect sentences(course.mirrored(), units: :meters)
+    == ["Finish: The handler leaves sign 1 heading south, but this is 3 m to their right."]
+}
+
+test "a short walk along the fence" {
+  expect sentences(sketch(50, 40, [(:start, 0, 20), (:finish, 0, 16)])) == [
+    "Start: The team runs into the fence.",
+    "Finish: The walk to it is only 4 ft. A team needs 6 ft to settle.",
+    "Finish: The team runs into the fence.",
+  ]
+}

@@ -1,0 +1,39 @@
+// The courses that are saved in the browser, and the undo history of the one that's open.
+import storage
+import extra/undo
+import ../rules/course { Course }
+import ../rules/shelf { Shelf }
+
+live store = storage.slot("courses", Shelf.of_samples(), on.outside_change: start_afresh())
+var history = undo.History<Course>.new()
+
+pub live open_course = @store.value.courses[@store.value.open]
+pub live can_undo = @history.can_undo()
+pub live can_redo = @history.can_redo()
+
+fn start_afresh() { @history.clear() }
+
+// Changes the open course, as one step for Undo.
+pub fn change(make_change: fn(edit Course)) {
+  var edited = copy @open_course
+  @history.change(edit edited, make_change)
+  save(edited)
+}
+
+pub fn undo_change() {
+  var edited = copy @open_course
+  @history.undo(edit edited)
+  save(edited)
+}
+
+pub fn redo_change() {
+  var edited = copy @open_course
+  @history.redo(edit edited)
+  save(edited)
+}
+
+fn save(edited: Course) {
+  before = @open_course
+  if edited == before { return }
+  if not @store.change(shelf => shelf.save_edit(before, edited)) { start_afresh() }
+}

@@ -1,0 +1,12 @@
+header {
+  display: flex;
+  flex-wrap: wrap;
+  align-items: center;
+  gap: 0.4rem 0.5rem;
+  padding: 0.55rem 1rem;
+  border-bottom: 1px solid var(--border);
+  background: var(--card);
+}
+
+h1 { display: flex; align-items: center; gap: 0.5rem; margin: 0 0.75rem 0 0; font-size: 1.1rem; color: var(--primary-text) }
+.tools { display: flex; gap: 0.25rem; margin-inline-start: auto }

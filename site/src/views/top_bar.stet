@@ -1,0 +1,38 @@
+// The bar along the top, which has what's done to a whole course.
+import icons { Icon }
+import ../state/editor
+import ../state/library
+
+pub view TopBar() {
+  <header>
+    <h1><Icon name={icons.dog}/><span>"Dog Rally Course Builder"</span></h1>
+    <div class="tools">
+      <button
+        class="ghost icon"
+        aria-label="Undo"
+        data-tip="Undo"
+        disabled={not library.can_undo}
+        on.click={library.undo_change()}
+      >
+        <Icon name={icons.undo_2}/>
+      </button>
+      <button
+        class="ghost icon"
+        aria-label="Redo"
+        data-tip="Redo"
+        disabled={not library.can_redo}
+        on.click={library.redo_change()}
+      >
+        <Icon name={icons.redo_2}/>
+      </button>
+      <button
+        class="ghost"
+        data-tip="Flip the course, and swap its left and right turns"
+        on.click={editor.mirror()}
+      >
+        <Icon name={icons.flip_horizontal_2}/>
+        "Mirror"
+      </button>
+    </div>
+  </header>
+}

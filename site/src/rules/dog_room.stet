@@ -48,14 +48,17 @@ pub fn workings(stop: Stop) -> List<Stretch> {
   exercise = stop.sign.exercise
   if exercise.cones == 0 { return pivot(stop) }
 
-  sides = lap(stop, clockwise: exercise != :spiral_left)
+  is_clockwise = exercise != :spiral_left
+  sides = lap(stop, is_clockwise)
   way_in = Stretch { from: stop.sign.at, to: sides[0].from, heading: stop.arrival }
-  way_back = Stretch { from: sides[2].to, to: stop.exit(), heading: stop.departure() }
   leaving = standing(stop.exit(), stop.departure())
+  way_back = Stretch { ..leaving, from: sides[2].to }
+  corners =
+    sides.map(side => standing(side.to, side.heading.turned(if is_clockwise { 1 } else { -1 })))
   match exercise {
-    :weave_once => [way_in, sides[0], leaving]
-    :weave_twice => [way_in, sides[0], sides[1], sides[2], way_back]
-    else => [way_in, sides[0], sides[1], sides[2], sides[3], leaving]
+    :weave_once => [way_in, sides[0], Stretch { ..leaving, from: sides[0].to }]
+    :weave_twice => [way_in, sides[0], corners[0], sides[1], corners[1], sides[2], way_back]
+    else => [way_in] + [0, 1, 2, 3].flat_map(i => [sides[i], corners[i]]) + [leaving]
   }
 }
 
@@ -70,9 +73,9 @@ fn pivot(stop: Stop) -> List<Stretch> {
 }
 
 // The four sides of a lap round the cones, starting with the one that leads away from the sign.
-fn lap(stop: Stop, clockwise: Bool = true) -> List<Stretch> {
+fn lap(stop: Stop, is_clockwise: Bool) -> List<Stretch> {
   out = stop.arrival
-  across = if clockwise { out.right() } else { out.left() }
+  across = if is_clockwise { out.right() } else { out.left() }
   near = stop.sign.at.moved(out, cone_spacing - swing)
   far = stop.sign.at.moved(out, stop.sign.exercise.cones * cone_spacing + swing)
   corners = [

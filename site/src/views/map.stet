@@ -1,7 +1,7 @@
 // The layers of a course map, which the editor and the printed sheet share.
 import ../rules/checks { Verdict }
 import ../rules/dog_room
-import ../rules/geometry { Point }
+import ../rules/geometry { Heading, Point }
 import ../rules/route { Stop }
 import ../rules/trail
 import ./card { Card }
@@ -17,24 +17,26 @@ pub view Route(verdicts: [Verdict]) {
 
 fn points(corners: [Point]) -> Text { corners.map(at => "{at.x},{at.y}").join(" ") }
 
-// This shades the very stretches that the check measures. A turn's moments join up into a fan.
+// This shades the very stretches that the check measures, with a wedge wherever two of them meet.
 view DogLane(stop: Stop) {
-  <polygon class="approach" points={points(lane([dog_room.approach(stop)]))}/>
-  if stop.sign.exercise.cones == 0 {
-    <polygon points={points(lane(dog_room.workings(stop)))}/>
-  } else {
-    for i, stretch in dog_room.workings(stop) key i { <polygon points={points(lane([stretch]))}/> }
+  stretches = dog_room.workings(stop)
+
+  <polygon class="approach" points={strip(dog_room.approach(stop))}/>
+  for i, stretch in stretches key i {
+    if stretch.from != stretch.to { <polygon points={strip(stretch)}/> }
+    if stretches.get(i + 1) is some(next) and next.from == stretch.to {
+      at = stretch.to
+      <polygon points={points([at, beside(at, stretch.heading), beside(at, next.heading)])}/>
+    }
   }
 }
 
-fn lane(stretches: [dog_room.Stretch]) -> List<Point> {
-  inner = stretches.flat_map(stretch => [stretch.from, stretch.to])
-  outer = stretches.flat_map(stretch => {
-    [stretch.from, stretch.to].map(end => end.moved(stretch.heading.left(), dog_room.needed))
-  })
-
-  inner + outer.reversed()
+fn strip(stretch: dog_room.Stretch) -> Text {
+  (from, to, heading) = (stretch.from, stretch.to, stretch.heading)
+  points([from, to, beside(to, heading), beside(from, heading)])
 }
+
+fn beside(at: Point, heading: Heading) -> Point { at.moved(heading.left(), dog_room.needed) }
 
 // The walk to a sign, and through its cones.
 view Leg(stop: Stop) {

@@ -3,6 +3,12 @@ import json
 import test_tabs { BrowserTab, css, open_blank_tab }
 import ./rules/course { Course }
 import ./rules/shelf { Shelf }
+import ./rules/sketch { sketch }
+
+// A sound course that goes north, turns right, and finishes to the east.
+pub fn corner() -> Course {
+  sketch(50, 40, [(:start, 5, 35), (:right_turn, 5, 10), (:finish, 30, 10)])
+}
 
 // Opens the page with just this course saved.
 pub fn open_with(course: Course) -> BrowserTab {
@@ -17,4 +23,8 @@ pub fn findings(tab: BrowserTab) -> List<Text> { tab.texts(css(".findings li p")
 // The number on the spot that's drawn this many feet from the west and north fences.
 pub fn number_at(tab: BrowserTab, east: Int, south: Int) -> Text? {
   tab.texts(css(".plan .spot[transform='translate({east * 12} {south * 12})']")).first()
+}
+
+pub fn point_to(tab: BrowserTab, east: Int, south: Int) {
+  tab.point_at(css(".plan"), F64(east * 12), F64(south * 12))
 }

@@ -1,9 +1,16 @@
 // Shows and reads lengths in the units that the instructor works in.
 
-// The map has a line for each unit, and a numbered one for every `ruler_step` of them.
-pub table Units | label: Str | symbol: Str | inches: F64 | ruler_step: Int {
-  feet          | "Feet"     | "ft"        | 12.0        | 5
-  meters        | "Meters"   | "m"         | 39.370079   | 2
+// The map has a line for each unit, and a numbered one for every `ruler_step` of them. Signs are
+// moved in steps of `grid` units.
+pub table Units | label: Str | symbol: Str | inches: F64 | ruler_step: Int | grid: F64 {
+  feet          | "Feet"     | "ft"        | 12.0        | 5               | 1.0
+  meters        | "Meters"   | "m"         | 39.370079   | 2               | 0.2
+}
+
+// The grid line that's nearest to a position, or the one that's `steps` on from that.
+pub fn Units.snap(self, position: Int, steps: Int = 0) -> Int {
+  step = @grid * @inches
+  (((F64(position) / step).round() + F64(steps)) * step).round().to_int_clamped()
 }
 
 pub fn Units.from_inches(self, length: Int) -> F64 { (F64(length) / @inches).round_to(1) }
@@ -21,3 +28,5 @@ pub fn Units.show(self, length: Int) -> Text { "{@number(length)} {@symbol}" }
 expect Units.feet.show(120) == "10 ft" and Units.feet.show(30) == "2.5 ft"
 expect Units.meters.show(600) == "15.2 m"
 expect Units.meters.to_inches(15.0) == 591 and Units.meters.show(591) == "15 m"
+expect Units.feet.snap(29) == 24 and Units.feet.snap(31, steps: -1) == 24
+expect Units.meters.snap(42) == 39

@@ -3,6 +3,8 @@ import storage
 import extra/undo
 import ../rules/course { Course }
 import ../rules/shelf { Shelf }
+import ./editor
+import ./hand
 
 live store = storage.slot("courses", Shelf.of_samples(), on.outside_change: start_afresh())
 var history = undo.History<Course>.new()
@@ -11,7 +13,11 @@ pub live open_course = @store.value.courses[@store.value.open]
 pub live can_undo = @history.can_undo()
 pub live can_redo = @history.can_redo()
 
-fn start_afresh() { @history.clear() }
+fn start_afresh() {
+  @history.clear()
+  hand.cancel()
+  editor.deselect()
+}
 
 // Changes the open course, as one step for Undo.
 pub fn change(make_change: fn(edit Course)) {

@@ -1,1 +1,8 @@
-.plan { display: block; width: 100%; height: 100%; user-select: none }
+.plan { user-select: none }
+
+.piece { cursor: grab; outline: none }
+.piece:active { cursor: grabbing }
+
+.halo { fill: var(--chosen); fill-opacity: 0 }
+.piece:hover .halo { fill-opacity: 0.1 }
+.piece .chosen { fill-opacity: 0.14; stroke: var(--chosen); stroke-width: 2.5 }

@@ -1,16 +1,50 @@
 // The ring in which the course is laid out.
+import extra/zoomable { Zoomable }
+import ../rules/checks { Verdict }
+import ../rules/wording
 import ../state/editor
+import ../state/hand
 import ./floor { Floor }
 import ./map { Route, Station }
 import ./marks { Marks }
 
 pub view Plan() {
-  <svg class="plan" viewBox={floor.view_box(editor.course.ring)} role="group" aria-label="The ring">
-    <Floor ring={editor.course.ring} units={:feet}/>
-    <Route verdicts={editor.verdicts}/>
-    for place, verdict in editor.verdicts key verdict.stop.sign.id {
-      <Station place={place} verdict={verdict}/>
+  <Zoomable label="The ring" fills={true} most={4.0} class="frame">
+    <svg
+      class="plan"
+      viewBox={floor.view_box(editor.course.ring)}
+      on.pointerdown={editor.deselect()}
+      on.touchmove={if hand.drag.is_pressed { event.prevent_default() }}
+    >
+      <Floor ring={editor.course.ring} units={editor.units}/>
+      <Route verdicts={editor.verdicts}/>
+      for place, verdict in editor.verdicts key verdict.stop.sign.id {
+        <Piece place={place} verdict={verdict}/>
+      }
+      <Marks ring={editor.course.ring} verdicts={editor.verdicts}/>
+    </svg>
+  </Zoomable>
+}
+
+// A station that can be chosen and dragged.
+view Piece(place: Size, verdict: Verdict) {
+  (sign, stand) = (verdict.stop.sign, verdict.stop.stand())
+  is_chosen = editor.chosen_place == place
+
+  <g
+    class="piece"
+    role="button"
+    tabindex="0"
+    aria-label={wording.title(editor.verdicts, place)}
+    aria-pressed={is_chosen}
+    on.focus={editor.select(sign.id)}
+    on.pointerdown={
+      // The frame would take this press for the start of a pan.
+      event.stop_propagation()
+      hand.grab_placed(sign.id, sign.at, event)
     }
-    <Marks ring={editor.course.ring} verdicts={editor.verdicts}/>
-  </svg>
+  >
+    <circle class="halo" class.chosen={is_chosen} cx={stand.x} cy={stand.y} r="32"/>
+    <Station place={place} verdict={verdict}/>
+  </g>
 }

@@ -1,5 +1,7 @@
 // The course as it's being edited, and what the checks make of it.
 import ../rules/checks
+import ../rules/exercise { Exercise }
+import ../rules/placing
 import ../rules/units { Units }
 import ./hand
 import ./library
@@ -9,6 +11,7 @@ var chosen_id: Int? = none
 pub live units = Units.feet
 pub live course = hand.preview
 pub live chosen_place = if @chosen_id is some(id) { @course.place_of(id) } else { none }
+pub live is_full = library.open_course.is_full()
 pub live verdicts = checks.check(@course)
 pub live problem_count = @verdicts.sum(verdict => verdict.problems.size)
 
@@ -16,3 +19,11 @@ pub fn mirror() { library.change(it => it = it.mirrored()) }
 
 pub fn select(id: Int) { @chosen_id = id }
 pub fn deselect() { @chosen_id = none }
+
+// Adds a sign after the chosen one, or else last, and chooses it.
+pub fn add_next(exercise: Exercise) {
+  last = @course.finish_place()
+  number = if @chosen_place is some(place) { min(place + 1, last) } else { last }
+  library.change(it => placing.add_ahead(edit it, exercise, number))
+  @chosen_id = @course.signs.get(number)?.id
+}

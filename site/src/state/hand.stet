@@ -2,18 +2,23 @@
 import page
 import extra/sortable/dragging
 import ../rules/course { Course }
-import ../rules/geometry { Point }
+import ../rules/exercise { Exercise }
+import ../rules/geometry { Point, foot }
 import ../rules/placing
 import ./editor
 import ./library
 
+// A new sign that's let go farther than this outside the fence goes back in the box.
+const verge = 2 * foot
+
 // `east` and `south` lead from where the sign was grabbed to its spot, so that it doesn't jump.
-pub type Held = placed(id: Int, east: Int, south: Int)
+pub type Held = placed(id: Int, east: Int, south: Int) | new(Exercise)
 
-pub var held: Held? = none
+var held: Held? = none
 
-// Where the held sign's spot would go.
+// Where the held sign's spot would go. It's none while a new sign is outside the ring.
 var aim: Point? = none
+var was_press_dragged = false
 
 pub live drag = dragging.drag<Held>(
   on.lift: lift(value),
@@ -25,9 +30,16 @@ pub live drag = dragging.drag<Held>(
 // The open course, as it would be if the sign were dropped now.
 pub live preview = previewed(library.open_course, @held, @aim)
 
+pub live carried = if @held is some(:new(exercise)) and @aim is none {
+  some(exercise)
+} else {
+  none
+}
+
 fn previewed(take course: Course, holding: Held?, spot: Point?) -> Course {
   at = spot else return course
   match holding else return course {
+    :new(exercise) => _ = placing.add_at(edit course, exercise, at)
     :placed(id, _, _) => if course.place_of(id) is some(place) {
       placing.move_near(edit course, place, at)
     }
@@ -42,7 +54,16 @@ pub fn grab_placed(id: Int, spot: Point, event: PointerEvent) {
   @drag.begin(:placed(id, spot.x - pointer.x, spot.y - pointer.y), event.handle, on_handle: true)
 }
 
+pub fn grab_new(exercise: Exercise, event: PointerEvent) {
+  @was_press_dragged = false
+  if not editor.is_full { @drag.begin(:new(exercise), event.handle) }
+}
+
+// The browser sends a click when a drag ends on the button where it began. A key's has no count.
+pub fn is_end_of_drag(click: PointerEvent) -> Bool { @was_press_dragged and click.click_count > 0 }
+
 fn lift(thing: Held) {
+  @was_press_dragged = true
   @held = thing
   take_aim()
 }
@@ -51,11 +72,17 @@ fn take_aim() {
   pointer = in_ring(@drag.pointer.x, @drag.pointer.y) else return
   @aim = match @held else return {
     :placed(_, east, south) => on_grid(Point { x: pointer.x + east, y: pointer.y + south })
+    :new(_) => {
+      outside = library.open_course.ring.nearest_inside(pointer).distance_to(pointer)
+      if outside <= verge and is_over_frame(@drag.pointer) { on_grid(pointer) } else { none }
+    }
   }
 }
 
 fn put_down() {
   dropped = @preview
+  added = dropped.signs.first_where(sign => library.open_course.place_of(sign.id) is none)
+  if added is some(sign) { editor.select(sign.id) }
   let_go()
   library.change(it => it = dropped)
 }
@@ -79,4 +106,10 @@ fn in_ring(x: F64, y: F64) -> Point? {
     x: try ((x - floor.x) * scale).round().to_int(),
     y: try ((y - floor.y) * scale).round().to_int(),
   }
+}
+
+// A ring that's zoomed in runs on under the panels beside its frame.
+fn is_over_frame(pointer: dragging.Point) -> Bool {
+  frame = page.rect(".ring-frame") else return false
+  0.0 <= pointer.x - frame.x <= frame.width and 0.0 <= pointer.y - frame.y <= frame.height
 }

@@ -9,7 +9,7 @@ import ./map { Route, Station }
 import ./marks { Marks }
 
 pub view Plan() {
-  <Zoomable label="The ring" fills={true} most={4.0} class="frame">
+  <Zoomable label="The ring" fills={true} most={4.0} class="ring-frame">
     <svg
       class="plan"
       viewBox={floor.view_box(editor.course.ring)}

@@ -57,9 +57,11 @@ view Leg(stop: Stop) {
 }
 
 // A sign, with its cones and its numbered spot.
-pub view Station(place: Size, verdict: Verdict) {
+pub view Station(verdicts: [Verdict], place: Size) {
+  verdict = verdicts[place]
   (sign, stand) = (verdict.stop.sign, verdict.stop.stand())
   is_numbered = sign.exercise.family != :ends
+  is_spot_covered = verdicts[place + 1..].any(later => later.stop.sign.at.distance_to(sign.at) < 20)
 
   <g
     class="station"
@@ -75,6 +77,9 @@ pub view Station(place: Size, verdict: Verdict) {
     <g class="stand" transform="translate({stand.x} {stand.y})">
       <circle class="glow" r="32"/>
       <Card exercise={sign.exercise} facing={sign.facing} shows_front={true}/>
+      if is_numbered and is_spot_covered {
+        <g class="spot" transform="translate(-22 -22)"><circle r="11"/><text>"{place}"</text></g>
+      }
     </g>
     <g class="spot" transform="translate({sign.at.x} {sign.at.y})">
       <circle r={if is_numbered { 11 } else { 7 }}/>

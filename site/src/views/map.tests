@@ -1,4 +1,6 @@
 import test_tabs { css, open_tab }
+import ../helpers { open_with }
+import ../rules/sketch { sketch }
 
 with test_tabs
 
@@ -20,4 +22,11 @@ test "a leg that runs west has the dog's lane to its south, and its sign to the 
   // An unturned card faces south, so this one faces east.
   expect tab.count(css(".plan .stand[transform='translate(192 48)'] [transform='rotate(270)']"))
     == 1
+}
+
+test "a number that a later spot would hide is shown on its card" {
+  tab = open_with(sketch(50, 40, [
+    (:start, 9, 35), (:sit, 9, 25), (:about_right, 9, 9), (:finish, 9, 25),
+  ]))
+  expect tab.texts(css(".plan .stand .spot")) == ["1"]
 }

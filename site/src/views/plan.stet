@@ -45,6 +45,6 @@ view Piece(place: Size, verdict: Verdict) {
     }
   >
     <circle class="halo" class.chosen={is_chosen} cx={stand.x} cy={stand.y} r="32"/>
-    <Station place={place} verdict={verdict}/>
+    <Station verdicts={editor.verdicts} place={place}/>
   </g>
 }

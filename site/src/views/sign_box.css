@@ -17,6 +17,7 @@ h2 { grid-column: 1 / -1; margin: 0 0.3rem 0.15rem; font-size: 0.8rem; color: va
 button {
   display: flex;
   align-items: center;
+  justify-content: start;
   gap: 0.4rem;
   padding: 0.2rem 0.25rem;
   border-radius: var(--radius);

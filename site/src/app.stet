@@ -1,16 +1,17 @@
 import widgets/tooltips
-import ./state/hand
+import ./state/commands
 import ./views/findings { Findings }
+import ./views/inspector { Inspector }
 import ./views/plan { Plan }
 import ./views/sign_box { CarriedSign, SignBox }
 import ./views/top_bar { TopBar }
 
 view Page() {
-  <div class="app" on.keydown.escape={hand.cancel()}>
+  <div class="app" on.keydown={commands.press(event)}>
     <TopBar/>
     <main class="workbench">
       <SignBox/>
-      <div class="middle"><Plan/></div>
+      <div class="middle"><Plan/><Inspector/></div>
       <div class="review"><Findings/></div>
     </main>
     <CarriedSign/>

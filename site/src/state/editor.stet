@@ -1,6 +1,7 @@
 // The course as it's being edited, and what the checks make of it.
 import ../rules/checks
 import ../rules/exercise { Exercise }
+import ../rules/geometry { Heading, Point, Turn }
 import ../rules/placing
 import ../rules/units { Units }
 import ./hand
@@ -27,3 +28,34 @@ pub fn add_next(exercise: Exercise) {
   library.change(it => placing.add_ahead(edit it, exercise, number))
   @chosen_id = @course.signs.get(number)?.id
 }
+
+// Moves the chosen sign to the next grid line.
+pub fn nudge(heading: Heading) {
+  place = @chosen_place else return
+  at = @course.signs[place].at
+  to = Point {
+    x: if heading.dx == 0 { at.x } else { @units.snap(at.x, steps: heading.dx.sign()) },
+    y: if heading.dy == 0 { at.y } else { @units.snap(at.y, steps: heading.dy.sign()) },
+  }
+
+  library.change(it => it.move(place, to))
+}
+
+pub fn turn(by: Turn) {
+  place = @chosen_place else return
+  library.change(it => it.face(place, it.signs[place].facing.turned(by)))
+}
+
+pub fn set_exercise(exercise: Exercise) {
+  number = @chosen_place else return
+  library.change(it => it.set_exercise(number, exercise))
+}
+
+pub fn remove() {
+  place = @chosen_place else return
+  if not @course.is_numbered(place) { return }
+  deselect()
+  library.change(it => it.remove(place))
+}
+
+pub fn face_handler(place: Size) { library.change(it => placing.face_handler(edit it, place)) }

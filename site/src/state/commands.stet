@@ -1,0 +1,63 @@
+// The keyboard's commands. The same lists feed the keys and the help, so they can't disagree.
+import widgets/shortcuts { Command }
+import ../rules/geometry { Heading, Turn }
+import ./editor
+import ./hand
+import ./library
+
+pub type Deed =
+  | cancel_drag
+  | undo
+  | redo
+  | mirror
+  | deselect
+  | nudge(Heading)
+  | turn(Turn)
+  | face
+  | remove
+
+pub const for_course: List<Command<Deed>> = [
+  Command { id: :undo, label: "Undo", keys: "mod+z" },
+  Command { id: :redo, label: "Redo", keys: "mod+shift+z" },
+  Command { id: :mirror, label: "Mirror the course", keys: "m" },
+]
+
+pub const for_chosen_sign: List<Command<Deed>> = [
+  Command { id: :nudge(:north), label: "Move it north", keys: "up" },
+  Command { id: :nudge(:south), label: "Move it south", keys: "down" },
+  Command { id: :nudge(:west), label: "Move it west", keys: "left" },
+  Command { id: :nudge(:east), label: "Move it east", keys: "right" },
+  Command { id: :turn(1), label: "Turn it clockwise", keys: "r" },
+  Command { id: :turn(-1), label: "Turn it counterclockwise", keys: "shift+r" },
+  Command { id: :face, label: "Turn it to the handler", keys: "f" },
+  Command { id: :remove, label: "Remove it", keys: "delete" },
+  Command { id: :deselect, label: "Let go of it", keys: "escape" },
+]
+
+// A Mac's Delete key is called Backspace.
+const mac_remove = Command { id: Deed.remove, label: "Remove it", keys: "backspace" }
+
+var listener = shortcuts.Listener()
+
+fn available() -> List<Command<Deed>> {
+  if hand.drag.is_pressed {
+    return [Command { id: :cancel_drag, label: "Cancel", keys: "escape" }]
+  }
+
+  if editor.chosen_place is none { return for_course }
+  for_course + for_chosen_sign + [mac_remove]
+}
+
+pub fn press(key: KeyEvent) {
+  match @listener.press(key, available()) else return {
+    :cancel_drag => hand.cancel()
+    :undo => library.undo_change()
+    :redo => library.redo_change()
+    :mirror => editor.mirror()
+    :deselect => editor.deselect()
+    :nudge(heading) => editor.nudge(heading)
+    :turn(turn) => editor.turn(turn)
+    :face => editor.face_handler(editor.chosen_place else return)
+    :remove => editor.remove()
+  }
+}

@@ -1,0 +1,90 @@
+// The strip under the ring, which has the chosen sign's controls, or else a key to the map.
+import icons { Icon }
+import ../rules/exercise { Exercise, Family }
+import ../rules/route { Stop }
+import ../state/editor
+import ./card { CardIcon }
+
+pub view Inspector() {
+  <section class="inspector" aria-label="Chosen sign" tabindex="-1">
+    if editor.chosen_place is some(place) {
+      <Controls place={place} stop={editor.verdicts[place].stop}/>
+    } else {
+      <Legend/>
+    }
+  </section>
+}
+
+view Controls(place: Size, stop: Stop) {
+  (sign, units) = (stop.sign, editor.units)
+  is_numbered = editor.course.is_numbered(place)
+
+  <div class="which">
+    <CardIcon exercise={sign.exercise}/>
+    if is_numbered {
+      <strong>"Sign {place}"</strong>
+      <ExerciseChoice exercise={sign.exercise}/>
+    } else {
+      <strong>{sign.exercise.label}</strong>
+    }
+  </div>
+  <p class="facts">
+    <span>"{units.show(sign.at.x)} from west, {units.show(sign.at.y)} from north"</span>
+    <span>
+      "Faces {sign.facing.label}"
+      if sign.exercise != :finish { ", sends them {stop.departure().label}" }
+    </span>
+  </p>
+  <div class="buttons">
+    <button
+      class="icon"
+      aria-label="Turn counterclockwise"
+      data-tip="Turn the sign"
+      data-tip-keys="Shift+R"
+      on.click={editor.turn(-1)}
+    >
+      <Icon name={icons.rotate_ccw}/>
+    </button>
+    <button
+      class="icon"
+      aria-label="Turn clockwise"
+      data-tip="Turn the sign"
+      data-tip-keys="R"
+      on.click={editor.turn(1)}
+    >
+      <Icon name={icons.rotate_cw}/>
+    </button>
+    <button
+      class="icon"
+      aria-label="Remove the sign"
+      data-tip="Remove the sign"
+      disabled={not is_numbered}
+      on.click={editor.remove()}
+    >
+      <Icon name={icons.trash_2}/>
+    </button>
+  </div>
+}
+
+view ExerciseChoice(exercise: Exercise) {
+  <select aria-label="Exercise" value={exercise} on.change={editor.set_exercise(value)}>
+    for family in Family.all if family != :ends {
+      <optgroup label={family.label}>
+        for choice in Exercise.all if choice.family == family {
+          <option value={choice.name}>{choice.label}</option>
+        }
+      </optgroup>
+    }
+  </select>
+}
+
+view Legend() {
+  <div class="legend">
+    <p>"Drag a sign into the ring, or move one that's there."</p>
+    <ul>
+      <li><span class="line"></span>"Handler's line"</li>
+      <li><span class="lane"></span>"Dog's room"</li>
+      <li><span class="pointer"></span>"The way a sign faces"</li>
+    </ul>
+  </div>
+}

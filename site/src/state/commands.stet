@@ -57,7 +57,7 @@ pub fn press(key: KeyEvent) {
     :deselect => editor.deselect()
     :nudge(heading) => editor.nudge(heading)
     :turn(turn) => editor.turn(turn)
-    :face => editor.face_handler(editor.chosen_place else return)
+    :face => if editor.chosen_place is some(place) { editor.mend(place, :face_handler) }
     :remove => editor.remove()
   }
 }

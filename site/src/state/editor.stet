@@ -3,6 +3,7 @@ import ../rules/checks
 import ../rules/exercise { Exercise }
 import ../rules/geometry { Heading, Point, Turn }
 import ../rules/placing
+import ../rules/remedies { Remedy }
 import ../rules/units { Units }
 import ./hand
 import ./library
@@ -58,4 +59,4 @@ pub fn remove() {
   library.change(it => it.remove(place))
 }
 
-pub fn face_handler(place: Size) { library.change(it => placing.face_handler(edit it, place)) }
+pub fn mend(place: Size, remedy: Remedy) { library.change(it => remedy.apply(edit it, place)) }

@@ -14,4 +14,6 @@ li {
   background: color-mix(in srgb, var(--tone) 9%, transparent);
 }
 li.fault { --tone: var(--fault) }
-strong { color: var(--tone); font-size: 0.85rem }
+.title { color: var(--tone); font-size: 0.85rem; font-weight: 600 }
+.title:hover { text-decoration: underline }
+.remedies { display: flex; flex-wrap: wrap; gap: 0.3rem; margin: 0.2rem 0 }

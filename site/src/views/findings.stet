@@ -1,6 +1,7 @@
 // The list of what's wrong with the course.
 import icons { Icon }
 import ../rules/checks { Problem }
+import ../rules/remedies
 import ../rules/wording
 import ../state/editor
 
@@ -29,8 +30,24 @@ pub view Findings() {
 }
 
 view Finding(place: Size, problem: Problem) {
+  live title = wording.title(editor.verdicts, place)
+  live offers = remedies.offered(editor.course, place, problem)
+
   <li class.fault={problem.is_fault()}>
-    <strong>{wording.title(editor.verdicts, place)}</strong>
-    <p>{wording.explain(editor.verdicts, place, problem, :feet)}</p>
+    <button
+      class="plain title"
+      aria-label="Choose {@title}"
+      on.click={editor.select(editor.course.signs[place].id)}
+    >
+      {@title}
+    </button>
+    <p>{wording.explain(editor.verdicts, place, problem, editor.units)}</p>
+    if not @offers.is_empty() {
+      <div class="remedies">
+        for i, remedy in @offers key i {
+          <button class="small" on.click={editor.mend(place, remedy)}>{remedy.label(place)}</button>
+        }
+      </div>
+    }
   </li>
 }

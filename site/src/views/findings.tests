@@ -1,0 +1,33 @@
+import test_tabs { css }
+import ../helpers { corner, number_at, open_with }
+import ../rules/samples
+import ../rules/sketch { feet, sketch }
+
+with test_tabs
+
+test "a backward sign and a turn the wrong way are each mended by a click" {
+  tab = open_with(samples.spot_the_mistakes())
+  tab.click("Turn it to the handler")
+  tab.click("Make sign 8 270° Left")
+  expect tab.texts(css(".findings .title")) == ["Sign 1, Right Turn", "Sign 1, Right Turn"]
+}
+
+test "a sign that's off to one side slides over, and a swap that wouldn't help isn't offered" {
+  var course = corner()
+  course.move(2, feet(30, 16))
+  tab = open_with(course)
+  expect tab.texts(css(".remedies button")) == ["Move it into line"]
+  tab.click("Move it into line")
+  expect number_at(tab, 30, 10) == "" and tab.is_visible("Ready to walk")
+}
+
+test "nothing is offered when the handler is sent straight into the fence" {
+  tab = open_with(sketch(50, 40, [(:start, 9, 35), (:sit, 9, 0), (:finish, 30, 9)]))
+  expect tab.is_visible("1 thing to look at") and tab.count(css(".remedies button")) == 0
+}
+
+test "a finding's title chooses its sign" {
+  tab = open_with(samples.spot_the_mistakes())
+  tab.click("Choose Sign 4, Sit")
+  expect tab.value("Exercise") == "sit"
+}

@@ -3,6 +3,7 @@ import ./state/commands
 import ./views/findings { Findings }
 import ./views/inspector { Inspector }
 import ./views/plan { Plan }
+import ./views/running_order { RunningOrder }
 import ./views/sign_box { CarriedSign, SignBox }
 import ./views/top_bar { TopBar }
 
@@ -12,7 +13,7 @@ view Page() {
     <main class="workbench">
       <SignBox/>
       <div class="middle"><Plan/><Inspector/></div>
-      <div class="review"><Findings/></div>
+      <div class="review"><Findings/><RunningOrder/></div>
     </main>
     <CarriedSign/>
     <tooltips.Tooltips/>

@@ -90,7 +90,7 @@ fn problems_at(ring: Ring, stops: [Stop], props: [Prop], place: Size) -> List<Pr
     problems.push(if askew == 1 { :at_an_angle } else { :faces_away })
   }
 
-  if place > 0 and stop.from.distance_to(stop.sign.at) < shortest_walk { problems.push(:too_close) }
+  if place > 0 and stop.walk_length() < shortest_walk { problems.push(:too_close) }
   if not ring.holds(stop.stand()) { problems.push(:sign_outside) }
   if stop.cones().any(cone => not ring.holds(cone)) { problems.push(:cones_outside) }
   if clash(props, place) is some(other) { problems.push(:on_top_of(other)) }

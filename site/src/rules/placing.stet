@@ -61,11 +61,7 @@ pub fn add_ahead(edit course: Course, exercise: Exercise, number: Size) {
   stops = follow(course)
   (last, next) = (stops[number - 1], stops[number])
   is_last = number == course.finish_place()
-  room = if next.is_on_course and not is_last {
-    next.from.distance_to(next.sign.at) / 2
-  } else {
-    usual_walk
-  }
+  room = if next.is_on_course and not is_last { next.walk_length() / 2 } else { usual_walk }
 
   insert_facing_handler(
     edit course,
@@ -79,8 +75,7 @@ pub fn add_ahead(edit course: Course, exercise: Exercise, number: Size) {
 fn keep_finish_ahead(edit course: Course) {
   place = course.finish_place()
   finish = follow(course)[place]
-  is_in_reach =
-    finish.is_on_course and finish.from.distance_to(finish.sign.at) >= checks.shortest_walk
+  is_in_reach = finish.is_on_course and finish.walk_length() >= checks.shortest_walk
   if not is_in_reach { line_up(edit course, place) }
 }
 

@@ -14,6 +14,7 @@ pub const stand_ahead = 4 * foot
 // ended. `is_on_course` says whether the heading that they had there really leads to it.
 pub data Stop { sign: Sign, from: Point, is_on_course: Bool, arrival: Heading }
 
+pub fn Stop.walk_length(self) -> Int { @from.distance_to(@sign.at) }
 pub fn Stop.departure(self) -> Heading { @arrival.turned(@sign.exercise.turn) }
 
 // How far beyond its spot an exercise ends.

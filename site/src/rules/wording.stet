@@ -24,7 +24,7 @@ pub fn explain(verdicts: [Verdict], place: Size, problem: Problem, units: Units)
     :at_an_angle =>
       "It's at an angle to the handler, who comes from the {stop.arrival.opposite().label}."
     :too_close => {
-      walk = units.show(stop.from.distance_to(stop.sign.at))
+      walk = units.show(stop.walk_length())
       "The walk to it is only {walk}. A team needs {units.show(checks.shortest_walk)} to settle."
     }
     :sign_outside => "The sign would stand outside the ring."

@@ -61,3 +61,8 @@ pub fn press(key: KeyEvent) {
     :remove => editor.remove()
   }
 }
+
+// A control that uses the arrow keys itself calls this, so that they don't move a sign as well.
+pub fn keep_arrows(key: KeyEvent) {
+  if key.key.starts_with("Arrow") { key.stop_propagation() }
+}

@@ -60,3 +60,8 @@ pub fn remove() {
 }
 
 pub fn mend(place: Size, remedy: Remedy) { library.change(it => remedy.apply(edit it, place)) }
+
+pub fn renumber(id: Int, to: Size) {
+  from = @course.place_of(id) else return
+  library.change(it => it.renumber(from, to))
+}

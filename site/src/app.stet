@@ -1,3 +1,4 @@
+import widgets/dialog
 import widgets/tooltips
 import ./state/commands
 import ./views/findings { Findings }
@@ -16,6 +17,7 @@ view Page() {
       <div class="review"><Findings/><RunningOrder/></div>
     </main>
     <CarriedSign/>
+    <dialog.ConfirmDialog/>
     <tooltips.Tooltips/>
   </div>
 }

@@ -3,6 +3,8 @@ import json { Json }
 import ./course { Course }
 import ./samples
 
+pub const usual_name = "My course"
+
 pub data Shelf { courses: List<Course>, open: Size } where open < courses.size
 pub Shelf is Json
 
@@ -19,4 +21,25 @@ pub fn Shelf.save_edit(edit self, before: Course, after: Course) -> Bool {
   if @courses[@open] != before { return false }
   @courses[@open] = after
   true
+}
+
+// Adds a course and opens it. If its name is taken, it gets a number after that.
+pub fn Shelf.add(edit self, take course: Course) {
+  wanted = copy course.name
+  var number = 1
+  while @courses.any(other => other.name == course.name) {
+    number += 1
+    course.name = "{wanted} {number}"
+  }
+
+  @courses.push(course)
+  @open = @courses.size - 1
+}
+
+// The last course to go is replaced by an empty one in the same ring.
+pub fn Shelf.delete(edit self, course: Course) {
+  index = @courses.find(course) else return
+  if @courses.size == 1 { @courses.push(Course(usual_name, course.ring)) }
+  if index <= @open and @open > 0 { @open -= 1 }
+  _ = @courses.remove(index)
 }

@@ -1,4 +1,5 @@
 // Shows and reads lengths in the units that the instructor works in.
+import ./ring { Ring }
 
 // The map has a line for each unit, and a numbered one for every `ruler_step` of them. Signs are
 // moved in steps of `grid` units.
@@ -24,6 +25,8 @@ pub fn Units.number(self, length: Int) -> Text {
 }
 
 pub fn Units.show(self, length: Int) -> Text { "{@number(length)} {@symbol}" }
+
+pub fn Units.show_ring(self, ring: Ring) -> Text { "{@number(ring.width)} × {@show(ring.length)}" }
 
 expect Units.feet.show(120) == "10 ft" and Units.feet.show(30) == "2.5 ft"
 expect Units.meters.show(600) == "15.2 m"

@@ -49,6 +49,9 @@ fn available() -> List<Command<Deed>> {
 }
 
 pub fn press(key: KeyEvent) {
+  // An open menu finds its items by their first letters.
+  if not Window.find("[role=menu]", "role").is_empty() { return }
+
   match @listener.press(key, available()) else return {
     :cancel_drag => hand.cancel()
     :undo => library.undo_change()

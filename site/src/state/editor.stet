@@ -4,13 +4,12 @@ import ../rules/exercise { Exercise }
 import ../rules/geometry { Heading, Point, Turn }
 import ../rules/placing
 import ../rules/remedies { Remedy }
-import ../rules/units { Units }
 import ./hand
 import ./library
+import ./preferences
 
 var chosen_id: Int? = none
 
-pub live units = Units.feet
 pub live course = hand.preview
 pub live chosen_place = if @chosen_id is some(id) { @course.place_of(id) } else { none }
 pub live is_full = library.open_course.is_full()
@@ -35,8 +34,8 @@ pub fn nudge(heading: Heading) {
   place = @chosen_place else return
   at = @course.signs[place].at
   to = Point {
-    x: if heading.dx == 0 { at.x } else { @units.snap(at.x, steps: heading.dx.sign()) },
-    y: if heading.dy == 0 { at.y } else { @units.snap(at.y, steps: heading.dy.sign()) },
+    x: if heading.dx == 0 { at.x } else { preferences.units.snap(at.x, steps: heading.dx.sign()) },
+    y: if heading.dy == 0 { at.y } else { preferences.units.snap(at.y, steps: heading.dy.sign()) },
   }
 
   library.change(it => it.move(place, to))

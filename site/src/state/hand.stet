@@ -7,6 +7,7 @@ import ../rules/geometry { Point, foot }
 import ../rules/placing
 import ./editor
 import ./library
+import ./preferences
 
 // A new sign that's let go farther than this outside the fence goes back in the box.
 const verge = 2 * foot
@@ -95,7 +96,7 @@ pub fn cancel() {
 }
 
 fn on_grid(at: Point) -> Point {
-  Point { x: editor.units.snap(at.x), y: editor.units.snap(at.y) }
+  Point { x: preferences.units.snap(at.x), y: preferences.units.snap(at.y) }
 }
 
 // Converts a place in the window to inches from the ring's corner.

@@ -9,7 +9,9 @@ import ./hand
 live store = storage.slot("courses", Shelf.of_samples(), on.outside_change: start_afresh())
 var history = undo.History<Course>.new()
 
-pub live open_course = @store.value.courses[@store.value.open]
+pub live courses = @store.value.courses
+pub live open_index = @store.value.open
+pub live open_course = @courses[@open_index]
 pub live can_undo = @history.can_undo()
 pub live can_redo = @history.can_redo()
 
@@ -17,6 +19,22 @@ fn start_afresh() {
   @history.clear()
   hand.cancel()
   editor.deselect()
+}
+
+pub fn open(index: Size) {
+  // Another tab may have shortened the list.
+  @store.change(shelf => if index < shelf.courses.size { shelf.open = index })
+  start_afresh()
+}
+
+pub fn add(course: Course) {
+  @store.change(shelf => shelf.add(course))
+  start_afresh()
+}
+
+pub fn delete(course: Course) {
+  @store.change(shelf => shelf.delete(course))
+  start_afresh()
 }
 
 // Changes the open course, as one step for Undo.

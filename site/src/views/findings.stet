@@ -4,6 +4,7 @@ import ../rules/checks { Problem }
 import ../rules/remedies
 import ../rules/wording
 import ../state/editor
+import ../state/preferences
 
 pub view Findings() {
   <section class="findings" aria-label="Checks">
@@ -41,7 +42,7 @@ view Finding(place: Size, problem: Problem) {
     >
       {@title}
     </button>
-    <p>{wording.explain(editor.verdicts, place, problem, editor.units)}</p>
+    <p>{wording.explain(editor.verdicts, place, problem, preferences.units)}</p>
     if not @offers.is_empty() {
       <div class="remedies">
         for i, remedy in @offers key i {

@@ -3,6 +3,7 @@ import icons { Icon }
 import ../rules/exercise { Exercise, Family }
 import ../rules/route { Stop }
 import ../state/editor
+import ../state/preferences
 import ./card { CardIcon }
 
 pub view Inspector() {
@@ -16,7 +17,7 @@ pub view Inspector() {
 }
 
 view Controls(place: Size, stop: Stop) {
-  (sign, units) = (stop.sign, editor.units)
+  (sign, units) = (stop.sign, preferences.units)
   is_numbered = editor.course.is_numbered(place)
 
   <div class="which">

@@ -4,6 +4,7 @@ import ../rules/checks { Verdict }
 import ../rules/wording
 import ../state/editor
 import ../state/hand
+import ../state/preferences
 import ./floor { Floor }
 import ./map { Route, Station }
 import ./marks { Marks }
@@ -16,7 +17,7 @@ pub view Plan() {
       on.pointerdown={editor.deselect()}
       on.touchmove={if hand.drag.is_pressed { event.prevent_default() }}
     >
-      <Floor ring={editor.course.ring} units={editor.units}/>
+      <Floor ring={editor.course.ring} units={preferences.units}/>
       <Route verdicts={editor.verdicts}/>
       for place, verdict in editor.verdicts key verdict.stop.sign.id {
         <Piece place={place} verdict={verdict}/>

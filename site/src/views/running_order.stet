@@ -3,6 +3,7 @@ import extra/sortable { Sortable }
 import ../rules/course { Sign }
 import ../state/commands
 import ../state/editor
+import ../state/preferences
 import ./card { CardIcon }
 
 pub view RunningOrder() {
@@ -47,7 +48,7 @@ view Row(sign: Sign) {
     <CardIcon exercise={sign.exercise}/>
     <span class="name">{sign.exercise.label}</span>
     <span class="walk" title="The walk to this sign">
-      {editor.units.show(verdict.stop.walk_length())}
+      {preferences.units.show(verdict.stop.walk_length())}
     </span>
   </button>
 }

@@ -1,11 +1,16 @@
 // The bar along the top, which has what's done to a whole course.
 import icons { Icon }
+import ../rules/units { Units }
 import ../state/editor
 import ../state/library
+import ../state/preferences
+import ./course_menu { CourseMenu }
 
 pub view TopBar() {
   <header>
     <h1><Icon name={icons.dog}/><span>"Dog Rally Course Builder"</span></h1>
+    <CourseMenu/>
+    <UnitSwitch/>
     <div class="tools">
       <button
         class="ghost icon"
@@ -35,4 +40,18 @@ pub view TopBar() {
       </button>
     </div>
   </header>
+}
+
+view UnitSwitch() {
+  <div class="segmented" role="group" aria-label="Units">
+    for units in Units.all {
+      <button
+        aria-label={units.label}
+        aria-pressed={units == preferences.units}
+        on.click={preferences.set_units(units)}
+      >
+        {units.symbol}
+      </button>
+    }
+  </div>
 }

@@ -1,0 +1,86 @@
+// Chooses, creates, copies and deletes courses.
+import icons { Icon }
+import widgets/dialog
+import widgets/menus { Menu, MenuItem, RadioItem }
+import ../rules/course { Course }
+import ../rules/shelf
+import ../state/commands
+import ../state/library
+import ../state/preferences
+import ./course_form { CourseForm, Details }
+
+type Form = new_course | details
+
+pub view CourseMenu() {
+  var form: Form? = none
+  live ring = library.open_course.ring
+
+  <div class="course-menu" on.keydown={commands.keep_arrows(event)}>
+    <Menu aria-label="Courses">
+      view label() {
+        <span class="course-name">{library.open_course.name}</span>
+        <Icon name={icons.chevron_down}/>
+      }
+      for index, course in library.courses key index {
+        <RadioItem checked={index == library.open_index} on.click={library.open(index)}>
+          {course.name}
+        </RadioItem>
+      }
+      <hr/>
+      <MenuItem on.click={@form = :new_course}><Icon name={icons.plus}/>"New course…"</MenuItem>
+      <MenuItem on.click={@form = :details}>
+        <Icon name={icons.pencil}/>"Rename or resize…"
+      </MenuItem>
+      <MenuItem on.click={library.add(library.open_course)}>
+        <Icon name={icons.copy_icon}/>"Make a copy"
+      </MenuItem>
+      <MenuItem on.click={delete()}><Icon name={icons.trash_2}/>"Delete…"</MenuItem>
+    </Menu>
+    <button class="ghost ring-size" data-tip="Change the ring's size" on.click={@form = :details}>
+      <Icon name={icons.ruler}/>
+      {preferences.units.show_ring(@ring)}
+    </button>
+  </div>
+
+  open_form = @form else return
+
+  match open_form {
+    :new_course => <CourseForm
+      title="New course"
+      accept="Create"
+      first={Details { name: shelf.usual_name, ring: @ring }}
+      on.save={library.add(Course(value.name, value.ring))}
+      on.close={@form = none}
+    />
+    :details => <CourseForm
+      key={library.open_index}
+      title="Name and ring size"
+      accept="Save"
+      first={Details { name: library.open_course.name, ring: @ring }}
+      on.save={set_details(value)}
+      on.close={@form = none}
+    />
+  }
+}
+
+fn set_details(details: Details) {
+  library.change(it => {
+    it.name = details.name
+    it.resize(details.ring)
+  })
+}
+
+action delete() {
+  skip if running
+
+  doomed = library.open_course
+  question = "Delete “{doomed.name}”?"
+  if await dialog.confirm(
+    question,
+    detail: "This can't be undone.",
+    accept: "Delete",
+    is_destructive: true,
+  ) {
+    library.delete(doomed)
+  }
+}

@@ -1,0 +1,104 @@
+import test_tabs { BrowserTab, css, open_tab, role }
+import ../helpers { corner, findings, number_at, open_with }
+
+with test_tabs
+
+fn pick(tab: BrowserTab, item: Str) {
+  tab.click("Courses")
+  tab.click(item)
+}
+
+fn open_name(tab: BrowserTab) -> Text { tab.texts(css(".course-name"))[0] }
+
+test "a new course is empty and sound, and Undo can't reach back into the last one" {
+  tab = open_tab("/")
+  tab.click("Mirror")
+  pick(tab, "New course…")
+  tab.type("Name", " Puppies ")
+  tab.type("West to east (ft)", "30.5")
+  tab.click("Create")
+  expect open_name(tab) == "Puppies" and tab.is_visible("30.5 × 40 ft")
+  expect tab.is_visible("0 signs") and tab.is_visible("Ready to walk") and tab.is_disabled("Undo")
+  pick(tab, "Saturday novices")
+  expect number_at(tab, 4, 29) == "1"
+}
+
+test "a form with a mistake says so, and leaves nothing behind when it's canceled" {
+  tab = open_tab("/")
+  tab.click("50 × 40 ft")
+  for side in ["", "14", "151", "wide"] {
+    tab.type("North to south (ft)", side)
+    tab.click("Save")
+    expect tab.texts(role(:alert)) == ["Each side has to be from 15 to 150 ft."]
+  }
+
+  tab.type("North to south (ft)", "20")
+  tab.type("Name", " ")
+  tab.click("Save")
+  expect tab.is_visible("Give the course a name.")
+  tab.click("Cancel")
+  tab.click("50 × 40 ft")
+  expect tab.value("Name") == "Saturday novices" and tab.value("North to south (ft)") == "40"
+}
+
+test "a smaller ring brings signs in to its fence, and Undo puts them back" {
+  tab = open_with(corner())
+  tab.click("50 × 40 ft")
+  tab.type("West to east (ft)", "25")
+  tab.click("Save")
+  expect number_at(tab, 25, 10) == ""
+  tab.click("Undo")
+  expect number_at(tab, 30, 10) == "" and tab.is_visible("50 × 40 ft")
+}
+
+test "meters are used everywhere, and renaming in them doesn't round the ring" {
+  tab = open_tab("/")
+  tab.click("Meters")
+  tab.click("Mirror")
+  expect findings(tab) == ["The dog has only 0.6 m beside the fence, and needs 0.9 m."]
+  expect tab.texts(css(".plan .down")).join(" ") == "0 2 4 6 8 10 12"
+  tab.click("15.2 × 12.2 m")
+  tab.type("Name", "Sunday")
+  tab.click("Save")
+  tab.click("Feet")
+  expect open_name(tab) == "Sunday" and tab.is_visible("50 × 40 ft")
+}
+
+test "a copy gets a name of its own, and changes by itself" {
+  tab = open_with(corner())
+  pick(tab, "Make a copy")
+  tab.click("Mirror")
+  expect open_name(tab) == "Sketch 2"
+  pick(tab, "Sketch")
+  expect number_at(tab, 5, 10) == "1"
+}
+
+test "deleting asks first, and the last course is replaced by an empty one" {
+  tab = open_with(corner())
+  pick(tab, "Delete…")
+  tab.click("Cancel")
+  expect open_name(tab) == "Sketch"
+  pick(tab, "Delete…")
+  tab.click("Delete")
+  expect open_name(tab) == "My course" and tab.is_visible("0 signs")
+}
+
+test "the course that was asked about is deleted, even if another tab has opened a different one" {
+  (tab, other) = (open_tab("/"), open_tab("/"))
+  pick(tab, "Delete…")
+  pick(other, "Spot the mistakes")
+  tab.click("Delete")
+  expect open_name(tab) == "Spot the mistakes"
+  tab.click("Courses")
+  expect tab.texts(role(:menuitemradio)) == ["Cones and circles", "Spot the mistakes"]
+}
+
+test "keys that are pressed in the menu don't change the course" {
+  tab = open_with(corner())
+  tab.focus("Sign 1, Right Turn")
+  tab.click("Courses")
+  for key in ["down", "right", "m", "r", "delete", "escape"] { tab.press(key) }
+  expect tab.is_disabled("Undo")
+  tab.press("m")
+  expect tab.is_enabled("Undo")
+}

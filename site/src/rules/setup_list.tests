@@ -1,0 +1,23 @@
+import ./sketch { sketch }
+
+test "the list for a spiral, a drift and a weave, in paces of three feet" {
+  course = sketch(70, 40, [
+    (:start, 6, 37), (:spiral_right, 6, 28), (:weave_once, 18, 21), (:left_turn, 57, 21),
+    (:finish, 57, 21),
+  ])
+  list = steps(course.ring, checks.check(course), :feet, 36)
+  expect list.map(step => step.number) == ["", "1", "2", "3", ""]
+  expect list.map(step => step.directions) == [
+    "From the south-west corner, 2 paces east, then 1 pace north.",
+    "From the starting spot, 3 paces north.",
+    "From spot 1, 3 paces north, then 4 paces east, then ½ pace south.",
+    "From spot 2, 13 paces east.",
+    "Stay at spot 3.",
+  ]
+  expect list[..4].map(step => step.standing) == [
+    "1 pace east, facing south.",
+    "1 pace east, facing south. 3 cones north of the spot, one every 2 paces.",
+    "1 pace south, facing west. 4 cones east of the spot, one every 2 paces.",
+    "1½ paces east, facing west.",
+  ]
+}

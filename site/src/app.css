@@ -1,4 +1,7 @@
-.app { display: grid; grid-template: auto minmax(0, 1fr) / minmax(0, 1fr); height: 100dvh }
+@media screen {
+  .app { display: grid; grid-template: auto minmax(0, 1fr) / minmax(0, 1fr); height: 100dvh }
+  main, .screen { display: grid; grid-template: minmax(0, 1fr) / minmax(0, 1fr); margin: 0; padding: 0 }
+}
 
 .workbench { display: grid; grid-template: "signs middle review" minmax(0, 1fr) / auto minmax(0, 1fr) 18.5rem }
 .middle { grid-area: middle; display: grid; grid-template: minmax(0, 1fr) auto / minmax(0, 1fr) }
@@ -12,4 +15,8 @@
   overflow-y: auto;
   border-inline-start: 1px solid var(--border);
   background: var(--card);
+}
+
+@media print {
+  .workbench { display: none }
 }

@@ -1,9 +1,12 @@
 import widgets/dialog
+import widgets/tabs
 import widgets/tooltips
 import ./state/commands
+import ./state/screen
 import ./views/findings { Findings }
 import ./views/inspector { Inspector }
 import ./views/plan { Plan }
+import ./views/print_preview { PrintPreview }
 import ./views/running_order { RunningOrder }
 import ./views/sign_box { CarriedSign, SignBox }
 import ./views/top_bar { TopBar }
@@ -11,13 +14,22 @@ import ./views/top_bar { TopBar }
 view Page() {
   <div class="app" on.keydown={commands.press(event)}>
     <TopBar/>
-    <main class="workbench">
-      <SignBox/>
-      <div class="middle"><Plan/><Inspector/></div>
-      <div class="review"><Findings/><RunningOrder/></div>
+    <main>
+      <tabs.Panel id="screens" class="screen">
+        if screen.showing == :ring { <Workbench/> }
+        <PrintPreview/>
+      </tabs.Panel>
     </main>
     <CarriedSign/>
     <dialog.ConfirmDialog/>
     <tooltips.Tooltips/>
+  </div>
+}
+
+view Workbench() {
+  <div class="workbench">
+    <SignBox/>
+    <div class="middle"><Plan/><Inspector/></div>
+    <div class="review"><Findings/><RunningOrder/></div>
   </div>
 }

@@ -26,6 +26,13 @@ pub fn Units.number(self, length: Int) -> Text {
 
 pub fn Units.show(self, length: Int) -> Text { "{@number(length)} {@symbol}" }
 
+pub fn Units.show_short(self, length: Int) -> Text {
+  match self {
+    :feet => "{length} in"
+    :meters => "{(F64(length) * 2.54).to_fixed(0)} cm"
+  }
+}
+
 pub fn Units.show_ring(self, ring: Ring) -> Text { "{@number(ring.width)} × {@show(ring.length)}" }
 
 expect Units.feet.show(120) == "10 ft" and Units.feet.show(30) == "2.5 ft"

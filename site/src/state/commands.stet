@@ -4,6 +4,7 @@ import ../rules/geometry { Heading, Turn }
 import ./editor
 import ./hand
 import ./library
+import ./screen
 
 pub type Deed =
   | cancel_drag
@@ -44,7 +45,7 @@ fn available() -> List<Command<Deed>> {
     return [Command { id: :cancel_drag, label: "Cancel", keys: "escape" }]
   }
 
-  if editor.chosen_place is none { return for_course }
+  if editor.chosen_place is none or screen.showing != :ring { return for_course }
   for_course + for_chosen_sign + [mac_remove]
 }
 

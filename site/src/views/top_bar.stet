@@ -1,9 +1,12 @@
 // The bar along the top, which has what's done to a whole course.
 import icons { Icon }
+import widgets/tabs
 import ../rules/units { Units }
+import ../state/commands
 import ../state/editor
 import ../state/library
 import ../state/preferences
+import ../state/screen { Screen }
 import ./course_menu { CourseMenu }
 
 pub view TopBar() {
@@ -38,6 +41,17 @@ pub view TopBar() {
         <Icon name={icons.flip_horizontal_2}/>
         "Mirror"
       </button>
+    </div>
+    <div class="screens" on.keydown={commands.keep_arrows(event)}>
+      <tabs.Tabs
+        id="screens"
+        aria-label="Screens"
+        items={Screen.all}
+        selected={screen.showing}
+        on.select={screen.show(value)}
+      >
+        view label(choice) { {choice.label} }
+      </tabs.Tabs>
     </div>
   </header>
 }

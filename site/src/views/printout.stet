@@ -1,0 +1,95 @@
+// The two sheets that are printed: a map for the class, and a setup list for the instructor.
+import extra/data_table
+import ../rules/checks { Verdict }
+import ../rules/course { Course, most_signs }
+import ../rules/setup_list { Step }
+import ../rules/wording
+import ../state/library
+import ../state/preferences
+import ./card { CardIcon }
+import ./floor { Floor }
+import ./map { Route, Station }
+
+pub view Printout() {
+  live verdicts = checks.check(library.open_course)
+
+  <MapSheet course={library.open_course} verdicts={@verdicts}/>
+  <SetupSheet course={library.open_course} verdicts={@verdicts}/>
+}
+
+view MapSheet(course: Course, verdicts: [Verdict]) {
+  <article class="paper light">
+    <header>
+      <h2>{course.name}</h2>
+      <p>
+        "{preferences.units.show_ring(course.ring)} ring, {course.numbered_count().with_noun("sign", "signs")}"
+      </p>
+    </header>
+    <svg class="map" viewBox={floor.view_box(course.ring)} role="img" aria-label="Course map">
+      <Floor ring={course.ring} units={preferences.units}/>
+      <Route verdicts={verdicts}/>
+      for place in 0..verdicts.size { <Station verdicts={verdicts} place={place}/> }
+    </svg>
+    <ul class="key">
+      for number in 1..course.finish_place() {
+        <li><b>"{number}"</b>" {course.signs[number].exercise.label}"</li>
+      }
+    </ul>
+  </article>
+}
+
+// One page of the table holds the longest course.
+const whole_list = data_table.Query { page_size: most_signs + 2 }
+
+const columns: List<data_table.Column> = [
+  data_table.column("number", "No.", sortable: false),
+  data_table.column("exercise", "Sign", sortable: false),
+  data_table.column("directions", "Pace to its spot", sortable: false),
+  data_table.column("standing", "From there, stand it", sortable: false),
+  data_table.column("from_west", "Spot from west", sortable: false, numeric: true),
+  data_table.column("from_north", "Spot from north", sortable: false, numeric: true),
+]
+
+view SetupSheet(course: Course, verdicts: [Verdict]) {
+  live steps = setup_list.steps(course.ring, verdicts, preferences.units, preferences.pace)
+  live table = data_table.table(@steps, step => "{step.id}", columns, query: whole_list)
+  live cones = course.signs.sum(sign => sign.exercise.cones)
+
+  <article class="paper light setup">
+    <header>
+      <h2>"Setting up {course.name}"</h2>
+      <p>
+        "Bring {course.signs.size} sign holders and {@cones} cones. One pace is {preferences.units.show_short(preferences.pace)}."
+      </p>
+    </header>
+    <Unmended verdicts={verdicts}/>
+    <data_table.Table table={@table} label="Setup list">
+      view cell(step, field) {
+        match field {
+          "exercise" => <span class="sign">
+            <CardIcon exercise={step.exercise}/><b>{step.exercise.label}</b>
+          </span>
+          else => "{@table.cell_text(step, field)}"
+        }
+      }
+    </data_table.Table>
+  </article>
+}
+
+// A course that has problems can be printed, but not without them.
+view Unmended(verdicts: [Verdict]) {
+  if verdicts.all(verdict => verdict.problems.is_empty()) { return }
+
+  <div class="unmended">
+    <strong>"Still to look at"</strong>
+    <ul>
+      for place, verdict in verdicts key place {
+        for i, problem in verdict.problems key i {
+          <li>
+            "{wording.title(verdicts, place)}: {wording.explain(verdicts, place, problem, preferences.units)}"
+          </li>
+        }
+      }
+    </ul>
+  </div>
+}

@@ -7,6 +7,7 @@ import ../rules/remedies { Remedy }
 import ./hand
 import ./library
 import ./preferences
+import ./walkthrough
 
 var chosen_id: Int? = none
 
@@ -18,7 +19,11 @@ pub live problem_count = @verdicts.sum(verdict => verdict.problems.size)
 
 pub fn mirror() { library.change(it => it = it.mirrored()) }
 
-pub fn select(id: Int) { @chosen_id = id }
+pub fn select(id: Int) {
+  walkthrough.stop()
+  @chosen_id = id
+}
+
 pub fn deselect() { @chosen_id = none }
 
 // Adds a sign after the chosen one, or else last, and chooses it.

@@ -12,6 +12,7 @@
 
 p { margin: 0 }
 .which { display: flex; align-items: center; gap: 0.6rem; white-space: nowrap }
+.caption { --card-size: 2.8rem; margin: auto; font-size: 1.2rem }
 select { width: auto }
 .facts { display: grid; flex: 1; font-size: 0.8rem; line-height: 1.3; color: var(--muted-foreground) }
 .buttons { display: flex; gap: 0.3rem }

@@ -2,13 +2,22 @@
 import icons { Icon }
 import ../rules/exercise { Exercise, Family }
 import ../rules/route { Stop }
+import ../rules/wording
 import ../state/editor
 import ../state/preferences
+import ../state/walkthrough
 import ./card { CardIcon }
 
 pub view Inspector() {
+  live walking_to = walkthrough.pose?.place
+
   <section class="inspector" aria-label="Chosen sign" tabindex="-1">
-    if editor.chosen_place is some(place) {
+    if @walking_to is some(place) and editor.course.signs.get(place) is some(sign) {
+      <div class="which caption">
+        <CardIcon exercise={sign.exercise}/>
+        <strong>{wording.title(editor.verdicts, place)}</strong>
+      </div>
+    } else if editor.chosen_place is some(place) {
       <Controls place={place} stop={editor.verdicts[place].stop}/>
     } else {
       <Legend/>

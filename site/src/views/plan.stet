@@ -8,6 +8,7 @@ import ../state/preferences
 import ./floor { Floor }
 import ./map { Route, Station }
 import ./marks { Marks }
+import ./team { Team }
 
 pub view Plan() {
   <Zoomable label="The ring" fills={true} most={4.0} class="ring-frame">
@@ -23,6 +24,7 @@ pub view Plan() {
         <Piece place={place} verdict={verdict}/>
       }
       <Marks ring={editor.course.ring} verdicts={editor.verdicts}/>
+      <Team/>
     </svg>
   </Zoomable>
 }

@@ -10,6 +10,7 @@ header {
 
 h1 { display: flex; align-items: center; gap: 0.5rem; margin: 0 0.75rem 0 0; font-size: 1.1rem; color: var(--primary-text) }
 .tools { display: flex; gap: 0.25rem; margin-inline-start: auto }
+.walk { min-width: 6rem }
 
 @media print {
   header { display: none }

@@ -7,6 +7,7 @@ import ../state/editor
 import ../state/library
 import ../state/preferences
 import ../state/screen { Screen }
+import ../state/walkthrough
 import ./course_menu { CourseMenu }
 
 pub view TopBar() {
@@ -41,6 +42,7 @@ pub view TopBar() {
         <Icon name={icons.flip_horizontal_2}/>
         "Mirror"
       </button>
+      <WalkButton/>
     </div>
     <div class="screens" on.keydown={commands.keep_arrows(event)}>
       <tabs.Tabs
@@ -68,4 +70,16 @@ view UnitSwitch() {
       </button>
     }
   </div>
+}
+
+view WalkButton() {
+  live is_walking = walkthrough.pose is not none
+
+  <button
+    class="primary walk"
+    on.click={if @is_walking { walkthrough.stop() } else { walkthrough.play() }}
+  >
+    <Icon name={if @is_walking { icons.square } else { icons.paw_print }}/>
+    if @is_walking { "Stop" } else { "Walk it" }
+  </button>
 }

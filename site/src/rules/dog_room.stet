@@ -45,20 +45,27 @@ pub fn approach(stop: Stop) -> Stretch {
 
 // Where the handler goes during a sign's exercise.
 pub fn workings(stop: Stop) -> List<Stretch> {
-  exercise = stop.sign.exercise
-  if exercise.cones == 0 { return pivot(stop) }
+  if stop.sign.exercise.cones == 0 { pivot(stop) } else { among_cones(stop) }
+}
 
-  is_clockwise = exercise != :spiral_left
+// These stretches bound the curve that the handler really walks.
+fn among_cones(stop: Stop) -> List<Stretch> {
+  is_clockwise = stop.sign.exercise != :spiral_left
   sides = lap(stop, is_clockwise)
-  way_in = Stretch { from: stop.sign.at, to: sides[0].from, heading: stop.arrival }
+  bend = if is_clockwise { 1 } else { -1 }
+  circuit = sides.flat_map(side => [side, standing(side.to, side.heading.turned(bend))])
+  (out, back) = (sides[0], sides[2])
+
+  way_in = Stretch { from: stop.sign.at, to: out.from, heading: stop.arrival }
+  middle = Stretch { ..way_in, to: stop.cones()[stop.sign.exercise.cones - 1] }
+  other_side = Stretch { from: back.to, to: back.from, heading: stop.arrival }
   leaving = standing(stop.exit(), stop.departure())
-  way_back = Stretch { ..leaving, from: sides[2].to }
-  corners =
-    sides.map(side => standing(side.to, side.heading.turned(if is_clockwise { 1 } else { -1 })))
-  match exercise {
-    :weave_once => [way_in, sides[0], Stretch { ..leaving, from: sides[0].to }]
-    :weave_twice => [way_in, sides[0], corners[0], sides[1], corners[1], sides[2], way_back]
-    else => [way_in] + [0, 1, 2, 3].flat_map(i => [sides[i], corners[i]]) + [leaving]
+  match stop.sign.exercise {
+    :weave_once => [middle, other_side, way_in, out, Stretch { ..leaving, from: out.to }]
+    :weave_twice =>
+      [middle, other_side, way_in] + circuit[..5] + [Stretch { ..leaving, from: back.to }]
+    :spiral_right => [middle, other_side, way_in] + circuit + [leaving]
+    else => [way_in] + circuit + [leaving]
   }
 }
 

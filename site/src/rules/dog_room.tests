@@ -81,3 +81,16 @@ test "the dog needs room between a sign's spot and its first cone" {
   pinch = tightest(Ring { width: 600, length: 720 }, [stray], 1, stops[1])
   expect pinch?.room == 6
 }
+
+test "a sign that stands anywhere among the cones is in the way" {
+  exercise = each(Exercise.all.filter(it => it.cones > 0))
+  stops = route.follow(sketch(50, 60, [(:start, 20, 56), (exercise, 20, 48), (:finish, 20, 5)]))
+  stray = Prop {
+    at: Point { x: 240 + each(-24, -12, 0, 12, 24), y: 396 },
+    owner: 2,
+    obstacle: :sign(2),
+  }
+
+  pinch = tightest(Ring { width: 600, length: 720 }, [stray], 1, stops[1])
+  expect pinch?.obstacle == :sign(2)
+}

@@ -1,5 +1,6 @@
 import widgets/dialog
 import widgets/tabs
+import widgets/toasts
 import widgets/tooltips
 import ./state/commands
 import ./state/screen
@@ -22,6 +23,7 @@ view Page() {
     </main>
     <CarriedSign/>
     <dialog.ConfirmDialog/>
+    <toasts.ToastList/>
     <tooltips.Tooltips/>
   </div>
 }

@@ -1,10 +1,12 @@
 // Chooses, creates, copies and deletes courses.
 import icons { Icon }
+import uploads
 import widgets/dialog
 import widgets/menus { Menu, MenuItem, RadioItem }
 import ../rules/course { Course }
 import ../rules/shelf
 import ../state/commands
+import ../state/course_files
 import ../state/library
 import ../state/preferences
 import ./course_form { CourseForm, Details }
@@ -34,8 +36,20 @@ pub view CourseMenu() {
       <MenuItem on.click={library.add(library.open_course)}>
         <Icon name={icons.copy_icon}/>"Make a copy"
       </MenuItem>
+      <MenuItem on.click={course_files.download()}>
+        <Icon name={icons.download}/>"Download as a file"
+      </MenuItem>
       <MenuItem on.click={delete()}><Icon name={icons.trash_2}/>"Delete…"</MenuItem>
     </Menu>
+    <uploads.FileButton
+      class="ghost icon"
+      aria-label="Open a course file"
+      data-tip="Open a course file"
+      accept=".json"
+      on.files={for file in value { course_files.open(file) }}
+    >
+      <Icon name={icons.folder_open}/>
+    </uploads.FileButton>
     <button class="ghost ring-size" data-tip="Change the ring's size" on.click={@form = :details}>
       <Icon name={icons.ruler}/>
       {preferences.units.show_ring(@ring)}

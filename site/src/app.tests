@@ -50,3 +50,11 @@ test "a tab that slept through a change doesn't overwrite it" {
   tab.click("Mirror")
   expect number_at(tab, 6, 40) == "1" and tab.is_disabled("Undo")
 }
+
+test "the help gives the distances that the checks use" {
+  tab = open_tab("/")
+  tab.click("Help")
+  expect tab.is_visible("The dog has 3 ft on the handler's left, in turns and weaves too.")
+  tab.click("Close")
+  expect tab.count(css("dialog")) == 0
+}

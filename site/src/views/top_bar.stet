@@ -9,6 +9,7 @@ import ../state/preferences
 import ../state/screen { Screen }
 import ../state/walkthrough
 import ./course_menu { CourseMenu }
+import ./help { Help }
 
 pub view TopBar() {
   <header>
@@ -16,6 +17,7 @@ pub view TopBar() {
     <CourseMenu/>
     <UnitSwitch/>
     <div class="tools">
+      <Help/>
       <button
         class="ghost icon"
         aria-label="Undo"

@@ -1,0 +1,63 @@
+// The Help button, and its dialog.
+import icons { Icon }
+import widgets/dialog
+import widgets/shortcuts
+import ../rules/checks
+import ../rules/decoys
+import ../rules/dog_room
+import ../rules/route
+import ../state/commands
+import ../state/preferences
+
+pub view Help() {
+  var is_open = false
+
+  <button class="ghost icon" aria-label="Help" data-tip="Help" on.click={@is_open = true}>
+    <Icon name={icons.circle_question_mark}/>
+  </button>
+  if @is_open {
+    <dialog.Dialog class="help" aria-label="How it works" on.close={@is_open = false}>
+      <header>
+        <h2>"How it works"</h2>
+        <button class="ghost icon" aria-label="Close" on.click={@is_open = false}>
+          <Icon name={icons.x}/>
+        </button>
+      </header>
+      <div class="parts">
+        <Guide/>
+        <div>
+          <h3>"Keys"</h3>
+          <shortcuts.Sheet commands={commands.for_course}/>
+          <h3>"With a sign chosen"</h3>
+          <shortcuts.Sheet commands={commands.for_chosen_sign}/>
+        </div>
+      </div>
+    </dialog.Dialog>
+  }
+}
+
+view Guide() {
+  units = preferences.units
+  (drift, room) = (units.show(route.drift), units.show(dog_room.needed))
+  (sight, gap) = (units.show(decoys.field_of_view), units.show(checks.shortest_walk))
+
+  <div>
+    <h3>"Adding signs"</h3>
+    <p>
+      "Drop a sign on the handler's line to insert it there, or anywhere else to make it the last. "
+      "Click one to add it straight after the chosen sign. On a touch screen, hold it to lift it."
+    </p>
+    <p>
+      "The number marks the spot where the team does the exercise. The sign itself stands on the "
+      "handler's right, or ahead of them at a turn."
+    </p>
+    <h3>"What's checked"</h3>
+    <ul>
+      <li>"Each spot is within {drift} of the line that the last sign leads along."</li>
+      <li>"Each sign faces the arriving handler."</li>
+      <li>"The dog has {room} on the handler's left, in turns and weaves too."</li>
+      <li>"No wrong sign can be read first, within {sight} of the line."</li>
+      <li>"Exercises are at least {gap} apart, and everything fits in the ring."</li>
+    </ul>
+  </div>
+}

@@ -17,6 +17,14 @@
   background: var(--card);
 }
 
+/* On a narrow screen, the parts go one under another, and the page scrolls. */
+@media screen and (width < 62rem) {
+  .app { height: auto }
+  .workbench { grid-template: "signs" auto "middle" auto "review" auto / minmax(0, 1fr) }
+  .middle { grid-template-rows: min(95vw, 62dvh) auto }
+  .review { border-inline-start: 0; border-top: 1px solid var(--border) }
+}
+
 @media print {
   .workbench { display: none }
 }

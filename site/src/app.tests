@@ -58,3 +58,20 @@ test "the help gives the distances that the checks use" {
   tab.click("Close")
   expect tab.count(css("dialog")) == 0
 }
+
+test "both screens fit a phone, a tablet and a laptop, and choosing a sign doesn't move the ring" {
+  tab = open_tab("/")
+  tab.resize(each(360, 820, 1024, 1280), 800)
+  floor = tab.bounding_box(css(".plan .floor"))
+  tab.focus("Sign 10, Down")
+  expect tab.bounding_box(css(".plan .floor")) == floor
+  expect not tab.overflows_horizontally(css("html, .review, .inspector"))
+  tab.click("Print")
+  expect not tab.overflows_horizontally(css("html, .paper"))
+}
+
+test "random use doesn't break the page" {
+  set_time_limit(120s)
+  tab = open_tab("/")
+  tab.run_random_steps(80)
+}

@@ -40,6 +40,6 @@ pub fn Remedy.label(self, place: Size) -> Text {
   match self {
     :face_handler => "Turn it to the handler"
     :line_up => "Move it into line"
-    :swap_last(exercise) => "Make sign {place - 1} {exercise.label}"
+    :swap_last(exercise) => "Change sign {place - 1} to {exercise.label}"
   }
 }

@@ -8,7 +8,7 @@ with test_tabs
 test "a backward sign and a turn the wrong way are each mended by a click" {
   tab = open_with(samples.spot_the_mistakes())
   tab.click("Turn it to the handler")
-  tab.click("Make sign 8 270° Left")
+  tab.click("Change sign 8 to 270° Left")
   expect tab.texts(css(".findings .title")) == ["Sign 1, Right Turn", "Sign 1, Right Turn"]
 }
 

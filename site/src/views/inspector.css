@@ -23,3 +23,9 @@ li { display: flex; align-items: center; gap: 0.4rem; margin: 0; font-size: 0.8r
 .line { width: 1.2rem; height: 2px; background: var(--route) }
 .lane { width: 1.2rem; height: 0.7rem; background: var(--lane); opacity: 0.45 }
 .pointer { width: 0.9rem; height: 0.5rem; background: var(--route); clip-path: polygon(0 0, 100% 0, 50% 100%) }
+
+@media (width < 38rem), (62rem <= width < 70rem) {
+  .inspector { flex-wrap: wrap; align-content: center; gap: 0.3rem; height: 6rem; padding: 0 0.6rem }
+  .buttons { margin-inline-start: auto }
+  .facts { order: 1; flex-basis: 100% }
+}

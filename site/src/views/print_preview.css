@@ -2,7 +2,7 @@
   .print-preview {
     display: grid;
     grid-template-columns: minmax(0, 52rem);
-    justify-content: center;
+    place-content: start center;
     gap: 1.5rem;
     padding: 1.5rem 0.75rem;
     overflow-y: auto;

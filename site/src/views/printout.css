@@ -1,4 +1,4 @@
-.paper { --turf: #fff; background: #fff; color: #1b2228 }
+.paper { --turf: #fff; --background: #fff; background: #fff; color: #1b2228 }
 
 @media screen {
   .paper { padding: clamp(1rem, 4vw, 2.5rem); border-radius: 3px; box-shadow: 0 1px 8px #0003 }
@@ -9,6 +9,7 @@ h2 { margin: 0; font: 700 1.6rem var(--font-heading); overflow-wrap: anywhere }
 header p { margin: 0.2rem 0 0; color: #535d63 }
 
 .map { display: block; width: 100%; max-height: 165mm }
+.caption { margin: 0; color: #535d63; font-size: 0.8rem; text-align: center }
 .key { columns: 8rem; margin: 1rem 0 0; padding: 0; list-style: none }
 .key li { margin: 0; line-height: 1.7 }
 .key b { display: inline-block; width: 1.6em; margin-inline-end: 0.3em; text-align: end }

@@ -30,6 +30,10 @@ view MapSheet(course: Course, verdicts: [Verdict]) {
       <Route verdicts={verdicts}/>
       for place in 0..verdicts.size { <Station verdicts={verdicts} place={place}/> }
     </svg>
+    <p class="caption">
+      "A number marks the handler's spot. A sign faces the way of its pointer. "
+      "The shading is the dog's side."
+    </p>
     <ul class="key">
       for number in 1..course.finish_place() {
         <li><b>"{number}"</b>" {course.signs[number].exercise.label}"</li>

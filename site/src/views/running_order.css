@@ -10,7 +10,7 @@ p { margin: 0; font-size: 0.85rem }
   display: flex;
   align-items: center;
   gap: 0.5rem;
-  width: 100%;
+  flex: 1;
   padding: 0.2rem 0.4rem;
   border-radius: var(--radius);
   font-size: 0.85rem;

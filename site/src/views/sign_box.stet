@@ -1,4 +1,5 @@
 // The box of signs, from which one is dragged into the ring or added by a click.
+import ../rules/course { most_signs }
 import ../rules/exercise { Exercise, Family }
 import ../state/editor
 import ../state/hand
@@ -10,6 +11,9 @@ pub view SignBox() {
     aria-label="Signs"
     on.touchmove={if hand.drag.is_lifted { event.prevent_default() }}
   >
+    if editor.is_full {
+      <p class="full">"This course is full, at {most_signs} signs."</p>
+    }
     for family in Family.all if family != :ends {
       <div class="family">
         <h2>{family.label}</h2>

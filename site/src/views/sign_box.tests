@@ -52,7 +52,7 @@ test "a full course takes no more signs" {
   for east in 0..48 { course.insert(1, :sit, feet(east, 30), :south) }
   tab = open_with(course)
   tab.click("Add Sit")
-  expect tab.is_disabled("Add Sit")
+  expect tab.is_disabled("Add Sit") and tab.is_visible("This course is full, at 50 signs.")
   tab.point_at(css(".family", showing: "Halts"), 20.0, 40.0)
   tab.pointer_down()
   point_to(tab, 20, 20)

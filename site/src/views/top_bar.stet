@@ -38,11 +38,12 @@ pub view TopBar() {
       </button>
       <button
         class="ghost"
+        aria-label="Mirror"
         data-tip="Flip the course, and swap its left and right turns"
         on.click={editor.mirror()}
       >
         <Icon name={icons.flip_horizontal_2}/>
-        "Mirror"
+        <span class="word">"Mirror"</span>
       </button>
       <WalkButton/>
     </div>

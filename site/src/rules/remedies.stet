@@ -1,24 +1,36 @@
 // The changes that would mend a problem in one step.
 import ./checks { Problem }
 import ./course { Course }
+import ./dog_room { Pinch }
 import ./exercise { Exercise }
+import ./geometry { Heading, Point, foot }
 import ./placing
 import ./route { follow }
 
-// `swap_last` gives the sign before this one another exercise.
-pub type Remedy = face_handler | line_up | swap_last(Exercise)
+pub type Remedy =
+  | face_handler
+  | line_up
+  | set_off(Heading)
+  | swap_last(Exercise)  // Gives the sign before this one another exercise.
+  | move_aside(place: Size, to: Point)
 
 pub fn offered(course: Course, place: Size, problem: Problem) -> List<Remedy> {
   match problem {
     :faces_away | :at_an_angle => [:face_handler]
     :off_course =>
       ways_back(course, place).filter(remedy => is_put_on_course(course, place, remedy))
+    :dog_squeezed(pinch) => if way_to_make_room(course, place, pinch) is some(way) {
+      [way]
+    } else {
+      []
+    }
     else => []
   }
 }
 
 // The usual reason for a miss is a turn that's the wrong way round, so that's tried first.
 fn ways_back(course: Course, place: Size) -> List<Remedy> {
+  if place == 1 { return [:set_off(follow(course)[1].arrival), :line_up] }
   last = course.signs[place - 1].exercise
   if last.mirrored() == last { [:line_up] } else { [:swap_last(last.mirrored()), :line_up] }
 }
@@ -28,18 +40,46 @@ fn is_put_on_course(take course: Course, place: Size, remedy: Remedy) -> Bool {
   follow(course)[place].is_on_course
 }
 
+// Tries moving the sign that's in the way out past the dog, and then over to the handler's right.
+// A fence won't move, so there the team's own sign has to.
+fn way_to_make_room(course: Course, place: Size, pinch: Pinch) -> Remedy? {
+  lacking = dog_room.needed - pinch.room
+  mover = match pinch.obstacle {
+    :fence => place
+    :sign(other) | :cone(other) => other
+  }
+
+  leftward: List<Int> = if mover == place {
+    [-lacking]
+  } else {
+    [lacking, -pinch.room - 2 * foot, -pinch.room - foot]
+  }
+
+  spots = leftward.map(inches => course.signs[mover].at.moved(pinch.heading.left(), inches))
+  :move_aside(
+    mover,
+    try spots.first_where(to => makes_room(course, place, pinch, :move_aside(mover, to))),
+  )
+}
+
+fn makes_room(take course: Course, place: Size, pinch: Pinch, remedy: Remedy) -> Bool {
+  before = follow(course)
+  remedy.apply(edit course, place)
+  stops = follow(course)
+  for i, stop in stops {
+    if before[i].is_on_course and not stop.is_on_course { return false }
+  }
+
+  dog_room.tightest(course.ring, dog_room.props(stops), place, stops[place])?.obstacle
+    != pinch.obstacle
+}
+
 pub fn Remedy.apply(self, edit course: Course, place: Size) {
   match self {
     :face_handler => placing.face_handler(edit course, place)
     :line_up => placing.line_up(edit course, place)
+    :set_off(heading) => course.face(0, heading.opposite())
+    :move_aside(mover, to) => course.move(mover, to)
     :swap_last(exercise) => course.set_exercise(place - 1, exercise)
-  }
-}
-
-pub fn Remedy.label(self, place: Size) -> Text {
-  match self {
-    :face_handler => "Turn it to the handler"
-    :line_up => "Move it into line"
-    :swap_last(exercise) => "Change sign {place - 1} to {exercise.label}"
   }
 }

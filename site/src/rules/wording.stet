@@ -1,6 +1,7 @@
 // Puts the checks' findings into an instructor's words.
 import ./checks { Problem, Verdict }
 import ./dog_room { Obstacle, Pinch }
+import ./remedies { Remedy }
 import ./units { Units }
 
 // What to call a sign in the middle of a sentence.
@@ -62,5 +63,16 @@ fn obstacle_name(verdicts: [Verdict], obstacle: Obstacle) -> Text {
     :fence => "the fence"
     :sign(place) => name(verdicts, place)
     :cone(place) => "a cone of {name(verdicts, place)}"
+  }
+}
+
+// The words on a remedy's button.
+pub fn offer(verdicts: [Verdict], place: Size, remedy: Remedy) -> Text {
+  match remedy {
+    :face_handler => "Turn it to the handler"
+    :line_up => "Move it into line"
+    :set_off(heading) => "Start off {heading.label}"
+    :swap_last(exercise) => "Change sign {place - 1} to {exercise.label}"
+    :move_aside(mover, _) => "Move {name(verdicts, mover)} aside"
   }
 }

@@ -46,7 +46,9 @@ view Finding(place: Size, problem: Problem) {
     if not @offers.is_empty() {
       <div class="remedies">
         for i, remedy in @offers key i {
-          <button class="small" on.click={editor.mend(place, remedy)}>{remedy.label(place)}</button>
+          <button class="small" on.click={editor.mend(place, remedy)}>
+            {wording.offer(editor.verdicts, place, remedy)}
+          </button>
         }
       </div>
     }

@@ -1,5 +1,5 @@
 import test_tabs { css }
-import ../helpers { corner, number_at, open_with }
+import ../helpers { corner, findings, number_at, open_with }
 import ../rules/samples
 import ../rules/sketch { feet, sketch }
 
@@ -30,4 +30,27 @@ test "a finding's title chooses its sign" {
   tab = open_with(samples.spot_the_mistakes())
   tab.click("Choose Sign 4, Sit")
   expect tab.value("Exercise") == "sit"
+}
+
+test "Start can be turned toward the first sign" {
+  var course = corner()
+  course.face(0, :west)
+  tab = open_with(course)
+  tab.click("Start off north")
+  expect tab.is_visible("Ready to walk")
+}
+
+test "a spiral that's too near the fence is moved out just far enough" {
+  tab = open_with(samples.saturday_novices().mirrored())
+  tab.click("Move sign 1 aside")
+  expect number_at(tab, 5, 29) == "1" and tab.is_visible("Ready to walk")
+}
+
+test "a turn sign on the way back from an about turn is moved out of the way up" {
+  tab = open_with(sketch(50, 40, [
+    (:start, 20, 37), (:about_right, 20, 6), (:left_turn, 20, 18), (:finish, 40, 18),
+  ]))
+  expect findings(tab) == ["The team runs into sign 2."]
+  tab.click("Move sign 2 aside")
+  expect number_at(tab, 22, 18) == "2" and tab.is_visible("Ready to walk")
 }

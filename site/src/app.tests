@@ -1,5 +1,5 @@
 import json
-import test_tabs { css, open_tab }
+import test_tabs { css, open_blank_tab, open_tab }
 import ./helpers { findings, number_at, open_with }
 import ./rules/samples
 import ./rules/shelf { Shelf }
@@ -74,4 +74,13 @@ test "random use doesn't break the page" {
   set_time_limit(120s)
   tab = open_tab("/")
   tab.run_random_steps(80)
+}
+
+test "saved courses that can't be read are reported, and aren't thrown away" {
+  tab = open_blank_tab()
+  tab.store(:local, "courses", "damaged")
+  tab.visit("/")
+  expect tab.is_visible("Your saved courses couldn't be read, so these are the samples.")
+  tab.click("Mirror")
+  expect tab.stored(:local, "courses.unread") == "damaged"
 }

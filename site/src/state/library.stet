@@ -1,6 +1,7 @@
 // The courses that are saved in the browser, and the undo history of the one that's open.
 import storage
 import extra/undo
+import widgets/toasts
 import ../rules/course { Course }
 import ../rules/shelf { Shelf }
 import ./editor
@@ -14,6 +15,16 @@ pub live open_index = @store.value.open
 pub live open_course = @courses[@open_index]
 pub live can_undo = @history.can_undo()
 pub live can_redo = @history.can_redo()
+
+task warn_if_unreadable {
+  run while @store.is_unreadable
+
+  toasts.show(
+    "Your saved courses couldn't be read, so these are the samples.",
+    kind: :error,
+    duration: 0s,
+  )
+}
 
 fn start_afresh() {
   @history.clear()

@@ -5,7 +5,7 @@ import ./dog_room { Pinch }
 import ./exercise { Exercise }
 import ./geometry { Heading, Point, foot }
 import ./placing
-import ./route { follow }
+import ./route { Stop, follow }
 
 pub type Remedy =
   | face_handler
@@ -18,7 +18,7 @@ pub fn offered(course: Course, place: Size, problem: Problem) -> List<Remedy> {
   match problem {
     :faces_away | :at_an_angle => [:face_handler]
     :off_course =>
-      ways_back(course, place).filter(remedy => is_put_on_course(course, place, remedy))
+      ways_back(course, place).filter(remedy => remedy.tried(course, place)[place].is_on_course)
     :dog_squeezed(pinch) => if way_to_make_room(course, place, pinch) is some(way) {
       [way]
     } else {
@@ -35,9 +35,11 @@ fn ways_back(course: Course, place: Size) -> List<Remedy> {
   if last.mirrored() == last { [:line_up] } else { [:swap_last(last.mirrored()), :line_up] }
 }
 
-fn is_put_on_course(take course: Course, place: Size, remedy: Remedy) -> Bool {
-  remedy.apply(edit course, place)
-  follow(course)[place].is_on_course
+// The handler's route as it would be after this remedy.
+fn Remedy.tried(self, course: Course, place: Size) -> List<Stop> {
+  var trial = copy course
+  @apply(edit trial, place)
+  follow(trial)
 }
 
 // Tries moving the sign that's in the way out past the dog, and then over to the handler's right.
@@ -62,10 +64,8 @@ fn way_to_make_room(course: Course, place: Size, pinch: Pinch) -> Remedy? {
   )
 }
 
-fn makes_room(take course: Course, place: Size, pinch: Pinch, remedy: Remedy) -> Bool {
-  before = follow(course)
-  remedy.apply(edit course, place)
-  stops = follow(course)
+fn makes_room(course: Course, place: Size, pinch: Pinch, remedy: Remedy) -> Bool {
+  (before, stops) = (follow(course), remedy.tried(course, place))
   for i, stop in stops {
     if before[i].is_on_course and not stop.is_on_course { return false }
   }

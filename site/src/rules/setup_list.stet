@@ -65,3 +65,9 @@ fn standing(stop: Stop, pace: Pace) -> Text {
 }
 
 fn paces(inches: Int, pace: Pace) -> Text { pacing.show(pacing.in_half_paces(inches, pace)) }
+
+pub fn equipment(verdicts: [Verdict]) -> Text {
+  holders = "Bring {verdicts.size} sign holders"
+  cones = verdicts.sum(verdict => verdict.stop.sign.exercise.cones)
+  if cones == 0 { "{holders}." } else { "{holders} and {cones} cones." }
+}

@@ -1,4 +1,4 @@
-.paper { --turf: #fff; --background: #fff; background: #fff; color: #1b2228 }
+.paper { --turf: #fff; background: #fff; color: #1b2228 }
 
 @media screen {
   .paper { padding: clamp(1rem, 4vw, 2.5rem); border-radius: 3px; box-shadow: 0 1px 8px #0003 }
@@ -16,6 +16,8 @@ header p { margin: 0.2rem 0 0; color: #535d63 }
 
 .setup { --card-size: 1.6rem; break-before: page }
 .setup :global(th), .setup :global(td) { padding: 0.3rem 0.45rem; font-size: 0.8rem; white-space: normal }
+.setup :global(tr) { --row-background: #fff }
+.steps { margin-inline: 0; padding-inline: 0 }
 .sign { display: flex; align-items: center; gap: 0.45rem; white-space: nowrap }
 
 .unmended { margin-bottom: 1rem; padding: 0.6rem 0.9rem; border: 1px solid #c62f26; border-radius: 4px; font-size: 0.8rem }

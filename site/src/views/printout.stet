@@ -57,17 +57,15 @@ const columns: List<data_table.Column> = [
 view SetupSheet(course: Course, verdicts: [Verdict]) {
   live steps = setup_list.steps(course.ring, verdicts, preferences.units, preferences.pace)
   live table = data_table.table(@steps, step => "{step.id}", columns, query: whole_list)
-  live cones = course.signs.sum(sign => sign.exercise.cones)
+  live pace = preferences.units.show_short(preferences.pace)
 
   <article class="paper light setup">
     <header>
       <h2>"Setting up {course.name}"</h2>
-      <p>
-        "Bring {course.signs.size} sign holders and {@cones} cones. One pace is {preferences.units.show_short(preferences.pace)}."
-      </p>
+      <p>"{setup_list.equipment(verdicts)} One pace is {@pace}."</p>
     </header>
     <Unmended verdicts={verdicts}/>
-    <data_table.Table table={@table} label="Setup list">
+    <data_table.Table table={@table} label="Setup list" class="steps">
       view cell(step, field) {
         match field {
           "exercise" => <span class="sign">

@@ -25,7 +25,7 @@ test "the setup list paces out the course, in the instructor's own pace and unit
   tab.click("Meters")
   expect column(tab, 3)[2] == "From spot 1, 12½ paces east."
   expect column(tab, 6) == ["10.7 m", "3 m", "3 m"]
-  expect tab.has_text(css(".setup header"), "One pace is 61 cm.")
+  expect tab.has_text(css(".setup header"), "Bring 3 sign holders. One pace is 61 cm.")
 }
 
 test "printing from the editor gives just the sheets, with any problems that are left" {
@@ -60,4 +60,11 @@ test "keys don't move a chosen sign while the sheets are showing" {
   tab.press_in("Plan", "right")
   tab.press_in("My pace", "right")
   expect tab.is_disabled("Undo")
+}
+
+test "the sheets fit across A4 paper" {
+  tab = open_tab("/")
+  tab.resize(700, 1000)
+  tab.set_printing(true)
+  expect not tab.overflows_horizontally(css("html, .paper"))
 }

@@ -20,6 +20,7 @@ test "each problem is marked where it happens" {
   tab = open_with(samples.spot_the_mistakes())
   expect tab.is_visible("4 things to look at")
   expect tab.texts(css(".plan .faulty .spot")) == ["1", "4", ""]
+  expect tab.texts(css(".running-order .faulty")) == ["1", "4"]
   expect tab.attribute(css(".plan .paw"), "transform") == "translate(1 240)"
   expect tab.attribute(css(".plan .true-heading"), "transform") == "translate(336 384) rotate(90)"
   expect tab.count(css(".plan .glance [cx='384'][cy='180']")) == 1

@@ -21,3 +21,10 @@ test "the list for a spiral, a drift and a weave, in paces of three feet" {
     "1½ paces east, facing west.",
   ]
 }
+
+test "the list says how a sign faces on the map, even if that's wrong" {
+  var course = sketch(50, 40, [(:start, 6, 37), (:finish, 6, 7)])
+  course.face(1, :north_west)
+  list = steps(course.ring, checks.check(course), :feet, 36)
+  expect list[1].standing == "1 pace east, facing north-west."
+}

@@ -38,3 +38,11 @@ test "a short walk along the fence" {
     "Finish: The team runs into the fence.",
   ]
 }
+
+test "things that don't fit are named" {
+  verdicts = checks.check(samples.saturday_novices())
+  expect explain(verdicts, 5, :on_top_of(:cone(1)), :feet) == "It's on top of a cone of sign 1."
+  expect explain(verdicts, 5, :on_top_of(:sign(0)), :feet) == "It's on top of Start."
+  expect explain(verdicts, 1, :cones_outside, :feet) == "Its cones run out of the ring."
+  expect explain(verdicts, 1, :sign_outside, :feet) == "The sign would stand outside the ring."
+}

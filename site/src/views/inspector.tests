@@ -36,6 +36,8 @@ test "removing a sign closes up the numbers, and a second press removes nothing 
   expect number_at(tab, 16, 7) == "4"
   tab.press("ctrl+z")
   expect number_at(tab, 16, 7) == "5"
+  tab.press("ctrl+shift+z")
+  expect number_at(tab, 16, 7) == "4"
 }
 
 test "Start and Finish can't be removed" {

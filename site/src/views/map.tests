@@ -30,3 +30,17 @@ test "a number that a later spot would hide is shown on its card" {
   ]))
   expect tab.texts(css(".plan .stand .spot")) == ["1"]
 }
+
+test "a leg's arrow points the way that it's walked" {
+  tab = open_tab("/")
+  expect tab.count(css(".plan .leg [transform='translate(252 84) rotate(180)']")) == 1
+  expect tab.count(css(".plan .leg [transform='translate(144 336) rotate(45)']")) == 1
+}
+
+test "the arrow on a card reaches out to the side that it turns to" {
+  tab = open_tab("/")
+  side = each("Left", "Right")
+  card = tab.bounding_box(css("[aria-label='Add {side} Turn'] rect"))
+  arrow = tab.bounding_box(css("[aria-label='Add {side} Turn'] .arrow"))
+  expect (arrow.x + arrow.width / 2.0 > card.x + card.width / 2.0) == (side == "Right")
+}

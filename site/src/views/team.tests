@@ -39,3 +39,10 @@ test "choosing a sign ends the walk, and brings back its controls" {
   tab.focus("Finish")
   expect tab.count(css(".team")) == 0 and tab.is_visible("Turn clockwise")
 }
+
+test "the dog is drawn on the left of a handler who's heading north" {
+  tab = open_with(corner())
+  tab.click("Walk it")
+  (dog, handler) = (tab.bounding_box(css(".team .dog")), tab.bounding_box(css(".team .hair")))
+  expect dog.x + dog.width < handler.x
+}

@@ -12,6 +12,9 @@ pub const most_signs = 50
 pub data Sign { key id: Int, exercise: Exercise, at: Point, facing: Heading }
 
 pub fn Sign.mirrored(self, ring_width: Int) -> Sign {
+  claim result.exercise == @exercise.mirrored() and result.facing == @facing.mirrored()
+  claim result.at.x + @at.x == ring_width and result.at.y == @at.y
+
   Sign {
     id: @id,
     exercise: @exercise.mirrored(),

@@ -65,6 +65,7 @@ pub spec fn is_met_from_behind(stop: Stop) -> Bool {
 }
 
 pub fn Stop.walk_to(self, sign: Sign) -> Stop {
+  claim if result.is_on_course { result.arrival == @arrival.turned(@sign.exercise.turn) }
   claim if is_met_from_behind(result) { sign.facing.angle_to(result.arrival) <= 2 }
 
   Stop {

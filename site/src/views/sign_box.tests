@@ -1,4 +1,4 @@
-import test_tabs { BrowserTab, css }
+import test_tabs { BrowserTab, css, wait }
 import ../helpers { corner, findings, number_at, open_with, point_to }
 import ../rules/sketch { feet }
 
@@ -69,4 +69,16 @@ test "a sign can't be dropped on a part of the ring that zooming has hidden" {
   tab.point_at("Add Down", 20.0, 20.0)
   tab.pointer_up()
   expect tab.count(css(".plan .station")) == 3
+}
+
+test "on a phone, a finger holds a sign to lift it, and a tap adds one" {
+  tab = open_with(corner())
+  tab.resize(390, 800)
+  tab.finger_down("Add Left Turn", 20.0, 20.0)
+  wait(1s)
+  tab.finger_move(css(".plan"), 240.0, 360.0)
+  tab.finger_up()
+  expect number_at(tab, 20, 30) == "2"
+  tab.tap("Add Right Turn")
+  expect tab.is_visible("3 signs")
 }

@@ -1,9 +1,17 @@
 @media screen {
   .app { display: grid; grid-template: auto minmax(0, 1fr) / minmax(0, 1fr); height: 100dvh }
-  main, .screen { display: grid; grid-template: minmax(0, 1fr) / minmax(0, 1fr); margin: 0; padding: 0 }
+  main, .screen {
+    display: grid;
+    grid-template: minmax(0, 1fr) / minmax(0, 1fr);
+    margin: 0;
+    padding: 0;
+  }
 }
 
-.workbench { display: grid; grid-template: "signs middle review" minmax(0, 1fr) / auto minmax(0, 1fr) 18.5rem }
+.workbench {
+  display: grid;
+  grid-template: "signs middle review" minmax(0, 1fr) / auto minmax(0, 1fr) 18.5rem;
+}
 .middle { grid-area: middle; display: grid; grid-template: minmax(0, 1fr) auto / minmax(0, 1fr) }
 
 .review {

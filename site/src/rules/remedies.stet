@@ -57,11 +57,9 @@ fn way_to_make_room(course: Course, place: Size, pinch: Pinch) -> Remedy? {
     [lacking, -pinch.room - 2 * foot, -pinch.room - foot]
   }
 
-  spots = leftward.map(inches => course.signs[mover].at.moved(pinch.heading.left(), inches))
-  :move_aside(
-    mover,
-    try spots.first_where(to => makes_room(course, place, pinch, :move_aside(mover, to))),
-  )
+  at = course.signs[mover].at
+  moves = leftward.map(inches => Remedy.move_aside(mover, at.moved(pinch.heading.left(), inches)))
+  moves.first_where(remedy => makes_room(course, place, pinch, remedy))
 }
 
 fn makes_room(course: Course, place: Size, pinch: Pinch, remedy: Remedy) -> Bool {

@@ -8,9 +8,9 @@ pub fn saturday_novices() -> Course {
     50,
     40,
     [
-      (:start, 46, 37), (:spiral_left, 46, 29), (:right_turn, 36, 20), (:right_270, 36, 7),
-      (:slow, 26, 7), (:normal, 16, 7), (:left_turn, 7, 7), (:call_front, 7, 15),
-      (:bear_left, 7, 23),
+      (:start, 46, 37), (:spiral_left, 46, 29), (:right_turn, 36, 20),
+      (:right_270, 36, 7), (:slow, 26, 7), (:normal, 16, 7),
+      (:left_turn, 7, 7), (:call_front, 7, 15), (:bear_left, 7, 23),
       (:bear_left, 17, 33), (:down, 27, 33), (:finish, 37, 33),
     ],
     name: "Saturday novices",
@@ -22,10 +22,11 @@ pub fn cones_and_circles() -> Course {
     60,
     50,
     [
-      (:start, 6, 46), (:weave_once, 6, 40), (:right_turn, 6, 7), (:left_360, 17, 7), (:sit, 27, 7),
-      (:spiral_right, 36, 7), (:bear_left, 45, 16), (:bear_right, 53, 24), (:stand, 53, 33),
-      (:left_270, 53, 43), (:fast, 43, 43), (:normal, 28, 43), (:right_turn, 19, 43),
-      (:right_turn, 19, 26), (:finish, 36, 26),
+      (:start, 6, 46), (:weave_once, 6, 40), (:right_turn, 6, 7),
+      (:left_360, 17, 7), (:sit, 27, 7), (:spiral_right, 36, 7),
+      (:bear_left, 45, 16), (:bear_right, 53, 24), (:stand, 53, 33),
+      (:left_270, 53, 43), (:fast, 43, 43), (:normal, 28, 43),
+      (:right_turn, 19, 43), (:right_turn, 19, 26), (:finish, 36, 26),
     ],
     name: "Cones and circles",
   )
@@ -37,9 +38,9 @@ pub fn spot_the_mistakes() -> Course {
     50,
     40,
     [
-      (:start, 4, 36), (:right_turn, 2, 20), (:left_turn, 43, 20), (:left_turn, 43, 7),
-      (:sit, 29, 7),
-      (:left_turn, 14, 7), (:left_turn, 14, 13), (:right_turn, 28, 15), (:right_270, 28, 32),
+      (:start, 4, 36), (:right_turn, 2, 20), (:left_turn, 43, 20),
+      (:left_turn, 43, 7), (:sit, 29, 7), (:left_turn, 14, 7),
+      (:left_turn, 14, 13), (:right_turn, 28, 15), (:right_270, 28, 32),
       (:finish, 15, 32),
     ],
     name: "Spot the mistakes",

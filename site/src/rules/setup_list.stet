@@ -61,7 +61,8 @@ fn standing(stop: Stop, pace: Pace) -> Text {
   sign = "{offset}, facing {stop.sign.facing.label}."
   cones = stop.sign.exercise.cones
   if cones == 0 { return sign }
-  "{sign} {cones} cones {stop.arrival.label} of the spot, one every {paces(route.cone_spacing, pace)}."
+  spacing = paces(route.cone_spacing, pace)
+  "{sign} {cones} cones {stop.arrival.label} of the spot, one every {spacing}."
 }
 
 fn paces(inches: Int, pace: Pace) -> Text { pacing.show(pacing.in_half_paces(inches, pace)) }

@@ -49,13 +49,15 @@ fn missed(verdicts: [Verdict], place: Size, units: Units) -> Text {
     "{units.show(seen.left.abs())} to their {if seen.left > 0 { "left" } else { "right" }}"
   }
 
-  "The handler leaves {name(verdicts, place - 1)} heading {last.departure().label}, but this is {whereabouts}."
+  (last_name, heading) = (name(verdicts, place - 1), last.departure().label)
+  "The handler leaves {last_name} heading {heading}, but this is {whereabouts}."
 }
 
 fn squeezed(verdicts: [Verdict], pinch: Pinch, units: Units) -> Text {
   obstacle = obstacle_name(verdicts, pinch.obstacle)
   if pinch.room == 0 { return "The team runs into {obstacle}." }
-  "The dog has only {units.show(pinch.room)} beside {obstacle}, and needs {units.show(dog_room.needed)}."
+  (room, needed) = (units.show(pinch.room), units.show(dog_room.needed))
+  "The dog has only {room} beside {obstacle}, and needs {needed}."
 }
 
 fn obstacle_name(verdicts: [Verdict], obstacle: Obstacle) -> Text {

@@ -10,11 +10,22 @@
 rect { fill: var(--paper); stroke: var(--edge); stroke-width: 1.8 }
 .front { fill: var(--front, var(--edge)) }
 .octagon { fill: #c62f26 }
-.arrow { fill: none; stroke: var(--ink); stroke-width: 2.4; stroke-linecap: round; stroke-linejoin: round }
+.arrow {
+  fill: none;
+  stroke: var(--ink);
+  stroke-width: 2.4;
+  stroke-linecap: round;
+  stroke-linejoin: round;
+}
 .family-cones .arrow { stroke-width: 1.4 }
 circle { fill: #f2740d }
 
-text { fill: var(--ink); font: 700 9.5px Arial, sans-serif; text-anchor: middle; dominant-baseline: central }
+text {
+  fill: var(--ink);
+  font: 700 9.5px Arial, sans-serif;
+  text-anchor: middle;
+  dominant-baseline: central;
+}
 .family-halts text { font-size: 9px }
 .family-halts .short { font-size: 13px }
 .family-halts .long { font-size: 8px }

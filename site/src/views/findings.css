@@ -1,4 +1,11 @@
-h2 { display: flex; align-items: center; gap: 0.5rem; margin: 0 0 0.5rem; font-size: 1.15rem; color: var(--fault) }
+h2 {
+  display: flex;
+  align-items: center;
+  gap: 0.5rem;
+  margin: 0 0 0.5rem;
+  font-size: 1.15rem;
+  color: var(--fault);
+}
 h2.sound { color: var(--primary-text) }
 
 ul { display: grid; gap: 0.5rem; margin: 0; padding: 0; list-style: none; outline: none }

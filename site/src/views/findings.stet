@@ -19,7 +19,8 @@ pub view Findings() {
     </h2>
     if editor.problem_count == 0 {
       <p class="muted">
-        "Each sign faces the handler and leads to the next. The dog has room, and no wrong sign lies ahead."
+        "Each sign faces the handler and leads to the next. "
+        "The dog has room, and no wrong sign lies ahead."
       </p>
     }
     <ul tabindex="-1">

@@ -4,5 +4,10 @@
 line { stroke: var(--fence); stroke-width: 0.6; opacity: 0.1 }
 line.numbered { opacity: 0.32 }
 
-text { fill: var(--muted-foreground); font-size: 10px; text-anchor: middle; dominant-baseline: central }
+text {
+  fill: var(--muted-foreground);
+  font-size: 10px;
+  text-anchor: middle;
+  dominant-baseline: central;
+}
 .compass { font-size: 9px; font-weight: 600; letter-spacing: 3px }

@@ -4,4 +4,8 @@ h2 { margin: 0 }
 h3 { margin: 1rem 0 0.4rem; font-size: 0.95rem; color: var(--primary-text) }
 h3:first-child { margin-top: 0 }
 p, ul { margin: 0 0 0.5rem }
-.parts { display: grid; grid-template-columns: repeat(auto-fit, minmax(15rem, 1fr)); gap: 1rem 2.5rem }
+.parts {
+  display: grid;
+  grid-template-columns: repeat(auto-fit, minmax(15rem, 1fr));
+  gap: 1rem 2.5rem;
+}

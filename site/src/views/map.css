@@ -1,6 +1,12 @@
 .dog-lane { fill: var(--lane); opacity: 0.3 }
 
-polyline { fill: none; stroke: var(--route); stroke-width: 2.2; stroke-linecap: round; stroke-linejoin: round }
+polyline {
+  fill: none;
+  stroke: var(--route);
+  stroke-width: 2.2;
+  stroke-linecap: round;
+  stroke-linejoin: round;
+}
 .weave { stroke-width: 1.5 }
 .leg path { fill: var(--route) }
 .astray { --route: var(--fault) }
@@ -11,7 +17,13 @@ polyline { fill: none; stroke: var(--route); stroke-width: 2.2; stroke-linecap: 
 
 .tether { stroke: var(--route); stroke-width: 1; opacity: 0.5 }
 .spot circle { fill: var(--flag, var(--route)); stroke: var(--turf); stroke-width: 2 }
-.spot text { fill: var(--turf); font-size: 11.5px; font-weight: 700; text-anchor: middle; dominant-baseline: central }
+.spot text {
+  fill: var(--turf);
+  font-size: 11.5px;
+  font-weight: 700;
+  text-anchor: middle;
+  dominant-baseline: central;
+}
 
 .stand { --front: var(--route) }
 .glow { fill: var(--flag, none); opacity: 0.25 }

@@ -8,7 +8,13 @@
     overflow-y: auto;
   }
   .put-away { display: none }
-  .controls { display: flex; flex-wrap: wrap; align-items: center; justify-content: space-between; gap: 1rem }
+  .controls {
+    display: flex;
+    flex-wrap: wrap;
+    align-items: center;
+    justify-content: space-between;
+    gap: 1rem;
+  }
 }
 
 @media print {

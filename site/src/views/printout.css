@@ -15,10 +15,20 @@ header p { margin: 0.2rem 0 0; color: #535d63 }
 .key b { display: inline-block; width: 1.6em; margin-inline-end: 0.3em; text-align: end }
 
 .setup { --card-size: 1.6rem; break-before: page }
-.setup :global(th), .setup :global(td) { padding: 0.3rem 0.45rem; font-size: 0.8rem; white-space: normal }
+.setup :global(th), .setup :global(td) {
+  padding: 0.3rem 0.45rem;
+  font-size: 0.8rem;
+  white-space: normal;
+}
 .setup :global(tr) { --row-background: #fff }
 .steps { margin-inline: 0; padding-inline: 0 }
 .sign { display: flex; align-items: center; gap: 0.45rem; white-space: nowrap }
 
-.unmended { margin-bottom: 1rem; padding: 0.6rem 0.9rem; border: 1px solid #c62f26; border-radius: 4px; font-size: 0.8rem }
+.unmended {
+  margin-bottom: 1rem;
+  padding: 0.6rem 0.9rem;
+  border: 1px solid #c62f26;
+  border-radius: 4px;
+  font-size: 0.8rem;
+}
 .unmended ul { margin: 0.2rem 0 0 }

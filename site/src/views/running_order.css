@@ -1,4 +1,10 @@
-h2 { display: flex; align-items: baseline; justify-content: space-between; margin: 0 0 0.5rem; font-size: 1rem }
+h2 {
+  display: flex;
+  align-items: baseline;
+  justify-content: space-between;
+  margin: 0 0 0.5rem;
+  font-size: 1rem;
+}
 small { font-size: 0.8rem; font-weight: 400 }
 p { margin: 0; font-size: 0.85rem }
 

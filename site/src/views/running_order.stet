@@ -13,7 +13,8 @@ pub view RunningOrder() {
     <h2>"Running order" <small class="muted">{@signs.size.with_noun("sign", "signs")}</small></h2>
     if @signs.is_empty() {
       <p class="muted">
-        "There's nothing between Start and Finish yet. Drag a sign into the ring, or click one to add it straight ahead."
+        "There's nothing between Start and Finish yet. "
+        "Drag a sign into the ring, or click one to add it straight ahead."
       </p>
     } else {
       <Sortable

@@ -13,7 +13,12 @@
 
 .full { min-width: 7rem; margin: 0 0.3rem; color: var(--fault); font-size: 0.8rem }
 .family { display: grid; grid-template-columns: 6.6rem 6.6rem; gap: 0.15rem }
-h2 { grid-column: 1 / -1; margin: 0 0.3rem 0.15rem; font-size: 0.8rem; color: var(--muted-foreground) }
+h2 {
+  grid-column: 1 / -1;
+  margin: 0 0.3rem 0.15rem;
+  font-size: 0.8rem;
+  color: var(--muted-foreground);
+}
 
 button {
   display: flex;
@@ -42,8 +47,19 @@ button:disabled { opacity: 0.4; cursor: not-allowed }
 }
 
 @media (width < 62rem) {
-  .sign-box { display: flex; padding: 0.4rem 0.5rem; border-inline-end: 0; border-bottom: 1px solid var(--border) }
+  .sign-box {
+    display: flex;
+    padding: 0.4rem 0.5rem;
+    border-inline-end: 0;
+    border-bottom: 1px solid var(--border);
+  }
   .family { display: flex }
   h2 { display: none }
-  button { flex-direction: column; width: 3.65rem; gap: 0.15rem; font-size: 0.7rem; text-align: center }
+  button {
+    flex-direction: column;
+    width: 3.65rem;
+    gap: 0.15rem;
+    font-size: 0.7rem;
+    text-align: center;
+  }
 }

@@ -8,7 +8,14 @@ header {
   background: var(--card);
 }
 
-h1 { display: flex; align-items: center; gap: 0.5rem; margin: 0 0.75rem 0 0; font-size: 1.1rem; color: var(--primary-text) }
+h1 {
+  display: flex;
+  align-items: center;
+  gap: 0.5rem;
+  margin: 0 0.75rem 0 0;
+  font-size: 1.1rem;
+  color: var(--primary-text);
+}
 .tools { display: flex; gap: 0.25rem; margin-inline-start: auto }
 .walk { min-width: 6rem }
 .screens { margin-inline-start: 0.9rem }

@@ -121,7 +121,14 @@ pub fn tightest(ring: Ring, props: [Prop], place: Size, stop: Stop) -> Pinch? {
   // An exercise's own sign and cones are laid out to leave room, on the way in and on the way out.
   others = props.filter(prop => prop.owner != place)
   var pinches = pinches_along(ring, others.filter(prop => prop.owner != place - 1), approach(stop))
-  for stretch in workings(stop) { pinches.append(pinches_along(ring, others, stretch)) }
+  stretches = workings(stop)
+  for done, stretch in stretches {
+    invariant if pinches.is_empty() {
+      every i in 0..done { clears_the_fence(ring, stretches[i]) }
+    }
+
+    pinches.append(pinches_along(ring, others, stretch))
+  }
 
   pinches.min_by(pinch => pinch.room)
 }

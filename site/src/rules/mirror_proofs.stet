@@ -13,7 +13,11 @@ pub proof fn mirrored_course_leads_the_same_way(course: Course, place: Size) {
   if place > 0 {
     mirrored_course_leads_the_same_way(course, place - 1)
     (image, last) = (follow(course.mirrored())[place - 1], follow(course)[place - 1])
-    next_stop_is_reflected(image, last, course.signs[place], course.ring.width)
+    (sign, width) = (course.signs[place], course.ring.width)
+    prove follow(course)[place] == last.walk_to(sign)
+    prove course.mirrored().signs[place] == sign.mirrored(width)
+    prove follow(course.mirrored())[place] == image.walk_to(sign.mirrored(width))
+    next_stop_is_reflected(image, last, sign, width)
   }
 }
 

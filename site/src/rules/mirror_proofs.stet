@@ -15,7 +15,6 @@ pub proof fn mirrored_course_leads_the_same_way(course: Course, place: Size) {
     (image, last) = (follow(course.mirrored())[place - 1], follow(course)[place - 1])
     (sign, width) = (course.signs[place], course.ring.width)
     prove follow(course)[place] == last.walk_to(sign)
-    prove course.mirrored().signs[place] == sign.mirrored(width)
     prove follow(course.mirrored())[place] == image.walk_to(sign.mirrored(width))
     next_stop_is_reflected(image, last, sign, width)
   }

@@ -14,6 +14,7 @@ pub data Sign { key id: Int, exercise: Exercise, at: Point, facing: Heading }
 pub fn Sign.mirrored(self, ring_width: Int) -> Sign {
   claim result.exercise == @exercise.mirrored() and result.facing == @facing.mirrored()
   claim result.at.x + @at.x == ring_width and result.at.y == @at.y
+  claim result.id == @id
 
   Sign {
     id: @id,
@@ -55,7 +56,26 @@ pub fn Course.finish_place(self) -> Size { @signs.size - 1 }
 pub fn Course.numbered_count(self) -> Size { @signs.size - 2 }
 pub fn Course.is_numbered(self, place: Int) -> Bool { 0 < place < @signs.size - 1 }
 pub fn Course.is_full(self) -> Bool { @numbered_count() == most_signs }
-pub fn Course.place_of(self, id: Int) -> Size? { @signs.find_where(sign => sign.id == id) }
+
+pub fn Course.place_of(self, id: Int) -> Size? {
+  claim every place, sign in @signs { (sign.id == id) == (result == place) }
+  claim if result is some(place) { place < @signs.size }
+
+  @signs.find_where(sign => sign.id == id)
+}
+
+spec fn has_same_name_and_ring(after: Course, before: Course) -> Bool {
+  after.name == before.name and after.ring == before.ring
+}
+
+// Every sign has the number that it had, and all but one are just as they were.
+spec fn differs_only_at(after: Course, before: Course, place: Size) -> Bool {
+  has_same_name_and_ring(after, before)
+    and after.signs.size == before.signs.size
+    and every other, sign in before.signs {
+      if other == place { after.signs[other].id == sign.id } else { after.signs[other] == sign }
+    }
+}
 
 fn Course.unused_id(self) -> Int {
   claim every sign in @signs { sign.id != result }
@@ -73,6 +93,7 @@ pub fn Course.insert(edit self, number: Size, exercise: Exercise, at: Point, fac
 
   // The earlier signs keep their numbers, and each later one goes up by one.
   claim @signs == (old @signs)[..number] + [@signs[number]] + (old @signs)[number..]
+  claim has_same_name_and_ring(self, old self)
 
   sign = Sign { id: @unused_id(), exercise, at: @ring.nearest_inside(at), facing }
   @signs.insert(number, sign)
@@ -81,6 +102,7 @@ pub fn Course.insert(edit self, number: Size, exercise: Exercise, at: Point, fac
 pub fn Course.remove(edit self, number: Size) {
   require @is_numbered(number)
   claim @signs == (old @signs)[..number] + (old @signs)[number + 1..]
+  claim has_same_name_and_ring(self, old self)
 
   _ = @signs.remove(number)
 }
@@ -90,6 +112,7 @@ pub fn Course.renumber(edit self, from: Size, to: Size) {
   require @is_numbered(from) and @is_numbered(to)
   claim @signs[to] == (old @signs)[from]
   claim @signs[..to] + @signs[to + 1..] == (old @signs)[..from] + (old @signs)[from + 1..]
+  claim has_same_name_and_ring(self, old self)
 
   sign = @signs.remove(from)
   @signs.insert(to, sign)
@@ -97,25 +120,44 @@ pub fn Course.renumber(edit self, from: Size, to: Size) {
 
 pub fn Course.set_exercise(edit self, number: Size, exercise: Exercise) {
   require @is_numbered(number) and exercise.family != :ends
+  claim @signs[number] == Sign { ..(old @signs)[number], exercise }
+  claim differs_only_at(self, old self, number)
 
   @signs[number].exercise = exercise
 }
 
 pub fn Course.move(edit self, place: Size, to: Point) {
+  claim @signs[place] == Sign { ..(old @signs)[place], at: @ring.nearest_inside(to) }
+  claim differs_only_at(self, old self, place)
+
   @signs[place].at = @ring.nearest_inside(to)
 }
 
-pub fn Course.face(edit self, place: Size, facing: Heading) { @signs[place].facing = facing }
+pub fn Course.face(edit self, place: Size, facing: Heading) {
+  claim @signs[place] == Sign { ..(old @signs)[place], facing }
+  claim differs_only_at(self, old self, place)
+
+  @signs[place].facing = facing
+}
 
 // A sign that a smaller ring would leave outside is brought in to the fence.
 pub fn Course.resize(edit self, ring: Ring) {
+  claim @ring == ring and @name == old @name and @signs.size == old @signs.size
+  claim every place, sign in old @signs {
+    @signs[place] == Sign { ..sign, at: ring.nearest_inside(sign.at) }
+  }
+
+  claim every place, sign in old @signs {
+    if ring.holds(sign.at) { @signs[place] == sign }
+  }
+
   @signs = @signs.map(sign => Sign { ..sign, at: ring.nearest_inside(sign.at) })
   @ring = ring
 }
 
 // Flips the course from west to east.
 pub fn Course.mirrored(self) -> Course {
-  claim result.ring == @ring and result.signs.size == @signs.size
+  claim has_same_name_and_ring(result, self) and result.signs.size == @signs.size
   claim every place, sign in @signs { result.signs[place] == sign.mirrored(@ring.width) }
 
   Course { ..self, signs: @signs.map(sign => sign.mirrored(@ring.width)) }

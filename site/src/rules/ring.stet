@@ -14,6 +14,12 @@ pub fn Ring.holds(self, point: Point) -> Bool { 0 <= point.x <= @width and 0 <= 
 pub fn Ring.nearest_inside(self, point: Point) -> Point {
   claim @holds(result)
   claim if @holds(point) { result == point }
+  claim every other: Point {
+    if @holds(other) {
+      (result.x - point.x).abs() <= (other.x - point.x).abs()
+        and (result.y - point.y).abs() <= (other.y - point.y).abs()
+    }
+  }
 
   Point { x: point.x.clamp(0, @width), y: point.y.clamp(0, @length) }
 }

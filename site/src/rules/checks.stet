@@ -43,6 +43,13 @@ spec fn is_dog_looked_after(ring: Ring, stop: Stop, problems: [Problem]) -> Bool
 pub fn check(course: Course) -> List<Verdict> {
   claim result.size == course.signs.size
   claim every place, verdict in result { verdict.stop.sign == course.signs[place] }
+  claim every place, verdict in result { verdict.stop == route.follow(course)[place] }
+
+  // The handler sets off facing Start's printed side, and each sign turns them toward the next.
+  claim result[0].stop.is_on_course and result[0].stop.arrival == course.signs[0].facing.opposite()
+  claim every place in 1..result.size {
+    route.is_reached_from(result[place].stop, result[place - 1].stop)
+  }
 
   // A sign is flagged exactly when it's a right angle or more from facing the arriving handler.
   claim every verdict in result {
@@ -55,12 +62,9 @@ pub fn check(course: Course) -> List<Verdict> {
     if route.is_met_from_behind(verdict.stop) { verdict.problems.has(:faces_away) }
   }
 
-  // A sign is off course exactly when the last one's heading doesn't lead to it.
-  claim every place in 1..result.size {
-    last = result[place - 1].stop
-    is_led_to = route.leads_to(last.exit(), last.departure(), course.signs[place].at)
-    result[place].stop.from == last.exit()
-      and result[place].problems.has(:off_course) == not is_led_to
+  // A sign is flagged as off course exactly when the last one's heading doesn't lead to it.
+  claim every verdict in result {
+    verdict.problems.has(:off_course) == not verdict.stop.is_on_course
   }
 
   // Wherever no squeeze is flagged, the dog's room is inside the fence.

@@ -25,6 +25,10 @@ pub type Turn = Int where -8 <= it <= 8
 pub fn Heading.turned(self, turn: Turn) -> Heading {
   claim Int(result) == (Int(self) + turn + 8) % 8
 
+  // On the map, the left of (dx, dy) is (dy, -dx).
+  claim if turn == -2 { result.dx == @dy and result.dy == -@dx }
+  claim if turn == 2 { result.dx == -@dy and result.dy == @dx }
+
   Heading.all[(Int(self) + turn + 8) % 8]
 }
 
@@ -48,13 +52,24 @@ pub fn Heading.degrees(self) -> Int { Int(self) * 45 }
 
 // The smaller angle between two headings, in eighths of a circle.
 pub fn Heading.angle_to(self, other: Heading) -> Int {
+  claim 0 <= result <= 4
+  claim (Int(self) + result) % 8 == Int(other) or (Int(other) + result) % 8 == Int(self)
+
   gap = (Int(self) - Int(other)).abs()
   min(gap, 8 - gap)
 }
 
 // A diagonal move is rounded up, so that a thing placed three feet away never measures less.
 pub fn Point.moved(self, heading: Heading, inches: Int) -> Point {
+  claim rounds_outward(heading.dx * inches, result.x - @x)
+  claim rounds_outward(heading.dy * inches, result.y - @y)
+
   Point { x: @x + whole_inches(heading.dx * inches), y: @y + whole_inches(heading.dy * inches) }
+}
+
+spec fn rounds_outward(thousandths: Int, inches: Int) -> Bool {
+  excess = 1000 * inches - thousandths
+  if thousandths < 0 { -1000 < excess <= 0 } else { 0 <= excess < 1000 }
 }
 
 fn whole_inches(thousandths: Int) -> Int {
@@ -70,7 +85,15 @@ pub fn Point.distance_to(self, other: Point) -> Int {
 // Where something is for a person who's walking. Behind them and to their right are negative.
 pub data Bearing { ahead: Int, left: Int }
 
+// How far `to` is beyond `from` in one direction, leaving off any part of an inch.
+pub spec fn inches_along(heading: Heading, from: Point, to: Point) -> Int {
+  ((to.x - from.x) * heading.dx + (to.y - from.y) * heading.dy) / 1000
+}
+
 pub fn Point.seen_from(self, viewer: Point, heading: Heading) -> Bearing {
+  claim result.ahead == inches_along(heading, viewer, self)
+  claim result.left == inches_along(heading.left(), viewer, self)
+
   (east, south) = (@x - viewer.x, @y - viewer.y)
   Bearing {
     ahead: (east * heading.dx + south * heading.dy) / 1000,

@@ -1,9 +1,23 @@
 // Proves that the handler's walk through a mirrored course is the mirror image of the original.
 // The dog stays on the left, so nothing like this holds for the dog's room.
+import ./checks { check }
 import ./course { Course, Sign }
 import ./geometry { Heading, Point }
 import ./ring { Side }
 import ./route { Stop, follow }
+
+// The page flags the same signs in the mirror as off course, and the same ones as facing away.
+pub proof fn mirrored_course_has_the_same_flags(course: Course, place: Size) {
+  require place < course.signs.size
+  claim if check(course) returns verdicts and check(course.mirrored()) returns images {
+    (image, original) = (images[place].problems, verdicts[place].problems)
+    image.has(:off_course) == original.has(:off_course)
+      and image.has(:faces_away) == original.has(:faces_away)
+  }
+
+  mirrored_course_leads_the_same_way(course, place)
+  angle_is_reflected(follow(course.mirrored())[place], follow(course)[place], course.ring.width)
+}
 
 // Mirroring never breaks a course's chain of headings, and never mends one.
 pub proof fn mirrored_course_leads_the_same_way(course: Course, place: Size) {
@@ -12,19 +26,20 @@ pub proof fn mirrored_course_leads_the_same_way(course: Course, place: Size) {
 
   if place > 0 {
     mirrored_course_leads_the_same_way(course, place - 1)
-    (image, last) = (follow(course.mirrored())[place - 1], follow(course)[place - 1])
-    (sign, width) = (course.signs[place], course.ring.width)
-    prove follow(course)[place] == last.walk_to(sign)
-    prove follow(course.mirrored())[place] == image.walk_to(sign.mirrored(width))
-    next_stop_is_reflected(image, last, sign, width)
+    (images, stops) = (follow(course.mirrored()), follow(course))
+    (last, width) = (place - 1, course.ring.width)
+    next_stop_is_reflected(images[last], stops[last], images[place], stops[place], width)
   }
 }
 
 spec fn is_reflection(image: Stop, stop: Stop, width: Side) -> Bool {
+  opaque
+
   (at, image_at) = (stop.sign.at, image.sign.at)
   image_at.x == width - at.x
     and image_at.y == at.y
     and image.sign.exercise == stop.sign.exercise.mirrored()
+    and image.sign.facing == stop.sign.facing.mirrored()
     and image.arrival == stop.arrival.mirrored()
     and image.is_on_course == stop.is_on_course
 }
@@ -34,14 +49,21 @@ spec fn is_within(point: Point, inches: Int) -> Bool {
   -inches <= point.x <= inches and -inches <= point.y <= inches
 }
 
-proof fn next_stop_is_reflected(image: Stop, last: Stop, sign: Sign, width: Side) {
-  require is_reflection(image, last, width)
-  require is_within(last.sign.at, 2000) and is_within(sign.at, 2000)
-  claim is_reflection(image.walk_to(sign.mirrored(width)), last.walk_to(sign), width)
+proof fn next_stop_is_reflected(
+  last_image: Stop,
+  last: Stop,
+  image: Stop,
+  stop: Stop,
+  width: Side,
+) {
+  require is_within(last.sign.at, 2000) and is_within(stop.sign.at, 2000)
+  require is_reflection(last_image, last, width) and image.sign == stop.sign.mirrored(width)
+  require route.is_reached_from(image, last_image) and route.is_reached_from(stop, last)
+  claim is_reflection(image, stop, width)
 
-  leaving_is_reflected(image, last, width)
-  bearing_is_reflected(last.exit(), last.departure(), sign.at, width)
-  heading_is_reflected(last.exit(), sign.at, width)
+  leaving_is_reflected(last_image, last, width)
+  bearing_is_reflected(last.exit(), last.departure(), stop.sign.at, width)
+  heading_is_reflected(last.exit(), stop.sign.at, width)
 }
 
 proof fn leaving_is_reflected(image: Stop, stop: Stop, width: Side) {
@@ -60,4 +82,9 @@ proof fn heading_is_reflected(from: Point, target: Point, width: Side) {
   require is_within(from, 3000) and is_within(target, 3000)
   claim from.mirrored(width).heading_to(target.mirrored(width))
     == from.heading_to(target).map(heading => heading.mirrored())
+}
+
+proof fn angle_is_reflected(image: Stop, stop: Stop, width: Side) {
+  require is_reflection(image, stop, width)
+  claim image.sign.facing.angle_to(image.arrival) == stop.sign.facing.angle_to(stop.arrival)
 }

@@ -1,7 +1,7 @@
 // Follows the handler from Start to Finish, turning them as each sign says.
 import ./course { Course, Sign }
 import ./exercise { Exercise }
-import ./geometry { Heading, Point, foot }
+import ./geometry { Heading, Point, foot, inches_along }
 
 // A handler drifts this far to one side to reach a sign, without noticing a change of direction.
 pub const drift = 2 * foot
@@ -24,7 +24,11 @@ pub table run_on(exercise: Exercise) -> Int {
   else                          => 0
 }
 
-pub fn Stop.exit(self) -> Point { @sign.at.moved(@arrival, run_on(@sign.exercise)) }
+pub fn Stop.exit(self) -> Point {
+  claim if @sign.exercise.cones == 0 { result == @sign.at }
+
+  @sign.at.moved(@arrival, run_on(@sign.exercise))
+}
 
 // The cones stand in a line beyond the spot.
 pub fn Stop.cones(self) -> List<Point> {
@@ -40,6 +44,10 @@ pub fn Stop.stand(self) -> Point {
 }
 
 pub fn leads_to(from: Point, heading: Heading, target: Point) -> Bool {
+  // The spot is ahead, within 2 ft of the line, and less than 1 in 3 to one side.
+  spec aside = inches_along(heading.left(), from, target).abs()
+  claim result == (aside <= 24 and 3 * aside < inches_along(heading, from, target))
+
   seen = target.seen_from(from, heading)
 
   // Close up, even a small drift would be a swerve, so it can't be more than one in three.
@@ -60,11 +68,26 @@ pub fn Stop.approach_to(self, target: Point) -> Heading {
 // Whether the walk to a sign starts behind its printed side, or level with it. This goes by the
 // two ends of the walk alone, and not by any heading that was worked out for it.
 pub spec fn is_met_from_behind(stop: Stop) -> Bool {
+  opaque
+
   (from, at, facing) = (stop.from, stop.sign.at, stop.sign.facing)
   from != at and (from.x - at.x) * facing.dx + (from.y - at.y) * facing.dy <= 0
 }
 
+// The handler walks on from where the last exercise ended, and arrives on the heading that it left
+// them on. If that doesn't lead to the sign, it's off course, and they walk straight to it.
+pub spec fn is_reached_from(stop: Stop, last: Stop) -> Bool {
+  opaque
+
+  left_on = last.arrival.turned(last.sign.exercise.turn)
+  straight = stop.from.heading_to(stop.sign.at) else left_on
+  stop.from == last.exit()
+    and stop.is_on_course == leads_to(stop.from, left_on, stop.sign.at)
+    and stop.arrival == if stop.is_on_course { left_on } else { straight }
+}
+
 pub fn Stop.walk_to(self, sign: Sign) -> Stop {
+  claim result.sign == sign and is_reached_from(result, self)
   claim if result.is_on_course { result.arrival == @arrival.turned(@sign.exercise.turn) }
   claim if is_met_from_behind(result) { sign.facing.angle_to(result.arrival) <= 2 }
 
@@ -83,6 +106,11 @@ pub fn follow(course: Course) -> List<Stop> {
   claim result[0] == set_off(course.signs[0])
   claim every place in 1..result.size {
     result[place] == result[place - 1].walk_to(course.signs[place])
+  }
+
+  claim every place in 1..result.size { is_reached_from(result[place], result[place - 1]) }
+  claim every stop in result {
+    if is_met_from_behind(stop) { stop.sign.facing.angle_to(stop.arrival) <= 2 }
   }
 
   var stops: List<Stop> = [set_off(course.signs[0])]

@@ -5,23 +5,29 @@ fn through(exercise: Exercise, east: Int, south: Int) -> List<Stop> {
   follow(sketch(80, 80, [(:start, 40, 60), (exercise, 40, 40), (:finish, east, south)]))
 }
 
+// Where each exercise leaves that handler, in feet from the north fence, and a spot that it leads
+// to. There's no `else`, so a new exercise has to be given a row.
+table expected_end(exercise: Exercise) -> (Int, Point) {
+  :start or :finish                      => (40, feet(40, 30))
+  :sit or :down or :stand or :call_front => (40, feet(40, 30))
+  :slow or :fast or :normal              => (40, feet(40, 30))
+  :left_360 or :right_360                => (40, feet(40, 30))
+  :right_turn or :left_270               => (40, feet(50, 40))
+  :left_turn or :right_270               => (40, feet(30, 40))
+  :bear_right                            => (40, feet(50, 30))
+  :bear_left                             => (40, feet(30, 30))
+  :about_left or :about_right            => (40, feet(40, 50))
+  :spiral_right                          => (31, feet(50, 31))
+  :spiral_left                           => (31, feet(30, 31))
+  :weave_once                            => (13, feet(40, 5))
+  :weave_twice                           => (40, feet(40, 50))
+}
+
 test "each exercise leads where a handler would expect" {
-  (exercise, east, south) = each(
-    (Exercise.sit, 40, 30),
-    (Exercise.right_turn, 50, 40),
-    (Exercise.left_turn, 30, 40),
-    (Exercise.bear_right, 50, 30),
-    (Exercise.bear_left, 30, 30),
-    (Exercise.about_left, 40, 50),
-    (Exercise.right_270, 30, 40),
-    (Exercise.left_270, 50, 40),
-    (Exercise.right_360, 40, 30),
-    (Exercise.spiral_right, 50, 31),
-    (Exercise.spiral_left, 30, 31),
-    (Exercise.weave_once, 40, 5),
-    (Exercise.weave_twice, 40, 50),
-  )
-  expect through(exercise, east, south)[2].is_on_course
+  exercise = each(Exercise.all.filter(it => it.family != :ends))
+  (south, next) = expected_end(exercise)
+  stop = through(exercise, next.x / 12, next.y / 12)[2]
+  expect stop.is_on_course and stop.from == feet(40, south)
 }
 
 test "a sign that's behind, to one side or among the cones is off course" {

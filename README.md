@@ -29,11 +29,11 @@ The brief gives no distances, so these are this page's own choices, and not any 
 | | |
 |-|-|
 | Headings | There are eight. North is the top of the map. |
-| Where a sign stands | Its number marks the handler's spot. The sign is 3 ft to the right of that, or 4 ft ahead if the handler turns away there. |
+| Where a sign stands | Its number marks the handler's spot. The sign is 3 ft to the right of that, or 4 ft ahead if the handler turns away there. A Bear Right's is 5 ft ahead, so that the dog can pass it. |
 | Cones | They're 6 ft apart, in a line beyond the spot. A spiral is left sideways, toward the side that it winds to, and Weave Twice comes back. |
 | On course | The next spot is ahead, within 2 ft of the line, and less than 1 in 3 to one side. After a miss, the handler is taken to walk straight to the sign, and the checks go on from there. |
 | Facing | A sign that's turned 90° or more from the handler faces away. At 45° it gets a milder flag. |
-| The dog's room | The dog needs 3 ft on the handler's left, clear of the fence and of other exercises' signs and cones, which count as points. That goes for turns and cones too. Only the tightest place is reported for each sign, and a leg that's off course isn't measured until it's mended. |
+| The dog's room | The dog needs 3 ft on the handler's left, clear of the fence and of every sign and cone, which count as points. That goes for turns and cones too, except that an exercise's own cones don't count until it's over. Only the tightest place is reported for each sign, and a leg that's off course isn't measured until it's mended. |
 | A tempting sign | It's within 5 ft of the line ahead, faces the handler to within 45°, and comes no later than the right one. |
 | Spacing | Exercises are at least 6 ft apart. Signs and cones are inside the ring, and not on top of each other. |
 | Limits | A ring's sides are 15 to 150 ft, and a course has up to 50 signs. A smaller ring brings its signs in to the fence. |

@@ -118,9 +118,10 @@ pub fn tightest(ring: Ring, props: [Prop], place: Size, stop: Stop) -> Pinch? {
     every stretch in workings(stop) { clears_the_fence(ring, stretch) }
   }
 
-  // An exercise's own sign and cones are laid out to leave room, on the way in and on the way out.
-  others = props.filter(prop => prop.owner != place)
-  var pinches = pinches_along(ring, others.filter(prop => prop.owner != place - 1), approach(stop))
+  var pinches = pinches_along(ring, props, approach(stop))
+
+  // Passing close to its own cones is the whole point of an exercise that has them.
+  others = props.filter(prop => prop.obstacle != :cone(place))
   stretches = workings(stop)
   for done, stretch in stretches {
     invariant if pinches.is_empty() {

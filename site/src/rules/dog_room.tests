@@ -94,3 +94,34 @@ test "a sign that stands anywhere among the cones is in the way" {
   pinch = tightest(Ring { width: 600, length: 720 }, [stray], 1, stops[1])
   expect pinch?.obstacle == :sign(2)
 }
+
+test "a Bear Right's sign is in the way of a walk that drifts toward it" {
+  course = sketch(50, 40, [(:start, 20, 36), (:bear_right, 20, 20), (:finish, 24, 14)])
+  expect squeeze(course, 2) == some((34, :sign(1)))
+  expect squeeze(course.mirrored(), 2) is none
+}
+
+// One exercise in the middle of a large ring, with a dead straight walk to it and away from it.
+fn in_the_open(exercise: Exercise, arrival: Heading) -> Course {
+  var course = Course("Open", Ring { width: 1200, length: 1200 })
+  spot = Point { x: 600, y: 600 }
+  course.move(0, spot.moved(arrival, -72))
+  course.face(0, arrival.opposite())
+  course.insert(1, exercise, spot, arrival.opposite())
+  stop = route.follow(course)[1]
+  course.move(2, stop.exit().moved(stop.departure(), 180))
+  course
+}
+
+test "every exercise is laid out to leave the dog room, on every heading" {
+  exercise = each(Exercise.all.filter(it => it.family != :ends))
+  course = in_the_open(exercise, each(Heading.all))
+  expect route.follow(course).all(stop => stop.is_on_course)
+  for place in 0..3 { expect squeeze(course, place) is none }
+}
+
+test "the walk out of a spiral is measured against its cones" {
+  stops = route.follow(in_the_open(:spiral_right, :north))
+  cone = Prop { at: stops[1].exit().moved(:north, 35), owner: 1, obstacle: :cone(1) }
+  expect tightest(Ring { width: 1200, length: 1200 }, [cone], 2, stops[2])?.room == 35
+}

@@ -8,7 +8,6 @@ pub const drift = 2 * foot
 
 pub const cone_spacing = 6 * foot
 pub const stand_to_right = 3 * foot
-pub const stand_ahead = 4 * foot
 
 // The handler's visit to one sign. They walk to it from `from`, which is where the last exercise
 // ended. `is_on_course` says whether the heading that they had there really leads to it.
@@ -30,16 +29,25 @@ pub fn Stop.exit(self) -> Point {
   @sign.at.moved(@arrival, run_on(@sign.exercise))
 }
 
-// The cones stand in a line beyond the spot.
+// The cones stand in a line beyond the spot. They're measured from where the exercise ends, so that
+// on a diagonal, rounding takes nothing from the gap that a spiral is left by.
 pub fn Stop.cones(self) -> List<Point> {
-  List.filled_by(@sign.exercise.cones, i => @sign.at.moved(@arrival, (i + 1) * cone_spacing))
+  List.filled_by(@sign.exercise.cones, i => {
+    @exit().moved(@arrival, (i + 1) * cone_spacing - run_on(@sign.exercise))
+  })
 }
 
 // As at a trial, a sign stands on the handler's right, or in their path if they turn away at it.
 pub fn Stop.stands_ahead(self) -> Bool { @sign.exercise.cones == 0 and @departure() != @arrival }
 
+// The dog passes a Bear Right's sign on a slant, and at 4 ft that would leave it less than 3 ft.
+pub table stand_ahead(exercise: Exercise) -> Int {
+  :bear_right => 5 * foot
+  else        => 4 * foot
+}
+
 pub fn Stop.stand(self) -> Point {
-  if @stands_ahead() { return @sign.at.moved(@arrival, stand_ahead) }
+  if @stands_ahead() { return @sign.at.moved(@arrival, stand_ahead(@sign.exercise)) }
   @sign.at.moved(@arrival.right(), stand_to_right)
 }
 

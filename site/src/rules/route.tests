@@ -51,6 +51,8 @@ test "a sign stands on the right, or ahead if the handler turns away at it" {
   expect through(:sit, 40, 5)[1].stand() == feet(43, 40)
   expect through(:left_360, 40, 5)[1].stand() == feet(43, 40)
   expect through(:left_turn, 5, 40)[1].stand() == feet(40, 36)
+  expect through(:bear_left, 30, 30)[1].stand() == feet(40, 36)
+  expect through(:bear_right, 50, 30)[1].stand() == feet(40, 35)
 
   spiral = through(:spiral_left, 5, 31)[1]
   expect spiral.stand() == feet(43, 40)

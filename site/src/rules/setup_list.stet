@@ -53,7 +53,7 @@ fn from_landmark(landmark: Str, walks: [Walk]) -> Text {
 
 fn standing(stop: Stop, pace: Pace) -> Text {
   offset = if stop.stands_ahead() {
-    "{paces(route.stand_ahead, pace)} {stop.arrival.label}"
+    "{paces(route.stand_ahead(stop.sign.exercise), pace)} {stop.arrival.label}"
   } else {
     "{paces(route.stand_to_right, pace)} {stop.arrival.right().label}"
   }

@@ -28,3 +28,11 @@ test "the list says how a sign faces on the map, even if that's wrong" {
   list = steps(course.ring, checks.check(course), :feet, 36)
   expect list[1].standing == "1 pace east, facing north-west."
 }
+
+test "a Bear Right's sign is paced a foot farther on than a Bear Left's" {
+  course = sketch(50, 40, [(:start, 20, 36), (:bear_right, 20, 20), (:finish, 30, 10)])
+  expect steps(course.ring, checks.check(course), :feet, 24)[1].standing
+    == "2½ paces north, facing south."
+  expect steps(course.ring, checks.check(course.mirrored()), :feet, 24)[1].standing
+    == "2 paces north, facing south."
+}

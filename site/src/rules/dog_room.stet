@@ -61,11 +61,20 @@ fn among_cones(stop: Stop) -> List<Stretch> {
   other_side = Stretch { from: back.to, to: back.from, heading: stop.arrival }
   leaving = standing(stop.exit(), stop.departure())
   match stop.sign.exercise {
-    :weave_once => [middle, other_side, way_in, out, Stretch { ..leaving, from: out.to }]
+    :weave_once => [middle, other_side, way_in, out, back_to_the_line(stop), leaving]
     :weave_twice =>
       [middle, other_side, way_in] + circuit[..5] + [Stretch { ..leaving, from: back.to }]
     :spiral_right => [middle, other_side, way_in] + circuit + [leaving]
     else => [way_in] + circuit + [leaving]
+  }
+}
+
+// After its last cone, Weave Once cuts back in on a diagonal, which swings the dog out ahead.
+fn back_to_the_line(stop: Stop) -> Stretch {
+  Stretch {
+    from: stop.exit().moved(stop.arrival, -swing).moved(stop.arrival.left(), swing),
+    to: stop.exit(),
+    heading: stop.arrival.turned(1),
   }
 }
 

@@ -1,6 +1,7 @@
 import ./course { Course }
 import ./exercise { Exercise }
 import ./sketch { sketch }
+import ./trail { Dot }
 
 // The room that's left at the tightest spot for one sign, and what takes the rest.
 fn squeeze(course: Course, place: Size) -> (Int, Obstacle)? {
@@ -124,4 +125,78 @@ test "the walk out of a spiral is measured against its cones" {
   stops = route.follow(in_the_open(:spiral_right, :north))
   cone = Prop { at: stops[1].exit().moved(:north, 35), owner: 1, obstacle: :cone(1) }
   expect tightest(Ring { width: 1200, length: 1200 }, [cone], 2, stops[2])?.room == 35
+}
+
+// Whether a stray sign at this place would be flagged, on the way to a stop or at it.
+fn is_flagged(stops: [Stop], place: Size, dot: Dot) -> Bool {
+  at = Point { x: dot.x.round().to_int_clamped(), y: dot.y.round().to_int_clamped() }
+  stray = Prop { at, owner: 9, obstacle: :sign(9) }
+  tightest(Ring { width: 1200, length: 1200 }, [stray], place, stops[place]) is not none
+}
+
+// The place that's this far to the left of a handler who's halfway between two dots.
+fn beside(from: Dot, to: Dot, inches: Int) -> Dot {
+  (east, south) = (to.x - from.x, to.y - from.y)
+  scale = F64(inches) / east.hypot(south)
+  Dot { x: from.x + east / 2.0 + south * scale, y: from.y + south / 2.0 - east * scale }
+}
+
+// Room is measured square to one of the eight headings. The steepest slant from one is 1 in 2,
+// where 3 ft is 32 in square to the walk, and putting a dot on a whole inch can take one more.
+const sure_room = 31
+
+test "nothing goes unflagged in the dog's way along the curve that the map draws among cones" {
+  exercise = each(Exercise.all.filter(it => it.cones > 0))
+  stops = route.follow(in_the_open(exercise, each(Heading.all)))
+  curve = trail.through(stops[1])
+  var missed = List<Dot>()
+  for i in 1..curve.size {
+    (from, to) = (curve[i - 1], curve[i])
+
+    // Rounding can leave a step this short pointing any way at all.
+    if (to.x - from.x).hypot(to.y - from.y) < 1.5 { continue }
+    for inches in 0..=sure_room {
+      dot = beside(from, to, inches)
+      if not is_flagged(stops, 1, dot) { missed.push(dot) }
+    }
+  }
+
+  expect missed == []
+}
+
+test "a turn adds just the arc that the dog sweeps" {
+  exercise = each(Exercise.all.filter(it => it.family == :turns))
+  arrival = each(Heading.north, Heading.south_west)
+  stops = route.follow(in_the_open(exercise, arrival))
+  without_turning = route.follow(in_the_open(:sit, arrival))
+  for share in 0..=16 {
+    angle = (F64(arrival.degrees() - 90) + F64(exercise.turn * 45 * share) / 16.0).to_radians()
+    for inches in [1, 12, 24, sure_room, 39, 48] {
+      dot = Dot { x: 600.0 + F64(inches) * angle.sin(), y: 600.0 - F64(inches) * angle.cos() }
+      is_beside_walk_in = is_flagged(without_turning, 1, dot)
+      expect is_flagged(stops, 1, dot) == (inches <= sure_room or is_beside_walk_in)
+    }
+  }
+}
+
+test "the dog's room follows a walk that drifts, on every heading" {
+  heading = each(Heading.all)
+  (ahead, left) = each((80, 22), (80, -22), (300, 22), (300, -22), (150, 0))
+  var course = in_the_open(:sit, heading)
+  course.move(2, course.signs[1].at.moved(heading, ahead).moved(heading.left(), left))
+  stops = route.follow(course)
+  expect stops[2].is_on_course
+
+  (from, to) = (Dot.at(stops[2].from), Dot.at(stops[2].sign.at))
+  line = List.filled_by(11, tenth => Dot {
+    x: from.x + (to.x - from.x) * F64(tenth) / 10.0,
+    y: from.y + (to.y - from.y) * F64(tenth) / 10.0,
+  })
+
+  for i in 1..line.size {
+    for inches in [-24, -14, -9, 0, 18, sure_room, 38, 60] {
+      dot = beside(line[i - 1], line[i], inches)
+      expect is_flagged(stops, 2, dot) == (-12 < inches <= sure_room)
+    }
+  }
 }

@@ -1,7 +1,8 @@
 // Finds everything that's wrong with a course.
 import ./course { Course }
 import ./decoys
-import ./dog_room { Obstacle, Pinch, Prop, clears_the_fence }
+import ./dog_room { Obstacle, Pinch, Prop }
+import ./dog_room_rule { is_in_the_way }
 import ./geometry { foot }
 import ./ring { Ring }
 import ./route { Stop }
@@ -31,12 +32,22 @@ pub data Verdict { stop: Stop, problems: List<Problem> }
 
 pub fn Verdict.has_fault(self) -> Bool { @problems.any(problem => problem.is_fault()) }
 
-spec fn is_dog_looked_after(ring: Ring, stop: Stop, problems: [Problem]) -> Bool {
+spec fn is_dog_looked_after(
+  ring: Ring,
+  props: [Prop],
+  place: Size,
+  stop: Stop,
+  problems: [Problem],
+) -> Bool {
   opaque
 
   is_flagged = any problem in problems { problem is :dog_squeezed(_) }
-  is_clear_there = every stretch in dog_room.workings(stop) { clears_the_fence(ring, stretch) }
-  is_flagged or (clears_the_fence(ring, dog_room.approach(stop)) and is_clear_there)
+  is_clear = every obstacle: Obstacle { not is_in_the_way(obstacle, ring, props, place, stop) }
+  is_blame_fair = every problem in problems {
+    if problem is :dog_squeezed(pinch) { is_in_the_way(pinch.obstacle, ring, props, place, stop) }
+  }
+
+  (is_flagged or is_clear) and is_blame_fair
 }
 
 // Returns a verdict for each sign, in order.
@@ -67,9 +78,11 @@ pub fn check(course: Course) -> List<Verdict> {
     verdict.problems.has(:off_course) == not verdict.stop.is_on_course
   }
 
-  // Wherever no squeeze is flagged, the dog's room is inside the fence.
-  claim every verdict in result {
-    is_dog_looked_after(course.ring, verdict.stop, verdict.problems)
+  // A squeeze is flagged exactly when the fence, a sign or a cone is in the dog's way, and it names
+  // one that is.
+  spec floor = dog_room.props(route.follow(course))
+  claim every place, verdict in result {
+    is_dog_looked_after(course.ring, floor, place, verdict.stop, verdict.problems)
   }
 
   stops = route.follow(course)
@@ -81,7 +94,7 @@ pub fn check(course: Course) -> List<Verdict> {
 }
 
 fn problems_at(ring: Ring, stops: [Stop], props: [Prop], place: Size) -> List<Problem> {
-  claim is_dog_looked_after(ring, stops[place], result)
+  claim is_dog_looked_after(ring, props, place, stops[place], result)
   claim result.has(:off_course) == not stops[place].is_on_course
   claim result.has(:faces_away) == (stops[place].sign.facing.angle_to(stops[place].arrival) <= 2)
 

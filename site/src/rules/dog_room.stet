@@ -1,4 +1,5 @@
 // Measures the room on the handler's left, where the dog walks.
+import ./dog_room_rule { fits, is_in_lane, is_in_the_way, is_on_the_floor, room_beside, squeezes }
 import ./geometry { Heading, Point, foot }
 import ./ring { Ring }
 import ./route { Stop, cone_spacing }
@@ -25,6 +26,8 @@ pub data Stretch { from: Point, to: Point, heading: Heading }
 pub data Pinch { at: Point, heading: Heading, room: Int, obstacle: Obstacle }
 
 pub fn props(stops: [Stop]) -> List<Prop> {
+  claim every prop: Prop { result.has(prop) == is_on_the_floor(prop, stops) }
+
   var all = List<Prop>()
   for owner, stop in stops {
     all.push(Prop { at: stop.stand(), owner, obstacle: :sign(owner) })
@@ -36,6 +39,9 @@ pub fn props(stops: [Stop]) -> List<Prop> {
 
 // The walk up to a sign. If the course doesn't lead there, all that's known is where it ends.
 pub fn approach(stop: Stop) -> Stretch {
+  claim result.to == stop.sign.at and result.heading == stop.arrival
+  claim result.from == if stop.is_on_course { stop.from } else { result.to }
+
   Stretch {
     from: if stop.is_on_course { stop.from } else { stop.sign.at },
     to: stop.sign.at,
@@ -45,6 +51,22 @@ pub fn approach(stop: Stop) -> Stretch {
 
 // Where the handler goes during a sign's exercise.
 pub fn workings(stop: Stop) -> List<Stretch> {
+  spec exercise = stop.sign.exercise
+  spec last = result[result.size - 1]
+  claim result.size > 0 and result[0].from == stop.sign.at and result[0].heading == stop.arrival
+  claim last.to == stop.exit() and last.heading == stop.departure()
+
+  // With no cones, the handler stays on the spot, and faces each heading that the turn goes
+  // through.
+  claim if exercise.cones == 0 {
+    result.size == exercise.turn.abs() + 1 and every step, stretch in result {
+      turned = if exercise.turn < 0 { 8 - step } else { step }
+      stretch.from == stop.sign.at
+        and stretch.to == stop.sign.at
+        and Int(stretch.heading) == (Int(stop.arrival) + turned) % 8
+    }
+  }
+
   if stop.sign.exercise.cones == 0 { pivot(stop) } else { among_cones(stop) }
 }
 
@@ -108,58 +130,85 @@ fn lap(stop: Stop, is_clockwise: Bool) -> List<Stretch> {
   })
 }
 
-// Whether the handler and the whole of the dog's room are inside the ring at both ends of a
-// stretch. The ring is a rectangle, so they're then inside it all the way along.
-pub spec fn clears_the_fence(ring: Ring, stretch: Stretch) -> Bool {
-  fits(ring, stretch.from, stretch.heading) and fits(ring, stretch.to, stretch.heading)
-}
-
-// This is in thousandths of an inch. On the map, the left of (dx, dy) is (dy, -dx).
-spec fn fits(ring: Ring, at: Point, heading: Heading) -> Bool {
-  (x, y) = (1000 * at.x + needed * heading.dy, 1000 * at.y - needed * heading.dx)
-  ring.holds(at) and 0 <= x <= 1000 * ring.width and 0 <= y <= 1000 * ring.length
-}
-
 // The tightest spot on the way to a sign or at it, or none if the dog has room throughout.
 pub fn tightest(ring: Ring, props: [Prop], place: Size, stop: Stop) -> Pinch? {
-  claim if result is none { clears_the_fence(ring, approach(stop)) }
-  claim if result is none {
-    every stretch in workings(stop) { clears_the_fence(ring, stretch) }
+  claim if result is some(pinch) {
+    is_in_the_way(pinch.obstacle, ring, props, place, stop)
+  } else {
+    every obstacle: Obstacle { not is_in_the_way(obstacle, ring, props, place, stop) }
   }
 
-  var pinches = pinches_along(ring, props, approach(stop))
+  all_pinches(ring, props, place, stop).min_by(pinch => pinch.room)
+}
+
+spec fn blames(pinches: [Pinch], obstacle: Obstacle) -> Bool {
+  any pinch in pinches { pinch.obstacle == obstacle }
+}
+
+fn all_pinches(ring: Ring, props: [Prop], place: Size, stop: Stop) -> List<Pinch> {
+  claim every obstacle: Obstacle {
+    blames(result, obstacle) == is_in_the_way(obstacle, ring, props, place, stop)
+  }
+
+  on_the_way = pinches_along(ring, props, approach(stop))
+  at_the_sign = pinches_along_each(ring, props, workings(stop))
 
   // Passing close to its own cones is the whole point of an exercise that has them.
-  others = props.filter(prop => prop.obstacle != :cone(place))
-  stretches = workings(stop)
-  for done, stretch in stretches {
-    invariant if pinches.is_empty() {
-      every i in 0..done { clears_the_fence(ring, stretches[i]) }
-    }
+  on_the_way + at_the_sign.filter(pinch => pinch.obstacle != :cone(place))
+}
 
-    pinches.append(pinches_along(ring, others, stretch))
+fn pinches_along_each(ring: Ring, props: [Prop], stretches: [Stretch]) -> List<Pinch> {
+  claim every obstacle: Obstacle {
+    blames(result, obstacle)
+      == any stretch in stretches { squeezes(obstacle, ring, props, stretch) }
   }
 
-  pinches.min_by(pinch => pinch.room)
+  var pinches = List<Pinch>()
+  for done, stretch in stretches {
+    invariant every obstacle: Obstacle {
+      blames(pinches, obstacle)
+        == any i in 0..done { squeezes(obstacle, ring, props, stretches[i]) }
+    }
+
+    pinches.append(pinches_along(ring, props, stretch))
+  }
+
+  pinches
 }
 
 fn pinches_along(ring: Ring, props: [Prop], stretch: Stretch) -> List<Pinch> {
-  claim if result.is_empty() { clears_the_fence(ring, stretch) }
+  claim every obstacle: Obstacle {
+    blames(result, obstacle) == squeezes(obstacle, ring, props, stretch)
+  }
 
-  var pinches = props.filter_map(prop => pinch_at_prop(prop, stretch))
+  var pinches = pinches_at_props(props, stretch)
   if pinch_at_fence(ring, stretch.to, stretch.heading) is some(pinch) { pinches.push(pinch) }
   if pinch_at_fence(ring, stretch.from, stretch.heading) is some(pinch) { pinches.push(pinch) }
   pinches
 }
 
+fn pinches_at_props(props: [Prop], stretch: Stretch) -> List<Pinch> {
+  claim every obstacle: Obstacle {
+    blames(result, obstacle)
+      == any prop in props { prop.obstacle == obstacle and is_in_lane(prop.at, stretch) }
+  }
+
+  props.filter_map(prop => pinch_at_prop(prop, stretch))
+}
+
 fn pinch_at_fence(ring: Ring, at: Point, heading: Heading) -> Pinch? {
   claim (result is none) == fits(ring, at, heading)
+  claim if result is some(pinch) { pinch.obstacle == :fence }
 
   room = ring.distance_to_fence(at, heading.left())
   if room < needed { Pinch { at, heading, room, obstacle: :fence } } else { none }
 }
 
 fn pinch_at_prop(prop: Prop, stretch: Stretch) -> Pinch? {
+  claim (result is not none) == is_in_lane(prop.at, stretch)
+  claim if result is some(pinch) { pinch.obstacle == prop.obstacle }
+  claim if result is some(pinch) { pinch.room == max(room_beside(prop.at, stretch), 0) }
+
   heading = stretch.heading
   end = stretch.to.seen_from(stretch.from, heading)
   seen = prop.at.seen_from(stretch.from, heading)

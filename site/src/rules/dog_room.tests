@@ -127,6 +127,16 @@ test "the walk out of a spiral is measured against its cones" {
   expect tightest(Ring { width: 1200, length: 1200 }, [cone], 2, stops[2])?.room == 35
 }
 
+test "of several things in the way, the nearest is the one that's named" {
+  stops = route.follow(northward(2))
+  strays = [(18, 300), (6, 200), (12, 100)].map(((room, y)) => {
+    Prop { at: Point { x: 24 - room, y }, owner: room, obstacle: :sign(room) }
+  })
+
+  expect tightest(Ring { width: 600, length: 480 }, strays, 1, stops[1])
+    == Pinch { at: Point { x: 24, y: 200 }, heading: :north, room: 6, obstacle: :sign(6) }
+}
+
 // Whether a stray sign at this place would be flagged, on the way to a stop or at it.
 fn is_flagged(stops: [Stop], place: Size, dot: Dot) -> Bool {
   at = Point { x: dot.x.round().to_int_clamped(), y: dot.y.round().to_int_clamped() }
@@ -162,6 +172,24 @@ test "nothing goes unflagged in the dog's way along the curve that the map draws
   }
 
   expect missed == []
+}
+
+test "a line of cones needs 5 ft on a side where the dog is outermost, and 3 ft otherwise" {
+  exercise = each(Exercise.all.filter(it => it.cones > 0))
+  stops = route.follow(in_the_open(exercise, :north))
+  last_cone = 600 - 72 * exercise.cones
+
+  west = if exercise == :spiral_left { 36 } else { 60 }
+  east = if exercise is :spiral_left | :weave_once { 36 } else { 60 }
+  for y in last_cone..=528 by 12 {
+    for x in 520..=680 by 4 {
+      // Crossing a spiral's end, the team takes a full foot ahead and behind, which is just 3 ft
+      // out.
+      is_at_an_end = exercise == :spiral_left and (y == last_cone or y == 528) and x is 564 | 636
+      is_too_near = 600 - west < x < 600 + east or is_at_an_end
+      expect is_flagged(stops, 1, Dot.at(Point { x, y })) == is_too_near
+    }
+  }
 }
 
 test "a turn adds just the arc that the dog sweeps" {

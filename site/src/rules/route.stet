@@ -47,6 +47,13 @@ pub table stand_ahead(exercise: Exercise) -> Int {
 }
 
 pub fn Stop.stand(self) -> Point {
+  spec exercise = @sign.exercise
+  claim if exercise.cones > 0 or exercise.turn % 8 == 0 {
+    result == @sign.at.moved(@arrival.right(), 36)
+  } else {
+    result == @sign.at.moved(@arrival, if exercise == :bear_right { 60 } else { 48 })
+  }
+
   if @stands_ahead() { return @sign.at.moved(@arrival, stand_ahead(@sign.exercise)) }
   @sign.at.moved(@arrival.right(), stand_to_right)
 }

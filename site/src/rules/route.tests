@@ -58,3 +58,21 @@ test "a sign stands on the right, or ahead if the handler turns away at it" {
   expect spiral.stand() == feet(43, 40)
   expect spiral.cones() == [feet(40, 34), feet(40, 28), feet(40, 22)]
 }
+
+test "the cones are in line and 6 ft apart, to the inch, on every heading" {
+  (exercise, count) = each(
+    (Exercise.spiral_left, 3),
+    (Exercise.spiral_right, 3),
+    (Exercise.weave_once, 4),
+    (Exercise.weave_twice, 4),
+  )
+  stop = Stop { ..through(exercise, 40, 5)[1], arrival: each(Heading.all) }
+  expect stop.cones().size == count
+
+  var last = stop.sign.at
+  for cone in stop.cones() {
+    seen = cone.seen_from(last, stop.arrival)
+    expect seen.left == 0 and seen.ahead is 72 | 73
+    last = cone
+  }
+}

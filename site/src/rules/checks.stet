@@ -50,6 +50,14 @@ spec fn is_dog_looked_after(
   (is_flagged or is_clear) and is_blame_fair
 }
 
+spec fn are_decoys_flagged(stops: [Stop], place: Size, problems: [Problem]) -> Bool {
+  opaque
+
+  every other: Size {
+    problems.has(:decoy_ahead(other)) == decoys.is_decoy(stops, place, other)
+  }
+}
+
 // Returns a verdict for each sign, in order.
 pub fn check(course: Course) -> List<Verdict> {
   claim result.size == course.signs.size
@@ -85,6 +93,11 @@ pub fn check(course: Course) -> List<Verdict> {
     is_dog_looked_after(course.ring, floor, place, verdict.stop, verdict.problems)
   }
 
+  // Every tempting sign is flagged, and no other is.
+  claim every place, verdict in result {
+    are_decoys_flagged(route.follow(course), place, verdict.problems)
+  }
+
   stops = route.follow(course)
   props = dog_room.props(stops)
   List.filled_by(stops.size, place => Verdict {
@@ -95,6 +108,7 @@ pub fn check(course: Course) -> List<Verdict> {
 
 fn problems_at(ring: Ring, stops: [Stop], props: [Prop], place: Size) -> List<Problem> {
   claim is_dog_looked_after(ring, props, place, stops[place], result)
+  claim are_decoys_flagged(stops, place, result)
   claim result.has(:off_course) == not stops[place].is_on_course
   claim result.has(:faces_away) == (stops[place].sign.facing.angle_to(stops[place].arrival) <= 2)
 

@@ -35,7 +35,7 @@ The brief gives no distances, so these are this page's own choices, and not any 
 | Facing | A sign that's turned 90° or more from the handler faces away. At 45° it gets a milder flag. |
 | The dog's room | The dog needs 3 ft on the handler's left, clear of the fence and of every sign and cone, which count as points. That goes for turns and cones too, except that an exercise's own cones don't count until it's over. Only the tightest place is reported for each sign, and a leg that's off course isn't measured until it's mended. |
 | A tempting sign | It's within 5 ft of the line ahead, faces the handler to within 45°, and comes no later than the right one. |
-| Spacing | Exercises are at least 6 ft apart. Signs and cones are inside the ring, and not on top of each other. |
+| Spacing | The walk to each spot is at least 6 ft from where the last exercise ended. Other spots may be nearer, or even the same, as on the way back from an about turn. Signs and cones are inside the ring, and at least 18 in from each other. |
 | Limits | A ring's sides are 15 to 150 ft, and a course has up to 50 signs. A smaller ring brings its signs in to the fence. |
 
 Every tab shows the same course. Undo starts afresh when another course is opened, or another tab makes a change.

@@ -3,7 +3,7 @@ import ./course { Course }
 import ./decoys
 import ./dog_room { Obstacle, Pinch, Prop }
 import ./dog_room_rule { is_in_the_way }
-import ./geometry { foot }
+import ./geometry { Point, foot }
 import ./ring { Ring }
 import ./route { Stop }
 
@@ -58,6 +58,35 @@ spec fn are_decoys_flagged(stops: [Stop], place: Size, problems: [Problem]) -> B
   }
 }
 
+// Whether the gap between two points is under this many inches, to the nearest inch.
+spec fn is_gap_under(inches: Int, a: Point, b: Point) -> Bool {
+  (east, south) = (b.x - a.x, b.y - a.y)
+  4 * (east * east + south * south) < (2 * inches - 1) * (2 * inches - 1)
+}
+
+spec fn is_spacing_flagged(ring: Ring, place: Size, stop: Stop, problems: [Problem]) -> Bool {
+  opaque
+
+  problems.has(:too_close) == (place > 0 and is_gap_under(72, stop.from, stop.sign.at))
+    and problems.has(:sign_outside) == (not ring.holds(stop.stand()))
+    and problems.has(:cones_outside) == any cone in stop.cones() { not ring.holds(cone) }
+}
+
+// Whether the sign at `place`, or one of its cones, is on top of this earlier sign or cone.
+spec fn covers(props: [Prop], place: Size, other: Prop) -> Bool {
+  opaque
+
+  other.owner < place
+    and any own in props { own.owner == place and is_gap_under(18, own.at, other.at) }
+}
+
+spec fn is_overlap_flagged(props: [Prop], place: Size, problems: [Problem]) -> Bool {
+  opaque
+
+  is_flagged = any problem in problems { problem is :on_top_of(_) }
+  is_flagged == any other in props { covers(props, place, other) }
+}
+
 // Returns a verdict for each sign, in order.
 pub fn check(course: Course) -> List<Verdict> {
   claim result.size == course.signs.size
@@ -76,7 +105,13 @@ pub fn check(course: Course) -> List<Verdict> {
       == (verdict.stop.sign.facing.angle_to(verdict.stop.arrival) <= 2)
   }
 
-  // So nobody walks up to the back or the edge of a sign that wasn't flagged.
+  // At 45°, it gets the milder flag.
+  claim every verdict in result {
+    verdict.problems.has(:at_an_angle)
+      == (verdict.stop.sign.facing.angle_to(verdict.stop.arrival) == 3)
+  }
+
+  // Nobody walks up to the back or the edge of a sign that wasn't flagged.
   claim every verdict in result {
     if route.is_met_from_behind(verdict.stop) { verdict.problems.has(:faces_away) }
   }
@@ -98,6 +133,13 @@ pub fn check(course: Course) -> List<Verdict> {
     are_decoys_flagged(route.follow(course), place, verdict.problems)
   }
 
+  // So is every walk of under 6 ft, and everything that's outside the ring or on top of another.
+  claim every place, verdict in result {
+    is_spacing_flagged(course.ring, place, verdict.stop, verdict.problems)
+  }
+
+  claim every place, verdict in result { is_overlap_flagged(floor, place, verdict.problems) }
+
   stops = route.follow(course)
   props = dog_room.props(stops)
   List.filled_by(stops.size, place => Verdict {
@@ -109,6 +151,9 @@ pub fn check(course: Course) -> List<Verdict> {
 fn problems_at(ring: Ring, stops: [Stop], props: [Prop], place: Size) -> List<Problem> {
   claim is_dog_looked_after(ring, props, place, stops[place], result)
   claim are_decoys_flagged(stops, place, result)
+  claim is_spacing_flagged(ring, place, stops[place], result)
+  claim is_overlap_flagged(props, place, result)
+  claim result.has(:at_an_angle) == (stops[place].sign.facing.angle_to(stops[place].arrival) == 3)
   claim result.has(:off_course) == not stops[place].is_on_course
   claim result.has(:faces_away) == (stops[place].sign.facing.angle_to(stops[place].arrival) <= 2)
 
@@ -121,7 +166,10 @@ fn problems_at(ring: Ring, stops: [Stop], props: [Prop], place: Size) -> List<Pr
     problems.push(if askew == 1 { :at_an_angle } else { :faces_away })
   }
 
-  if place > 0 and stop.walk_length() < shortest_walk { problems.push(:too_close) }
+  if place > 0 and stop.from.is_nearer_than(shortest_walk, stop.sign.at) {
+    problems.push(:too_close)
+  }
+
   if not ring.holds(stop.stand()) { problems.push(:sign_outside) }
   if stop.cones().any(cone => not ring.holds(cone)) { problems.push(:cones_outside) }
   if clash(props, place) is some(other) { problems.push(:on_top_of(other)) }
@@ -136,9 +184,15 @@ fn problems_at(ring: Ring, stops: [Stop], props: [Prop], place: Size) -> List<Pr
 
 // Finds something of an earlier sign's that's already where this sign or one of its cones goes.
 fn clash(props: [Prop], place: Size) -> Obstacle? {
+  claim if result is some(obstacle) {
+    any other in props { other.obstacle == obstacle and covers(props, place, other) }
+  } else {
+    every other in props { not covers(props, place, other) }
+  }
+
   own = props.filter(prop => prop.owner == place)
   found = props.first_where(other => {
-    other.owner < place and own.any(prop => prop.at.distance_to(other.at) < footprint)
+    other.owner < place and own.any(prop => prop.at.is_nearer_than(footprint, other.at))
   })
 
   found?.obstacle

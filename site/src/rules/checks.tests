@@ -41,9 +41,22 @@ test "a sign that's off course is still flagged if it faces away" {
   expect found(course) == [(2, :off_course), (2, :faces_away)]
 }
 
-test "exercises need six feet between them" {
+test "the walk from one exercise to the next has to be six feet" {
   course = sketch(50, 40, [(:start, 5, 35), (:sit, 5, 29), (:down, 5, 24), (:finish, 5, 5)])
   expect found(course) == [(2, :too_close)]
+}
+
+test "that walk begins beyond the last cone" {
+  south = each(7, 8)
+  course = sketch(50, 50, [(:start, 20, 48), (:weave_once, 20, 40), (:finish, 20, south)])
+  expect found(course).has((2, :too_close)) == (south == 8)
+}
+
+test "two exercises may share a spot, if there's a walk between them" {
+  course = sketch(50, 40, [
+    (:start, 20, 36), (:sit, 20, 26), (:about_right, 20, 16), (:down, 20, 26), (:finish, 20, 36),
+  ])
+  expect found(course) == []
 }
 
 test "signs and cones have to fit in the ring" {

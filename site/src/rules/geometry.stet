@@ -82,6 +82,12 @@ pub fn Point.distance_to(self, other: Point) -> Int {
   F64(other.x - @x).hypot(F64(other.y - @y)).round().to_int_clamped()
 }
 
+// Whether `distance_to` would be less than this. It has no floats, so that proofs can follow it.
+pub fn Point.is_nearer_than(self, inches: Size, other: Point) -> Bool {
+  (east, south) = (other.x - @x, other.y - @y)
+  inches > 0 and east * east + south * south <= inches * (inches - 1)
+}
+
 // Where something is for a person who's walking. Behind them and to their right are negative.
 pub data Bearing { ahead: Int, left: Int }
 

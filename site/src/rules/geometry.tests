@@ -19,3 +19,13 @@ test "a move ends dead ahead, at about its length" (heading: Heading, extra: u8)
   expect seen.left == 0 and (seen.ahead - inches).abs() <= 1
   expect origin.heading_to(end) == heading
 }
+
+test "a gap counts as too small just when the distance that's shown for it is" {
+  inches = each(0, 18, 72)
+  for x in -75..=75 {
+    for y in -75..=75 {
+      point = Point { x, y }
+      expect origin.is_nearer_than(inches, point) == (origin.distance_to(point) < inches)
+    }
+  }
+}

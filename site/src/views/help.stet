@@ -57,7 +57,8 @@ view Guide() {
       <li>"Each sign faces the arriving handler."</li>
       <li>"The dog has {room} on the handler's left, in turns and weaves too."</li>
       <li>"No wrong sign can be read first, within {sight} of the line."</li>
-      <li>"Exercises are at least {gap} apart, and everything fits in the ring."</li>
+      <li>"The walk from each exercise to the next is at least {gap}."</li>
+      <li>"Signs and cones are inside the ring, and not on top of each other."</li>
     </ul>
   </div>
 }

@@ -141,11 +141,11 @@ pub fn tightest(ring: Ring, props: [Prop], place: Size, stop: Stop) -> Pinch? {
   all_pinches(ring, props, place, stop).min_by(pinch => pinch.room)
 }
 
-spec fn blames(pinches: [Pinch], obstacle: Obstacle) -> Bool {
+pub spec fn blames(pinches: [Pinch], obstacle: Obstacle) -> Bool {
   any pinch in pinches { pinch.obstacle == obstacle }
 }
 
-fn all_pinches(ring: Ring, props: [Prop], place: Size, stop: Stop) -> List<Pinch> {
+pub fn all_pinches(ring: Ring, props: [Prop], place: Size, stop: Stop) -> List<Pinch> {
   claim every obstacle: Obstacle {
     blames(result, obstacle) == is_in_the_way(obstacle, ring, props, place, stop)
   }

@@ -7,16 +7,18 @@ pub const foot = 12
 // x runs east and y runs south, from the ring's north-west corner, as they do on the map.
 pub data Point is Json { x: Int, y: Int }
 
+type Share = Int where -1000 <= it <= 1000
+
 // The eight ways to walk or face, clockwise. dx and dy are one step that way, in thousandths.
-pub table Heading | label: Str   | dx: Int | dy: Int {
-  north           | "north"      | 0       | -1000
-  north_east      | "north-east" | 707     | -707
-  east            | "east"       | 1000    | 0
-  south_east      | "south-east" | 707     | 707
-  south           | "south"      | 0       | 1000
-  south_west      | "south-west" | -707    | 707
-  west            | "west"       | -1000   | 0
-  north_west      | "north-west" | -707    | -707
+pub table Heading | label: Str   | dx: Share | dy: Share {
+  north           | "north"      | 0         | -1000
+  north_east      | "north-east" | 707       | -707
+  east            | "east"       | 1000      | 0
+  south_east      | "south-east" | 707       | 707
+  south           | "south"      | 0         | 1000
+  south_west      | "south-west" | -707      | 707
+  west            | "west"       | -1000     | 0
+  north_west      | "north-west" | -707      | -707
 }
 
 // A turn in eighths of a circle, which is positive to the right.
@@ -77,6 +79,11 @@ fn whole_inches(thousandths: Int) -> Int {
 }
 
 pub fn Point.mirrored(self, ring_width: Int) -> Point { Point { x: ring_width - @x, y: @y } }
+
+// Proofs use this to show that the arithmetic on a point can't overflow.
+pub spec fn is_within(point: Point, inches: Int) -> Bool {
+  -inches <= point.x <= inches and -inches <= point.y <= inches
+}
 
 pub fn Point.distance_to(self, other: Point) -> Int {
   F64(other.x - @x).hypot(F64(other.y - @y)).round().to_int_clamped()

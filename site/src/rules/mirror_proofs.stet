@@ -2,7 +2,7 @@
 // The dog stays on the left, so nothing like this holds for the dog's room.
 import ./checks { check }
 import ./course { Course, Sign }
-import ./geometry { Heading, Point }
+import ./geometry { Heading, Point, is_within }
 import ./ring { Side }
 import ./route { Stop, follow }
 
@@ -42,11 +42,6 @@ spec fn is_reflection(image: Stop, stop: Stop, width: Side) -> Bool {
     and image.sign.facing == stop.sign.facing.mirrored()
     and image.arrival == stop.arrival.mirrored()
     and image.is_on_course == stop.is_on_course
-}
-
-// Every spot and exit is well within this, so the arithmetic on them can't overflow.
-spec fn is_within(point: Point, inches: Int) -> Bool {
-  -inches <= point.x <= inches and -inches <= point.y <= inches
 }
 
 proof fn next_stop_is_reflected(

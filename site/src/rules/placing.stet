@@ -90,7 +90,11 @@ pub fn line_up(edit course: Course, place: Size) {
 }
 
 pub fn face_handler(edit course: Course, place: Size) {
+  claim place < course.signs.size
+  claim course.signs[place].facing == follow(course)[place].arrival.opposite()
+
   course.face(place, follow(course)[place].arrival.opposite())
+  proof route.facing_steers_nobody(old course, course, place)
 }
 
 // This stops short of the fence, unless that would leave less than half of the way to it.

@@ -1,11 +1,12 @@
 // The changes that would mend a problem in one step.
 import ./checks { Problem }
 import ./course { Course }
-import ./dog_room { Pinch }
+import ./dog_room { Obstacle, Pinch }
+import ./dog_room_rule
 import ./exercise { Exercise }
 import ./geometry { Heading, Point, foot }
 import ./placing
-import ./route { Stop, follow }
+import ./route { follow }
 
 pub type Remedy =
   | face_handler
@@ -14,11 +15,59 @@ pub type Remedy =
   | swap_last(Exercise)  // Gives the sign before this one another exercise.
   | move_aside(place: Size, to: Point)
 
+spec fn squeezes_at(course: Course, place: Size, obstacle: Obstacle) -> Bool {
+  stops = follow(course)
+  place < stops.size
+    and dog_room_rule.is_in_the_way(
+      obstacle,
+      course.ring,
+      dog_room.props(stops),
+      place,
+      stops[place],
+    )
+}
+
+// The obstacle is out of the dog's way at this sign, nothing else has come into it, and the course
+// still leads everywhere that it did.
+spec fn has_made_room(before: Course, after: Course, place: Size, obstacle: Obstacle) -> Bool {
+  opaque
+
+  is_nothing_new = every other: Obstacle {
+    if squeezes_at(after, place, other) { squeezes_at(before, place, other) }
+  }
+
+  is_still_on_course = every i, stop in follow(after) {
+    if follow(before).get(i) is some(was) and was.is_on_course { stop.is_on_course }
+  }
+
+  place < after.signs.size
+    and not squeezes_at(after, place, obstacle)
+    and is_nothing_new
+    and is_still_on_course
+}
+
+pub spec fn is_mended(before: Course, after: Course, place: Size, problem: Problem) -> Bool {
+  opaque
+
+  stop = follow(after).get(place) else return false
+  match problem {
+    :faces_away | :at_an_angle => stop.sign.facing == stop.arrival.opposite()
+    :off_course => stop.is_on_course
+    :dog_squeezed(pinch) => has_made_room(before, after, place, pinch.obstacle)
+    else => false
+  }
+}
+
 pub fn offered(course: Course, place: Size, problem: Problem) -> List<Remedy> {
+  claim every remedy in result {
+    if remedy.tried(course, place) returns after { is_mended(course, after, place, problem) }
+  }
+
+  claim if problem is :faces_away | :at_an_angle { not result.is_empty() }
+
   match problem {
     :faces_away | :at_an_angle => [:face_handler]
-    :off_course =>
-      ways_back(course, place).filter(remedy => remedy.tried(course, place)[place].is_on_course)
+    :off_course => working_ways_back(course, place)
     :dog_squeezed(pinch) => if way_to_make_room(course, place, pinch) is some(way) {
       [way]
     } else {
@@ -35,16 +84,37 @@ fn ways_back(course: Course, place: Size) -> List<Remedy> {
   if last.mirrored() == last { [:line_up] } else { [:swap_last(last.mirrored()), :line_up] }
 }
 
-// The handler's route as it would be after this remedy.
-fn Remedy.tried(self, course: Course, place: Size) -> List<Stop> {
+fn working_ways_back(course: Course, place: Size) -> List<Remedy> {
+  claim every way in result {
+    if way.tried(course, place) returns after { is_mended(course, after, place, :off_course) }
+  }
+
+  var working = List<Remedy>()
+  for way in ways_back(course, place) {
+    if follow(way.tried(course, place))[place].is_on_course { working.push(way) }
+  }
+
+  working
+}
+
+// The course as it would be after this remedy.
+fn Remedy.tried(self, course: Course, place: Size) -> Course {
+  claim if self == :face_handler {
+    is_mended(course, result, place, :faces_away) and is_mended(course, result, place, :at_an_angle)
+  }
+
   var trial = copy course
   @apply(edit trial, place)
-  follow(trial)
+  trial
 }
 
 // Tries moving the sign that's in the way out past the dog, and then over to the handler's right.
 // A fence won't move, so there the team's own sign has to.
 fn way_to_make_room(course: Course, place: Size, pinch: Pinch) -> Remedy? {
+  claim if result is some(way) {
+    has_made_room(course, way.tried(course, place), place, pinch.obstacle)
+  }
+
   lacking = dog_room.needed - pinch.room
   mover = match pinch.obstacle {
     :fence => place
@@ -59,17 +129,26 @@ fn way_to_make_room(course: Course, place: Size, pinch: Pinch) -> Remedy? {
 
   at = course.signs[mover].at
   moves = leftward.map(inches => Remedy.move_aside(mover, at.moved(pinch.heading.left(), inches)))
-  moves.first_where(remedy => makes_room(course, place, pinch, remedy))
+  moves.first_where(
+    remedy => makes_room(course, remedy.tried(course, place), place, pinch.obstacle)
+  )
 }
 
-fn makes_room(course: Course, place: Size, pinch: Pinch, remedy: Remedy) -> Bool {
-  (before, stops) = (follow(course), remedy.tried(course, place))
+fn makes_room(before: Course, after: Course, place: Size, obstacle: Obstacle) -> Bool {
+  claim if result { has_made_room(before, after, place, obstacle) }
+
+  (old_stops, stops) = (follow(before), follow(after))
   for i, stop in stops {
-    if before[i].is_on_course and not stop.is_on_course { return false }
+    if old_stops[i].is_on_course and not stop.is_on_course { return false }
   }
 
-  dog_room.tightest(course.ring, dog_room.props(stops), place, stops[place])?.obstacle
-    != pinch.obstacle
+  // This looks at every squeeze, since the tightest could hide the one that's being mended.
+  left = dog_room.all_pinches(after.ring, dog_room.props(stops), place, stops[place])
+  if left.is_empty() { return true }
+  if left.any(pinch => pinch.obstacle == obstacle) { return false }
+
+  had = dog_room.all_pinches(before.ring, dog_room.props(old_stops), place, old_stops[place])
+  left.all(pinch => had.any(earlier => earlier.obstacle == pinch.obstacle))
 }
 
 pub fn Remedy.apply(self, edit course: Course, place: Size) {
@@ -79,5 +158,26 @@ pub fn Remedy.apply(self, edit course: Course, place: Size) {
     :set_off(heading) => course.face(0, heading.opposite())
     :move_aside(mover, to) => course.move(mover, to)
     :swap_last(exercise) => course.set_exercise(place - 1, exercise)
+  }
+}
+
+spec fn is_same_trouble(a: Problem, b: Problem) -> Bool {
+  match a {
+    :faces_away | :at_an_angle => b is :faces_away | :at_an_angle
+    :dog_squeezed(pinch) => b is :dog_squeezed(other) and other.obstacle == pinch.obstacle
+    else => a == b
+  }
+}
+
+// Once a problem is mended, the page no longer lists it, even in a milder form.
+pub proof fn mended_problem_is_not_flagged(
+  before: Course,
+  after: Course,
+  place: Size,
+  problem: Problem,
+) {
+  require is_mended(before, after, place, problem)
+  claim if checks.check(after) returns verdicts {
+    every left in verdicts[place].problems { not is_same_trouble(left, problem) }
   }
 }

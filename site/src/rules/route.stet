@@ -1,7 +1,7 @@
 // Follows the handler from Start to Finish, turning them as each sign says.
 import ./course { Course, Sign }
 import ./exercise { Exercise }
-import ./geometry { Heading, Point, foot, inches_along }
+import ./geometry { Heading, Point, foot, inches_along, is_within }
 
 // A handler drifts this far to one side to reach a sign, without noticing a change of direction.
 pub const drift = 2 * foot
@@ -25,6 +25,7 @@ pub table run_on(exercise: Exercise) -> Int {
 
 pub fn Stop.exit(self) -> Point {
   claim if @sign.exercise.cones == 0 { result == @sign.at }
+  claim if is_within(@sign.at, 2000) { is_within(result, 3000) }
 
   @sign.at.moved(@arrival, run_on(@sign.exercise))
 }
@@ -102,6 +103,8 @@ pub spec fn is_reached_from(stop: Stop, last: Stop) -> Bool {
 }
 
 pub fn Stop.walk_to(self, sign: Sign) -> Stop {
+  proved require is_within(@sign.at, 2000) and is_within(sign.at, 2000)
+  claim never panics
   claim result.sign == sign and is_reached_from(result, self)
   claim if result.is_on_course { result.arrival == @arrival.turned(@sign.exercise.turn) }
   claim if is_met_from_behind(result) { sign.facing.angle_to(result.arrival) <= 2 }
@@ -116,6 +119,7 @@ pub fn Stop.walk_to(self, sign: Sign) -> Stop {
 
 // Returns a stop for each sign, in order.
 pub fn follow(course: Course) -> List<Stop> {
+  claim never panics
   claim result.size == course.signs.size
   claim every place, stop in result { stop.sign == course.signs[place] }
   claim result[0] == set_off(course.signs[0])
@@ -132,4 +136,17 @@ pub fn follow(course: Course) -> List<Stop> {
   for place in 1..course.signs.size { stops.push(stops[place - 1].walk_to(course.signs[place])) }
 
   stops
+}
+
+// Apart from Start, the way that a sign faces makes no difference to the way that the handler goes.
+pub proof fn facing_steers_nobody(course: Course, turned: Course, place: Size) {
+  require place < course.signs.size and turned.signs.size == course.signs.size
+  require turned.signs[0].facing == course.signs[0].facing
+  require every i, sign in course.signs {
+    turned.signs[i].at == sign.at and turned.signs[i].exercise == sign.exercise
+  }
+
+  claim follow(turned)[place].arrival == follow(course)[place].arrival
+
+  if place > 0 { facing_steers_nobody(course, turned, place - 1) }
 }

@@ -54,3 +54,19 @@ test "a turn sign on the way back from an about turn is moved out of the way up"
   tab.click("Move sign 2 aside")
   expect number_at(tab, 22, 18) == "2" and tab.is_visible("Ready to walk")
 }
+
+test "each button takes away the finding that it's under" {
+  tab = open_with(samples.spot_the_mistakes())
+  (button, row) = each(
+    ("Move sign 1 aside", 1),
+    ("Turn it to the handler", 3),
+    ("Change sign 8 to 270° Left", 4),
+    ("Move it into line", 4),
+  )
+  expect tab.count(css(".remedies button")) == 4
+
+  var others = findings(tab)
+  _ = others.remove(row - 1)
+  tab.click(css(".findings li:nth-child({row}) .remedies button", text: button))
+  expect findings(tab) == others
+}

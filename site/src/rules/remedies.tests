@@ -1,0 +1,122 @@
+import random
+import ./dog_room { Obstacle }
+import ./ring { Ring }
+import ./sketch { feet, sketch }
+
+const exercises = Exercise.all.filter(it => it.family != :ends)
+
+// A crowded course in a small ring. Most signs are near the handler's line, and face them.
+fn random_course(edit rng: random.Rng) -> Course {
+  ring = Ring { width: (15 + rng.below(20)) * foot, length: (15 + rng.below(20)) * foot }
+  var course = Course("Random", ring)
+  course.move(0, anywhere(edit rng, ring))
+  course.face(0, Heading.all[rng.below(8)])
+  for number in 1..=rng.below(9) {
+    course.insert(number, exercises[rng.below(exercises.size)], feet(0, 0), :south)
+  }
+
+  for place in 1..course.signs.size {
+    last = follow(course)[place - 1]
+    ahead = last.exit().moved(last.departure(), rng.below(12 * foot))
+    drifted = ahead.moved(last.departure().left(), rng.below(49) - 24)
+    course.move(place, if rng.chance(0.2) { anywhere(edit rng, ring) } else { drifted })
+    placing.face_handler(edit course, place)
+    if rng.chance(0.2) { course.face(place, Heading.all[rng.below(8)]) }
+  }
+
+  course
+}
+
+fn anywhere(edit rng: random.Rng, ring: Ring) -> Point {
+  Point { x: rng.below(ring.width + 1), y: rng.below(ring.length + 1) }
+}
+
+// The checks name only the tightest squeeze, so this measures against one obstacle by itself. A
+// sign or a cone is tried in the middle of a large ring, where no fence can hide it.
+fn is_squeezed_by(course: Course, place: Size, obstacle: Obstacle) -> Bool {
+  var trial = copy course
+  if obstacle != :fence {
+    trial.resize(Ring { width: 1800, length: 1800 })
+    for i, sign in course.signs { trial.move(i, sign.at.moved(:east, 600).moved(:south, 600)) }
+  }
+
+  stops = follow(trial)
+  props = dog_room.props(stops).filter(prop => prop.obstacle == obstacle)
+  dog_room.tightest(trial.ring, props, place, stops[place]) is not none
+}
+
+fn clears(course: Course, place: Size, problem: Problem, remedy: Remedy) -> Bool {
+  var after = copy course
+  remedy.apply(edit after, place)
+  left = checks.check(after)[place].problems
+  match problem {
+    :faces_away | :at_an_angle => not left.has(:faces_away) and not left.has(:at_an_angle)
+    :dog_squeezed(pinch) => {
+      has_new_squeeze = left.any(it => {
+        it is :dog_squeezed(other) and not is_squeezed_by(course, place, other.obstacle)
+      })
+
+      not is_squeezed_by(after, place, pinch.obstacle) and not has_new_squeeze
+    }
+    else => not left.has(problem)
+  }
+}
+
+table kind(remedy: Remedy) -> Int {
+  :face_handler     => 0
+  :line_up          => 1
+  :set_off(_)       => 2
+  :swap_last(_)     => 3
+  :move_aside(_, _) => 4
+}
+
+// Tries every remedy that's offered on some random courses, and counts those of each kind.
+fn try_remedies(seed: u32, courses: Size) -> List<Int> {
+  var rng = random.new(seed), counts = List.filled(5, 0)
+  for _ in 0..courses {
+    course = random_course(edit rng)
+    for place, verdict in checks.check(course) {
+      for problem in verdict.problems {
+        for remedy in offered(course, place, problem) {
+          expect clears(course, place, problem, remedy)
+          counts[kind(remedy)] += 1
+        }
+      }
+    }
+  }
+
+  counts
+}
+
+test "every remedy that's offered clears its finding" (seed: u32) { _ = try_remedies(seed, 3) }
+
+test "the random courses are offered every kind of remedy" {
+  expect try_remedies(1, 600).all(count => count >= 5)
+}
+
+// What the squeeze at this sign is blamed on, and the remedies for it.
+fn for_squeeze(course: Course, place: Size) -> (Obstacle, List<Remedy>)? {
+  for problem in checks.check(course)[place].problems {
+    if problem is :dog_squeezed(pinch) { return (pinch.obstacle, offered(course, place, problem)) }
+  }
+
+  none
+}
+
+test "a move isn't offered if it only hides the squeeze behind a tighter one" {
+  course =
+    sketch(30, 30, [(:start, 2, 25), (:left_270, 2, 11), (:left_turn, 3, 11), (:finish, 2, 4)])
+  expect for_squeeze(course, 3) is some((:sign(1), []))
+}
+
+test "a move isn't offered if it takes the dog from the fence into a sign" {
+  course =
+    sketch(30, 30, [(:start, 0, 25), (:about_right, 2, 8), (:left_turn, 2, 22), (:finish, 18, 20)])
+  expect for_squeeze(course, 0) is some((:fence, []))
+}
+
+test "of two things in the dog's way, one can be mended at a time" {
+  course =
+    sketch(30, 30, [(:start, 1, 25), (:about_right, 3, 10), (:right_270, 2, 16), (:finish, 19, 14)])
+  expect for_squeeze(course, 1) is some((:sign(2), [:move_aside(2, to)])) and to == feet(4, 16)
+}

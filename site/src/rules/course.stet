@@ -68,13 +68,16 @@ spec fn has_same_name_and_ring(after: Course, before: Course) -> Bool {
   after.name == before.name and after.ring == before.ring
 }
 
+pub spec fn keeps_every_number(after: Course, before: Course) -> Bool {
+  after.signs.size == before.signs.size
+    and every place, sign in before.signs { after.signs[place].id == sign.id }
+}
+
 // Every sign has the number that it had, and all but one are just as they were.
-spec fn differs_only_at(after: Course, before: Course, place: Size) -> Bool {
+pub spec fn differs_only_at(after: Course, before: Course, place: Size) -> Bool {
   has_same_name_and_ring(after, before)
-    and after.signs.size == before.signs.size
-    and every other, sign in before.signs {
-      if other == place { after.signs[other].id == sign.id } else { after.signs[other] == sign }
-    }
+    and keeps_every_number(after, before)
+    and every other, sign in before.signs { other == place or after.signs[other] == sign }
 }
 
 fn Course.unused_id(self) -> Int {

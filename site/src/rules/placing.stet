@@ -1,6 +1,6 @@
 // Decides where a sign goes, and what number it gets, when the instructor moves or adds one.
 import ./checks
-import ./course { Course }
+import ./course { Course, differs_only_at }
 import ./exercise { Exercise }
 import ./geometry { Point, foot }
 import ./route { Stop, follow }
@@ -18,6 +18,8 @@ const fence_gap = 6 * foot
 
 // Moves a sign, and leaves it facing the way that it did.
 pub fn move_near(edit course: Course, place: Size, to: Point) {
+  claim differs_only_at(course, old course, place)
+
   course.move(place, if place == 0 { to } else { pulled_into_line(follow(course)[place - 1], to) })
 }
 
@@ -29,6 +31,9 @@ fn pulled_into_line(last: Stop, at: Point) -> Point {
 
 // Adds a sign at a chosen spot, and returns its number. Away from every leg, it goes last.
 pub fn add_at(edit course: Course, exercise: Exercise, at: Point) -> Size {
+  claim course.is_numbered(result) and course.signs[result].exercise == exercise
+  claim course.signs.without(result) == old course.signs
+
   stops = follow(course)
   spot = course.ring.nearest_inside(at)
   number = nearest_leg(stops, spot) else course.finish_place()
@@ -58,6 +63,12 @@ fn gap_from_leg(last: Stop, next: Stop, at: Point) -> Int? {
 // Adds a sign with this number, a walk ahead of the one before it. If the course led to Finish and
 // the new sign is the last, Finish moves on ahead, so that a course can be built by clicks alone.
 pub fn add_ahead(edit course: Course, exercise: Exercise, number: Size) {
+  spec finish = old course.finish_place()
+  claim course.finish_place() == finish + 1 and course.signs.get(number)?.exercise == exercise
+  claim every place in 0..finish {
+    course.signs[if place < number { place } else { place + 1 }] == (old course.signs)[place]
+  }
+
   stops = follow(course)
   (last, next) = (stops[number - 1], stops[number])
   is_last = number == course.finish_place()
@@ -73,6 +84,8 @@ pub fn add_ahead(edit course: Course, exercise: Exercise, number: Size) {
 }
 
 fn keep_finish_ahead(edit course: Course) {
+  claim differs_only_at(course, old course, course.finish_place())
+
   place = course.finish_place()
   finish = follow(course)[place]
   is_in_reach = finish.is_on_course and finish.walk_length() >= checks.shortest_walk
@@ -81,6 +94,8 @@ fn keep_finish_ahead(edit course: Course) {
 
 // Puts a sign on the line that the one before it sends the handler along, and turns it to them.
 pub fn line_up(edit course: Course, place: Size) {
+  claim differs_only_at(course, old course, place)
+
   last = follow(course)[place - 1]
   ahead = course.signs[place].at.seen_from(last.exit(), last.departure()).ahead
   level = last.exit().moved(last.departure(), ahead)
@@ -90,7 +105,7 @@ pub fn line_up(edit course: Course, place: Size) {
 }
 
 pub fn face_handler(edit course: Course, place: Size) {
-  claim place < course.signs.size
+  claim place < course.signs.size and differs_only_at(course, old course, place)
   claim course.signs[place].facing == follow(course)[place].arrival.opposite()
 
   course.face(place, follow(course)[place].arrival.opposite())

@@ -1,6 +1,6 @@
 // The changes that would mend a problem in one step.
 import ./checks { Problem }
-import ./course { Course }
+import ./course { Course, keeps_every_number }
 import ./dog_room { Obstacle, Pinch }
 import ./dog_room_rule
 import ./exercise { Exercise }
@@ -152,6 +152,8 @@ fn makes_room(before: Course, after: Course, place: Size, obstacle: Obstacle) ->
 }
 
 pub fn Remedy.apply(self, edit course: Course, place: Size) {
+  claim keeps_every_number(course, old course)
+
   match self {
     :face_handler => placing.face_handler(edit course, place)
     :line_up => placing.line_up(edit course, place)

@@ -3,6 +3,7 @@ import widgets/tabs
 import widgets/toasts
 import widgets/tooltips
 import ./state/commands
+import ./state/library
 import ./state/screen
 import ./views/findings { Findings }
 import ./views/inspector { Inspector }
@@ -11,6 +12,9 @@ import ./views/print_preview { PrintPreview }
 import ./views/running_order { RunningOrder }
 import ./views/sign_box { CarriedSign, SignBox }
 import ./views/top_bar { TopBar }
+
+// Deleting a course can't be undone, so every handler has to ask first.
+claim before library.delete(_) { dialog.confirm returned true }
 
 view Page() {
   <div class="app" on.keydown={commands.press(event)}>

@@ -45,3 +45,15 @@ test "a saved course reads back, unless it has been edited to break a rule" {
   )
   expect json.try_decode<Course>(saved.replace(good, bad)) is none
 }
+
+test "a course that the first version saved still reads the same" {
+  saved = """
+    \{"name":"Halts","ring":\{"width":600,"length":480},"signs":[
+    \{"id":0,"exercise":"start","at":\{"x":48,"y":432},"facing":"south"},
+    \{"id":2,"exercise":"sit","at":\{"x":100,"y":100},"facing":"south"},
+    \{"id":3,"exercise":"down","at":\{"x":200,"y":100},"facing":"west"},
+    \{"id":4,"exercise":"stand","at":\{"x":500,"y":400},"facing":"north_west"},
+    \{"id":1,"exercise":"finish","at":\{"x":48,"y":48},"facing":"south"}]}
+    """
+  expect json.try_decode<Course>(saved) == three_halts()
+}

@@ -1,35 +1,8 @@
 import random
 import ./dog_room { Obstacle }
+import ./helpers { random_course }
 import ./ring { Ring }
 import ./sketch { feet, sketch }
-
-const exercises = Exercise.all.filter(it => it.family != :ends)
-
-// A crowded course in a small ring. Most signs are near the handler's line, and face them.
-fn random_course(edit rng: random.Rng) -> Course {
-  ring = Ring { width: (15 + rng.below(20)) * foot, length: (15 + rng.below(20)) * foot }
-  var course = Course("Random", ring)
-  course.move(0, anywhere(edit rng, ring))
-  course.face(0, Heading.all[rng.below(8)])
-  for number in 1..=rng.below(9) {
-    course.insert(number, exercises[rng.below(exercises.size)], feet(0, 0), :south)
-  }
-
-  for place in 1..course.signs.size {
-    last = follow(course)[place - 1]
-    ahead = last.exit().moved(last.departure(), rng.below(12 * foot))
-    drifted = ahead.moved(last.departure().left(), rng.below(49) - 24)
-    course.move(place, if rng.chance(0.2) { anywhere(edit rng, ring) } else { drifted })
-    placing.face_handler(edit course, place)
-    if rng.chance(0.2) { course.face(place, Heading.all[rng.below(8)]) }
-  }
-
-  course
-}
-
-fn anywhere(edit rng: random.Rng, ring: Ring) -> Point {
-  Point { x: rng.below(ring.width + 1), y: rng.below(ring.length + 1) }
-}
 
 // The checks name only the tightest squeeze, so this measures against one obstacle by itself. A
 // sign or a cone is tried in the middle of a large ring, where no fence can hide it.
@@ -74,7 +47,8 @@ table kind(remedy: Remedy) -> Int {
 fn try_remedies(seed: u32, courses: Size) -> List<Int> {
   var rng = random.new(seed), counts = List.filled(5, 0)
   for _ in 0..courses {
-    course = random_course(edit rng)
+    signs = rng.below(9)
+    course = random_course(edit rng, signs)
     for place, verdict in checks.check(course) {
       for problem in verdict.problems {
         for remedy in offered(course, place, problem) {

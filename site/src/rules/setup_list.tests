@@ -1,3 +1,6 @@
+import random
+import ./course { most_signs }
+import ./helpers { random_course }
 import ./sketch { sketch }
 
 test "the list for a spiral, a drift and a weave, in paces of three feet" {
@@ -35,4 +38,13 @@ test "a Bear Right's sign is paced a foot farther on than a Bear Left's" {
     == "2½ paces north, facing south."
   expect steps(course.ring, checks.check(course.mirrored()), :feet, 24)[1].standing
     == "2 paces north, facing south."
+}
+
+test "the list for a tangled course is numbered without gaps" (seed: u32) {
+  var rng = random.new(seed)
+  signs = each(0, 5, most_signs)
+  course = random_course(edit rng, signs)
+  numbers = steps(course.ring, checks.check(course), :feet, 30).map(step => step.number)
+  expect numbers[1..=signs] == List.filled_by(signs, i => "{i + 1}")
+  expect numbers.size == signs + 2 and numbers[0] == "" and numbers[signs + 1] == ""
 }

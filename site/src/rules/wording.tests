@@ -1,4 +1,6 @@
-import ./course { Course }
+import random
+import ./course { Course, most_signs }
+import ./helpers { random_course }
 import ./samples
 import ./sketch { sketch }
 
@@ -45,4 +47,12 @@ test "things that don't fit are named" {
   expect explain(verdicts, 5, :on_top_of(:sign(0)), :feet) == "It's on top of Start."
   expect explain(verdicts, 1, :cones_outside, :feet) == "Its cones run out of the ring."
   expect explain(verdicts, 1, :sign_outside, :feet) == "The sign would stand outside the ring."
+}
+
+test "every finding in a tangled course can be put into words" (seed: u32) {
+  var rng = random.new(seed)
+  course = random_course(edit rng, each(0, 5, most_signs))
+  for sentence in sentences(course) {
+    expect sentence.ends_with(".") and not sentence.contains(" -")
+  }
 }

@@ -1,0 +1,37 @@
+// Random courses, which the rules' tests share.
+import random
+import ./course { Course }
+import ./exercise { Exercise }
+import ./geometry { Heading, Point, foot }
+import ./placing
+import ./ring { Ring }
+import ./route { follow }
+import ./sketch { feet }
+
+const exercises = Exercise.all.filter(it => it.family != :ends)
+
+// A crowded course in a small ring. Most signs are near the handler's line, and face them.
+pub fn random_course(edit rng: random.Rng, signs: Size) -> Course {
+  ring = Ring { width: (15 + rng.below(20)) * foot, length: (15 + rng.below(20)) * foot }
+  var course = Course("Random", ring)
+  course.move(0, anywhere(edit rng, ring))
+  course.face(0, Heading.all[rng.below(8)])
+  for number in 1..=signs {
+    course.insert(number, exercises[rng.below(exercises.size)], feet(0, 0), :south)
+  }
+
+  for place in 1..course.signs.size {
+    last = follow(course)[place - 1]
+    ahead = last.exit().moved(last.departure(), rng.below(12 * foot))
+    drifted = ahead.moved(last.departure().left(), rng.below(49) - 24)
+    course.move(place, if rng.chance(0.2) { anywhere(edit rng, ring) } else { drifted })
+    placing.face_handler(edit course, place)
+    if rng.chance(0.2) { course.face(place, Heading.all[rng.below(8)]) }
+  }
+
+  course
+}
+
+fn anywhere(edit rng: random.Rng, ring: Ring) -> Point {
+  Point { x: rng.below(ring.width + 1), y: rng.below(ring.length + 1) }
+}

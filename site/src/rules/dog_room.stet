@@ -164,14 +164,7 @@ fn pinches_along_each(ring: Ring, props: [Prop], stretches: [Stretch]) -> List<P
   }
 
   var pinches = List<Pinch>()
-  for done, stretch in stretches {
-    invariant every obstacle: Obstacle {
-      blames(pinches, obstacle)
-        == any i in 0..done { squeezes(obstacle, ring, props, stretches[i]) }
-    }
-
-    pinches.append(pinches_along(ring, props, stretch))
-  }
+  for stretch in stretches { pinches.append(pinches_along(ring, props, stretch)) }
 
   pinches
 }

@@ -79,3 +79,24 @@ test "a lap that comes back to its first sign puts Finish on top of it, where ea
   ])
   expect found(course) == [(0, :decoy_ahead(6)), (5, :decoy_ahead(1)), (6, :on_top_of(:sign(1)))]
 }
+
+test "a sign that stands on a cone names the cone" {
+  course = sketch(50, 60, [
+    (:start, 20, 56), (:weave_once, 20, 48), (:about_left, 20, 10), (:finish, 23, 30),
+  ])
+  expect found(course).has((3, :on_top_of(:cone(1))))
+}
+
+test "only what stops a team is a fault" {
+  pinch = Pinch { at: Point { x: 0, y: 0 }, heading: :north, room: 0, obstacle: :fence }
+  faults: List<Problem> = [
+    :off_course,
+    :faces_away,
+    :sign_outside,
+    :cones_outside,
+    :on_top_of(:sign(1)),
+    :dog_squeezed(pinch),
+  ]
+  expect faults.all(problem => problem.is_fault())
+  expect not each(Problem.at_an_angle, Problem.too_close, Problem.decoy_ahead(1)).is_fault()
+}

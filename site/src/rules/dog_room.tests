@@ -1,6 +1,6 @@
 import ./course { Course }
 import ./exercise { Exercise }
-import ./sketch { sketch }
+import ./sketch { feet, sketch }
 import ./trail { Dot }
 
 // The room that's left at the tightest spot for one sign, and what takes the rest.
@@ -135,6 +135,13 @@ test "of several things in the way, the nearest is the one that's named" {
 
   expect tightest(Ring { width: 600, length: 480 }, strays, 1, stops[1])
     == Pinch { at: Point { x: 24, y: 200 }, heading: :north, room: 6, obstacle: :sign(6) }
+}
+
+test "a squeeze is marked where a drifting handler really is" {
+  course = sketch(50, 40, [(:start, 20, 35), (:finish, 18, 15)])
+  stray = Prop { at: feet(17, 25), owner: 9, obstacle: :sign(9) }
+  expect tightest(course.ring, [stray], 1, route.follow(course)[1])
+    == Pinch { at: feet(19, 25), heading: :north, room: 24, obstacle: :sign(9) }
 }
 
 // Whether a stray sign at this place would be flagged, on the way to a stop or at it.

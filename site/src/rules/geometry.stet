@@ -119,6 +119,12 @@ pub fn Point.heading_to(self, target: Point) -> Heading? {
   claim (result is none) == (self == target)
   claim if result is some(way) { (target.x - @x) * way.dx + (target.y - @y) * way.dy > 0 }
 
+  // The target is no more than 5 in 12 to one side of it.
+  claim if result is some(way) {
+    (east, south) = (target.x - @x, target.y - @y)
+    12 * (east * way.dy - south * way.dx).abs() <= 5 * (east * way.dx + south * way.dy)
+  }
+
   if self == target { return none }
   (east, south) = (target.x - @x, target.y - @y)
 

@@ -94,3 +94,18 @@ test "of two things in the dog's way, one can be mended at a time" {
     sketch(30, 30, [(:start, 1, 25), (:about_right, 3, 10), (:right_270, 2, 16), (:finish, 19, 14)])
   expect for_squeeze(course, 1) is some((:sign(2), [:move_aside(2, to)])) and to == feet(4, 16)
 }
+
+test "a sign is moved out past the dog, or else just far enough to the handler's right" {
+  (way_back, moved_to) = each((252, 252), (270, 222))
+
+  // Sign 1's spot is 240 in from the west fence, and the sign itself stands at 276.
+  var course = sketch(50, 40, [
+    (:start, 20, 38), (:sit, 20, 20), (:right_turn, 20, 8), (:right_turn, 21, 8), (:finish, 21, 30),
+  ])
+  for place in [3, 4] {
+    course.move(place, Point { ..course.signs[place].at, x: way_back })
+  }
+
+  expect for_squeeze(course, 4) is some((:sign(1), [:move_aside(1, to)]))
+    and to == Point { x: moved_to, y: 240 }
+}

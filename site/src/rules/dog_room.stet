@@ -83,7 +83,14 @@ fn among_cones(stop: Stop) -> List<Stretch> {
   other_side = Stretch { from: back.to, to: back.from, heading: stop.arrival }
   leaving = standing(stop.exit(), stop.departure())
   match stop.sign.exercise {
-    :weave_once => [middle, other_side, way_in, out, back_to_the_line(stop), leaving]
+    :weave_once => [
+      Stretch { ..middle, to: stop.exit() },
+      other_side,
+      way_in,
+      out,
+      back_to_the_line(stop),
+      leaving,
+    ]
     :weave_twice =>
       [middle, other_side, way_in] + circuit[..5] + [Stretch { ..leaving, from: back.to }]
     :spiral_right => [middle, other_side, way_in] + circuit + [leaving]

@@ -44,3 +44,8 @@ test "the arrow on a card reaches out to the side that it turns to" {
   arrow = tab.bounding_box(css("[aria-label='Add {side} Turn'] .arrow"))
   expect (arrow.x + arrow.width / 2.0 > card.x + card.width / 2.0) == (side == "Right")
 }
+
+test "the dog's lane is shaded all the way to the end of Weave Once" {
+  tab = open_with(sketch(50, 60, [(:start, 20, 56), (:weave_once, 20, 48), (:finish, 20, 5)]))
+  expect tab.count(css(".plan .dog-lane [points='240,576 240,252 204,252 204,576']")) == 1
+}

@@ -23,6 +23,7 @@ It runs in the browser with no server, and keeps your courses there. It's writte
 1. Signs are numbered from Start to Finish without gaps. Start and Finish have no number, and can't be removed.
 2. A sign that faces away from the arriving handler is always flagged. Nobody arrives at Start, so turning that one sets the first heading.
 3. Mirroring swaps left and right turns, and the dog's room is checked again. The dog stays on the left, so a sound course can fail in the mirror.
+4. A button clears the finding that it's under. "Move aside" also puts nothing new in the dog's way at that sign, and no sign off course. A button may still uncover or cause some other finding.
 
 The brief gives no distances, so these are this page's own choices, and not any club's regulations.
 
@@ -33,8 +34,8 @@ The brief gives no distances, so these are this page's own choices, and not any 
 | Cones | They're 6 ft apart, in a line beyond the spot. A spiral is left sideways, toward the side that it winds to, and Weave Twice comes back. |
 | On course | The next spot is ahead, within 2 ft of the line, and less than 1 in 3 to one side. After a miss, the handler is taken to walk straight to the sign, and the checks go on from there. |
 | Facing | A sign that's turned 90° or more from the handler faces away. At 45° it gets a milder flag. |
-| The dog's room | The dog needs 3 ft on the handler's left, clear of the fence and of every sign and cone, which count as points. That goes for turns and cones too, except that an exercise's own cones don't count until it's over. Only the tightest place is reported for each sign, and a leg that's off course isn't measured until it's mended. |
-| A tempting sign | It's within 5 ft of the line ahead, faces the handler to within 45°, and comes no later than the right one. |
+| The dog's room | The dog needs 3 ft on the handler's left, clear of the fence and of every sign and cone, which count as points. That goes for turns and cones too, except that an exercise's own cones don't count until it's over. The team also takes 1 ft ahead, behind and on the right, where a sign or a cone is in its way. Room is measured square to the heading, so where the handler walks on a slant from that, a gap of 32 in can pass. Only the tightest place is reported for each sign, and a leg that's off course isn't measured until it's mended. |
+| A tempting sign | Seen from where an exercise ends, it's within 5 ft of the line and more ahead than aside, faces the handler to within 45°, and comes no later than the right one. If the right one is off course, it tempts at any distance. Start never does. |
 | Spacing | The walk to each spot is at least 6 ft from where the last exercise ended. Other spots may be nearer, or even the same, as on the way back from an about turn. Signs and cones are inside the ring, and at least 18 in from each other. |
 | Limits | A ring's sides are 15 to 150 ft, and a course has up to 50 signs. A smaller ring brings its signs in to the fence. |
 
@@ -42,21 +43,40 @@ Every tab shows the same course. Undo starts afresh when another course is opene
 
 ## What's proved
 
-These hold for every course, whenever the code returns. That it never panics is only tested.
+These hold for every course, whenever the code returns. Following the handler is proved never to panic, and for the rest that's only tested.
 
-- A course has one Start, which is first, and one Finish, which is last, and every spot is in the ring. A sign's number is its place in that order. Inserting, removing or renumbering one leaves all the others in their order.
-- A sign is flagged as facing away exactly when it's 90° or more from facing the arriving handler. If the walk to a sign begins behind its printed side, or level with it, the sign is flagged, even when the course doesn't lead there.
-- A handler who's on course reaches each sign on the heading that the last one turned them to, and a sign is flagged exactly when that heading doesn't lead to it. What counts as leading to a sign, how far each exercise turns, and where it ends are only tested.
-- Wherever no squeeze is flagged, the dog's 3 ft are inside the fence at both ends of each straight stretch that's measured. Working out those stretches, and the room beside signs and cones, are only tested.
-- Mirroring flips every sign and reverses every turn, apart from Weave Twice, which has no side. Doing it twice gives the same signs back. The mirrored course is on course at just the signs where the original was.
+**Editing**
+
+- A course has one Start, which is first, and one Finish, which is last, and every spot is in the ring. A sign's number is its place in that order. Inserting, removing or renumbering one leaves all the others as they were and in their order, except that a click may move Finish.
+- Moving, turning or changing a sign alters just that about it, and no other sign. Resizing moves only the signs that would be outside. Through those and every mending button, each sign keeps its number.
+- Mirroring flips every sign and reverses every turn, apart from Weave Twice, which has no side. Doing it twice gives the same signs back. The same signs are flagged in the mirror as off course, and as facing away.
+- Editing, adding or deleting a course loses no other from the list, and no handler deletes one without a yes in a dialog. Writing the list to the browser is only tested.
+
+**The checks.** These are about `check`, whose answer the page shows. Their claims have the distances written out, so changing one in the code breaks a proof.
+
+- The handler reaches each sign on the heading that the last one left them on. A sign is flagged as off course exactly when that heading doesn't lead to it, and then they arrive on the heading that points at it, to within 23°. How far each exercise turns, and where one with cones ends, are only tested.
+- A sign is flagged as facing away exactly when it's 90° or more from facing that handler, and gets the milder flag exactly at 45°. If the walk to a sign begins behind its printed side, or level with it, the sign is flagged, even when the course doesn't lead there.
+- A squeeze is flagged exactly when the fence, a sign or a cone is in the dog's way on a stretch that's measured, and it names one that is. Those stretches are the walk to a sign that's on course, each heading that a turn goes through, and the way among the cones. Of that last, only its two ends are proved. The rest of it, the room that's shown, and that it's the tightest are only tested.
+- Every tempting sign is flagged, and no other is.
+- A short walk, and a sign or a cone that's outside the ring or on top of an earlier exercise's, are flagged exactly when they're so.
+- Each sign stands where the table says. Where the cones stand is only tested.
+
+**Mending and pacing**
+
+- Every button that's offered keeps rule 4. "Turn it to the handler" always works, and is always offered. The others are checked on every call: each is tried on a copy, and offered only if it worked there. That they're offered where they'd help is only tested.
 - Rounding a length to half paces is never out by more than a quarter of a pace. Those errors can add up along a course.
 
 ## What's only tested
 
-Everything else is tested and not proved: tempting signs, spacing, where a new sign goes, the mending buttons, the setup list's directions, saving, and all that the page draws or does with a pointer or a key. The page tests read back the numbers, the findings, the map and the printed sheets. The print styles are tested in Chromium, but the page breaks aren't.
+- Every exercise leaves the dog room beside its own sign and cones, on a straight walk in and out. That's tried for each exercise on each heading.
+- The stretches that are measured cover the dog's way along the curves that the map draws, round a turn, and on a walk that drifts.
+- Where a new sign goes, the findings' words, which of them count as faults, the setup list, and saving.
+- All that the page draws or does with a pointer or a key, including that a button runs the remedy that was offered. The page tests read back the numbers, the findings, the map and the printed sheets. The print styles are tested in Chromium, but the page breaks aren't.
+
+A course that's read from a file or from the browser is checked at run time, and refused if it breaks the first rule under Editing.
 
 ## The code
 
-In site/src, rules/ has plain types and functions with their claims, state/ has the vars, and views/ has the markup and its styles. Start with rules/course.stet, rules/route.stet and rules/checks.stet.
+In site/src, rules/ has plain types and functions with their claims, state/ has the vars, and views/ has the markup and its styles. Start with rules/course.stet, rules/route.stet and rules/checks.stet. rules/dog_room_rule.stet says what it means to be in the dog's way.
 
 The page uses Stet's look, icons, data_table, sortable and its dragging, zoomable, undo, uploads, dialog, menus, tabs, toasts, tooltips and shortcuts. It leaves out extra/panes, since the side panels gain nothing from resizing, and have to stack into one scrolling page on a phone.

@@ -63,7 +63,7 @@ pub fn offered(course: Course, place: Size, problem: Problem) -> List<Remedy> {
     if remedy.tried(course, place) returns after { is_mended(course, after, place, problem) }
   }
 
-  claim if problem is :faces_away | :at_an_angle { not result.is_empty() }
+  claim if problem is :faces_away | :at_an_angle { result.has(:face_handler) }
 
   match problem {
     :faces_away | :at_an_angle => [:face_handler]

@@ -102,3 +102,13 @@ test "keys that are pressed in the menu don't change the course" {
   tab.press("m")
   expect tab.is_enabled("Undo")
 }
+
+test "a form that was opened for a course that another tab deletes doesn't alter the next one" {
+  (tab, other) = (open_tab("/"), open_tab("/"))
+  pick(tab, "Rename or resize…")
+  tab.type("Name", "Sunday")
+  pick(other, "Delete…")
+  other.click("Delete")
+  tab.click("Save")
+  expect open_name(tab) == "Cones and circles" and tab.is_visible("60 × 50 ft")
+}

@@ -112,3 +112,35 @@ test "a form that was opened for a course that another tab deletes doesn't alter
   tab.click("Save")
   expect open_name(tab) == "Cones and circles" and tab.is_visible("60 × 50 ft")
 }
+
+type Errand = switch | duplicate | delete | rename | enlarge | mirror
+
+fn run_errand(tab: BrowserTab, errand: Errand) {
+  match errand {
+    :switch => pick(tab, "Cones and circles")
+    :duplicate => pick(tab, "Make a copy")
+    :delete => {
+      pick(tab, "Delete…")
+      tab.click("Delete")
+    }
+    :rename => change_field(tab, "Name", "Sunday")
+    :enlarge => change_field(tab, "West to east (ft)", "90")
+    :mirror => tab.click("Mirror")
+  }
+}
+
+fn change_field(tab: BrowserTab, label: Str, text: Str) {
+  pick(tab, "Rename or resize…")
+  tab.type(label, text)
+  tab.click("Save")
+}
+
+test "saving a form that wasn't typed in changes no course, whatever another tab did meanwhile" {
+  set_time_limit(120s)
+  (tab, other) = (open_tab("/"), open_tab("/"))
+  pick(tab, "Rename or resize…")
+  run_errand(other, each(Errand.all))
+  saved = other.stored(:local, "courses")
+  tab.click("Save")
+  expect tab.stored(:local, "courses") == saved
+}

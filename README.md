@@ -39,7 +39,7 @@ The brief gives no distances, so these are this page's own choices, and not any 
 | Spacing | The walk to each spot is at least 6 ft from where the last exercise ended. Other spots may be nearer, or even the same, as on the way back from an about turn. Signs and cones are inside the ring, and at least 18 in from each other. |
 | Limits | A ring's sides are 15 to 150 ft, and a course has up to 50 signs. A smaller ring brings its signs in to the fence. |
 
-Every tab shows the same course. Undo starts afresh when another course is opened, or another tab makes a change.
+Every tab shows the same course. Undo starts afresh when another course is opened, or another tab makes a change. So does the form for its name and size.
 
 ## What's proved
 

@@ -66,8 +66,10 @@ pub view CourseMenu() {
       on.save={library.add(Course(value.name, value.ring))}
       on.close={@form = none}
     />
+    // If another tab changes the course, this starts over, so that it can't put back what was
+    // there.
     :details => <CourseForm
-      key={library.open_index}
+      key={library.open_course}
       title="Name and ring size"
       accept="Save"
       first={Details { name: library.open_course.name, ring: @ring }}

@@ -144,3 +144,11 @@ test "saving a form that wasn't typed in changes no course, whatever another tab
   tab.click("Save")
   expect tab.stored(:local, "courses") == saved
 }
+
+test "choosing the course that's already open doesn't lose a removed sign" {
+  tab = open_with(corner())
+  tab.press_in("Sign 1, Right Turn", "delete")
+  pick(tab, "Sketch")
+  tab.press("ctrl+z")
+  expect number_at(tab, 5, 10) == "1"
+}

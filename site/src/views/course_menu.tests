@@ -152,3 +152,27 @@ test "choosing the course that's already open doesn't lose a removed sign" {
   tab.press("ctrl+z")
   expect number_at(tab, 5, 10) == "1"
 }
+
+test "Undo and Redo outlast everything that leaves the same course open and unchanged" {
+  set_time_limit(120s)
+  clicks: List<Str> = each(
+    ["Courses", "Sketch"],
+    ["Courses", "New course…", "Cancel"],
+    ["Courses", "Rename or resize…", "Save"],
+    ["Courses", "Download as a file"],
+    ["Courses", "Delete…", "Cancel"],
+    ["Meters", "Courses", "Rename or resize…", "Save"],
+    ["Help", "Close"],
+    ["Walk it", "Stop"],
+    ["Print", "Plan"],
+  )
+
+  tab = open_with(corner())
+  tab.focus("Sign 1, Right Turn")
+  for key in ["down", "down", "ctrl+z"] { tab.press(key) }
+  for control in clicks { tab.click(control) }
+  tab.press("ctrl+shift+z")
+  expect number_at(tab, 5, 12) == "1"
+  for _ in 0..2 { tab.press("ctrl+z") }
+  expect number_at(tab, 5, 10) == "1"
+}

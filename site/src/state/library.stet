@@ -33,6 +33,8 @@ fn start_afresh() {
 }
 
 pub fn open(index: Size) {
+  if index == @open_index { return }
+
   // Another tab may have shortened the list.
   @store.change(shelf => if index < shelf.courses.size { shelf.open = index })
   start_afresh()

@@ -3,6 +3,7 @@ import ./course { Course, most_signs }
 import ./helpers { random_course }
 import ./samples
 import ./sketch { sketch }
+import ./geometry
 
 fn sentences(course: Course, units: Units = :feet) -> List<Text> {
   verdicts = checks.check(course)
@@ -55,4 +56,13 @@ test "every finding in a tangled course can be put into words" (seed: u32) {
   for sentence in sentences(course) {
     expect sentence.ends_with(".") and not sentence.contains(" -")
   }
+}
+
+test "in meters, what's an inch short doesn't read the same as what's needed" {
+  var course = sketch(50, 40, [(:start, 3, 20), (:finish, 3, 14)])
+  course.move(0, geometry.Point { x: 35, y: 239 })
+  expect sentences(course, units: :meters)[..2] == [
+    "Start: The dog has only 0.9 m beside the fence, and needs 0.91 m.",
+    "Finish: The walk to it is only 1.8 m. A team needs 1.83 m to settle.",
+  ]
 }

@@ -40,3 +40,12 @@ expect Units.meters.show(600) == "15.2 m"
 expect Units.meters.to_inches(15.0) == 591 and Units.meters.show(591) == "15 m"
 expect Units.feet.snap(29) == 24 and Units.feet.snap(31, steps: -1) == 24
 expect Units.meters.snap(42) == 39
+
+// So no two lengths look alike. The longest is from corner to corner of the largest ring.
+test "whoever measures out a length as it's shown gets that very length" {
+  units = each(Units.all)
+  for length in 0..=2546 {
+    shown = units.number(length).to_float() else panic("a length is shown as a number")
+    expect (shown * units.inches - F64(length)).abs() < 0.5
+  }
+}

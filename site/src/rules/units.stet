@@ -14,14 +14,18 @@ pub fn Units.snap(self, position: Int, steps: Int = 0) -> Int {
   (((F64(position) / step).round() + F64(steps)) * step).round().to_int_clamped()
 }
 
-pub fn Units.from_inches(self, length: Int) -> F64 { (F64(length) / @inches).round_to(1) }
+// The checks count single inches, so this goes to hundredths where tenths would be an inch out.
+pub fn Units.from_inches(self, length: Int) -> F64 {
+  amount = F64(length) / @inches
+  amount.round_to(if @to_inches(amount.round_to(1)) == length { 1 } else { 2 })
+}
 
 pub fn Units.to_inches(self, amount: F64) -> Int? { (amount * @inches).round().to_int() }
 
-// A length to the nearest tenth, without its unit.
+// A length without its unit.
 pub fn Units.number(self, length: Int) -> Text {
-  text = @from_inches(length).to_fixed(1)
-  text.strip_suffix(".0") else text
+  text = @from_inches(length).to_fixed(2)
+  text.strip_suffix(".00") else text.strip_suffix("0") else text
 }
 
 pub fn Units.show(self, length: Int) -> Text { "{@number(length)} {@symbol}" }
@@ -36,7 +40,7 @@ pub fn Units.show_short(self, length: Int) -> Text {
 pub fn Units.show_ring(self, ring: Ring) -> Text { "{@number(ring.width)} × {@show(ring.length)}" }
 
 expect Units.feet.show(120) == "10 ft" and Units.feet.show(30) == "2.5 ft"
-expect Units.meters.show(600) == "15.2 m"
+expect Units.meters.show(600) == "15.24 m"
 expect Units.meters.to_inches(15.0) == 591 and Units.meters.show(591) == "15 m"
 expect Units.feet.snap(29) == 24 and Units.feet.snap(31, steps: -1) == 24
 expect Units.meters.snap(42) == 39

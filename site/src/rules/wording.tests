@@ -31,7 +31,7 @@ test "a miss is told from the handler's side, in the chosen units" {
   expect sentences(course)
     == ["Finish: The handler leaves sign 1 heading south, but this is 10 ft to their left."]
   expect sentences(course.mirrored(), units: :meters)
-    == ["Finish: The handler leaves sign 1 heading south, but this is 3 m to their right."]
+    == ["Finish: The handler leaves sign 1 heading south, but this is 3.05 m to their right."]
 }
 
 test "a short walk along the fence" {

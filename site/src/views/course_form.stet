@@ -6,12 +6,7 @@ import ../state/preferences
 
 pub data Details { name: Text, ring: Ring }
 
-// A side is shown to the nearest tenth, so one that's left as shown has to keep its exact length.
-fn read_side(amount: F64?, before: Side, units: Units) -> Side? {
-  typed = try amount
-  if typed == units.from_inches(before) { return before }
-  Side.of(try units.to_inches(typed))
-}
+fn read_side(amount: F64?, units: Units) -> Side? { Side.of(try units.to_inches(try amount)) }
 
 pub view CourseForm(title: Str, accept: Str, first: Details, on.save: Details, on.close) {
   var name = first.name
@@ -21,8 +16,8 @@ pub view CourseForm(title: Str, accept: Str, first: Details, on.save: Details, o
 
   fn measured_ring() -> Ring? {
     Ring {
-      width: try read_side(@width, first.ring.width, preferences.units),
-      length: try read_side(@length, first.ring.length, preferences.units),
+      width: try read_side(@width, preferences.units),
+      length: try read_side(@length, preferences.units),
     }
   }
 

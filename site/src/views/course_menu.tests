@@ -55,9 +55,9 @@ test "meters are used everywhere, and renaming in them doesn't round the ring" {
   tab = open_tab("/")
   tab.click("Meters")
   tab.click("Mirror")
-  expect findings(tab) == ["The dog has only 0.6 m beside the fence, and needs 0.9 m."]
+  expect findings(tab) == ["The dog has only 0.6 m beside the fence, and needs 0.91 m."]
   expect tab.texts(css(".plan .down")).join(" ") == "0 2 4 6 8 10 12"
-  tab.click("15.2 × 12.2 m")
+  tab.click("15.24 × 12.2 m")
   tab.type("Name", "Sunday")
   tab.click("Save")
   tab.click("Feet")

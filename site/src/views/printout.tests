@@ -24,7 +24,7 @@ test "the setup list paces out the course, in the instructor's own pace and unit
   tab.type("My pace", "24")
   tab.click("Meters")
   expect column(tab, 3)[2] == "From spot 1, 12½ paces east."
-  expect column(tab, 6) == ["10.7 m", "3 m", "3 m"]
+  expect column(tab, 6) == ["10.67 m", "3.05 m", "3.05 m"]
   expect tab.has_text(css(".setup header"), "Bring 3 sign holders. One pace is 61 cm.")
 }
 

@@ -48,3 +48,16 @@ test "the list for a tangled course is numbered without gaps" (seed: u32) {
   expect numbers[1..=signs] == List.filled_by(signs, i => "{i + 1}")
   expect numbers.size == signs + 2 and numbers[0] == "" and numbers[signs + 1] == ""
 }
+
+test "five walks of 7 ft add up to 35 ft, which is 14 paces of 30 in" {
+  course = sketch(50, 40, [
+    (:start, 5, 35), (:sit, 5, 28), (:down, 5, 21), (:stand, 5, 14), (:sit, 5, 7), (:finish, 5, 0),
+  ])
+  expect steps(course.ring, checks.check(course), :feet, 30)[1..].map(step => step.directions) == [
+    "From the starting spot, 3 paces north.",
+    "From spot 1, 2½ paces north.",
+    "From spot 2, 3 paces north.",
+    "From spot 3, 2½ paces north.",
+    "From spot 4, 3 paces north.",
+  ]
+}

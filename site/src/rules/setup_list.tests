@@ -1,7 +1,9 @@
 import random
 import ./course { most_signs }
+import ./geometry { Heading, Point }
 import ./helpers { random_course }
 import ./sketch { sketch }
+import ./trail { Dot }
 
 test "the list for a spiral, a drift and a weave, in paces of three feet" {
   course = sketch(70, 40, [
@@ -60,4 +62,65 @@ test "five walks of 7 ft add up to 35 ft, which is 14 paces of 30 in" {
     "From spot 3, 2½ paces north.",
     "From spot 4, 3 paces north.",
   ]
+}
+
+fn read_count(word: Str) -> F64? { word.replace(",", "").replace("½", ".5").to_float() }
+
+fn read_heading(word: Str) -> Heading {
+  Heading.all.first_where(it => it.label == word.replace(".", "")) else panic("not a heading")
+}
+
+fn stepped(from: Dot, heading: Heading, inches: F64) -> Dot {
+  angle = F64(heading.degrees()).to_radians()
+  Dot { x: from.x + inches * angle.sin(), y: from.y - inches * angle.cos() }
+}
+
+fn named_corner(ring: Ring, words: Str) -> Dot {
+  (name, _) = words.cut_text(" corner")
+  Dot.at(Point {
+    x: if name.contains("east") { ring.width } else { 0 },
+    y: if name.contains("south") { ring.length } else { 0 },
+  })
+}
+
+// Where someone ends up who does just what a row's directions say.
+fn obey(from: Dot, words: Str, pace: Pace) -> Dot {
+  var at = from
+  for leg in words.split(',').list()[1..] {
+    [count, _, way] = leg.replace("then", "").words().list() else panic("not a walk")
+    at = stepped(at, read_heading(way), (read_count(count) else panic("not a count")) * F64(pace))
+  }
+
+  at
+}
+
+// Where they then put down the cones.
+fn cones_put_down(spot: Dot, words: Str, pace: Pace) -> List<Dot> {
+  (_, some(sentence)) = words.cut_text(". ") else return []
+  way = read_heading(sentence.words().list()[2])
+  [cones, spacing] = sentence.words().list().filter_map(read_count) else panic("not cones")
+  List.filled_by(cones.to_int_clamped(), i => stepped(spot, way, F64((i + 1) * pace) * spacing))
+}
+
+fn paces_apart(dot: Dot, point: Point, pace: Pace) -> F64 {
+  (dot.x - F64(point.x)).hypot(dot.y - F64(point.y)) / F64(pace)
+}
+
+test "pacing a whole list puts each spot within ½ pace of the map's, and each cone within ¾" (
+  seed: u32,
+  pace: Pace,
+) {
+  var rng = random.new(seed)
+  course = random_course(edit rng, each(5, most_signs))
+  verdicts = checks.check(course)
+  list = steps(course.ring, verdicts, :feet, pace)
+  var at = named_corner(course.ring, list[0].directions)
+  for place, step in list {
+    at = obey(at, step.directions, pace)
+    expect paces_apart(at, course.signs[place].at, pace) <= 0.5
+
+    (put_down, mapped) = (cones_put_down(at, step.standing, pace), verdicts[place].stop.cones())
+    expect put_down.size == mapped.size
+    for i, cone in mapped { expect paces_apart(put_down[i], cone, pace) <= 0.75 }
+  }
 }

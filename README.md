@@ -64,13 +64,14 @@ These hold for every course, whenever the code returns. Following the handler is
 **Mending and pacing**
 
 - Every button that's offered keeps rule 4. "Turn it to the handler" always works, and is always offered. The others are checked on every call: each is tried on a copy, and offered only if it worked there. That they're offered where they'd help is only tested.
-- Rounding a length to half paces is never out by more than a quarter of a pace. Those errors can add up along a course.
+- Rounding a length to half paces is never out by more than a quarter of a pace.
 
 ## What's only tested
 
 - Every exercise leaves the dog room beside its own sign and cones, on a straight walk in and out. That's tried for each exercise on each heading.
 - The stretches that are measured cover the dog's way along the curves that the map draws, round a turn, and on a walk that drifts.
-- Where a new sign goes, the findings' words, which of them count as faults, the setup list, and saving.
+- Pacing the setup list just as it's worded puts every spot within half a pace of the map's, and every cone within three quarters, however long the course. A length in feet or meters is shown to the inch.
+- Where a new sign goes, the findings' words, which of them count as faults, the rest of the setup list, and saving.
 - All that the page draws or does with a pointer or a key, including that a button runs the remedy that was offered. The page tests read back the numbers, the findings, the map and the printed sheets. The print styles are tested in Chromium, but the page breaks aren't.
 
 A course that's read from a file or from the browser is checked at run time, and refused if it breaks the first rule under Editing.

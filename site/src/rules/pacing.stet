@@ -2,6 +2,7 @@
 import ./geometry { Heading, Point }
 import ./ring { Ring }
 import ./route { Stop }
+import ./trail { Dot }
 
 // The length of the instructor's step, in inches.
 pub const shortest_pace = 16
@@ -11,24 +12,65 @@ pub type Pace = Int where shortest_pace <= it <= longest_pace
 // A straight walk. It's counted in half paces, which is about as finely as anyone can step.
 pub data Walk { heading: Heading, half_paces: Int }
 
-// The walks from one sign's spot to the next one's: along the cones if there are any, on along the
-// handler's line, and then sideways if the spot is off that line.
-pub fn walks_between(last: Stop, next: Stop, pace: Pace) -> List<Walk> {
-  past_cones = route.run_on(last.sign.exercise)
-  heading = next.arrival
-  seen = next.sign.at.seen_from(next.from, heading)
-  aside = walk(if seen.left > 0 { heading.left() } else { heading.right() }, seen.left.abs(), pace)
-  walks: List<Walk> = if heading == last.arrival {
-    [walk(heading, past_cones + seen.ahead, pace), aside]
-  } else {
-    [walk(last.arrival, past_cones, pace), walk(heading, seen.ahead, pace), aside]
+// The corner that the instructor sets off from, and for each sign, the walks that bring her to it.
+pub data Tour { corner: Heading, walks: List<List<Walk>> }
+
+// Where the walks so far have really brought her. Each one is counted from there, and not from
+// where she ought to be, so that it makes up for the rounding of those before it.
+type Pacer { at: Dot, pace: Pace }
+
+pub fn tour(ring: Ring, stops: [Stop], pace: Pace) -> Tour {
+  start = stops[0].sign.at
+  (is_east, is_south) = (2 * start.x > ring.width, 2 * start.y > ring.length)
+  post = Point {
+    x: if is_east { ring.width } else { 0 },
+    y: if is_south { ring.length } else { 0 },
   }
 
-  walks.filter(it => it.half_paces > 0)
+  var pacer = Pacer { at: Dot.at(post), pace }
+  var walks: List<List<Walk>> = [pacer.walks_to(start, :east)]
+  for place in 1..stops.size {
+    walks.push(pacer.walks_between(stops[place - 1], stops[place]))
+  }
+
+  Tour { corner: corner_toward(is_east, is_south), walks }
 }
 
-fn walk(heading: Heading, inches: Int, pace: Pace) -> Walk {
-  Walk { heading, half_paces: in_half_paces(inches, pace) }
+table corner_toward(is_east: Bool, is_south: Bool) -> Heading {
+  false | false => :north_west
+  false | true  => :south_west
+  true  | false => :north_east
+  true  | true  => :south_east
+}
+
+// If the handler turns off after some cones, she first goes along those.
+fn Pacer.walks_between(edit self, last: Stop, next: Stop) -> List<Walk> {
+  var walks = List<Walk>()
+  if next.from != last.sign.at and next.arrival != last.arrival {
+    @draw_level(next.from, last.arrival, edit walks)
+  }
+
+  walks + @walks_to(next.sign.at, next.arrival)
+}
+
+// Goes along a line, and then sideways if the target is off it.
+fn Pacer.walks_to(edit self, target: Point, line: Heading) -> List<Walk> {
+  var walks = List<Walk>()
+  @draw_level(target, line, edit walks)
+  @draw_level(target, line.left(), edit walks)
+  walks
+}
+
+// Walks either way along a line until she's level with the target, if a step would get her nearer.
+fn Pacer.draw_level(edit self, target: Point, line: Heading, edit walks: List<Walk>) {
+  (dx, dy) = (F64(line.dx) / 1000.0, F64(line.dy) / 1000.0)
+  ahead = (F64(target.x) - @at.x) * dx + (F64(target.y) - @at.y) * dy
+  if 4.0 * ahead.abs() <= F64(@pace) { return }
+
+  half_paces = in_half_paces(ahead.abs().ceil().to_int_clamped(), @pace)
+  walks.push(Walk { heading: if ahead > 0.0 { line } else { line.opposite() }, half_paces })
+  walked = F64(half_paces * @pace) / if ahead > 0.0 { 2.0 } else { -2.0 }
+  @at = Dot { x: @at.x + walked * dx, y: @at.y + walked * dy }
 }
 
 pub fn in_half_paces(inches: Int, pace: Pace) -> Int {
@@ -40,28 +82,11 @@ pub fn in_half_paces(inches: Int, pace: Pace) -> Int {
   (4 * inches + pace) / (2 * pace)
 }
 
-pub fn show(half_paces: Int) -> Text {
+pub fn number(half_paces: Int) -> Text {
   whole = if half_paces == 1 { "" } else { "{half_paces / 2}" }
-  half = if half_paces % 2 == 1 { "½" } else { "" }
-  "{whole}{half} {if half_paces is 1 | 2 { "pace" } else { "paces" }}"
+  if half_paces % 2 == 1 { "{whole}½" } else { whole }
 }
 
-// The corner of the ring that's nearest to Start, and the walks from there.
-pub fn walks_to_start(ring: Ring, start: Point, pace: Pace) -> (Heading, List<Walk>) {
-  (to_east, to_south) = (ring.width - start.x, ring.length - start.y)
-  across = if start.x <= to_east { walk(:east, start.x, pace) } else { walk(:west, to_east, pace) }
-  along = if start.y <= to_south {
-    walk(:south, start.y, pace)
-  } else {
-    walk(:north, to_south, pace)
-  }
-
-  (corner_behind(across.heading, along.heading), [across, along].filter(it => it.half_paces > 0))
-}
-
-table corner_behind(across: Heading, along: Heading) -> Heading {
-  :east | :south => :north_west
-  :east | _      => :south_west
-  _     | :south => :north_east
-  _     | _      => :south_east
+pub fn show(half_paces: Int) -> Text {
+  "{number(half_paces)} {if half_paces is 1 | 2 { "pace" } else { "paces" }}"
 }

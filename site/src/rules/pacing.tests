@@ -10,9 +10,12 @@ test "Start is paced from the nearest corner" {
     (feet(5, 30), Heading.south_west, Heading.east, Heading.north),
     (feet(45, 30), Heading.south_east, Heading.west, Heading.north),
   )
-  (from, walks) = walks_to_start(Ring { width: 600, length: 480 }, start, 30)
-  expect from == corner
-  expect walks == [Walk { heading: across, half_paces: 4 }, Walk { heading: along, half_paces: 8 }]
+  var course = sketch(50, 40, [(:start, 25, 25), (:finish, 25, 15)])
+  course.move(0, start)
+  paced = tour(course.ring, route.follow(course), 30)
+  expect paced.corner == corner
+  expect paced.walks[0]
+    == [Walk { heading: across, half_paces: 4 }, Walk { heading: along, half_paces: 8 }]
 }
 
 test "following the paces ends within three quarters of a pace of the next spot" (
@@ -29,7 +32,8 @@ test "following the paces ends within three quarters of a pace of the next spot"
   ]
   stops = route.follow(sketch(150, 150, marks))
   var at = stops[1].sign.at
-  for step in walks_between(stops[1], stops[2], pace) {
+  var pacer = Pacer { at: Dot.at(at), pace }
+  for step in pacer.walks_between(stops[1], stops[2]) {
     at = at.moved(step.heading, step.half_paces * pace / 2)
   }
 

@@ -2,7 +2,7 @@
 import fields
 import ./checks { Verdict }
 import ./exercise { Exercise }
-import ./pacing { Pace, Walk }
+import ./pacing { Pace, Tour }
 import ./ring { Ring }
 import ./route { Stop }
 import ./units { Units }
@@ -20,13 +20,14 @@ pub data Step {
 pub Step is fields.Fields
 
 pub fn steps(ring: Ring, verdicts: [Verdict], units: Units, pace: Pace) -> List<Step> {
+  tour = pacing.tour(ring, verdicts.map(verdict => verdict.stop), pace)
   List.filled_by(verdicts.size, place => {
     sign = verdicts[place].stop.sign
     Step {
       id: sign.id,
       number: if sign.exercise.family == :ends { "" } else { "{place}" },
       exercise: sign.exercise,
-      directions: directions(ring, verdicts, place, pace),
+      directions: directions(tour, place),
       standing: standing(verdicts[place].stop, pace),
       from_west: units.show(sign.at.x),
       from_north: units.show(sign.at.y),
@@ -34,18 +35,14 @@ pub fn steps(ring: Ring, verdicts: [Verdict], units: Units, pace: Pace) -> List<
   })
 }
 
-fn directions(ring: Ring, verdicts: [Verdict], place: Size, pace: Pace) -> Text {
-  stop = verdicts[place].stop
-  if place == 0 {
-    (corner, walks) = pacing.walks_to_start(ring, stop.sign.at, pace)
-    return from_landmark("the {corner.label} corner", walks)
+fn directions(tour: Tour, place: Size) -> Text {
+  landmark = match place {
+    0 => "the {tour.corner.label} corner"
+    1 => "the starting spot"
+    else => "spot {place - 1}"
   }
 
-  last_spot = if place == 1 { "the starting spot" } else { "spot {place - 1}" }
-  from_landmark(last_spot, pacing.walks_between(verdicts[place - 1].stop, stop, pace))
-}
-
-fn from_landmark(landmark: Str, walks: [Walk]) -> Text {
+  walks = tour.walks[place]
   if walks.is_empty() { return "Stay at {landmark}." }
   legs = walks.map(walk => "{pacing.show(walk.half_paces)} {walk.heading.label}")
   "From {landmark}, {legs.join(", then ")}."
@@ -61,8 +58,11 @@ fn standing(stop: Stop, pace: Pace) -> Text {
   sign = "{offset}, facing {stop.sign.facing.label}."
   cones = stop.sign.exercise.cones
   if cones == 0 { return sign }
-  spacing = paces(route.cone_spacing, pace)
-  "{sign} {cones} cones {stop.arrival.label} of the spot, one every {spacing}."
+
+  // Each cone is counted from the spot, so that the rounding doesn't add up along the line.
+  counts = List.filled_by(cones, i => pacing.in_half_paces((i + 1) * route.cone_spacing, pace))
+  (nearer, last) = (counts[..cones - 1].map(pacing.number), pacing.show(counts[cones - 1]))
+  "{sign} {cones} cones {stop.arrival.label} of the spot, at {nearer.join(", ")} and {last}."
 }
 
 fn paces(inches: Int, pace: Pace) -> Text { pacing.show(pacing.in_half_paces(inches, pace)) }

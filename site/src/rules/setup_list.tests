@@ -21,8 +21,8 @@ test "the list for a spiral, a drift and a weave, in paces of three feet" {
   ]
   expect list[..4].map(step => step.standing) == [
     "1 pace east, facing south.",
-    "1 pace east, facing south. 3 cones north of the spot, one every 2 paces.",
-    "1 pace south, facing west. 4 cones east of the spot, one every 2 paces.",
+    "1 pace east, facing south. 3 cones north of the spot, at 2, 4 and 6 paces.",
+    "1 pace south, facing west. 4 cones east of the spot, at 2, 4, 6 and 8 paces.",
     "1½ paces east, facing west.",
   ]
 }
@@ -98,8 +98,8 @@ fn obey(from: Dot, words: Str, pace: Pace) -> Dot {
 fn cones_put_down(spot: Dot, words: Str, pace: Pace) -> List<Dot> {
   (_, some(sentence)) = words.cut_text(". ") else return []
   way = read_heading(sentence.words().list()[2])
-  [cones, spacing] = sentence.words().list().filter_map(read_count) else panic("not cones")
-  List.filled_by(cones.to_int_clamped(), i => stepped(spot, way, F64((i + 1) * pace) * spacing))
+  counts = sentence.words().list()[1..].filter_map(read_count)
+  counts.map(count => stepped(spot, way, count * F64(pace)))
 }
 
 fn paces_apart(dot: Dot, point: Point, pace: Pace) -> F64 {

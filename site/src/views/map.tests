@@ -1,4 +1,4 @@
-import test_tabs { css, open_tab }
+import test_tabs { BrowserTab, css, open_tab }
 import ../helpers { open_with }
 import ../rules/sketch { sketch }
 
@@ -48,4 +48,32 @@ test "the arrow on a card reaches out to the side that it turns to" {
 test "the dog's lane is shaded all the way to the end of Weave Once" {
   tab = open_with(sketch(50, 60, [(:start, 20, 56), (:weave_once, 20, 48), (:finish, 20, 5)]))
   expect tab.count(css(".plan .dog-lane [points='240,576 240,252 204,252 204,576']")) == 1
+}
+
+// The numbers on a map that have no card, cone or spot drawn over their middle, in order.
+fn readable_numbers(tab: BrowserTab, map: Str) -> List<Int> {
+  shapes = css("{map} :is(.sign-card rect, .cone, .spot)")
+  (boxes, texts) = (tab.bounding_boxes(shapes), tab.texts(shapes))
+  var numbers = List<Int>()
+  for i, box in boxes {
+    number = texts[i].to_int() else continue
+    (x, y) = (box.x + box.width / 2.0, box.y + box.height / 2.0)
+    is_covered = boxes[i + 1..].any(over => {
+      0.0 <= x - over.x <= over.width and 0.0 <= y - over.y <= over.height
+    })
+
+    if not is_covered and not numbers.has(number) { numbers.push(number) }
+  }
+
+  numbers.sorted()
+}
+
+test "a later sign's card doesn't hide a number" {
+  tab = open_with(sketch(50, 40, [
+    (:start, 10, 36), (:sit, 10, 24), (:right_turn, 10, 10), (:right_turn, 16, 10),
+    (:down, 14, 24), (:finish, 14, 33),
+  ]))
+  expect tab.is_visible("Ready to walk")
+  tab.click("Print")
+  expect readable_numbers(tab, ".map") == [1, 2, 3, 4]
 }

@@ -1,5 +1,7 @@
+import random
 import test_tabs { BrowserTab, css, open_tab }
 import ../helpers { open_with }
+import ../rules/helpers as courses
 import ../rules/sketch { sketch }
 
 with test_tabs
@@ -76,4 +78,14 @@ test "a later sign's card doesn't hide a number" {
   expect tab.is_visible("Ready to walk")
   tab.click("Print")
   expect readable_numbers(tab, ".map") == [1, 2, 3, 4]
+}
+
+test "every number of a crowded course can be read, in the editor and on the printed map" {
+  set_time_limit(120s)
+  var rng = random.new(u32(each(0..8)))
+  tab = open_with(courses.random_course(edit rng, 15))
+  all = List.filled_by(15, i => i + 1)
+  expect readable_numbers(tab, ".plan") == all
+  tab.click("Print")
+  expect readable_numbers(tab, ".map") == all
 }

@@ -72,7 +72,7 @@ These hold for every course, whenever the code returns. Following the handler is
 - The stretches that are measured cover the dog's way along the curves that the map draws, round a turn, and on a walk that drifts.
 - Pacing the setup list just as it's worded puts every spot within half a pace of the map's, and every cone within three quarters, however long the course. A length in feet or meters is shown to the inch.
 - Where a new sign goes, the findings' words, which of them count as faults, the rest of the setup list, and saving.
-- All that the page draws or does with a pointer or a key, including that a button runs the remedy that was offered. The page tests read back the numbers, the findings, the map and the printed sheets. The print styles are tested in Chromium, but the page breaks aren't.
+- All that the page draws or does with a pointer or a key, including that a button runs the remedy that was offered. The page tests read back the numbers, the findings, the map and the printed sheets, and see that no number is painted over on crowded courses of 15 signs. The print styles are tested in Chromium, but the page breaks aren't.
 
 A course that's read from a file or from the browser is checked at run time, and refused if it breaks the first rule under Editing.
 

@@ -2,6 +2,7 @@
 import ../rules/checks { Verdict }
 import ../rules/dog_room
 import ../rules/geometry { Heading, Point }
+import ../rules/labels
 import ../rules/route { Stop }
 import ../rules/trail
 import ./card { Card }
@@ -56,12 +57,9 @@ view Leg(stop: Stop) {
   }
 }
 
-// A sign, with its cones and its numbered spot.
-pub view Station(verdicts: [Verdict], place: Size) {
-  verdict = verdicts[place]
+// A sign, with its cones and its spot.
+pub view Station(verdict: Verdict) {
   (sign, stand) = (verdict.stop.sign, verdict.stop.stand())
-  is_numbered = sign.exercise.family != :ends
-  is_spot_covered = verdicts[place + 1..].any(later => later.stop.sign.at.distance_to(sign.at) < 20)
 
   <g
     class="station"
@@ -77,11 +75,30 @@ pub view Station(verdicts: [Verdict], place: Size) {
     <g class="stand" transform="translate({stand.x} {stand.y})">
       <circle class="glow" r="32"/>
       <Card exercise={sign.exercise} facing={sign.facing} shows_front={true}/>
-      if is_numbered and is_spot_covered {
-        <g class="spot" transform="translate(-22 -22)"><circle r="11"/><text>"{place}"</text></g>
+    </g>
+    <circle class="grip" cx={sign.at.x} cy={sign.at.y} r="12"/>
+  </g>
+}
+
+// These go over all the stations, so that no card or cone can hide one.
+pub view Numbers(verdicts: [Verdict]) {
+  <g class="numbers" aria-hidden="true">
+    for place, verdict in verdicts key place {
+      <Number place={place} verdict={verdict} at={verdict.stop.sign.at}/>
+    }
+    <g class="spares">
+      for spare in labels.spares(verdicts.map(verdict => verdict.stop)) {
+        <Number place={spare.place} verdict={verdicts[spare.place]} at={spare.at}/>
       }
     </g>
-    <g class="spot" transform="translate({sign.at.x} {sign.at.y})">
+  </g>
+}
+
+view Number(place: Size, verdict: Verdict, at: Point) {
+  is_numbered = verdict.stop.sign.exercise.family != :ends
+
+  <g class.flagged={not verdict.problems.is_empty()} class.faulty={verdict.has_fault()}>
+    <g class="spot" transform="translate({at.x} {at.y})">
       <circle r={if is_numbered { 11 } else { 7 }}/>
       if is_numbered { <text>"{place}"</text> }
     </g>

@@ -30,7 +30,8 @@ test "a number that a later spot would hide is shown on its card" {
   tab = open_with(sketch(50, 40, [
     (:start, 9, 35), (:sit, 9, 25), (:about_right, 9, 9), (:finish, 9, 25),
   ]))
-  expect tab.texts(css(".plan .stand .spot")) == ["1"]
+  expect tab.texts(css(".plan .spares .spot")) == ["1"]
+  expect tab.attribute(css(".plan .spares .spot"), "transform") == "translate(122 278)"
 }
 
 test "a leg's arrow points the way that it's walked" {

@@ -6,7 +6,7 @@ import ../state/editor
 import ../state/hand
 import ../state/preferences
 import ./floor { Floor }
-import ./map { Route, Station }
+import ./map { Numbers, Route, Station }
 import ./marks { Marks }
 import ./team { Team }
 
@@ -24,6 +24,7 @@ pub view Plan() {
         <Piece place={place} verdict={verdict}/>
       }
       <Marks ring={editor.course.ring} verdicts={editor.verdicts}/>
+      <Numbers verdicts={editor.verdicts}/>
       <Team/>
     </svg>
   </Zoomable>
@@ -48,6 +49,6 @@ view Piece(place: Size, verdict: Verdict) {
     }
   >
     <circle class="halo" class.chosen={is_chosen} cx={stand.x} cy={stand.y} r="32"/>
-    <Station verdicts={editor.verdicts} place={place}/>
+    <Station verdict={verdict}/>
   </g>
 }

@@ -8,7 +8,7 @@ import ../state/library
 import ../state/preferences
 import ./card { CardIcon }
 import ./floor { Floor }
-import ./map { Route, Station }
+import ./map { Numbers, Route, Station }
 
 pub view Printout() {
   live verdicts = checks.check(library.open_course)
@@ -28,7 +28,8 @@ view MapSheet(course: Course, verdicts: [Verdict]) {
     <svg class="map" viewBox={floor.view_box(course.ring)} role="img" aria-label="Course map">
       <Floor ring={course.ring} units={preferences.units}/>
       <Route verdicts={verdicts}/>
-      for place in 0..verdicts.size { <Station verdicts={verdicts} place={place}/> }
+      for place, verdict in verdicts key place { <Station verdict={verdict}/> }
+      <Numbers verdicts={verdicts}/>
     </svg>
     <p class="caption">
       "A number marks the handler's spot. A sign faces the way of its pointer. "

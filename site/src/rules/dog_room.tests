@@ -235,3 +235,19 @@ test "the dog's room follows a walk that drifts, on every heading" {
     }
   }
 }
+
+test "a walk that drifts left out of a Spiral Right passes too near its second cone" {
+  course = sketch(50, 40, [(:start, 20, 38), (:spiral_right, 20, 30), (:finish, 27, 19)])
+  expect squeeze(course, 2) == some((35, :cone(1)))
+}
+
+test "a diagonal walk that drifts toward the fence swings the dog into it" {
+  var course = sketch(50, 40, [(:start, 3, 30), (:finish, 13, 20)])
+  course.move(0, Point { x: 26, y: 360 })
+  course.move(1, Point { x: 74, y: 280 })
+  expect squeeze(course, 1) == some((30, :fence))
+}
+
+test "the dog needs its room halfway between two headings of a turn" {
+  expect is_flagged(route.follow(in_the_open(:right_turn, :north)), 1, Dot { x: 568.0, y: 587.0 })
+}

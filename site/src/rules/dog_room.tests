@@ -158,9 +158,8 @@ fn beside(from: Dot, to: Dot, inches: Int) -> Dot {
   Dot { x: from.x + east / 2.0 + south * scale, y: from.y + south / 2.0 - east * scale }
 }
 
-// Room is measured square to one of the eight headings. The steepest slant from one is 1 in 2,
-// where 3 ft is 32 in square to the walk, and putting a dot on a whole inch can take one more.
-const sure_room = 31
+// Room is measured to the nearest inch, and putting a dot on a whole inch can take one more.
+const sure_room = 34
 
 test "nothing goes unflagged in the dog's way along the curve that the map draws among cones" {
   exercise = each(Exercise.all.filter(it => it.cones > 0))
@@ -250,4 +249,78 @@ test "a diagonal walk that drifts toward the fence swings the dog into it" {
 
 test "the dog needs its room halfway between two headings of a turn" {
   expect is_flagged(route.follow(in_the_open(:right_turn, :north)), 1, Dot { x: 568.0, y: 587.0 })
+}
+
+type Ahead = Int where 72 <= it <= 200
+type Aside = Int where -22 <= it <= 22
+
+// Sign 2 is at the end of a walk from the middle of the ring.
+fn drifting(heading: Heading, ahead: Ahead, left: Aside) -> List<Stop> {
+  var course = in_the_open(:sit, heading)
+  course.move(2, course.signs[1].at.moved(heading, ahead).moved(heading.left(), left))
+  route.follow(course)
+}
+
+test "a sign beside a walk is flagged exactly when a tape says that it's too near" (
+  heading: Heading,
+  ahead: Ahead,
+  left: Aside,
+) {
+  stops = drifting(heading, ahead, left)
+  (from, to) = (Dot.at(stops[2].from), Dot.at(stops[2].sign.at))
+  way = (to.x - from.x).atan2(from.y - to.y)
+  for inches in -20..45 {
+    near = beside(from, to, inches)
+    dot = Dot { x: near.x.round(), y: near.y.round() }
+    tape = (from.x - dot.x) * way.cos() + (from.y - dot.y) * way.sin()
+    expect is_flagged(stops, 2, dot) == (-11.5 < tape < 35.5)
+  }
+}
+
+test "a fence on the dog's side is flagged exactly when a tape says that it's too near" (
+  ahead: Ahead,
+  left: Aside,
+) {
+  (heading, fence) = each(
+    (Heading.south_east, Heading.east),
+    (Heading.south, Heading.east),
+    (Heading.south_west, Heading.east),
+    (Heading.south_west, Heading.south),
+    (Heading.west, Heading.south),
+    (Heading.north_west, Heading.south),
+  )
+  stop = drifting(heading, ahead, left)[2]
+  (from, to) = (stop.from, stop.sign.at)
+  walking = F64(to.x - from.x).atan2(F64(from.y - to.y))
+  poses = [(from, walking), (to, walking), (to, F64(heading.degrees()).to_radians())]
+  edges = poses.map(((at, way)) => {
+    if fence == :east { F64(at.x) - 36.0 * way.cos() } else { F64(at.y) - 36.0 * way.sin() }
+  })
+
+  for side in 600..800 {
+    ring = if fence == :east {
+      Ring { width: side, length: 1200 }
+    } else {
+      Ring { width: 1200, length: side }
+    }
+
+    is_squeezed = tightest(ring, [], 2, stop) is not none
+    if edges.any(edge => edge > F64(side) + 0.1) { expect is_squeezed }
+    if edges.all(edge => edge < F64(side) - 0.1) { expect not is_squeezed }
+  }
+}
+
+test "every inch of floor that the dog sweeps in a turn is measured" {
+  exercise = each(Exercise.all.filter(it => it.family == :turns))
+  arrival = each(Heading.north, Heading.south_west)
+  stops = route.follow(in_the_open(exercise, arrival))
+  for east in -36..=36 {
+    for north in -36..=36 {
+      clockwise = F64(east).atan2(F64(north)).to_degrees() - F64(arrival.left().degrees())
+      swept = (clockwise * F64(exercise.turn.sign())).floor_mod(360.0)
+      if swept <= F64(45 * exercise.turn.abs()) and F64(east).hypot(F64(north)) < 35.5 {
+        expect is_flagged(stops, 1, Dot.at(Point { x: 600 + east, y: 600 - north }))
+      }
+    }
+  }
 }

@@ -34,7 +34,7 @@ The brief gives no distances, so these are this page's own choices, and not any 
 | Cones | They're 6 ft apart, in a line beyond the spot. A spiral is left sideways, toward the side that it winds to, and Weave Twice comes back. |
 | On course | The next spot is ahead, within 2 ft of the line, and less than 1 in 3 to one side. After a miss, the handler is taken to walk straight to the sign, and the checks go on from there. |
 | Facing | A sign that's turned 90° or more from the handler faces away. At 45° it gets a milder flag. |
-| The dog's room | The dog needs 3 ft on the handler's left, clear of the fence and of every sign and cone, which count as points. That goes for turns and cones too, except that an exercise's own cones don't count until it's over. The team also takes 1 ft ahead, behind and on the right, where a sign or a cone is in its way. Room is measured square to the heading, so where the handler walks on a slant from that, a gap of 32 in can pass. Only the tightest place is reported for each sign, and a leg that's off course isn't measured until it's mended. |
+| The dog's room | The dog needs 3 ft on the handler's left, clear of the fence and of every sign and cone, which count as points. That goes for turns and cones too, except that an exercise's own cones don't count until it's over. The team also takes 1 ft ahead, behind and on the right, where a sign or a cone is in its way. Room is measured to the inch, square to the line that's really walked. Only the tightest place is reported for each sign, and a leg that's off course isn't measured until it's mended. |
 | A tempting sign | Seen from where an exercise ends, it's within 5 ft of the line and more ahead than aside, faces the handler to within 45°, and comes no later than the right one. If the right one is off course, it tempts at any distance. Start never does. |
 | Spacing | The walk to each spot is at least 6 ft from where the last exercise ended. Other spots may be nearer, or even the same, as on the way back from an about turn. Signs and cones are inside the ring, and at least 18 in from each other. |
 | Limits | A ring's sides are 15 to 150 ft, and a course has up to 50 signs. A smaller ring brings its signs in to the fence. |
@@ -69,7 +69,7 @@ These hold for every course, whenever the code returns. Following the handler is
 ## What's only tested
 
 - Every exercise leaves the dog room beside its own sign and cones, on a straight walk in and out. That's tried for each exercise on each heading.
-- The stretches that are measured cover the dog's way along the curves that the map draws, round a turn, and on a walk that drifts.
+- The stretches that are measured cover the dog's way along the curves that the map draws, round a turn, and on a walk that drifts. The last two are compared with a model that uses angles.
 - Pacing the setup list just as it's worded puts every spot within half a pace of the map's, and every cone within three quarters, however long the course. A length in feet or meters is shown to the inch.
 - Where a new sign goes, the findings' words, which of them count as faults, the rest of the setup list, and saving.
 - All that the page draws or does with a pointer or a key, including that a button runs the remedy that was offered. The page tests read back the numbers, the findings, the map and the printed sheets, and see that no number is painted over on crowded courses of 15 signs. The print styles are tested in Chromium, but the page breaks aren't.

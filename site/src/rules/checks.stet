@@ -3,7 +3,7 @@ import ./course { Course }
 import ./decoys
 import ./dog_room { Obstacle, Pinch, Prop }
 import ./dog_room_rule { is_in_the_way }
-import ./geometry { Point, foot }
+import ./geometry { foot, is_gap_under }
 import ./ring { Ring }
 import ./route { Stop }
 
@@ -56,12 +56,6 @@ spec fn are_decoys_flagged(stops: [Stop], place: Size, problems: [Problem]) -> B
   every other: Size {
     problems.has(:decoy_ahead(other)) == decoys.is_decoy(stops, place, other)
   }
-}
-
-// Whether the gap between two points is under this many inches, to the nearest inch.
-spec fn is_gap_under(inches: Int, a: Point, b: Point) -> Bool {
-  (east, south) = (b.x - a.x, b.y - a.y)
-  4 * (east * east + south * south) < (2 * inches - 1) * (2 * inches - 1)
 }
 
 spec fn is_spacing_flagged(ring: Ring, place: Size, stop: Stop, problems: [Problem]) -> Bool {

@@ -1,4 +1,4 @@
-import ./geometry { Heading }
+import ./geometry { Heading, Point }
 import ./sketch { sketch }
 
 // Each problem, with the place of its sign.

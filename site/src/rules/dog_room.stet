@@ -1,6 +1,6 @@
 // Measures the room on the handler's left, where the dog walks.
-import ./dog_room_rule { fits, is_in_lane, is_in_the_way, is_on_the_floor, room_beside, squeezes }
-import ./geometry { Heading, Point, foot }
+import ./dog_room_rule { fits, is_in_lane, is_in_the_way, is_on_the_floor, is_room_under, squeezes }
+import ./geometry { Heading, Point, foot, height }
 import ./ring { Ring }
 import ./route { Stop, cone_spacing }
 
@@ -86,13 +86,12 @@ fn among_cones(stop: Stop) -> List<Stretch> {
     :weave_once => [
       Stretch { ..middle, to: stop.exit() },
       other_side,
-      way_in,
       out,
       back_to_the_line(stop),
       leaving,
     ]
     :weave_twice =>
-      [middle, other_side, way_in] + circuit[..5] + [Stretch { ..leaving, from: back.to }]
+      [middle, other_side] + circuit[..5] + [Stretch { ..leaving, from: stop.cones()[0] }]
     :spiral_right => [middle, other_side, way_in] + circuit + [leaving]
     else => [way_in] + circuit + [leaving]
   }
@@ -182,8 +181,8 @@ fn pinches_along(ring: Ring, props: [Prop], stretch: Stretch) -> List<Pinch> {
   }
 
   var pinches = pinches_at_props(props, stretch)
-  if pinch_at_fence(ring, stretch.to, stretch.heading) is some(pinch) { pinches.push(pinch) }
-  if pinch_at_fence(ring, stretch.from, stretch.heading) is some(pinch) { pinches.push(pinch) }
+  if pinch_at_fence(ring, stretch.to, stretch) is some(pinch) { pinches.push(pinch) }
+  if pinch_at_fence(ring, stretch.from, stretch) is some(pinch) { pinches.push(pinch) }
   pinches
 }
 
@@ -196,30 +195,64 @@ fn pinches_at_props(props: [Prop], stretch: Stretch) -> List<Pinch> {
   props.filter_map(prop => pinch_at_prop(prop, stretch))
 }
 
-fn pinch_at_fence(ring: Ring, at: Point, heading: Heading) -> Pinch? {
-  claim (result is none) == fits(ring, at, heading)
+fn pinch_at_fence(ring: Ring, at: Point, stretch: Stretch) -> Pinch? {
+  claim (result is none) == fits(ring, at, stretch)
   claim if result is some(pinch) { pinch.obstacle == :fence }
 
-  room = ring.distance_to_fence(at, heading.left())
+  (from, to, heading) = (stretch.from, stretch.to, stretch.heading)
+  room = if from == to or heading.dx == 0 or heading.dy == 0 {
+    ring.distance_to_fence(at, heading.left())
+  } else {
+    ring.distance_toward(at, to.y - from.y, from.x - to.x)
+  }
+
   if room < needed { Pinch { at, heading, room, obstacle: :fence } } else { none }
 }
 
 fn pinch_at_prop(prop: Prop, stretch: Stretch) -> Pinch? {
   claim (result is not none) == is_in_lane(prop.at, stretch)
   claim if result is some(pinch) { pinch.obstacle == prop.obstacle }
-  claim if result is some(pinch) { pinch.room == max(room_beside(prop.at, stretch), 0) }
+  claim if result is some(pinch) {
+    every inches in 1..=36 {
+      (0 <= pinch.room < inches) == is_room_under(inches, prop.at, stretch)
+    }
+  }
 
   heading = stretch.heading
   end = stretch.to.seen_from(stretch.from, heading)
   seen = prop.at.seen_from(stretch.from, heading)
-  if not (-body <= seen.ahead <= end.ahead + body) { return none }
+  is_alongside = -body <= seen.ahead <= end.ahead + body
+  if not is_alongside and not is_at_heel(prop.at, stretch) { return none }
 
-  // The handler may be drifting sideways, so measure from where they are as they pass it.
-  passing = seen.ahead.clamp(0, end.ahead)
-  drifted = if end.ahead == 0 { 0 } else { end.left * passing / end.ahead }
-  room = seen.left - drifted
+  room = room_beside(prop.at, stretch)
   if not (-body < room < needed) { return none }
 
+  // The handler may be drifting sideways, so mark where they are as they pass it.
+  passing = seen.ahead.clamp(0, end.ahead)
+  drifted = if end.ahead == 0 { 0 } else { end.left * passing / end.ahead }
   at = stretch.from.moved(heading, passing).moved(heading.left(), drifted)
   Pinch { at, heading, room: max(room, 0), obstacle: prop.obstacle }
+}
+
+// How far a point is to the handler's left as they pass it, or at the nearer end if they never do.
+fn room_beside(point: Point, stretch: Stretch) -> Int {
+  claim every inches in -40..=40 { (result < inches) == is_room_under(inches, point, stretch) }
+
+  (from, to, heading) = (stretch.from, stretch.to, stretch.heading)
+  (east, south) = (to.x - from.x, to.y - from.y)
+  (x, y) = (point.x - from.x, point.y - from.y)
+  length_squared = east * east + south * south
+  if 0 < x * east + y * south < length_squared {
+    return height(x * south - y * east, length_squared)
+  }
+
+  is_early = 2 * point.seen_from(from, heading).ahead < to.seen_from(from, heading).ahead
+  point.seen_from(if is_early { from } else { to }, heading).left
+}
+
+// The dog's room fans out at the end of a stretch, so that a turn has no gaps between its headings.
+fn is_at_heel(point: Point, stretch: Stretch) -> Bool {
+  if not stretch.to.is_nearer_than(needed, point) { return false }
+  seen = point.seen_from(stretch.to, stretch.heading)
+  2 * seen.ahead.abs() <= seen.left
 }

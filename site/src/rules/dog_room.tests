@@ -80,7 +80,7 @@ test "the dog needs room between a sign's spot and its first cone" {
   stops = route.follow(sketch(50, 60, [(:start, 20, 56), (:weave_once, 20, 48), (:finish, 20, 5)]))
   stray = Prop { at: Point { x: 222, y: 552 }, owner: 2, obstacle: :sign(2) }
   pinch = tightest(Ring { width: 600, length: 720 }, [stray], 1, stops[1])
-  expect pinch?.room == 6
+  expect pinch?.room == 18
 }
 
 test "a sign that stands anywhere among the cones is in the way" {
@@ -98,7 +98,7 @@ test "a sign that stands anywhere among the cones is in the way" {
 
 test "a Bear Right's sign is in the way of a walk that drifts toward it" {
   course = sketch(50, 40, [(:start, 20, 36), (:bear_right, 20, 20), (:finish, 24, 14)])
-  expect squeeze(course, 2) == some((34, :sign(1)))
+  expect squeeze(course, 2) == some((33, :sign(1)))
   expect squeeze(course.mirrored(), 2) is none
 }
 
@@ -289,10 +289,12 @@ test "a fence on the dog's side is flagged exactly when a tape says that it's to
     (Heading.west, Heading.south),
     (Heading.north_west, Heading.south),
   )
-  stop = drifting(heading, ahead, left)[2]
+  [_, last, stop] = drifting(heading, ahead, left) else panic("there are three signs")
+  setting_off = Stop { ..last, from: last.sign.at }
   (from, to) = (stop.from, stop.sign.at)
   walking = F64(to.x - from.x).atan2(F64(from.y - to.y))
-  poses = [(from, walking), (to, walking), (to, F64(heading.degrees()).to_radians())]
+  square = F64(heading.degrees()).to_radians()
+  poses = [(from, square), (from, walking), (to, walking), (to, square)]
   edges = poses.map(((at, way)) => {
     if fence == :east { F64(at.x) - 36.0 * way.cos() } else { F64(at.y) - 36.0 * way.sin() }
   })
@@ -304,7 +306,7 @@ test "a fence on the dog's side is flagged exactly when a tape says that it's to
       Ring { width: 1200, length: side }
     }
 
-    is_squeezed = tightest(ring, [], 2, stop) is not none
+    is_squeezed = [setting_off, stop].any(it => tightest(ring, [], 1, it) is not none)
     if edges.any(edge => edge > F64(side) + 0.1) { expect is_squeezed }
     if edges.all(edge => edge < F64(side) - 0.1) { expect not is_squeezed }
   }

@@ -1,8 +1,8 @@
 // What it means for something to be in the dog's way. dog_room.stet is proved to follow this. The
 // distances are written out in inches, so that a slip in one of its constants breaks the proof.
 import ./dog_room { Obstacle, Prop, Stretch, approach, workings }
-import ./geometry { Heading, Point, inches_along }
-import ./ring { Ring }
+import ./geometry { Heading, Point, inches_along, is_gap_under, is_height_under }
+import ./ring { Ring, is_open_for }
 import ./route { Stop }
 
 // Whether this obstacle takes some of the dog's room, on the way to a sign or at it. An exercise's
@@ -29,36 +29,56 @@ pub spec fn squeezes(obstacle: Obstacle, ring: Ring, props: [Prop], stretch: Str
 }
 
 // The team's lane runs from 1 ft on the handler's right to 3 ft on their left, and 1 ft beyond
-// each end of the stretch.
+// each end of the stretch. At the far end it also fans out on their left, by 1 in 2 each way.
 pub spec fn is_in_lane(point: Point, stretch: Stretch) -> Bool {
   opaque
 
   length = inches_along(stretch.heading, stretch.from, stretch.to)
-  -12 <= inches_along(stretch.heading, stretch.from, point) <= length + 12
-    and -12 < room_beside(point, stretch) < 36
+  is_alongside = -12 <= inches_along(stretch.heading, stretch.from, point) <= length + 12
+  (is_alongside or is_left_of_the_end(point, stretch))
+    and is_room_under(36, point, stretch)
+    and not is_room_under(-11, point, stretch)
 }
 
-// How far a point is to the handler's left as they pass it, or at the nearer end if they never do.
-pub spec fn room_beside(point: Point, stretch: Stretch) -> Int {
-  (from, ahead, left) = (stretch.from, stretch.heading, stretch.heading.left())
-  length = inches_along(ahead, from, stretch.to)
-  walked = max(0, min(inches_along(ahead, from, point), length))
-  drift = if length == 0 { 0 } else { inches_along(left, from, stretch.to) * walked / length }
-  inches_along(left, from, point) - drift
+spec fn is_left_of_the_end(point: Point, stretch: Stretch) -> Bool {
+  (end, heading) = (stretch.to, stretch.heading)
+  is_gap_under(36, end, point)
+    and 2 * inches_along(heading, end, point).abs() <= inches_along(heading.left(), end, point)
+}
+
+// Whether a point is less than this far to the handler's left. One that they pass is measured
+// square to the line that they really walk, to the nearest inch, and any other from the nearer end.
+pub spec fn is_room_under(inches: Int, point: Point, stretch: Stretch) -> Bool {
+  opaque
+
+  (from, to, heading) = (stretch.from, stretch.to, stretch.heading)
+  (east, south) = (to.x - from.x, to.y - from.y)
+  (x, y) = (point.x - from.x, point.y - from.y)
+  length_squared = east * east + south * south
+  if 0 < x * east + y * south < length_squared {
+    return is_height_under(inches, x * south - y * east, length_squared)
+  }
+
+  is_early = 2 * inches_along(heading, from, point) < inches_along(heading, from, to)
+  inches_along(heading.left(), if is_early { from } else { to }, point) < inches
 }
 
 // Whether the handler and the whole of the dog's room are inside the ring at both ends of a
 // stretch. The ring is a rectangle, so they're then inside it all the way along.
 pub spec fn clears_the_fence(ring: Ring, stretch: Stretch) -> Bool {
-  fits(ring, stretch.from, stretch.heading) and fits(ring, stretch.to, stretch.heading)
+  fits(ring, stretch.from, stretch) and fits(ring, stretch.to, stretch)
 }
 
-// This is in thousandths of an inch. On the map, the left of (dx, dy) is (dy, -dx).
-pub spec fn fits(ring: Ring, at: Point, heading: Heading) -> Bool {
+// On a diagonal, a drift swings the dog nearer to one of the two fences on its side. Otherwise
+// there's just one, which is nearest square to the heading. The left of (dx, dy) is (dy, -dx).
+pub spec fn fits(ring: Ring, at: Point, stretch: Stretch) -> Bool {
   opaque
 
-  (x, y) = (1000 * at.x + 36 * heading.dy, 1000 * at.y - 36 * heading.dx)
-  ring.holds(at) and 0 <= x <= 1000 * ring.width and 0 <= y <= 1000 * ring.length
+  (from, to, heading) = (stretch.from, stretch.to, stretch.heading)
+  is_square = from == to or heading.dx == 0 or heading.dy == 0
+  east = if is_square { heading.dy } else { to.y - from.y }
+  south = if is_square { -heading.dx } else { from.x - to.x }
+  is_open_for(36, ring, at, east, south)
 }
 
 // Whether this is one of the course's signs or cones, where it really stands.

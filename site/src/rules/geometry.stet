@@ -95,6 +95,46 @@ pub fn Point.is_nearer_than(self, inches: Size, other: Point) -> Bool {
   inches > 0 and east * east + south * south <= inches * (inches - 1)
 }
 
+// Whether the gap between two points is under this many inches, to the nearest inch.
+pub spec fn is_gap_under(inches: Int, a: Point, b: Point) -> Bool {
+  (east, south) = (b.x - a.x, b.y - a.y)
+  4 * (east * east + south * south) < (2 * inches - 1) * (2 * inches - 1)
+}
+
+// The square root of a fraction, rounded down. The claims here and below cover only the short
+// lengths that the checks compare, which keeps their proofs quick.
+pub fn whole_root(above: Int, below: Int) -> Int {
+  require above >= 0 and below > 0
+  claim result >= 0
+  claim every limit in 0..100 { (result < limit) == is_root_under(limit, above, below) }
+
+  (above / below).isqrt()
+}
+
+spec fn is_root_under(limit: Int, above: Int, below: Int) -> Bool {
+  opaque
+
+  above < limit * limit * below
+}
+
+// The height of a parallelogram, to the nearest inch. It's negative if the area is.
+pub fn height(area: Int, base_squared: Int) -> Int {
+  require base_squared > 0
+  claim every inches in -40..=40 {
+    (result < inches) == is_height_under(inches, area, base_squared)
+  }
+
+  halves = whole_root(4 * area * area, base_squared)
+  if area < 0 { -(halves + 1) / 2 } else { (halves + 1) / 2 }
+}
+
+pub spec fn is_height_under(inches: Int, area: Int, base_squared: Int) -> Bool {
+  opaque
+
+  is_smaller = is_root_under((2 * inches - 1).abs(), 4 * area * area, base_squared)
+  if inches > 0 { area < 0 or is_smaller } else { area < 0 and not is_smaller }
+}
+
 // Where something is for a person who's walking. Behind them and to their right are negative.
 pub data Bearing { ahead: Int, left: Int }
 

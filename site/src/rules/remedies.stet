@@ -121,10 +121,12 @@ fn way_to_make_room(course: Course, place: Size, pinch: Pinch) -> Remedy? {
     :sign(other) | :cone(other) => other
   }
 
+  // Beside a walk that drifts, a move gains a little less room than its length.
+  ample = lacking + lacking / 8 + 1
   leftward: List<Int> = if mover == place {
-    [-lacking]
+    [-lacking, -ample]
   } else {
-    [lacking, -pinch.room - 2 * foot, -pinch.room - foot]
+    [lacking, ample, -pinch.room - 2 * foot, -pinch.room - foot]
   }
 
   at = course.signs[mover].at

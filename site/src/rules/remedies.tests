@@ -109,3 +109,12 @@ test "a sign is moved out past the dog, or else just far enough to the handler's
   expect for_squeeze(course, 4) is some((:sign(1), [:move_aside(1, to)]))
     and to == Point { x: moved_to, y: 240 }
 }
+
+test "beside a walk that drifts, a sign is moved a little farther than the room that's lacking" {
+  course = sketch(50, 40, [
+    (:start, 20, 38), (:sit, 20, 13), (:right_turn, 20, 2), (:right_turn, 21, 2), (:down, 20, 8),
+    (:finish, 22, 15),
+  ])
+  expect checks.check(course)[5].problems is [:dog_squeezed(Pinch { room: 18, .. })]
+  expect for_squeeze(course, 5) is some((:sign(1), [:move_aside(1, to)])) and to.x == 240 + 21
+}

@@ -48,7 +48,7 @@ These hold for every course, whenever the code returns. Following the handler is
 **Editing**
 
 - A course has one Start, which is first, and one Finish, which is last, and every spot is in the ring. A sign's number is its place in that order. Inserting, removing or renumbering one leaves all the others as they were and in their order, except that a click may move Finish.
-- Moving, turning or changing a sign alters just that about it, and no other sign. Resizing moves only the signs that would be outside. Through those and every mending button, each sign keeps its number.
+- Moving, turning or changing a sign alters just that about it, and no other sign. A sign that's put down in the ring ends up within 2 ft of there each way. Resizing moves only the signs that would be outside. Through those and every mending button, each sign keeps its number.
 - Mirroring flips every sign and reverses every turn, apart from Weave Twice, which has no side. Doing it twice gives the same signs back. The same signs are flagged in the mirror as off course, and as facing away.
 - Editing, adding or deleting a course loses no other from the list, and no handler deletes one without a yes in a dialog. Writing the list to the browser is only tested.
 
@@ -63,7 +63,7 @@ These hold for every course, whenever the code returns. Following the handler is
 
 **Mending and pacing**
 
-- Every button that's offered keeps rule 4. "Turn it to the handler" always works, and is always offered. The others are checked on every call: each is tried on a copy, and offered only if it worked there. That they're offered where they'd help is only tested.
+- Every button that's offered keeps rule 4, and alters just one sign. "Turn it to the handler" always works, and is always offered. The others are checked on every call: each is tried on a copy, and offered only if it worked there. That they're offered where they'd help is only tested.
 - Rounding a length to half paces is never out by more than a quarter of a pace.
 
 ## What's only tested

@@ -1,6 +1,6 @@
 // Decides where a sign goes, and what number it gets, when the instructor moves or adds one.
 import ./checks
-import ./course { Course, differs_only_at }
+import ./course { Course, Sign, differs_only_at }
 import ./exercise { Exercise }
 import ./geometry { Point, foot }
 import ./route { Stop, follow }
@@ -19,6 +19,13 @@ const fence_gap = 6 * foot
 // Moves a sign, and leaves it facing the way that it did.
 pub fn move_near(edit course: Course, place: Size, to: Point) {
   claim differs_only_at(course, old course, place)
+
+  // Only its spot changes, and that ends up within 2 ft of where it was put down.
+  claim course.signs[place] == Sign { ..(old course.signs)[place], at: course.signs[place].at }
+  claim if course.ring.holds(to) {
+    at = course.signs[place].at
+    (at.x - to.x).abs() <= 24 and (at.y - to.y).abs() <= 24
+  }
 
   course.move(place, if place == 0 { to } else { pulled_into_line(follow(course)[place - 1], to) })
 }
@@ -95,6 +102,8 @@ fn keep_finish_ahead(edit course: Course) {
 // Puts a sign on the line that the one before it sends the handler along, and turns it to them.
 pub fn line_up(edit course: Course, place: Size) {
   claim differs_only_at(course, old course, place)
+  claim course.signs[place].exercise == (old course.signs)[place].exercise
+  claim course.signs[place].facing == follow(course)[place].arrival.opposite()
 
   last = follow(course)[place - 1]
   ahead = course.signs[place].at.seen_from(last.exit(), last.departure()).ahead

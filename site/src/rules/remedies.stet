@@ -1,6 +1,6 @@
 // The changes that would mend a problem in one step.
 import ./checks { Problem }
-import ./course { Course, keeps_every_number }
+import ./course { Course, differs_only_at, keeps_every_number }
 import ./dog_room { Obstacle, Pinch }
 import ./dog_room_rule
 import ./exercise { Exercise }
@@ -155,6 +155,18 @@ fn makes_room(before: Course, after: Course, place: Size, obstacle: Obstacle) ->
 
 pub fn Remedy.apply(self, edit course: Course, place: Size) {
   claim keeps_every_number(course, old course)
+
+  // It changes only the sign that its button names, and no exercise unless the button says so.
+  claim match self {
+    :face_handler | :line_up => differs_only_at(course, old course, place)
+    :set_off(_) => differs_only_at(course, old course, 0)
+    :move_aside(mover, _) => differs_only_at(course, old course, mover)
+    :swap_last(_) => differs_only_at(course, old course, place - 1)
+  }
+
+  claim if self is not :swap_last(_) {
+    every i, sign in old course.signs { course.signs[i].exercise == sign.exercise }
+  }
 
   match self {
     :face_handler => placing.face_handler(edit course, place)

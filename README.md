@@ -9,6 +9,19 @@ It runs in the browser with no server, and keeps your courses there. It's writte
     stet prove
     stet release        # writes the site to site/dist
 
+## Questions for the owner
+
+SPEC.md doesn't settle these. Each says what the page does today.
+
+1. Should the team need room from a fence that's ahead, behind or on the right? Only the dog's side is measured, so that Start and Finish can be in a gateway. But a Spiral Left whose last cone is 2 ft from the fence passes too, with the handler on the fence line.
+2. Should a button be withheld if it makes the course worse? It only has to clear its own finding. After one miss, "Move it into line" under a later sign lines that up with the mistake.
+3. Should a Spiral Left's own cones count against the dog, which walks on the inside? They don't, and the map draws the last lap 1 ft from a cone.
+4. Should signs and cones have a width? As points, they pass at 1 ft to the handler's right.
+5. Can Start tempt a handler who comes back past it, and can a sign tempt one who's among the cones? Neither is flagged.
+6. Should a course need some margin for being set out by paces? A sign that belongs 3 ft from its spot is listed as one pace of 30 in, so a place that only just passes needs the tape.
+7. Should a smaller ring ask before it moves signs? Undo puts them back, but not after a reload.
+8. Should one unreadable course hide all the saved ones? The page then says so and shows the samples. The old text stays in the browser as `courses.unread`, but nothing on the page reaches it.
+
 ## Using it
 
 - **Add a sign** by dragging it into the ring. On the handler's line it's inserted there, and anywhere else it goes last. Or click it, to add it straight after the chosen sign. If that makes it the last, a Finish that the course led to moves on ahead.

@@ -199,6 +199,7 @@ fn pinch_at_fence(ring: Ring, at: Point, stretch: Stretch) -> Pinch? {
   claim (result is none) == fits(ring, at, stretch)
   claim if result is some(pinch) { pinch.obstacle == :fence }
 
+  // Only on a diagonal can a drift swing the dog nearer to a fence on its side.
   (from, to, heading) = (stretch.from, stretch.to, stretch.heading)
   room = if from == to or heading.dx == 0 or heading.dy == 0 {
     ring.distance_to_fence(at, heading.left())

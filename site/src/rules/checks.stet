@@ -6,6 +6,7 @@ import ./dog_room_rule { is_in_the_way }
 import ./geometry { foot, is_gap_under }
 import ./ring { Ring }
 import ./route { Stop }
+import ./trail
 
 // A team needs this far to settle into heel between two exercises.
 pub const shortest_walk = 6 * foot
@@ -48,6 +49,16 @@ spec fn is_dog_looked_after(
   }
 
   (is_flagged or is_clear) and is_blame_fair
+}
+
+// Whether the handler is at least 1 ft from every fence, at a sign's spot and all along the line
+// that the map draws through its exercise.
+spec fn keeps_off_the_fence(ring: Ring, stop: Stop) -> Bool {
+  opaque
+
+  every dot in trail.through(stop) {
+    12.0 <= dot.x <= F64(ring.width - 12) and 12.0 <= dot.y <= F64(ring.length - 12)
+  }
 }
 
 spec fn are_decoys_flagged(stops: [Stop], place: Size, problems: [Problem]) -> Bool {
@@ -120,6 +131,13 @@ pub fn check(course: Course) -> List<Verdict> {
   spec floor = dog_room.props(route.follow(course))
   claim every place, verdict in result {
     is_dog_looked_after(course.ring, floor, place, verdict.stop, verdict.problems)
+  }
+
+  // No numbered sign takes the handler within 1 ft of a fence without a fault.
+  claim every place, verdict in result {
+    if course.is_numbered(place) and not keeps_off_the_fence(course.ring, verdict.stop) {
+      verdict.has_fault()
+    }
   }
 
   // Every tempting sign is flagged, and no other is.

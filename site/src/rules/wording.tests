@@ -3,7 +3,9 @@ import ./course { Course, most_signs }
 import ./helpers { random_course }
 import ./samples
 import ./sketch { sketch }
-import ./geometry
+import ./geometry { Heading, Point }
+import ./exercise { Exercise }
+import ./ring { Ring }
 
 fn sentences(course: Course, units: Units = :feet) -> List<Text> {
   verdicts = checks.check(course)
@@ -60,9 +62,50 @@ test "every finding in a tangled course can be put into words" (seed: u32) {
 
 test "in meters, what's an inch short doesn't read the same as what's needed" {
   var course = sketch(50, 40, [(:start, 3, 20), (:finish, 3, 14)])
-  course.move(0, geometry.Point { x: 35, y: 239 })
+  course.move(0, Point { x: 35, y: 239 })
   expect sentences(course, units: :meters)[..2] == [
     "Start: The dog has only 0.9 m beside the fence, and needs 0.91 m.",
     "Finish: The walk to it is only 1.8 m. A team needs 1.83 m to settle.",
   ]
+}
+
+// How many inches an exercise takes the handler from its spot, toward a fence that's this many
+// eighths of a circle from straight ahead. These were worked out by hand, from cones that are 6 ft
+// apart and are passed at 2 ft, and are rounded up.
+table reach(exercise: Exercise, eighths: Int) -> Int {
+  :spiral_left or :spiral_right | 0                                => 240
+  :spiral_left or :spiral_right | 1                                => 177
+  :weave_once                   | 0                                => 324
+  :weave_once                   | 1                                => 230
+  :weave_twice                  | 0                                => 312
+  :weave_twice                  | 1                                => 228
+  :spiral_left or :spiral_right or :weave_once or :weave_twice | 2 => 24
+  _                             | _                                => 0
+}
+
+// One exercise, whose spot is this far from one fence and a long way from the rest.
+fn beside_fence(exercise: Exercise, arrival: Heading, fence: Heading, gap: Int) -> Course {
+  var course = Course("Fence", Ring { width: 1200, length: 1200 })
+  spot = Point { x: 600, y: 600 }.moved(fence, 600 - gap)
+  course.move(0, spot.moved(arrival, -min(gap, 72)))
+  course.face(0, arrival.opposite())
+  course.insert(1, exercise, spot, arrival.opposite())
+  course
+}
+
+test "on every heading, each exercise needs just 1 ft from each fence, and names it once" {
+  exercise = each(Exercise.all.filter(it => it.family != :ends))
+  for arrival in Heading.all {
+    for fence in [Heading.north, :east, :south, :west] {
+      for room in [1, 11, 12, 13] {
+        course =
+          beside_fence(exercise, arrival, fence, reach(exercise, arrival.angle_to(fence)) + room)
+        expect checks.check(course)[1].stop.arrival == arrival
+
+        found = sentences(course).filter(it => it.starts_with("Sign 1") and it.contains("fence"))
+        is_about_dog = found.any(it => not it.contains("The handler passes within 1 ft"))
+        expect found.size == if room < 12 or is_about_dog { 1 } else { 0 }
+      }
+    }
+  }
 }

@@ -1,6 +1,6 @@
 # Dog Rally Course Builder
 
-A ring planner for rally obedience classes. You lay signs out in a measured ring, and the page follows the handler from Start to Finish, turning them as each sign says. It tells you where the course doesn't lead to the next sign, where a sign faces away, where the dog has no room, and where a wrong sign lies temptingly ahead.
+A ring planner for rally obedience classes. You lay signs out in a measured ring, and the page follows the handler from Start to Finish, turning them as each sign says. It tells you where the course doesn't lead to the next sign, where a sign faces away, where the dog or the handler has no room, and where a wrong sign lies temptingly ahead.
 
 It runs in the browser with no server, and keeps your courses there. It's written in Stet, whose pages are experimental, and it has been tried only in Chromium.
 
@@ -13,7 +13,6 @@ It runs in the browser with no server, and keeps your courses there. It's writte
 
 SPEC.md doesn't settle these. Each says what the page does today.
 
-1. Should the team need room from a fence that's ahead, behind or on the right? Only the dog's side is measured, so that Start and Finish can be in a gateway. But a Spiral Left whose last cone is 2 ft from the fence passes too, with the handler on the fence line.
 2. Should a button be withheld if it makes the course worse? It only has to clear its own finding. After one miss, "Move it into line" under a later sign lines that up with the mistake.
 3. Should a Spiral Left's own cones count against the dog, which walks on the inside? They don't, and the map draws the last lap 1 ft from a cone.
 4. Should signs and cones have a width? As points, they pass at 1 ft to the handler's right.
@@ -37,6 +36,7 @@ SPEC.md doesn't settle these. Each says what the page does today.
 2. A sign that faces away from the arriving handler is always flagged. Nobody arrives at Start, so turning that one sets the first heading.
 3. Mirroring swaps left and right turns, and the dog's room is checked again. The dog stays on the left, so a sound course can fail in the mirror.
 4. A button clears the finding that it's under. "Move aside" also puts nothing new in the dog's way at that sign, and no sign off course. A button may still uncover or cause some other finding.
+5. No course is "Ready to walk" if a numbered sign's exercise takes the handler within 1 ft of a fence.
 
 The brief gives no distances, so these are this page's own choices, and not any club's regulations.
 
@@ -48,6 +48,7 @@ The brief gives no distances, so these are this page's own choices, and not any 
 | On course | The next spot is ahead, within 2 ft of the line, and less than 1 in 3 to one side. After a miss, the handler is taken to walk straight to the sign, and the checks go on from there. |
 | Facing | A sign that's turned 90° or more from the handler faces away. At 45° it gets a milder flag. |
 | The dog's room | The dog needs 3 ft on the handler's left, clear of the fence and of every sign and cone, which count as points. That goes for turns and cones too, except that an exercise's own cones don't count until it's over. The team also takes 1 ft ahead, behind and on the right, where a sign or a cone is in its way. Room is measured to the inch, square to the line that's really walked. Only the tightest place is reported for each sign, and a leg that's off course isn't measured until it's mended. |
+| The handler's room | At each numbered sign's spot, and all along the line that the map draws through its exercise, the handler needs 1 ft from every fence. Exactly 1 ft passes. Less is a fault with no button, which is left out where that sign's finding about the dog already names the fence. Start and Finish are exempt, so that they can be in a gateway. |
 | A tempting sign | Seen from where an exercise ends, it's within 5 ft of the line and more ahead than aside, faces the handler to within 45°, and comes no later than the right one. If the right one is off course, it tempts at any distance. Start never does. |
 | Spacing | The walk to each spot is at least 6 ft from where the last exercise ended. Other spots may be nearer, or even the same, as on the way back from an about turn. Signs and cones are inside the ring, and at least 18 in from each other. |
 | Limits | A ring's sides are 15 to 150 ft, and a course has up to 50 signs. A smaller ring brings its signs in to the fence. |
@@ -70,6 +71,7 @@ These hold for every course, whenever the code returns. Following the handler is
 - The handler reaches each sign on the heading that the last one left them on. A sign is flagged as off course exactly when that heading doesn't lead to it, and then they arrive on the heading that points at it, to within 23°. How far each exercise turns, and where one with cones ends, are only tested.
 - A sign is flagged as facing away exactly when it's 90° or more from facing that handler, and gets the milder flag exactly at 45°. If the walk to a sign begins behind its printed side, or level with it, the sign is flagged, even when the course doesn't lead there.
 - A squeeze is flagged exactly when the fence, a sign or a cone is in the dog's way on a stretch that's measured, and it names one that is. Those stretches are the walk to a sign that's on course, each heading that a turn goes through, and the way among the cones. Of that last, only its two ends are proved. The rest of it, the room that's shown, and that it's the tightest are only tested.
+- A numbered sign has a fault if its spot, or any corner of the line that's drawn through its exercise, is within 1 ft of a fence. It gets the handler's finding exactly then, unless the dog's names the fence. That line's shape among the cones is only tested.
 - Every tempting sign is flagged, and no other is.
 - A short walk, and a sign or a cone that's outside the ring or on top of an earlier exercise's, are flagged exactly when they're so.
 - Each sign stands where the table says. Where the cones stand is only tested.

@@ -56,6 +56,7 @@ test "the help gives the distances that the checks use" {
   tab = open_tab("/")
   tab.click("Help")
   expect tab.is_visible("The dog has 3 ft on the handler's left, in turns and weaves too.")
+  expect tab.is_visible("The handler has 1 ft from every fence, except at Start and Finish.")
   expect tab.is_visible("The walk from each exercise to the next is at least 6 ft.")
   tab.click("Close")
   expect tab.count(css("dialog")) == 0

@@ -11,6 +11,9 @@ import ./trail
 // A team needs this far to settle into heel between two exercises.
 pub const shortest_walk = 6 * foot
 
+// The handler keeps this far from every fence, except at Start and Finish.
+pub const fence_room = 1 * foot
+
 // Two things that are nearer than this can't both be put down.
 const footprint = 18
 
@@ -23,6 +26,7 @@ pub type Problem =
   | cones_outside
   | on_top_of(Obstacle)
   | dog_squeezed(Pinch)
+  | near_fence
   | decoy_ahead(place: Size)
 
 // A fault stops a team from doing the course as it's drawn. The rest only make it unfair.
@@ -59,6 +63,17 @@ spec fn keeps_off_the_fence(ring: Ring, stop: Stop) -> Bool {
   every dot in trail.through(stop) {
     12.0 <= dot.x <= F64(ring.width - 12) and 12.0 <= dot.y <= F64(ring.length - 12)
   }
+}
+
+spec fn is_fence_flagged(ring: Ring, stop: Stop, problems: [Problem]) -> Bool {
+  opaque
+
+  is_named_for_dog = any problem in problems {
+    problem is :dog_squeezed(pinch) and pinch.obstacle == :fence
+  }
+
+  is_too_near = stop.sign.exercise.family != :ends and not keeps_off_the_fence(ring, stop)
+  problems.has(:near_fence) == (is_too_near and not is_named_for_dog)
 }
 
 spec fn are_decoys_flagged(stops: [Stop], place: Size, problems: [Problem]) -> Bool {
@@ -140,6 +155,11 @@ pub fn check(course: Course) -> List<Verdict> {
     }
   }
 
+  // That has a finding of its own, unless the dog's names the fence. No other sign gets one.
+  claim every verdict in result {
+    is_fence_flagged(course.ring, verdict.stop, verdict.problems)
+  }
+
   // Every tempting sign is flagged, and no other is.
   claim every place, verdict in result {
     are_decoys_flagged(route.follow(course), place, verdict.problems)
@@ -162,6 +182,7 @@ pub fn check(course: Course) -> List<Verdict> {
 
 fn problems_at(ring: Ring, stops: [Stop], props: [Prop], place: Size) -> List<Problem> {
   claim is_dog_looked_after(ring, props, place, stops[place], result)
+  claim is_fence_flagged(ring, stops[place], result)
   claim are_decoys_flagged(stops, place, result)
   claim is_spacing_flagged(ring, place, stops[place], result)
   claim is_overlap_flagged(props, place, result)
@@ -185,13 +206,24 @@ fn problems_at(ring: Ring, stops: [Stop], props: [Prop], place: Size) -> List<Pr
   if not ring.holds(stop.stand()) { problems.push(:sign_outside) }
   if stop.cones().any(cone => not ring.holds(cone)) { problems.push(:cones_outside) }
   if clash(props, place) is some(other) { problems.push(:on_top_of(other)) }
-  if dog_room.tightest(ring, props, place, stop) is some(pinch) {
-    problems.push(:dog_squeezed(pinch))
-  }
+
+  squeeze = dog_room.tightest(ring, props, place, stop)
+  if squeeze is some(pinch) { problems.push(:dog_squeezed(pinch)) }
+  if squeeze?.obstacle != :fence and is_near_fence(ring, stop) { problems.push(:near_fence) }
 
   for decoy in decoys.after(stops, place) { problems.push(:decoy_ahead(decoy)) }
 
   problems
+}
+
+// Start and Finish may be in a gateway.
+fn is_near_fence(ring: Ring, stop: Stop) -> Bool {
+  claim result == (stop.sign.exercise.family != :ends and not keeps_off_the_fence(ring, stop))
+
+  if stop.sign.exercise.family == :ends { return false }
+  (least, east, south) =
+    (F64(fence_room), F64(ring.width - fence_room), F64(ring.length - fence_room))
+  not trail.through(stop).all(dot => least <= dot.x <= east and least <= dot.y <= south)
 }
 
 // Finds something of an earlier sign's that's already where this sign or one of its cones goes.

@@ -72,6 +72,16 @@ test "a course that's sound can leave the dog no room once it's mirrored" {
   expect found(course.mirrored()) is [(1, :dog_squeezed(Pinch { room: 24, obstacle: :fence, .. }))]
 }
 
+test "the handler's nearness to the fence is listed if the dog's finding names something else" {
+  course = sketch(50, 40, [(:start, 10, 35), (:right_turn, 10, 0), (:finish, 30, 0)])
+  expect check(course)[1].problems is [:sign_outside, :dog_squeezed(Pinch { obstacle: :fence, .. })]
+
+  // The dog has 2 ft beside the west fence, but less beside Finish's sign.
+  crowded = sketch(50, 40, [(:start, 2, 35), (:sit, 2, 0), (:finish, 4, 13)])
+  expect check(crowded)[1].problems
+    is [:dog_squeezed(Pinch { obstacle: :sign(2), .. }), :near_fence]
+}
+
 test "a lap that comes back to its first sign puts Finish on top of it, where each is a decoy" {
   course = sketch(50, 50, [
     (:start, 10, 35), (:sit, 10, 25), (:right_turn, 10, 10), (:right_turn, 30, 10),
@@ -96,6 +106,7 @@ test "only what stops a team is a fault" {
     :cones_outside,
     :on_top_of(:sign(1)),
     :dog_squeezed(pinch),
+    :near_fence,
   ]
   expect faults.all(problem => problem.is_fault())
   expect not each(Problem.at_an_angle, Problem.too_close, Problem.decoy_ahead(1)).is_fault()

@@ -1,4 +1,5 @@
-// The curve that the handler walks among the cones. It's for drawing, and no check depends on it.
+// The curve that the handler walks among the cones. The map draws it, and the handler's room from
+// the fence is measured on it.
 import ./dog_room
 import ./exercise { Exercise }
 import ./geometry { Point }
@@ -17,6 +18,8 @@ type Offset = (F64, F64)
 
 // The way from a sign's spot to where its exercise ends.
 pub fn through(stop: Stop) -> List<Dot> {
+  claim result.has(Dot.at(stop.sign.at)) and result.has(Dot.at(stop.exit()))
+
   spot = Dot.at(stop.sign.at)
   (dx, dy) = (F64(stop.arrival.dx) / 1000.0, F64(stop.arrival.dy) / 1000.0)
   curve = shape(stop.sign.exercise).map(((ahead, left)) => Dot {

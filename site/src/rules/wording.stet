@@ -32,6 +32,7 @@ pub fn explain(verdicts: [Verdict], place: Size, problem: Problem, units: Units)
     :cones_outside => "Its cones run out of the ring."
     :on_top_of(other) => "It's on top of {obstacle_name(verdicts, other)}."
     :dog_squeezed(pinch) => squeezed(verdicts, pinch, units)
+    :near_fence => "The handler passes within {units.show(checks.fence_room)} of the fence."
     :decoy_ahead(decoy) => {
       "On leaving it, the handler may take {name(verdicts, decoy)} for {name(verdicts, place + 1)}."
     }

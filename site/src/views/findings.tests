@@ -23,7 +23,11 @@ test "a sign that's off to one side slides over, and a swap that wouldn't help i
 
 test "nothing is offered when the handler is sent straight into the fence" {
   tab = open_with(sketch(50, 40, [(:start, 9, 35), (:sit, 9, 0), (:finish, 30, 9)]))
-  expect tab.is_visible("1 thing to look at") and tab.count(css(".remedies button")) == 0
+  expect findings(tab) == [
+    "The handler passes within 1 ft of the fence.",
+    "The handler leaves sign 1 heading north, but this is 21 ft to their right.",
+  ]
+  expect tab.count(css(".remedies button")) == 0
 }
 
 test "a finding's title chooses its sign" {

@@ -56,6 +56,7 @@ view Guide() {
       <li>"Each spot is within {drift} of the line that the last sign leads along."</li>
       <li>"Each sign faces the arriving handler."</li>
       <li>"The dog has {room} on the handler's left, in turns and weaves too."</li>
+      <li>"The handler has {units.show(checks.fence_room)} from every fence, except at Start and Finish."</li>
       <li>"No wrong sign can be read first, within {sight} of the line."</li>
       <li>"The walk from each exercise to the next is at least {gap}."</li>
       <li>"Signs and cones are inside the ring, and not on top of each other."</li>

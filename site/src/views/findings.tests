@@ -1,5 +1,5 @@
-import test_tabs { css }
-import ../helpers { corner, findings, number_at, open_with }
+import test_tabs { BrowserTab, css }
+import ../helpers { corner, findings, number_at, open_with, point_to }
 import ../rules/samples
 import ../rules/sketch { feet, sketch }
 
@@ -101,4 +101,30 @@ test "a foot from the fence is enough, and Start and Finish can be in a gateway"
     )
   )
   expect tab.is_visible("Ready to walk")
+}
+
+// The first sample, after one of the signs that are 36 ft from the west fence is dragged south.
+fn novices_with_a_slip(from: Int, to: Int) -> BrowserTab {
+  tab = open_with(samples.saturday_novices())
+  point_to(tab, 36, from)
+  tab.pointer_down()
+  point_to(tab, 36, to)
+  tab.pointer_up()
+  tab
+}
+
+test "no button lines a sign up with an earlier mistake, if that makes more faults" {
+  tab = novices_with_a_slip(20, 25)
+  expect tab.is_visible("4 things to look at")
+  expect tab.texts(css(".findings .fault .title")) == ["Sign 2, Right Turn", "Sign 3, 270° Right"]
+  expect tab.texts(css(".findings .fault:has(.remedies) .title")) == ["Sign 2, Right Turn"]
+  tab.click("Move it into line")
+  expect tab.is_visible("Ready to walk")
+}
+
+test "a button that leaves as many faults is still offered" {
+  tab = novices_with_a_slip(7, 10)
+  expect tab.texts(css(".findings .fault .title")) == ["Sign 4, Slow"]
+  tab.click("Move it into line")
+  expect tab.texts(css(".findings .fault .title")) == ["Sign 5, Normal"]
 }

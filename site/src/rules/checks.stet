@@ -37,6 +37,11 @@ pub data Verdict { stop: Stop, problems: List<Problem> }
 
 pub fn Verdict.has_fault(self) -> Bool { @problems.any(problem => problem.is_fault()) }
 
+// How many red findings the page lists for a course.
+pub spec fn fault_count(course: Course) -> Int {
+  check(course).sum(verdict => verdict.problems.count(problem => problem.is_fault()))
+}
+
 spec fn is_dog_looked_after(
   ring: Ring,
   props: [Prop],

@@ -1,5 +1,5 @@
 // The changes that would mend a problem in one step.
-import ./checks { Problem }
+import ./checks { Problem, fault_count }
 import ./course { Course, differs_only_at, keeps_every_number }
 import ./dog_room { Obstacle, Pinch }
 import ./dog_room_rule
@@ -61,6 +61,11 @@ pub spec fn is_mended(before: Course, after: Course, place: Size, problem: Probl
 pub fn offered(course: Course, place: Size, problem: Problem) -> List<Remedy> {
   claim every remedy in result {
     if remedy.tried(course, place) returns after { is_mended(course, after, place, problem) }
+  }
+
+  // No button leaves the whole course with more faults.
+  claim every remedy in result {
+    if remedy.tried(course, place) returns after { fault_count(after) <= fault_count(course) }
   }
 
   claim if problem is :faces_away | :at_an_angle { result.has(:face_handler) }

@@ -35,6 +35,16 @@ fn clears(course: Course, place: Size, problem: Problem, remedy: Remedy) -> Bool
   }
 }
 
+fn faults(course: Course) -> Int {
+  checks.check(course).flat_map(verdict => verdict.problems).count(problem => problem.is_fault())
+}
+
+fn does_harm(course: Course, place: Size, remedy: Remedy) -> Bool {
+  var after = copy course
+  remedy.apply(edit after, place)
+  faults(after) > faults(course)
+}
+
 table kind(remedy: Remedy) -> Int {
   :face_handler     => 0
   :line_up          => 1
@@ -53,6 +63,7 @@ fn try_remedies(seed: u32, courses: Size) -> List<Int> {
       for problem in verdict.problems {
         for remedy in offered(course, place, problem) {
           expect clears(course, place, problem, remedy)
+          expect not does_harm(course, place, remedy)
           counts[kind(remedy)] += 1
         }
       }
@@ -62,10 +73,23 @@ fn try_remedies(seed: u32, courses: Size) -> List<Int> {
   counts
 }
 
-test "every remedy that's offered clears its finding" (seed: u32) { _ = try_remedies(seed, 3) }
+test "every remedy that's offered clears its finding, and adds no fault on balance" (seed: u32) {
+  _ = try_remedies(seed, 3)
+}
 
 test "the random courses are offered every kind of remedy" {
   expect try_remedies(1, 600).all(count => count >= 5)
+}
+
+test "a way back on course is offered exactly when it works and leaves no more faults" (seed: u32) {
+  var rng = random.new(seed)
+  course = random_course(edit rng, each(3, 8, 20))
+  for place, verdict in checks.check(course) {
+    if verdict.stop.is_on_course { continue }
+    expect offered(course, place, :off_course) == ways_back(course, place).filter(way => {
+      clears(course, place, :off_course, way) and not does_harm(course, place, way)
+    })
+  }
 }
 
 // What the squeeze at this sign is blamed on, and the remedies for it.

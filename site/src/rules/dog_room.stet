@@ -1,8 +1,10 @@
 // Measures the room on the handler's left, where the dog walks.
 import ./dog_room_rule { fits, is_in_lane, is_in_the_way, is_on_the_floor, is_room_under, squeezes }
-import ./geometry { Heading, Point, foot, height }
+import ./geometry { Heading, Point, foot, height, inches_along }
 import ./ring { Ring }
 import ./route { Stop, cone_spacing }
+
+part dog_room_proofs
 
 // The dog needs this much clear floor, measured from the handler's line.
 pub const needed = 3 * foot
@@ -192,7 +194,31 @@ fn pinches_at_props(props: [Prop], stretch: Stretch) -> List<Pinch> {
       == any prop in props { prop.obstacle == obstacle and is_in_lane(prop.at, stretch) }
   }
 
-  props.filter_map(prop => pinch_at_prop(prop, stretch))
+  area = surroundings(stretch)
+  props.filter_map(prop => if area.holds(prop.at) { pinch_at_prop(prop, stretch) } else { none })
+}
+
+// A rectangle that's square to the fences.
+data Area { west: Int, east: Int, north: Int, south: Int }
+
+fn Area.holds(self, at: Point) -> Bool { @west <= at.x <= @east and @north <= at.y <= @south }
+
+// The team's whole lane is inside this. Most props aren't, and that's much quicker to see.
+fn surroundings(stretch: Stretch) -> Area {
+  claim every point: Point {
+    if is_in_lane(point, stretch) { result.holds(point) }
+  } by {
+    lane_is_near_its_stretch(point, stretch)
+  }
+
+  (from, to) = (stretch.from, stretch.to)
+  margin = needed + body + 2 * to.seen_from(from, stretch.heading).left.abs()
+  Area {
+    west: min(from.x, to.x) - margin,
+    east: max(from.x, to.x) + margin,
+    north: min(from.y, to.y) - margin,
+    south: max(from.y, to.y) + margin,
+  }
 }
 
 fn pinch_at_fence(ring: Ring, at: Point, stretch: Stretch) -> Pinch? {

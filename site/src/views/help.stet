@@ -40,6 +40,7 @@ view Guide() {
   units = preferences.units
   (drift, room) = (units.show(route.drift), units.show(dog_room.needed))
   (sight, gap) = (units.show(decoys.field_of_view), units.show(checks.shortest_walk))
+  fence = units.show(checks.fence_room)
 
   <div>
     <h3>"Adding signs"</h3>
@@ -56,7 +57,7 @@ view Guide() {
       <li>"Each spot is within {drift} of the line that the last sign leads along."</li>
       <li>"Each sign faces the arriving handler."</li>
       <li>"The dog has {room} on the handler's left, in turns and weaves too."</li>
-      <li>"The handler has {units.show(checks.fence_room)} from every fence, except at Start and Finish."</li>
+      <li>"The handler has {fence} from every fence, except at Start and Finish."</li>
       <li>"No wrong sign can be read first, within {sight} of the line."</li>
       <li>"The walk from each exercise to the next is at least {gap}."</li>
       <li>"Signs and cones are inside the ring, and not on top of each other."</li>

@@ -13,7 +13,6 @@ It runs in the browser with no server, and keeps your courses there. It's writte
 
 SPEC.md doesn't settle these. Each says what the page does today.
 
-2. Should a button be withheld if it makes the course worse? It only has to clear its own finding. After one miss, "Move it into line" under a later sign lines that up with the mistake.
 3. Should a Spiral Left's own cones count against the dog, which walks on the inside? They don't, and the map draws the last lap 1 ft from a cone.
 4. Should signs and cones have a width? As points, they pass at 1 ft to the handler's right.
 5. Can Start tempt a handler who comes back past it, and can a sign tempt one who's among the cones? Neither is flagged.
@@ -35,7 +34,7 @@ SPEC.md doesn't settle these. Each says what the page does today.
 1. Signs are numbered from Start to Finish without gaps. Start and Finish have no number, and can't be removed.
 2. A sign that faces away from the arriving handler is always flagged. Nobody arrives at Start, so turning that one sets the first heading.
 3. Mirroring swaps left and right turns, and the dog's room is checked again. The dog stays on the left, so a sound course can fail in the mirror.
-4. A button clears the finding that it's under. "Move aside" also puts nothing new in the dog's way at that sign, and no sign off course. A button may still uncover or cause some other finding.
+4. Every button clears the finding that it's under, and none raises the whole course's number of faults, which are the red findings. It may trade one fault for another, or cause milder findings. "Move aside" also puts nothing new in the dog's way at that sign, and no sign off course. A finding that has no such button is listed without one.
 5. No course is "Ready to walk" if a numbered sign's exercise takes the handler within 1 ft of a fence.
 
 The brief gives no distances, so these are this page's own choices, and not any club's regulations.
@@ -78,11 +77,12 @@ These hold for every course, whenever the code returns. Following the handler is
 
 **Mending and pacing**
 
-- Every button that's offered keeps rule 4, and alters just one sign. "Turn it to the handler" always works, and is always offered. The others are checked on every call: each is tried on a copy, and offered only if it worked there. That they're offered where they'd help is only tested.
+- Every button that's offered clears its finding as rule 4 says, and alters just one sign. "Turn it to the handler" always works, and is always offered. The others are checked on every call: each is tried on a copy, and offered only if it worked there and a recount found no more faults. That they're offered where they'd help is only tested, and so is the recount.
 - Rounding a length to half paces is never out by more than a quarter of a pace.
 
 ## What's only tested
 
+- No button raises the number of faults. To keep a drag smooth, the recount goes over only the signs that a button could affect, and it's compared with a check of the whole course, on random courses of up to 50 signs. "Turn it to the handler" needs no recount, and is tested in the same way.
 - Every exercise leaves the dog room beside its own sign and cones, on a straight walk in and out. That's tried for each exercise on each heading.
 - The stretches that are measured cover the dog's way along the curves that the map draws, round a turn, and on a walk that drifts. The last two are compared with a model that uses angles.
 - Pacing the setup list just as it's worded puts every spot within half a pace of the map's, and every cone within three quarters, however long the course. A length in feet or meters is shown to the inch.

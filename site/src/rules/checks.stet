@@ -15,7 +15,7 @@ pub const shortest_walk = 6 * foot
 pub const fence_room = 1 * foot
 
 // Two things that are nearer than this can't both be put down.
-const footprint = 18
+pub const footprint = 18
 
 pub type Problem =
   | off_course
@@ -183,6 +183,10 @@ pub fn check(course: Course) -> List<Verdict> {
     stop: stops[place],
     problems: problems_at(course.ring, stops, props, place),
   })
+}
+
+pub fn faults_at(ring: Ring, stops: [Stop], props: [Prop], place: Size) -> Int {
+  problems_at(ring, stops, props, place).count(problem => problem.is_fault())
 }
 
 fn problems_at(ring: Ring, stops: [Stop], props: [Prop], place: Size) -> List<Problem> {

@@ -165,6 +165,12 @@ pub fn all_pinches(ring: Ring, props: [Prop], place: Size, stop: Stop) -> List<P
   on_the_way + at_the_sign.filter(pinch => pinch.obstacle != :cone(place))
 }
 
+// Whether any of these is in the team's lane, on the way to a sign or at it.
+pub fn passes_any(props: [Prop], stop: Stop) -> Bool {
+  not pinches_at_props(props, approach(stop)).is_empty()
+    or workings(stop).any(stretch => not pinches_at_props(props, stretch).is_empty())
+}
+
 fn pinches_along_each(ring: Ring, props: [Prop], stretches: [Stretch]) -> List<Pinch> {
   claim every obstacle: Obstacle {
     blames(result, obstacle)

@@ -1,5 +1,6 @@
-// Random courses, which the rules' tests share.
+// Random courses and a count of faults, which the rules' tests share.
 import random
+import ./checks
 import ./course { Course }
 import ./exercise { Exercise }
 import ./geometry { Heading, Point, foot }
@@ -34,4 +35,8 @@ pub fn random_course(edit rng: random.Rng, signs: Size) -> Course {
 
 fn anywhere(edit rng: random.Rng, ring: Ring) -> Point {
   Point { x: rng.below(ring.width + 1), y: rng.below(ring.length + 1) }
+}
+
+pub fn faults(course: Course) -> Int {
+  checks.check(course).flat_map(verdict => verdict.problems).count(problem => problem.is_fault())
 }

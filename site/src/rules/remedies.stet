@@ -6,6 +6,7 @@ import ./dog_room_rule
 import ./exercise { Exercise }
 import ./geometry { Heading, Point, foot }
 import ./placing
+import ./recount { added_faults }
 import ./route { follow }
 
 pub type Remedy =
@@ -63,8 +64,14 @@ pub fn offered(course: Course, place: Size, problem: Problem) -> List<Remedy> {
     if remedy.tried(course, place) returns after { is_mended(course, after, place, problem) }
   }
 
-  // No button leaves the whole course with more faults.
+  // No button leaves the whole course with more faults. Turning a sign to the handler can't, and
+  // the rest are counted.
   claim every remedy in result {
+    remedy == :face_handler
+      or if remedy.tried(course, place) returns after { added_faults(course, after) <= 0 }
+  }
+
+  tested claim every remedy in result {
     if remedy.tried(course, place) returns after { fault_count(after) <= fault_count(course) }
   }
 
@@ -91,12 +98,15 @@ fn ways_back(course: Course, place: Size) -> List<Remedy> {
 
 fn working_ways_back(course: Course, place: Size) -> List<Remedy> {
   claim every way in result {
-    if way.tried(course, place) returns after { is_mended(course, after, place, :off_course) }
+    if way.tried(course, place) returns after {
+      is_mended(course, after, place, :off_course) and added_faults(course, after) <= 0
+    }
   }
 
   var working = List<Remedy>()
   for way in ways_back(course, place) {
-    if follow(way.tried(course, place))[place].is_on_course { working.push(way) }
+    trial = way.tried(course, place)
+    if follow(trial)[place].is_on_course and added_faults(course, trial) <= 0 { working.push(way) }
   }
 
   working
@@ -117,7 +127,8 @@ fn Remedy.tried(self, course: Course, place: Size) -> Course {
 // A fence won't move, so there the team's own sign has to.
 fn way_to_make_room(course: Course, place: Size, pinch: Pinch) -> Remedy? {
   claim if result is some(way) {
-    has_made_room(course, way.tried(course, place), place, pinch.obstacle)
+    after = way.tried(course, place)
+    has_made_room(course, after, place, pinch.obstacle) and added_faults(course, after) <= 0
   }
 
   lacking = dog_room.needed - pinch.room
@@ -136,9 +147,10 @@ fn way_to_make_room(course: Course, place: Size, pinch: Pinch) -> Remedy? {
 
   at = course.signs[mover].at
   moves = leftward.map(inches => Remedy.move_aside(mover, at.moved(pinch.heading.left(), inches)))
-  moves.first_where(
-    remedy => makes_room(course, remedy.tried(course, place), place, pinch.obstacle)
-  )
+  moves.first_where(remedy => {
+    trial = remedy.tried(course, place)
+    makes_room(course, trial, place, pinch.obstacle) and added_faults(course, trial) <= 0
+  })
 }
 
 fn makes_room(before: Course, after: Course, place: Size, obstacle: Obstacle) -> Bool {

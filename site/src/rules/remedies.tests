@@ -1,6 +1,6 @@
 import random
 import ./dog_room { Obstacle }
-import ./helpers { random_course }
+import ./helpers { faults, random_course }
 import ./ring { Ring }
 import ./sketch { feet, sketch }
 
@@ -33,10 +33,6 @@ fn clears(course: Course, place: Size, problem: Problem, remedy: Remedy) -> Bool
     }
     else => not left.has(problem)
   }
-}
-
-fn faults(course: Course) -> Int {
-  checks.check(course).flat_map(verdict => verdict.problems).count(problem => problem.is_fault())
 }
 
 fn does_harm(course: Course, place: Size, remedy: Remedy) -> Bool {
@@ -141,4 +137,16 @@ test "beside a walk that drifts, a sign is moved a little farther than the room 
   ])
   expect checks.check(course)[5].problems is [:dog_squeezed(Pinch { room: 18, .. })]
   expect for_squeeze(course, 5) is some((:sign(1), [:move_aside(1, to)])) and to.x == 240 + 21
+}
+
+test "a move that would make more faults gives way to another, or else to no button" {
+  tangle = sketch(26, 21, [
+    (:start, 6, 2), (:right_turn, 7, 7), (:about_left, 1, 8), (:slow, 5, 9), (:finish, 5, 12),
+  ])
+  expect for_squeeze(tangle, 4) is some((:sign(3), [move])) and not does_harm(tangle, 4, move)
+
+  knot = sketch(27, 25, [
+    (:start, 17, 23), (:down, 17, 20), (:call_front, 16, 10), (:slow, 17, 17), (:finish, 16, 17),
+  ])
+  expect for_squeeze(knot, 2) is some((:sign(4), []))
 }

@@ -1,5 +1,6 @@
 import test_tabs { css, open_tab }
 import ../helpers { corner, findings, number_at, open_with, point_to }
+import ../rules/sketch { sketch }
 
 with test_tabs
 
@@ -72,4 +73,21 @@ test "a sign follows the pointer while the ring is zoomed in" {
   point_to(tab, 25, 20)
   tab.pointer_up()
   expect number_at(tab, 25, 20) == "2"
+}
+
+test "a press on a number takes that sign, though a later sign's card lies under it" {
+  tab = open_with(sketch(50, 40, [
+    (:start, 10, 36), (:sit, 10, 24), (:right_turn, 10, 10), (:right_turn, 16, 10),
+    (:down, 14, 24), (:finish, 14, 33),
+  ]))
+  point_to(tab, 10, 24)
+  tab.pointer_down()
+  point_to(tab, 10, 20)
+  tab.pointer_up()
+  expect tab.texts(css(".inspector .which strong")) == ["Sign 1"]
+  expect number_at(tab, 10, 20) == "1" and number_at(tab, 14, 24) == "4"
+
+  // The keys go to that sign too.
+  tab.press("up")
+  expect number_at(tab, 10, 19) == "1"
 }

@@ -1,5 +1,7 @@
-import test_tabs { css, open_tab }
+import random
+import test_tabs { BoundingBox, css, open_tab }
 import ../helpers { corner, findings, number_at, open_with, point_to }
+import ../rules/helpers as courses
 import ../rules/sketch { sketch }
 
 with test_tabs
@@ -90,4 +92,75 @@ test "a press on a number takes that sign, though a later sign's card lies under
   // The keys go to that sign too.
   tab.press("up")
   expect number_at(tab, 10, 19) == "1"
+}
+
+type Pointer = mouse | finger
+
+fn middle(box: BoundingBox) -> (F64, F64) { (box.x + box.width / 2.0, box.y + box.height / 2.0) }
+
+// How many pixels a point is outside the circle that fills this box.
+fn outside(box: BoundingBox, x: F64, y: F64) -> F64 {
+  (x - middle(box).0).hypot(y - middle(box).1) - box.width / 2.0
+}
+
+test "on a crowded map, a press on any number chooses the one that's on top there" {
+  set_time_limit(120s)
+  pointer = each(Pointer.all)
+  var rng = random.new(u32(each(0..3)))
+  course = courses.random_course(edit rng, 15)
+  tab = open_with(course)
+  floor = tab.bounding_box(css(".plan .floor"))
+  inch = floor.width / F64(course.ring.width)
+  (discs, numbers) = (tab.bounding_boxes(css(".plan .spot circle")), tab.texts(css(".plan .spot")))
+  expect numbers.size > course.signs.size
+
+  for disc in discs {
+    (x, y) = middle(disc)
+    top = discs.find_last_where(it => outside(it, x, y) < 2.0 * inch) else panic("there's this one")
+
+    // On the very rim of a number, either answer would be fair.
+    if outside(discs[top], x, y) > -2.0 * inch { continue }
+
+    (east, south) = ((x - floor.x) / inch, (y - floor.y) / inch)
+    if pointer == :mouse {
+      tab.point_at(css(".plan"), east, south)
+      tab.pointer_down()
+      tab.pointer_up()
+    } else {
+      tab.finger_down(css(".plan"), east, south)
+      tab.finger_up()
+    }
+
+    name = if top == 0 {
+      "Start"
+    } else if numbers[top] == "" {
+      "Finish"
+    } else {
+      "Sign {numbers[top]}"
+    }
+
+    expect tab.texts(css(".inspector .which strong")) == [name]
+    expect tab.is_focused(css(".piece[aria-pressed=true]"))
+  }
+}
+
+test "a number that's repeated beside its card drags its sign, even once the copy has gone" {
+  tab = open_with(sketch(50, 40, [
+    (:start, 9, 35), (:sit, 9, 25), (:about_right, 9, 9), (:finish, 9, 25),
+  ]))
+
+  // The copy is at (122, 278), and the spot is at (108, 300).
+  if each(Pointer.all) == :mouse {
+    tab.point_at(css(".plan"), 122.0, 278.0)
+    tab.pointer_down()
+    for east in [182.0, 242.0] { tab.point_at(css(".plan"), east, 158.0) }
+    tab.pointer_up()
+  } else {
+    tab.finger_down(css(".plan"), 122.0, 278.0)
+    for east in [182.0, 242.0] { tab.finger_move(css(".plan"), east, 158.0) }
+    tab.finger_up()
+  }
+
+  expect number_at(tab, 19, 15) == "1" and number_at(tab, 9, 25) == ""
+  expect tab.count(css(".plan .spares .spot")) == 0
 }

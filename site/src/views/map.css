@@ -17,8 +17,6 @@ polyline {
 
 .tether { stroke: var(--route); stroke-width: 1; opacity: 0.5 }
 
-/* A press on a number goes through to the station under it. */
-.numbers { pointer-events: none }
 .grip { fill: transparent }
 .spot circle { fill: var(--flag, var(--route)); stroke: var(--turf); stroke-width: 2 }
 .spot text {

@@ -1,5 +1,6 @@
 // The layers of a course map, which the editor and the printed sheet share.
 import ../rules/checks { Verdict }
+import ../rules/course { Sign }
 import ../rules/dog_room
 import ../rules/geometry { Heading, Point }
 import ../rules/labels
@@ -80,25 +81,44 @@ pub view Station(verdict: Verdict) {
   </g>
 }
 
-// These go over all the stations, so that no card or cone can hide one.
-pub view Numbers(verdicts: [Verdict]) {
+pub data Press { sign: Sign, pointer: PointerEvent }
+
+// These go over all the stations, so that no card or cone can hide one, or take a press on it.
+pub view Numbers(verdicts: [Verdict], on.press: Press, on.hover: Sign) {
   <g class="numbers" aria-hidden="true">
     for place, verdict in verdicts key place {
-      <Number place={place} verdict={verdict} at={verdict.stop.sign.at}/>
+      <Number
+        place={place}
+        verdict={verdict}
+        at={verdict.stop.sign.at}
+        on.press={on.press(value)}
+        on.hover={on.hover(value)}
+      />
     }
     <g class="spares">
       for spare in labels.spares(verdicts.map(verdict => verdict.stop)) {
-        <Number place={spare.place} verdict={verdicts[spare.place]} at={spare.at}/>
+        <Number
+          place={spare.place}
+          verdict={verdicts[spare.place]}
+          at={spare.at}
+          on.press={on.press(value)}
+          on.hover={on.hover(value)}
+        />
       }
     </g>
   </g>
 }
 
-view Number(place: Size, verdict: Verdict, at: Point) {
+view Number(place: Size, verdict: Verdict, at: Point, on.press: Press, on.hover: Sign) {
   is_numbered = verdict.stop.sign.exercise.family != :ends
 
   <g class.flagged={not verdict.problems.is_empty()} class.faulty={verdict.has_fault()}>
-    <g class="spot" transform="translate({at.x} {at.y})">
+    <g
+      class="spot"
+      transform="translate({at.x} {at.y})"
+      on.pointerdown={on.press(Press { sign: verdict.stop.sign, pointer: event })}
+      on.pointerover={on.hover(verdict.stop.sign)}
+    >
       <circle r={if is_numbered { 11 } else { 7 }}/>
       if is_numbered { <text>"{place}"</text> }
     </g>

@@ -1,8 +1,8 @@
 .plan { user-select: none }
 
-.piece { cursor: grab; outline: none }
-.piece:active { cursor: grabbing }
+.piece, .plan :global(.spot) { cursor: grab; outline: none }
+.piece:active, .plan :global(.spot):active { cursor: grabbing }
 
 .halo { fill: var(--chosen); fill-opacity: 0 }
-.piece:hover .halo { fill-opacity: 0.1 }
+.piece:hover .halo, .piece.pointed-at .halo { fill-opacity: 0.1 }
 .piece .chosen { fill-opacity: 0.14; stroke: var(--chosen); stroke-width: 2.5 }

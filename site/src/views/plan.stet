@@ -1,6 +1,7 @@
 // The ring in which the course is laid out.
 import extra/zoomable { Zoomable }
 import ../rules/checks { Verdict }
+import ../rules/course { Sign }
 import ../rules/wording
 import ../state/editor
 import ../state/hand
@@ -11,6 +12,9 @@ import ./marks { Marks }
 import ./team { Team }
 
 pub view Plan() {
+  // The id of the sign whose number is under the pointer.
+  var pointed_id: Int? = none
+
   <Zoomable label="The ring" fills={true} most={4.0} class="ring-frame">
     <svg
       class="plan"
@@ -21,32 +25,46 @@ pub view Plan() {
       <Floor ring={editor.course.ring} units={preferences.units}/>
       <Route verdicts={editor.verdicts}/>
       for place, verdict in editor.verdicts key verdict.stop.sign.id {
-        <Piece place={place} verdict={verdict}/>
+        <Piece place={place} verdict={verdict} is_pointed_at={@pointed_id == verdict.stop.sign.id}/>
       }
       <Marks ring={editor.course.ring} verdicts={editor.verdicts}/>
-      <Numbers verdicts={editor.verdicts}/>
+      // A number can't take the focus, so its piece gets it, and the browser mustn't move it on.
+      <g on.mousedown={event.prevent_default()} on.pointerleave={@pointed_id = none}>
+        <Numbers
+          verdicts={editor.verdicts}
+          on.hover={@pointed_id = value.id}
+          on.press={
+            grab(value.sign, value.pointer)
+            Window.focus("piece-{value.sign.id}")
+          }
+        />
+      </g>
       <Team/>
     </svg>
   </Zoomable>
 }
 
+fn grab(sign: Sign, event: PointerEvent) {
+  // The frame would take this press for the start of a pan.
+  event.stop_propagation()
+  hand.grab_placed(sign.id, sign.at, event)
+}
+
 // A station that can be chosen and dragged.
-view Piece(place: Size, verdict: Verdict) {
+view Piece(place: Size, verdict: Verdict, is_pointed_at: Bool) {
   (sign, stand) = (verdict.stop.sign, verdict.stop.stand())
   is_chosen = editor.chosen_place == place
 
   <g
+    id="piece-{sign.id}"
     class="piece"
+    class.pointed-at={is_pointed_at}
     role="button"
     tabindex="0"
     aria-label={wording.title(editor.verdicts, place)}
     aria-pressed={is_chosen}
     on.focus={editor.select(sign.id)}
-    on.pointerdown={
-      // The frame would take this press for the start of a pan.
-      event.stop_propagation()
-      hand.grab_placed(sign.id, sign.at, event)
-    }
+    on.pointerdown={grab(sign, event)}
   >
     <circle class="halo" class.chosen={is_chosen} cx={stand.x} cy={stand.y} r="32"/>
     <Station verdict={verdict}/>

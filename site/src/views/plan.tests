@@ -1,5 +1,5 @@
 import random
-import test_tabs { BoundingBox, css, open_tab }
+import test_tabs { BoundingBox, css, open_tab, wait }
 import ../helpers { corner, findings, number_at, open_with, point_to }
 import ../rules/helpers as courses
 import ../rules/sketch { sketch }
@@ -149,18 +149,37 @@ test "a number that's repeated beside its card drags its sign, even once the cop
     (:start, 9, 35), (:sit, 9, 25), (:about_right, 9, 9), (:finish, 9, 25),
   ]))
 
+  // On a phone, the page would scroll under a finger that the drag had lost.
+  tab.resize(390, 600)
+
   // The copy is at (122, 278), and the spot is at (108, 300).
   if each(Pointer.all) == :mouse {
     tab.point_at(css(".plan"), 122.0, 278.0)
     tab.pointer_down()
-    for east in [182.0, 242.0] { tab.point_at(css(".plan"), east, 158.0) }
+    for south in [218.0, 158.0] { tab.point_at(css(".plan"), 122.0, south) }
     tab.pointer_up()
   } else {
     tab.finger_down(css(".plan"), 122.0, 278.0)
-    for east in [182.0, 242.0] { tab.finger_move(css(".plan"), east, 158.0) }
+    for south in [218.0, 158.0] { tab.finger_move(css(".plan"), 122.0, south) }
     tab.finger_up()
   }
 
-  expect number_at(tab, 19, 15) == "1" and number_at(tab, 9, 25) == ""
+  expect number_at(tab, 9, 15) == "1" and number_at(tab, 9, 25) == ""
   expect tab.count(css(".plan .spares .spot")) == 0
+}
+
+test "a number lights up its sign, and a press doesn't shift the view to show the rest of that" {
+  tab = open_with(sketch(50, 40, [(:start, 25, 38), (:weave_once, 25, 18), (:finish, 25, 0)]))
+  for _ in 0..2 { tab.click("Zoom in") }
+  point_to(tab, 25, 18)
+  expect tab.name_of(css(".piece.pointed-at")) == "Sign 1, Weave Once"
+
+  floor = tab.bounding_box(css(".plan .floor"))
+  tab.pointer_down()
+  wait(1s)
+  expect tab.is_focused("Sign 1, Weave Once") and tab.bounding_box(css(".plan .floor")) == floor
+
+  tab.pointer_up()
+  point_to(tab, 22, 18)
+  expect tab.count(css(".piece.pointed-at")) == 0
 }

@@ -51,6 +51,39 @@ test "a smaller ring brings signs in to its fence, and Undo puts them back" {
   expect number_at(tab, 30, 10) == "" and tab.is_visible("50 × 40 ft")
 }
 
+test "a size that would move signs asks first, and declining changes nothing" {
+  tab = open_tab("/")
+  tab.click("50 × 40 ft")
+  tab.type("Name", "Sunday")
+  tab.type("West to east (ft)", "30")
+  tab.click("Save")
+  expect tab.is_visible("Move 5 signs to fit the ring?")
+
+  if each(true, false) { tab.click("Go back") } else { tab.press("escape") }
+  expect tab.value("Name") == "Sunday" and tab.value("West to east (ft)") == "30"
+  expect open_name(tab) == "Saturday novices" and tab.is_visible("50 × 40 ft")
+  expect number_at(tab, 46, 29) == "1" and tab.is_disabled("Undo")
+
+  tab.click("Save")
+  tab.click("Move and save")
+  expect open_name(tab) == "Sunday" and tab.count(css("dialog")) == 0
+  expect tab.texts(css(".plan .numbers > g > .spot[transform^='translate(360 ']"))
+    == ["", "1", "2", "3", ""]
+
+  tab.click("Undo")
+  expect open_name(tab) == "Saturday novices" and tab.is_visible("50 × 40 ft")
+  expect number_at(tab, 46, 29) == "1" and tab.is_disabled("Undo")
+}
+
+test "a size that moves no sign asks nothing" {
+  tab = open_tab("/")
+  tab.click("50 × 40 ft")
+  tab.type("West to east (ft)", "46")
+  tab.click("Save")
+  expect tab.count(css("dialog")) == 0 and tab.is_visible("46 × 40 ft")
+  expect number_at(tab, 46, 37) == "" and number_at(tab, 46, 29) == "1"
+}
+
 test "meters are used everywhere, and renaming in them doesn't round the ring" {
   tab = open_tab("/")
   tab.click("Meters")

@@ -2,6 +2,7 @@ import widgets/dialog
 import widgets/tabs
 import widgets/toasts
 import widgets/tooltips
+import ./rules/course { Course }
 import ./state/commands
 import ./state/library
 import ./state/screen
@@ -15,6 +16,11 @@ import ./views/top_bar { TopBar }
 
 // Deleting a course can't be undone, so every handler has to ask first.
 claim before library.delete(_) { dialog.confirm returned true }
+
+// Undo doesn't outlast a reload, so a change of size moves no sign without a yes either.
+claim before Course.resize(resized, ring) {
+  (every sign in resized.signs { ring.holds(sign.at) }) or dialog.confirm returned true
+}
 
 view Page() {
   <div class="app" on.keydown={commands.press(event)}>

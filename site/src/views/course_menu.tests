@@ -1,5 +1,9 @@
+import json
+import random
 import test_tabs { BrowserTab, css, open_tab, role }
 import ../helpers { corner, findings, number_at, open_with }
+import ../rules/helpers as courses
+import ../rules/shelf { Shelf }
 
 with test_tabs
 
@@ -82,6 +86,34 @@ test "a size that moves no sign asks nothing" {
   tab.click("Save")
   expect tab.count(css("dialog")) == 0 and tab.is_visible("46 × 40 ft")
   expect number_at(tab, 46, 37) == "" and number_at(tab, 46, 29) == "1"
+}
+
+fn saved_course(tab: BrowserTab) -> Course {
+  shelf = json.try_decode<Shelf>(tab.stored(:local, "courses") else "") else panic("it was saved")
+  shelf.courses[shelf.open]
+}
+
+test "any size asks exactly when signs would move, says how many, and waits for a yes" {
+  set_time_limit(120s)
+  var rng = random.new(u32(each(0..8)))
+  before = courses.random_course(edit rng, rng.below(6))
+  (width, length) = (15 + rng.below(20), 15 + rng.below(20))
+  outside = before.signs.count(sign => sign.at.x > 12 * width or sign.at.y > 12 * length)
+
+  tab = open_with(before)
+  pick(tab, "Rename or resize…")
+  tab.type("West to east (ft)", "{width}")
+  tab.type("North to south (ft)", "{length}")
+  tab.click("Save")
+  if outside > 0 {
+    expect saved_course(tab) == before
+    expect tab.is_visible("Move {outside.with_noun("sign", "signs")} to fit the ring?")
+    tab.click("Move and save")
+  }
+
+  after = saved_course(tab)
+  expect tab.count(css("dialog")) == 0 and tab.is_visible("{width} × {length} ft")
+  expect after.signs.count(sign => not before.signs.has(sign)) == outside
 }
 
 test "meters are used everywhere, and renaming in them doesn't round the ring" {

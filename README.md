@@ -17,7 +17,6 @@ SPEC.md doesn't settle these. Each says what the page does today.
 4. Should signs and cones have a width? As points, they pass at 1 ft to the handler's right.
 5. Can Start tempt a handler who comes back past it, and can a sign tempt one who's among the cones? Neither is flagged.
 6. Should a course need some margin for being set out by paces? A sign that belongs 3 ft from its spot is listed as one pace of 30 in, so a place that only just passes needs the tape.
-7. Should a smaller ring ask before it moves signs? Undo puts them back, but not after a reload.
 8. Should one unreadable course hide all the saved ones? The page then says so and shows the samples. The old text stays in the browser as `courses.unread`, but nothing on the page reaches it.
 
 ## Using it
@@ -36,6 +35,7 @@ SPEC.md doesn't settle these. Each says what the page does today.
 3. Mirroring swaps left and right turns, and the dog's room is checked again. The dog stays on the left, so a sound course can fail in the mirror.
 4. Every button clears the finding that it's under, and none raises the whole course's number of faults, which are the red findings. It may trade one fault for another, or cause milder findings. "Move aside" also puts nothing new in the dog's way at that sign, and no sign off course. A finding that has no such button is listed without one.
 5. No course is "Ready to walk" if a numbered sign's exercise takes the handler within 1 ft of a fence.
+6. A change of size moves no sign without a yes. The page says how many would move, counting Start and Finish. Declining changes nothing, and leaves the form as it was typed.
 
 The brief gives no distances, so these are this page's own choices, and not any club's regulations.
 
@@ -50,9 +50,9 @@ The brief gives no distances, so these are this page's own choices, and not any 
 | The handler's room | At each numbered sign's spot, and all along the line that the map draws through its exercise, the handler needs 1 ft from every fence. Exactly 1 ft passes. Less is a fault with no button, which is left out where that sign's finding about the dog already names the fence. Start and Finish are exempt, so that they can be in a gateway. |
 | A tempting sign | Seen from where an exercise ends, it's within 5 ft of the line and more ahead than aside, faces the handler to within 45°, and comes no later than the right one. If the right one is off course, it tempts at any distance. Start never does. |
 | Spacing | The walk to each spot is at least 6 ft from where the last exercise ended. Other spots may be nearer, or even the same, as on the way back from an about turn. Signs and cones are inside the ring, and at least 18 in from each other. |
-| Limits | A ring's sides are 15 to 150 ft, and a course has up to 50 signs. A smaller ring brings its signs in to the fence. |
+| Limits | A ring's sides are 15 to 150 ft, and a course has up to 50 signs. A smaller ring asks, and then brings its signs in to the fence, as one step for Undo. |
 
-Every tab shows the same course. Undo starts afresh when another course is opened, or another tab makes a change. So does the form for its name and size.
+Every tab shows the same course. Undo starts afresh when another course is opened, or another tab makes a change. So does the form for its name and size, which drops any question that it was asking.
 
 ## What's proved
 
@@ -62,6 +62,7 @@ These hold for every course, whenever the code returns. Following the handler is
 
 - A course has one Start, which is first, and one Finish, which is last, and every spot is in the ring. A sign's number is its place in that order. Inserting, removing or renumbering one leaves all the others as they were and in their order, except that a click may move Finish.
 - Moving, turning or changing a sign alters just that about it, and no other sign. A sign that's put down in the ring ends up within 2 ft of there each way. Resizing moves only the signs that would be outside. Through those and every mending button, each sign keeps its number.
+- No handler resizes a ring so as to move a sign without a yes in a dialog. The signs that are counted are just those that would move. That the dialog shows that count is only tested.
 - Mirroring flips every sign and reverses every turn, apart from Weave Twice, which has no side. Doing it twice gives the same signs back. The same signs are flagged in the mirror as off course, and as facing away.
 - Editing, adding or deleting a course loses no other from the list, and no handler deletes one without a yes in a dialog. Writing the list to the browser is only tested.
 

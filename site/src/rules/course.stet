@@ -143,6 +143,13 @@ pub fn Course.face(edit self, place: Size, facing: Heading) {
   @signs[place].facing = facing
 }
 
+// How many signs, counting Start and Finish, would have to move to fit in this ring.
+pub fn Course.count_outside(self, ring: Ring) -> Size {
+  claim result == @signs.count(sign => ring.nearest_inside(sign.at) != sign.at)
+
+  @signs.count(sign => not ring.holds(sign.at))
+}
+
 // A sign that a smaller ring would leave outside is brought in to the fence.
 pub fn Course.resize(edit self, ring: Ring) {
   claim @ring == ring and @name == old @name and @signs.size == old @signs.size

@@ -8,6 +8,7 @@ pub data Details { name: Text, ring: Ring }
 
 fn read_side(amount: F64?, units: Units) -> Side? { Side.of(try units.to_inches(try amount)) }
 
+// It's for the caller to close this after `on.save`, since saving may be declined.
 pub view CourseForm(title: Str, accept: Str, first: Details, on.save: Details, on.close) {
   var name = first.name
   var width: F64? = preferences.units.from_inches(first.ring.width)
@@ -26,8 +27,8 @@ pub view CourseForm(title: Str, accept: Str, first: Details, on.save: Details, o
     if @name.is_blank() {
       @mistake = "Give the course a name."
     } else if measured_ring() is some(ring) {
+      @mistake = ""
       on.save(Details { name: @name.trim(), ring })
-      on.close()
     } else {
       @mistake =
         "Each side has to be from {units.number(shortest_side)} to {units.show(longest_side)}."

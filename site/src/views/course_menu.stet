@@ -63,27 +63,54 @@ pub view CourseMenu() {
       title="New course"
       accept="Create"
       first={Details { name: shelf.usual_name, ring: @ring }}
-      on.save={library.add(Course(value.name, value.ring))}
+      on.save={
+        library.add(Course(value.name, value.ring))
+        @form = none
+      }
       on.close={@form = none}
     />
     // If another tab changes the course, this starts over, so that it can't put back what was
-    // there.
-    :details => <CourseForm
-      key={library.open_course}
-      title="Name and ring size"
-      accept="Save"
-      first={Details { name: library.open_course.name, ring: @ring }}
-      on.save={set_details(value)}
-      on.close={@form = none}
-    />
+    // there. That also withdraws any question that it's asking.
+    :details => <DetailsForm key={library.open_course} on.close={@form = none}/>
   }
 }
 
-fn set_details(details: Details) {
-  library.change(it => {
-    it.name = details.name
-    it.resize(details.ring)
-  })
+view DetailsForm(on.close) {
+  var submitted: Details? = none
+
+  // An action would outlive the form, and could then save onto some other course.
+  task save {
+    run while @submitted is not none
+
+    details = @submitted else return
+    var edited = copy library.open_course
+    moving = edited.count_outside(details.ring)
+    if moving > 0 {
+      is_agreed = await dialog.confirm(
+        "Move {moving.with_noun("sign", "signs")} to fit the ring?",
+        detail: "A ring of {preferences.units.show_ring(details.ring)} is too small for the course. Any sign that's left outside would move in to the fence.",
+        accept: "Move and save",
+        decline: "Go back",
+      )
+      if not is_agreed {
+        @submitted = none
+        return
+      }
+    }
+
+    edited.name = details.name
+    edited.resize(details.ring)
+    library.change(it => it = copy edited)
+    on.close()
+  }
+
+  <CourseForm
+    title="Name and ring size"
+    accept="Save"
+    first={Details { name: library.open_course.name, ring: library.open_course.ring }}
+    on.save={@submitted = value}
+    on.close={on.close()}
+  />
 }
 
 action delete() {

@@ -50,6 +50,7 @@ test "a smaller ring brings signs in to its fence, and Undo puts them back" {
   tab.click("50 × 40 ft")
   tab.type("West to east (ft)", "25")
   tab.click("Save")
+  tab.click("Move and save")
   expect number_at(tab, 25, 10) == ""
   tab.click("Undo")
   expect number_at(tab, 30, 10) == "" and tab.is_visible("50 × 40 ft")
@@ -206,6 +207,19 @@ test "saving a form that wasn't typed in changes no course, whatever another tab
   pick(tab, "Rename or resize…")
   run_errand(other, each(Errand.all))
   saved = other.stored(:local, "courses")
+  tab.click("Save")
+  expect tab.stored(:local, "courses") == saved
+}
+
+test "a question about moving signs is withdrawn if another tab changes the course" {
+  set_time_limit(120s)
+  (tab, other) = (open_tab("/"), open_tab("/"))
+  change_field(tab, "West to east (ft)", "30")
+  expect tab.is_visible("Move and save")
+
+  run_errand(other, each(Errand.all))
+  saved = other.stored(:local, "courses")
+  expect not tab.is_visible("Move and save")
   tab.click("Save")
   expect tab.stored(:local, "courses") == saved
 }

@@ -5,7 +5,7 @@ A ring planner for rally obedience classes. You lay signs out in a measured ring
 It runs in the browser with no server, and keeps your courses there. It's written in Stet, whose pages are experimental, and it has been tried only in Chromium.
 
     stet run --watch    # serves the page, and prints its address
-    stet test
+    stet test --scripts # the scripts in site/test need node and Chromium
     stet prove
     stet release        # writes the site to site/dist
 
@@ -25,7 +25,7 @@ SPEC.md doesn't settle these. Each says what the page does today.
 - **Choose a sign** to move, turn, change or remove it. A press on a number, or on its copy beside the card, takes that sign whatever lies under it. Of two that overlap, it takes the one on top. Drag a row of the running order to renumber it.
 - **Read the checks,** which follow every move. Many come with a button that mends them.
 - **Mirror** flips the course from west to east, and **Walk it** sends a handler and a dog round.
-- **Print** has a course map, and a setup list in your own paces with tape measurements beside them.
+- **Print** has a course map, and a setup list in your own paces with tape measurements beside them. The list starts on a page of its own.
 - The course's name opens a menu of your courses. Try "Spot the mistakes" to see the checks at work. Help lists the keys.
 
 ## The rules that it keeps
@@ -88,7 +88,7 @@ These hold for every course, whenever the code returns. Following the handler is
 - The stretches that are measured cover the dog's way along the curves that the map draws, round a turn, and on a walk that drifts. The last two are compared with a model that uses angles.
 - Pacing the setup list just as it's worded puts every spot within half a pace of the map's, and every cone within three quarters, however long the course. A length in feet or meters is shown to the inch.
 - Where a new sign goes, the findings' words, which of them count as faults, the rest of the setup list, and saving.
-- All that the page draws or does with a pointer or a key, including that a button runs the remedy that was offered. The page tests read back the numbers, the findings, the map and the printed sheets, and see that no number is painted over on crowded courses of 15 signs, and that a press on each takes its sign. The print styles are tested in Chromium, but the page breaks aren't.
+- All that the page draws or does with a pointer or a key, including that a button runs the remedy that was offered. The page tests read back the numbers, the findings, the map and the printed sheets, and see that no number is painted over on crowded courses of 15 signs, and that a press on each takes its sign. The print styles are tested in Chromium. A script prints "Saturday novices" on Letter and A4, and reads the map and its key from the first page and the setup list from the second.
 
 A course that's read from a file or from the browser is checked at run time, and refused if it breaks the first rule under Editing.
 

@@ -83,7 +83,7 @@ These hold for every course, whenever the code returns. Following the handler is
 
 ## What's only tested
 
-- No button raises the number of faults. To keep a drag smooth, the recount goes over only the signs that a button could affect, and it's compared with a check of the whole course, on random courses of up to 50 signs. "Turn it to the handler" needs no recount, and is tested in the same way.
+- No button raises the number of faults. To keep a drag smooth, the recount goes over only the signs that a button could affect, and it's compared with a check of the whole course, on random courses of up to 50 signs. "Turn it to the handler" needs no recount, and is tested in the same way. A script times a drag on 50 signs with 100 buttons.
 - Every exercise leaves the dog room beside its own sign and cones, on a straight walk in and out. That's tried for each exercise on each heading.
 - The stretches that are measured cover the dog's way along the curves that the map draws, round a turn, and on a walk that drifts. The last two are compared with a model that uses angles.
 - Pacing the setup list just as it's worded puts every spot within half a pace of the map's, and every cone within three quarters, however long the course. A length in feet or meters is shown to the inch.

@@ -1,0 +1,70 @@
+#!/usr/bin/env node
+// Drags a sign of a 50-sign course, where every finding's buttons are tried at each step. The cost
+// is compared with a course that has nothing to mend, so that this holds on a machine of any speed.
+import assert from "node:assert/strict";
+import { withTab } from "./chromium.mjs";
+
+// The tangle takes about twice as long, and a whole check for each button would make that nine.
+const mostTimesSlower = 5;
+
+const exercises = ["sit", "left_turn", "right_270", "bear_left", "spiral_right", "about_left"];
+
+// The signs of a sound course, which goes to and fro in rows of nine.
+function inRows(place) {
+  const [row, step] = [Math.floor(place / 9), place % 9];
+  const isEastward = row % 2 === 0;
+  const turn = (step === 8) === isEastward ? "right_turn" : "left_turn";
+  return {
+    exercise: step % 8 === 0 ? turn : "sit",
+    at: { x: 120 + 144 * (isEastward ? step : 8 - step), y: 120 + 168 * row },
+    facing: step === 0 && row > 0 ? "north" : isEastward ? "west" : "east",
+  };
+}
+
+function inTangle(place) {
+  const at = { x: 300 + ((place * 757) % 1200), y: 300 + ((place * place * 211) % 1200) };
+  return { exercise: exercises[place % exercises.length], at, facing: "south" };
+}
+
+function shelf(signAt) {
+  const signs = Array.from({ length: 52 }, (_, id) => ({ id, ...signAt(id) }));
+  [signs[0].exercise, signs[51].exercise] = ["start", "finish"];
+  const course = { name: "Long", ring: { width: 1800, length: 1800 }, signs };
+  return JSON.stringify({ courses: [course], open: 0 });
+}
+
+// The processor time for one step of a drag, in milliseconds, and how many buttons there were.
+async function drag(tab, signAt) {
+  await tab.evaluate(`localStorage.setItem("courses", '${shelf(signAt)}')`);
+  await tab.load();
+  await tab.send("Performance.enable");
+  const clock = async () =>
+    (await tab.send("Performance.getMetrics")).metrics.find((it) => it.name === "ThreadTime").value;
+
+  const buttons = await tab.evaluate(`document.querySelectorAll(".remedies button").length`);
+  const spot = `document.querySelectorAll(".plan .spot")[49]`;
+  const box = await tab.evaluate(`${spot}.getBoundingClientRect().toJSON()`);
+  async function mouse(type, step) {
+    const [x, y] = [box.x + box.width / 2 + 5 * step, box.y + box.height / 2];
+    await tab.send("Input.dispatchMouseEvent", { type, x, y, button: "left", clickCount: 1 });
+    await tab.evaluate("new Promise(requestAnimationFrame)");
+  }
+
+  const steps = 30;
+  await mouse("mousePressed", 0);
+  const began = await clock();
+  for (let step = 1; step <= steps; step++) await mouse("mouseMoved", step);
+  const ms = (((await clock()) - began) * 1000) / steps;
+  await mouse("mouseReleased", steps);
+  assert.notEqual(await tab.evaluate(`localStorage.getItem("courses")`), shelf(signAt));
+  return { ms, buttons };
+}
+
+await withTab(async (tab) => {
+  const screen = { width: 1400, height: 950, deviceScaleFactor: 1, mobile: false };
+  await tab.send("Emulation.setDeviceMetricsOverride", screen);
+  const [sound, tangle] = [await drag(tab, inRows), await drag(tab, inTangle)];
+  console.log({ sound, tangle });
+  assert(sound.buttons === 0 && tangle.buttons >= 50);
+  assert(tangle.ms < mostTimesSlower * sound.ms, "Dragging in a tangled course has become slow.");
+});

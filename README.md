@@ -9,16 +9,6 @@ It runs in the browser with no server, and keeps your courses there. It's writte
     stet prove
     stet release        # writes the site to site/dist
 
-## Questions for the owner
-
-SPEC.md doesn't settle these. Each says what the page does today.
-
-3. Should a Spiral Left's own cones count against the dog, which walks on the inside? They don't, and the map draws the last lap 1 ft from a cone.
-4. Should signs and cones have a width? As points, they pass at 1 ft to the handler's right.
-5. Can Start tempt a handler who comes back past it, and can a sign tempt one who's among the cones? Neither is flagged.
-6. Should a course need some margin for being set out by paces? A sign that belongs 3 ft from its spot is listed as one pace of 30 in, so a place that only just passes needs the tape.
-8. Should one unreadable course hide all the saved ones? The page then says so and shows the samples. The old text stays in the browser as `courses.unread`, but nothing on the page reaches it.
-
 ## Using it
 
 - **Add a sign** by dragging it into the ring. On the handler's line it's inserted there, and anywhere else it goes last. Or click it, to add it straight after the chosen sign. If that makes it the last, a Finish that the course led to moves on ahead.
@@ -42,17 +32,20 @@ The brief gives no distances, so these are this page's own choices, and not any 
 | | |
 |-|-|
 | Headings | There are eight. North is the top of the map. |
-| Where a sign stands | Its number marks the handler's spot. The sign is 3 ft to the right of that, or 4 ft ahead if the handler turns away there. A Bear Right's is 5 ft ahead, so that the dog can pass it. |
+| Where a sign stands | Its number marks the handler's spot. The sign is 3 ft to the right of that, or 4 ft ahead if the handler turns away there. A Bear Right's is 5 ft ahead, so that the dog can pass it. Signs and cones are points, with no width. |
 | Cones | They're 6 ft apart, in a line beyond the spot. A spiral is left sideways, toward the side that it winds to, and Weave Twice comes back. |
 | On course | The next spot is ahead, within 2 ft of the line, and less than 1 in 3 to one side. After a miss, the handler is taken to walk straight to the sign, and the checks go on from there. |
 | Facing | A sign that's turned 90° or more from the handler faces away. At 45° it gets a milder flag. |
-| The dog's room | The dog needs 3 ft on the handler's left, clear of the fence and of every sign and cone, which count as points. That goes for turns and cones too, except that an exercise's own cones don't count until it's over. The team also takes 1 ft ahead, behind and on the right, where a sign or a cone is in its way. Room is measured to the inch, square to the line that's really walked. Only the tightest place is reported for each sign, and a leg that's off course isn't measured until it's mended. |
+| The dog's room | The dog needs 3 ft on the handler's left, clear of the fence and of every sign and cone. That goes for turns and cones too, except that an exercise's own cones don't count until it's over. So a Spiral Left's don't count against the dog, though it walks on the inside. The team also takes 1 ft ahead, behind and on the right, where a sign or a cone is in its way. Room is measured to the inch, square to the line that's really walked. Only the tightest place is reported for each sign, and a leg that's off course isn't measured until it's mended. |
 | The handler's room | At each numbered sign's spot, and all along the line that the map draws through its exercise, the handler needs 1 ft from every fence. Exactly 1 ft passes. Less is a fault with no button, which is left out where that sign's finding about the dog already names the fence. Start and Finish are exempt, so that they can be in a gateway. |
-| A tempting sign | Seen from where an exercise ends, it's within 5 ft of the line and more ahead than aside, faces the handler to within 45°, and comes no later than the right one. If the right one is off course, it tempts at any distance. Start never does. |
+| A tempting sign | Seen from where an exercise ends, it's within 5 ft of the line and more ahead than aside, faces the handler to within 45°, and comes no later than the right one. If the right one is off course, it tempts at any distance. Start never tempts, and no sign tempts a handler who's among the cones. |
 | Spacing | The walk to each spot is at least 6 ft from where the last exercise ended. Other spots may be nearer, or even the same, as on the way back from an about turn. Signs and cones are inside the ring, and at least 18 in from each other. |
+| Pacing | The checks leave no margin for setting a course out by paces, so a tight place needs the tape. |
 | Limits | A ring's sides are 15 to 150 ft, and a course has up to 50 signs. A smaller ring asks, and then brings its signs in to the fence, as one step for Undo. |
 
 Every tab shows the same course. Undo starts afresh when another course is opened, or another tab makes a change. So does the form for its name and size, which drops any question that it was asking.
+
+If the saved courses can't all be read, the page says so and shows the samples. They're kept aside together, as `courses.unread` in the browser's storage, which nothing on the page reaches.
 
 ## What's proved
 
@@ -94,6 +87,6 @@ A course that's read from a file or from the browser is checked at run time, and
 
 ## The code
 
-In site/src, rules/ has plain types and functions with their claims, state/ has the vars, and views/ has the markup and its styles. Start with rules/course.stet, rules/route.stet and rules/checks.stet. rules/dog_room_rule.stet says what it means to be in the dog's way.
+In site/src, rules/ has plain types and functions with their claims, state/ has the vars, and views/ has the markup and its styles. Start with rules/course.stet, rules/route.stet and rules/checks.stet. rules/dog_room_rule.stet says what it means to be in the dog's way, and rules/recount.stet counts the faults that a button would leave.
 
 The page uses Stet's look, icons, data_table, sortable and its dragging, zoomable, undo, uploads, dialog, menus, tabs, toasts, tooltips and shortcuts. It leaves out extra/panes, since the side panels gain nothing from resizing, and have to stack into one scrolling page on a phone.

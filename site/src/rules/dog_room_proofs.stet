@@ -12,7 +12,7 @@ proof fn lane_is_near_its_stretch(point: Point, stretch: Stretch) {
   claim if is_in_lane(point, stretch) { is_around(point, stretch) }
 
   if not is_in_lane(point, stretch) { return }
-  (from, to, heading) = (stretch.from, stretch.to, stretch.heading)
+  (from, to) = (stretch.from, stretch.to)
   (east, south) = (to.x - from.x, to.y - from.y)
   (x, y) = (point.x - from.x, point.y - from.y)
   if 0 < x * east + y * south < east * east + south * south {
@@ -20,21 +20,7 @@ proof fn lane_is_near_its_stretch(point: Point, stretch: Stretch) {
     prove area * area <= 1296 * (east * east + south * south)
     passed_point_is_near(x, y, east, south)
     passed_point_is_near(y, x, south, east)
-  } else if geometry.is_gap_under(36, to, point) {
-    prove (point.x - to.x).abs() <= 36 and (point.y - to.y).abs() <= 36
-  } else {
-    point_beside_an_end_is_near(point, stretch)
   }
-}
-
-proof fn point_beside_an_end_is_near(point: Point, stretch: Stretch) {
-  spec (from, to, heading) = (stretch.from, stretch.to, stretch.heading)
-
-  require -12 <= inches_along(heading, from, point) <= inches_along(heading, from, to) + 12
-  require inches_along(heading.left(), from, point).abs() < 36
-    or inches_along(heading.left(), to, point).abs() < 36
-
-  claim is_around(point, stretch) by { cases stretch.heading }
 }
 
 // A point that's passed at 3 ft or less is no farther than that beyond the walk, west or east.
@@ -46,8 +32,8 @@ proof fn passed_point_is_near(x: Int, y: Int, east: Int, south: Int) {
 
   claim min(0, east) - 36 <= x <= max(0, east) + 36
 
+  // The point's offset has a part along the walk and a part across it, and each is bounded.
   prove x * square == along * east + area * south
-  prove (area * south) * (area * south) <= (36 * square) * (36 * square)
   prove -36 * square <= area * south <= 36 * square
   prove min(0, east) * square <= along * east <= max(0, east) * square
 }

@@ -4,10 +4,10 @@ A ring planner for rally obedience classes. You lay signs out in a measured ring
 
 It runs in the browser with no server, and keeps your courses there. It's written in Stet, whose pages are experimental, and it has been tried only in Chromium.
 
-    stet run --watch    # serves the page, and prints its address
-    stet test --scripts # the scripts in site/test need node and Chromium
+    stet run --watch     # serves the page, and prints its address
+    stet test --scripts  # the scripts in site/test need node and Chromium
     stet prove
-    stet release        # writes the site to site/dist
+    stet release         # writes the site to site/dist
 
 ## Using it
 
@@ -23,7 +23,7 @@ It runs in the browser with no server, and keeps your courses there. It's writte
 1. Signs are numbered from Start to Finish without gaps. Start and Finish have no number, and can't be removed.
 2. A sign that faces away from the arriving handler is always flagged. Nobody arrives at Start, so turning that one sets the first heading.
 3. Mirroring swaps left and right turns, and the dog's room is checked again. The dog stays on the left, so a sound course can fail in the mirror.
-4. Every button clears the finding that it's under, and none raises the whole course's number of faults, which are the red findings. It may trade one fault for another, or cause milder findings. "Move aside" also puts nothing new in the dog's way at that sign, and no sign off course. A finding that has no such button is listed without one.
+4. Every button clears the finding that it's under, and none raises the whole course's number of faults, which are the red findings. It may trade one fault for another, or cause milder findings. "Move aside" also puts nothing new in the dog's way at that sign, and no sign off course. A finding whose button is withheld is still listed.
 5. No course is "Ready to walk" if a numbered sign's exercise takes the handler within 1 ft of a fence.
 6. A change of size moves no sign without a yes. The page says how many would move, counting Start and Finish. Declining changes nothing, and leaves the form as it was typed.
 

@@ -86,9 +86,10 @@ view DetailsForm(on.close) {
     var edited = copy library.open_course
     moving = edited.count_outside(details.ring)
     if moving > 0 {
+      size = preferences.units.show_ring(details.ring)
       is_agreed = await dialog.confirm(
         "Move {moving.with_noun("sign", "signs")} to fit the ring?",
-        detail: "A ring of {preferences.units.show_ring(details.ring)} is too small for the course. Any sign that's left outside would move in to the fence.",
+        detail: "Each sign that's outside a ring of {size} would move in to the fence.",
         accept: "Move and save",
         decline: "Go back",
       )

@@ -1,7 +1,7 @@
 // Finds everything that's wrong with a course.
 import ./course { Course }
 import ./decoys
-import ./dog_room { Obstacle, Pinch, Prop }
+import ./dog_room { Culprit, Pinch, Prop }
 import ./dog_room_rule { is_in_the_way }
 import ./geometry { foot, is_gap_under }
 import ./ring { Ring }
@@ -24,7 +24,7 @@ pub type Problem =
   | too_close
   | sign_outside
   | cones_outside
-  | on_top_of(Obstacle)
+  | on_top_of(Culprit)
   | dog_squeezed(Pinch)
   | near_fence
   | decoy_ahead(place: Size)
@@ -52,9 +52,9 @@ spec fn is_dog_looked_after(
   opaque
 
   is_flagged = any problem in problems { problem is :dog_squeezed(_) }
-  is_clear = every obstacle: Obstacle { not is_in_the_way(obstacle, ring, props, place, stop) }
+  is_clear = every culprit: Culprit { not is_in_the_way(culprit, ring, props, place, stop) }
   is_blame_fair = every problem in problems {
-    if problem is :dog_squeezed(pinch) { is_in_the_way(pinch.obstacle, ring, props, place, stop) }
+    if problem is :dog_squeezed(pinch) { is_in_the_way(pinch.culprit, ring, props, place, stop) }
   }
 
   (is_flagged or is_clear) and is_blame_fair
@@ -74,7 +74,7 @@ spec fn is_fence_flagged(ring: Ring, stop: Stop, problems: [Problem]) -> Bool {
   opaque
 
   is_named_for_dog = any problem in problems {
-    problem is :dog_squeezed(pinch) and pinch.obstacle == :fence
+    problem is :dog_squeezed(pinch) and pinch.culprit == :fence
   }
 
   is_too_near = stop.sign.exercise.family != :ends and not keeps_off_the_fence(ring, stop)
@@ -218,7 +218,7 @@ fn problems_at(ring: Ring, stops: [Stop], props: [Prop], place: Size) -> List<Pr
 
   squeeze = dog_room.tightest(ring, props, place, stop)
   if squeeze is some(pinch) { problems.push(:dog_squeezed(pinch)) }
-  if squeeze?.obstacle != :fence and is_near_fence(ring, stop) { problems.push(:near_fence) }
+  if squeeze?.culprit != :fence and is_near_fence(ring, stop) { problems.push(:near_fence) }
 
   for decoy in decoys.after(stops, place) { problems.push(:decoy_ahead(decoy)) }
 
@@ -236,9 +236,9 @@ fn is_near_fence(ring: Ring, stop: Stop) -> Bool {
 }
 
 // Finds something of an earlier sign's that's already where this sign or one of its cones goes.
-fn clash(props: [Prop], place: Size) -> Obstacle? {
-  claim if result is some(obstacle) {
-    any other in props { other.obstacle == obstacle and covers(props, place, other) }
+fn clash(props: [Prop], place: Size) -> Culprit? {
+  claim if result is some(culprit) {
+    any other in props { other.culprit == culprit and covers(props, place, other) }
   } else {
     every other in props { not covers(props, place, other) }
   }
@@ -248,5 +248,5 @@ fn clash(props: [Prop], place: Size) -> Obstacle? {
     other.owner < place and own.any(prop => prop.at.is_nearer_than(footprint, other.at))
   })
 
-  found?.obstacle
+  found?.culprit
 }

@@ -69,17 +69,16 @@ test "signs and cones have to fit in the ring" {
 test "a course that's sound can leave the dog no room once it's mirrored" {
   course = sketch(50, 40, [(:start, 46, 38), (:spiral_left, 46, 30), (:finish, 20, 21)])
   expect found(course) == []
-  expect found(course.mirrored()) is [(1, :dog_squeezed(Pinch { room: 24, obstacle: :fence, .. }))]
+  expect found(course.mirrored()) is [(1, :dog_squeezed(Pinch { room: 24, culprit: :fence, .. }))]
 }
 
 test "the handler's nearness to the fence is listed if the dog's finding names something else" {
   course = sketch(50, 40, [(:start, 10, 35), (:right_turn, 10, 0), (:finish, 30, 0)])
-  expect check(course)[1].problems is [:sign_outside, :dog_squeezed(Pinch { obstacle: :fence, .. })]
+  expect check(course)[1].problems is [:sign_outside, :dog_squeezed(Pinch { culprit: :fence, .. })]
 
   // The dog has 2 ft beside the west fence, but less beside Finish's sign.
   crowded = sketch(50, 40, [(:start, 2, 35), (:sit, 2, 0), (:finish, 4, 13)])
-  expect check(crowded)[1].problems
-    is [:dog_squeezed(Pinch { obstacle: :sign(2), .. }), :near_fence]
+  expect check(crowded)[1].problems is [:dog_squeezed(Pinch { culprit: :sign(2), .. }), :near_fence]
 }
 
 test "a lap that comes back to its first sign puts Finish on top of it, where each is a decoy" {
@@ -98,7 +97,7 @@ test "a sign that stands on a cone names the cone" {
 }
 
 test "only what stops a team is a fault" {
-  pinch = Pinch { at: Point { x: 0, y: 0 }, heading: :north, room: 0, obstacle: :fence }
+  pinch = Pinch { at: Point { x: 0, y: 0 }, heading: :north, room: 0, culprit: :fence }
   faults: List<Problem> = [
     :off_course,
     :faces_away,

@@ -15,25 +15,25 @@ pub const swing = 2 * foot
 // The team also takes up this much ahead of the handler, behind them and on their right.
 const body = 1 * foot
 
-// A sign or a cone is known by the place of its sign in the course.
-pub type Obstacle = fence | sign(Size) | cone(Size)
+// What takes the dog's room. A sign or a cone is known by the place of its sign in the course.
+pub type Culprit = fence | sign(Size) | cone(Size)
 
 // Something that stands on the floor, and the place of the sign that it belongs to.
-pub data Prop { at: Point, owner: Size, obstacle: Obstacle }
+pub data Prop { at: Point, owner: Size, culprit: Culprit }
 
 // A straight part of the handler's walk. One moment of a turn is a stretch with no length.
 pub data Stretch { from: Point, to: Point, heading: Heading }
 
 // Where the handler is when there's only `room` for the dog.
-pub data Pinch { at: Point, heading: Heading, room: Int, obstacle: Obstacle }
+pub data Pinch { at: Point, heading: Heading, room: Int, culprit: Culprit }
 
 pub fn props(stops: [Stop]) -> List<Prop> {
   claim every prop: Prop { result.has(prop) == is_on_the_floor(prop, stops) }
 
   var all = List<Prop>()
   for owner, stop in stops {
-    all.push(Prop { at: stop.stand(), owner, obstacle: :sign(owner) })
-    for at in stop.cones() { all.push(Prop { at, owner, obstacle: :cone(owner) }) }
+    all.push(Prop { at: stop.stand(), owner, culprit: :sign(owner) })
+    for at in stop.cones() { all.push(Prop { at, owner, culprit: :cone(owner) }) }
   }
 
   all
@@ -141,28 +141,28 @@ fn lap(stop: Stop, is_clockwise: Bool) -> List<Stretch> {
 // The tightest spot on the way to a sign or at it, or none if the dog has room throughout.
 pub fn tightest(ring: Ring, props: [Prop], place: Size, stop: Stop) -> Pinch? {
   claim if result is some(pinch) {
-    is_in_the_way(pinch.obstacle, ring, props, place, stop)
+    is_in_the_way(pinch.culprit, ring, props, place, stop)
   } else {
-    every obstacle: Obstacle { not is_in_the_way(obstacle, ring, props, place, stop) }
+    every culprit: Culprit { not is_in_the_way(culprit, ring, props, place, stop) }
   }
 
   all_pinches(ring, props, place, stop).min_by(pinch => pinch.room)
 }
 
-pub spec fn blames(pinches: [Pinch], obstacle: Obstacle) -> Bool {
-  any pinch in pinches { pinch.obstacle == obstacle }
+pub spec fn blames(pinches: [Pinch], culprit: Culprit) -> Bool {
+  any pinch in pinches { pinch.culprit == culprit }
 }
 
 pub fn all_pinches(ring: Ring, props: [Prop], place: Size, stop: Stop) -> List<Pinch> {
-  claim every obstacle: Obstacle {
-    blames(result, obstacle) == is_in_the_way(obstacle, ring, props, place, stop)
+  claim every culprit: Culprit {
+    blames(result, culprit) == is_in_the_way(culprit, ring, props, place, stop)
   }
 
   on_the_way = pinches_along(ring, props, approach(stop))
   at_the_sign = pinches_along_each(ring, props, workings(stop))
 
   // Passing close to its own cones is the whole point of an exercise that has them.
-  on_the_way + at_the_sign.filter(pinch => pinch.obstacle != :cone(place))
+  on_the_way + at_the_sign.filter(pinch => pinch.culprit != :cone(place))
 }
 
 // Whether any of these is in the team's lane, on the way to a sign or at it.
@@ -172,9 +172,8 @@ pub fn passes_any(props: [Prop], stop: Stop) -> Bool {
 }
 
 fn pinches_along_each(ring: Ring, props: [Prop], stretches: [Stretch]) -> List<Pinch> {
-  claim every obstacle: Obstacle {
-    blames(result, obstacle)
-      == any stretch in stretches { squeezes(obstacle, ring, props, stretch) }
+  claim every culprit: Culprit {
+    blames(result, culprit) == any stretch in stretches { squeezes(culprit, ring, props, stretch) }
   }
 
   var pinches = List<Pinch>()
@@ -184,8 +183,8 @@ fn pinches_along_each(ring: Ring, props: [Prop], stretches: [Stretch]) -> List<P
 }
 
 fn pinches_along(ring: Ring, props: [Prop], stretch: Stretch) -> List<Pinch> {
-  claim every obstacle: Obstacle {
-    blames(result, obstacle) == squeezes(obstacle, ring, props, stretch)
+  claim every culprit: Culprit {
+    blames(result, culprit) == squeezes(culprit, ring, props, stretch)
   }
 
   var pinches = pinches_at_props(props, stretch)
@@ -195,9 +194,9 @@ fn pinches_along(ring: Ring, props: [Prop], stretch: Stretch) -> List<Pinch> {
 }
 
 fn pinches_at_props(props: [Prop], stretch: Stretch) -> List<Pinch> {
-  claim every obstacle: Obstacle {
-    blames(result, obstacle)
-      == any prop in props { prop.obstacle == obstacle and is_in_lane(prop.at, stretch) }
+  claim every culprit: Culprit {
+    blames(result, culprit)
+      == any prop in props { prop.culprit == culprit and is_in_lane(prop.at, stretch) }
   }
 
   area = surroundings(stretch)
@@ -229,7 +228,7 @@ fn surroundings(stretch: Stretch) -> Area {
 
 fn pinch_at_fence(ring: Ring, at: Point, stretch: Stretch) -> Pinch? {
   claim (result is none) == fits(ring, at, stretch)
-  claim if result is some(pinch) { pinch.obstacle == :fence }
+  claim if result is some(pinch) { pinch.culprit == :fence }
 
   // Only on a diagonal can a drift swing the dog nearer to a fence on its side.
   (from, to, heading) = (stretch.from, stretch.to, stretch.heading)
@@ -239,12 +238,12 @@ fn pinch_at_fence(ring: Ring, at: Point, stretch: Stretch) -> Pinch? {
     ring.distance_toward(at, to.y - from.y, from.x - to.x)
   }
 
-  if room < needed { Pinch { at, heading, room, obstacle: :fence } } else { none }
+  if room < needed { Pinch { at, heading, room, culprit: :fence } } else { none }
 }
 
 fn pinch_at_prop(prop: Prop, stretch: Stretch) -> Pinch? {
   claim (result is not none) == is_in_lane(prop.at, stretch)
-  claim if result is some(pinch) { pinch.obstacle == prop.obstacle }
+  claim if result is some(pinch) { pinch.culprit == prop.culprit }
   claim if result is some(pinch) {
     every inches in 1..=36 {
       (0 <= pinch.room < inches) == is_room_under(inches, prop.at, stretch)
@@ -264,7 +263,7 @@ fn pinch_at_prop(prop: Prop, stretch: Stretch) -> Pinch? {
   passing = seen.ahead.clamp(0, end.ahead)
   drifted = if end.ahead == 0 { 0 } else { end.left * passing / end.ahead }
   at = stretch.from.moved(heading, passing).moved(heading.left(), drifted)
-  Pinch { at, heading, room: max(room, 0), obstacle: prop.obstacle }
+  Pinch { at, heading, room: max(room, 0), culprit: prop.culprit }
 }
 
 // How far a point is to the handler's left as they pass it, or at the nearer end if they never do.

@@ -4,10 +4,10 @@ import ./sketch { feet, sketch }
 import ./trail { Dot }
 
 // The room that's left at the tightest spot for one sign, and what takes the rest.
-fn squeeze(course: Course, place: Size) -> (Int, Obstacle)? {
+fn squeeze(course: Course, place: Size) -> (Int, Culprit)? {
   stops = route.follow(course)
   pinch = try tightest(course.ring, props(stops), place, stops[place])
-  (pinch.room, pinch.obstacle)
+  (pinch.room, pinch.culprit)
 }
 
 fn northward(east: Int) -> Course { sketch(50, 40, [(:start, east, 35), (:finish, east, 5)]) }
@@ -78,7 +78,7 @@ test "a leg that crosses a line of cones has to leave the dog room between them"
 
 test "the dog needs room between a sign's spot and its first cone" {
   stops = route.follow(sketch(50, 60, [(:start, 20, 56), (:weave_once, 20, 48), (:finish, 20, 5)]))
-  stray = Prop { at: Point { x: 222, y: 552 }, owner: 2, obstacle: :sign(2) }
+  stray = Prop { at: Point { x: 222, y: 552 }, owner: 2, culprit: :sign(2) }
   pinch = tightest(Ring { width: 600, length: 720 }, [stray], 1, stops[1])
   expect pinch?.room == 18
 }
@@ -89,11 +89,11 @@ test "a sign that stands anywhere among the cones is in the way" {
   stray = Prop {
     at: Point { x: 240 + each(-24, -12, 0, 12, 24), y: 396 },
     owner: 2,
-    obstacle: :sign(2),
+    culprit: :sign(2),
   }
 
   pinch = tightest(Ring { width: 600, length: 720 }, [stray], 1, stops[1])
-  expect pinch?.obstacle == :sign(2)
+  expect pinch?.culprit == :sign(2)
 }
 
 test "a Bear Right's sign is in the way of a walk that drifts toward it" {
@@ -123,31 +123,31 @@ test "every exercise is laid out to leave the dog room, on every heading" {
 
 test "the walk out of a spiral is measured against its cones" {
   stops = route.follow(in_the_open(:spiral_right, :north))
-  cone = Prop { at: stops[1].exit().moved(:north, 35), owner: 1, obstacle: :cone(1) }
+  cone = Prop { at: stops[1].exit().moved(:north, 35), owner: 1, culprit: :cone(1) }
   expect tightest(Ring { width: 1200, length: 1200 }, [cone], 2, stops[2])?.room == 35
 }
 
 test "of several things in the way, the nearest is the one that's named" {
   stops = route.follow(northward(2))
   strays = [(18, 300), (6, 200), (12, 100)].map(((room, y)) => {
-    Prop { at: Point { x: 24 - room, y }, owner: room, obstacle: :sign(room) }
+    Prop { at: Point { x: 24 - room, y }, owner: room, culprit: :sign(room) }
   })
 
   expect tightest(Ring { width: 600, length: 480 }, strays, 1, stops[1])
-    == Pinch { at: Point { x: 24, y: 200 }, heading: :north, room: 6, obstacle: :sign(6) }
+    == Pinch { at: Point { x: 24, y: 200 }, heading: :north, room: 6, culprit: :sign(6) }
 }
 
 test "a squeeze is marked where a drifting handler really is" {
   course = sketch(50, 40, [(:start, 20, 35), (:finish, 18, 15)])
-  stray = Prop { at: feet(17, 25), owner: 9, obstacle: :sign(9) }
+  stray = Prop { at: feet(17, 25), owner: 9, culprit: :sign(9) }
   expect tightest(course.ring, [stray], 1, route.follow(course)[1])
-    == Pinch { at: feet(19, 25), heading: :north, room: 24, obstacle: :sign(9) }
+    == Pinch { at: feet(19, 25), heading: :north, room: 24, culprit: :sign(9) }
 }
 
 // Whether a stray sign at this place would be flagged, on the way to a stop or at it.
 fn is_flagged(stops: [Stop], place: Size, dot: Dot) -> Bool {
   at = Point { x: dot.x.round().to_int_clamped(), y: dot.y.round().to_int_clamped() }
-  stray = Prop { at, owner: 9, obstacle: :sign(9) }
+  stray = Prop { at, owner: 9, culprit: :sign(9) }
   tightest(Ring { width: 1200, length: 1200 }, [stray], place, stops[place]) is not none
 }
 

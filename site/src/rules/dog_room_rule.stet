@@ -1,14 +1,14 @@
 // What it means for something to be in the dog's way. dog_room.stet is proved to follow this. The
 // distances are written out in inches, so that a slip in one of its constants breaks the proof.
-import ./dog_room { Obstacle, Prop, Stretch, approach, workings }
+import ./dog_room { Culprit, Prop, Stretch, approach, workings }
 import ./geometry { Heading, Point, inches_along, is_gap_under, is_height_under }
 import ./ring { Ring, is_open_for }
 import ./route { Stop }
 
-// Whether this obstacle takes some of the dog's room, on the way to a sign or at it. An exercise's
+// Whether this culprit takes some of the dog's room, on the way to a sign or at it. An exercise's
 // own cones don't count while it's being done.
 pub spec fn is_in_the_way(
-  obstacle: Obstacle,
+  culprit: Culprit,
   ring: Ring,
   props: [Prop],
   place: Size,
@@ -16,16 +16,15 @@ pub spec fn is_in_the_way(
 ) -> Bool {
   opaque
 
-  is_in_the_exercise = any stretch in workings(stop) { squeezes(obstacle, ring, props, stretch) }
-  squeezes(obstacle, ring, props, approach(stop))
-    or (is_in_the_exercise and obstacle != :cone(place))
+  is_in_the_exercise = any stretch in workings(stop) { squeezes(culprit, ring, props, stretch) }
+  squeezes(culprit, ring, props, approach(stop)) or (is_in_the_exercise and culprit != :cone(place))
 }
 
-pub spec fn squeezes(obstacle: Obstacle, ring: Ring, props: [Prop], stretch: Stretch) -> Bool {
+pub spec fn squeezes(culprit: Culprit, ring: Ring, props: [Prop], stretch: Stretch) -> Bool {
   opaque
 
-  (obstacle == :fence and not clears_the_fence(ring, stretch))
-    or any prop in props { prop.obstacle == obstacle and is_in_lane(prop.at, stretch) }
+  (culprit == :fence and not clears_the_fence(ring, stretch))
+    or any prop in props { prop.culprit == culprit and is_in_lane(prop.at, stretch) }
 }
 
 // The team's lane runs from 1 ft on the handler's right to 3 ft on their left, and 1 ft beyond
@@ -84,6 +83,6 @@ pub spec fn fits(ring: Ring, at: Point, stretch: Stretch) -> Bool {
 // Whether this is one of the course's signs or cones, where it really stands.
 pub spec fn is_on_the_floor(prop: Prop, stops: [Stop]) -> Bool {
   stop = stops.get(prop.owner) else return false
-  (prop.obstacle == :sign(prop.owner) and prop.at == stop.stand())
-    or (prop.obstacle == :cone(prop.owner) and stop.cones().has(prop.at))
+  (prop.culprit == :sign(prop.owner) and prop.at == stop.stand())
+    or (prop.culprit == :cone(prop.owner) and stop.cones().has(prop.at))
 }

@@ -1,7 +1,7 @@
 // The changes that would mend a problem in one step.
 import ./checks { Problem, fault_count }
 import ./course { Course, differs_only_at, keeps_every_number }
-import ./dog_room { Obstacle, Pinch }
+import ./dog_room { Culprit, Pinch }
 import ./dog_room_rule
 import ./exercise { Exercise }
 import ./geometry { Heading, Point, foot }
@@ -16,11 +16,11 @@ pub type Remedy =
   | swap_last(Exercise)  // Gives the sign before this one another exercise.
   | move_aside(place: Size, to: Point)
 
-spec fn squeezes_at(course: Course, place: Size, obstacle: Obstacle) -> Bool {
+spec fn squeezes_at(course: Course, place: Size, culprit: Culprit) -> Bool {
   stops = follow(course)
   place < stops.size
     and dog_room_rule.is_in_the_way(
-      obstacle,
+      culprit,
       course.ring,
       dog_room.props(stops),
       place,
@@ -28,12 +28,12 @@ spec fn squeezes_at(course: Course, place: Size, obstacle: Obstacle) -> Bool {
     )
 }
 
-// The obstacle is out of the dog's way at this sign, nothing else has come into it, and the course
+// The culprit is out of the dog's way at this sign, nothing else has come into it, and the course
 // still leads everywhere that it did.
-spec fn has_made_room(before: Course, after: Course, place: Size, obstacle: Obstacle) -> Bool {
+spec fn has_made_room(before: Course, after: Course, place: Size, culprit: Culprit) -> Bool {
   opaque
 
-  is_nothing_new = every other: Obstacle {
+  is_nothing_new = every other: Culprit {
     if squeezes_at(after, place, other) { squeezes_at(before, place, other) }
   }
 
@@ -42,7 +42,7 @@ spec fn has_made_room(before: Course, after: Course, place: Size, obstacle: Obst
   }
 
   place < after.signs.size
-    and not squeezes_at(after, place, obstacle)
+    and not squeezes_at(after, place, culprit)
     and is_nothing_new
     and is_still_on_course
 }
@@ -54,7 +54,7 @@ pub spec fn is_mended(before: Course, after: Course, place: Size, problem: Probl
   match problem {
     :faces_away | :at_an_angle => stop.sign.facing == stop.arrival.opposite()
     :off_course => stop.is_on_course
-    :dog_squeezed(pinch) => has_made_room(before, after, place, pinch.obstacle)
+    :dog_squeezed(pinch) => has_made_room(before, after, place, pinch.culprit)
     else => false
   }
 }
@@ -128,11 +128,11 @@ fn Remedy.tried(self, course: Course, place: Size) -> Course {
 fn way_to_make_room(course: Course, place: Size, pinch: Pinch) -> Remedy? {
   claim if result is some(way) {
     after = way.tried(course, place)
-    has_made_room(course, after, place, pinch.obstacle) and added_faults(course, after) <= 0
+    has_made_room(course, after, place, pinch.culprit) and added_faults(course, after) <= 0
   }
 
   lacking = dog_room.needed - pinch.room
-  mover = match pinch.obstacle {
+  mover = match pinch.culprit {
     :fence => place
     :sign(other) | :cone(other) => other
   }
@@ -149,12 +149,12 @@ fn way_to_make_room(course: Course, place: Size, pinch: Pinch) -> Remedy? {
   moves = leftward.map(inches => Remedy.move_aside(mover, at.moved(pinch.heading.left(), inches)))
   moves.first_where(remedy => {
     trial = remedy.tried(course, place)
-    makes_room(course, trial, place, pinch.obstacle) and added_faults(course, trial) <= 0
+    makes_room(course, trial, place, pinch.culprit) and added_faults(course, trial) <= 0
   })
 }
 
-fn makes_room(before: Course, after: Course, place: Size, obstacle: Obstacle) -> Bool {
-  claim if result { has_made_room(before, after, place, obstacle) }
+fn makes_room(before: Course, after: Course, place: Size, culprit: Culprit) -> Bool {
+  claim if result { has_made_room(before, after, place, culprit) }
 
   (old_stops, stops) = (follow(before), follow(after))
   for i, stop in stops {
@@ -164,10 +164,10 @@ fn makes_room(before: Course, after: Course, place: Size, obstacle: Obstacle) ->
   // This looks at every squeeze, since the tightest could hide the one that's being mended.
   left = dog_room.all_pinches(after.ring, dog_room.props(stops), place, stops[place])
   if left.is_empty() { return true }
-  if left.any(pinch => pinch.obstacle == obstacle) { return false }
+  if left.any(pinch => pinch.culprit == culprit) { return false }
 
   had = dog_room.all_pinches(before.ring, dog_room.props(old_stops), place, old_stops[place])
-  left.all(pinch => had.any(earlier => earlier.obstacle == pinch.obstacle))
+  left.all(pinch => had.any(earlier => earlier.culprit == pinch.culprit))
 }
 
 pub fn Remedy.apply(self, edit course: Course, place: Size) {
@@ -197,7 +197,7 @@ pub fn Remedy.apply(self, edit course: Course, place: Size) {
 spec fn is_same_trouble(a: Problem, b: Problem) -> Bool {
   match a {
     :faces_away | :at_an_angle => b is :faces_away | :at_an_angle
-    :dog_squeezed(pinch) => b is :dog_squeezed(other) and other.obstacle == pinch.obstacle
+    :dog_squeezed(pinch) => b is :dog_squeezed(other) and other.culprit == pinch.culprit
     else => a == b
   }
 }

@@ -1,20 +1,20 @@
 import random
-import ./dog_room { Obstacle }
+import ./dog_room { Culprit }
 import ./helpers { faults, random_course }
 import ./ring { Ring }
 import ./sketch { feet, sketch }
 
-// The checks name only the tightest squeeze, so this measures against one obstacle by itself. A
+// The checks name only the tightest squeeze, so this measures against one culprit by itself. A
 // sign or a cone is tried in the middle of a large ring, where no fence can hide it.
-fn is_squeezed_by(course: Course, place: Size, obstacle: Obstacle) -> Bool {
+fn is_squeezed_by(course: Course, place: Size, culprit: Culprit) -> Bool {
   var trial = copy course
-  if obstacle != :fence {
+  if culprit != :fence {
     trial.resize(Ring { width: 1800, length: 1800 })
     for i, sign in course.signs { trial.move(i, sign.at.moved(:east, 600).moved(:south, 600)) }
   }
 
   stops = follow(trial)
-  props = dog_room.props(stops).filter(prop => prop.obstacle == obstacle)
+  props = dog_room.props(stops).filter(prop => prop.culprit == culprit)
   dog_room.tightest(trial.ring, props, place, stops[place]) is not none
 }
 
@@ -26,10 +26,10 @@ fn clears(course: Course, place: Size, problem: Problem, remedy: Remedy) -> Bool
     :faces_away | :at_an_angle => not left.has(:faces_away) and not left.has(:at_an_angle)
     :dog_squeezed(pinch) => {
       has_new_squeeze = left.any(it => {
-        it is :dog_squeezed(other) and not is_squeezed_by(course, place, other.obstacle)
+        it is :dog_squeezed(other) and not is_squeezed_by(course, place, other.culprit)
       })
 
-      not is_squeezed_by(after, place, pinch.obstacle) and not has_new_squeeze
+      not is_squeezed_by(after, place, pinch.culprit) and not has_new_squeeze
     }
     else => not left.has(problem)
   }
@@ -89,9 +89,9 @@ test "a way back on course is offered exactly when it works and leaves no more f
 }
 
 // What the squeeze at this sign is blamed on, and the remedies for it.
-fn for_squeeze(course: Course, place: Size) -> (Obstacle, List<Remedy>)? {
+fn for_squeeze(course: Course, place: Size) -> (Culprit, List<Remedy>)? {
   for problem in checks.check(course)[place].problems {
-    if problem is :dog_squeezed(pinch) { return (pinch.obstacle, offered(course, place, problem)) }
+    if problem is :dog_squeezed(pinch) { return (pinch.culprit, offered(course, place, problem)) }
   }
 
   none

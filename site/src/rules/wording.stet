@@ -1,6 +1,6 @@
 // Puts the checks' findings into an instructor's words.
 import ./checks { Problem, Verdict }
-import ./dog_room { Obstacle, Pinch }
+import ./dog_room { Culprit, Pinch }
 import ./remedies { Remedy }
 import ./units { Units }
 
@@ -30,7 +30,7 @@ pub fn explain(verdicts: [Verdict], place: Size, problem: Problem, units: Units)
     }
     :sign_outside => "The sign would stand outside the ring."
     :cones_outside => "Its cones run out of the ring."
-    :on_top_of(other) => "It's on top of {obstacle_name(verdicts, other)}."
+    :on_top_of(other) => "It's on top of {culprit_name(verdicts, other)}."
     :dog_squeezed(pinch) => squeezed(verdicts, pinch, units)
     :near_fence => "The handler passes within {units.show(checks.fence_room)} of the fence."
     :decoy_ahead(decoy) => {
@@ -55,14 +55,14 @@ fn missed(verdicts: [Verdict], place: Size, units: Units) -> Text {
 }
 
 fn squeezed(verdicts: [Verdict], pinch: Pinch, units: Units) -> Text {
-  obstacle = obstacle_name(verdicts, pinch.obstacle)
-  if pinch.room == 0 { return "The team runs into {obstacle}." }
+  culprit = culprit_name(verdicts, pinch.culprit)
+  if pinch.room == 0 { return "The team runs into {culprit}." }
   (room, needed) = (units.show(pinch.room), units.show(dog_room.needed))
-  "The dog has only {room} beside {obstacle}, and needs {needed}."
+  "The dog has only {room} beside {culprit}, and needs {needed}."
 }
 
-fn obstacle_name(verdicts: [Verdict], obstacle: Obstacle) -> Text {
-  match obstacle {
+fn culprit_name(verdicts: [Verdict], culprit: Culprit) -> Text {
+  match culprit {
     :fence => "the fence"
     :sign(place) => name(verdicts, place)
     :cone(place) => "a cone of {name(verdicts, place)}"

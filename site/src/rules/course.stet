@@ -2,6 +2,7 @@
 import json { Json }
 import ./exercise { Exercise }
 import ./geometry { Heading, Point, foot }
+import ./obstacle { Obstacle, most_obstacles }
 import ./ring { Ring }
 
 // This is over twice what a trial uses. It keeps the checks quick enough to run during a drag.
@@ -26,7 +27,12 @@ pub fn Sign.mirrored(self, ring_width: Int) -> Sign {
 
 // A sign's number is its place in `signs`. It's stored nowhere else, so there's no way to leave a
 // gap. Start is at place 0 and Finish is last, and neither shows a number.
-pub type Course { pub name: Text, pub readonly ring: Ring, pub readonly signs: List<Sign> }
+pub type Course {
+  pub name: Text,
+  pub readonly ring: Ring,
+  pub readonly signs: List<Sign>,
+  pub readonly obstacles: List<Obstacle> = [],
+}
   claim 2 <= @signs.size <= most_signs + 2
   claim @signs[0].exercise == :start and @signs[@signs.size - 1].exercise == :finish
   claim every number in 1..@signs.size - 1 { @signs[number].exercise.family != :ends }
@@ -34,6 +40,12 @@ pub type Course { pub name: Text, pub readonly ring: Ring, pub readonly signs: L
   // allow(slow-guard): The first claim limits how many signs there are.
   claim every later in 0..@signs.size {
     every earlier in 0..later { @signs[earlier].id != @signs[later].id }
+  }
+  claim @obstacles.size <= most_obstacles
+  claim every obstacle in @obstacles { obstacle.fits(@ring) }
+  // allow(slow-guard): There are only so many obstacles too.
+  claim every later in 0..@obstacles.size {
+    every earlier in 0..later { @obstacles[earlier].id != @obstacles[later].id }
   }
 
 pub Course is Json
@@ -64,8 +76,8 @@ pub fn Course.place_of(self, id: Int) -> Size? {
   @signs.find_where(sign => sign.id == id)
 }
 
-spec fn has_same_name_and_ring(after: Course, before: Course) -> Bool {
-  after.name == before.name and after.ring == before.ring
+spec fn has_same_name_and_hall(after: Course, before: Course) -> Bool {
+  after.name == before.name and after.ring == before.ring and after.obstacles == before.obstacles
 }
 
 pub spec fn keeps_every_number(after: Course, before: Course) -> Bool {
@@ -75,7 +87,7 @@ pub spec fn keeps_every_number(after: Course, before: Course) -> Bool {
 
 // Every sign has the number that it had, and all but one are just as they were.
 pub spec fn differs_only_at(after: Course, before: Course, place: Size) -> Bool {
-  has_same_name_and_ring(after, before)
+  has_same_name_and_hall(after, before)
     and keeps_every_number(after, before)
     and every other, sign in before.signs { other == place or after.signs[other] == sign }
 }
@@ -96,7 +108,7 @@ pub fn Course.insert(edit self, number: Size, exercise: Exercise, at: Point, fac
 
   // The earlier signs keep their numbers, and each later one goes up by one.
   claim @signs == (old @signs)[..number] + [@signs[number]] + (old @signs)[number..]
-  claim has_same_name_and_ring(self, old self)
+  claim has_same_name_and_hall(self, old self)
 
   sign = Sign { id: @unused_id(), exercise, at: @ring.nearest_inside(at), facing }
   @signs.insert(number, sign)
@@ -105,7 +117,7 @@ pub fn Course.insert(edit self, number: Size, exercise: Exercise, at: Point, fac
 pub fn Course.remove(edit self, number: Size) {
   require @is_numbered(number)
   claim @signs == (old @signs)[..number] + (old @signs)[number + 1..]
-  claim has_same_name_and_ring(self, old self)
+  claim has_same_name_and_hall(self, old self)
 
   _ = @signs.remove(number)
 }
@@ -115,7 +127,7 @@ pub fn Course.renumber(edit self, from: Size, to: Size) {
   require @is_numbered(from) and @is_numbered(to)
   claim @signs[to] == (old @signs)[from]
   claim @signs[..to] + @signs[to + 1..] == (old @signs)[..from] + (old @signs)[from + 1..]
-  claim has_same_name_and_ring(self, old self)
+  claim has_same_name_and_hall(self, old self)
 
   sign = @signs.remove(from)
   @signs.insert(to, sign)
@@ -150,8 +162,10 @@ pub fn Course.count_outside(self, ring: Ring) -> Size {
   @signs.count(sign => not ring.holds(sign.at))
 }
 
-// A sign that a smaller ring would leave outside is brought in to the fence.
+// A sign that a smaller ring would leave outside is brought in to the fence. No obstacle can be.
 pub fn Course.resize(edit self, ring: Ring) {
+  require every obstacle in @obstacles { obstacle.fits(ring) }
+  claim @obstacles == old @obstacles
   claim @ring == ring and @name == old @name and @signs.size == old @signs.size
   claim every place, sign in old @signs {
     @signs[place] == Sign { ..sign, at: ring.nearest_inside(sign.at) }
@@ -165,14 +179,70 @@ pub fn Course.resize(edit self, ring: Ring) {
   @ring = ring
 }
 
-// Flips the course from west to east.
+// Flips the course from west to east. The obstacles belong to the hall, and stay where they are.
 pub fn Course.mirrored(self) -> Course {
-  claim has_same_name_and_ring(result, self) and result.signs.size == @signs.size
+  claim has_same_name_and_hall(result, self) and result.signs.size == @signs.size
   claim every place, sign in @signs { result.signs[place] == sign.mirrored(@ring.width) }
 
-  Course { ..self, signs: @signs.map(sign => sign.mirrored(@ring.width)) }
+  Course { ..copy self, signs: @signs.map(sign => sign.mirrored(@ring.width)) }
 }
 
 pub proof fn mirroring_twice_changes_nothing(course: Course) {
   claim course.mirrored().mirrored().signs == course.signs
+}
+
+pub fn Course.has_most_obstacles(self) -> Bool { @obstacles.size == most_obstacles }
+
+pub fn Course.obstacle_index(self, id: Int) -> Size? {
+  claim every index, obstacle in @obstacles { (obstacle.id == id) == (result == index) }
+  claim if result is some(index) { index < @obstacles.size }
+
+  @obstacles.find_where(obstacle => obstacle.id == id)
+}
+
+spec fn differs_only_in_obstacles(after: Course, before: Course) -> Bool {
+  after.name == before.name and after.ring == before.ring and after.signs == before.signs
+}
+
+// It goes last, and gets an id of its own.
+pub fn Course.add_obstacle(edit self, obstacle: Obstacle) {
+  require obstacle.fits(@ring) and not @has_most_obstacles()
+  spec last = old @obstacles.size
+  claim @obstacles == old @obstacles + [@obstacles[last]]
+  claim @obstacles[last] == Obstacle { ..obstacle, id: @obstacles[last].id }
+  claim differs_only_in_obstacles(self, old self)
+
+  var id = 0
+  while @obstacles.any(other => other.id == id) { id += 1 }
+  @obstacles.push(Obstacle { ..obstacle, id })
+}
+
+// It takes over the id of the one that was there.
+pub fn Course.replace_obstacle(edit self, index: Size, obstacle: Obstacle) {
+  require obstacle.fits(@ring)
+  spec was = old @obstacles
+  claim @obstacles == was.with_item_at(index, Obstacle { ..obstacle, id: was[index].id })
+  claim differs_only_in_obstacles(self, old self)
+
+  @obstacles[index] = Obstacle { ..obstacle, id: @obstacles[index].id }
+}
+
+// Moves an obstacle's north-west corner as near to this point as the fence allows.
+pub fn Course.move_obstacle(edit self, index: Size, to: Point) {
+  spec was = (old @obstacles)[index]
+  claim @obstacles
+    == (old @obstacles).with_item_at(index, Obstacle { ..was, at: @obstacles[index].at })
+  claim @obstacles[index].at.x == max(0, min(to.x, @ring.width - was.width))
+  claim @obstacles[index].at.y == max(0, min(to.y, @ring.length - was.length))
+  claim differs_only_in_obstacles(self, old self)
+
+  (east, south) = (@ring.width - @obstacles[index].width, @ring.length - @obstacles[index].length)
+  @obstacles[index].at = Point { x: to.x.clamp(0, east), y: to.y.clamp(0, south) }
+}
+
+pub fn Course.remove_obstacle(edit self, index: Size) {
+  claim @obstacles == (old @obstacles).without(index)
+  claim differs_only_in_obstacles(self, old self)
+
+  _ = @obstacles.remove(index)
 }

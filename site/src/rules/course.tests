@@ -1,3 +1,5 @@
+import ./helpers { among, block, pillar }
+
 const hall = Ring { width: 600, length: 480 }
 
 fn three_halts() -> Course {
@@ -56,4 +58,56 @@ test "a course that the first version saved still reads the same" {
     \{"id":1,"exercise":"finish","at":\{"x":48,"y":48},"facing":"south"}]}
     """
   expect json.try_decode<Course>(saved) == three_halts()
+}
+
+fn furnished() -> Course {
+  among(three_halts(), [pillar(10, 20), block("Chairs", 44, 37, width: 6, length: 3)])
+}
+
+test "an obstacle stops at the fence, and keeps its size" {
+  (to, stop) = each(((-5, 470), (0, 456)), ((577, -1), (576, 0)), ((575, 1), (575, 1)))
+  var course = furnished()
+  course.move_obstacle(0, Point { x: to.0, y: to.1 })
+  expect course.obstacles[0] == Obstacle { ..pillar(0, 0), at: Point { x: stop.0, y: stop.1 } }
+}
+
+test "an obstacle keeps its id while others come and go" {
+  var course = furnished()
+  course.remove_obstacle(0)
+  course.add_obstacle(pillar(1, 1))
+  course.replace_obstacle(0, block("Table", 5, 5))
+  expect course.obstacles.map(it => (it.id, it.name)) == [(1, "Table"), (0, "Pillar")]
+}
+
+test "a mirror and a change of size leave the obstacles where they are" {
+  var course = furnished().mirrored()
+  course.resize(Ring { width: 700, length: 480 })
+  expect course.obstacles == furnished().obstacles
+}
+
+test "saved obstacles read back, unless they've been edited to break a rule" {
+  saved = json.encode(furnished())
+  expect json.try_decode<Course>(saved) == furnished()
+
+  (good, bad) = each(
+    (`"x":528`, `"x":529`),
+    (`"y":444`, `"y":445`),
+    (`"x":120`, `"x":-1`),
+    (`"x":120`, `"x":9007199254740991`),
+    (`"width":24`, `"width":5`),
+    (`"length":24`, `"length":5`),
+    (`"Pillar"`, `""`),
+    (`"Pillar"`, `" "`),
+    (`"Pillar"`, `"The pillar by the bar"`),
+    (`"id":1,"name"`, `"id":0,"name"`),
+  )
+  expect json.try_decode<Course>(saved.replace(good, bad)) is none
+}
+
+test "a saved course may have twelve obstacles, but not thirteen" {
+  saved = json.encode(among(three_halts(), List.filled(12, pillar(1, 1))))
+  expect json.try_decode<Course>(saved)?.obstacles.size == 12
+
+  extra = `{"id":12,"name":"Post","at":{"x":0,"y":0},"width":6,"length":6},`
+  expect json.try_decode<Course>(saved.replace(`"obstacles":[`, `"obstacles":[` + extra)) is none
 }

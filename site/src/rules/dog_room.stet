@@ -1,4 +1,5 @@
 // Measures the room on the handler's left, where the dog walks.
+import ./area { Area }
 import ./dog_room_rule { fits, is_in_lane, is_in_the_way, is_on_the_floor, is_room_under, squeezes }
 import ./geometry { Heading, Point, foot, height, inches_along }
 import ./ring { Ring }
@@ -202,11 +203,6 @@ fn pinches_at_props(props: [Prop], stretch: Stretch) -> List<Pinch> {
   area = surroundings(stretch)
   props.filter_map(prop => if area.holds(prop.at) { pinch_at_prop(prop, stretch) } else { none })
 }
-
-// A rectangle that's square to the fences.
-data Area { west: Int, east: Int, north: Int, south: Int }
-
-fn Area.holds(self, at: Point) -> Bool { @west <= at.x <= @east and @north <= at.y <= @south }
 
 // The team's whole lane is inside this. Most props aren't, and that's much quicker to see.
 fn surroundings(stretch: Stretch) -> Area {

@@ -1,9 +1,10 @@
-// Random courses and a count of faults, which the rules' tests share.
+// Courses, obstacles and a count of faults, which the rules' tests share.
 import random
 import ./checks
 import ./course { Course }
 import ./exercise { Exercise }
 import ./geometry { Heading, Point, foot }
+import ./obstacle { Obstacle }
 import ./placing
 import ./ring { Ring }
 import ./route { follow }
@@ -39,4 +40,17 @@ fn anywhere(edit rng: random.Rng, ring: Ring) -> Point {
 
 pub fn faults(course: Course) -> Int {
   checks.check(course).flat_map(verdict => verdict.problems).count(problem => problem.is_fault())
+}
+
+// An obstacle whose place and sides are given in feet.
+pub fn block(name: Str, east: Int, south: Int, width: Int = 2, length: Int = 2) -> Obstacle {
+  Obstacle { id: 0, name, at: feet(east, south), width: width * foot, length: length * foot }
+}
+
+pub fn pillar(east: Int, south: Int) -> Obstacle { block("Pillar", east, south) }
+
+pub fn among(take course: Course, obstacles: [Obstacle]) -> Course {
+  for obstacle in obstacles { course.add_obstacle(obstacle) }
+
+  course
 }

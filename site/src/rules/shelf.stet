@@ -31,6 +31,7 @@ pub fn Shelf.save_edit(edit self, before: Course, after: Course) -> Bool {
 pub fn Shelf.add(edit self, take course: Course) {
   claim @open == old @courses.size and @courses == old @courses + [@courses[@open]]
   claim @courses[@open].signs == old course.signs and @courses[@open].ring == old course.ring
+  claim @courses[@open].obstacles == old course.obstacles
   claim every other in old @courses { other.name != @courses[@open].name }
 
   wanted = copy course.name

@@ -28,3 +28,9 @@ pub fn number_at(tab: BrowserTab, east: Int, south: Int) -> Text? {
 pub fn point_to(tab: BrowserTab, east: Int, south: Int) {
   tab.point_at(css(".plan"), F64(east * 12), F64(south * 12))
 }
+
+// The open course, as it's saved in the browser.
+pub fn saved_course(tab: BrowserTab) -> Course {
+  shelf = json.try_decode<Shelf>(tab.stored(:local, "courses") else "") else panic("it was saved")
+  shelf.courses[shelf.open]
+}

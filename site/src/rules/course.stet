@@ -64,6 +64,14 @@ pub fn Course.new(name: Str, ring: Ring) -> Course {
   }
 }
 
+// An empty course among the obstacles of this one.
+pub fn Course.with_same_obstacles(self, name: Str, ring: Ring) -> Course {
+  require every obstacle in @obstacles { obstacle.fits(ring) }
+  claim result.obstacles == @obstacles and result.name == name and result.ring == ring
+
+  Course { ..Course(name, ring), obstacles: @obstacles }
+}
+
 pub fn Course.finish_place(self) -> Size { @signs.size - 1 }
 pub fn Course.numbered_count(self) -> Size { @signs.size - 2 }
 pub fn Course.is_numbered(self, place: Int) -> Bool { 0 < place < @signs.size - 1 }

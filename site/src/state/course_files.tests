@@ -1,5 +1,7 @@
-import test_tabs { BrowserTab, css, open_tab }
-import ../helpers { corner, number_at, open_with }
+import test_tabs { BrowserTab, css, open_blank_tab, open_tab }
+import ../helpers { corner, findings, number_at, open_with, saved_course }
+import ../rules/helpers as courses { among, pillar }
+import ../rules/samples
 
 with test_tabs
 
@@ -27,4 +29,57 @@ test "a file that isn't a whole course is refused" {
   choose_file(tab, "odd.json", json.encode(corner()).replace("finish", "sit"))
   expect tab.is_visible("odd.json isn't a course that this page can open.")
   expect tab.texts(css(".course-name")) == ["Saturday novices"]
+}
+
+test "obstacles go with a downloaded course" {
+  tab = open_with(among(samples.saturday_novices(), [pillar(28, 20)]))
+  tab.click("Courses")
+  tab.click("Download as a file")
+  file = tab.downloads()[0]
+
+  friend = open_tab("/", browser: "friend")
+  choose_file(friend, file.name, file.body)
+  expect saved_course(friend).obstacles == [pillar(28, 20)]
+}
+
+test "a file whose obstacle crosses the fence is refused" {
+  tab = open_tab("/")
+  touching = json.encode(among(corner(), [pillar(48, 20)]))
+  choose_file(tab, "odd.json", touching.replace(`"x":576`, `"x":577`))
+  expect tab.is_visible("odd.json isn't a course that this page can open.")
+  expect tab.texts(css(".course-name")) == ["Saturday novices"]
+}
+
+// The page wrote this before it had obstacles.
+const older_course = """
+  \{"name":"Spot the mistakes","ring":\{"width":600,"length":480},"signs":[
+  \{"id":0,"exercise":"start","at":\{"x":48,"y":432},"facing":"south"},
+  \{"id":2,"exercise":"right_turn","at":\{"x":24,"y":240},"facing":"south"},
+  \{"id":3,"exercise":"left_turn","at":\{"x":516,"y":240},"facing":"west"},
+  \{"id":4,"exercise":"left_turn","at":\{"x":516,"y":84},"facing":"south"},
+  \{"id":5,"exercise":"sit","at":\{"x":348,"y":84},"facing":"west"},
+  \{"id":6,"exercise":"left_turn","at":\{"x":168,"y":84},"facing":"east"},
+  \{"id":7,"exercise":"left_turn","at":\{"x":168,"y":156},"facing":"north"},
+  \{"id":8,"exercise":"right_turn","at":\{"x":336,"y":180},"facing":"west"},
+  \{"id":9,"exercise":"right_270","at":\{"x":336,"y":384},"facing":"north"},
+  \{"id":1,"exercise":"finish","at":\{"x":180,"y":384},"facing":"east"}]}
+  """
+
+test "an older course opens from the browser or a file, with no obstacles and the same findings" {
+  tab = open_blank_tab()
+  is_file = each(true, false)
+  if not is_file {
+    tab.store(:local, "courses", `{"courses":[` + older_course + `],"open":0}`)
+  }
+
+  tab.visit("/")
+  if is_file { choose_file(tab, "older.rally.json", older_course) }
+
+  expect saved_course(tab).obstacles == []
+  expect findings(tab) == [
+    "The dog has only 2 ft beside the fence, and needs 3 ft.",
+    "On leaving it, the handler may take sign 7 for sign 2.",
+    "It faces away from the handler, who comes from the east.",
+    "The handler leaves sign 8 heading east, but this is behind them.",
+  ]
 }

@@ -1,5 +1,6 @@
 // The dialog that names a course and measures its ring.
 import widgets/dialog
+import ../rules/obstacle { Obstacle, first_outside }
 import ../rules/ring { Ring, Side, longest_side, shortest_side }
 import ../rules/units { Units }
 import ../state/preferences
@@ -8,8 +9,9 @@ pub data Details { name: Text, ring: Ring }
 
 fn read_side(amount: F64?, units: Units) -> Side? { Side.of(try units.to_inches(try amount)) }
 
-// It's for the caller to close this after `on.save`, since saving may be declined.
-pub view CourseForm(title: Str, accept: Str, first: Details, on.save: Details, on.close) {
+// The ring has to hold these obstacles. It's for the caller to close this after `on.save`, since
+// saving may be declined.
+pub view CourseForm(title: Str, accept: Str, first: Details, obstacles: [Obstacle], children: view(), on.save: Details, on.close) {
   var name = first.name
   var width: F64? = preferences.units.from_inches(first.ring.width)
   var length: F64? = preferences.units.from_inches(first.ring.length)
@@ -27,6 +29,11 @@ pub view CourseForm(title: Str, accept: Str, first: Details, on.save: Details, o
     if @name.is_blank() {
       @mistake = "Give the course a name."
     } else if measured_ring() is some(ring) {
+      if first_outside(obstacles, ring) is some(outside) {
+        @mistake = "That size would leave part of {outside.name} outside the ring."
+        return
+      }
+
       @mistake = ""
       on.save(Details { name: @name.trim(), ring })
     } else {
@@ -49,6 +56,7 @@ pub view CourseForm(title: Str, accept: Str, first: Details, on.save: Details, o
           <input inputmode="decimal" value={edit @length}/>
         </label>
       </div>
+      children()
       if not @mistake.is_empty() { <p class="alert danger" role="alert">{@mistake}</p> }
       <footer>
         <button type="button" on.click={on.close()}>"Cancel"</button>

@@ -59,20 +59,40 @@ pub view CourseMenu() {
   open_form = @form else return
 
   match open_form {
-    :new_course => <CourseForm
-      title="New course"
-      accept="Create"
-      first={Details { name: shelf.usual_name, ring: @ring }}
-      on.save={
-        library.add(Course(value.name, value.ring))
-        @form = none
-      }
-      on.close={@form = none}
-    />
+    :new_course => <NewCourseForm on.close={@form = none}/>
     // If another tab changes the course, this starts over, so that it can't put back what was
     // there. That also withdraws any question that it's asking.
     :details => <DetailsForm key={library.open_course} on.close={@form = none}/>
   }
+}
+
+view NewCourseForm(on.close) {
+  var keeps_obstacles = true
+
+  fn create(details: Details) {
+    (name, ring) = (details.name, details.ring)
+    library.add(
+      if @keeps_obstacles {
+        library.open_course.with_same_obstacles(name, ring)
+      } else {
+        Course(name, ring)
+      }
+    )
+    on.close()
+  }
+
+  <CourseForm
+    title="New course"
+    accept="Create"
+    first={Details { name: shelf.usual_name, ring: library.open_course.ring }}
+    obstacles={if @keeps_obstacles { library.open_course.obstacles } else { [] }}
+    on.save={create(value)}
+    on.close={on.close()}
+  >
+    if not library.open_course.obstacles.is_empty() {
+      <label><input type="checkbox" checked={edit @keeps_obstacles}/>"Keep the obstacles"</label>
+    }
+  </CourseForm>
 }
 
 view DetailsForm(on.close) {
@@ -109,6 +129,7 @@ view DetailsForm(on.close) {
     title="Name and ring size"
     accept="Save"
     first={Details { name: library.open_course.name, ring: library.open_course.ring }}
+    obstacles={library.open_course.obstacles}
     on.save={@submitted = value}
     on.close={on.close()}
   />

@@ -1,9 +1,8 @@
-import json
 import random
 import test_tabs { BrowserTab, css, open_tab, role }
-import ../helpers { corner, findings, number_at, open_with }
-import ../rules/helpers as courses
-import ../rules/shelf { Shelf }
+import ../helpers { corner, findings, number_at, open_with, saved_course }
+import ../rules/helpers as courses { among, block, pillar }
+import ../rules/samples
 
 with test_tabs
 
@@ -87,11 +86,6 @@ test "a size that moves no sign asks nothing" {
   tab.click("Save")
   expect tab.count(css("dialog")) == 0 and tab.is_visible("46 × 40 ft")
   expect number_at(tab, 46, 37) == "" and number_at(tab, 46, 29) == "1"
-}
-
-fn saved_course(tab: BrowserTab) -> Course {
-  shelf = json.try_decode<Shelf>(tab.stored(:local, "courses") else "") else panic("it was saved")
-  shelf.courses[shelf.open]
 }
 
 test "any size asks exactly when signs would move, says how many, and waits for a yes" {
@@ -254,4 +248,53 @@ test "Undo and Redo outlast everything that leaves the same course open and unch
   expect number_at(tab, 5, 12) == "1"
   for _ in 0..2 { tab.press("ctrl+z") }
   expect number_at(tab, 5, 10) == "1"
+}
+
+fn novices_with_pillar() -> Course { among(samples.saturday_novices(), [pillar(28, 20)]) }
+
+test "a size that would cut an obstacle is refused before any question about signs" {
+  tab = open_with(novices_with_pillar())
+  change_field(tab, "West to east (ft)", "29")
+  expect tab.texts(role(:alert)) == ["That size would leave part of Pillar outside the ring."]
+  expect tab.count(css("dialog")) == 1 and tab.value("West to east (ft)") == "29"
+  expect saved_course(tab) == novices_with_pillar()
+
+  tab.type("West to east (ft)", "30")
+  tab.click("Save")
+  expect tab.is_visible("Move 5 signs to fit the ring?")
+  tab.click("Move and save")
+  expect tab.is_visible("30 × 40 ft") and saved_course(tab).obstacles == [pillar(28, 20)]
+}
+
+test "the obstacle that's named is the one that wouldn't fit" {
+  tab = open_with(among(corner(), [pillar(28, 20), block("Chairs", 0, 36)]))
+  change_field(tab, "North to south (ft)", "37.9")
+  expect tab.texts(role(:alert)) == ["That size would leave part of Chairs outside the ring."]
+}
+
+test "a new course keeps the obstacles unless the box is unticked" {
+  is_kept = each(true, false)
+  tab = open_with(novices_with_pillar())
+  pick(tab, "New course…")
+  expect tab.is_checked("Keep the obstacles")
+  if not is_kept { tab.click("Keep the obstacles") }
+  tab.click("Create")
+  expect tab.is_visible("0 signs")
+  expect saved_course(tab).obstacles.has(pillar(28, 20)) == is_kept
+
+  pick(tab, "New course…")
+  expect tab.is_visible("Keep the obstacles") == is_kept
+}
+
+test "a new course's ring has to hold the obstacles that it keeps" {
+  tab = open_with(novices_with_pillar())
+  pick(tab, "New course…")
+  tab.type("West to east (ft)", "29")
+  tab.click("Create")
+  expect tab.texts(role(:alert)) == ["That size would leave part of Pillar outside the ring."]
+  expect saved_course(tab) == novices_with_pillar()
+
+  tab.click("Keep the obstacles")
+  tab.click("Create")
+  expect tab.is_visible("29 × 40 ft") and saved_course(tab).obstacles == []
 }

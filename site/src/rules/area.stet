@@ -2,7 +2,53 @@
 import ./geometry { Point }
 
 // The fields say where its four edges are.
-pub data Area { west: Int, east: Int, north: Int, south: Int }
+pub data Area { west: Int, east: Int, north: Int, south: Int } where west <= east and north <= south
 
 // The edges count.
 pub fn Area.holds(self, at: Point) -> Bool { @west <= at.x <= @east and @north <= at.y <= @south }
+
+// Sharing an edge or a corner is enough.
+pub fn Area.touches(self, other: Area) -> Bool {
+  claim every point: Point {
+    if @holds(point) and other.holds(point) { result }
+  }
+
+  @west <= other.east and other.west <= @east and @north <= other.south and other.north <= @south
+}
+
+pub fn Area.nearest_to(self, point: Point) -> Point {
+  Point { x: point.x.clamp(@west, @east), y: point.y.clamp(@north, @south) }
+}
+
+// The least and the most that any of its points is along a step of (east, south), multiplied by
+// that step's length.
+pub fn Area.span(self, from: Point, east: Int, south: Int) -> (Int, Int) {
+  claim every point: Point {
+    if @holds(point) {
+      result.0 <= (point.x - from.x) * east + (point.y - from.y) * south <= result.1
+    }
+  }
+
+  (by_west, by_east) = ((@west - from.x) * east, (@east - from.x) * east)
+  (by_north, by_south) = ((@north - from.y) * south, (@south - from.y) * south)
+  (min(by_west, by_east) + min(by_north, by_south), max(by_west, by_east) + max(by_north, by_south))
+}
+
+// Shares its points between two smaller areas, unless it has only the one.
+pub fn Area.halves(self) -> (Area, Area)? {
+  claim if result is some((first, second)) {
+    every point: Point { @holds(point) == (first.holds(point) or second.holds(point)) }
+  } else {
+    @west == @east and @north == @south
+  }
+
+  (width, length) = (@east - @west, @south - @north)
+  if width == 0 and length == 0 { return none }
+  if width > length {
+    middle = @west + width / 2
+    return (Area { ..self, east: middle }, Area { ..self, west: middle + 1 })
+  }
+
+  middle = @north + length / 2
+  (Area { ..self, south: middle }, Area { ..self, north: middle + 1 })
+}

@@ -4,6 +4,7 @@ import ./decoys
 import ./dog_room { Culprit, Pinch, Prop }
 import ./dog_room_rule { is_in_the_way }
 import ./geometry { foot, is_gap_under }
+import ./obstacle { Obstacle }
 import ./ring { Ring }
 import ./route { Stop }
 import ./trail
@@ -44,6 +45,7 @@ pub spec fn fault_count(course: Course) -> Int {
 
 spec fn is_dog_looked_after(
   ring: Ring,
+  obstacles: [Obstacle],
   props: [Prop],
   place: Size,
   stop: Stop,
@@ -52,9 +54,14 @@ spec fn is_dog_looked_after(
   opaque
 
   is_flagged = any problem in problems { problem is :dog_squeezed(_) }
-  is_clear = every culprit: Culprit { not is_in_the_way(culprit, ring, props, place, stop) }
+  is_clear = every culprit: Culprit {
+    not is_in_the_way(culprit, ring, obstacles, props, place, stop)
+  }
+
   is_blame_fair = every problem in problems {
-    if problem is :dog_squeezed(pinch) { is_in_the_way(pinch.culprit, ring, props, place, stop) }
+    if problem is :dog_squeezed(pinch) {
+      is_in_the_way(pinch.culprit, ring, obstacles, props, place, stop)
+    }
   }
 
   (is_flagged or is_clear) and is_blame_fair
@@ -146,11 +153,11 @@ pub fn check(course: Course) -> List<Verdict> {
     verdict.problems.has(:off_course) == not verdict.stop.is_on_course
   }
 
-  // A squeeze is flagged exactly when the fence, a sign or a cone is in the dog's way, and it names
-  // one that is.
+  // A squeeze is flagged exactly when the fence, a sign, a cone or an obstacle is in the dog's way,
+  // and it names one that is.
   spec floor = dog_room.props(route.follow(course))
   claim every place, verdict in result {
-    is_dog_looked_after(course.ring, floor, place, verdict.stop, verdict.problems)
+    is_dog_looked_after(course.ring, course.obstacles, floor, place, verdict.stop, verdict.problems)
   }
 
   // No numbered sign takes the handler within 1 ft of a fence without a fault.
@@ -181,16 +188,28 @@ pub fn check(course: Course) -> List<Verdict> {
   props = dog_room.props(stops)
   List.filled_by(stops.size, place => Verdict {
     stop: stops[place],
-    problems: problems_at(course.ring, stops, props, place),
+    problems: problems_at(course.ring, course.obstacles, stops, props, place),
   })
 }
 
-pub fn faults_at(ring: Ring, stops: [Stop], props: [Prop], place: Size) -> Int {
-  problems_at(ring, stops, props, place).count(problem => problem.is_fault())
+pub fn faults_at(
+  ring: Ring,
+  obstacles: [Obstacle],
+  stops: [Stop],
+  props: [Prop],
+  place: Size,
+) -> Int {
+  problems_at(ring, obstacles, stops, props, place).count(problem => problem.is_fault())
 }
 
-fn problems_at(ring: Ring, stops: [Stop], props: [Prop], place: Size) -> List<Problem> {
-  claim is_dog_looked_after(ring, props, place, stops[place], result)
+fn problems_at(
+  ring: Ring,
+  obstacles: [Obstacle],
+  stops: [Stop],
+  props: [Prop],
+  place: Size,
+) -> List<Problem> {
+  claim is_dog_looked_after(ring, obstacles, props, place, stops[place], result)
   claim is_fence_flagged(ring, stops[place], result)
   claim are_decoys_flagged(stops, place, result)
   claim is_spacing_flagged(ring, place, stops[place], result)
@@ -216,7 +235,7 @@ fn problems_at(ring: Ring, stops: [Stop], props: [Prop], place: Size) -> List<Pr
   if stop.cones().any(cone => not ring.holds(cone)) { problems.push(:cones_outside) }
   if clash(props, place) is some(other) { problems.push(:on_top_of(other)) }
 
-  squeeze = dog_room.tightest(ring, props, place, stop)
+  squeeze = dog_room.tightest(ring, obstacles, props, place, stop)
   if squeeze is some(pinch) { problems.push(:dog_squeezed(pinch)) }
   if squeeze?.culprit != :fence and is_near_fence(ring, stop) { problems.push(:near_fence) }
 

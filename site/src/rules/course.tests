@@ -60,19 +60,19 @@ test "a course that the first version saved still reads the same" {
   expect json.try_decode<Course>(saved) == three_halts()
 }
 
-fn furnished() -> Course {
+fn with_obstacles() -> Course {
   among(three_halts(), [pillar(10, 20), block("Chairs", 44, 37, width: 6, length: 3)])
 }
 
 test "an obstacle stops at the fence, and keeps its size" {
   (to, stop) = each(((-5, 470), (0, 456)), ((577, -1), (576, 0)), ((575, 1), (575, 1)))
-  var course = furnished()
+  var course = with_obstacles()
   course.move_obstacle(0, Point { x: to.0, y: to.1 })
   expect course.obstacles[0] == Obstacle { ..pillar(0, 0), at: Point { x: stop.0, y: stop.1 } }
 }
 
 test "an obstacle keeps its id while others come and go" {
-  var course = furnished()
+  var course = with_obstacles()
   course.remove_obstacle(0)
   course.add_obstacle(pillar(1, 1))
   course.replace_obstacle(0, block("Table", 5, 5))
@@ -80,14 +80,14 @@ test "an obstacle keeps its id while others come and go" {
 }
 
 test "a mirror and a change of size leave the obstacles where they are" {
-  var course = furnished().mirrored()
+  var course = with_obstacles().mirrored()
   course.resize(Ring { width: 700, length: 480 })
-  expect course.obstacles == furnished().obstacles
+  expect course.obstacles == with_obstacles().obstacles
 }
 
 test "saved obstacles read back, unless they've been edited to break a rule" {
-  saved = json.encode(furnished())
-  expect json.try_decode<Course>(saved) == furnished()
+  saved = json.encode(with_obstacles())
+  expect json.try_decode<Course>(saved) == with_obstacles()
 
   (good, bad) = each(
     (`"x":528`, `"x":529`),

@@ -1,7 +1,11 @@
 // Measures the room on the handler's left, where the dog walks.
 import ./area { Area }
-import ./dog_room_rule { fits, is_in_lane, is_in_the_way, is_on_the_floor, is_room_under, squeezes }
+import ./dog_room_rule {
+  fits, is_in_lane, is_in_the_way, is_on_the_floor, is_room_under, obstructs, squeezes,
+}
 import ./geometry { Heading, Point, foot, height, inches_along }
+import ./obstacle { Obstacle }
+import ./obstacle_room
 import ./ring { Ring }
 import ./route { Stop, cone_spacing }
 
@@ -14,10 +18,11 @@ pub const needed = 3 * foot
 pub const swing = 2 * foot
 
 // The team also takes up this much ahead of the handler, behind them and on their right.
-const body = 1 * foot
+pub const body = 1 * foot
 
-// What takes the dog's room. A sign or a cone is known by the place of its sign in the course.
-pub type Culprit = fence | sign(Size) | cone(Size)
+// What takes the dog's room. A sign or a cone is known by the place of its sign in the course, and
+// an obstacle by its index.
+pub type Culprit = fence | sign(Size) | cone(Size) | obstacle(Size)
 
 // Something that stands on the floor, and the place of the sign that it belongs to.
 pub data Prop { at: Point, owner: Size, culprit: Culprit }
@@ -140,27 +145,41 @@ fn lap(stop: Stop, is_clockwise: Bool) -> List<Stretch> {
 }
 
 // The tightest spot on the way to a sign or at it, or none if the dog has room throughout.
-pub fn tightest(ring: Ring, props: [Prop], place: Size, stop: Stop) -> Pinch? {
+pub fn tightest(
+  ring: Ring,
+  obstacles: [Obstacle],
+  props: [Prop],
+  place: Size,
+  stop: Stop,
+) -> Pinch? {
   claim if result is some(pinch) {
-    is_in_the_way(pinch.culprit, ring, props, place, stop)
+    is_in_the_way(pinch.culprit, ring, obstacles, props, place, stop)
   } else {
-    every culprit: Culprit { not is_in_the_way(culprit, ring, props, place, stop) }
+    every culprit: Culprit {
+      not is_in_the_way(culprit, ring, obstacles, props, place, stop)
+    }
   }
 
-  all_pinches(ring, props, place, stop).min_by(pinch => pinch.room)
+  all_pinches(ring, obstacles, props, place, stop).min_by(pinch => pinch.room)
 }
 
 pub spec fn blames(pinches: [Pinch], culprit: Culprit) -> Bool {
   any pinch in pinches { pinch.culprit == culprit }
 }
 
-pub fn all_pinches(ring: Ring, props: [Prop], place: Size, stop: Stop) -> List<Pinch> {
+pub fn all_pinches(
+  ring: Ring,
+  obstacles: [Obstacle],
+  props: [Prop],
+  place: Size,
+  stop: Stop,
+) -> List<Pinch> {
   claim every culprit: Culprit {
-    blames(result, culprit) == is_in_the_way(culprit, ring, props, place, stop)
+    blames(result, culprit) == is_in_the_way(culprit, ring, obstacles, props, place, stop)
   }
 
-  on_the_way = pinches_along(ring, props, approach(stop))
-  at_the_sign = pinches_along_each(ring, props, workings(stop))
+  on_the_way = pinches_along(ring, obstacles, props, approach(stop))
+  at_the_sign = pinches_along_each(ring, obstacles, props, workings(stop))
 
   // Passing close to its own cones is the whole point of an exercise that has them.
   on_the_way + at_the_sign.filter(pinch => pinch.culprit != :cone(place))
@@ -172,25 +191,57 @@ pub fn passes_any(props: [Prop], stop: Stop) -> Bool {
     or workings(stop).any(stretch => not pinches_at_props(props, stretch).is_empty())
 }
 
-fn pinches_along_each(ring: Ring, props: [Prop], stretches: [Stretch]) -> List<Pinch> {
+fn pinches_along_each(
+  ring: Ring,
+  obstacles: [Obstacle],
+  props: [Prop],
+  stretches: [Stretch],
+) -> List<Pinch> {
   claim every culprit: Culprit {
-    blames(result, culprit) == any stretch in stretches { squeezes(culprit, ring, props, stretch) }
+    blames(result, culprit)
+      == any stretch in stretches { squeezes(culprit, ring, obstacles, props, stretch) }
   }
 
   var pinches = List<Pinch>()
-  for stretch in stretches { pinches.append(pinches_along(ring, props, stretch)) }
+  for stretch in stretches {
+    pinches.append(pinches_along(ring, obstacles, props, stretch))
+  }
 
   pinches
 }
 
-fn pinches_along(ring: Ring, props: [Prop], stretch: Stretch) -> List<Pinch> {
+fn pinches_along(
+  ring: Ring,
+  obstacles: [Obstacle],
+  props: [Prop],
+  stretch: Stretch,
+) -> List<Pinch> {
   claim every culprit: Culprit {
-    blames(result, culprit) == squeezes(culprit, ring, props, stretch)
+    blames(result, culprit) == squeezes(culprit, ring, obstacles, props, stretch)
   }
 
   var pinches = pinches_at_props(props, stretch)
   if pinch_at_fence(ring, stretch.to, stretch) is some(pinch) { pinches.push(pinch) }
   if pinch_at_fence(ring, stretch.from, stretch) is some(pinch) { pinches.push(pinch) }
+  if not obstacles.is_empty() { pinches.append(pinches_at_obstacles(obstacles, stretch)) }
+  pinches
+}
+
+fn pinches_at_obstacles(obstacles: [Obstacle], stretch: Stretch) -> List<Pinch> {
+  claim every culprit: Culprit {
+    blames(result, culprit) == obstructs(culprit, obstacles, stretch)
+  }
+
+  around = surroundings(stretch)
+  var pinches = List<Pinch>()
+  for index, obstacle in obstacles {
+    area = obstacle.area()
+    if not area.touches(around) { continue }
+    if obstacle_room.tightest_within(area, :obstacle(index), stretch, needed) is some(pinch) {
+      pinches.push(pinch)
+    }
+  }
+
   pinches
 }
 
@@ -201,7 +252,11 @@ fn pinches_at_props(props: [Prop], stretch: Stretch) -> List<Pinch> {
   }
 
   area = surroundings(stretch)
-  props.filter_map(prop => if area.holds(prop.at) { pinch_at_prop(prop, stretch) } else { none })
+  props.filter_map(prop => if area.holds(prop.at) {
+    pinch_at(prop.at, prop.culprit, stretch)
+  } else {
+    none
+  })
 }
 
 // The team's whole lane is inside this. Most props aren't, and that's much quicker to see.
@@ -237,29 +292,29 @@ fn pinch_at_fence(ring: Ring, at: Point, stretch: Stretch) -> Pinch? {
   if room < needed { Pinch { at, heading, room, culprit: :fence } } else { none }
 }
 
-fn pinch_at_prop(prop: Prop, stretch: Stretch) -> Pinch? {
-  claim (result is not none) == is_in_lane(prop.at, stretch)
-  claim if result is some(pinch) { pinch.culprit == prop.culprit }
+pub fn pinch_at(point: Point, culprit: Culprit, stretch: Stretch) -> Pinch? {
+  claim (result is not none) == is_in_lane(point, stretch)
+  claim if result is some(pinch) { pinch.culprit == culprit }
   claim if result is some(pinch) {
     every inches in 1..=36 {
-      (0 <= pinch.room < inches) == is_room_under(inches, prop.at, stretch)
+      (0 <= pinch.room < inches) == is_room_under(inches, point, stretch)
     }
   }
 
   heading = stretch.heading
   end = stretch.to.seen_from(stretch.from, heading)
-  seen = prop.at.seen_from(stretch.from, heading)
+  seen = point.seen_from(stretch.from, heading)
   is_alongside = -body <= seen.ahead <= end.ahead + body
-  if not is_alongside and not is_at_heel(prop.at, stretch) { return none }
+  if not is_alongside and not is_at_heel(point, stretch) { return none }
 
-  room = room_beside(prop.at, stretch)
+  room = room_beside(point, stretch)
   if not (-body < room < needed) { return none }
 
   // The handler may be drifting sideways, so mark where they are as they pass it.
   passing = seen.ahead.clamp(0, end.ahead)
   drifted = if end.ahead == 0 { 0 } else { end.left * passing / end.ahead }
   at = stretch.from.moved(heading, passing).moved(heading.left(), drifted)
-  Pinch { at, heading, room: max(room, 0), culprit: prop.culprit }
+  Pinch { at, heading, room: max(room, 0), culprit }
 }
 
 // How far a point is to the handler's left as they pass it, or at the nearer end if they never do.

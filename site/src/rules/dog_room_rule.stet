@@ -2,6 +2,7 @@
 // distances are written out in inches, so that a slip in one of its constants breaks the proof.
 import ./dog_room { Culprit, Prop, Stretch, approach, workings }
 import ./geometry { Heading, Point, inches_along, is_gap_under, is_height_under }
+import ./obstacle { Obstacle }
 import ./ring { Ring, is_open_for }
 import ./route { Stop }
 
@@ -10,21 +11,46 @@ import ./route { Stop }
 pub spec fn is_in_the_way(
   culprit: Culprit,
   ring: Ring,
+  obstacles: [Obstacle],
   props: [Prop],
   place: Size,
   stop: Stop,
 ) -> Bool {
   opaque
 
-  is_in_the_exercise = any stretch in workings(stop) { squeezes(culprit, ring, props, stretch) }
-  squeezes(culprit, ring, props, approach(stop)) or (is_in_the_exercise and culprit != :cone(place))
+  is_in_the_exercise = any stretch in workings(stop) {
+    squeezes(culprit, ring, obstacles, props, stretch)
+  }
+
+  squeezes(culprit, ring, obstacles, props, approach(stop))
+    or (is_in_the_exercise and culprit != :cone(place))
 }
 
-pub spec fn squeezes(culprit: Culprit, ring: Ring, props: [Prop], stretch: Stretch) -> Bool {
+pub spec fn squeezes(
+  culprit: Culprit,
+  ring: Ring,
+  obstacles: [Obstacle],
+  props: [Prop],
+  stretch: Stretch,
+) -> Bool {
   opaque
 
   (culprit == :fence and not clears_the_fence(ring, stretch))
     or any prop in props { prop.culprit == culprit and is_in_lane(prop.at, stretch) }
+    or obstructs(culprit, obstacles, stretch)
+}
+
+// Every point of an obstacle, edges included, counts as a cone would there.
+pub spec fn obstructs(culprit: Culprit, obstacles: [Obstacle], stretch: Stretch) -> Bool {
+  opaque
+
+  :obstacle(index) = culprit else return false
+  obstacle = obstacles.get(index) else return false
+  any point: Point {
+    0 <= point.x - obstacle.at.x <= obstacle.width
+      and 0 <= point.y - obstacle.at.y <= obstacle.length
+      and is_in_lane(point, stretch)
+  }
 }
 
 // The team's lane runs from 1 ft on the handler's right to 3 ft on their left, and 1 ft beyond

@@ -54,3 +54,18 @@ pub fn among(take course: Course, obstacles: [Obstacle]) -> Course {
 
   course
 }
+
+// Adds obstacles of all shapes, from posts to walls.
+pub fn furnished(edit rng: random.Rng, take course: Course, count: Size) -> Course {
+  for index in 0..count {
+    (width, length) = (any_extent(edit rng), any_extent(edit rng))
+    course.add_obstacle(Obstacle { ..block("Thing {index}", 0, 0), width, length })
+    course.move_obstacle(index, anywhere(edit rng, course.ring))
+  }
+
+  course
+}
+
+fn any_extent(edit rng: random.Rng) -> Int {
+  6 + rng.below(if rng.chance(0.2) { 170 } else { 30 })
+}

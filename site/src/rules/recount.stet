@@ -7,7 +7,8 @@ import ./route { follow }
 
 // The result is negative if the change leaves fewer.
 pub fn added_faults(before: Course, after: Course) -> Int {
-  require after.ring == before.ring and after.signs.size == before.signs.size
+  require after.ring == before.ring and after.obstacles == before.obstacles
+  require after.signs.size == before.signs.size
   tested claim result == fault_count(after) - fault_count(before)
 
   (old_stops, stops) = (follow(before), follow(after))
@@ -21,8 +22,8 @@ pub fn added_faults(before: Course, after: Course) -> Int {
       or jostled.any(prop => prop.owner == place)
       or dog_room.passes_any(moved, stop)
     if is_affected {
-      added += faults_at(after.ring, stops, props, place)
-      added -= faults_at(before.ring, old_stops, old_props, place)
+      added += faults_at(after.ring, after.obstacles, stops, props, place)
+      added -= faults_at(before.ring, before.obstacles, old_stops, old_props, place)
     }
   }
 

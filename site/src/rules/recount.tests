@@ -2,7 +2,8 @@ import random
 import ./course { most_signs }
 import ./exercise { Exercise }
 import ./geometry { Heading, Point }
-import ./helpers { faults, random_course }
+import ./helpers { faults, furnished, random_course }
+import ./obstacle { most_obstacles }
 import ./ring { Ring }
 
 const exercises = Exercise.all.filter(it => it.family != :ends)
@@ -22,7 +23,8 @@ test "a recount agrees with a check of the whole course, whatever is done to a s
   set_time_limit(120s)
   var rng = random.new(seed)
   crowded = random_course(edit rng, each(2, 6, 15, most_signs))
-  before = spread_out(crowded, 1 + rng.below(4))
+  spread = spread_out(crowded, 1 + rng.below(4))
+  before = furnished(edit rng, spread, each(0, most_obstacles))
   had = faults(before)
   for _ in 0..8 {
     var after = copy before

@@ -22,6 +22,7 @@ spec fn squeezes_at(course: Course, place: Size, culprit: Culprit) -> Bool {
     and dog_room_rule.is_in_the_way(
       culprit,
       course.ring,
+      course.obstacles,
       dog_room.props(stops),
       place,
       stops[place],
@@ -124,7 +125,7 @@ fn Remedy.tried(self, course: Course, place: Size) -> Course {
 }
 
 // Tries moving the sign that's in the way out past the dog, and then over to the handler's right.
-// A fence won't move, so there the team's own sign has to.
+// A fence or an obstacle won't move, so there the team's own sign has to.
 fn way_to_make_room(course: Course, place: Size, pinch: Pinch) -> Remedy? {
   claim if result is some(way) {
     after = way.tried(course, place)
@@ -133,7 +134,7 @@ fn way_to_make_room(course: Course, place: Size, pinch: Pinch) -> Remedy? {
 
   lacking = dog_room.needed - pinch.room
   mover = match pinch.culprit {
-    :fence => place
+    :fence | :obstacle(_) => place
     :sign(other) | :cone(other) => other
   }
 
@@ -162,11 +163,18 @@ fn makes_room(before: Course, after: Course, place: Size, culprit: Culprit) -> B
   }
 
   // This looks at every squeeze, since the tightest could hide the one that's being mended.
-  left = dog_room.all_pinches(after.ring, dog_room.props(stops), place, stops[place])
+  left =
+    dog_room.all_pinches(after.ring, after.obstacles, dog_room.props(stops), place, stops[place])
   if left.is_empty() { return true }
   if left.any(pinch => pinch.culprit == culprit) { return false }
 
-  had = dog_room.all_pinches(before.ring, dog_room.props(old_stops), place, old_stops[place])
+  had = dog_room.all_pinches(
+    before.ring,
+    before.obstacles,
+    dog_room.props(old_stops),
+    place,
+    old_stops[place],
+  )
   left.all(pinch => had.any(earlier => earlier.culprit == pinch.culprit))
 }
 

@@ -1,12 +1,18 @@
 import random
 import ./dog_room { Culprit }
-import ./helpers { faults, random_course }
+import ./helpers { among, faults, furnished, pillar, random_course }
 import ./ring { Ring }
 import ./sketch { feet, sketch }
 
 // The checks name only the tightest squeeze, so this measures against one culprit by itself. A
 // sign or a cone is tried in the middle of a large ring, where no fence can hide it.
 fn is_squeezed_by(course: Course, place: Size, culprit: Culprit) -> Bool {
+  if culprit is :obstacle(index) {
+    stop = follow(course)[place]
+    pinches = dog_room.all_pinches(course.ring, [course.obstacles[index]], [], place, stop)
+    return pinches.any(pinch => pinch.culprit != :fence)
+  }
+
   var trial = copy course
   if culprit != :fence {
     trial.resize(Ring { width: 1800, length: 1800 })
@@ -15,7 +21,7 @@ fn is_squeezed_by(course: Course, place: Size, culprit: Culprit) -> Bool {
 
   stops = follow(trial)
   props = dog_room.props(stops).filter(prop => prop.culprit == culprit)
-  dog_room.tightest(trial.ring, props, place, stops[place]) is not none
+  dog_room.tightest(trial.ring, [], props, place, stops[place]) is not none
 }
 
 fn clears(course: Course, place: Size, problem: Problem, remedy: Remedy) -> Bool {
@@ -50,11 +56,12 @@ table kind(remedy: Remedy) -> Int {
 }
 
 // Tries every remedy that's offered on some random courses, and counts those of each kind.
-fn try_remedies(seed: u32, courses: Size) -> List<Int> {
+fn try_remedies(seed: u32, courses: Size, obstacles: Size = 0) -> List<Int> {
   var rng = random.new(seed), counts = List.filled(5, 0)
   for _ in 0..courses {
     signs = rng.below(9)
-    course = random_course(edit rng, signs)
+    bare = random_course(edit rng, signs)
+    course = furnished(edit rng, bare, obstacles)
     for place, verdict in checks.check(course) {
       for problem in verdict.problems {
         for remedy in offered(course, place, problem) {
@@ -71,6 +78,10 @@ fn try_remedies(seed: u32, courses: Size) -> List<Int> {
 
 test "every remedy that's offered clears its finding, and adds no fault on balance" (seed: u32) {
   _ = try_remedies(seed, 3)
+}
+
+test "that holds among obstacles too" (seed: u32) {
+  _ = try_remedies(seed, 2, obstacles: each(2, 12))
 }
 
 test "the random courses are offered every kind of remedy" {
@@ -149,4 +160,15 @@ test "a move that would make more faults gives way to another, or else to no but
     (:start, 17, 23), (:down, 17, 20), (:call_front, 16, 10), (:slow, 17, 17), (:finish, 16, 17),
   ])
   expect for_squeeze(knot, 2) is some((:sign(4), []))
+}
+
+test "beside an obstacle, the team's own sign moves aside" {
+  course =
+    among(sketch(50, 40, [(:start, 20, 36), (:sit, 20, 24), (:finish, 20, 6)]), [pillar(16, 4)])
+  expect for_squeeze(course, 2) is some((:obstacle(0), [:move_aside(2, to)])) and to == feet(21, 6)
+}
+
+test "a move isn't offered if it takes the team from one obstacle into another" {
+  straight = sketch(50, 40, [(:start, 20, 36), (:sit, 20, 24), (:finish, 20, 6)])
+  expect for_squeeze(among(straight, [pillar(16, 4), pillar(21, 3)]), 2) is some((:obstacle(0), []))
 }

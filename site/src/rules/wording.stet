@@ -1,6 +1,7 @@
 // Puts the checks' findings into an instructor's words.
 import ./checks { Problem, Verdict }
 import ./dog_room { Culprit, Pinch }
+import ./obstacle { Obstacle }
 import ./remedies { Remedy }
 import ./units { Units }
 
@@ -16,7 +17,13 @@ pub fn title(verdicts: [Verdict], place: Size) -> Text {
   if exercise.family == :ends { exercise.label } else { "Sign {place}, {exercise.label}" }
 }
 
-pub fn explain(verdicts: [Verdict], place: Size, problem: Problem, units: Units) -> Text {
+pub fn explain(
+  verdicts: [Verdict],
+  obstacles: [Obstacle],
+  place: Size,
+  problem: Problem,
+  units: Units,
+) -> Text {
   stop = verdicts[place].stop
   match problem {
     :off_course => missed(verdicts, place, units)
@@ -30,8 +37,8 @@ pub fn explain(verdicts: [Verdict], place: Size, problem: Problem, units: Units)
     }
     :sign_outside => "The sign would stand outside the ring."
     :cones_outside => "Its cones run out of the ring."
-    :on_top_of(other) => "It's on top of {culprit_name(verdicts, other)}."
-    :dog_squeezed(pinch) => squeezed(verdicts, pinch, units)
+    :on_top_of(other) => "It's on top of {culprit_name(verdicts, obstacles, other)}."
+    :dog_squeezed(pinch) => squeezed(verdicts, obstacles, pinch, units)
     :near_fence => "The handler passes within {units.show(checks.fence_room)} of the fence."
     :decoy_ahead(decoy) => {
       "On leaving it, the handler may take {name(verdicts, decoy)} for {name(verdicts, place + 1)}."
@@ -54,18 +61,19 @@ fn missed(verdicts: [Verdict], place: Size, units: Units) -> Text {
   "The handler leaves {last_name} heading {heading}, but this is {whereabouts}."
 }
 
-fn squeezed(verdicts: [Verdict], pinch: Pinch, units: Units) -> Text {
-  culprit = culprit_name(verdicts, pinch.culprit)
+fn squeezed(verdicts: [Verdict], obstacles: [Obstacle], pinch: Pinch, units: Units) -> Text {
+  culprit = culprit_name(verdicts, obstacles, pinch.culprit)
   if pinch.room == 0 { return "The team runs into {culprit}." }
   (room, needed) = (units.show(pinch.room), units.show(dog_room.needed))
   "The dog has only {room} beside {culprit}, and needs {needed}."
 }
 
-fn culprit_name(verdicts: [Verdict], culprit: Culprit) -> Text {
+fn culprit_name(verdicts: [Verdict], obstacles: [Obstacle], culprit: Culprit) -> Text {
   match culprit {
     :fence => "the fence"
     :sign(place) => name(verdicts, place)
     :cone(place) => "a cone of {name(verdicts, place)}"
+    :obstacle(index) => obstacles[index].name
   }
 }
 

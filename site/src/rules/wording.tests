@@ -1,6 +1,6 @@
 import random
 import ./course { Course, most_signs }
-import ./helpers { random_course }
+import ./helpers { among, block, pillar, random_course }
 import ./samples
 import ./sketch { sketch }
 import ./geometry { Heading, Point }
@@ -12,7 +12,9 @@ fn sentences(course: Course, units: Units = :feet) -> List<Text> {
   var all = List<Text>()
   for place, verdict in verdicts {
     for problem in verdict.problems {
-      all.push("{title(verdicts, place)}: {explain(verdicts, place, problem, units)}")
+      all.push(
+        "{title(verdicts, place)}: {explain(verdicts, course.obstacles, place, problem, units)}"
+      )
     }
   }
 
@@ -46,10 +48,10 @@ test "a short walk along the fence" {
 
 test "things that don't fit are named" {
   verdicts = checks.check(samples.saturday_novices())
-  expect explain(verdicts, 5, :on_top_of(:cone(1)), :feet) == "It's on top of a cone of sign 1."
-  expect explain(verdicts, 5, :on_top_of(:sign(0)), :feet) == "It's on top of Start."
-  expect explain(verdicts, 1, :cones_outside, :feet) == "Its cones run out of the ring."
-  expect explain(verdicts, 1, :sign_outside, :feet) == "The sign would stand outside the ring."
+  expect explain(verdicts, [], 5, :on_top_of(:cone(1)), :feet) == "It's on top of a cone of sign 1."
+  expect explain(verdicts, [], 5, :on_top_of(:sign(0)), :feet) == "It's on top of Start."
+  expect explain(verdicts, [], 1, :cones_outside, :feet) == "Its cones run out of the ring."
+  expect explain(verdicts, [], 1, :sign_outside, :feet) == "The sign would stand outside the ring."
 }
 
 test "every finding in a tangled course can be put into words" (seed: u32) {
@@ -108,4 +110,46 @@ test "on every heading, each exercise needs just 1 ft from each fence, and names
       }
     }
   }
+}
+
+fn straight() -> Course {
+  sketch(50, 40, [(:start, 20, 36), (:sit, 20, 24), (:finish, 20, 6)])
+}
+
+test "an obstacle beside a walk, or across it, is named" {
+  expect sentences(among(straight(), [pillar(16, 29)]))
+    == ["Sign 1, Sit: The dog has only 2 ft beside Pillar, and needs 3 ft."]
+  expect sentences(among(straight(), [pillar(15, 29)])) == []
+  expect sentences(among(straight(), [
+    pillar(40, 29),
+    block("Bench", 10, 29, width: 20, length: 1),
+  ])) == ["Sign 1, Sit: The team runs into Bench."]
+}
+
+test "an obstacle takes room in a turn, among cones, and at Start and Finish" {
+  turn = sketch(50, 40, [(:start, 20, 36), (:right_turn, 20, 10), (:finish, 40, 10)])
+  expect sentences(among(turn, [pillar(16, 6)]))
+    == ["Sign 1, Right Turn: The dog has only 2.75 ft beside Pillar, and needs 3 ft."]
+
+  spiral = sketch(50, 40, [(:start, 20, 37), (:spiral_right, 20, 29), (:finish, 35, 20)])
+  expect sentences(among(spiral, [pillar(14, 14)]))
+    == ["Sign 1, Spiral Right: The dog has only 2 ft beside Pillar, and needs 3 ft."]
+
+  expect sentences(among(straight(), [pillar(19, 37)])).first()
+    == "Start: The team runs into Pillar."
+  expect sentences(among(straight(), [pillar(19, 3)])) == ["Finish: The team runs into Pillar."]
+}
+
+test "of a fence and two obstacles, only the tightest is named" {
+  course = sketch(50, 40, [(:start, 3, 36), (:finish, 2, 6)])
+  stool = block("Stool", 0, 10, width: 1, length: 1)
+  expect sentences(among(course, [block("Box", 0, 28, width: 1, length: 1), stool]))
+    == ["Finish: The dog has only 1.2 ft beside Stool, and needs 3 ft."]
+}
+
+test "the mirror leaves an obstacle where it is, and checks again" {
+  course = among(straight(), [pillar(26, 29)])
+  expect sentences(course) == [] and sentences(course.mirrored().mirrored()) == []
+  expect sentences(course.mirrored())
+    == ["Sign 1, Sit: The dog has only 2 ft beside Pillar, and needs 3 ft."]
 }

@@ -11,7 +11,15 @@ fn read_side(amount: F64?, units: Units) -> Side? { Side.of(try units.to_inches(
 
 // The ring has to hold these obstacles. It's for the caller to close this after `on.save`, since
 // saving may be declined.
-pub view CourseForm(title: Str, accept: Str, first: Details, obstacles: [Obstacle], children: view(), on.save: Details, on.close) {
+pub view CourseForm(
+  title: Str,
+  accept: Str,
+  first: Details,
+  obstacles: [Obstacle],
+  children: view(),
+  on.save: Details,
+  on.close,
+) {
   var name = first.name
   var width: F64? = preferences.units.from_inches(first.ring.width)
   var length: F64? = preferences.units.from_inches(first.ring.length)

@@ -43,7 +43,9 @@ view Finding(place: Size, problem: Problem) {
     >
       {@title}
     </button>
-    <p>{wording.explain(editor.verdicts, place, problem, preferences.units)}</p>
+    <p>
+      {wording.explain(editor.verdicts, editor.course.obstacles, place, problem, preferences.units)}
+    </p>
     if not @offers.is_empty() {
       <div class="remedies">
         for i, remedy in @offers key i {

@@ -2,6 +2,7 @@
 import extra/data_table
 import ../rules/checks { Verdict }
 import ../rules/course { Course, most_signs }
+import ../rules/obstacle { Obstacle }
 import ../rules/setup_list { Step }
 import ../rules/wording
 import ../state/library
@@ -65,7 +66,7 @@ view SetupSheet(course: Course, verdicts: [Verdict]) {
       <h2>"Setting up {course.name}"</h2>
       <p>"{setup_list.equipment(verdicts)} One pace is {@pace}."</p>
     </header>
-    <Unmended verdicts={verdicts}/>
+    <Unmended obstacles={course.obstacles} verdicts={verdicts}/>
     <data_table.Table table={@table} label="Setup list" class="steps">
       view cell(step, field) {
         match field {
@@ -80,7 +81,7 @@ view SetupSheet(course: Course, verdicts: [Verdict]) {
 }
 
 // A course that has problems can be printed, but not without them.
-view Unmended(verdicts: [Verdict]) {
+view Unmended(obstacles: [Obstacle], verdicts: [Verdict]) {
   if verdicts.all(verdict => verdict.problems.is_empty()) { return }
 
   <div class="unmended">
@@ -88,9 +89,8 @@ view Unmended(verdicts: [Verdict]) {
     <ul>
       for place, verdict in verdicts key place {
         for i, problem in verdict.problems key i {
-          <li>
-            "{wording.title(verdicts, place)}: {wording.explain(verdicts, place, problem, preferences.units)}"
-          </li>
+          words = wording.explain(verdicts, obstacles, place, problem, preferences.units)
+          <li>"{wording.title(verdicts, place)}: {words}"</li>
         }
       }
     </ul>

@@ -7,6 +7,20 @@ pub data Area { west: Int, east: Int, north: Int, south: Int } where west <= eas
 // The edges count.
 pub fn Area.holds(self, at: Point) -> Bool { @west <= at.x <= @east and @north <= at.y <= @south }
 
+// Here the edges don't count.
+pub fn Area.surrounds(self, at: Point) -> Bool { @west < at.x < @east and @north < at.y < @south }
+
+// Whether the straight line between two points goes inside it. Grazing an edge isn't enough.
+pub fn Area.is_crossed(self, from: Point, to: Point) -> Bool {
+  if from == to { return @surrounds(from) }
+  if max(from.x, to.x) <= @west or @east <= min(from.x, to.x) { return false }
+  if max(from.y, to.y) <= @north or @south <= min(from.y, to.y) { return false }
+
+  // It has to have a corner on each side of the line.
+  (rightmost, leftmost) = @span(from, to.y - from.y, from.x - to.x)
+  rightmost < 0 < leftmost
+}
+
 // Sharing an edge or a corner is enough.
 pub fn Area.touches(self, other: Area) -> Bool {
   claim every point: Point {

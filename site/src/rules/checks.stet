@@ -3,7 +3,7 @@ import ./course { Course }
 import ./decoys
 import ./dog_room { Culprit, Pinch, Prop }
 import ./dog_room_rule { is_in_the_way }
-import ./geometry { foot, is_gap_under }
+import ./geometry { Point, foot, is_gap_under }
 import ./obstacle { Obstacle }
 import ./ring { Ring }
 import ./route { Stop }
@@ -26,12 +26,17 @@ pub type Problem =
   | sign_outside
   | cones_outside
   | on_top_of(Culprit)
+  | sign_on_obstacle(index: Size)
+  | cone_on_obstacle(index: Size)
   | dog_squeezed(Pinch)
   | near_fence
+  | hidden_by(index: Size)
   | decoy_ahead(place: Size)
 
 // A fault stops a team from doing the course as it's drawn. The rest only make it unfair.
-pub fn Problem.is_fault(self) -> Bool { self is not (:at_an_angle | :too_close | :decoy_ahead(_)) }
+pub fn Problem.is_fault(self) -> Bool {
+  self is not (:at_an_angle | :too_close | :hidden_by(_) | :decoy_ahead(_))
+}
 
 // One stop, and what's wrong on the way to it, at it, or on looking ahead from it.
 pub data Verdict { stop: Stop, problems: List<Problem> }
@@ -119,6 +124,56 @@ spec fn is_overlap_flagged(props: [Prop], place: Size, problems: [Problem]) -> B
   is_flagged == any other in props { covers(props, place, other) }
 }
 
+spec fn is_inside(point: Point, obstacle: Obstacle) -> Bool {
+  0 < point.x - obstacle.at.x < obstacle.width and 0 < point.y - obstacle.at.y < obstacle.length
+}
+
+spec fn has_cone_inside(stop: Stop, obstacle: Obstacle) -> Bool {
+  any cone in stop.cones() { is_inside(cone, obstacle) }
+}
+
+spec fn is_standing_flagged(obstacles: [Obstacle], stop: Stop, problems: [Problem]) -> Bool {
+  opaque
+
+  is_sign_flagged = any problem in problems { problem is :sign_on_obstacle(_) }
+  is_cone_flagged = any problem in problems { problem is :cone_on_obstacle(_) }
+  is_blame_fair = every problem in problems {
+    match problem {
+      :sign_on_obstacle(index) => obstacles.get(index) is some(it) and is_inside(stop.stand(), it)
+      :cone_on_obstacle(index) => obstacles.get(index) is some(it) and has_cone_inside(stop, it)
+      else => true
+    }
+  }
+
+  is_sign_flagged == (any obstacle in obstacles { is_inside(stop.stand(), obstacle) })
+    and is_cone_flagged == (any obstacle in obstacles { has_cone_inside(stop, obstacle) })
+    and is_blame_fair
+}
+
+spec fn blocks_the_view(obstacle: Obstacle, stop: Stop) -> Bool {
+  obstacle.area().is_crossed(stop.from, stop.stand())
+}
+
+spec fn is_hiding_flagged(
+  obstacles: [Obstacle],
+  place: Size,
+  stop: Stop,
+  problems: [Problem],
+) -> Bool {
+  opaque
+
+  is_flagged = any problem in problems { problem is :hidden_by(_) }
+  has_fault = any problem in problems { problem.is_fault() }
+  is_blocked = any obstacle in obstacles { blocks_the_view(obstacle, stop) }
+  is_blame_fair = every problem in problems {
+    if problem is :hidden_by(index) {
+      obstacles.get(index) is some(it) and blocks_the_view(it, stop)
+    }
+  }
+
+  is_flagged == (place > 0 and not has_fault and is_blocked) and is_blame_fair
+}
+
 // Returns a verdict for each sign, in order.
 pub fn check(course: Course) -> List<Verdict> {
   claim result.size == course.signs.size
@@ -184,6 +239,16 @@ pub fn check(course: Course) -> List<Verdict> {
 
   claim every place, verdict in result { is_overlap_flagged(floor, place, verdict.problems) }
 
+  // A sign or a cone is flagged exactly when it's inside an obstacle, and such a one is named.
+  claim every verdict in result {
+    is_standing_flagged(course.obstacles, verdict.stop, verdict.problems)
+  }
+
+  // A sign after Start that has no fault is flagged exactly when an obstacle hides it.
+  claim every place, verdict in result {
+    is_hiding_flagged(course.obstacles, place, verdict.stop, verdict.problems)
+  }
+
   stops = route.follow(course)
   props = dog_room.props(stops)
   List.filled_by(stops.size, place => Verdict {
@@ -214,6 +279,8 @@ fn problems_at(
   claim are_decoys_flagged(stops, place, result)
   claim is_spacing_flagged(ring, place, stops[place], result)
   claim is_overlap_flagged(props, place, result)
+  claim is_standing_flagged(obstacles, stops[place], result)
+  claim is_hiding_flagged(obstacles, place, stops[place], result)
   claim result.has(:at_an_angle) == (stops[place].sign.facing.angle_to(stops[place].arrival) == 3)
   claim result.has(:off_course) == not stops[place].is_on_course
   claim result.has(:faces_away) == (stops[place].sign.facing.angle_to(stops[place].arrival) <= 2)
@@ -231,17 +298,29 @@ fn problems_at(
     problems.push(:too_close)
   }
 
-  if not ring.holds(stop.stand()) { problems.push(:sign_outside) }
-  if stop.cones().any(cone => not ring.holds(cone)) { problems.push(:cones_outside) }
+  (stand, cones) = (stop.stand(), stop.cones())
+  if not ring.holds(stand) { problems.push(:sign_outside) }
+  if cones.any(cone => not ring.holds(cone)) { problems.push(:cones_outside) }
   if clash(props, place) is some(other) { problems.push(:on_top_of(other)) }
+  if obstacle_under([stand], obstacles) is some(index) { problems.push(:sign_on_obstacle(index)) }
+  if obstacle_under(cones, obstacles) is some(index) { problems.push(:cone_on_obstacle(index)) }
 
   squeeze = dog_room.tightest(ring, obstacles, props, place, stop)
   if squeeze is some(pinch) { problems.push(:dog_squeezed(pinch)) }
   if squeeze?.culprit != :fence and is_near_fence(ring, stop) { problems.push(:near_fence) }
 
+  if place > 0 and not problems.any(problem => problem.is_fault()) {
+    screen = obstacles.find_where(obstacle => obstacle.area().is_crossed(stop.from, stand))
+    if screen is some(index) { problems.push(:hidden_by(index)) }
+  }
+
   for decoy in decoys.after(stops, place) { problems.push(:decoy_ahead(decoy)) }
 
   problems
+}
+
+fn obstacle_under(points: [Point], obstacles: [Obstacle]) -> Size? {
+  obstacles.find_where(obstacle => points.any(point => obstacle.area().surrounds(point)))
 }
 
 // Start and Finish may be in a gateway.

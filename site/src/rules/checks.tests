@@ -1,4 +1,5 @@
 import ./geometry { Heading, Point }
+import ./helpers { among, block, pillar }
 import ./sketch { sketch }
 
 // Each problem, with the place of its sign.
@@ -104,9 +105,46 @@ test "only what stops a team is a fault" {
     :sign_outside,
     :cones_outside,
     :on_top_of(:sign(1)),
+    :sign_on_obstacle(0),
+    :cone_on_obstacle(0),
     :dog_squeezed(pinch),
     :near_fence,
   ]
   expect faults.all(problem => problem.is_fault())
-  expect not each(Problem.at_an_angle, Problem.too_close, Problem.decoy_ahead(1)).is_fault()
+  expect not each(
+    Problem.at_an_angle,
+    Problem.too_close,
+    Problem.hidden_by(0),
+    Problem.decoy_ahead(1),
+  ).is_fault()
+}
+
+test "Start's sign can stand on an obstacle, but is never hidden by one" {
+  // The sign is at (8, 35), and the handler's foot of room ends at 6 ft.
+  expect found(among(corner(), [pillar(7, 34)])) == [(0, :sign_on_obstacle(0))]
+  expect found(among(corner(), [block("Post", 6, 34, width: 1)])) == []
+}
+
+test "a sign with a fault isn't also called hidden, but one with a milder finding is" {
+  // Finish's sign is at (30, 13), and is looked for from (5, 10).
+  var course = among(corner(), [pillar(0, 0), pillar(24, 11)])
+  course.face(2, :north_west)
+  expect found(course) == [(2, :at_an_angle), (2, :hidden_by(1))]
+  course.face(2, :north)
+  expect found(course) == [(2, :faces_away)]
+}
+
+test "the handler looks for a sign from where the cones end" {
+  // That's (20, 21), and Finish's sign is at (44, 24).
+  spiral = sketch(50, 40, [(:start, 20, 38), (:spiral_right, 20, 30), (:finish, 44, 21)])
+  expect found(among(spiral, [pillar(36, 22)])) == [(2, :hidden_by(0))]
+  expect found(among(spiral, [pillar(31, 26)])) == []
+}
+
+test "a wrong sign tempts, though an obstacle hides it" {
+  course = sketch(50, 50, [
+    (:start, 10, 35), (:sit, 10, 25), (:right_turn, 10, 10), (:right_turn, 30, 10),
+    (:right_turn, 30, 44), (:right_turn, 10, 44), (:finish, 10, 25),
+  ])
+  expect found(among(course, [pillar(11, 28)])).has((0, :decoy_ahead(6)))
 }

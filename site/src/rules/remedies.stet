@@ -77,6 +77,7 @@ pub fn offered(course: Course, place: Size, problem: Problem) -> List<Remedy> {
   }
 
   claim if problem is :faces_away | :at_an_angle { result.has(:face_handler) }
+  claim if problem is :sign_on_obstacle(_) | :cone_on_obstacle(_) { result.is_empty() }
 
   match problem {
     :faces_away | :at_an_angle => [:face_handler]

@@ -38,8 +38,11 @@ pub fn explain(
     :sign_outside => "The sign would stand outside the ring."
     :cones_outside => "Its cones run out of the ring."
     :on_top_of(other) => "It's on top of {culprit_name(verdicts, obstacles, other)}."
+    :sign_on_obstacle(index) => "The sign would stand on {obstacles[index].name}."
+    :cone_on_obstacle(index) => "A cone would stand on {obstacles[index].name}."
     :dog_squeezed(pinch) => squeezed(verdicts, obstacles, pinch, units)
     :near_fence => "The handler passes within {units.show(checks.fence_room)} of the fence."
+    :hidden_by(index) => "{obstacles[index].name} hides it from the handler."
     :decoy_ahead(decoy) => {
       "On leaving it, the handler may take {name(verdicts, decoy)} for {name(verdicts, place + 1)}."
     }

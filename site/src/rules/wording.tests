@@ -153,3 +153,23 @@ test "the mirror leaves an obstacle where it is, and checks again" {
   expect sentences(course.mirrored())
     == ["Sign 1, Sit: The dog has only 2 ft beside Pillar, and needs 3 ft."]
 }
+
+test "an obstacle that's a foot to the handler's right takes no room, but can hide the sign" {
+  expect sentences(among(straight(), [pillar(21, 29)]))
+    == ["Sign 1, Sit: Pillar hides it from the handler."]
+  expect sentences(among(straight(), [pillar(22, 29)])) == []
+
+  // The line from (20, 36) to (23, 24) just grazes this one's corner, at (22, 28).
+  expect sentences(among(straight(), [pillar(22, 28)])) == []
+}
+
+test "a sign or a cone may stand on an obstacle's edge, but not inside it" {
+  expect sentences(among(straight(), [block("Table", 22, 22, width: 4, length: 4)]))
+    == ["Sign 1, Sit: The sign would stand on Table."]
+  expect sentences(among(straight(), [block("Table", 23, 22, width: 4, length: 4)])) == []
+
+  spiral = sketch(50, 40, [(:start, 20, 37), (:spiral_right, 20, 29), (:finish, 35, 20)])
+  on_pillar = "Sign 1, Spiral Right: A cone would stand on Pillar."
+  expect sentences(among(spiral, [pillar(19, 10)])).has(on_pillar)
+  expect not sentences(among(spiral, [pillar(19, 9)])).has(on_pillar)
+}

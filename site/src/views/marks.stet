@@ -15,6 +15,7 @@ pub view Marks(ring: Ring, verdicts: [Verdict]) {
             from={verdict.stop.exit()}
             to={verdicts[decoy].stop.stand()}
           />
+          :hidden_by(_) => <Glance from={verdict.stop.from} to={verdict.stop.stand()}/>
           :dog_squeezed(pinch) => <Paw pinch={pinch}/>
           else => {}
         }

@@ -1,11 +1,11 @@
 // Shows and reads lengths in the units that the instructor works in.
 import ./ring { Ring }
 
-// The map has a line for each unit, and a numbered one for every `ruler_step` of them. Signs are
-// moved in steps of `grid` units.
-pub table Units | label: Str | symbol: Str | inches: F64 | ruler_step: Int | grid: F64 {
-  feet          | "Feet"     | "ft"        | 12.0        | 5               | 1.0
-  meters        | "Meters"   | "m"         | 39.370079   | 2               | 0.2
+// The map has a line for each unit, and a numbered one for every `ruler_step` of them, or every
+// `wide_step` in a large ring. Signs are moved in steps of `grid` units.
+pub table Units | label: Str | symbol: Str | inches: F64 | ruler_step: Int | wide_step: Int | grid: F64 {
+  feet          | "Feet"     | "ft"        | 12.0        | 5 | 10 | 1.0
+  meters        | "Meters"   | "m"         | 39.370079   | 2 | 5 | 0.2
 }
 
 // The grid line that's nearest to a position, or the one that's `steps` on from that.

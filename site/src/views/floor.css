@@ -6,8 +6,7 @@ line.numbered { opacity: 0.32 }
 
 text {
   fill: var(--muted-foreground);
-  font-size: 10px;
   text-anchor: middle;
   dominant-baseline: central;
 }
-.compass { font-size: 9px; font-weight: 600; letter-spacing: 3px }
+.compass { font-size: 0.9em; font-weight: 600; letter-spacing: 0.333em }

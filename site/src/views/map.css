@@ -21,7 +21,6 @@ polyline {
 .spot circle { fill: var(--flag, var(--route)); stroke: var(--turf); stroke-width: 2 }
 .spot text {
   fill: var(--turf);
-  font-size: 11.5px;
   font-weight: 700;
   text-anchor: middle;
   dominant-baseline: central;

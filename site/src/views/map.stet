@@ -84,23 +84,25 @@ pub view Station(verdict: Verdict) {
 pub data Press { sign: Sign, pointer: PointerEvent }
 
 // These go over all the stations, so that no card or cone can hide one, or take a press on it.
-pub view Numbers(verdicts: [Verdict], on.press: Press, on.hover: Sign) {
-  <g class="numbers" aria-hidden="true">
+pub view Numbers(verdicts: [Verdict], scale: F64, on.press: Press, on.hover: Sign) {
+  <g class="numbers" font-size={labels.number_size(scale)} aria-hidden="true">
     for place, verdict in verdicts key place {
       <Number
         place={place}
         verdict={verdict}
         at={verdict.stop.sign.at}
+        scale={scale}
         on.press={on.press(value)}
         on.hover={on.hover(value)}
       />
     }
     <g class="spares">
-      for spare in labels.spares(verdicts.map(verdict => verdict.stop)) {
+      for spare in labels.spares(verdicts.map(verdict => verdict.stop), scale) {
         <Number
           place={spare.place}
           verdict={verdicts[spare.place]}
           at={spare.at}
+          scale={scale}
           on.press={on.press(value)}
           on.hover={on.hover(value)}
         />
@@ -109,8 +111,9 @@ pub view Numbers(verdicts: [Verdict], on.press: Press, on.hover: Sign) {
   </g>
 }
 
-view Number(place: Size, verdict: Verdict, at: Point, on.press: Press, on.hover: Sign) {
+view Number(place: Size, verdict: Verdict, at: Point, scale: F64, on.press: Press, on.hover: Sign) {
   is_numbered = verdict.stop.sign.exercise.family != :ends
+  radius = labels.disc_radius(scale)
 
   <g class.flagged={not verdict.problems.is_empty()} class.faulty={verdict.has_fault()}>
     <g
@@ -119,7 +122,7 @@ view Number(place: Size, verdict: Verdict, at: Point, on.press: Press, on.hover:
       on.pointerdown={on.press(Press { sign: verdict.stop.sign, pointer: event })}
       on.pointerover={on.hover(verdict.stop.sign)}
     >
-      <circle r={if is_numbered { 11 } else { 7 }}/>
+      <circle r={if is_numbered { radius } else { 7 * radius / 11 }}/>
       if is_numbered { <text>"{place}"</text> }
     </g>
   </g>

@@ -1,7 +1,9 @@
 import random
-import test_tabs { BrowserTab, css, open_tab }
+import test_tabs { BoundingBox, BrowserTab, css, open_tab }
 import ../helpers { open_with }
 import ../rules/helpers as courses
+import ../rules/ring { Ring }
+import ../rules/samples
 import ../rules/sketch { sketch }
 
 with test_tabs
@@ -89,4 +91,46 @@ test "every number of a crowded course can be read, in the editor and on the pri
   expect readable_numbers(tab, ".plan") == all
   tab.click("Print")
   expect readable_numbers(tab, ".map") == all
+}
+
+// How many pixels high the smallest of these is.
+fn least_height(tab: BrowserTab, texts: Str) -> F64 {
+  tab.bounding_boxes(css(texts)).map(box => box.height).min() else panic("there's no {texts}")
+}
+
+fn overlap(a: BoundingBox, b: BoundingBox) -> Bool {
+  a.x < b.x + b.width and b.x < a.x + a.width and a.y < b.y + b.height and b.y < a.y + a.height
+}
+
+fn are_apart(boxes: [BoundingBox]) -> Bool {
+  boxes.all(box => boxes.count(other => overlap(box, other)) == 1)
+}
+
+test "in a 150 ft ring, the numbers and rulers can be read on both maps, and don't run together" {
+  set_time_limit(120s)
+  (width, length, units) = each((150, 150, "Feet"), (150, 40, "Meters"), (50, 150, "Feet"))
+  var course = samples.saturday_novices()
+  course.resize(Ring { width: width * 12, length: length * 12 })
+  tab = open_with(course)
+  tab.resize(1280, 800)
+  tab.click(units)
+  usual = open_tab("/", browser: "usual")
+  usual.resize(1280, 800)
+  for map in [".plan", ".map"] {
+    // Nothing is smaller than the rulers of a 50 × 40 ft ring, to within a pixel's rounding.
+    least = least_height(usual, "{map} .across") - 1.0
+    expect least > 10.0 and least_height(tab, "{map} :is(.spot text, .across, .down)") >= least
+    expect are_apart(tab.bounding_boxes(css("{map} :is(.across, .down, .compass)")))
+    expect readable_numbers(tab, map) == List.filled_by(10, i => i + 1)
+    for page in [tab, usual] { page.click("Print") }
+  }
+}
+
+test "in a large ring, a number that a larger disc would hide is repeated, until it's zoomed in" {
+  tab = open_with(sketch(150, 150, [
+    (:start, 75, 95), (:sit, 75, 75), (:about_right, 75, 55), (:down, 75, 73), (:finish, 75, 100),
+  ]))
+  expect tab.texts(css(".plan .spares .spot")) == ["1"]
+  for _ in 0..2 { tab.click("Zoom in") }
+  expect tab.count(css(".plan .spares .spot")) == 0
 }

@@ -1,7 +1,8 @@
 // The ring in which the course is laid out.
-import extra/zoomable { Zoomable }
+import extra/zoomable { Zoom, Zoomable }
 import ../rules/checks { Verdict }
 import ../rules/course { Sign }
+import ../rules/labels
 import ../rules/wording
 import ../state/editor
 import ../state/hand
@@ -14,8 +15,12 @@ import ./team { Team }
 pub view Plan() {
   // The id of the sign whose number is under the pointer.
   var pointed_id: Int? = none
+  var zoom = Zoom()
 
-  <Zoomable label="The ring" fills={true} most={4.0} class="ring-frame">
+  // Zooming in shrinks a large ring's numbers again, which uncovers the signs beside them.
+  live scale = max(1.0, labels.scale_for(editor.course.ring) / @zoom.scale)
+
+  <Zoomable label="The ring" zoom={edit @zoom} fills={true} most={4.0} class="ring-frame">
     <svg
       class="plan"
       viewBox={floor.view_box(editor.course.ring)}
@@ -32,6 +37,7 @@ pub view Plan() {
       <g on.mousedown={event.prevent_default()} on.pointerleave={@pointed_id = none}>
         <Numbers
           verdicts={editor.verdicts}
+          scale={@scale}
           on.hover={@pointed_id = value.id}
           on.press={
             grab(value.sign, value.pointer)

@@ -2,6 +2,7 @@
 import extra/data_table
 import ../rules/checks { Verdict }
 import ../rules/course { Course, most_signs }
+import ../rules/labels
 import ../rules/obstacle { Obstacle }
 import ../rules/setup_list { Step }
 import ../rules/wording
@@ -30,7 +31,7 @@ view MapSheet(course: Course, verdicts: [Verdict]) {
       <Floor ring={course.ring} units={preferences.units}/>
       <Route verdicts={verdicts}/>
       for place, verdict in verdicts key place { <Station verdict={verdict}/> }
-      <Numbers verdicts={verdicts}/>
+      <Numbers verdicts={verdicts} scale={labels.scale_for(course.ring)}/>
     </svg>
     <p class="caption">
       "A number marks the handler's spot. A sign faces the way of its pointer. "

@@ -1,4 +1,4 @@
-// Sizes and places what's written on the map, so that it can be read.
+// Sizes and places the map's writing and arrows, so that they can be read.
 import ./geometry { Heading, Point, foot }
 import ./ring { Ring }
 import ./route { Stop }
@@ -33,12 +33,54 @@ pub fn spares(stops: [Stop], scale: F64) -> List<Spare> {
     if not is_hidden { continue }
 
     choices = Heading.all.reversed().map(way => card.moved(way, card_reach + disc_radius(scale)))
-    at = choices.min_by(choice => crowding(choice, taken, readable_gap)) else panic("there are eight choices")
+    at = choices.min_by(choice => crowding(choice, taken, readable_gap))
+      else panic("there are eight choices")
     taken.push(at)
     found.push(Spare { place, at })
   }
 
   found
+}
+
+// This is from an arrow's middle to its tip.
+const arrow_reach = 6
+
+// Two arrows that are this far apart have a clear gap between them.
+const arrow_gap = 22
+
+// The places that an arrow may have, in twelfths of its leg. Those past halfway come first, so that
+// the arrows of a walk out and back point away from each other.
+const twelfths = [8, 4, 9, 3, 7, 5, 10, 2, 6]
+
+// Where each leg's arrow goes. That's halfway along it, unless another arrow would be too near.
+pub fn arrows(stops: [Stop], scale: F64) -> List<Point> {
+  spots = stops.map(stop => stop.sign.at)
+  middles = stops[1..].map(stop => along(stop, 6))
+  is_clear = middles.map(at => middles.count(other => other.is_nearer_than(arrow_gap, at)) == 1)
+  var placed = copy middles, taken = List<Point>()
+  for leg, at in middles {
+    if is_clear[leg] { taken.push(at) }
+  }
+
+  for leg, stop in stops[1..] {
+    if is_clear[leg] { continue }
+    best = twelfths.map(share => along(stop, share)).min_by(at => {
+      (crowding(at, taken, arrow_gap), crowding(at, spots, disc_radius(scale) + arrow_reach))
+    })
+
+    placed[leg] = best else panic("there are nine choices")
+    taken.push(placed[leg])
+  }
+
+  placed
+}
+
+fn along(stop: Stop, share: Int) -> Point {
+  (from, to) = (stop.from, stop.sign.at)
+  Point {
+    x: (from.x * (12 - share) + to.x * share) / 12,
+    y: (from.y * (12 - share) + to.y * share) / 12,
+  }
 }
 
 fn crowding(at: Point, taken: [Point], gap: Int) -> Int {

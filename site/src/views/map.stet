@@ -8,12 +8,16 @@ import ../rules/route { Stop }
 import ../rules/trail
 import ./card { Card }
 
-pub view Route(verdicts: [Verdict]) {
+pub view Route(verdicts: [Verdict], scale: F64) {
+  arrows = labels.arrows(verdicts.map(verdict => verdict.stop), scale)
+
   <g aria-hidden="true">
     <g class="dog-lane">
       for verdict in verdicts key verdict.stop.sign.id { <DogLane stop={verdict.stop}/> }
     </g>
-    for verdict in verdicts[1..] key verdict.stop.sign.id { <Leg stop={verdict.stop}/> }
+    for leg, verdict in verdicts[1..] key verdict.stop.sign.id {
+      <Leg stop={verdict.stop} arrow={arrows[leg]}/>
+    }
   </g>
 }
 
@@ -41,16 +45,13 @@ fn strip(stretch: dog_room.Stretch) -> Text {
 fn beside(at: Point, heading: Heading) -> Point { at.moved(heading.left(), dog_room.needed) }
 
 // The walk to a sign, and through its cones.
-view Leg(stop: Stop) {
+view Leg(stop: Stop, arrow: Point) {
   (from, to) = (stop.from, stop.sign.at)
   degrees = F64(to.y - from.y).atan2(F64(to.x - from.x)).to_degrees()
 
   <g class="leg" class.astray={not stop.is_on_course}>
     <polyline points={points([from, to])}/>
-    <path
-      d="M-5-5L6 0L-5 5Z"
-      transform="translate({(from.x + to.x) / 2} {(from.y + to.y) / 2}) rotate({degrees})"
-    />
+    <path d="M-5-5L6 0L-5 5Z" transform="translate({arrow.x} {arrow.y}) rotate({degrees})"/>
   </g>
   if stop.sign.exercise.cones > 0 {
     curve = trail.through(stop).map(dot => "{dot.x.to_fixed(1)},{dot.y.to_fixed(1)}")

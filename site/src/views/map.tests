@@ -134,3 +134,12 @@ test "in a large ring, a number that a larger disc would hide is repeated, until
   for _ in 0..2 { tab.click("Zoom in") }
   expect tab.count(css(".plan .spares .spot")) == 0
 }
+
+test "on both maps, a walk out and back has two arrows that stand apart" {
+  tab = open_with(sketch(50, 40, [(:start, 9, 35), (:about_right, 9, 11), (:finish, 9, 35)]))
+  for map in [".plan", ".map"] {
+    expect tab.count(css("{map} .leg [transform='translate(108 228) rotate(-90)']")) == 1
+    expect tab.count(css("{map} .leg [transform='translate(108 324) rotate(90)']")) == 1
+    tab.click("Print")
+  }
+}

@@ -28,7 +28,7 @@ pub view Plan() {
       on.touchmove={if hand.drag.is_pressed { event.prevent_default() }}
     >
       <Floor ring={editor.course.ring} units={preferences.units}/>
-      <Route verdicts={editor.verdicts}/>
+      <Route verdicts={editor.verdicts} scale={@scale}/>
       for place, verdict in editor.verdicts key verdict.stop.sign.id {
         <Piece place={place} verdict={verdict} is_pointed_at={@pointed_id == verdict.stop.sign.id}/>
       }

@@ -20,6 +20,8 @@ pub view Printout() {
 }
 
 view MapSheet(course: Course, verdicts: [Verdict]) {
+  scale = labels.scale_for(course.ring)
+
   <article class="paper light">
     <header>
       <h2>{course.name}</h2>
@@ -29,9 +31,9 @@ view MapSheet(course: Course, verdicts: [Verdict]) {
     </header>
     <svg class="map" viewBox={floor.view_box(course.ring)} role="img" aria-label="Course map">
       <Floor ring={course.ring} units={preferences.units}/>
-      <Route verdicts={verdicts}/>
+      <Route verdicts={verdicts} scale={scale}/>
       for place, verdict in verdicts key place { <Station verdict={verdict}/> }
-      <Numbers verdicts={verdicts} scale={labels.scale_for(course.ring)}/>
+      <Numbers verdicts={verdicts} scale={scale}/>
     </svg>
     <p class="caption">
       "A number marks the handler's spot. A sign faces the way of its pointer. "

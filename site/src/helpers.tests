@@ -1,6 +1,6 @@
 // Steps and questions that the page tests share.
 import json
-import test_tabs { BrowserTab, css, open_blank_tab }
+import test_tabs { BoundingBox, BrowserTab, css, open_blank_tab }
 import ./rules/course { Course }
 import ./rules/shelf { Shelf }
 import ./rules/sketch { sketch }
@@ -33,4 +33,12 @@ pub fn point_to(tab: BrowserTab, east: Int, south: Int) {
 pub fn saved_course(tab: BrowserTab) -> Course {
   shelf = json.try_decode<Shelf>(tab.stored(:local, "courses") else "") else panic("it was saved")
   shelf.courses[shelf.open]
+}
+
+pub fn overlap(a: BoundingBox, b: BoundingBox) -> Bool {
+  a.x < b.x + b.width and b.x < a.x + a.width and a.y < b.y + b.height and b.y < a.y + a.height
+}
+
+pub fn are_apart(boxes: [BoundingBox]) -> Bool {
+  boxes.all(box => boxes.count(other => overlap(box, other)) == 1)
 }

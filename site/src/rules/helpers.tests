@@ -8,7 +8,7 @@ import ./obstacle { Obstacle }
 import ./placing
 import ./ring { Ring }
 import ./route { follow }
-import ./sketch { feet }
+import ./sketch { feet, sketch }
 
 const exercises = Exercise.all.filter(it => it.family != :ends)
 
@@ -40,6 +40,10 @@ fn anywhere(edit rng: random.Rng, ring: Ring) -> Point {
 
 pub fn faults(course: Course) -> Int {
   checks.check(course).flat_map(verdict => verdict.problems).count(problem => problem.is_fault())
+}
+
+pub fn straight() -> Course {
+  sketch(50, 40, [(:start, 20, 36), (:sit, 20, 24), (:finish, 20, 6)])
 }
 
 // An obstacle whose place and sides are given in feet.

@@ -1,6 +1,6 @@
 import random
 import ./dog_room { Culprit }
-import ./helpers { among, faults, furnished, pillar, random_course }
+import ./helpers { among, faults, furnished, pillar, random_course, straight }
 import ./ring { Ring }
 import ./sketch { feet, sketch }
 
@@ -163,12 +163,11 @@ test "a move that would make more faults gives way to another, or else to no but
 }
 
 test "beside an obstacle, the team's own sign moves aside" {
-  course =
-    among(sketch(50, 40, [(:start, 20, 36), (:sit, 20, 24), (:finish, 20, 6)]), [pillar(16, 4)])
+  course = among(straight(), [pillar(16, 4)])
   expect for_squeeze(course, 2) is some((:obstacle(0), [:move_aside(2, to)])) and to == feet(21, 6)
 }
 
 test "a move isn't offered if it takes the team from one obstacle into another" {
-  straight = sketch(50, 40, [(:start, 20, 36), (:sit, 20, 24), (:finish, 20, 6)])
-  expect for_squeeze(among(straight, [pillar(16, 4), pillar(21, 3)]), 2) is some((:obstacle(0), []))
+  expect for_squeeze(among(straight(), [pillar(16, 4), pillar(21, 3)]), 2)
+    is some((:obstacle(0), []))
 }

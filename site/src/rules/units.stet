@@ -3,9 +3,10 @@ import ./ring { Ring }
 
 // The map has a line for each unit, and a numbered one for every `ruler_step` of them, or every
 // `wide_step` in a large ring. Signs are moved in steps of `grid` units.
-pub table Units | label: Str | symbol: Str | inches: F64 | ruler_step: Int | wide_step: Int | grid: F64 {
-  feet          | "Feet"     | "ft"        | 12.0        | 5 | 10 | 1.0
-  meters        | "Meters"   | "m"         | 39.370079   | 2 | 5 | 0.2
+pub table Units | label: Str | symbol: Str | inches: F64 | ruler_step: Int | wide_step: Int
+    | grid: F64 {
+  feet   | "Feet"   | "ft" | 12.0      | 5 | 10 | 1.0
+  meters | "Meters" | "m"  | 39.370079 | 2 | 5  | 0.2
 }
 
 // The grid line that's nearest to a position, or the one that's `steps` on from that.

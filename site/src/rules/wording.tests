@@ -1,6 +1,6 @@
 import random
 import ./course { Course, most_signs }
-import ./helpers { among, block, pillar, random_course }
+import ./helpers { among, block, pillar, random_course, straight }
 import ./samples
 import ./sketch { sketch }
 import ./geometry { Heading, Point }
@@ -110,10 +110,6 @@ test "on every heading, each exercise needs just 1 ft from each fence, and names
       }
     }
   }
-}
-
-fn straight() -> Course {
-  sketch(50, 40, [(:start, 20, 36), (:sit, 20, 24), (:finish, 20, 6)])
 }
 
 test "an obstacle beside a walk, or across it, is named" {

@@ -48,7 +48,9 @@ pub view Floor(ring: Ring, units: Units) {
     <rect class="fence" width={ring.width} height={ring.length}/>
     <text class="compass" x={width / 2.0} y={-33.0 * scale}>"NORTH"</text>
     <text class="compass" x={width / 2.0} y={length + 18.0 * scale}>"SOUTH"</text>
-    <text class="compass" transform="translate({-36.0 * scale} {length / 2.0}) rotate(-90)">"WEST"</text>
+    <text class="compass" transform="translate({-36.0 * scale} {length / 2.0}) rotate(-90)">
+      "WEST"
+    </text>
     <text class="compass" transform="translate({width + 18.0 * scale} {length / 2.0}) rotate(90)">
       "EAST"
     </text>

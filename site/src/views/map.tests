@@ -1,6 +1,6 @@
 import random
-import test_tabs { BoundingBox, BrowserTab, css, open_tab }
-import ../helpers { open_with }
+import test_tabs { BrowserTab, css, open_tab }
+import ../helpers { are_apart, open_with }
 import ../rules/helpers as courses
 import ../rules/ring { Ring }
 import ../rules/samples
@@ -96,14 +96,6 @@ test "every number of a crowded course can be read, in the editor and on the pri
 // How many pixels high the smallest of these is.
 fn least_height(tab: BrowserTab, texts: Str) -> F64 {
   tab.bounding_boxes(css(texts)).map(box => box.height).min() else panic("there's no {texts}")
-}
-
-fn overlap(a: BoundingBox, b: BoundingBox) -> Bool {
-  a.x < b.x + b.width and b.x < a.x + a.width and a.y < b.y + b.height and b.y < a.y + a.height
-}
-
-fn are_apart(boxes: [BoundingBox]) -> Bool {
-  boxes.all(box => boxes.count(other => overlap(box, other)) == 1)
 }
 
 test "in a 150 ft ring, the numbers and rulers can be read on both maps, and don't run together" {

@@ -8,6 +8,7 @@ import ../state/editor
 import ../state/hand
 import ../state/preferences
 import ./floor { Floor }
+import ./hall { Block, NameTags }
 import ./map { Numbers, Route, Station }
 import ./marks { Marks }
 import ./team { Team }
@@ -29,6 +30,8 @@ pub view Plan() {
     >
       <Floor ring={editor.course.ring} units={preferences.units}/>
       <Route verdicts={editor.verdicts} scale={@scale}/>
+      for obstacle in editor.course.obstacles { <Block obstacle={obstacle} scale={@scale}/> }
+      <NameTags course={editor.course} verdicts={editor.verdicts} scale={@scale}/>
       for place, verdict in editor.verdicts key verdict.stop.sign.id {
         <Piece place={place} verdict={verdict} is_pointed_at={@pointed_id == verdict.stop.sign.id}/>
       }

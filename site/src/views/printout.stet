@@ -10,6 +10,7 @@ import ../state/library
 import ../state/preferences
 import ./card { CardIcon }
 import ./floor { Floor }
+import ./hall { Block, NameTags }
 import ./map { Numbers, Route, Station }
 
 pub view Printout() {
@@ -32,6 +33,8 @@ view MapSheet(course: Course, verdicts: [Verdict]) {
     <svg class="map" viewBox={floor.view_box(course.ring)} role="img" aria-label="Course map">
       <Floor ring={course.ring} units={preferences.units}/>
       <Route verdicts={verdicts} scale={scale}/>
+      for obstacle in course.obstacles { <Block obstacle={obstacle} scale={scale}/> }
+      <NameTags course={course} verdicts={verdicts} scale={scale}/>
       for place, verdict in verdicts key place { <Station verdict={verdict}/> }
       <Numbers verdicts={verdicts} scale={scale}/>
     </svg>

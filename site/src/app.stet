@@ -8,6 +8,7 @@ import ./state/library
 import ./state/screen
 import ./views/findings { Findings }
 import ./views/inspector { Inspector }
+import ./views/obstacle_list { ObstacleList }
 import ./views/plan { Plan }
 import ./views/print_preview { PrintPreview }
 import ./views/running_order { RunningOrder }
@@ -42,6 +43,6 @@ view Workbench() {
   <div class="workbench">
     <SignBox/>
     <div class="middle"><Plan/><Inspector/></div>
-    <div class="review"><Findings/><RunningOrder/></div>
+    <div class="review"><Findings/><ObstacleList/><RunningOrder/></div>
   </div>
 }

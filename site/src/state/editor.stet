@@ -2,6 +2,7 @@
 import ../rules/checks
 import ../rules/exercise { Exercise }
 import ../rules/geometry { Heading, Point, Turn }
+import ../rules/obstacle { Obstacle }
 import ../rules/placing
 import ../rules/remedies { Remedy }
 import ./hand
@@ -9,10 +10,23 @@ import ./library
 import ./preferences
 import ./walkthrough
 
-var chosen_id: Int? = none
+type Choice = sign(id: Int) | obstacle(id: Int)
+pub type ObstacleForm = adding | changing
+
+var chosen: Choice? = none
+
+// The form that's open. It's the chosen obstacle that's being changed.
+pub var obstacle_form: ObstacleForm? = none
 
 pub live course = hand.preview
-pub live chosen_place = if @chosen_id is some(id) { @course.place_of(id) } else { none }
+pub live chosen_place = if @chosen is some(:sign(id)) { @course.place_of(id) } else { none }
+
+pub live chosen_obstacle = if @chosen is some(:obstacle(id)) {
+  @course.obstacle_index(id)
+} else {
+  none
+}
+
 pub live is_full = library.open_course.is_full()
 pub live verdicts = checks.check(@course)
 pub live problem_count = @verdicts.sum(verdict => verdict.problems.size)
@@ -21,17 +35,22 @@ pub fn mirror() { library.change(it => it = it.mirrored()) }
 
 pub fn select(id: Int) {
   walkthrough.stop()
-  @chosen_id = id
+  @chosen = :sign(id)
 }
 
-pub fn deselect() { @chosen_id = none }
+pub fn select_obstacle(id: Int) {
+  walkthrough.stop()
+  @chosen = :obstacle(id)
+}
+
+pub fn deselect() { @chosen = none }
 
 // Adds a sign after the chosen one, or else last, and chooses it.
 pub fn add_next(exercise: Exercise) {
   last = @course.finish_place()
   number = if @chosen_place is some(place) { min(place + 1, last) } else { last }
   library.change(it => placing.add_ahead(edit it, exercise, number))
-  @chosen_id = @course.signs.get(number)?.id
+  @chosen = @course.signs.get(number).map(sign => Choice.sign(sign.id))
 }
 
 // Moves the chosen sign to the next grid line.
@@ -68,4 +87,24 @@ pub fn mend(place: Size, remedy: Remedy) { library.change(it => remedy.apply(edi
 pub fn renumber(id: Int, to: Size) {
   from = @course.place_of(id) else return
   library.change(it => it.renumber(from, to))
+}
+
+pub fn open_form(form: ObstacleForm) { @obstacle_form = form }
+pub fn close_form() { @obstacle_form = none }
+
+// Adds an obstacle, and chooses it.
+pub fn add_obstacle(obstacle: Obstacle) {
+  library.change(it => it.add_obstacle(obstacle))
+  if @course.obstacles.last() is some(added) { select_obstacle(added.id) }
+}
+
+pub fn change_obstacle(changed: Obstacle) {
+  index = @chosen_obstacle else return
+  library.change(it => it.replace_obstacle(index, changed))
+}
+
+pub fn remove_obstacle() {
+  index = @chosen_obstacle else return
+  deselect()
+  library.change(it => it.remove_obstacle(index))
 }

@@ -30,6 +30,7 @@ fn start_afresh() {
   @history.clear()
   hand.cancel()
   editor.deselect()
+  editor.close_form()
 }
 
 pub fn open(index: Size) {

@@ -12,6 +12,8 @@
 
 p { margin: 0 }
 .which { display: flex; align-items: center; gap: 0.6rem; white-space: nowrap }
+.named { max-width: 55% }
+.named strong { overflow: hidden; text-overflow: ellipsis }
 .caption { --card-size: 2.8rem; margin: auto; font-size: 1.2rem }
 select { width: auto }
 .facts {

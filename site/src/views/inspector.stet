@@ -1,6 +1,8 @@
-// The strip under the ring, which has the chosen sign's controls, or else a key to the map.
+// The strip under the ring, which has the controls of the chosen sign or obstacle, or else a key to
+// the map.
 import icons { Icon }
 import ../rules/exercise { Exercise, Family }
+import ../rules/obstacle { Obstacle }
 import ../rules/route { Stop }
 import ../rules/wording
 import ../state/editor
@@ -11,7 +13,11 @@ import ./card { CardIcon }
 pub view Inspector() {
   live walking_to = walkthrough.pose?.place
 
-  <section class="inspector" aria-label="Chosen sign" tabindex="-1">
+  <section
+    class="inspector"
+    aria-label={if editor.chosen_obstacle is none { "Chosen sign" } else { "Chosen obstacle" }}
+    tabindex="-1"
+  >
     if @walking_to is some(place) and editor.course.signs.get(place) is some(sign) {
       <div class="which caption">
         <CardIcon exercise={sign.exercise}/>
@@ -19,6 +25,8 @@ pub view Inspector() {
       </div>
     } else if editor.chosen_place is some(place) {
       <Controls place={place} stop={editor.verdicts[place].stop}/>
+    } else if editor.chosen_obstacle is some(index) {
+      <ObstacleControls obstacle={editor.course.obstacles[index]}/>
     } else {
       <Legend/>
     }
@@ -70,6 +78,34 @@ view Controls(place: Size, stop: Stop) {
       data-tip="Remove the sign"
       disabled={not is_numbered}
       on.click={editor.remove()}
+    >
+      <Icon name={icons.trash_2}/>
+    </button>
+  </div>
+}
+
+view ObstacleControls(obstacle: Obstacle) {
+  (at, units) = (obstacle.at, preferences.units)
+
+  <div class="which named"><strong>{obstacle.name}</strong></div>
+  <p class="facts">
+    <span>"{units.show(at.x)} from west, {units.show(at.y)} from north"</span>
+    <span>"{units.number(obstacle.width)} × {units.show(obstacle.length)}"</span>
+  </p>
+  <div class="buttons">
+    <button
+      class="icon"
+      aria-label="Change the obstacle"
+      data-tip="Change its name, place or size"
+      on.click={editor.open_form(:changing)}
+    >
+      <Icon name={icons.pencil}/>
+    </button>
+    <button
+      class="icon"
+      aria-label="Remove the obstacle"
+      data-tip="Remove the obstacle"
+      on.click={editor.remove_obstacle()}
     >
       <Icon name={icons.trash_2}/>
     </button>

@@ -15,6 +15,7 @@ pub type Deed =
   | nudge(Heading)
   | turn(Turn)
   | face
+  | change_obstacle
   | remove
 
 pub const for_course: List<Command<Deed>> = [
@@ -23,17 +24,28 @@ pub const for_course: List<Command<Deed>> = [
   Command { id: :mirror, label: "Mirror the course", keys: "m" },
 ]
 
-pub const for_chosen_sign: List<Command<Deed>> = [
+const moves: List<Command<Deed>> = [
   Command { id: :nudge(:north), label: "Move it north", keys: "up" },
   Command { id: :nudge(:south), label: "Move it south", keys: "down" },
   Command { id: :nudge(:west), label: "Move it west", keys: "left" },
   Command { id: :nudge(:east), label: "Move it east", keys: "right" },
-  Command { id: :turn(1), label: "Turn it clockwise", keys: "r" },
-  Command { id: :turn(-1), label: "Turn it counterclockwise", keys: "shift+r" },
-  Command { id: :face, label: "Turn it to the handler", keys: "f" },
+]
+
+const endings: List<Command<Deed>> = [
   Command { id: :remove, label: "Remove it", keys: "delete" },
   Command { id: :deselect, label: "Let go of it", keys: "escape" },
 ]
+
+const turns: List<Command<Deed>> = [
+  Command { id: :turn(1), label: "Turn it clockwise", keys: "r" },
+  Command { id: :turn(-1), label: "Turn it counterclockwise", keys: "shift+r" },
+  Command { id: :face, label: "Turn it to the handler", keys: "f" },
+]
+
+const change = Command { id: Deed.change_obstacle, label: "Change it", keys: "c" }
+
+pub const for_chosen_sign: List<Command<Deed>> = moves + turns + endings
+pub const for_chosen_obstacle: List<Command<Deed>> = moves + [change] + endings
 
 // A Mac's Delete key is called Backspace.
 const mac_remove = Command { id: Deed.remove, label: "Remove it", keys: "backspace" }
@@ -45,7 +57,9 @@ fn available() -> List<Command<Deed>> {
     return [Command { id: :cancel_drag, label: "Cancel", keys: "escape" }]
   }
 
-  if editor.chosen_place is none or screen.showing != :ring { return for_course }
+  if screen.showing != :ring { return for_course }
+  if editor.chosen_obstacle is not none { return for_course + for_chosen_obstacle + [mac_remove] }
+  if editor.chosen_place is none { return for_course }
   for_course + for_chosen_sign + [mac_remove]
 }
 
@@ -62,7 +76,16 @@ pub fn press(key: KeyEvent) {
     :nudge(heading) => editor.nudge(heading)
     :turn(turn) => editor.turn(turn)
     :face => if editor.chosen_place is some(place) { editor.mend(place, :face_handler) }
-    :remove => editor.remove()
+    :change_obstacle => {
+      // The letter would otherwise be typed into the form.
+      key.prevent_default()
+      editor.open_form(:changing)
+    }
+    :remove => if editor.chosen_obstacle is none {
+      editor.remove()
+    } else {
+      editor.remove_obstacle()
+    }
   }
 }
 

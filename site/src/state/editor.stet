@@ -53,16 +53,22 @@ pub fn add_next(exercise: Exercise) {
   @chosen = @course.signs.get(number).map(sign => Choice.sign(sign.id))
 }
 
-// Moves the chosen sign to the next grid line.
+// Moves the chosen sign or obstacle to the next grid line.
 pub fn nudge(heading: Heading) {
-  place = @chosen_place else return
-  at = @course.signs[place].at
-  to = Point {
+  if @chosen_place is some(place) {
+    to = nudged(@course.signs[place].at, heading)
+    library.change(it => it.move(place, to))
+  } else if @chosen_obstacle is some(index) {
+    to = nudged(@course.obstacles[index].at, heading)
+    library.change(it => it.move_obstacle(index, to))
+  }
+}
+
+fn nudged(at: Point, heading: Heading) -> Point {
+  Point {
     x: if heading.dx == 0 { at.x } else { preferences.units.snap(at.x, steps: heading.dx.sign()) },
     y: if heading.dy == 0 { at.y } else { preferences.units.snap(at.y, steps: heading.dy.sign()) },
   }
-
-  library.change(it => it.move(place, to))
 }
 
 pub fn turn(by: Turn) {

@@ -12,12 +12,16 @@ import ./preferences
 // A new sign that's let go farther than this outside the fence goes back in the box.
 const verge = 2 * foot
 
-// `east` and `south` lead from where the sign was grabbed to its spot, so that it doesn't jump.
-pub type Held = placed(id: Int, east: Int, south: Int) | new(Exercise)
+// `east` and `south` lead from where a thing was grabbed to a sign's spot, or to an obstacle's
+// north-west corner, so that it doesn't jump.
+pub type Held =
+  | placed(id: Int, east: Int, south: Int)
+  | obstacle(id: Int, east: Int, south: Int)
+  | new(Exercise)
 
 var held: Held? = none
 
-// Where the held sign's spot would go. It's none while a new sign is outside the ring.
+// Where that spot or corner would go. It's none while a new sign is outside the ring.
 var aim: Point? = none
 var was_press_dragged = false
 
@@ -28,7 +32,7 @@ pub live drag = dragging.drag<Held>(
   on.cancel: let_go(),
 )
 
-// The open course, as it would be if the sign were dropped now.
+// The open course, as it would be if what's held were dropped now.
 pub live preview = previewed(library.open_course, @held, @aim)
 
 pub live carried = if @held is some(:new(exercise)) and @aim is none {
@@ -44,6 +48,9 @@ fn previewed(take course: Course, holding: Held?, spot: Point?) -> Course {
     :placed(id, _, _) => if course.place_of(id) is some(place) {
       placing.move_near(edit course, place, at)
     }
+    :obstacle(id, _, _) => if course.obstacle_index(id) is some(index) {
+      course.move_obstacle(index, at)
+    }
   }
 
   course
@@ -53,6 +60,13 @@ pub fn grab_placed(id: Int, spot: Point, event: PointerEvent) {
   pointer = in_ring(event.client_x, event.client_y) else return
   editor.select(id)
   @drag.begin(:placed(id, spot.x - pointer.x, spot.y - pointer.y), event.handle, on_handle: true)
+}
+
+pub fn grab_obstacle(id: Int, corner: Point, event: PointerEvent) {
+  pointer = in_ring(event.client_x, event.client_y) else return
+  editor.select_obstacle(id)
+  thing = Held.obstacle(id, corner.x - pointer.x, corner.y - pointer.y)
+  @drag.begin(thing, event.handle, on_handle: true)
 }
 
 pub fn grab_new(exercise: Exercise, event: PointerEvent) {
@@ -72,7 +86,8 @@ fn lift(thing: Held) {
 fn take_aim() {
   pointer = in_ring(@drag.pointer.x, @drag.pointer.y) else return
   @aim = match @held else return {
-    :placed(_, east, south) => on_grid(Point { x: pointer.x + east, y: pointer.y + south })
+    :placed(_, east, south) | :obstacle(_, east, south) =>
+      on_grid(Point { x: pointer.x + east, y: pointer.y + south })
     :new(_) => {
       outside = library.open_course.ring.nearest_inside(pointer).distance_to(pointer)
       if outside <= verge and is_over_frame(@drag.pointer) { on_grid(pointer) } else { none }

@@ -27,14 +27,22 @@ fn hatching(width: Int, length: Int, gap: Int) -> Text {
   lines.join("")
 }
 
+pub data NamePress { obstacle: Obstacle, pointer: PointerEvent }
+
 // These go over all the obstacles, so that none can hide another's name.
-pub view NameTags(course: Course, verdicts: [Verdict], scale: F64) {
+pub view NameTags(course: Course, verdicts: [Verdict], scale: F64, on.press: NamePress) {
   stops = verdicts.map(verdict => verdict.stop)
   places = name_tags.places(course.ring, course.obstacles, stops, scale)
 
   <g class="name-tags" font-size={labels.text_size(scale)} aria-hidden="true">
     for index, obstacle in course.obstacles {
-      <text x={places[index].x} y={places[index].y}>{obstacle.name}</text>
+      <text
+        x={places[index].x}
+        y={places[index].y}
+        on.pointerdown={on.press(NamePress { obstacle, pointer: event })}
+      >
+        {obstacle.name}
+      </text>
     }
   </g>
 }

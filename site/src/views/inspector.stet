@@ -97,6 +97,7 @@ view ObstacleControls(obstacle: Obstacle) {
       class="icon"
       aria-label="Change the obstacle"
       data-tip="Change its name, place or size"
+      data-tip-keys="C"
       on.click={editor.open_form(:changing)}
     >
       <Icon name={icons.pencil}/>

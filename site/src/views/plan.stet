@@ -3,6 +3,7 @@ import extra/zoomable { Zoom, Zoomable }
 import ../rules/checks { Verdict }
 import ../rules/course { Sign }
 import ../rules/labels
+import ../rules/obstacle { Obstacle }
 import ../rules/wording
 import ../state/editor
 import ../state/hand
@@ -30,8 +31,7 @@ pub view Plan() {
     >
       <Floor ring={editor.course.ring} units={preferences.units}/>
       <Route verdicts={editor.verdicts} scale={@scale}/>
-      for obstacle in editor.course.obstacles { <Block obstacle={obstacle} scale={@scale}/> }
-      <NameTags course={editor.course} verdicts={editor.verdicts} scale={@scale}/>
+      <Obstacles scale={@scale}/>
       for place, verdict in editor.verdicts key verdict.stop.sign.id {
         <Piece place={place} verdict={verdict} is_pointed_at={@pointed_id == verdict.stop.sign.id}/>
       }
@@ -78,4 +78,43 @@ view Piece(place: Size, verdict: Verdict, is_pointed_at: Bool) {
     <circle class="halo" class.chosen={is_chosen} cx={stand.x} cy={stand.y} r="32"/>
     <Station verdict={verdict}/>
   </g>
+}
+
+// These can be chosen and dragged too, by themselves or by their names.
+view Obstacles(scale: F64) {
+  live chosen_id = editor.chosen_obstacle.map(index => editor.course.obstacles[index].id)
+
+  // The smaller ones go on top, so that each can be reached.
+  for obstacle in editor.course.obstacles.sorted_by(it => -it.width * it.length) {
+    <g
+      id="obstacle-{obstacle.id}"
+      class="fixture"
+      role="button"
+      tabindex="0"
+      aria-label="Obstacle, {obstacle.name}"
+      aria-pressed={@chosen_id == obstacle.id}
+      on.focus={editor.select_obstacle(obstacle.id)}
+      on.pointerdown={grab_obstacle(obstacle, event)}
+    >
+      <Block obstacle={obstacle} scale={scale}/>
+    </g>
+  }
+
+  // As with a number, the browser mustn't move the focus on from the obstacle.
+  <g class="fixture" on.mousedown={event.prevent_default()}>
+    <NameTags
+      course={editor.course}
+      verdicts={editor.verdicts}
+      scale={scale}
+      on.press={
+        grab_obstacle(value.obstacle, value.pointer)
+        Window.focus("obstacle-{value.obstacle.id}")
+      }
+    />
+  </g>
+}
+
+fn grab_obstacle(obstacle: Obstacle, event: PointerEvent) {
+  event.stop_propagation()
+  hand.grab_obstacle(obstacle.id, obstacle.at, event)
 }

@@ -1,7 +1,7 @@
 import random
-import test_tabs { BoundingBox, css, open_tab, wait }
-import ../helpers { corner, findings, number_at, open_with, point_to }
-import ../rules/helpers as courses
+import test_tabs { BoundingBox, BrowserTab, css, open_tab, wait }
+import ../helpers { corner, findings, number_at, open_with, point_to, saved_course }
+import ../rules/helpers as courses { among, block, pillar, straight }
 import ../rules/sketch { sketch }
 
 with test_tabs
@@ -182,4 +182,87 @@ test "a number lights up its sign, and a press doesn't shift the view to show th
   tab.pointer_up()
   point_to(tab, 22, 18)
   expect tab.count(css(".piece.pointed-at")) == 0
+}
+
+// Presses at one place and lets go at another. Both are in inches.
+fn drag(tab: BrowserTab, pointer: Pointer, from: (F64, F64), to: (F64, F64)) {
+  if pointer == :mouse {
+    tab.point_at(css(".plan"), from.0, from.1)
+    tab.pointer_down()
+    tab.point_at(css(".plan"), to.0, to.1)
+    tab.pointer_up()
+  } else {
+    tab.finger_down(css(".plan"), from.0, from.1)
+    tab.finger_move(css(".plan"), to.0, to.1)
+    tab.finger_up()
+  }
+}
+
+test "an obstacle is dragged by itself or by its name, as one step for Undo" {
+  set_time_limit(120s)
+  tab = open_with(among(straight(), [pillar(16, 29)]))
+  south = each(360.0, 380.0)
+  drag(tab, each(Pointer.all), (204.0, south), (192.0, south))
+  expect saved_course(tab) == among(straight(), [pillar(15, 29)])
+  expect tab.is_visible("Ready to walk") and tab.is_focused("Obstacle, Pillar")
+  tab.click("Undo")
+  expect findings(tab) == ["The dog has only 2 ft beside Pillar, and needs 3 ft."]
+  expect tab.is_disabled("Undo")
+}
+
+test "an obstacle's drag is checked as it goes, stops at the fence, and is ended by Escape" {
+  tab = open_with(among(straight(), [pillar(10, 29)]))
+  point_to(tab, 11, 30)
+  tab.pointer_down()
+  point_to(tab, 20, 30)
+  expect findings(tab) == ["The team runs into Pillar."]
+  point_to(tab, 53, 42)
+  expect tab.attribute(css(".plan .obstacle"), "transform") == "translate(576 456)"
+  tab.press("escape")
+  tab.pointer_up()
+  expect tab.attribute(css(".plan .obstacle"), "transform") == "translate(120 348)"
+  expect tab.is_disabled("Undo")
+}
+
+test "a press takes a sign or a number before an obstacle, and a small obstacle before a large one" {
+  set_time_limit(120s)
+  tab = open_with(among(straight(), [pillar(14, 22), block("Stage", 12, 20, width: 18, length: 8)]))
+  pointer = each(Pointer.all)
+  for (at, name) in [
+    ((240.0, 288.0), "Sign 1"), ((180.0, 276.0), "Pillar"), ((276.0, 288.0), "Sign 1"),
+    ((350.0, 250.0), "Stage"),
+  ] {
+    drag(tab, pointer, at, at)
+    expect tab.texts(css(".inspector .which strong")) == [name]
+  }
+
+  expect tab.is_disabled("Undo")
+}
+
+test "keys move an obstacle as far as the fence, open its form, and remove it" {
+  tab = open_with(among(straight(), [pillar(47, 1)]))
+  tab.focus(each("Obstacle, Pillar", "Choose Pillar"))
+  for key in ["enter", "right", "right", "down", "r", "f"] { tab.press(key) }
+  expect saved_course(tab) == among(straight(), [pillar(48, 2)])
+
+  tab.press("c")
+  expect tab.value("Name") == "Pillar"
+  tab.type("West to east (ft)", "1")
+  tab.press("enter")
+  expect saved_course(tab).obstacles == [block("Pillar", 48, 2, width: 1)]
+
+  tab.press("delete")
+  expect saved_course(tab) == straight()
+  for _ in 0..4 { tab.press("ctrl+z") }
+  expect saved_course(tab).obstacles == [pillar(47, 1)] and tab.is_disabled("Undo")
+}
+
+test "Mirror leaves an obstacle where it is, and checks again" {
+  tab = open_with(among(straight(), [pillar(26, 29)]))
+  tab.click("Mirror")
+  expect number_at(tab, 30, 24) == "1"
+  expect tab.attribute(css(".plan .obstacle"), "transform") == "translate(312 348)"
+  expect findings(tab) == ["The dog has only 2 ft beside Pillar, and needs 3 ft."]
+  tab.click("Mirror")
+  expect tab.is_visible("Ready to walk")
 }

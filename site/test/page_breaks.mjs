@@ -1,6 +1,6 @@
 #!/usr/bin/env node
-// Prints "Saturday novices" to PDF, and reads back what's on each page. A page test can't, since it
-// isn't split into sheets of paper.
+// Prints "Saturday novices" to PDF, with and without obstacles, and reads back what's on each page.
+// A page test can't, since it isn't split into sheets of paper.
 import assert from "node:assert/strict";
 import zlib from "node:zlib";
 import { withTab } from "./chromium.mjs";
@@ -50,14 +50,14 @@ function pageTexts(pdf) {
   });
 }
 
-await withTab(async (tab) => {
+async function print(tab, names) {
   const texts = (selector) =>
     tab.evaluate(`[...document.querySelectorAll("${selector}")].map((it) => it.textContent)`);
 
   const key = await texts(".key li");
   const directions = await texts(".setup td:nth-child(3)");
   assert.deepEqual([key.length, directions.length], [10, 12]);
-  const map = ["NORTH", "SOUTH", ...(await texts(".paper .caption")), ...key];
+  const map = ["NORTH", "SOUTH", ...names, ...(await texts(".paper .caption")), ...key];
   const list = ["Setting up Saturday novices", "Pace to its spot", ...directions];
 
   for (const [paper, [paperWidth, paperHeight]] of Object.entries(papers)) {
@@ -70,4 +70,28 @@ await withTab(async (tab) => {
     assert.deepEqual(on(1, list), [], `On ${paper}, page 1 has some of the setup list.`);
     assert.deepEqual(on(2, list), list, `On ${paper}, page 2 lacks some of the setup list.`);
   }
+
+  return directions;
+}
+
+// The page saves nothing until there's a change.
+async function stackChairsInEachCorner(tab) {
+  for (const label of ["Mirror", "Undo"]) {
+    await tab.evaluate(`document.querySelector("[aria-label=${label}]").click()`);
+    await tab.evaluate("new Promise(requestAnimationFrame)");
+  }
+
+  const shelf = JSON.parse(await tab.evaluate(`localStorage.getItem("courses")`));
+  const corners = [[576, 456], [0, 0], [576, 0], [0, 456]];
+  shelf.courses[0].obstacles = corners.map(([x, y], id) => {
+    return { id, name: "Chairs", at: { x, y }, width: 24, length: 24 };
+  });
+  await tab.evaluate(`localStorage.setItem("courses", '${JSON.stringify(shelf)}')`);
+  await tab.load();
+}
+
+await withTab(async (tab) => {
+  await print(tab, []);
+  await stackChairsInEachCorner(tab);
+  assert.equal((await print(tab, ["Chairs"]))[0], "Find it with the tape.");
 });

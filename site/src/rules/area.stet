@@ -4,6 +4,11 @@ import ./geometry { Point }
 // The fields say where its four edges are.
 pub data Area { west: Int, east: Int, north: Int, south: Int } where west <= east and north <= south
 
+// These are its opposite corners. If they're in line, it's just the line between them.
+pub fn Area.between(a: Point, b: Point) -> Area {
+  Area { west: min(a.x, b.x), east: max(a.x, b.x), north: min(a.y, b.y), south: max(a.y, b.y) }
+}
+
 // The edges count.
 pub fn Area.holds(self, at: Point) -> Bool { @west <= at.x <= @east and @north <= at.y <= @south }
 

@@ -1,5 +1,7 @@
 // Turns a course into directions for setting it out on foot.
+import ./area { Area }
 import ./geometry { Heading, Point }
+import ./obstacle { Obstacle }
 import ./ring { Ring }
 import ./route { Stop }
 import ./trail { Dot }
@@ -12,36 +14,73 @@ pub type Pace = Int where shortest_pace <= it <= longest_pace
 // A straight walk. It's counted in half paces, which is about as finely as anyone can step.
 pub data Walk { heading: Heading, half_paces: Int }
 
+// In a tie, the earlier of these is used.
+pub table Corner | label: Str   | is_east: Bool | is_south: Bool {
+  north_west     | "north-west" | false         | false
+  south_west     | "south-west" | false         | true
+  north_east     | "north-east" | true          | false
+  south_east     | "south-east" | true          | true
+}
+
+fn Corner.post(self, ring: Ring) -> Point {
+  Point { x: if @is_east { ring.width } else { 0 }, y: if @is_south { ring.length } else { 0 } }
+}
+
 // The corner that the instructor sets off from, and for each sign, the walks that bring her to it.
-pub data Tour { corner: Heading, walks: List<List<Walk>> }
+// If every corner's way is blocked, she finds Start with the tape, and sets off from there.
+pub data Tour { corner: Corner?, walks: List<List<Walk>> }
 
 // Where the walks so far have really brought her. Each one is counted from there, and not from
 // where she ought to be, so that it makes up for the rounding of those before it.
 type Pacer { at: Dot, pace: Pace }
 
-pub fn tour(ring: Ring, stops: [Stop], pace: Pace) -> Tour {
+pub fn tour(ring: Ring, obstacles: [Obstacle], stops: [Stop], pace: Pace) -> Tour {
   start = stops[0].sign.at
-  (is_east, is_south) = (2 * start.x > ring.width, 2 * start.y > ring.length)
-  post = Point {
-    x: if is_east { ring.width } else { 0 },
-    y: if is_south { ring.length } else { 0 },
-  }
+  corner = first_corner(ring, obstacles, start)
 
-  var pacer = Pacer { at: Dot.at(post), pace }
+  var pacer = Pacer { at: Dot.at(corner.map(it => it.post(ring)) else start), pace }
   var walks: List<List<Walk>> = [pacer.walks_to(start, :east)]
   for place in 1..stops.size {
     walks.push(pacer.walks_between(stops[place - 1], stops[place]))
   }
 
-  Tour { corner: corner_toward(is_east, is_south), walks }
+  Tour { corner, walks }
 }
 
-table corner_toward(is_east: Bool, is_south: Bool) -> Heading {
-  false | false => :north_west
-  false | true  => :south_west
-  true  | false => :north_east
-  true  | true  => :south_east
+// The way goes along the north or south fence, and then straight to Start.
+spec fn is_way_clear(post: Point, start: Point, obstacles: [Obstacle]) -> Bool {
+  every point: Point {
+    is_along_fence = point.y == post.y and min(post.x, start.x) <= point.x <= max(post.x, start.x)
+    is_on_way_in = point.x == start.x and min(post.y, start.y) <= point.y <= max(post.y, start.y)
+    if is_along_fence or is_on_way_in {
+      every obstacle in obstacles { not obstacle.area().holds(point) }
+    }
+  }
 }
+
+// The nearest corner, in a straight line, from which the way to Start touches no obstacle.
+fn first_corner(ring: Ring, obstacles: [Obstacle], start: Point) -> Corner? {
+  claim if result is some(corner) { is_way_clear(corner.post(ring), start, obstacles) }
+  claim every other: Corner {
+    if is_way_clear(other.post(ring), start, obstacles) {
+      result is some(corner)
+        and gap_squared(corner.post(ring), start) <= gap_squared(other.post(ring), start)
+    }
+  }
+
+  clear = Corner.all.filter(corner => not is_way_blocked(corner.post(ring), start, obstacles))
+  clear.min_by(corner => gap_squared(corner.post(ring), start))
+}
+
+fn is_way_blocked(post: Point, start: Point, obstacles: [Obstacle]) -> Bool {
+  claim result == not is_way_clear(post, start, obstacles)
+
+  bend = Point { x: start.x, y: post.y }
+  (along_fence, way_in) = (Area.between(post, bend), Area.between(bend, start))
+  obstacles.any(obstacle => obstacle.area().touches(along_fence) or obstacle.area().touches(way_in))
+}
+
+fn gap_squared(a: Point, b: Point) -> Int { (a.x - b.x) * (a.x - b.x) + (a.y - b.y) * (a.y - b.y) }
 
 // If the handler turns off after some cones, she first goes along those.
 fn Pacer.walks_between(edit self, last: Stop, next: Stop) -> List<Walk> {

@@ -2,6 +2,7 @@
 import fields
 import ./checks { Verdict }
 import ./exercise { Exercise }
+import ./obstacle { Obstacle }
 import ./pacing { Pace, Tour }
 import ./ring { Ring }
 import ./route { Stop }
@@ -19,8 +20,14 @@ pub data Step {
 
 pub Step is fields.Fields
 
-pub fn steps(ring: Ring, verdicts: [Verdict], units: Units, pace: Pace) -> List<Step> {
-  tour = pacing.tour(ring, verdicts.map(verdict => verdict.stop), pace)
+pub fn steps(
+  ring: Ring,
+  obstacles: [Obstacle],
+  verdicts: [Verdict],
+  units: Units,
+  pace: Pace,
+) -> List<Step> {
+  tour = pacing.tour(ring, obstacles, verdicts.map(verdict => verdict.stop), pace)
   List.filled_by(verdicts.size, place => {
     sign = verdicts[place].stop.sign
     Step {
@@ -37,7 +44,10 @@ pub fn steps(ring: Ring, verdicts: [Verdict], units: Units, pace: Pace) -> List<
 
 fn directions(tour: Tour, place: Size) -> Text {
   landmark = match place {
-    0 => "the {tour.corner.label} corner"
+    0 => {
+      corner = tour.corner else return "Find it with the tape."
+      "the {corner.label} corner"
+    }
     1 => "the starting spot"
     else => "spot {place - 1}"
   }

@@ -63,7 +63,8 @@ const columns: List<data_table.Column> = [
 ]
 
 view SetupSheet(course: Course, verdicts: [Verdict]) {
-  live steps = setup_list.steps(course.ring, verdicts, preferences.units, preferences.pace)
+  live steps =
+    setup_list.steps(course.ring, course.obstacles, verdicts, preferences.units, preferences.pace)
   live table = data_table.table(@steps, step => "{step.id}", columns, query: whole_list)
   live pace = preferences.units.show_short(preferences.pace)
 

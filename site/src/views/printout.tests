@@ -1,5 +1,7 @@
 import test_tabs { BrowserTab, css, open_tab }
 import ../helpers { corner, open_with }
+import ../rules/helpers as courses { among, block }
+import ../rules/samples
 import ../rules/sketch { feet }
 
 with test_tabs
@@ -67,4 +69,11 @@ test "the sheets fit across A4 paper" {
   tab.resize(700, 1000)
   tab.set_printing(true)
   expect not tab.overflows_horizontally(css("html, .paper"))
+}
+
+test "the setup list paces round an obstacle that leaves the course sound" {
+  tab = open_with(among(samples.saturday_novices(), [block("Chairs", 48, 38)]))
+  expect tab.is_visible("Ready to walk")
+  tab.click("Print")
+  expect column(tab, 3)[0] == "From the north-east corner, 1½ paces west, then 15 paces south."
 }

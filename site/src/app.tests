@@ -1,6 +1,7 @@
 import json
 import test_tabs { css, open_blank_tab, open_tab }
 import ./helpers { findings, number_at, open_with }
+import ./rules/helpers as courses { among, block, straight }
 import ./rules/samples
 import ./rules/shelf { Shelf }
 
@@ -62,6 +63,13 @@ test "the help gives the distances that the checks use" {
   expect tab.count(css("dialog")) == 0
 }
 
+test "the help explains obstacles, and lists their keys" {
+  tab = open_tab("/")
+  tab.click("Help")
+  expect tab.has_text(css(".help"), "Add up to 12 of your hall's pillars")
+  expect tab.is_visible("With an obstacle chosen") and tab.is_visible("Change it")
+}
+
 test "both screens fit a phone, a tablet and a laptop, and choosing a sign doesn't move the ring" {
   tab = open_tab("/")
   tab.resize(each(360, 820, 1024, 1280), 800)
@@ -73,9 +81,27 @@ test "both screens fit a phone, a tablet and a laptop, and choosing a sign doesn
   expect not tab.overflows_horizontally(css("html, .paper"))
 }
 
+test "the longest name fits every screen, and choosing its obstacle doesn't move the ring" {
+  set_time_limit(120s)
+  name = "W".repeat(20)
+  tab = open_with(among(straight(), [block(name, 40, 20)]))
+  tab.resize(each(360, 1024), 800)
+  floor = tab.bounding_box(css(".plan .floor"))
+  tab.focus("Obstacle, {name}")
+  expect tab.bounding_box(css(".plan .floor")) == floor
+  expect not tab.overflows_horizontally(css("html, .review, .inspector"))
+  tab.click("Change the obstacle")
+  expect not tab.overflows_horizontally(css("dialog"))
+}
+
 test "random use doesn't break the page" {
   set_time_limit(120s)
-  tab = open_tab("/")
+  tab = if each(true, false) {
+    open_tab("/")
+  } else {
+    open_with(among(straight(), [block("Bench", 10, 29, width: 20)]))
+  }
+
   tab.run_random_steps(80)
 }
 

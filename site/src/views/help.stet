@@ -5,6 +5,7 @@ import widgets/shortcuts
 import ../rules/checks
 import ../rules/decoys
 import ../rules/dog_room
+import ../rules/obstacle { most_obstacles }
 import ../rules/route
 import ../state/commands
 import ../state/preferences
@@ -30,6 +31,8 @@ pub view Help() {
           <shortcuts.Sheet commands={commands.for_course}/>
           <h3>"With a sign chosen"</h3>
           <shortcuts.Sheet commands={commands.for_chosen_sign}/>
+          <h3>"With an obstacle chosen"</h3>
+          <shortcuts.Sheet commands={commands.for_chosen_obstacle}/>
         </div>
       </div>
     </dialog.Dialog>
@@ -52,6 +55,15 @@ view Guide() {
       "The number marks the spot where the team does the exercise. The sign itself stands on the "
       "handler's right, or ahead of them at a turn."
     </p>
+    <h3>"Obstacles"</h3>
+    <p>
+      "Add up to {most_obstacles} of your hall's pillars, stacked chairs and the like, under the "
+      "checks. Drag one or its name to move it, or choose it to change or remove it."
+    </p>
+    <p>
+      "They stay put when you mirror the course or resize the ring, and a new course can keep them. "
+      "The setup list paces from a corner whose way to Start is clear of them."
+    </p>
     <h3>"What's checked"</h3>
     <ul>
       <li>"Each spot is within {drift} of the line that the last sign leads along."</li>
@@ -61,6 +73,8 @@ view Guide() {
       <li>"No wrong sign can be read first, within {sight} of the line."</li>
       <li>"The walk from each exercise to the next is at least {gap}."</li>
       <li>"Signs and cones are inside the ring, and not on top of each other."</li>
+      <li>"Every part of an obstacle leaves the team as much room as a cone has to."</li>
+      <li>"No sign or cone stands inside an obstacle, and no obstacle hides the next sign."</li>
     </ul>
   </div>
 }

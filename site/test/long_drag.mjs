@@ -1,10 +1,12 @@
 #!/usr/bin/env node
-// Drags a sign of a 50-sign course, where every finding's buttons are tried at each step. The cost
-// is compared with a course that has nothing to mend, so that this holds on a machine of any speed.
+// Drags a sign or an obstacle of a 50-sign course, where every finding's buttons are tried at each
+// step. The cost is compared with a course that has nothing to mend, so that this holds on a machine
+// of any speed.
 import assert from "node:assert/strict";
 import { withTab } from "./chromium.mjs";
 
-// The tangle takes about twice as long, and a whole check for each button would make that nine.
+// The tangle takes about twice as long, or three times among the largest obstacles. A whole check
+// for each button would make that nine.
 const mostTimesSlower = 5;
 
 const exercises = ["sit", "left_turn", "right_270", "bear_left", "spiral_right", "about_left"];
@@ -26,23 +28,37 @@ function inTangle(place) {
   return { exercise: exercises[place % exercises.length], at, facing: "south" };
 }
 
-function shelf(signAt) {
+// Twelve obstacles of one size. Each is this much farther from the corner than the last.
+function obstacles([width, length], [east, south]) {
+  return Array.from({ length: 12 }, (_, id) => {
+    return { id, name: `Thing ${id}`, at: { x: id * east, y: id * south }, width, length };
+  });
+}
+
+const halls = {
+  pillars: obstacles([24, 24], [120, 84]),
+  benches: obstacles([1400, 6], [0, 84]),
+  walls: obstacles([6, 1800], [132, 0]),
+  stages: obstacles([1700, 1700], [6, 6]),
+};
+
+function shelf(signAt, obstacles) {
   const signs = Array.from({ length: 52 }, (_, id) => ({ id, ...signAt(id) }));
   [signs[0].exercise, signs[51].exercise] = ["start", "finish"];
-  const course = { name: "Long", ring: { width: 1800, length: 1800 }, signs };
+  const course = { name: "Long", ring: { width: 1800, length: 1800 }, signs, obstacles };
   return JSON.stringify({ courses: [course], open: 0 });
 }
 
 // The processor time for one step of a drag, in milliseconds, and how many buttons there were.
-async function drag(tab, signAt) {
-  await tab.evaluate(`localStorage.setItem("courses", '${shelf(signAt)}')`);
+async function drag(tab, signAt, obstacles = [], handle = ".spot") {
+  await tab.evaluate(`localStorage.setItem("courses", '${shelf(signAt, obstacles)}')`);
   await tab.load();
   await tab.send("Performance.enable");
   const clock = async () =>
     (await tab.send("Performance.getMetrics")).metrics.find((it) => it.name === "ThreadTime").value;
 
   const buttons = await tab.evaluate(`document.querySelectorAll(".remedies button").length`);
-  const spot = `document.querySelectorAll(".plan .spot")[49]`;
+  const spot = `document.querySelectorAll(".plan ${handle}")[${handle === ".spot" ? 49 : 5}]`;
   const box = await tab.evaluate(`${spot}.getBoundingClientRect().toJSON()`);
   async function mouse(type, step) {
     const [x, y] = [box.x + box.width / 2 + 5 * step, box.y + box.height / 2];
@@ -56,7 +72,7 @@ async function drag(tab, signAt) {
   for (let step = 1; step <= steps; step++) await mouse("mouseMoved", step);
   const ms = (((await clock()) - began) * 1000) / steps;
   await mouse("mouseReleased", steps);
-  assert.notEqual(await tab.evaluate(`localStorage.getItem("courses")`), shelf(signAt));
+  assert.notEqual(await tab.evaluate(`localStorage.getItem("courses")`), shelf(signAt, obstacles));
   return { ms, buttons };
 }
 
@@ -67,4 +83,12 @@ await withTab(async (tab) => {
   console.log({ sound, tangle });
   assert(sound.buttons === 0 && tangle.buttons >= 50);
   assert(tangle.ms < mostTimesSlower * sound.ms, "Dragging in a tangled course has become slow.");
+
+  for (const [hall, things] of Object.entries(halls)) {
+    for (const [signAt, handle] of [[inRows, ".name-tags text"], [inTangle, ".spot"]]) {
+      const { ms, buttons } = await drag(tab, signAt, things, handle);
+      console.log(hall, signAt.name, { ms, buttons });
+      assert(ms < mostTimesSlower * sound.ms, `Dragging among ${hall} has become slow.`);
+    }
+  }
 });

@@ -14,6 +14,8 @@ import ./map { Numbers, Route, Station }
 import ./marks { Marks }
 import ./team { Team }
 
+const halo_radius = 32
+
 pub view Plan() {
   // The id of the sign whose number is under the pointer.
   var pointed_id: Int? = none
@@ -64,6 +66,11 @@ view Piece(place: Size, verdict: Verdict, is_pointed_at: Bool) {
   (sign, stand) = (verdict.stop.sign, verdict.stop.stand())
   is_chosen = editor.chosen_place == place
 
+  // A halo can't be seen until it's pointed at, so it mustn't take a press from an obstacle.
+  is_over_obstacle = editor.course.obstacles.any(
+    it => stand.is_nearer_than(halo_radius, it.area().nearest_to(stand))
+  )
+
   <g
     id="piece-{sign.id}"
     class="piece"
@@ -75,7 +82,14 @@ view Piece(place: Size, verdict: Verdict, is_pointed_at: Bool) {
     on.focus={editor.select(sign.id)}
     on.pointerdown={grab(sign, event)}
   >
-    <circle class="halo" class.chosen={is_chosen} cx={stand.x} cy={stand.y} r="32"/>
+    <circle
+      class="halo"
+      class.chosen={is_chosen}
+      class.yielding={is_over_obstacle}
+      cx={stand.x}
+      cy={stand.y}
+      r={halo_radius}
+    />
     <Station verdict={verdict}/>
   </g>
 }

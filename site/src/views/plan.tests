@@ -2,6 +2,7 @@ import random
 import test_tabs { BoundingBox, BrowserTab, css, open_tab, wait }
 import ../helpers { corner, findings, number_at, open_with, point_to, saved_course }
 import ../rules/helpers as courses { among, block, pillar, straight }
+import ../rules/samples
 import ../rules/sketch { sketch }
 
 with test_tabs
@@ -237,6 +238,14 @@ test "a press takes a sign or a number before an obstacle, and a small obstacle 
   }
 
   expect tab.is_disabled("Undo")
+}
+
+test "an obstacle that's close beside a sign takes a press on the part of it that shows" {
+  tab = open_with(among(samples.saturday_novices(), [block("Chairs", 48, 38)]))
+  drag(tab, :mouse, (579.0, 473.0), (579.0, 473.0))
+  expect tab.texts(css(".inspector .which strong")) == ["Chairs"]
+  drag(tab, :mouse, (582.0, 459.0), (582.0, 459.0))
+  expect tab.texts(css(".inspector .which strong")) == ["Start"]
 }
 
 test "keys move an obstacle as far as the fence, open its form, and remove it" {

@@ -28,11 +28,10 @@ pub fn Area.is_crossed(self, from: Point, to: Point) -> Bool {
 
 // Sharing an edge or a corner is enough.
 pub fn Area.touches(self, other: Area) -> Bool {
-  claim every point: Point {
-    if @holds(point) and other.holds(point) { result }
-  }
+  claim result == any point: Point { @holds(point) and other.holds(point) }
 
-  @west <= other.east and other.west <= @east and @north <= other.south and other.north <= @south
+  corner = Point { x: max(@west, other.west), y: max(@north, other.north) }
+  @holds(corner) and other.holds(corner)
 }
 
 pub fn Area.nearest_to(self, point: Point) -> Point {

@@ -151,6 +151,8 @@ spec fn is_standing_flagged(obstacles: [Obstacle], stop: Stop, problems: [Proble
 }
 
 spec fn blocks_the_view(obstacle: Obstacle, stop: Stop) -> Bool {
+  opaque
+
   obstacle.area().is_crossed(stop.from, stop.stand())
 }
 
@@ -286,6 +288,42 @@ fn problems_at(
   claim result.has(:faces_away) == (stops[place].sign.facing.angle_to(stops[place].arrival) <= 2)
 
   stop = stops[place]
+  var problems =
+    walking_problems(ring, obstacles, stops, props, place) + standing_problems(obstacles, stop)
+  if place > 0
+      and not problems.any(problem => problem.is_fault())
+      and screen(obstacles, stop) is some(index) {
+    problems.push(:hidden_by(index))
+  }
+
+  problems
+}
+
+spec fn is_about_standing(problem: Problem) -> Bool {
+  problem is :sign_on_obstacle(_) | :cone_on_obstacle(_)
+}
+
+fn walking_problems(
+  ring: Ring,
+  obstacles: [Obstacle],
+  stops: [Stop],
+  props: [Prop],
+  place: Size,
+) -> List<Problem> {
+  claim is_dog_looked_after(ring, obstacles, props, place, stops[place], result)
+  claim is_fence_flagged(ring, stops[place], result)
+  claim are_decoys_flagged(stops, place, result)
+  claim is_spacing_flagged(ring, place, stops[place], result)
+  claim is_overlap_flagged(props, place, result)
+  claim every problem in result {
+    not is_about_standing(problem) and problem is not :hidden_by(_)
+  }
+
+  claim result.has(:at_an_angle) == (stops[place].sign.facing.angle_to(stops[place].arrival) == 3)
+  claim result.has(:off_course) == not stops[place].is_on_course
+  claim result.has(:faces_away) == (stops[place].sign.facing.angle_to(stops[place].arrival) <= 2)
+
+  stop = stops[place]
   var problems = List<Problem>()
   if not stop.is_on_course { problems.push(:off_course) }
 
@@ -298,29 +336,43 @@ fn problems_at(
     problems.push(:too_close)
   }
 
-  (stand, cones) = (stop.stand(), stop.cones())
-  if not ring.holds(stand) { problems.push(:sign_outside) }
-  if cones.any(cone => not ring.holds(cone)) { problems.push(:cones_outside) }
+  if not ring.holds(stop.stand()) { problems.push(:sign_outside) }
+  if stop.cones().any(cone => not ring.holds(cone)) { problems.push(:cones_outside) }
   if clash(props, place) is some(other) { problems.push(:on_top_of(other)) }
-  if obstacle_under([stand], obstacles) is some(index) { problems.push(:sign_on_obstacle(index)) }
-  if obstacle_under(cones, obstacles) is some(index) { problems.push(:cone_on_obstacle(index)) }
 
   squeeze = dog_room.tightest(ring, obstacles, props, place, stop)
   if squeeze is some(pinch) { problems.push(:dog_squeezed(pinch)) }
   if squeeze?.culprit != :fence and is_near_fence(ring, stop) { problems.push(:near_fence) }
-
-  if place > 0 and not problems.any(problem => problem.is_fault()) {
-    screen = obstacles.find_where(obstacle => obstacle.area().is_crossed(stop.from, stand))
-    if screen is some(index) { problems.push(:hidden_by(index)) }
-  }
 
   for decoy in decoys.after(stops, place) { problems.push(:decoy_ahead(decoy)) }
 
   problems
 }
 
-fn obstacle_under(points: [Point], obstacles: [Obstacle]) -> Size? {
-  obstacles.find_where(obstacle => points.any(point => obstacle.area().surrounds(point)))
+fn standing_problems(obstacles: [Obstacle], stop: Stop) -> List<Problem> {
+  claim is_standing_flagged(obstacles, stop, result)
+  claim every problem in result { is_about_standing(problem) }
+
+  (stand, cones) = (stop.stand(), stop.cones())
+  under_sign = obstacles.find_where(it => it.area().surrounds(stand))
+  under_cone = obstacles.find_where(it => cones.any(cone => it.area().surrounds(cone)))
+
+  var problems = List<Problem>()
+  if under_sign is some(index) { problems.push(:sign_on_obstacle(index)) }
+  if under_cone is some(index) { problems.push(:cone_on_obstacle(index)) }
+  problems
+}
+
+// Finds an obstacle that's between the end of the last exercise and where this sign stands.
+fn screen(obstacles: [Obstacle], stop: Stop) -> Size? {
+  claim if result is some(index) {
+    index < obstacles.size and blocks_the_view(obstacles[index], stop)
+  } else {
+    every obstacle in obstacles { not blocks_the_view(obstacle, stop) }
+  }
+
+  stand = stop.stand()
+  obstacles.find_where(obstacle => obstacle.area().is_crossed(stop.from, stand))
 }
 
 // Start and Finish may be in a gateway.

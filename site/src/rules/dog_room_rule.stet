@@ -65,7 +65,7 @@ pub spec fn is_in_lane(point: Point, stretch: Stretch) -> Bool {
     and not is_room_under(-11, point, stretch)
 }
 
-spec fn is_left_of_the_end(point: Point, stretch: Stretch) -> Bool {
+pub spec fn is_left_of_the_end(point: Point, stretch: Stretch) -> Bool {
   (end, heading) = (stretch.to, stretch.heading)
   is_gap_under(36, end, point)
     and 2 * inches_along(heading, end, point).abs() <= inches_along(heading.left(), end, point)

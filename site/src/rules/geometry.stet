@@ -135,6 +135,17 @@ pub spec fn is_height_under(inches: Int, area: Int, base_squared: Int) -> Bool {
   if inches > 0 { area < 0 or is_smaller } else { area < 0 and not is_smaller }
 }
 
+// A height stays under a limit if its area shrinks, or if the limit grows.
+pub proof fn less_area_is_lower(inches: Int, less: Int, more: Int, base_squared: Int) {
+  require less <= more and base_squared > 0 and is_height_under(inches, more, base_squared)
+  claim is_height_under(inches, less, base_squared)
+}
+
+pub proof fn height_is_under_more(inches: Int, more: Int, area: Int, base_squared: Int) {
+  require 0 < inches <= more and base_squared > 0 and is_height_under(inches, area, base_squared)
+  claim is_height_under(more, area, base_squared)
+}
+
 // Where something is for a person who's walking. Behind them and to their right are negative.
 pub data Bearing { ahead: Int, left: Int }
 

@@ -48,7 +48,7 @@ pub spec fn fault_count(course: Course) -> Int {
   check(course).sum(verdict => verdict.problems.count(problem => problem.is_fault()))
 }
 
-spec fn is_dog_looked_after(
+pub spec fn is_dog_looked_after(
   ring: Ring,
   obstacles: [Obstacle],
   props: [Prop],
@@ -132,7 +132,7 @@ spec fn has_cone_inside(stop: Stop, obstacle: Obstacle) -> Bool {
   any cone in stop.cones() { is_inside(cone, obstacle) }
 }
 
-spec fn is_standing_flagged(obstacles: [Obstacle], stop: Stop, problems: [Problem]) -> Bool {
+pub spec fn is_standing_flagged(obstacles: [Obstacle], stop: Stop, problems: [Problem]) -> Bool {
   opaque
 
   is_sign_flagged = any problem in problems { problem is :sign_on_obstacle(_) }

@@ -68,6 +68,15 @@ fn first_corner(ring: Ring, obstacles: [Obstacle], start: Point) -> Corner? {
     }
   }
 
+  // Of two that are as near, it's the western one, or else the northern.
+  claim every other: Corner {
+    if result is some(corner)
+        and is_way_clear(other.post(ring), start, obstacles)
+        and gap_squared(corner.post(ring), start) == gap_squared(other.post(ring), start) {
+      (corner.is_east, corner.is_south) <= (other.is_east, other.is_south)
+    }
+  }
+
   clear = Corner.all.filter(corner => not is_way_blocked(corner.post(ring), start, obstacles))
   clear.min_by(corner => gap_squared(corner.post(ring), start))
 }

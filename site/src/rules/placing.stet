@@ -40,6 +40,7 @@ fn pulled_into_line(last: Stop, at: Point) -> Point {
 pub fn add_at(edit course: Course, exercise: Exercise, at: Point) -> Size {
   claim course.is_numbered(result) and course.signs[result].exercise == exercise
   claim course.signs.without(result) == old course.signs
+  claim course.obstacles == old course.obstacles
 
   stops = follow(course)
   spot = course.ring.nearest_inside(at)
@@ -72,6 +73,7 @@ fn gap_from_leg(last: Stop, next: Stop, at: Point) -> Int? {
 pub fn add_ahead(edit course: Course, exercise: Exercise, number: Size) {
   spec finish = old course.finish_place()
   claim course.finish_place() == finish + 1 and course.signs.get(number)?.exercise == exercise
+  claim course.obstacles == old course.obstacles
   claim every place in 0..finish {
     course.signs[if place < number { place } else { place + 1 }] == (old course.signs)[place]
   }

@@ -1,7 +1,7 @@
 #!/usr/bin/env node
 // Drags a sign or an obstacle of a 50-sign course, where every finding's buttons are tried at each
-// step. The cost is compared with a course that has nothing to mend, so that this holds on a machine
-// of any speed.
+// step. The cost is compared with a course that has nothing to mend, so that this holds on a
+// machine of any speed.
 import assert from "node:assert/strict";
 import { withTab } from "./chromium.mjs";
 

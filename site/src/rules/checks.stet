@@ -281,6 +281,11 @@ fn problems_at(
   claim are_decoys_flagged(stops, place, result)
   claim is_spacing_flagged(ring, place, stops[place], result)
   claim is_overlap_flagged(props, place, result)
+  claim if stops[place].sign.exercise.family != :ends
+      and not keeps_off_the_fence(ring, stops[place]) {
+    result.any(problem => problem.is_fault())
+  }
+
   claim is_standing_flagged(obstacles, stops[place], result)
   claim is_hiding_flagged(obstacles, place, stops[place], result)
   claim result.has(:at_an_angle) == (stops[place].sign.facing.angle_to(stops[place].arrival) == 3)
@@ -303,6 +308,7 @@ spec fn is_about_standing(problem: Problem) -> Bool {
   problem is :sign_on_obstacle(_) | :cone_on_obstacle(_)
 }
 
+// Every problem but that of standing on an obstacle, or being hidden by one.
 fn walking_problems(
   ring: Ring,
   obstacles: [Obstacle],

@@ -55,6 +55,9 @@ pub fn Mistake.explain(self, ring: Ring, units: Units) -> Text {
     :bad_name => "Give it a name of 1 to {longest_name} characters."
     :no_place => "Give its distances from the west and north fences as numbers."
     :too_thin => "Each side has to be a number, and at least {units.show(thinnest)}."
-    :crosses_fence(fence) => "It would cross the {fence.label} fence. It has to be wholly inside the {units.show_ring(ring)} ring."
+    :crosses_fence(fence) => {
+      size = units.show_ring(ring)
+      "It would cross the {fence.label} fence. It has to be wholly inside the {size} ring."
+    }
   }
 }

@@ -59,7 +59,6 @@ proof fn no_finding_means_clear(
   claim is_clear_of(obstacles[index].area(), stop)
 
   prove not is_in_the_way(:obstacle(index), course.ring, obstacles, floor, place, stop)
-  prove not obstructs(:obstacle(index), obstacles, approach(stop))
   prove every stretch in workings(stop) { not obstructs(:obstacle(index), obstacles, stretch) }
 }
 

@@ -91,10 +91,8 @@ fn may_pinch_in_passing(area: Area, stretch: Stretch, limit: Int) -> Bool {
         and not is_height_under(-11, most, length_squared)
     }
   } by {
+    // Each point's sweep is between the two, and a height goes up and down with its sweep.
     geometry.less_area_is_lower(limit, least, sweep(point, stretch), length_squared)
-    if is_height_under(-11, most, length_squared) {
-      geometry.less_area_is_lower(-11, sweep(point, stretch), most, length_squared)
-    }
   }
 
   takes_room((height(least, length_squared), height(most, length_squared)), limit)

@@ -61,8 +61,8 @@ view Guide() {
       "checks. Drag one or its name to move it, or choose it to change or remove it."
     </p>
     <p>
-      "They stay put when you mirror the course or resize the ring, and a new course can keep them. "
-      "The setup list paces from a corner whose way to Start is clear of them."
+      "They stay put when you mirror the course or resize the ring, and a new course can keep "
+      "them. The setup list paces from a corner whose way to Start is clear of them."
     </p>
     <h3>"What's checked"</h3>
     <ul>

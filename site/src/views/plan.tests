@@ -225,7 +225,7 @@ test "an obstacle's drag is checked as it goes, stops at the fence, and is ended
   expect tab.is_disabled("Undo")
 }
 
-test "a press takes a sign or a number before an obstacle, and a small obstacle before a large one" {
+test "a press takes a sign or a number first, and a small obstacle before a large one" {
   set_time_limit(120s)
   tab = open_with(among(straight(), [pillar(14, 22), block("Stage", 12, 20, width: 18, length: 8)]))
   pointer = each(Pointer.all)

@@ -1,6 +1,6 @@
 # Dog Rally Course Builder
 
-A ring planner for rally obedience classes. You lay signs out in a measured ring, and the page follows the handler from Start to Finish, turning them as each sign says. It tells you where the course doesn't lead to the next sign, where a sign faces away, where the dog or the handler has no room, and where a wrong sign lies temptingly ahead.
+A ring planner for rally obedience classes. You lay signs out in a measured ring, and the page follows the handler from Start to Finish, turning them as each sign says. It tells you where the course doesn't lead to the next sign, where a sign faces away, where the dog or the handler has no room, where one of your hall's pillars is in the way, and where a wrong sign lies temptingly ahead.
 
 It runs in the browser with no server, and keeps your courses there. It's written in Stet, whose pages are experimental, and it has been tried only in Chromium.
 
@@ -17,7 +17,7 @@ It runs in the browser with no server, and keeps your courses there. It's writte
 
 - **Add a sign** by dragging it into the ring. On the handler's line it's inserted there, and anywhere else it goes last. Or click it, to add it straight after the chosen sign. If that makes it the last, a Finish that the course led to moves on ahead.
 - **Choose a sign** to move, turn, change or remove it. A press on a number, or on its copy beside the card, takes that sign whatever lies under it. Of two that overlap, it takes the one on top. Drag a row of the running order to renumber it.
-- **Add an obstacle,** such as a pillar or a stack of chairs, from the list under the checks. Drag it or its name to move it, or choose it there or on the map to change or remove it. A press on a sign or a number takes the sign, whatever obstacle lies under it.
+- **Add an obstacle,** such as a pillar or a stack of chairs, from the list under the checks. Drag it or its name to move it, or choose it, in the list or on the map, to change or remove it, or to move it by the arrow keys. A press on a sign or a number takes the sign, whatever obstacle lies under it.
 - **Read the checks,** which follow every move. Many come with a button that mends them.
 - **Mirror** flips the course from west to east, and **Walk it** sends a handler and a dog round.
 - **Print** has a course map, and a setup list in your own paces with tape measurements beside them. The list starts on a page of its own.
@@ -52,10 +52,10 @@ The brief gives no distances, so these are this page's own choices, and not any 
 | A tempting sign | Seen from where an exercise ends, it's within 5 ft of the line and more ahead than aside, faces the handler to within 45°, and comes no later than the right one. If the right one is off course, it tempts at any distance. Start never tempts, and no sign tempts a handler who's among the cones. |
 | Spacing | The walk to each spot is at least 6 ft from where the last exercise ended. Other spots may be nearer, or even the same, as on the way back from an about turn. Signs and cones are inside the ring, and at least 18 in from each other. |
 | Pacing | The list goes from a corner, along the north or south fence, and then straight to Start. It uses the nearest corner from which that way touches no obstacle, and in a tie, west comes first and then north. If none is clear, Start is found with the tape. The checks leave no margin for setting a course out by paces, so a tight place needs the tape. |
-| The maps | Obstacles are hatched, to scale and named, under the signs and numbers. A leg's arrow is halfway along it, unless another's would be too near. In a ring that's over 50 × 40 ft, the numbers, names and rulers are drawn larger, so that they stay readable. |
+| The maps | Obstacles are hatched, to scale and named, under the signs and numbers. A leg's arrow is halfway along it, unless another's would be too near. In a ring that's over 50 × 40 ft, the numbers, names and rulers are drawn larger, so that they stay readable. Zooming in shrinks the numbers and names again. |
 | Limits | A ring's sides are 15 to 150 ft, and a course has up to 50 signs. A smaller ring asks, and then brings its signs in to the fence, as one step for Undo. |
 
-Every tab shows the same course. Undo starts afresh when another course is opened, or another tab makes a change. So does the form for its name and size, which drops any question that it was asking.
+Every tab shows the same course. Undo starts afresh when another course is opened, or another tab makes a change. So does the form for its name and size, which drops any question that it was asking. An obstacle's form closes.
 
 If the saved courses can't all be read, the page says so and shows the samples. They're kept aside together, as `courses.unread` in the browser's storage, which nothing on the page reaches.
 
@@ -65,8 +65,9 @@ These hold for every course, whenever the code returns. Following the handler is
 
 **Editing**
 
-- A course has one Start, which is first, and one Finish, which is last, and every spot is in the ring. A sign's number is its place in that order. Inserting, removing or renumbering one leaves all the others as they were and in their order, except that a click may move Finish.
+- A course has one Start, which is first, and one Finish, which is last, and every spot is in the ring. It has at most 12 obstacles, each wholly in the ring, with a name and sides that are within their limits. A sign's number is its place in that order. Inserting, removing or renumbering one leaves all the others as they were and in their order, except that a click may move Finish.
 - Moving, turning or changing a sign alters just that about it, and no other sign. A sign that's put down in the ring ends up within 2 ft of there each way. Resizing moves only the signs that would be outside. Through those and every mending button, each sign keeps its number.
+- No edit of a sign, mirror, mending button or change of size alters an obstacle. Adding, changing, moving or removing one alters no other, and no sign. One that's moved keeps its size, and goes where it's put or as near as the fence allows. That the forms refuse what wouldn't fit, and accept what would, is only tested.
 - No handler resizes a ring so as to move a sign without a yes in a dialog. The signs that are counted are just those that would move. That the dialog shows that count is only tested.
 - Mirroring flips every sign and reverses every turn, apart from Weave Twice, which has no side. Doing it twice gives the same signs back. The same signs are flagged in the mirror as off course, and as facing away.
 - Editing, adding or deleting a course loses no other from the list, and no handler deletes one without a yes in a dialog. Writing the list to the browser is only tested.
@@ -75,8 +76,10 @@ These hold for every course, whenever the code returns. Following the handler is
 
 - The handler reaches each sign on the heading that the last one left them on. A sign is flagged as off course exactly when that heading doesn't lead to it, and then they arrive on the heading that points at it, to within 23°. How far each exercise turns, and where one with cones ends, are only tested.
 - A sign is flagged as facing away exactly when it's 90° or more from facing that handler, and gets the milder flag exactly at 45°. If the walk to a sign begins behind its printed side, or level with it, the sign is flagged, even when the course doesn't lead there.
-- A squeeze is flagged exactly when the fence, a sign or a cone is in the dog's way on a stretch that's measured, and it names one that is. Those stretches are the walk to a sign that's on course, each heading that a turn goes through, and the way among the cones. Of that last, only its two ends are proved. The rest of it, the room that's shown, and that it's the tightest are only tested.
+- A squeeze is flagged exactly when the fence, a sign, a cone or any point of an obstacle is in the dog's way on a stretch that's measured, and it names one that is. Points are taken at every whole inch. Those stretches are the walk to a sign that's on course, each heading that a turn goes through, and the way among the cones. Of that last, only its two ends are proved. The rest of it, the room that's shown, and that it's the tightest are only tested.
 - A numbered sign has a fault if its spot, or any corner of the line that's drawn through its exercise, is within 1 ft of a fence. It gets the handler's finding exactly then, unless the dog's names the fence. That line's shape among the cones is only tested.
+- A sign or a cone is flagged exactly when it's inside an obstacle, and that one is named. So a sign with no fault has no point of any obstacle in the team's room, on those stretches, and neither it nor its cones stand inside one.
+- A sign after Start that has no fault is flagged as hidden if its line of sight goes through an obstacle. Start never is, and nor is a sign that has a fault. That a line which misses or only grazes isn't flagged is only tested.
 - Every tempting sign is flagged, and no other is.
 - A short walk, and a sign or a cone that's outside the ring or on top of an earlier exercise's, are flagged exactly when they're so.
 - Each sign stands where the table says. Where the cones stand is only tested.
@@ -84,21 +87,23 @@ These hold for every course, whenever the code returns. Following the handler is
 **Mending and pacing**
 
 - Every button that's offered clears its finding as rule 4 says, and alters just one sign. "Turn it to the handler" always works, and is always offered. The others are checked on every call: each is tried on a copy, and offered only if it worked there and a recount found no more faults. That they're offered where they'd help is only tested, and so is the recount.
+- The setup list's corner is the nearest whose way to Start touches no obstacle, with ties as the table says, and there's none only if all four are blocked. That's the way on the map, before it's rounded to paces. The row's words are only tested.
 - Rounding a length to half paces is never out by more than a quarter of a pace.
 
 ## What's only tested
 
-- No button raises the number of faults. To keep a drag smooth, the recount goes over only the signs that a button could affect, and it's compared with a check of the whole course, on random courses of up to 50 signs. "Turn it to the handler" needs no recount, and is tested in the same way. A script times a drag on 50 signs with 100 buttons.
+- No button raises the number of faults. To keep a drag smooth, the recount goes over only the signs that a button could affect, and it's compared with a check of the whole course, on random courses of up to 50 signs and 12 obstacles. "Turn it to the handler" needs no recount, and is tested in the same way. A script times drags on 50 signs with 100 buttons, and among 12 obstacles of four shapes.
 - Every exercise leaves the dog room beside its own sign and cones, on a straight walk in and out. That's tried for each exercise on each heading.
 - The stretches that are measured cover the dog's way along the curves that the map draws, round a turn, and on a walk that drifts. The last two are compared with a model that uses angles.
+- The room that's shown beside an obstacle is the least that a cone on any of its points would leave. It's compared with standing a cone on every inch.
 - Pacing the setup list just as it's worded puts every spot within half a pace of the map's, and every cone within three quarters, however long the course. A length in feet or meters is shown to the inch.
-- Where a new sign goes, the findings' words, which of them count as faults, the rest of the setup list, and saving.
-- All that the page draws or does with a pointer or a key, including that a button runs the remedy that was offered. The page tests read back the numbers, the findings, the map and the printed sheets, and see that no number is painted over on crowded courses of 15 signs, and that a press on each takes its sign. The print styles are tested in Chromium. A script prints "Saturday novices" on Letter and A4, and reads the map and its key from the first page and the setup list from the second.
+- Where a new sign goes, the findings' words, which of them count as faults, the rest of the setup list, reading an obstacle's form, and saving, which includes opening a course from before there were obstacles.
+- All that the page draws or does with a pointer or a key, including that a button runs the remedy that was offered. The page tests read back the numbers, the findings, the map and the printed sheets, and see that no number is painted over on crowded courses of 15 signs, and that a press on each takes its sign. They also see that arrows and obstacles' names stand clear on a few courses, and that a 150 ft ring's numbers are about as large as a 50 ft ring's rulers. The print styles are tested in Chromium. A script prints "Saturday novices" on Letter and A4, with and without obstacles, and reads the map and its key from the first page and the setup list from the second.
 
 A course that's read from a file or from the browser is checked at run time, and refused if it breaks the first rule under Editing.
 
 ## The code
 
-In site/src, rules/ has plain types and functions with their claims, state/ has the vars, and views/ has the markup and its styles. Start with rules/course.stet, rules/route.stet and rules/checks.stet. rules/dog_room_rule.stet says what it means to be in the dog's way, and rules/recount.stet counts the faults that a button would leave.
+In site/src, rules/ has plain types and functions with their claims, state/ has the vars, and views/ has the markup and its styles. Start with rules/course.stet, rules/route.stet and rules/checks.stet. rules/dog_room_rule.stet says what it means to be in the dog's way, rules/obstacle_room.stet searches an obstacle for its tightest point, and rules/recount.stet counts the faults that a button would leave.
 
 The page uses Stet's look, icons, data_table, sortable and its dragging, zoomable, undo, uploads, dialog, menus, tabs, toasts, tooltips and shortcuts. It leaves out extra/panes, since the side panels gain nothing from resizing, and have to stack into one scrolling page on a phone.

@@ -52,7 +52,7 @@ The brief gives no distances, so these are this page's own choices, and not any 
 | A tempting sign | Seen from where an exercise ends, it's within 5 ft of the line and more ahead than aside, faces the handler to within 45°, and comes no later than the right one. If the right one is off course, it tempts at any distance. Start never tempts, and no sign tempts a handler who's among the cones. |
 | Spacing | The walk to each spot is at least 6 ft from where the last exercise ended. Other spots may be nearer, or even the same, as on the way back from an about turn. Signs and cones are inside the ring, and at least 18 in from each other. |
 | Pacing | The list goes from a corner, along the north or south fence, and then straight to Start. It uses the nearest corner from which that way touches no obstacle, and in a tie, west comes first and then north. If none is clear, Start is found with the tape. The checks leave no margin for setting a course out by paces, so a tight place needs the tape. |
-| The maps | Obstacles are hatched, to scale and named, under the signs and numbers. A leg's arrow is halfway along it, unless another's would be too near. In a ring that's over 50 × 40 ft, the numbers, names and rulers are drawn larger, so that they stay readable. Zooming in shrinks the numbers and names again. |
+| The maps | Obstacles are hatched, to scale and named, under the signs and numbers. A leg's arrow is halfway along it, unless another arrow or a number would be too near. In a ring that's over 50 × 40 ft, the numbers, names and rulers are drawn larger, so that they stay readable. Zooming in shrinks the numbers and names again. |
 | Limits | A ring's sides are 15 to 150 ft, and a course has up to 50 signs. A smaller ring asks, and then brings its signs in to the fence, as one step for Undo. |
 
 Every tab shows the same course. Undo starts afresh when another course is opened, or another tab makes a change. So does the form for its name and size, which drops any question that it was asking. An obstacle's form closes.

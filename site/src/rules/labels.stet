@@ -52,11 +52,16 @@ const arrow_gap = 22
 // the arrows of a walk out and back point away from each other.
 const twelfths = [8, 4, 9, 3, 7, 5, 10, 2, 6]
 
-// Where each leg's arrow goes. That's halfway along it, unless another arrow would be too near.
+// Where each leg's arrow goes. That's halfway along it, unless another arrow or a number is there.
 pub fn arrows(stops: [Stop], scale: F64) -> List<Point> {
   spots = stops.map(stop => stop.sign.at)
   middles = stops[1..].map(stop => along(stop, 6))
-  is_clear = middles.map(at => middles.count(other => other.is_nearer_than(arrow_gap, at)) == 1)
+  spot_gap = disc_radius(scale) + arrow_reach
+  is_clear = middles.map(at => {
+    middles.count(other => other.is_nearer_than(arrow_gap, at)) == 1
+      and not spots.any(spot => spot.is_nearer_than(spot_gap, at))
+  })
+
   var placed = copy middles, taken = List<Point>()
   for leg, at in middles {
     if is_clear[leg] { taken.push(at) }
@@ -65,7 +70,7 @@ pub fn arrows(stops: [Stop], scale: F64) -> List<Point> {
   for leg, stop in stops[1..] {
     if is_clear[leg] { continue }
     best = twelfths.map(share => along(stop, share)).min_by(at => {
-      (crowding(at, taken, arrow_gap), crowding(at, spots, disc_radius(scale) + arrow_reach))
+      (crowding(at, taken, arrow_gap), crowding(at, spots, spot_gap))
     })
 
     placed[leg] = best else panic("there are nine choices")

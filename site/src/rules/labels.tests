@@ -35,3 +35,9 @@ test "four walks along one line each get a place of their own" {
     (:finish, 9, 35),
   ]))
 }
+
+test "the arrow of the way back isn't hidden by a number that it passes" {
+  expect are_clear(sketch(50, 40, [
+    (:start, 9, 35), (:sit, 9, 25), (:about_right, 9, 15), (:finish, 9, 35),
+  ]))
+}

@@ -11,7 +11,7 @@ It runs in the browser with no server, and keeps your courses there. It's writte
 
 ## Open questions
 
-- Is the "nearest corner" for the setup list the nearest in a straight line, or the one with the shortest walk? They can differ once the very nearest is blocked. The page goes by the straight line.
+- Should every finding be open to accepting? Accepting some would break rules 2, 5 and 7 below, so those rules win, and such a finding says why it has no "Accept" button. They're a sign that faces away, a handler within 1 ft of a fence, and an obstacle in the team's way or under a sign or a cone.
 
 ## Using it
 
@@ -19,6 +19,7 @@ It runs in the browser with no server, and keeps your courses there. It's writte
 - **Choose a sign** to move, turn, change or remove it. A press on a number, or on its copy beside the card, takes that sign whatever lies under it. Of two that overlap, it takes the one on top. Drag a row of the running order to renumber it.
 - **Add an obstacle,** such as a pillar or a stack of chairs, from the list under the checks. Drag it or its name to move it, or choose it, in the list or on the map, to change or remove it, or to move it by the arrow keys. A press on a sign or a number takes the sign, whatever obstacle lies under it.
 - **Read the checks,** which follow every move. Many come with a button that mends them.
+- **Accept a finding** that you meant. It leaves the list, the count, the map and the printed sheets. A line such as "2 accepted", below the list, opens to show them, each with "Flag it again".
 - **Mirror** flips the course from west to east, and **Walk it** sends a handler and a dog round.
 - **Print** has a course map, and a setup list in your own paces with tape measurements beside them. The list starts on a page of its own.
 - The course's name opens a menu of your courses. Try "Spot the mistakes" to see the checks at work. Help lists the keys.
@@ -28,12 +29,14 @@ It runs in the browser with no server, and keeps your courses there. It's writte
 1. Signs are numbered from Start to Finish without gaps. Start and Finish have no number, and can't be removed.
 2. A sign that faces away from the arriving handler is always flagged. Nobody arrives at Start, so turning that one sets the first heading.
 3. Mirroring swaps left and right turns, and the dog's room is checked again. The dog stays on the left, so a sound course can fail in the mirror.
-4. Every button clears the finding that it's under, and none raises the whole course's number of faults, which are the red findings. It may trade one fault for another, or cause milder findings. "Move aside" also puts nothing new in the dog's way at that sign, and no sign off course. A finding whose button is withheld is still listed.
+4. Every mending button clears the finding that it's under, and none raises the whole course's number of faults, which are the red findings, accepted or not. It may trade one fault for another, or cause milder findings. "Move aside" also puts nothing new in the dog's way at that sign, and no sign off course. A finding whose button is withheld is still listed.
 5. No course is "Ready to walk" if a numbered sign's exercise takes the handler within 1 ft of a fence.
 6. A change of size moves no sign without a yes. The page says how many would move, counting Start and Finish. Declining changes nothing, and leaves the form as it was typed.
 7. No course is "Ready to walk" while any part of an obstacle takes the team's room, or a sign or a cone stands inside one.
 8. An obstacle is always wholly in the ring. No mirror, button or change of size alters it. A size that would leave part of one outside is refused, naming it, before any question about signs. That goes for a new course that keeps the obstacles too.
-9. Courses and files that were saved before there were obstacles still open, with the findings that they had.
+9. Courses and files that were saved before there were obstacles still open, with the findings that they had. Those from before there was accepting have nothing accepted.
+10. Accepting a finding, or flagging it again, changes no sign, no obstacle and no other finding.
+11. A finding that hasn't been accepted is always listed, on the page and in print.
 
 The brief gives no distances, so these are this page's own choices, and not any club's regulations.
 
@@ -51,8 +54,10 @@ The brief gives no distances, so these are this page's own choices, and not any 
 | A hidden sign | A sign with no fault gets a milder finding if the straight line to where it stands, from where the last exercise ends, goes through an obstacle. Grazing an edge or a corner doesn't count. Start is never hidden, and a wrong sign tempts whether it's hidden or not. |
 | A tempting sign | Seen from where an exercise ends, it's within 5 ft of the line and more ahead than aside, faces the handler to within 45°, and comes no later than the right one. If the right one is off course, it tempts at any distance. Start never tempts, and no sign tempts a handler who's among the cones. |
 | Spacing | The walk to each spot is at least 6 ft from where the last exercise ended. Other spots may be nearer, or even the same, as on the way back from an about turn. Signs and cones are inside the ring, and at least 18 in from each other. |
-| Pacing | The list goes from a corner, along the north or south fence, and then straight to Start. It uses the nearest corner from which that way touches no obstacle, and in a tie, west comes first and then north. If none is clear, Start is found with the tape. The checks leave no margin for setting a course out by paces, so a tight place needs the tape. |
-| The maps | Obstacles are hatched, to scale and named, under the signs and numbers. A leg's arrow is halfway along it, unless another arrow or a number would be too near. In a ring that's over 50 × 40 ft, the numbers, names and rulers are drawn larger, so that they stay readable. Zooming in shrinks the numbers and names again. |
+| How long an acceptance lasts | It lasts while its finding says the same thing about the same signs or obstacle, whatever their numbers, names or exercises, or the units. Lengths and compass directions are part of what it says. An edit that changes or clears the finding ends it, and only Undo brings it back. A drag is judged where it ends. Accepting and flagging again are each one step for Undo. Acceptances are saved, copied and downloaded with the course, and a new course has none. |
+| What can't be accepted | Rules 2, 5 and 7 outrank accepting. So a sign that faces away, a handler within 1 ft of a fence, an obstacle in the team's room, and a sign or a cone inside one are always listed. So is a finding that stands in for one of those: the dog's at the fence when the handler is too near as well, a tighter squeeze at a sign where an obstacle takes room too, and an off-course sign whose straight walk an obstacle takes room from. If it was accepted already, it's listed for as long as that's so. Every other finding can be accepted, red or not. |
+| Pacing | The list goes from a corner, along the north or south fence, and then straight to Start. It uses the nearest corner, in a straight line, from which that way touches no obstacle, and in a tie, west comes first and then north. If none is clear, Start is found with the tape. The checks leave no margin for setting a course out by paces, so a tight place needs the tape. |
+| The maps | Obstacles are hatched, to scale and named, under the signs and numbers. A name keeps clear of the red paws. A leg's arrow is halfway along it, unless another arrow or a number would be too near. In a ring that's over 50 × 40 ft, the numbers, names and rulers are drawn larger, so that they stay readable. Zooming in shrinks the numbers and names again. |
 | Limits | A ring's sides are 15 to 150 ft, and a course has up to 50 signs. A smaller ring asks, and then brings its signs in to the fence, as one step for Undo. |
 
 Every tab shows the same course. Undo starts afresh when another course is opened, or another tab makes a change. So does the form for its name and size, which drops any question that it was asking. An obstacle's form closes.

@@ -73,3 +73,25 @@ pub fn furnished(edit rng: random.Rng, take course: Course, count: Size) -> Cour
 fn any_extent(edit rng: random.Rng) -> Int {
   6 + rng.below(if rng.chance(0.2) { 170 } else { 30 })
 }
+
+// Makes one edit of any kind. A move is small, so that it often changes only a finding's length.
+pub fn edit_at_random(edit rng: random.Rng, edit course: Course) {
+  place = rng.below(course.signs.size)
+  is_numbered = course.is_numbered(place)
+  exercise = exercises[rng.below(exercises.size)]
+  (way, inches) = (Heading.all[rng.below(8)], rng.below(foot))
+  index = rng.below(max(course.obstacles.size, 1))
+  obstacle = course.obstacles.get(index).map(it => copy it)
+  match rng.below(10) {
+    0 => course = course.mirrored()
+    1 => course.face(place, way)
+    2 if not course.is_full() => _ = placing.add_at(edit course, exercise, anywhere(edit rng, course.ring))
+    3 if is_numbered => course.remove(place)
+    4 if is_numbered => course.renumber(place, 1 + rng.below(course.numbered_count()))
+    5 if is_numbered => course.set_exercise(place, exercise)
+    6 if obstacle is some(it) => course.move_obstacle(index, it.at.moved(way, inches))
+    7 if obstacle is some(it) => course.replace_obstacle(index, Obstacle { ..it, name: "Post" })
+    8 if obstacle is not none => course.remove_obstacle(index)
+    else => course.move(place, course.signs[place].at.moved(way, inches))
+  }
+}

@@ -1,6 +1,7 @@
 // Puts the checks' findings into an instructor's words.
 import ./checks { Problem, Verdict }
 import ./dog_room { Culprit, Pinch }
+import ./gist
 import ./obstacle { Obstacle }
 import ./remedies { Remedy }
 import ./units { Units }
@@ -51,13 +52,10 @@ pub fn explain(
 
 fn missed(verdicts: [Verdict], place: Size, units: Units) -> Text {
   (last, stop) = (verdicts[place - 1].stop, verdicts[place].stop)
-  seen = stop.sign.at.seen_from(stop.from, last.departure())
-  whereabouts = if -seen.ahead > seen.left.abs() {
-    "behind them"
-  } else if seen.left == 0 {
-    "where they already stand"
-  } else {
-    "{units.show(seen.left.abs())} to their {if seen.left > 0 { "left" } else { "right" }}"
+  whereabouts = match gist.whereabouts(last, stop) {
+    :behind => "behind them"
+    :aside(0) => "where they already stand"
+    :aside(left) => "{units.show(left.abs())} to their {if left > 0 { "left" } else { "right" }}"
   }
 
   (last_name, heading) = (name(verdicts, place - 1), last.departure().label)

@@ -382,7 +382,7 @@ fn screen(obstacles: [Obstacle], stop: Stop) -> Size? {
 }
 
 // Start and Finish may be in a gateway.
-fn is_near_fence(ring: Ring, stop: Stop) -> Bool {
+pub fn is_near_fence(ring: Ring, stop: Stop) -> Bool {
   claim result == (stop.sign.exercise.family != :ends and not keeps_off_the_fence(ring, stop))
 
   if stop.sign.exercise.family == :ends { return false }

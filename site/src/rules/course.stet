@@ -2,6 +2,7 @@
 import json { Json }
 import ./exercise { Exercise }
 import ./geometry { Heading, Point, foot }
+import ./gist { Gist }
 import ./obstacle { Obstacle, most_obstacles }
 import ./ring { Ring }
 
@@ -32,6 +33,7 @@ pub type Course {
   pub readonly ring: Ring,
   pub readonly signs: List<Sign>,
   pub readonly obstacles: List<Obstacle> = [],
+  pub readonly accepted: List<Gist> = [],
 }
   claim 2 <= @signs.size <= most_signs + 2
   claim @signs[0].exercise == :start and @signs[@signs.size - 1].exercise == :finish
@@ -52,6 +54,8 @@ pub Course is Json
 
 // An empty course. It starts northward from the south-west corner, straight toward its Finish.
 pub fn Course.new(name: Str, ring: Ring) -> Course {
+  claim result.accepted.is_empty()
+
   margin = 4 * foot
   start = Point { x: margin, y: ring.length - margin }
   Course {
@@ -68,6 +72,7 @@ pub fn Course.new(name: Str, ring: Ring) -> Course {
 pub fn Course.with_same_obstacles(self, name: Str, ring: Ring) -> Course {
   require every obstacle in @obstacles { obstacle.fits(ring) }
   claim result.obstacles == @obstacles and result.name == name and result.ring == ring
+  claim result.accepted.is_empty()
 
   Course { ..Course(name, ring), obstacles: @obstacles }
 }
@@ -253,4 +258,38 @@ pub fn Course.remove_obstacle(edit self, index: Size) {
   claim differs_only_in_obstacles(self, old self)
 
   _ = @obstacles.remove(index)
+}
+
+pub spec fn differs_only_in_acceptances(after: Course, before: Course) -> Bool {
+  has_same_name_and_hall(after, before) and after.signs == before.signs
+}
+
+pub fn Course.accept(edit self, gist: Gist) {
+  claim every other: Gist {
+    @accepted.has(other) == (other == gist or (old @accepted).has(other))
+  }
+
+  claim differs_only_in_acceptances(self, old self)
+
+  if not @accepted.has(gist) { @accepted.push(gist) }
+}
+
+pub fn Course.flag_again(edit self, gist: Gist) {
+  claim every other: Gist {
+    @accepted.has(other) == (other != gist and (old @accepted).has(other))
+  }
+
+  claim differs_only_in_acceptances(self, old self)
+
+  @accepted.retain(other => other != gist)
+}
+
+pub fn Course.keep_accepted(edit self, lasting: Set<Gist>) {
+  claim every gist: Gist {
+    @accepted.has(gist) == (lasting.has(gist) and (old @accepted).has(gist))
+  }
+
+  claim differs_only_in_acceptances(self, old self)
+
+  @accepted.retain(gist => lasting.has(gist))
 }

@@ -191,6 +191,18 @@ pub fn passes_any(props: [Prop], stop: Stop) -> Bool {
     or workings(stop).any(stretch => not pinches_at_props(props, stretch).is_empty())
 }
 
+// The index of an obstacle that's in the team's lane on one of these stretches.
+pub fn obstacle_along(obstacles: [Obstacle], stretches: [Stretch]) -> Size? {
+  if obstacles.is_empty() { return none }
+  for stretch in stretches {
+    for pinch in pinches_at_obstacles(obstacles, stretch) {
+      if pinch.culprit is :obstacle(index) { return index }
+    }
+  }
+
+  none
+}
+
 fn pinches_along_each(
   ring: Ring,
   obstacles: [Obstacle],

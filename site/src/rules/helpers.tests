@@ -4,6 +4,7 @@ import ./checks
 import ./course { Course }
 import ./exercise { Exercise }
 import ./geometry { Heading, Point, foot }
+import ./gist { Gist }
 import ./obstacle { Obstacle }
 import ./placing
 import ./ring { Ring }
@@ -85,7 +86,8 @@ pub fn edit_at_random(edit rng: random.Rng, edit course: Course) {
   match rng.below(10) {
     0 => course = course.mirrored()
     1 => course.face(place, way)
-    2 if not course.is_full() => _ = placing.add_at(edit course, exercise, anywhere(edit rng, course.ring))
+    2 if not course.is_full() =>
+      _ = placing.add_at(edit course, exercise, anywhere(edit rng, course.ring))
     3 if is_numbered => course.remove(place)
     4 if is_numbered => course.renumber(place, 1 + rng.below(course.numbered_count()))
     5 if is_numbered => course.set_exercise(place, exercise)
@@ -94,4 +96,35 @@ pub fn edit_at_random(edit rng: random.Rng, edit course: Course) {
     8 if obstacle is not none => course.remove_obstacle(index)
     else => course.move(place, course.signs[place].at.moved(way, inches))
   }
+}
+
+// On leaving Start, both sign 5 and Finish tempt the handler.
+pub fn trap() -> Course {
+  sketch(50, 40, [
+    (:start, 20, 36), (:left_turn, 20, 8), (:left_turn, 6, 8), (:left_turn, 6, 30),
+    (:left_turn, 13, 30), (:sit, 13, 22), (:finish, 13, 14),
+  ])
+}
+
+// The walk to Down is only 5 ft.
+pub fn short_walk() -> Course {
+  sketch(50, 40, [(:start, 20, 36), (:sit, 20, 24), (:down, 20, 19), (:finish, 20, 6)])
+}
+
+pub fn gists(course: Course) -> List<Gist> {
+  found = checks.check(course)
+  var all = List<Gist>()
+  for place, verdict in found {
+    for problem in verdict.problems { all.push(gist.of(found, course.obstacles, place, problem)) }
+  }
+
+  all
+}
+
+// This takes in even those that the page wouldn't offer to accept, as a file that's been edited
+// could.
+pub fn with_all_accepted(take course: Course) -> Course {
+  for each_gist in gists(course) { course.accept(each_gist) }
+
+  course
 }

@@ -32,6 +32,7 @@ pub fn Shelf.add(edit self, take course: Course) {
   claim @open == old @courses.size and @courses == old @courses + [@courses[@open]]
   claim @courses[@open].signs == old course.signs and @courses[@open].ring == old course.ring
   claim @courses[@open].obstacles == old course.obstacles
+  claim @courses[@open].accepted == old course.accepted
   claim every other in old @courses { other.name != @courses[@open].name }
 
   wanted = copy course.name

@@ -1,0 +1,122 @@
+import json
+import random
+import ./helpers {
+  among, edit_at_random, furnished, gists, pillar, random_course, short_walk, straight,
+  with_all_accepted,
+}
+import ./sketch { feet, sketch }
+import ./wording
+
+fn in_words(course: Course, verdicts: [Verdict]) -> List<Text> {
+  var words = List<Text>()
+  for place, verdict in verdicts {
+    for problem in verdict.problems {
+      words.push(wording.explain(verdicts, course.obstacles, place, problem, :feet))
+    }
+  }
+
+  words
+}
+
+fn listed(course: Course) -> List<Text> { in_words(course, review(course).listed) }
+
+// What's still listed after every finding has been accepted.
+fn unacceptable(course: Course) -> List<Text> { listed(with_all_accepted(course)) }
+
+test "accepting takes away just that finding, and flagging it again puts it back" {
+  var rng = random.new(each(0..20))
+  course = furnished(edit rng, random_course(edit rng, 6), 2)
+  (found, all) = (check(course), listed(course))
+  expect review(course).listed == found
+
+  var row = 0
+  for place, verdict in found {
+    for problem in verdict.problems {
+      var edited = copy course
+      edited.accept(gist.of(found, course.obstacles, place, problem))
+      is_barred = bar_to(course, verdict.stop, problem) is not none
+      expect listed(edited) == if is_barred { all } else { all[..row] + all[row + 1..] }
+      expect in_words(edited, review(edited).accepted) == if is_barred { [] } else { [all[row]] }
+      edited.flag_again(gist.of(found, course.obstacles, place, problem))
+      expect edited == course
+      row += 1
+    }
+  }
+}
+
+test "an acceptance lasts just as long as every edit leaves its finding" {
+  var rng = random.new(each(0..20))
+  var course = with_all_accepted(furnished(edit rng, random_course(edit rng, 8), 2))
+  var lasting = gists(course)
+  for _ in 0..10 {
+    edit_at_random(edit rng, edit course)
+    drop_lapsed(edit course)
+    standing = gists(course)
+    lasting.retain(it => standing.has(it))
+    expect course.accepted == lasting
+  }
+}
+
+test "every kind of acceptance reads back as it was saved" {
+  var rng = random.new(each(0..20))
+  course = with_all_accepted(furnished(edit rng, random_course(edit rng, 12), 4))
+  expect json.try_decode<Course>(json.encode(course)) == course
+}
+
+test "a new sign that takes over a removed one's id doesn't take over its acceptance" {
+  var course = with_all_accepted(short_walk())
+  course.remove(2)
+  drop_lapsed(edit course)
+  course.insert(2, :down, feet(20, 19), :south)
+  expect course == short_walk()
+}
+
+test "a sign that faces away can't be accepted, but one at an angle can" {
+  var course = straight()
+  course.face(1, :east)
+  expect unacceptable(course) == ["It faces away from the handler, who comes from the south."]
+  course.face(1, :south_east)
+  expect listed(course).size == 1 and unacceptable(course) == []
+}
+
+test "the handler's room at the fence can't be accepted, even under the dog's finding" {
+  spiral = sketch(50, 40, [(:start, 20, 37), (:spiral_left, 20, 20), (:finish, 5, 11)])
+  expect unacceptable(spiral) == ["The handler passes within 1 ft of the fence."]
+  expect unacceptable(spiral.mirrored()) == ["The team runs into the fence."]
+
+  // Here only the dog is short of room.
+  narrow = sketch(50, 40, [(:start, 1, 36), (:sit, 1, 24), (:finish, 1, 6)])
+  expect listed(narrow).size == 3 and unacceptable(narrow) == []
+}
+
+test "an obstacle that's in the team's room, or under a sign or a cone, can't be accepted" {
+  expect unacceptable(among(straight(), [pillar(16, 29)]))
+    == ["The dog has only 2 ft beside Pillar, and needs 3 ft."]
+  expect unacceptable(among(straight(), [pillar(22, 23)])) == ["The sign would stand on Pillar."]
+
+  weave = sketch(50, 40, [(:start, 20, 39), (:weave_once, 20, 33), (:finish, 20, 0)])
+  expect unacceptable(among(weave, [pillar(19, 26)])).has("A cone would stand on Pillar.")
+}
+
+test "an accepted squeeze is listed for as long as it hides an obstacle's" {
+  var course = with_all_accepted(sketch(50, 40, [
+    (:start, 20, 37), (:about_right, 20, 6), (:left_turn, 20, 18), (:finish, 40, 18),
+  ]))
+  expect listed(course) == []
+
+  course.add_obstacle(pillar(16, 29))
+  drop_lapsed(edit course)
+  expect listed(course) == ["The team runs into sign 2."]
+
+  course.remove_obstacle(0)
+  drop_lapsed(edit course)
+  expect listed(course) == []
+}
+
+test "an off-course sign can be accepted, unless an obstacle is beside the walk to it" {
+  astray = sketch(50, 40, [(:start, 20, 36), (:sit, 20, 24), (:finish, 40, 24)])
+  words = "The handler leaves sign 1 heading north, but this is 20 ft to their right."
+  expect listed(astray) == [words] and unacceptable(astray) == []
+  expect unacceptable(among(astray, [pillar(30, 19)])) == []
+  expect unacceptable(among(astray, [pillar(30, 20)])) == [words]
+}

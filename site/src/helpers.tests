@@ -18,7 +18,10 @@ pub fn open_with(course: Course) -> BrowserTab {
   tab
 }
 
-pub fn findings(tab: BrowserTab) -> List<Text> { tab.texts(css(".findings li p")) }
+pub fn findings(tab: BrowserTab) -> List<Text> { tab.texts(css(".findings > ul p")) }
+
+// The checks' heading, and then the count of accepted findings if there are any.
+pub fn summary(tab: BrowserTab) -> List<Text> { tab.texts(css(".findings :is(h2, summary)")) }
 
 // The number on the spot that's drawn this many feet from the west and north fences.
 pub fn number_at(tab: BrowserTab, east: Int, south: Int) -> Text? {

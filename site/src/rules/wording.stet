@@ -1,4 +1,5 @@
 // Puts the checks' findings into an instructor's words.
+import ./acceptance { Bar }
 import ./checks { Problem, Verdict }
 import ./dog_room { Culprit, Pinch }
 import ./gist
@@ -75,6 +76,15 @@ fn culprit_name(verdicts: [Verdict], obstacles: [Obstacle], culprit: Culprit) ->
     :sign(place) => name(verdicts, place)
     :cone(place) => "a cone of {name(verdicts, place)}"
     :obstacle(index) => obstacles[index].name
+  }
+}
+
+// Why a finding has no button to accept it.
+pub fn refusal(obstacles: [Obstacle], bar: Bar, units: Units) -> Text {
+  match bar {
+    :facing => "A sign that faces away can't be accepted."
+    :fence => "This can't be accepted while the handler is within {units.show(checks.fence_room)} of the fence."
+    :obstacle(index) => "This can't be accepted while {obstacles[index].name} is in the way."
   }
 }
 

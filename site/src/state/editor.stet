@@ -1,7 +1,9 @@
 // The course as it's being edited, and what the checks make of it.
-import ../rules/checks
+import ../rules/acceptance
+import ../rules/checks { Problem }
 import ../rules/exercise { Exercise }
 import ../rules/geometry { Heading, Point, Turn }
+import ../rules/gist { Gist }
 import ../rules/obstacle { Obstacle }
 import ../rules/placing
 import ../rules/remedies { Remedy }
@@ -28,8 +30,14 @@ pub live chosen_obstacle = if @chosen is some(:obstacle(id)) {
 }
 
 pub live is_full = library.open_course.is_full()
-pub live verdicts = checks.check(@course)
+live review = acceptance.review(@course)
+
+// These leave out what's accepted, so nothing that's drawn from them can mark it.
+pub live verdicts = @review.listed
 pub live problem_count = @verdicts.sum(verdict => verdict.problems.size)
+
+pub live accepted = @review.accepted
+pub live accepted_count = @accepted.sum(verdict => verdict.problems.size)
 
 pub fn mirror() { library.change(it => it = it.mirrored()) }
 
@@ -89,6 +97,20 @@ pub fn remove() {
 }
 
 pub fn mend(place: Size, remedy: Remedy) { library.change(it => remedy.apply(edit it, place)) }
+
+pub fn accept(place: Size, problem: Problem) {
+  meant = gist_of(place, problem)
+  library.change(it => it.accept(meant))
+}
+
+pub fn flag_again(place: Size, problem: Problem) {
+  meant = gist_of(place, problem)
+  library.change(it => it.flag_again(meant))
+}
+
+fn gist_of(place: Size, problem: Problem) -> Gist {
+  gist.of(@verdicts, @course.obstacles, place, problem)
+}
 
 pub fn renumber(id: Int, to: Size) {
   from = @course.place_of(id) else return

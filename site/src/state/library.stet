@@ -2,6 +2,7 @@
 import storage
 import extra/undo
 import widgets/toasts
+import ../rules/acceptance
 import ../rules/course { Course }
 import ../rules/shelf { Shelf }
 import ./editor
@@ -51,10 +52,15 @@ pub fn delete(course: Course) {
   start_afresh()
 }
 
-// Changes the open course, as one step for Undo.
+// Changes the open course, as one step for Undo. That step also ends each acceptance whose finding
+// it changes.
 pub fn change(make_change: fn(edit Course)) {
   var edited = copy @open_course
-  @history.change(edit edited, make_change)
+  @history.change(edit edited, it => {
+    make_change(edit it)
+    acceptance.drop_lapsed(edit it)
+  })
+
   save(edited)
 }
 

@@ -1,3 +1,5 @@
+.findings { outline: none }
+
 h2 {
   display: flex;
   align-items: center;
@@ -23,4 +25,11 @@ li {
 li.fault { --tone: var(--fault) }
 .title { color: var(--tone); font-size: 0.85rem; font-weight: 600 }
 .title:hover { text-decoration: underline }
-.remedies { display: flex; flex-wrap: wrap; gap: 0.3rem; margin: 0.2rem 0 }
+.answers { display: flex; flex-wrap: wrap; gap: 0.3rem; margin: 0.2rem 0 }
+.remedies { display: contents }
+small { font-size: 0.78rem; line-height: 1.35 }
+
+.accepted { margin-top: 0.5rem }
+.accepted summary { font-size: 0.85rem }
+.accepted ul { margin-top: 0.5rem }
+.accepted li { --tone: var(--route) }

@@ -1,5 +1,6 @@
-// The list of what's wrong with the course.
+// The list of what's wrong with the course, and of what's been accepted.
 import icons { Icon }
+import ../rules/acceptance
 import ../rules/checks { Problem }
 import ../rules/remedies
 import ../rules/wording
@@ -7,7 +8,7 @@ import ../state/editor
 import ../state/preferences
 
 pub view Findings() {
-  <section class="findings" aria-label="Checks">
+  <section class="findings" aria-label="Checks" tabindex="-1">
     <h2 class.sound={editor.problem_count == 0} aria-live="polite">
       if editor.problem_count == 0 {
         <Icon name={icons.circle_check}/>
@@ -19,8 +20,12 @@ pub view Findings() {
     </h2>
     if editor.problem_count == 0 {
       <p class="muted">
-        "Each sign faces the handler and leads to the next. "
-        "The dog has room, and no wrong sign lies ahead."
+        if editor.accepted_count > 0 {
+          "The checks find nothing but what you accepted."
+        } else {
+          "Each sign faces the handler and leads to the next. "
+          "The dog has room, and no wrong sign lies ahead."
+        }
       </p>
     }
     <ul tabindex="-1">
@@ -28,32 +33,68 @@ pub view Findings() {
         for i, problem in verdict.problems key i { <Finding place={place} problem={problem}/> }
       }
     </ul>
+    if editor.accepted_count > 0 { <Accepted/> }
   </section>
 }
 
 view Finding(place: Size, problem: Problem) {
-  live title = wording.title(editor.verdicts, place)
   live offers = remedies.offered(editor.course, place, problem)
+  live bar = acceptance.bar_to(editor.course, editor.verdicts[place].stop, problem)
 
   <li class.fault={problem.is_fault()}>
-    <button
-      class="plain title"
-      aria-label="Choose {@title}"
-      on.click={editor.select(editor.course.signs[place].id)}
-    >
-      {@title}
-    </button>
-    <p>
-      {wording.explain(editor.verdicts, editor.course.obstacles, place, problem, preferences.units)}
-    </p>
-    if not @offers.is_empty() {
-      <div class="remedies">
-        for i, remedy in @offers key i {
-          <button class="small" on.click={editor.mend(place, remedy)}>
-            {wording.offer(editor.verdicts, place, remedy)}
-          </button>
-        }
-      </div>
-    }
+    <Words place={place} problem={problem}/>
+    <div class="answers">
+      if not @offers.is_empty() {
+        <div class="remedies">
+          for i, remedy in @offers key i {
+            <button class="small" on.click={editor.mend(place, remedy)}>
+              {wording.offer(editor.verdicts, place, remedy)}
+            </button>
+          }
+        </div>
+      }
+      if @bar is some(bar) {
+        <small class="muted">
+          {wording.refusal(editor.course.obstacles, bar, preferences.units)}
+        </small>
+      } else {
+        <button class="small" on.click={editor.accept(place, problem)}>"Accept"</button>
+      }
+    </div>
   </li>
+}
+
+view Accepted() {
+  <details class="accepted">
+    <summary>"{editor.accepted_count} accepted"</summary>
+    <ul tabindex="-1">
+      for place, verdict in editor.accepted key verdict.stop.sign.id {
+        for i, problem in verdict.problems key i {
+          <li>
+            <Words place={place} problem={problem}/>
+            <div class="answers">
+              <button class="small" on.click={editor.flag_again(place, problem)}>
+                "Flag it again"
+              </button>
+            </div>
+          </li>
+        }
+      }
+    </ul>
+  </details>
+}
+
+view Words(place: Size, problem: Problem) {
+  live title = wording.title(editor.verdicts, place)
+
+  <button
+    class="plain title"
+    aria-label="Choose {@title}"
+    on.click={editor.select(editor.course.signs[place].id)}
+  >
+    {@title}
+  </button>
+  <p>
+    {wording.explain(editor.verdicts, editor.course.obstacles, place, problem, preferences.units)}
+  </p>
 }

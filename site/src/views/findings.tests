@@ -1,5 +1,6 @@
 import test_tabs { BrowserTab, css }
-import ../helpers { corner, findings, number_at, open_with, point_to }
+import ../helpers { corner, findings, number_at, open_with, point_to, saved_course, summary }
+import ../rules/helpers as courses { among, pillar, short_walk, straight, trap, with_all_accepted }
 import ../rules/samples
 import ../rules/sketch { feet, sketch }
 
@@ -127,4 +128,94 @@ test "a button that leaves as many faults is still offered" {
   expect tab.texts(css(".findings .fault .title")) == ["Sign 4, Slow"]
   tab.click("Move it into line")
   expect tab.texts(css(".findings .fault .title")) == ["Sign 5, Normal"]
+}
+
+const takes_sign_5 = "On leaving it, the handler may take sign 5 for sign 1."
+const takes_finish = "On leaving it, the handler may take Finish for sign 1."
+
+fn accept_first(tab: BrowserTab) {
+  tab.click(css(".findings > ul > li:first-child button", text: "Accept"))
+}
+
+test "an accepted finding leaves the list, the count, the maps and the sheets" {
+  tab = open_with(trap())
+  expect findings(tab) == [takes_sign_5, takes_finish] and summary(tab) == ["2 things to look at"]
+  expect tab.count(css(".plan .glance")) == 2
+
+  accept_first(tab)
+  expect findings(tab) == [takes_finish] and summary(tab) == ["1 thing to look at", "1 accepted"]
+  expect tab.count(css(".plan .glance")) == 1
+  expect tab.count(css(".plan .glance [cx='192'][cy='168']")) == 1
+  expect tab.count(css(".plan .station.flagged")) == 1
+  tab.click("Print")
+  expect tab.texts(css(".unmended li")) == ["Start: {takes_finish}"]
+  expect tab.count(css(".map .station.flagged")) == 1 and tab.is_visible("Still to look at")
+  tab.click("Plan")
+
+  accept_first(tab)
+  expect summary(tab) == ["Ready to walk", "2 accepted"]
+  expect tab.texts(css(".findings > p")) == ["The checks find nothing but what you accepted."]
+  expect tab.count(css(".flagged, .glance")) == 0
+  tab.click("Print")
+  expect tab.count(css(".flagged")) == 0 and not tab.is_visible("Still to look at")
+  tab.click("Plan")
+
+  tab.click("Undo")
+  expect findings(tab) == [takes_finish] and summary(tab) == ["1 thing to look at", "1 accepted"]
+}
+
+test "a course with nothing accepted says what has been checked" {
+  tab = open_with(corner())
+  expect summary(tab) == ["Ready to walk"]
+  expect tab.has_text(css(".findings > p"), "no wrong sign lies ahead")
+}
+
+test "an accepted fault has no red line, paw or number" {
+  tab = open_with(sketch(50, 40, [(:start, 4, 36), (:right_turn, 2, 20), (:finish, 30, 30)]))
+  for mark in [".plan .astray", ".map .astray", ".true-heading", ".paw", ".count.faulty"] {
+    expect tab.count(css(mark)) == 1
+  }
+
+  accept_first(tab)
+  accept_first(tab)
+  expect summary(tab) == ["Ready to walk", "2 accepted"]
+  expect tab.count(css(".astray, .true-heading, .paw, .faulty, .flagged, .fault")) == 0
+}
+
+test "a finding that can't be accepted says why, in place of the button" {
+  var backward = straight()
+  backward.face(1, :north)
+  (course, why) = each(
+    (backward, "A sign that faces away can't be accepted."),
+    (among(straight(), [pillar(16, 29)]), "This can't be accepted while Pillar is in the way."),
+    (
+      sketch(50, 40, [(:start, 20, 37), (:spiral_left, 20, 20), (:finish, 5, 11)]),
+      "This can't be accepted while the handler is within 1 ft of the fence.",
+    ),
+  )
+
+  // A file could have been edited to say that it's accepted.
+  tab = open_with(if each(false, true) { with_all_accepted(course) } else { course })
+  expect summary(tab) == ["1 thing to look at"] and tab.count(css(".unmended li")) == 1
+  expect tab.texts(css(".findings .answers small")) == [why] and not tab.is_visible("Accept")
+}
+
+test "accepting and flagging again work by keyboard, and each is one step for Undo" {
+  tab = open_with(short_walk())
+  tab.press_in("Accept", "enter")
+  expect summary(tab) == ["Ready to walk", "1 accepted"]
+  expect not tab.is_visible("Flag it again")
+  tab.press("tab")
+  tab.press("enter")
+  tab.press("tab")
+  tab.press("tab")
+  expect tab.is_focused("Flag it again")
+  tab.press("space")
+  expect summary(tab) == ["1 thing to look at"] and tab.is_focused(css(".findings"))
+  expect saved_course(tab) == short_walk()
+
+  tab.press("control+z")
+  expect summary(tab) == ["Ready to walk", "1 accepted"]
+  tab.press("control+z")
+  expect summary(tab) == ["1 thing to look at"] and tab.is_disabled("Undo")
 }

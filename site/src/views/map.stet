@@ -16,7 +16,7 @@ pub view Route(verdicts: [Verdict], scale: F64) {
       for verdict in verdicts key verdict.stop.sign.id { <DogLane stop={verdict.stop}/> }
     </g>
     for leg, verdict in verdicts[1..] key verdict.stop.sign.id {
-      <Leg stop={verdict.stop} arrow={arrows[leg]}/>
+      <Leg stop={verdict.stop} arrow={arrows[leg]} is_astray={verdict.problems.has(:off_course)}/>
     }
   </g>
 }
@@ -45,11 +45,11 @@ fn strip(stretch: dog_room.Stretch) -> Text {
 fn beside(at: Point, heading: Heading) -> Point { at.moved(heading.left(), dog_room.needed) }
 
 // The walk to a sign, and through its cones.
-view Leg(stop: Stop, arrow: Point) {
+view Leg(stop: Stop, arrow: Point, is_astray: Bool) {
   (from, to) = (stop.from, stop.sign.at)
   degrees = F64(to.y - from.y).atan2(F64(to.x - from.x)).to_degrees()
 
-  <g class="leg" class.astray={not stop.is_on_course}>
+  <g class="leg" class.astray={is_astray}>
     <polyline points={points([from, to])}/>
     <path d="M-5-5L6 0L-5 5Z" transform="translate({arrow.x} {arrow.y}) rotate({degrees})"/>
   </g>

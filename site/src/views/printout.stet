@@ -1,5 +1,6 @@
 // The two sheets that are printed: a map for the class, and a setup list for the instructor.
 import extra/data_table
+import ../rules/acceptance
 import ../rules/checks { Verdict }
 import ../rules/course { Course, most_signs }
 import ../rules/labels
@@ -14,7 +15,7 @@ import ./hall { Block, NameTags }
 import ./map { Numbers, Route, Station }
 
 pub view Printout() {
-  live verdicts = checks.check(library.open_course)
+  live verdicts = acceptance.review(library.open_course).listed
 
   <MapSheet course={library.open_course} verdicts={@verdicts}/>
   <SetupSheet course={library.open_course} verdicts={@verdicts}/>
@@ -87,7 +88,7 @@ view SetupSheet(course: Course, verdicts: [Verdict]) {
   </article>
 }
 
-// A course that has problems can be printed, but not without them.
+// A course that has problems can be printed, but not without them, unless they're accepted.
 view Unmended(obstacles: [Obstacle], verdicts: [Verdict]) {
   if verdicts.all(verdict => verdict.problems.is_empty()) { return }
 

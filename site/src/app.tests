@@ -70,6 +70,12 @@ test "the help explains obstacles, and lists their keys" {
   expect tab.is_visible("With an obstacle chosen") and tab.is_visible("Change it")
 }
 
+test "the help explains accepting" {
+  tab = open_tab("/")
+  tab.click("Help")
+  expect tab.is_visible("Accepting a finding") and tab.has_text(css(".help"), "Flag it again")
+}
+
 test "both screens fit a phone, a tablet and a laptop, and choosing a sign doesn't move the ring" {
   tab = open_tab("/")
   tab.resize(each(360, 820, 1024, 1280), 800)

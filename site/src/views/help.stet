@@ -76,5 +76,18 @@ view Guide() {
       <li>"Every part of an obstacle leaves the team as much room as a cone has to."</li>
       <li>"No sign or cone stands inside an obstacle, and no obstacle hides the next sign."</li>
     </ul>
+    <h3>"Accepting a finding"</h3>
+    <p>
+      "If you meant it, press Accept under it. It leaves the list, the map and the printed sheets. "
+      "To get it back, open the line below the list that counts them, and press Flag it again."
+    </p>
+    <p>
+      "It stays accepted while it says the same thing about the same signs or obstacle. Once an "
+      "edit changes or clears it, only Undo brings the acceptance back."
+    </p>
+    <p>
+      "You can't accept a sign that faces away, a handler within {fence} of a fence, or an obstacle "
+      "that's in the team's way or under a sign or a cone."
+    </p>
   </div>
 }

@@ -23,6 +23,16 @@ pub fn findings(tab: BrowserTab) -> List<Text> { tab.texts(css(".findings > ul p
 // The checks' heading, and then the count of accepted findings if there are any.
 pub fn summary(tab: BrowserTab) -> List<Text> { tab.texts(css(".findings :is(h2, summary)")) }
 
+// This opens the list of accepted findings if it's closed.
+pub fn accepted(tab: BrowserTab) -> List<Text> {
+  if tab.count(css(".accepted:not([open])")) > 0 { tab.click(css(".accepted summary")) }
+  tab.texts(css(".accepted li p"))
+}
+
+pub fn accept_first(tab: BrowserTab) {
+  tab.click(css(".findings > ul > li:first-child button", text: "Accept"))
+}
+
 // The number on the spot that's drawn this many feet from the west and north fences.
 pub fn number_at(tab: BrowserTab, east: Int, south: Int) -> Text? {
   tab.texts(css(".plan .spot[transform='translate({east * 12} {south * 12})']")).first()

@@ -1,7 +1,8 @@
 import test_tabs { BrowserTab, css, open_blank_tab, open_tab }
-import ../helpers { corner, findings, number_at, open_with, saved_course }
-import ../rules/helpers as courses { among, pillar }
+import ../helpers { corner, findings, number_at, open_with, saved_course, summary }
+import ../rules/helpers as courses { among, pillar, short_walk, with_all_accepted }
 import ../rules/samples
+import ../rules/sketch { feet }
 
 with test_tabs
 
@@ -65,16 +66,19 @@ const older_course = """
   \{"id":1,"exercise":"finish","at":\{"x":180,"y":384},"facing":"east"}]}
   """
 
-test "an older course opens from the browser or a file, with no obstacles and the same findings" {
+fn open_older(text: Str, is_file: Bool) -> BrowserTab {
   tab = open_blank_tab()
-  is_file = each(true, false)
   if not is_file {
-    tab.store(:local, "courses", `{"courses":[` + older_course + `],"open":0}`)
+    tab.store(:local, "courses", `{"courses":[` + text + `],"open":0}`)
   }
 
   tab.visit("/")
-  if is_file { choose_file(tab, "older.rally.json", older_course) }
+  if is_file { choose_file(tab, "older.rally.json", text) }
+  tab
+}
 
+test "an older course opens from the browser or a file, with no obstacles and the same findings" {
+  tab = open_older(older_course, is_file: each(true, false))
   expect saved_course(tab).obstacles == []
   expect findings(tab) == [
     "The dog has only 2 ft beside the fence, and needs 3 ft.",
@@ -82,4 +86,41 @@ test "an older course opens from the browser or a file, with no obstacles and th
     "It faces away from the handler, who comes from the east.",
     "The handler leaves sign 8 heading east, but this is behind them.",
   ]
+}
+
+test "an acceptance goes with a downloaded course" {
+  tab = open_with(short_walk())
+  tab.click("Accept")
+  tab.click("Courses")
+  tab.click("Download as a file")
+  file = tab.downloads()[0]
+
+  friend = open_tab("/", browser: "friend")
+  choose_file(friend, file.name, file.body)
+  expect summary(friend) == ["Ready to walk", "1 accepted"]
+  expect saved_course(friend) == with_all_accepted(short_walk())
+}
+
+test "a file can't accept a finding ahead of time" {
+  var course = with_all_accepted(short_walk())
+  course.move(2, feet(20, 18))
+  tab = open_tab("/")
+  choose_file(tab, "edited.rally.json", json.encode(course))
+  tab.press_in("Sign 2, Down", "down")
+  expect summary(tab) == ["1 thing to look at"]
+}
+
+// The page wrote this before a finding could be accepted.
+const older_short_walk = """
+  \{"name":"Sketch","ring":\{"width":600,"length":480},"signs":[
+  \{"id":0,"exercise":"start","at":\{"x":240,"y":432},"facing":"south"},
+  \{"id":2,"exercise":"sit","at":\{"x":240,"y":288},"facing":"south"},
+  \{"id":3,"exercise":"down","at":\{"x":240,"y":228},"facing":"south"},
+  \{"id":1,"exercise":"finish","at":\{"x":240,"y":72},"facing":"south"}],"obstacles":[]}
+  """
+
+test "a course from before there was accepting opens with its finding listed" {
+  tab = open_older(older_short_walk, is_file: each(true, false))
+  expect saved_course(tab) == short_walk() and summary(tab) == ["1 thing to look at"]
+  expect findings(tab) == ["The walk to it is only 5 ft. A team needs 6 ft to settle."]
 }

@@ -1,5 +1,7 @@
 import test_tabs { BrowserTab, css }
-import ../helpers { corner, findings, number_at, open_with, point_to, saved_course, summary }
+import ../helpers {
+  accept_first, corner, findings, number_at, open_with, point_to, saved_course, summary,
+}
 import ../rules/helpers as courses { among, pillar, short_walk, straight, trap, with_all_accepted }
 import ../rules/samples
 import ../rules/sketch { feet, sketch }
@@ -132,10 +134,6 @@ test "a button that leaves as many faults is still offered" {
 
 const takes_sign_5 = "On leaving it, the handler may take sign 5 for sign 1."
 const takes_finish = "On leaving it, the handler may take Finish for sign 1."
-
-fn accept_first(tab: BrowserTab) {
-  tab.click(css(".findings > ul > li:first-child button", text: "Accept"))
-}
 
 test "an accepted finding leaves the list, the count, the maps and the sheets" {
   tab = open_with(trap())

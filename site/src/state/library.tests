@@ -1,0 +1,124 @@
+import test_tabs { BrowserTab, css, open_tab }
+import ../helpers {
+  accept_first, accepted, findings, number_at, open_with, point_to, saved_course, summary,
+}
+import ../rules/helpers as courses { among, pillar, short_walk, straight, trap }
+
+with test_tabs
+
+const only_5_ft = "The walk to it is only 5 ft. A team needs 6 ft to settle."
+const ready_with_one: List<Text> = ["Ready to walk", "1 accepted"]
+
+fn accepted_short_walk() -> BrowserTab {
+  tab = open_with(short_walk())
+  tab.click("Accept")
+  tab
+}
+
+// Drags a sign along the line that's 20 ft from the west fence.
+fn slide(tab: BrowserTab, from: Int, to: Int) {
+  point_to(tab, 20, from)
+  tab.pointer_down()
+  point_to(tab, 20, to)
+  tab.pointer_up()
+  expect number_at(tab, 20, to) is not none
+}
+
+fn insert_stand(tab: BrowserTab, east: Int, south: Int) {
+  tab.hover("Add Stand")
+  tab.pointer_down()
+  point_to(tab, east, south)
+  tab.pointer_up()
+}
+
+fn pick(tab: BrowserTab, item: Str) {
+  tab.click("Courses")
+  tab.click(item)
+}
+
+test "an acceptance follows a sign to its new number" {
+  tab = open_with(trap())
+  accept_first(tab)
+  insert_stand(tab, 13, 8)
+  expect number_at(tab, 13, 8) == "2" and summary(tab) == ["1 thing to look at", "1 accepted"]
+  expect findings(tab) == ["On leaving it, the handler may take Finish for sign 1."]
+  expect accepted(tab) == ["On leaving it, the handler may take sign 6 for sign 1."]
+  tab.click("Flag it again")
+  expect summary(tab) == ["2 things to look at"]
+}
+
+test "an acceptance outlasts a drag elsewhere, a new sign, a mirror and a change of units" {
+  tab = accepted_short_walk()
+  slide(tab, 6, 9)
+  expect summary(tab) == ready_with_one
+  insert_stand(tab, 20, 30)
+  expect summary(tab) == ready_with_one
+  tab.click("Mirror")
+  expect summary(tab) == ready_with_one
+  tab.click("Meters")
+  expect summary(tab) == ready_with_one
+  expect accepted(tab) == ["The walk to it is only 1.52 m. A team needs 1.83 m to settle."]
+  expect tab.texts(css(".accepted .title")) == ["Sign 3, Down"]
+}
+
+test "an edit that changes or clears a finding ends its acceptance, and only Undo brings it back" {
+  tab = accepted_short_walk()
+  slide(tab, 24, 23)
+  expect findings(tab) == ["The walk to it is only 4 ft. A team needs 6 ft to settle."]
+  expect summary(tab) == ["1 thing to look at"]
+  tab.click("Undo")
+  expect summary(tab) == ready_with_one
+  slide(tab, 24, 25)
+  expect summary(tab) == ["Ready to walk"]
+  slide(tab, 25, 24)
+  expect findings(tab) == [only_5_ft] and summary(tab) == ["1 thing to look at"]
+}
+
+test "a drag that comes back, or is canceled, ends no acceptance" {
+  tab = accepted_short_walk()
+  point_to(tab, 20, 24)
+  tab.pointer_down()
+  point_to(tab, 20, 22)
+  expect summary(tab) == ["1 thing to look at"]
+  if each(true, false) { point_to(tab, 20, 24) } else { tab.press("escape") }
+  tab.pointer_up()
+  expect summary(tab) == ready_with_one
+  tab.click("Undo")
+  expect findings(tab) == [only_5_ft] and tab.is_disabled("Undo")
+}
+
+test "an acceptance follows an obstacle to its new name, and goes with it" {
+  tab = open_with(among(straight(), [pillar(21, 29)]))
+  expect findings(tab) == ["Pillar hides it from the handler."]
+  tab.click("Accept")
+  tab.click("Choose Pillar")
+  tab.click("Change the obstacle")
+  tab.type("Name", "Post")
+  tab.click("Save")
+  expect summary(tab) == ready_with_one and accepted(tab) == ["Post hides it from the handler."]
+  tab.click("Remove the obstacle")
+  expect summary(tab) == ["Ready to walk"] and saved_course(tab) == straight()
+}
+
+test "an acceptance outlasts a reload, a copy has its own, and a new course has none" {
+  tab = accepted_short_walk()
+  tab.reload()
+  expect summary(tab) == ready_with_one
+  pick(tab, "Make a copy")
+  expect saved_course(tab).name == "Sketch 2" and accepted(tab) == [only_5_ft]
+  tab.click("Flag it again")
+  expect findings(tab) == [only_5_ft]
+  pick(tab, "Sketch")
+  expect summary(tab) == ready_with_one
+  pick(tab, "New course…")
+  tab.click("Create")
+  expect saved_course(tab).accepted == []
+}
+
+test "two tabs each see what the other accepts" {
+  first = open_with(trap())
+  second = open_tab("/")
+  accept_first(first)
+  accept_first(second)
+  expect summary(first) == ["Ready to walk", "2 accepted"] and first.is_disabled("Undo")
+}

@@ -1,4 +1,6 @@
 // Sizes and places the map's writing and arrows, so that they can be read.
+import ./checks { Verdict }
+import ./dog_room { Pinch }
 import ./geometry { Heading, Point, foot }
 import ./ring { Ring }
 import ./route { Stop }
@@ -40,6 +42,17 @@ pub fn spares(stops: [Stop], scale: F64) -> List<Spare> {
   }
 
   found
+}
+
+pub const paw_radius = 11
+
+// A paw marks a squeeze, where the dog would be.
+pub fn paw(pinch: Pinch) -> Point { pinch.at.moved(pinch.heading.left(), 23) }
+
+pub fn paws(verdicts: [Verdict]) -> List<Point> {
+  verdicts
+    .flat_map(verdict => verdict.problems)
+    .filter_map(problem => if problem is :dog_squeezed(pinch) { paw(pinch) } else { none })
 }
 
 // This is from an arrow's middle to its tip.

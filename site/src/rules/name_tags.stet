@@ -10,26 +10,44 @@ import ./route { Stop }
 const card_reach = 24
 const cone_reach = 7
 
+// How far a name may stand off from its obstacle.
+const gaps = [0, 12, 24, 36]
+
 // The middle of each obstacle's name, in order. It's on the obstacle if it fits, or else beside it.
-pub fn places(ring: Ring, obstacles: [Obstacle], stops: [Stop], scale: F64) -> List<Point> {
+pub fn places(
+  ring: Ring,
+  obstacles: [Obstacle],
+  stops: [Stop],
+  paws: [Point],
+  scale: F64,
+) -> List<Point> {
   if obstacles.is_empty() { return [] }
 
+  marked = paws.map(at => around(at, labels.paw_radius, labels.paw_radius))
   var taken = stops.flat_map(stop => floor_covered(stop, scale)), found = List<Point>()
   for obstacle in obstacles {
     (across, down) = half_size(obstacle.name, scale)
     fits = 2 * across <= obstacle.width and 2 * down <= obstacle.length
     spoiled = obstacles.filter(it => it.id != obstacle.id or not fits).map(it => it.area())
-    tags = choices(obstacle.area(), across, down)
-      .map(at => around(kept_in(ring, at, across, down), across, down))
+    var tag = clearest(choices(ring, obstacle.area(), across, down, 0), [], taken, spoiled)
 
-    // It's worst to be covered. On an obstacle, a name may hide it or be taken for its own.
-    tag = tags.min_by(it => 3 * overlap(it, taken) + overlap(it, spoiled))
-      else panic("there are always choices")
+    // To get out from under a paw, a name may stand off from its obstacle.
+    if overlap(tag, marked) > 0 {
+      tags = gaps.flat_map(gap => choices(ring, obstacle.area(), across, down, gap))
+      tag = clearest(tags, marked, taken, spoiled)
+    }
+
     taken.push(tag)
     found.push(middle(tag))
   }
 
   found
+}
+
+// It's worst to be covered. On an obstacle, a name may hide it or be taken for its own.
+fn clearest(tags: [Area], paws: [Area], taken: [Area], spoiled: [Area]) -> Area {
+  tags.min_by(it => (overlap(it, paws), 3 * overlap(it, taken) + overlap(it, spoiled)))
+    else panic("there are always choices")
 }
 
 fn floor_covered(stop: Stop, scale: F64) -> List<Area> {
@@ -49,13 +67,16 @@ fn half_size(name: Str, scale: F64) -> (Int, Int) {
   ((ems * size / 2.0).to_int_clamped(), (0.8 * size).to_int_clamped())
 }
 
-fn choices(area: Area, across: Int, down: Int) -> List<Point> {
+fn choices(ring: Ring, area: Area, across: Int, down: Int, gap: Int) -> List<Area> {
   Point { x, y } = middle(area)
+  (east, west) = (area.east + across + gap, area.west - across - gap)
+  (south, north) = (area.south + down + gap, area.north - down - gap)
   beside = [y, y + down, y - down].flat_map(level => {
-    [Point { x: area.east + across, y: level }, Point { x: area.west - across, y: level }]
+    [Point { x: east, y: level }, Point { x: west, y: level }]
   })
 
-  [Point { x, y }, Point { x, y: area.south + down }, Point { x, y: area.north - down }] + beside
+  middles = [Point { x, y }, Point { x, y: south }, Point { x, y: north }] + beside
+  middles.map(at => around(kept_in(ring, at, across, down), across, down))
 }
 
 // The rulers are outside the fence.

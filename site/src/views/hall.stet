@@ -1,6 +1,7 @@
 // The obstacles and their names, as both maps draw them.
 import ../rules/checks { Verdict }
 import ../rules/course { Course }
+import ../rules/geometry { Point }
 import ../rules/labels
 import ../rules/name_tags
 import ../rules/obstacle { Obstacle }
@@ -30,9 +31,15 @@ fn hatching(width: Int, length: Int, gap: Int) -> Text {
 pub data NamePress { obstacle: Obstacle, pointer: PointerEvent }
 
 // These go over all the obstacles, so that none can hide another's name.
-pub view NameTags(course: Course, verdicts: [Verdict], scale: F64, on.press: NamePress) {
+pub view NameTags(
+  course: Course,
+  verdicts: [Verdict],
+  scale: F64,
+  paws: [Point],
+  on.press: NamePress,
+) {
   stops = verdicts.map(verdict => verdict.stop)
-  places = name_tags.places(course.ring, course.obstacles, stops, scale)
+  places = name_tags.places(course.ring, course.obstacles, stops, paws, scale)
 
   <g class="name-tags" font-size={labels.text_size(scale)} aria-hidden="true">
     for index, obstacle in course.obstacles {

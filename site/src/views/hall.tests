@@ -1,4 +1,4 @@
-import test_tabs { css }
+import test_tabs { BoundingBox, css }
 import ../helpers { are_apart, findings, open_with, overlap }
 import ../rules/helpers as courses { among, block, pillar, straight }
 import ../rules/samples
@@ -50,4 +50,16 @@ test "names keep clear of the signs, the numbers, the rulers and each other" {
     expect names.all(name => not signs.any(sign => overlap(name, sign)))
     tab.click("Print")
   }
+}
+
+test "the paw marks the tight place, and leaves the whole name to be read" {
+  tab = open_with(among(straight(), [pillar(16, 29)]))
+  tab.resize(each(1280, 390), 800)
+  name = tab.bounding_box(css(".plan .name-tags text"))
+  expect tab.attribute(css(".plan .paw"), "transform") == "translate(217 372)"
+  expect not overlap(name, tab.bounding_box(css(".plan .paw")))
+
+  // The name is still within its own height of the pillar.
+  near = BoundingBox { ..name, y: name.y - name.height, height: 3.0 * name.height }
+  expect overlap(near, tab.bounding_box(css(".plan .obstacle rect")))
 }

@@ -2,6 +2,7 @@
 import ../rules/checks { Verdict }
 import ../rules/dog_room { Pinch }
 import ../rules/geometry { Point }
+import ../rules/labels
 import ../rules/ring { Ring }
 import ../rules/route { Stop }
 
@@ -49,10 +50,10 @@ view Glance(from: Point, to: Point) {
 }
 
 view Paw(pinch: Pinch) {
-  at = pinch.at.moved(pinch.heading.left(), 23)
+  at = labels.paw(pinch)
 
   <g class="paw" transform="translate({at.x} {at.y})">
-    <circle class="disc" r="11"/>
+    <circle class="disc" r={labels.paw_radius}/>
     <ellipse cy="3" rx="4" ry="3.2"/>
     <circle cx="-5.2" cy="-1.4" r="1.7"/>
     <circle cx="-2" cy="-4.6" r="1.7"/>

@@ -120,6 +120,7 @@ view Obstacles(scale: F64) {
       course={editor.course}
       verdicts={editor.verdicts}
       scale={scale}
+      paws={labels.paws(editor.verdicts)}
       on.press={
         grab_obstacle(value.obstacle, value.pointer)
         Window.focus("obstacle-{value.obstacle.id}")

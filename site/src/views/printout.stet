@@ -35,7 +35,7 @@ view MapSheet(course: Course, verdicts: [Verdict]) {
       <Floor ring={course.ring} units={preferences.units}/>
       <Route verdicts={verdicts} scale={scale}/>
       for obstacle in course.obstacles { <Block obstacle={obstacle} scale={scale}/> }
-      <NameTags course={course} verdicts={verdicts} scale={scale}/>
+      <NameTags course={course} verdicts={verdicts} scale={scale} paws={[]}/>
       for place, verdict in verdicts key place { <Station verdict={verdict}/> }
       <Numbers verdicts={verdicts} scale={scale}/>
     </svg>

@@ -32,4 +32,4 @@ small { font-size: 0.78rem; line-height: 1.35 }
 .accepted { margin-top: 0.5rem }
 .accepted summary { font-size: 0.85rem }
 .accepted ul { margin-top: 0.5rem }
-.accepted li { --tone: var(--route) }
+.accepted li { --tone: var(--route); border: 1px solid var(--border); background: none }

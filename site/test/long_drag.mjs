@@ -50,9 +50,11 @@ function shelf(signAt, obstacles) {
 }
 
 // The processor time for one step of a drag, in milliseconds, and how many buttons there were.
-async function drag(tab, signAt, obstacles = [], handle = ".spot") {
+async function drag(tab, signAt, obstacles = [], handle = ".spot", prepare = async () => {}) {
   await tab.evaluate(`localStorage.setItem("courses", '${shelf(signAt, obstacles)}')`);
   await tab.load();
+  await prepare(tab);
+  const saved = await tab.evaluate(`localStorage.getItem("courses")`);
   await tab.send("Performance.enable");
   const clock = async () =>
     (await tab.send("Performance.getMetrics")).metrics.find((it) => it.name === "ThreadTime").value;
@@ -72,8 +74,21 @@ async function drag(tab, signAt, obstacles = [], handle = ".spot") {
   for (let step = 1; step <= steps; step++) await mouse("mouseMoved", step);
   const ms = (((await clock()) - began) * 1000) / steps;
   await mouse("mouseReleased", steps);
-  assert.notEqual(await tab.evaluate(`localStorage.getItem("courses")`), shelf(signAt, obstacles));
+  assert.notEqual(await tab.evaluate(`localStorage.getItem("courses")`), saved);
   return { ms, buttons };
+}
+
+async function acceptAll(tab) {
+  const count = await tab.evaluate(`(async () => {
+    const next = () => document.querySelector(".findings > ul .answers > button");
+    for (let presses = 0; next() && presses < 1000; presses++) {
+      next().click();
+      await new Promise(requestAnimationFrame);
+    }
+    return document.querySelector(".accepted summary").textContent;
+  })()`);
+  console.log(count);
+  assert(parseInt(count) >= 50);
 }
 
 await withTab(async (tab) => {
@@ -91,4 +106,8 @@ await withTab(async (tab) => {
       assert(ms < mostTimesSlower * sound.ms, `Dragging among ${hall} has become slow.`);
     }
   }
+
+  const meant = await drag(tab, inTangle, halls.pillars, ".spot", acceptAll);
+  console.log({ meant });
+  assert(meant.ms < mostTimesSlower * sound.ms, "Dragging among accepted findings has become slow.");
 });

@@ -74,7 +74,7 @@ pub spec fn is_dog_looked_after(
 
 // Whether the handler is at least 1 ft from every fence, at a sign's spot and all along the line
 // that the map draws through its exercise.
-spec fn keeps_off_the_fence(ring: Ring, stop: Stop) -> Bool {
+pub spec fn keeps_off_the_fence(ring: Ring, stop: Stop) -> Bool {
   opaque
 
   every dot in trail.through(stop) {
@@ -82,7 +82,7 @@ spec fn keeps_off_the_fence(ring: Ring, stop: Stop) -> Bool {
   }
 }
 
-spec fn is_fence_flagged(ring: Ring, stop: Stop, problems: [Problem]) -> Bool {
+pub spec fn is_fence_flagged(ring: Ring, stop: Stop, problems: [Problem]) -> Bool {
   opaque
 
   is_named_for_dog = any problem in problems {

@@ -193,6 +193,14 @@ pub fn passes_any(props: [Prop], stop: Stop) -> Bool {
 
 // The index of an obstacle that's in the team's lane on one of these stretches.
 pub fn obstacle_along(obstacles: [Obstacle], stretches: [Stretch]) -> Size? {
+  claim if result is some(index) {
+    any stretch in stretches { obstructs(:obstacle(index), obstacles, stretch) }
+  } else {
+    every index: Size {
+      every stretch in stretches { not obstructs(:obstacle(index), obstacles, stretch) }
+    }
+  }
+
   if obstacles.is_empty() { return none }
   for stretch in stretches {
     for pinch in pinches_at_obstacles(obstacles, stretch) {

@@ -9,7 +9,7 @@ import ./route { Stop }
 
 // No point of the area is in the team's lane, on the whole walk to a sign or in its exercise, and
 // neither the sign nor a cone stands inside it.
-spec fn is_clear_of(area: Area, stop: Stop) -> Bool {
+pub spec fn is_clear_of(area: Area, stop: Stop) -> Bool {
   opaque
 
   walk = Stretch { from: stop.from, to: stop.sign.at, heading: stop.arrival }

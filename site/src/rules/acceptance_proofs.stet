@@ -1,0 +1,129 @@
+// Proves that accepting hides no other finding, and nothing that a course must never be ready with.
+import ./acceptance { is_shared_out, is_unobstructed, may_be_accepted, review }
+import ./checks {
+  Problem, Verdict, check, is_dog_looked_after, is_fence_flagged, is_standing_flagged,
+  keeps_off_the_fence,
+}
+import ./course { Course }
+import ./dog_room { Prop, Stretch, approach, workings }
+import ./dog_room_rule { is_in_the_way, obstructs }
+import ./gist
+import ./obstacle_proofs { is_clear_of }
+import ./route
+
+pub proof fn sign_that_faces_away_is_listed(course: Course, place: Size) {
+  require place < course.signs.size
+  claim if review(course) returns seen {
+    stop = seen.listed[place].stop
+    seen.listed[place].problems.has(:faces_away) == (stop.sign.facing.angle_to(stop.arrival) <= 2)
+  }
+}
+
+pub proof fn sign_with_no_listed_fault_is_off_the_fence(course: Course, place: Size) {
+  require course.is_numbered(place)
+  claim if review(course) returns seen and not seen.listed[place].has_fault() {
+    keeps_off_the_fence(course.ring, seen.listed[place].stop)
+  }
+
+  if review(course) returns seen and not seen.listed[place].has_fault() {
+    unlisted_faults_are_acceptable(
+      course,
+      check(course),
+      place,
+      seen.listed[place],
+      seen.accepted[place],
+    )
+    acceptable_sign_is_off_the_fence(course, check(course)[place])
+  }
+}
+
+pub proof fn sign_with_no_listed_fault_is_clear_of_obstacles(
+  course: Course,
+  place: Size,
+  index: Size,
+) {
+  require place < course.signs.size and index < course.obstacles.size
+  claim if review(course) returns seen and not seen.listed[place].has_fault() {
+    is_clear_of(course.obstacles[index].area(), seen.listed[place].stop)
+  }
+
+  if review(course) returns seen and not seen.listed[place].has_fault() {
+    unlisted_faults_are_acceptable(
+      course,
+      check(course),
+      place,
+      seen.listed[place],
+      seen.accepted[place],
+    )
+    floor = dog_room.props(route.follow(course))
+    acceptable_sign_is_clear(course, floor, place, check(course)[place], index)
+  }
+}
+
+// So accepting one can't take away another. The checks report only one squeeze for each sign.
+pub proof fn no_two_findings_share_a_gist(course: Course, a: (Size, Problem), b: (Size, Problem)) {
+  claim if check(course) returns found
+      and gist.of(found, course.obstacles, a.0, a.1) returns first
+      and gist.of(found, course.obstacles, b.0, b.1) returns second
+      and first == second {
+    a.0 == b.0 and (a.1 == b.1 or (a.1 is :dog_squeezed(_) and b.1 is :dog_squeezed(_)))
+  }
+}
+
+spec fn are_faults_acceptable(course: Course, verdict: Verdict) -> Bool {
+  opaque
+
+  every problem in verdict.problems {
+    if problem.is_fault() { may_be_accepted(course, verdict.stop, problem) }
+  }
+}
+
+proof fn unlisted_faults_are_acceptable(
+  course: Course,
+  found: [Verdict],
+  place: Size,
+  listed: Verdict,
+  accepted: Verdict,
+) {
+  require place < found.size and not listed.has_fault()
+  require is_shared_out(course, found, place, listed, accepted)
+  claim listed.stop == found[place].stop and are_faults_acceptable(course, found[place])
+
+  prove every problem in found[place].problems {
+    if problem.is_fault() {
+      not listed.problems.has(problem) and accepted.problems.has(problem)
+    }
+  }
+}
+
+proof fn acceptable_sign_is_off_the_fence(course: Course, verdict: Verdict) {
+  require verdict.stop.sign.exercise.family != :ends and are_faults_acceptable(course, verdict)
+  require is_fence_flagged(course.ring, verdict.stop, verdict.problems)
+  claim keeps_off_the_fence(course.ring, verdict.stop)
+}
+
+proof fn acceptable_sign_is_clear(
+  course: Course,
+  floor: [Prop],
+  place: Size,
+  verdict: Verdict,
+  index: Size,
+) {
+  spec obstacles = course.obstacles
+  spec stop = verdict.stop
+  spec walk = Stretch { from: stop.from, to: stop.sign.at, heading: stop.arrival }
+
+  require index < obstacles.size and are_faults_acceptable(course, verdict)
+  require verdict.problems.has(:off_course) == not stop.is_on_course
+  require is_dog_looked_after(course.ring, obstacles, floor, place, stop, verdict.problems)
+  require is_standing_flagged(obstacles, stop, verdict.problems)
+
+  claim is_clear_of(obstacles[index].area(), stop)
+
+  // Either the dog has no finding, or that one may be accepted.
+  prove not is_in_the_way(:obstacle(index), course.ring, obstacles, floor, place, stop)
+    or (is_unobstructed(obstacles, approach(stop))
+      and every stretch in workings(stop) { is_unobstructed(obstacles, stretch) })
+  prove every stretch in workings(stop) { not obstructs(:obstacle(index), obstacles, stretch) }
+  prove not obstructs(:obstacle(index), obstacles, walk)
+}

@@ -4,12 +4,12 @@ import ./checks {
   Problem, Verdict, check, is_dog_looked_after, is_fence_flagged, is_standing_flagged,
   keeps_off_the_fence,
 }
-import ./course { Course }
+import ./course { Course, differs_only_in_acceptances }
 import ./dog_room { Prop, Stretch, approach, workings }
 import ./dog_room_rule { is_in_the_way, obstructs }
 import ./gist
 import ./obstacle_proofs { is_clear_of }
-import ./route
+import ./route { follow }
 
 pub proof fn sign_that_faces_away_is_listed(course: Course, place: Size) {
   require place < course.signs.size
@@ -55,9 +55,27 @@ pub proof fn sign_with_no_listed_fault_is_clear_of_obstacles(
       seen.listed[place],
       seen.accepted[place],
     )
-    floor = dog_room.props(route.follow(course))
+    floor = dog_room.props(follow(course))
     acceptable_sign_is_clear(course, floor, place, check(course)[place], index)
   }
+}
+
+pub proof fn checks_ignore_acceptances(before: Course, after: Course, place: Size) {
+  require differs_only_in_acceptances(after, before) and place < before.signs.size
+  claim if check(before) returns was and check(after) returns now { now[place] == was[place] }
+
+  prove every at in 0..before.signs.size { follow(after)[at] == follow(before)[at] } by {
+    same_signs_make_same_stop(before, after, at)
+  }
+
+  prove follow(after) == follow(before)
+}
+
+proof fn same_signs_make_same_stop(before: Course, after: Course, place: Size) {
+  require after.signs == before.signs and place < before.signs.size
+  claim follow(after)[place] == follow(before)[place]
+
+  if place > 0 { same_signs_make_same_stop(before, after, place - 1) }
 }
 
 // So accepting one can't take away another. The checks report only one squeeze for each sign.

@@ -63,19 +63,6 @@ pub proof fn sign_with_no_listed_fault_is_clear_of_obstacles(
 pub proof fn checks_ignore_acceptances(before: Course, after: Course, place: Size) {
   require differs_only_in_acceptances(after, before) and place < before.signs.size
   claim if check(before) returns was and check(after) returns now { now[place] == was[place] }
-
-  prove every at in 0..before.signs.size { follow(after)[at] == follow(before)[at] } by {
-    same_signs_make_same_stop(before, after, at)
-  }
-
-  prove follow(after) == follow(before)
-}
-
-proof fn same_signs_make_same_stop(before: Course, after: Course, place: Size) {
-  require after.signs == before.signs and place < before.signs.size
-  claim follow(after)[place] == follow(before)[place]
-
-  if place > 0 { same_signs_make_same_stop(before, after, place - 1) }
 }
 
 // So accepting one can't take away another. The checks report only one squeeze for each sign.
@@ -106,12 +93,6 @@ proof fn unlisted_faults_are_acceptable(
   require place < found.size and not listed.has_fault()
   require is_shared_out(course, found, place, listed, accepted)
   claim listed.stop == found[place].stop and are_faults_acceptable(course, found[place])
-
-  prove every problem in found[place].problems {
-    if problem.is_fault() {
-      not listed.problems.has(problem) and accepted.problems.has(problem)
-    }
-  }
 }
 
 proof fn acceptable_sign_is_off_the_fence(course: Course, verdict: Verdict) {

@@ -56,8 +56,9 @@ The brief gives no distances, so these are this page's own choices, and not any 
 | Spacing | The walk to each spot is at least 6 ft from where the last exercise ended. Other spots may be nearer, or even the same, as on the way back from an about turn. Signs and cones are inside the ring, and at least 18 in from each other. |
 | How long an acceptance lasts | It lasts while its finding says the same thing about the same signs or obstacle, whatever their numbers, names or exercises, or the units. Lengths and compass directions are part of what it says. An edit that changes or clears the finding ends it, and only Undo brings it back. A drag is judged where it ends. Accepting and flagging again are each one step for Undo. Acceptances are saved, copied and downloaded with the course, and a new course has none. |
 | What can't be accepted | Rules 2, 5 and 7 outrank accepting. So a sign that faces away, a handler within 1 ft of a fence, an obstacle in the team's room, and a sign or a cone inside one are always listed. So is a finding that stands in for one of those: the dog's at the fence when the handler is too near as well, a tighter squeeze at a sign where an obstacle takes room too, and an off-course sign whose straight walk an obstacle takes room from. If it was accepted already, it's listed for as long as that's so. Every other finding can be accepted, red or not. |
+| What accepting leaves alone | An accepted fault is still a fault to the checks. Its sign gets no finding for being hidden, an off-course leg still isn't measured or shaded, and a wider squeeze behind an accepted one still isn't reported. A mending button may change an accepted finding, which is then listed again. |
 | Pacing | The list goes from a corner, along the north or south fence, and then straight to Start. It uses the nearest corner, in a straight line, from which that way touches no obstacle, and in a tie, west comes first and then north. If none is clear, Start is found with the tape. The checks leave no margin for setting a course out by paces, so a tight place needs the tape. |
-| The maps | Obstacles are hatched, to scale and named, under the signs and numbers. A name keeps clear of the red paws. A leg's arrow is halfway along it, unless another arrow or a number would be too near. In a ring that's over 50 × 40 ft, the numbers, names and rulers are drawn larger, so that they stay readable. Zooming in shrinks the numbers and names again. |
+| The maps | Obstacles are hatched, to scale and named, under the signs and numbers. To keep clear of a red paw, a name may stand up to 3 ft off its obstacle. A leg's arrow is halfway along it, unless another arrow or a number would be too near. In a ring that's over 50 × 40 ft, the numbers, names and rulers are drawn larger, so that they stay readable. Zooming in shrinks the numbers and names again. |
 | Limits | A ring's sides are 15 to 150 ft, and a course has up to 50 signs. A smaller ring asks, and then brings its signs in to the fence, as one step for Undo. |
 
 Every tab shows the same course. Undo starts afresh when another course is opened, or another tab makes a change. So does the form for its name and size, which drops any question that it was asking. An obstacle's form closes.
@@ -77,7 +78,7 @@ These hold for every course, whenever the code returns. Following the handler is
 - Mirroring flips every sign and reverses every turn, apart from Weave Twice, which has no side. Doing it twice gives the same signs back. The same signs are flagged in the mirror as off course, and as facing away.
 - Editing, adding or deleting a course loses no other from the list, and no handler deletes one without a yes in a dialog. Writing the list to the browser is only tested.
 
-**The checks.** These are about `check`, whose answer the page shows. Their claims have the distances written out, so changing one in the code breaks a proof.
+**The checks.** These are about `check`, whose answer the page shows, less what's accepted. Their claims have the distances written out, so changing one in the code breaks a proof.
 
 - The handler reaches each sign on the heading that the last one left them on. A sign is flagged as off course exactly when that heading doesn't lead to it, and then they arrive on the heading that points at it, to within 23°. How far each exercise turns, and where one with cones ends, are only tested.
 - A sign is flagged as facing away exactly when it's 90° or more from facing that handler, and gets the milder flag exactly at 45°. If the walk to a sign begins behind its printed side, or level with it, the sign is flagged, even when the course doesn't lead there.
@@ -89,26 +90,34 @@ These hold for every course, whenever the code returns. Following the handler is
 - A short walk, and a sign or a cone that's outside the ring or on top of an earlier exercise's, are flagged exactly when they're so.
 - Each sign stands where the table says. Where the cones stand is only tested.
 
+**Accepting**
+
+- Accepting a finding, or flagging it again, alters no sign, no obstacle and no other acceptance, and the checks find just what they did before.
+- Every finding is either listed or set aside, and it's set aside exactly when it has been accepted and the table allows that. An acceptance fits only one finding, provided that a sign has only one about the dog's room, which is only tested. That the page and the sheets show that list is only tested too.
+- Whatever is accepted, a sign that faces away is listed. A numbered sign with no listed fault keeps the handler 1 ft from every fence. Any sign with no listed fault has no point of an obstacle in the team's room, even on a walk that's off course, and neither it nor its cones stand inside one.
+- Dropping the lapsed acceptances keeps just those whose finding is still there, and alters nothing else. That every edit does so, and that two findings count as the same just when their words say the same about the same things, are only tested.
+- A new course has none, and a course that's added to the list keeps its own.
+
 **Mending and pacing**
 
-- Every button that's offered clears its finding as rule 4 says, and alters just one sign. "Turn it to the handler" always works, and is always offered. The others are checked on every call: each is tried on a copy, and offered only if it worked there and a recount found no more faults. That they're offered where they'd help is only tested, and so is the recount.
+- Every mending button that's offered clears its finding as rule 4 says, and alters just one sign. "Turn it to the handler" always works, and is always offered. The others are checked on every call: each is tried on a copy, and offered only if it worked there and a recount found no more faults. That they're offered where they'd help is only tested, and so is the recount.
 - The setup list's corner is the nearest whose way to Start touches no obstacle, with ties as the table says, and there's none only if all four are blocked. That's the way on the map, before it's rounded to paces. The row's words are only tested.
 - Rounding a length to half paces is never out by more than a quarter of a pace.
 
 ## What's only tested
 
-- No button raises the number of faults. To keep a drag smooth, the recount goes over only the signs that a button could affect, and it's compared with a check of the whole course, on random courses of up to 50 signs and 12 obstacles. "Turn it to the handler" needs no recount, and is tested in the same way. A script times drags on 50 signs with 100 buttons, and among 12 obstacles of four shapes.
+- No mending button raises the number of faults. To keep a drag smooth, the recount goes over only the signs that a button could affect, and it's compared with a check of the whole course, on random courses of up to 50 signs and 12 obstacles. "Turn it to the handler" needs no recount, and is tested in the same way. A script times drags on 50 signs with 100 buttons, among 12 obstacles of four shapes, and with 90 findings accepted.
 - Every exercise leaves the dog room beside its own sign and cones, on a straight walk in and out. That's tried for each exercise on each heading.
 - The stretches that are measured cover the dog's way along the curves that the map draws, round a turn, and on a walk that drifts. The last two are compared with a model that uses angles.
 - The room that's shown beside an obstacle is the least that a cone on any of its points would leave. It's compared with standing a cone on every inch.
 - Pacing the setup list just as it's worded puts every spot within half a pace of the map's, and every cone within three quarters, however long the course. A length in feet or meters is shown to the inch.
-- Where a new sign goes, the findings' words, which of them count as faults, the rest of the setup list, reading an obstacle's form, and saving, which includes opening a course from before there were obstacles.
-- All that the page draws or does with a pointer or a key, including that a button runs the remedy that was offered. The page tests read back the numbers, the findings, the map and the printed sheets, and see that no number is painted over on crowded courses of 15 signs, and that a press on each takes its sign. They also see that arrows and obstacles' names stand clear on a few courses, and that a 150 ft ring's numbers are about as large as a 50 ft ring's rulers. The print styles are tested in Chromium. A script prints "Saturday novices" on Letter and A4, with and without obstacles, and reads the map and its key from the first page and the setup list from the second.
+- Where a new sign goes, the findings' words, which of them count as faults, the rest of the setup list, reading an obstacle's form, and saving, which includes opening a course from before there were obstacles or acceptances.
+- All that the page draws or does with a pointer or a key, including that a button runs the remedy that was offered. The page tests read back the numbers, the findings, the map and the printed sheets, and see that no number is painted over on crowded courses of 15 signs, and that a press on each takes its sign. They also see that nothing is marked or printed for an accepted finding, that arrows and obstacles' names stand clear on a few courses, paws included, and that a 150 ft ring's numbers are about as large as a 50 ft ring's rulers. The print styles are tested in Chromium. A script prints "Saturday novices" on Letter and A4, with and without obstacles, and reads the map and its key from the first page and the setup list from the second.
 
 A course that's read from a file or from the browser is checked at run time, and refused if it breaks the first rule under Editing.
 
 ## The code
 
-In site/src, rules/ has plain types and functions with their claims, state/ has the vars, and views/ has the markup and its styles. Start with rules/course.stet, rules/route.stet and rules/checks.stet. rules/dog_room_rule.stet says what it means to be in the dog's way, rules/obstacle_room.stet searches an obstacle for its tightest point, and rules/recount.stet counts the faults that a button would leave.
+In site/src, rules/ has plain types and functions with their claims, state/ has the vars, and views/ has the markup and its styles. Start with rules/course.stet, rules/route.stet and rules/checks.stet. rules/dog_room_rule.stet says what it means to be in the dog's way, rules/obstacle_room.stet searches an obstacle for its tightest point, and rules/recount.stet counts the faults that a button would leave. rules/gist.stet says when two findings are the same, and rules/acceptance.stet sets the accepted ones aside.
 
 The page uses Stet's look, icons, data_table, sortable and its dragging, zoomable, undo, uploads, dialog, menus, tabs, toasts, tooltips and shortcuts. It leaves out extra/panes, since the side panels gain nothing from resizing, and have to stack into one scrolling page on a phone.

@@ -202,7 +202,7 @@ fn drag(tab: BrowserTab, pointer: Pointer, from: (F64, F64), to: (F64, F64)) {
 test "an obstacle is dragged by itself or by its name, as one step for Undo" {
   set_time_limit(120s)
   tab = open_with(among(straight(), [pillar(16, 29)]))
-  south = each(360.0, 380.0)
+  south = each(360.0, 340.0)
   drag(tab, each(Pointer.all), (204.0, south), (192.0, south))
   expect saved_course(tab) == among(straight(), [pillar(15, 29)])
   expect tab.is_visible("Ready to walk") and tab.is_focused("Obstacle, Pillar")

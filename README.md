@@ -67,24 +67,25 @@ If the saved courses can't all be read, the page says so and shows the samples. 
 
 ## What's proved
 
-These hold for every course, whenever the code returns. Following the handler is proved never to panic, and for the rest that's only tested.
+These hold for every course, unless the code crashes or hangs. Working out the handler's route is proved never to crash, and for the rest that's only tested.
 
 **Editing**
 
 - A course has one Start, which is first, and one Finish, which is last, and every spot is in the ring. It has at most 12 obstacles, each wholly in the ring, with a name and sides that are within their limits. A sign's number is its place in that order. Inserting, removing or renumbering one leaves all the others as they were and in their order, except that a click may move Finish.
-- Moving, turning or changing a sign alters just that about it, and no other sign. A sign that's put down in the ring ends up within 2 ft of there each way. Resizing moves only the signs that would be outside. Through those and every mending button, each sign keeps its number.
+- Moving, turning or changing a sign alters just that about it, and no other sign. One that's dragged from one place in the ring to another ends up within 2 ft of there each way. Where a new sign lands is only tested. Resizing moves only the signs that would be outside. None of those edits changes a sign's number, and nor does a mending button.
 - No edit of a sign, mirror, mending button or change of size alters an obstacle. Adding, changing, moving or removing one alters no other, and no sign. One that's moved keeps its size, and goes where it's put or as near as the fence allows. That the forms refuse what wouldn't fit, and accept what would, is only tested.
-- No handler resizes a ring so as to move a sign without a yes in a dialog. The signs that are counted are just those that would move. That the dialog shows that count is only tested.
+- A change of size moves no sign without a yes in a dialog, and the signs that would move are counted correctly. That the dialog shows that count, and that the form saves the size that was meant, are only tested.
 - Mirroring flips every sign and reverses every turn, apart from Weave Twice, which has no side. Doing it twice gives the same signs back. The same signs are flagged in the mirror as off course, and as facing away.
-- Editing, adding or deleting a course loses no other from the list, and no handler deletes one without a yes in a dialog. Writing the list to the browser is only tested.
+- Editing, adding or deleting a course loses no other from the list, and none is deleted without a yes in a dialog. Writing the list to the browser is only tested.
 
-**The checks.** These are about `check`, whose answer the page shows, less what's accepted. Their claims have the distances written out, so changing one in the code breaks a proof.
+**The checks.** These are about what the checks find, before any accepted finding is set aside.
 
 - The handler reaches each sign on the heading that the last one left them on. A sign is flagged as off course exactly when that heading doesn't lead to it, and then they arrive on the heading that points at it, to within 23°. How far each exercise turns, and where one with cones ends, are only tested.
 - A sign is flagged as facing away exactly when it's 90° or more from facing that handler, and gets the milder flag exactly at 45°. If the walk to a sign begins behind its printed side, or level with it, the sign is flagged, even when the course doesn't lead there.
-- A squeeze is flagged exactly when the fence, a sign, a cone or any point of an obstacle is in the dog's way on a stretch that's measured, and it names one that is. Points are taken at every whole inch. Those stretches are the walk to a sign that's on course, each heading that a turn goes through, and the way among the cones. Of that last, only its two ends are proved. The rest of it, the room that's shown, and that it's the tightest are only tested.
+- A sign is flagged for a squeeze exactly when the fence, a sign, a cone or any point of an obstacle, to the inch, is in the dog's way on a measured stretch. The finding names one of the things that are in the way. The room that it gives, and that this is the tightest place, are only tested.
+- The measured stretches take in the walk to a sign that's on course, each heading that a sign's turn goes through, and both ends of the way among the cones. That they cover the rest of that way is only tested. They leave out the walk to a sign that's off course, and the turn onto that walk.
 - A numbered sign has a fault if its spot, or any corner of the line that's drawn through its exercise, is within 1 ft of a fence. It gets the handler's finding exactly then, unless the dog's names the fence. That line's shape among the cones is only tested.
-- A sign or a cone is flagged exactly when it's inside an obstacle, and that one is named. So a sign with no fault has no point of any obstacle in the team's room, on those stretches, and neither it nor its cones stand inside one.
+- A sign or a cone is flagged exactly when it's inside an obstacle, and that one is named. So a sign with no fault has no point of any obstacle in the team's room on a measured stretch, and neither it nor its cones stand inside one.
 - A sign after Start that has no fault is flagged as hidden if its line of sight goes through an obstacle. Start never is, and nor is a sign that has a fault. That a line which misses or only grazes isn't flagged is only tested.
 - Every tempting sign is flagged, and no other is.
 - A short walk, and a sign or a cone that's outside the ring or on top of an earlier exercise's, are flagged exactly when they're so.
@@ -93,15 +94,18 @@ These hold for every course, whenever the code returns. Following the handler is
 **Accepting**
 
 - Accepting a finding, or flagging it again, alters no sign, no obstacle and no other acceptance, and the checks find just what they did before.
-- Every finding is either listed or set aside, and it's set aside exactly when it has been accepted and the table allows that. An acceptance fits only one finding, provided that a sign has only one about the dog's room, which is only tested. That the page and the sheets show that list is only tested too.
-- Whatever is accepted, a sign that faces away is listed. A numbered sign with no listed fault keeps the handler 1 ft from every fence. Any sign with no listed fault has no point of an obstacle in the team's room, even on a walk that's off course, and neither it nor its cones stand inside one.
-- Dropping the lapsed acceptances keeps just those whose finding is still there, and alters nothing else. That every edit does so, and that two findings count as the same just when their words say the same about the same things, are only tested.
+- Every finding is either listed or set aside. It's set aside exactly when it has been accepted and "What can't be accepted" allows that. That the page and the sheets show just the listed ones is only tested.
+- One acceptance never covers two findings. For the dog's room, that relies on a sign having only one such finding, which is only tested.
+- Whatever is accepted, a sign that faces away is listed. A numbered sign with no listed fault keeps the handler 1 ft from every fence. If a sign has no listed fault, neither it nor its cones stand inside an obstacle, and no obstacle takes the team's room in its exercise or on the straight walk to it, even if that's off course.
+- That's only part of rule 7. Nothing checks the turn onto an accepted off-course walk, so a course can be "Ready to walk" with an obstacle in the dog's way there.
+- The step that ends old acceptances keeps just those whose finding is still there, and alters nothing else. That every edit takes this step, and ends no acceptance otherwise, is only tested. So is the rule for when two findings say the same thing.
 - A new course has none, and a course that's added to the list keeps its own.
 
 **Mending and pacing**
 
-- Every mending button that's offered clears its finding as rule 4 says, and alters just one sign. "Turn it to the handler" always works, and is always offered. The others are checked on every call: each is tried on a copy, and offered only if it worked there and a recount found no more faults. That they're offered where they'd help is only tested, and so is the recount.
-- The setup list's corner is the nearest whose way to Start touches no obstacle, with ties as the table says, and there's none only if all four are blocked. That's the way on the map, before it's rounded to paces. The row's words are only tested.
+- Every mending button that's offered clears its finding, and alters just one sign. "Move aside" puts nothing new in the dog's way at that sign, and no sign off course. The rest of rule 4, that no button raises the number of faults, is only tested.
+- "Turn it to the handler" always works, and is always offered for a sign that faces away or is at an angle. The other buttons are checked on every call: each is tried on a copy, and offered only if it worked there and a recount found no more faults. That they're offered where they'd help is only tested.
+- The setup list's corner is the nearest whose way to Start touches no obstacle, with ties as the table says, and there's none only if all four are blocked. That's the way on the map, before it's rounded to paces. The row's words are only tested. Nothing checks that the paces from one sign to the next stay inside the fence, or clear of obstacles.
 - Rounding a length to half paces is never out by more than a quarter of a pace.
 
 ## What's only tested

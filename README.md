@@ -71,7 +71,7 @@ These hold for every course, unless the code crashes or hangs. Working out the h
 
 **Editing**
 
-- A course has one Start, which is first, and one Finish, which is last, and every spot is in the ring. It has at most 12 obstacles, each wholly in the ring, with a name and sides that are within their limits. A sign's number is its place in that order. Inserting, removing or renumbering one leaves all the others as they were and in their order, except that a click may move Finish.
+- A course has one Start, which is first, and one Finish, which is last, and every spot is in the ring. It has at most 12 obstacles, each wholly in the ring, with a name and sides that are within their limits. A sign's number is its place in the running order. Inserting, removing or renumbering one leaves all the others as they were and in their order, except that a click may move Finish.
 - Moving, turning or changing a sign alters just that about it, and no other sign. One that's dragged from one place in the ring to another ends up within 2 ft of there each way. Where a new sign lands is only tested. Resizing moves only the signs that would be outside. None of those edits changes a sign's number, and nor does a mending button.
 - No edit of a sign, mirror, mending button or change of size alters an obstacle. Adding, changing, moving or removing one alters no other, and no sign. One that's moved keeps its size, and goes where it's put or as near as the fence allows. That the forms refuse what wouldn't fit, and accept what would, is only tested.
 - A change of size moves no sign without a yes in a dialog, and the signs that would move are counted correctly. That the dialog shows that count, and that the form saves the size that was meant, are only tested.
@@ -95,7 +95,7 @@ These hold for every course, unless the code crashes or hangs. Working out the h
 
 - Accepting a finding, or flagging it again, alters no sign, no obstacle and no other acceptance, and the checks find just what they did before.
 - Every finding is either listed or set aside. It's set aside exactly when it has been accepted and "What can't be accepted" allows that. That the page and the sheets show just the listed ones is only tested.
-- One acceptance never covers two findings. For the dog's room, that relies on a sign having only one such finding, which is only tested.
+- One acceptance never sets aside two findings. For the dog's room, that relies on a sign having just one such finding, which is only tested. But a finding names only one thing that squeezes, overlaps or hides a sign, so once it's accepted, a second such thing can go unreported.
 - Whatever is accepted, a sign that faces away is listed. A numbered sign with no listed fault keeps the handler 1 ft from every fence. If a sign has no listed fault, neither it nor its cones stand inside an obstacle, and no obstacle takes the team's room in its exercise or on the straight walk to it, even if that's off course.
 - That's only part of rule 7. Nothing checks the turn onto an accepted off-course walk, so a course can be "Ready to walk" with an obstacle in the dog's way there.
 - The step that ends old acceptances keeps just those whose finding is still there, and alters nothing else. That every edit takes this step, and ends no acceptance otherwise, is only tested. So is the rule for when two findings say the same thing.

@@ -1,13 +1,16 @@
 #!/usr/bin/env node
 // Drags a sign or an obstacle of a 50-sign course, where every finding's buttons are tried at each
 // step. The cost is compared with a course that has nothing to mend, so that this holds on a
-// machine of any speed.
+// machine of any speed. A shared machine's speed can halve within seconds, so the two drags take
+// their steps in turns, each in its own browser.
 import assert from "node:assert/strict";
 import { withTab } from "./chromium.mjs";
 
-// The tangle takes about twice as long, or three times among the largest obstacles. A whole check
-// for each button would make that nine.
+// The tangle takes about twice as long, or four times among the largest obstacles. A whole check
+// for each button would make that six, or fourteen.
 const mostTimesSlower = 5;
+
+const steps = 30;
 
 const exercises = ["sit", "left_turn", "right_270", "bear_left", "spiral_right", "about_left"];
 
@@ -49,8 +52,10 @@ function shelf(signAt, obstacles) {
   return JSON.stringify({ courses: [course], open: 0 });
 }
 
-// The processor time for one step of a drag, in milliseconds, and how many buttons there were.
-async function drag(tab, signAt, obstacles = [], handle = ".spot", prepare = async () => {}) {
+// Opens a course, and presses on a sign or an obstacle.
+async function beginDrag(tab, signAt, obstacles = [], handle = ".spot", prepare = async () => {}) {
+  const screen = { width: 1400, height: 950, deviceScaleFactor: 1, mobile: false };
+  await tab.send("Emulation.setDeviceMetricsOverride", screen);
   await tab.evaluate(`localStorage.setItem("courses", '${shelf(signAt, obstacles)}')`);
   await tab.load();
   await prepare(tab);
@@ -68,14 +73,33 @@ async function drag(tab, signAt, obstacles = [], handle = ".spot", prepare = asy
     await tab.evaluate("new Promise(requestAnimationFrame)");
   }
 
-  const steps = 30;
   await mouse("mousePressed", 0);
   const began = await clock();
-  for (let step = 1; step <= steps; step++) await mouse("mouseMoved", step);
-  const ms = (((await clock()) - began) * 1000) / steps;
-  await mouse("mouseReleased", steps);
-  assert.notEqual(await tab.evaluate(`localStorage.getItem("courses")`), saved);
-  return { ms, buttons };
+
+  // Returns the processor time for one step, in milliseconds, and how many buttons there were.
+  async function end() {
+    const ms = (((await clock()) - began) * 1000) / steps;
+    await mouse("mouseReleased", steps);
+    assert.notEqual(await tab.evaluate(`localStorage.getItem("courses")`), saved);
+    return { ms, buttons };
+  }
+
+  return { move: (step) => mouse("mouseMoved", step), end };
+}
+
+// Times a drag in `tab` against one on the sound course in `soundTab`. Returns how many buttons
+// the first had.
+async function race(name, [soundTab, tab], ...course) {
+  const drags = [await beginDrag(soundTab, inRows), await beginDrag(tab, ...course)];
+  for (let step = 1; step <= steps; step++) {
+    for (const drag of drags) await drag.move(step);
+  }
+
+  const [sound, { ms, buttons }] = [await drags[0].end(), await drags[1].end()];
+  console.log(name, { ms: Math.round(ms), timesSlower: +(ms / sound.ms).toFixed(1), buttons });
+  assert.equal(sound.buttons, 0);
+  assert(ms < mostTimesSlower * sound.ms, `Dragging has become slow: ${name}.`);
+  return buttons;
 }
 
 async function acceptAll(tab) {
@@ -91,23 +115,15 @@ async function acceptAll(tab) {
   assert(parseInt(count) >= 50);
 }
 
-await withTab(async (tab) => {
-  const screen = { width: 1400, height: 950, deviceScaleFactor: 1, mobile: false };
-  await tab.send("Emulation.setDeviceMetricsOverride", screen);
-  const [sound, tangle] = [await drag(tab, inRows), await drag(tab, inTangle)];
-  console.log({ sound, tangle });
-  assert(sound.buttons === 0 && tangle.buttons >= 50);
-  assert(tangle.ms < mostTimesSlower * sound.ms, "Dragging in a tangled course has become slow.");
+async function raceAll(tabs) {
+  assert((await race("a tangle", tabs, inTangle)) >= 50);
 
   for (const [hall, things] of Object.entries(halls)) {
-    for (const [signAt, handle] of [[inRows, ".name-tags text"], [inTangle, ".spot"]]) {
-      const { ms, buttons } = await drag(tab, signAt, things, handle);
-      console.log(hall, signAt.name, { ms, buttons });
-      assert(ms < mostTimesSlower * sound.ms, `Dragging among ${hall} has become slow.`);
-    }
+    await race(`rows among ${hall}`, tabs, inRows, things, ".name-tags text");
+    await race(`a tangle among ${hall}`, tabs, inTangle, things);
   }
 
-  const meant = await drag(tab, inTangle, halls.pillars, ".spot", acceptAll);
-  console.log({ meant });
-  assert(meant.ms < mostTimesSlower * sound.ms, "Dragging among accepted findings has become slow.");
-});
+  await race("accepted findings", tabs, inTangle, halls.pillars, ".spot", acceptAll);
+}
+
+await withTab((soundTab) => withTab((tab) => raceAll([soundTab, tab])));

@@ -1,9 +1,11 @@
 import json
 import random
+import ./geometry { Heading, Point }
 import ./helpers {
-  among, edit_at_random, furnished, gists, pillar, random_course, short_walk, straight,
+  among, block, edit_at_random, furnished, gists, pillar, random_course, short_walk, straight,
   with_all_accepted,
 }
+import ./placing
 import ./sketch { feet, sketch }
 import ./wording
 
@@ -119,4 +121,62 @@ test "an off-course sign can be accepted, unless an obstacle is beside the walk 
   expect listed(astray) == [words] and unacceptable(astray) == []
   expect unacceptable(among(astray, [pillar(30, 19)])) == []
   expect unacceptable(among(astray, [pillar(30, 20)])) == [words]
+}
+
+// Accepts whatever the page offers to, until it offers nothing.
+fn accepted_by_hand(take course: Course) -> Course {
+  loop {
+    (shown, had) = (review(course).listed, course.accepted.size)
+    for place, verdict in shown {
+      for problem in verdict.problems.filter(it => bar_to(course, verdict.stop, it) is none) {
+        course.accept(gist.of(shown, course.obstacles, place, problem))
+      }
+    }
+
+    if course.accepted.size == had { return course }
+  }
+}
+
+// The point that's this far from the middle of a 100 ft ring, clockwise from north.
+fn polar(degrees: F64, inches: F64) -> Point {
+  (east, north) = (inches * degrees.to_radians().sin(), inches * degrees.to_radians().cos())
+  Point { x: 600 + east.round().to_int_clamped(), y: 600 - north.round().to_int_clamped() }
+}
+
+// Whether a course can be made ready with a post on this point.
+fn can_be_ready(course: Course, at: Point) -> Bool {
+  post = Obstacle {
+    ..block("Post", 0, 0),
+    at: Point { x: at.x - 3, y: at.y - 3 },
+    width: 6,
+    length: 6,
+  }
+
+  listed(accepted_by_hand(among(copy course, [post]))).is_empty()
+}
+
+// This is in degrees to the right.
+type Swerve = Int where 15 <= it.abs() <= 180
+
+test "no course is ready with a post where the dog turns or walks to an off-course sign" (
+  leaving: Heading,
+  swerve: Swerve,
+) {
+  (before, after) = (F64(leaving.degrees()), F64(leaving.degrees() + swerve))
+  var course = sketch(100, 100, [(:start, 50, 50), (:finish, 50, 10)])
+  course.face(0, leaving.opposite())
+  course.move(1, polar(after, 240.0))
+  placing.face_handler(edit course, 1)
+  expect not route.follow(course)[1].is_on_course and can_be_ready(course, feet(5, 5))
+
+  for eighth in 0..=8 {
+    facing = before + F64(swerve * eighth) / 8.0
+    expect not can_be_ready(course, polar(facing - 90.0, 34.0))
+
+    along = F64(30 * eighth)
+    expect not can_be_ready(
+      course,
+      polar(after - F64(34).atan2(along).to_degrees(), along.hypot(34.0)),
+    )
+  }
 }

@@ -110,7 +110,7 @@ spec fn is_spacing_flagged(ring: Ring, place: Size, stop: Stop, problems: [Probl
 }
 
 // Whether the sign at `place`, or one of its cones, is on top of this earlier sign or cone.
-spec fn covers(props: [Prop], place: Size, other: Prop) -> Bool {
+pub spec fn covers(props: [Prop], place: Size, other: Prop) -> Bool {
   opaque
 
   other.owner < place
@@ -150,7 +150,7 @@ pub spec fn is_standing_flagged(obstacles: [Obstacle], stop: Stop, problems: [Pr
     and is_blame_fair
 }
 
-spec fn blocks_the_view(obstacle: Obstacle, stop: Stop) -> Bool {
+pub spec fn blocks_the_view(obstacle: Obstacle, stop: Stop) -> Bool {
   opaque
 
   obstacle.area().is_crossed(stop.from, stop.stand())

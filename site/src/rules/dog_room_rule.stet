@@ -26,6 +26,38 @@ pub spec fn is_in_the_way(
     or (is_in_the_exercise and culprit != :cone(place))
 }
 
+// Whether it does so on the straight walk to a sign that's off course, or in the turn onto that.
+pub spec fn is_in_the_detour(
+  culprit: Culprit,
+  ring: Ring,
+  obstacles: [Obstacle],
+  props: [Prop],
+  last: Stop,
+  stop: Stop,
+) -> Bool {
+  opaque
+
+  walk = Stretch { from: stop.from, to: stop.sign.at, heading: stop.arrival }
+  is_in_the_turn = any heading: Heading {
+    is_turned_to(heading, last, stop)
+      and squeezes(culprit, ring, obstacles, props, Stretch { ..walk, to: stop.from, heading })
+  }
+
+  not stop.is_on_course and (is_in_the_turn or squeezes(culprit, ring, obstacles, props, walk))
+}
+
+// Whether the handler comes to face this way in the shorter turn onto a walk. A half turn goes
+// round by the side that the sign is on, or by either if it's straight behind them.
+pub spec fn is_turned_to(heading: Heading, last: Stop, stop: Stop) -> Bool {
+  opaque
+
+  leaving = last.departure()
+  (step, turn) = ((Int(heading) - Int(leaving) + 8) % 8, (Int(stop.arrival) - Int(leaving) + 8) % 8)
+  left = inches_along(leaving.left(), stop.from, stop.sign.at)
+  (0 < step <= turn and (turn < 4 or (turn == 4 and left <= 0)))
+    or (turn <= step and (turn > 4 or (turn == 4 and left >= 0)))
+}
+
 pub spec fn squeezes(
   culprit: Culprit,
   ring: Ring,

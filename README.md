@@ -9,17 +9,13 @@ It runs in the browser with no server, and keeps your courses there. It's writte
     stet prove
     stet release         # writes the site to site/dist
 
-## Open questions
-
-- Should every finding be open to accepting? Accepting some would break rules 2, 5 and 7 below, so those rules win, and such a finding says why it has no "Accept" button. They're a sign that faces away, a handler within 1 ft of a fence, and an obstacle in the team's way or under a sign or a cone.
-
 ## Using it
 
 - **Add a sign** by dragging it into the ring. On the handler's line it's inserted there, and anywhere else it goes last. Or click it, to add it straight after the chosen sign. If that makes it the last, a Finish that the course led to moves on ahead.
 - **Choose a sign** to move, turn, change or remove it. A press on a number, or on its copy beside the card, takes that sign whatever lies under it. Of two that overlap, it takes the one on top. Drag a row of the running order to renumber it.
 - **Add an obstacle,** such as a pillar or a stack of chairs, from the list under the checks. Drag it or its name to move it, or choose it, in the list or on the map, to change or remove it, or to move it by the arrow keys. A press on a sign or a number takes the sign, whatever obstacle lies under it.
 - **Read the checks,** which follow every move. Many come with a button that mends them.
-- **Accept a finding** that you meant. It leaves the list, the count, the map and the printed sheets. A line such as "2 accepted", below the list, opens to show them, each with "Flag it again".
+- **Accept a finding** that you meant. It leaves the list, the count, the map and the printed sheets, and whatever it kept out of sight is listed. A line such as "2 accepted", below the list, opens to show them, each with "Flag it again".
 - **Mirror** flips the course from west to east, and **Walk it** sends a handler and a dog round.
 - **Print** has a course map, and a setup list in your own paces with tape measurements beside them. The list starts on a page of its own.
 - The course's name opens a menu of your courses. Try "Spot the mistakes" to see the checks at work. Help lists the keys.
@@ -32,11 +28,12 @@ It runs in the browser with no server, and keeps your courses there. It's writte
 4. Every mending button clears the finding that it's under, and none raises the whole course's number of faults, which are the red findings, accepted or not. It may trade one fault for another, or cause milder findings. "Move aside" also puts nothing new in the dog's way at that sign, and no sign off course. A finding whose button is withheld is still listed.
 5. No course is "Ready to walk" if a numbered sign's exercise takes the handler within 1 ft of a fence.
 6. A change of size moves no sign without a yes. The page says how many would move, counting Start and Finish. Declining changes nothing, and leaves the form as it was typed.
-7. No course is "Ready to walk" while any part of an obstacle takes the team's room, or a sign or a cone stands inside one.
+7. No course is "Ready to walk" while any part of an obstacle takes the team's room, turns included, or a sign or a cone stands inside one.
 8. An obstacle is always wholly in the ring. No mirror, button or change of size alters it. A size that would leave part of one outside is refused, naming it, before any question about signs. That goes for a new course that keeps the obstacles too.
 9. Courses and files that were saved before there were obstacles still open, with the findings that they had. Those from before there was accepting have nothing accepted.
-10. Accepting a finding, or flagging it again, changes no sign, no obstacle and no other finding.
-11. A finding that hasn't been accepted is always listed, on the page and in print.
+10. Accepting a finding, or flagging it again, changes no sign, no obstacle and no other acceptance. Accepting may bring other findings out, but never removes or rewords one. Flagging again may put those out of sight.
+11. A finding that hasn't been accepted is always listed, on the page and in print, unless it's behind one that is.
+12. A course is "Ready to walk" only when each of its problems has been shown and accepted.
 
 The brief gives no distances, so these are this page's own choices, and not any club's regulations.
 
@@ -47,16 +44,17 @@ The brief gives no distances, so these are this page's own choices, and not any 
 | Cones | They're 6 ft apart, in a line beyond the spot. A spiral is left sideways, toward the side that it winds to, and Weave Twice comes back. |
 | On course | The next spot is ahead, within 2 ft of the line, and less than 1 in 3 to one side. After a miss, the handler is taken to walk straight to the sign, and the checks go on from there. |
 | Facing | A sign that's turned 90° or more from the handler faces away. At 45° it gets a milder flag. |
-| The dog's room | The dog needs 3 ft on the handler's left, clear of the fence and of every sign and cone. That goes for turns and cones too, except that an exercise's own cones don't count until it's over. So a Spiral Left's don't count against the dog, though it walks on the inside. The team also takes 1 ft ahead, behind and on the right, where a sign or a cone is in its way. Room is measured to the inch, square to the line that's really walked. Only the tightest place is reported for each sign, and a leg that's off course isn't measured until it's mended. |
+| The dog's room | The dog needs 3 ft on the handler's left, clear of the fence and of every sign and cone. That goes for turns and cones too, except that an exercise's own cones don't count until it's over. So a Spiral Left's don't count against the dog, though it walks on the inside. The team also takes 1 ft ahead, behind and on the right, where a sign or a cone is in its way. Room is measured to the inch, square to the line that's really walked. Only the tightest place is reported for each sign until that's accepted, and a leg that's off course isn't measured until it's mended or accepted. |
 | The handler's room | At each numbered sign's spot, and all along the line that the map draws through its exercise, the handler needs 1 ft from every fence. Exactly 1 ft passes. Less is a fault with no button, which is left out where that sign's finding about the dog already names the fence. Start and Finish are exempt, so that they can be in a gateway. |
 | Obstacles | A course has up to 12. Each is a rectangle that's square to the fences, with a name of 1 to 20 characters and sides of at least 6 in, or 0.15 m. It may touch a fence or overlap another. What's typed is taken to the nearest inch. They're saved, copied and downloaded with the course, and a new course keeps them unless its box is unticked. The empty course that replaces the last one to be deleted has none. |
 | Room beside an obstacle | Every point of one, edges included, counts against the team's room as another sign's cone would there. "Move aside" tries the moves that it would at the fence. A sign or a cone that's inside one is a fault with no button, and one that's on its edge passes. |
-| A hidden sign | A sign with no fault gets a milder finding if the straight line to where it stands, from where the last exercise ends, goes through an obstacle. Grazing an edge or a corner doesn't count. Start is never hidden, and a wrong sign tempts whether it's hidden or not. |
+| A hidden sign | A sign with no listed fault gets a milder finding if the straight line to where it stands, from where the last exercise ends, goes through an obstacle. Grazing an edge or a corner doesn't count. Start is never hidden, and a wrong sign tempts whether it's hidden or not. |
 | A tempting sign | Seen from where an exercise ends, it's within 5 ft of the line and more ahead than aside, faces the handler to within 45°, and comes no later than the right one. If the right one is off course, it tempts at any distance. Start never tempts, and no sign tempts a handler who's among the cones. |
 | Spacing | The walk to each spot is at least 6 ft from where the last exercise ended. Other spots may be nearer, or even the same, as on the way back from an about turn. Signs and cones are inside the ring, and at least 18 in from each other. |
-| How long an acceptance lasts | It lasts while its finding says the same thing about the same signs or obstacle, whatever their numbers, names or exercises, or the units. Lengths and compass directions are part of what it says. An edit that changes or clears the finding ends it, and only Undo brings it back. A drag is judged where it ends. Accepting and flagging again are each one step for Undo. Acceptances are saved, copied and downloaded with the course, and a new course has none. |
+| How long an acceptance lasts | It lasts while its finding says the same thing about the same signs or obstacle, whatever their numbers, names or exercises, or the units. Lengths and compass directions are part of what it says. An edit that changes or clears the finding ends it, and only Undo brings it back. A finding that's only out of sight, behind one that's listed, stays accepted, and isn't counted meanwhile. A drag is judged where it ends. Accepting and flagging again are each one step for Undo. Acceptances are saved, copied and downloaded with the course, and a new course has none. |
 | What can't be accepted | Rules 2, 5 and 7 outrank accepting. So a sign that faces away, a handler within 1 ft of a fence, an obstacle in the team's room, and a sign or a cone inside one are always listed. So is a finding that stands in for one of those: the dog's at the fence when the handler is too near as well, a tighter squeeze at a sign where an obstacle takes room too, and an off-course sign whose straight walk an obstacle takes room from. If it was accepted already, it's listed for as long as that's so. Every other finding can be accepted, red or not. |
-| What accepting leaves alone | An accepted fault is still a fault to the checks. Its sign gets no finding for being hidden, an off-course leg still isn't measured or shaded, and a wider squeeze behind an accepted one still isn't reported. A mending button may change an accepted finding, which is then listed again. |
+| What accepting brings out | Accepting a squeeze or an overlap lists each other thing that squeezes or overlaps that sign, each at its tightest. The fence counts as one thing, and so do a sign's cones. Accepting that a sign is off course lists each thing that takes the team's room on the straight walk to it, or in the shorter turn onto that, unless the same thing is as tight at the sign itself. A half turn goes round by the side that the sign is on, and both ways are measured if it's straight behind. Each obstacle that hides a sign is listed once that sign's faults, and any first such finding, are accepted. None of these has a mending button. |
+| What accepting leaves alone | An off-course leg still isn't shaded. A mending button may change an accepted finding, which is then listed again. |
 | Pacing | The list goes from a corner, along the north or south fence, and then straight to Start. It uses the nearest corner, in a straight line, from which that way touches no obstacle, and in a tie, west comes first and then north. If none is clear, Start is found with the tape. The checks leave no margin for setting a course out by paces, so a tight place needs the tape. |
 | The maps | Obstacles are hatched, to scale and named, under the signs and numbers. To keep clear of a red paw, a name may stand up to 3 ft off its obstacle. A leg's arrow is halfway along it, unless another arrow or a number would be too near. In a ring that's over 50 × 40 ft, the numbers, names and rulers are drawn larger, so that they stay readable. Zooming in shrinks the numbers and names again. |
 | Limits | A ring's sides are 15 to 150 ft, and a course has up to 50 signs. A smaller ring asks, and then brings its signs in to the fence, as one step for Undo. |

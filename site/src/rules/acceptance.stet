@@ -1,5 +1,5 @@
-// Sets aside the findings that the instructor has accepted. The checks know nothing of this, so
-// accepting one finding can't change another.
+// Sets aside the findings that the instructor has accepted, and brings out what was behind them.
+// The checks know nothing of this, so accepting one finding can't remove or reword another.
 import ./checks { Problem, Verdict, check }
 import ./course { Course, differs_only_in_acceptances }
 import ./dog_room { Stretch }
@@ -7,6 +7,7 @@ import ./dog_room_rule { obstructs }
 import ./gist { Gist }
 import ./obstacle { Obstacle }
 import ./route { Stop }
+import ./unseen { Layout }
 
 // What keeps a finding from being accepted. A sign that faces away is always flagged, and no course
 // is ready while the handler is too near a fence, or an obstacle is in the way.
@@ -51,7 +52,7 @@ pub fn bar_to(course: Course, stop: Stop, problem: Problem) -> Bar? {
       :obstacle(try dog_room.obstacle_along(course.obstacles, stretches))
     }
 
-    // The checks don't measure this walk, so nothing else would tell of an obstacle beside it.
+    // The checks don't measure this walk, so this finding stands in for an obstacle beside it.
     :off_course => {
       walk = Stretch { from: stop.from, to: stop.sign.at, heading: stop.arrival }
       :obstacle(try dog_room.obstacle_along(course.obstacles, [walk]))
@@ -60,106 +61,194 @@ pub fn bar_to(course: Course, stop: Stop, problem: Problem) -> Bar? {
   }
 }
 
-// Each has a verdict for every sign. Only `listed` is counted, marked and printed.
-pub data Review { listed: List<Verdict>, accepted: List<Verdict> }
+// Each has a verdict for every sign. `found` is what the checks find. Only `listed` is counted,
+// marked and printed.
+pub data Review { found: List<Verdict>, listed: List<Verdict>, accepted: List<Verdict> }
 
-spec fn is_set_aside(course: Course, found: [Verdict], place: Size, problem: Problem) -> Bool {
+pub spec fn is_set_aside(course: Course, stops: [Stop], place: Size, problem: Problem) -> Bool {
   opaque
 
-  gist.of(found, course.obstacles, place, problem) returns _
-    and course.accepted.has(gist.of(found, course.obstacles, place, problem))
-    and may_be_accepted(course, found[place].stop, problem)
+  gist.of(stops, course.obstacles, place, problem) returns _
+    and course.accepted.has(gist.of(stops, course.obstacles, place, problem))
+    and may_be_accepted(course, stops[place], problem)
+}
+
+pub spec fn is_brought_out(
+  course: Course,
+  layout: Layout,
+  place: Size,
+  found: Verdict,
+  problem: Problem,
+) -> Bool {
+  opaque
+
+  any cover in found.problems {
+    is_set_aside(course, layout.stops, place, cover)
+      and unseen.faults_behind(course, layout, place, cover).has(problem)
+  }
+}
+
+// A sign's findings are those that the checks find, the faults behind any that's set aside, and
+// once nothing that's listed covers them, the ways in which it's hidden.
+pub spec fn is_in_sight(
+  course: Course,
+  layout: Layout,
+  place: Size,
+  found: Verdict,
+  problem: Problem,
+) -> Bool {
+  opaque
+
+  is_hiding_in_sight = every other: Problem {
+    if (found.problems.has(other) or is_brought_out(course, layout, place, found, other))
+        and unseen.covers_hiding(other) {
+      is_set_aside(course, layout.stops, place, other)
+    }
+  }
+
+  found.problems.has(problem)
+    or is_brought_out(course, layout, place, found, problem)
+    or (is_hiding_in_sight and unseen.hidings(course, place, found).has(problem))
 }
 
 // Each of a sign's findings is in just one of the two, and is listed unless it's been accepted and
 // nothing bars that.
 pub spec fn is_shared_out(
   course: Course,
-  found: [Verdict],
+  layout: Layout,
   place: Size,
+  found: Verdict,
   listed: Verdict,
   accepted: Verdict,
 ) -> Bool {
   opaque
 
-  listed.stop == found[place].stop
-    and accepted.stop == found[place].stop
-    and every problem: Problem {
-      is_there = found[place].problems.has(problem)
-      is_aside = is_there and is_set_aside(course, found, place, problem)
-      accepted.problems.has(problem) == is_aside
-        and listed.problems.has(problem) == (is_there and not is_aside)
-    }
+  listed.stop == found.stop and accepted.stop == found.stop and every problem: Problem {
+    is_seen = is_in_sight(course, layout, place, found, problem)
+    is_aside = is_seen and is_set_aside(course, layout.stops, place, problem)
+    accepted.problems.has(problem) == is_aside
+      and listed.problems.has(problem) == (is_seen and not is_aside)
+  }
 }
 
 pub fn review(course: Course) -> Review {
+  claim result.found == check(course)
   claim result.listed.size == course.signs.size and result.accepted.size == course.signs.size
   claim every place, listed in result.listed {
-    is_shared_out(course, check(course), place, listed, result.accepted[place])
+    is_shared_out(
+      course,
+      Layout.of(course),
+      place,
+      check(course)[place],
+      listed,
+      result.accepted[place],
+    )
   }
 
-  (found, meant) = (check(course), Set.of(course.accepted))
-  shares = List.filled_by(found.size, place => share_out(course, meant, found, place))
-  Review { listed: shares.map(it => it.0), accepted: shares.map(it => it.1) }
+  (found, layout, meant) = (check(course), Layout.of(course), Set.of(course.accepted))
+  shares =
+    List.filled_by(found.size, place => share_out(course, meant, layout, place, found[place]))
+  Review { found, listed: shares.map(it => it.0), accepted: shares.map(it => it.1) }
 }
 
 // `meant` has the course's acceptances, as a set that's quick to look in.
 fn share_out(
   course: Course,
   meant: Set<Gist>,
-  found: [Verdict],
+  layout: Layout,
   place: Size,
+  found: Verdict,
 ) -> (Verdict, Verdict) {
   proved require every any_gist: Gist { meant.has(any_gist) == course.accepted.has(any_gist) }
-  claim is_shared_out(course, found, place, result.0, result.1)
+  claim is_shared_out(course, layout, place, found, result.0, result.1)
 
-  Verdict { stop, problems } = found[place]
-  aside = problems.filter(problem => {
-    not meant.is_empty()
-      and meant.has(gist.of(found, course.obstacles, place, problem))
-      and bar_to(course, stop, problem) is none
-  })
+  var problems = copy found.problems
+  var aside = set_aside(course, meant, layout.stops, place, problems)
+
+  faults = aside.flat_map(cover => unseen.faults_behind(course, layout, place, cover))
+  problems += faults
+  aside += set_aside(course, meant, layout.stops, place, faults)
+
+  if problems.all(it => aside.has(it) or not unseen.covers_hiding(it)) {
+    hidings = unseen.hidings(course, place, found)
+    problems += hidings
+    aside += set_aside(course, meant, layout.stops, place, hidings)
+  }
 
   (
-    Verdict { stop, problems: problems.filter(it => not aside.has(it)) },
-    Verdict { stop, problems: aside },
+    Verdict { stop: found.stop, problems: problems.filter(it => not aside.has(it)) },
+    Verdict { stop: found.stop, problems: aside },
   )
 }
 
-spec fn is_found(course: Course, meant: Gist) -> Bool {
-  found = check(course)
-  any place in 0..found.size { is_found_at(found, course.obstacles, place, meant) }
+// Those of a sign's problems that have been accepted, and that nothing bars.
+fn set_aside(
+  course: Course,
+  meant: Set<Gist>,
+  stops: [Stop],
+  place: Size,
+  problems: [Problem],
+) -> List<Problem> {
+  proved require every any_gist: Gist { meant.has(any_gist) == course.accepted.has(any_gist) }
+  claim every problem: Problem {
+    result.has(problem) == (problems.has(problem) and is_set_aside(course, stops, place, problem))
+  }
+
+  problems.filter(problem => {
+    not meant.is_empty()
+      and meant.has(gist.of(stops, course.obstacles, place, problem))
+      and bar_to(course, stops[place], problem) is none
+  })
 }
 
-spec fn is_found_at(found: [Verdict], obstacles: [Obstacle], place: Size, meant: Gist) -> Bool {
+spec fn is_there(course: Course, meant: Gist) -> Bool {
+  found = check(course)
+  any place in 0..found.size {
+    is_there_at(course, Layout.of(course), place, found[place], meant)
+  }
+}
+
+spec fn is_there_at(
+  course: Course,
+  layout: Layout,
+  place: Size,
+  found: Verdict,
+  meant: Gist,
+) -> Bool {
   opaque
 
-  any problem in found[place].problems { gist.of(found, obstacles, place, problem) == meant }
+  any problem in unseen.everything(course, layout, place, found) {
+    gist.of(layout.stops, course.obstacles, place, problem) == meant
+  }
 }
 
 // Ends each acceptance whose finding has changed or gone, so that no later edit can bring it back.
+// One that's only out of sight is still there.
 pub fn drop_lapsed(edit course: Course) {
   claim differs_only_in_acceptances(course, old course)
   claim every meant: Gist {
-    course.accepted.has(meant) == ((old course.accepted).has(meant) and is_found(old course, meant))
+    course.accepted.has(meant) == ((old course.accepted).has(meant) and is_there(old course, meant))
   }
 
   if course.accepted.is_empty() { return }
-  course.keep_accepted(all_gists(check(course), course.obstacles))
+  course.keep_accepted(all_gists(course, Layout.of(course), check(course)))
 }
 
-fn all_gists(found: [Verdict], obstacles: [Obstacle]) -> Set<Gist> {
+fn all_gists(course: Course, layout: Layout, found: [Verdict]) -> Set<Gist> {
   claim every meant: Gist {
-    result.has(meant) == any place in 0..found.size { is_found_at(found, obstacles, place, meant) }
+    result.has(meant)
+      == any place in 0..found.size { is_there_at(course, layout, place, found[place], meant) }
   }
 
   var all = Set<Gist>()
   for place, verdict in found {
     invariant every meant: Gist {
-      all.has(meant) == any earlier in 0..place { is_found_at(found, obstacles, earlier, meant) }
+      all.has(meant)
+        == any earlier in 0..place { is_there_at(course, layout, earlier, found[earlier], meant) }
     }
 
-    all.extend(verdict.problems.map(problem => gist.of(found, obstacles, place, problem)))
+    problems = unseen.everything(course, layout, place, verdict)
+    all.extend(problems.map(problem => gist.of(layout.stops, course.obstacles, place, problem)))
   }
 
   all

@@ -25,25 +25,71 @@ fn listed(course: Course) -> List<Text> { in_words(course, review(course).listed
 // What's still listed after every finding has been accepted.
 fn unacceptable(course: Course) -> List<Text> { listed(with_all_accepted(course)) }
 
+fn rows(verdicts: [Verdict]) -> List<(Size, Problem)> {
+  var all = List<(Size, Problem)>()
+  for place, verdict in verdicts {
+    all.extend(verdict.problems.map(problem => (place, problem)))
+  }
+
+  all
+}
+
+fn gist_of(course: Course, row: (Size, Problem)) -> Gist {
+  gist.of(route.follow(course), course.obstacles, row.0, row.1)
+}
+
 test "accepting takes away just that finding, and flagging it again puts it back" {
   var rng = random.new(each(0..20))
-  course = furnished(edit rng, random_course(edit rng, 6), 2)
-  (found, all) = (check(course), listed(course))
-  expect review(course).listed == found
+  var course = furnished(edit rng, random_course(edit rng, 6), 2)
+  expect review(course).listed == check(course)
 
-  var row = 0
-  for place, verdict in found {
-    for problem in verdict.problems {
+  // Each round begins with one more accepted.
+  for _ in 0..4 {
+    before = review(course)
+    (shown, aside) = (rows(before.listed), rows(before.accepted))
+    var choices = List<Course>()
+    for row in shown {
       var edited = copy course
-      edited.accept(gist.of(found, course.obstacles, place, problem))
-      is_barred = bar_to(course, verdict.stop, problem) is not none
-      expect listed(edited) == if is_barred { all } else { all[..row] + all[row + 1..] }
-      expect in_words(edited, review(edited).accepted) == if is_barred { [] } else { [all[row]] }
-      edited.flag_again(gist.of(found, course.obstacles, place, problem))
+      edited.accept(gist_of(course, row))
+      after = review(edited)
+      if bar_to(course, before.listed[row.0].stop, row.1) is not none {
+        expect after == before
+      } else {
+        // Anything else that's listed has been brought out, under the same sign.
+        others = rows(after.listed).filter(it => it.0 != row.0 or shown.has(it))
+        expect others == shown.filter(it => it != row)
+        expect rows(after.accepted).filter(it => it != row) == aside
+        expect rows(after.accepted).size == aside.size + 1
+        choices.push(edited)
+      }
+
+      edited.flag_again(gist_of(course, row))
       expect edited == course
-      row += 1
     }
+
+    if not choices.is_empty() { course = choices[rng.below(choices.size)] }
   }
+}
+
+test "flagging a finding again lists it, and ends no other acceptance" {
+  var rng = random.new(each(0..10))
+  course = accepted_by_hand(furnished(edit rng, random_course(edit rng, 6), 2))
+  aside = rows(review(course).accepted)
+  expect aside.size == course.accepted.size
+  for row in aside {
+    var edited = copy course
+    edited.flag_again(gist_of(course, row))
+    drop_lapsed(edit edited)
+    expect rows(review(edited).listed).has(row)
+    edited.accept(gist_of(course, row))
+    expect review(edited) == review(course)
+  }
+}
+
+test "no two findings say the same, counting those that are out of sight" (seed: u32) {
+  var rng = random.new(seed)
+  all = gists(furnished(edit rng, random_course(edit rng, 10), 2))
+  expect Set.of(all).size == all.size
 }
 
 test "an acceptance lasts just as long as every edit leaves its finding" {
@@ -126,14 +172,10 @@ test "an off-course sign can be accepted, unless an obstacle is beside the walk 
 // Accepts whatever the page offers to, until it offers nothing.
 fn accepted_by_hand(take course: Course) -> Course {
   loop {
-    (shown, had) = (review(course).listed, course.accepted.size)
-    for place, verdict in shown {
-      for problem in verdict.problems.filter(it => bar_to(course, verdict.stop, it) is none) {
-        course.accept(gist.of(shown, course.obstacles, place, problem))
-      }
-    }
-
-    if course.accepted.size == had { return course }
+    shown = review(course).listed
+    offered = rows(shown).filter(row => bar_to(course, shown[row.0].stop, row.1) is none)
+    if offered.is_empty() { return course }
+    for row in offered { course.accept(gist_of(course, row)) }
   }
 }
 
@@ -179,4 +221,35 @@ test "no course is ready with a post where the dog turns or walks to an off-cour
       polar(after - F64(34).atan2(along).to_degrees(), along.hypot(34.0)),
     )
   }
+}
+
+test "the longer way round onto an off-course walk isn't measured" {
+  // A half turn to the right swings the dog through the north, and one to the left doesn't.
+  (east, is_ready) = each((47, true), (50, false), (53, false))
+  var course = sketch(100, 100, [(:start, 50, 50), (:finish, east, 70)])
+  course.face(0, :south)
+  expect can_be_ready(course, polar(0.0, 34.0)) == is_ready
+}
+
+// What's listed under a sign, once the findings that the checks find have been accepted.
+fn brought_out(take course: Course, place: Size) -> List<Text> {
+  for row in rows(check(course)) { course.accept(gist_of(course, row)) }
+  shown = review(course).listed
+  shown[place].problems.map(it => wording.explain(shown, course.obstacles, place, it, :feet))
+}
+
+test "each other sign that a sign is on top of is brought out" {
+  pile = sketch(50, 40, [
+    (:start, 20, 36), (:sit, 20, 24), (:down, 20, 23), (:stand, 20, 23), (:finish, 20, 6),
+  ])
+  expect listed(pile).count(it => it.starts_with("It's on top of")) == 2
+  expect brought_out(pile, 3) == ["It's on top of sign 2."]
+}
+
+test "a thing that squeezes at an off-course sign is named again only if the walk is tighter" {
+  (start, words) = each((1, "The dog has only 1 ft beside the fence, and needs 3 ft."), (2, ""))
+  var course = sketch(50, 40, [(:start, start, 36), (:finish, 2, 6)])
+  course.face(0, :south_west)
+  expect listed(course).has("The dog has only 2 ft beside the fence, and needs 3 ft.")
+  expect brought_out(course, 1).join(" ") == words
 }

@@ -10,6 +10,7 @@ import ./dog_room_rule { is_in_the_way, obstructs }
 import ./gist
 import ./obstacle_proofs { is_clear_of }
 import ./route { follow }
+import ./unseen { Layout }
 
 pub proof fn sign_that_faces_away_is_listed(course: Course, place: Size) {
   require place < course.signs.size
@@ -28,8 +29,9 @@ pub proof fn sign_with_no_listed_fault_is_off_the_fence(course: Course, place: S
   if review(course) returns seen and not seen.listed[place].has_fault() {
     unlisted_faults_are_acceptable(
       course,
-      check(course),
+      Layout.of(course),
       place,
+      check(course)[place],
       seen.listed[place],
       seen.accepted[place],
     )
@@ -50,8 +52,9 @@ pub proof fn sign_with_no_listed_fault_is_clear_of_obstacles(
   if review(course) returns seen and not seen.listed[place].has_fault() {
     unlisted_faults_are_acceptable(
       course,
-      check(course),
+      Layout.of(course),
       place,
+      check(course)[place],
       seen.listed[place],
       seen.accepted[place],
     )
@@ -65,11 +68,10 @@ pub proof fn checks_ignore_acceptances(before: Course, after: Course, place: Siz
   claim if check(before) returns was and check(after) returns now { now[place] == was[place] }
 }
 
-// So accepting one can't take away another. The checks report only one squeeze for each sign.
+// So accepting one can't take away another. No two of a sign's squeezes say the same.
 pub proof fn no_two_findings_share_a_gist(course: Course, a: (Size, Problem), b: (Size, Problem)) {
-  claim if check(course) returns found
-      and gist.of(found, course.obstacles, a.0, a.1) returns first
-      and gist.of(found, course.obstacles, b.0, b.1) returns second
+  claim if gist.of(follow(course), course.obstacles, a.0, a.1) returns first
+      and gist.of(follow(course), course.obstacles, b.0, b.1) returns second
       and first == second {
     a.0 == b.0 and (a.1 == b.1 or (a.1 is :dog_squeezed(_) and b.1 is :dog_squeezed(_)))
   }
@@ -85,14 +87,15 @@ spec fn are_faults_acceptable(course: Course, verdict: Verdict) -> Bool {
 
 proof fn unlisted_faults_are_acceptable(
   course: Course,
-  found: [Verdict],
+  layout: Layout,
   place: Size,
+  found: Verdict,
   listed: Verdict,
   accepted: Verdict,
 ) {
-  require place < found.size and not listed.has_fault()
-  require is_shared_out(course, found, place, listed, accepted)
-  claim listed.stop == found[place].stop and are_faults_acceptable(course, found[place])
+  require layout.stops.get(place) == found.stop and not listed.has_fault()
+  require is_shared_out(course, layout, place, found, listed, accepted)
+  claim listed.stop == found.stop and are_faults_acceptable(course, found)
 }
 
 proof fn acceptable_sign_is_off_the_fence(course: Course, verdict: Verdict) {

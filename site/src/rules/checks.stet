@@ -297,7 +297,7 @@ fn problems_at(
     walking_problems(ring, obstacles, stops, props, place) + standing_problems(obstacles, stop)
   if place > 0
       and not problems.any(problem => problem.is_fault())
-      and screen(obstacles, stop) is some(index) {
+      and screens(obstacles, stop).first() is some(index) {
     problems.push(:hidden_by(index))
   }
 
@@ -344,7 +344,7 @@ fn walking_problems(
 
   if not ring.holds(stop.stand()) { problems.push(:sign_outside) }
   if stop.cones().any(cone => not ring.holds(cone)) { problems.push(:cones_outside) }
-  if clash(props, place) is some(other) { problems.push(:on_top_of(other)) }
+  if clashes(props, place).first() is some(other) { problems.push(:on_top_of(other)) }
 
   squeeze = dog_room.tightest(ring, obstacles, props, place, stop)
   if squeeze is some(pinch) { problems.push(:dog_squeezed(pinch)) }
@@ -369,16 +369,19 @@ fn standing_problems(obstacles: [Obstacle], stop: Stop) -> List<Problem> {
   problems
 }
 
-// Finds an obstacle that's between the end of the last exercise and where this sign stands.
-fn screen(obstacles: [Obstacle], stop: Stop) -> Size? {
-  claim if result is some(index) {
-    index < obstacles.size and blocks_the_view(obstacles[index], stop)
-  } else {
-    every obstacle in obstacles { not blocks_the_view(obstacle, stop) }
+// Finds the obstacles that are between the end of the last exercise and where this sign stands.
+pub fn screens(obstacles: [Obstacle], stop: Stop) -> List<Size> {
+  claim every index: Size {
+    result.has(index) == (index < obstacles.size and blocks_the_view(obstacles[index], stop))
   }
 
   stand = stop.stand()
-  obstacles.find_where(obstacle => obstacle.area().is_crossed(stop.from, stand))
+  var found = List<Size>()
+  for index, obstacle in obstacles {
+    if obstacle.area().is_crossed(stop.from, stand) { found.push(index) }
+  }
+
+  found
 }
 
 // Start and Finish may be in a gateway.
@@ -391,18 +394,22 @@ pub fn is_near_fence(ring: Ring, stop: Stop) -> Bool {
   not trail.through(stop).all(dot => least <= dot.x <= east and least <= dot.y <= south)
 }
 
-// Finds something of an earlier sign's that's already where this sign or one of its cones goes.
-fn clash(props: [Prop], place: Size) -> Culprit? {
-  claim if result is some(culprit) {
-    any other in props { other.culprit == culprit and covers(props, place, other) }
-  } else {
-    every other in props { not covers(props, place, other) }
+// Finds the earlier signs and cones that are already where this sign or one of its cones goes.
+pub fn clashes(props: [Prop], place: Size) -> List<Culprit> {
+  claim every culprit: Culprit {
+    result.has(culprit)
+      == any other in props { other.culprit == culprit and covers(props, place, other) }
   }
 
   own = props.filter(prop => prop.owner == place)
-  found = props.first_where(other => {
-    other.owner < place and own.any(prop => prop.at.is_nearer_than(footprint, other.at))
-  })
+  var found = List<Culprit>()
+  for other in props {
+    if other.owner < place
+        and own.any(prop => prop.at.is_nearer_than(footprint, other.at))
+        and not found.has(other.culprit) {
+      found.push(other.culprit)
+    }
+  }
 
-  found?.culprit
+  found
 }

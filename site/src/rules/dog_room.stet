@@ -1,7 +1,8 @@
 // Measures the room on the handler's left, where the dog walks.
 import ./area { Area }
 import ./dog_room_rule {
-  fits, is_in_lane, is_in_the_way, is_on_the_floor, is_room_under, obstructs, squeezes,
+  fits, is_in_lane, is_in_the_detour, is_in_the_way, is_on_the_floor, is_room_under, is_turned_to,
+  obstructs, squeezes,
 }
 import ./geometry { Heading, Point, foot, height, inches_along }
 import ./obstacle { Obstacle }
@@ -55,6 +56,36 @@ pub fn approach(stop: Stop) -> Stretch {
     to: stop.sign.at,
     heading: stop.arrival,
   }
+}
+
+// The turn toward a sign that's off course, and the straight walk to it.
+pub fn detour(last: Stop, stop: Stop) -> List<Stretch> {
+  claim every stretch: Stretch {
+    is_walk = stretch == Stretch { from: stop.from, to: stop.sign.at, heading: stop.arrival }
+    is_turn = stretch.from == stop.from
+      and stretch.to == stop.from
+      and is_turned_to(stretch.heading, last, stop)
+    result.has(stretch) == (not stop.is_on_course and (is_walk or is_turn))
+  }
+
+  if stop.is_on_course { return [] }
+  turn = Heading.all.filter(heading => is_in_shorter_turn(heading, last, stop))
+  turn.map(heading => standing(stop.from, heading))
+    + [Stretch { from: stop.from, to: stop.sign.at, heading: stop.arrival }]
+}
+
+// The heading that the turn begins on belongs to the last exercise.
+fn is_in_shorter_turn(heading: Heading, last: Stop, stop: Stop) -> Bool {
+  claim result == is_turned_to(heading, last, stop)
+
+  leaving = last.departure()
+  (so_far, whole) = (leaving.angle_to(heading), leaving.angle_to(stop.arrival))
+  if so_far == 0 or so_far + heading.angle_to(stop.arrival) > whole { return false }
+  if whole < 4 or so_far == 4 { return true }
+
+  // Every heading is on one of the two ways round a half turn.
+  left = stop.sign.at.seen_from(stop.from, leaving).left
+  if heading.angle_to(leaving.left()) <= 1 { left >= 0 } else { left <= 0 }
 }
 
 // Where the handler goes during a sign's exercise.
@@ -183,6 +214,32 @@ pub fn all_pinches(
 
   // Passing close to its own cones is the whole point of an exercise that has them.
   on_the_way + at_the_sign.filter(pinch => pinch.culprit != :cone(place))
+}
+
+pub fn detour_pinches(
+  ring: Ring,
+  obstacles: [Obstacle],
+  props: [Prop],
+  last: Stop,
+  stop: Stop,
+) -> List<Pinch> {
+  claim every culprit: Culprit {
+    blames(result, culprit) == is_in_the_detour(culprit, ring, obstacles, props, last, stop)
+  }
+
+  pinches_along_each(ring, obstacles, props, detour(last, stop))
+}
+
+// One pinch for each culprit, where it leaves least room. The tightest comes first.
+pub fn tightest_of_each(pinches: [Pinch]) -> List<Pinch> {
+  claim every culprit: Culprit { blames(result, culprit) == blames(pinches, culprit) }
+
+  var kept = List<Pinch>()
+  for pinch in pinches.sorted_by(it => it.room) {
+    if not kept.any(it => it.culprit == pinch.culprit) { kept.push(pinch) }
+  }
+
+  kept
 }
 
 // Whether any of these is in the team's lane, on the way to a sign or at it.

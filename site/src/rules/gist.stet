@@ -1,6 +1,6 @@
 // What a finding says, apart from numbers, names and units. An acceptance is of one gist, so it
 // follows its finding through every edit that leaves that the same.
-import ./checks { Problem, Verdict }
+import ./checks { Problem }
 import ./dog_room { Culprit }
 import ./geometry { Heading }
 import ./obstacle { Obstacle }
@@ -35,11 +35,11 @@ pub fn whereabouts(last: Stop, stop: Stop) -> Whereabouts {
 }
 
 // This has to hold just what `wording.explain` puts into words.
-pub fn of(verdicts: [Verdict], obstacles: [Obstacle], place: Size, problem: Problem) -> Gist {
-  stop = verdicts[place].stop
+pub fn of(stops: [Stop], obstacles: [Obstacle], place: Size, problem: Problem) -> Gist {
+  stop = stops[place]
   says: Saying = match problem {
     :off_course => {
-      last = verdicts[place - 1].stop
+      last = stops[place - 1]
       :off_course(last.sign.id, last.departure(), whereabouts(last, stop))
     }
     :faces_away => :faces_away(stop.arrival)
@@ -47,24 +47,23 @@ pub fn of(verdicts: [Verdict], obstacles: [Obstacle], place: Size, problem: Prob
     :too_close => :too_close(stop.walk_length())
     :sign_outside => :sign_outside
     :cones_outside => :cones_outside
-    :on_top_of(other) => :on_top_of(thing(verdicts, obstacles, other))
+    :on_top_of(other) => :on_top_of(thing(stops, obstacles, other))
     :sign_on_obstacle(index) => :sign_on_obstacle(obstacles[index].id)
     :cone_on_obstacle(index) => :cone_on_obstacle(obstacles[index].id)
-    :dog_squeezed(pinch) => :dog_squeezed(thing(verdicts, obstacles, pinch.culprit), pinch.room)
+    :dog_squeezed(pinch) => :dog_squeezed(thing(stops, obstacles, pinch.culprit), pinch.room)
     :near_fence => :near_fence
     :hidden_by(index) => :hidden_by(obstacles[index].id)
-    :decoy_ahead(decoy) =>
-      :decoy_ahead(verdicts[decoy].stop.sign.id, verdicts[place + 1].stop.sign.id)
+    :decoy_ahead(decoy) => :decoy_ahead(stops[decoy].sign.id, stops[place + 1].sign.id)
   }
 
   Gist { sign: stop.sign.id, says }
 }
 
-fn thing(verdicts: [Verdict], obstacles: [Obstacle], culprit: Culprit) -> Thing {
+fn thing(stops: [Stop], obstacles: [Obstacle], culprit: Culprit) -> Thing {
   match culprit {
     :fence => :fence
-    :sign(place) => :sign(verdicts[place].stop.sign.id)
-    :cone(place) => :cone(verdicts[place].stop.sign.id)
+    :sign(place) => :sign(stops[place].sign.id)
+    :cone(place) => :cone(stops[place].sign.id)
     :obstacle(index) => :obstacle(obstacles[index].id)
   }
 }

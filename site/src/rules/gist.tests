@@ -4,7 +4,7 @@ import ./helpers { edit_at_random, furnished, random_course }
 import ./wording
 
 // A finding's own words, with an id in place of each number and name.
-fn words_by_id(verdicts: [Verdict], course: Course, place: Size, problem: Problem) -> Text {
+fn words_by_id(verdicts: [checks.Verdict], course: Course, place: Size, problem: Problem) -> Text {
   renamed = course.obstacles.map(it => Obstacle { ..it, name: "obstacle #{it.id}" })
   var words = wording.explain(verdicts, renamed, place, problem, :feet)
   for number in reverse 1..course.finish_place() {
@@ -22,7 +22,7 @@ test "two findings have the same gist just when they say the same about the same
     verdicts = checks.check(course)
     for place, verdict in verdicts {
       for problem in verdict.problems {
-        gist = of(verdicts, course.obstacles, place, problem)
+        gist = of(route.follow(course), course.obstacles, place, problem)
         words = words_by_id(verdicts, course, place, problem)
         expect by_words.get_or_insert(words, gist) == gist
         expect by_gist.get_or_insert(gist, words) == words

@@ -10,6 +10,7 @@ import ./placing
 import ./ring { Ring }
 import ./route { follow }
 import ./sketch { feet, sketch }
+import ./unseen { Layout }
 
 const exercises = Exercise.all.filter(it => it.family != :ends)
 
@@ -111,11 +112,14 @@ pub fn short_walk() -> Course {
   sketch(50, 40, [(:start, 20, 36), (:sit, 20, 24), (:down, 20, 19), (:finish, 20, 6)])
 }
 
+// These take in the findings that are out of sight.
 pub fn gists(course: Course) -> List<Gist> {
-  found = checks.check(course)
+  layout = Layout.of(course)
   var all = List<Gist>()
-  for place, verdict in found {
-    for problem in verdict.problems { all.push(gist.of(found, course.obstacles, place, problem)) }
+  for place, verdict in checks.check(course) {
+    for problem in unseen.everything(course, layout, place, verdict) {
+      all.push(gist.of(layout.stops, course.obstacles, place, problem))
+    }
   }
 
   all

@@ -30,6 +30,7 @@ pub proof fn whatever_overlaps_was_accepted(course: Course, place: Size, other: 
   spec floor = dog_room.props(follow(course))
 
   require place < course.signs.size and floor.has(other) and covers(floor, place, other)
+
   claim if review(course) returns seen and not seen.listed[place].has_fault() {
     seen.accepted[place].problems.has(:on_top_of(other.culprit))
   }

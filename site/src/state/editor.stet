@@ -7,6 +7,7 @@ import ../rules/gist { Gist }
 import ../rules/obstacle { Obstacle }
 import ../rules/placing
 import ../rules/remedies { Remedy }
+import ../rules/route
 import ./hand
 import ./library
 import ./preferences
@@ -38,6 +39,9 @@ pub live problem_count = @verdicts.sum(verdict => verdict.problems.size)
 
 pub live accepted = @review.accepted
 pub live accepted_count = @accepted.sum(verdict => verdict.problems.size)
+
+// A finding that accepting has brought out has no buttons.
+pub fn is_mendable(place: Size, problem: Problem) -> Bool { @review.found[place].problems.has(problem) }
 
 pub fn mirror() { library.change(it => it = it.mirrored()) }
 
@@ -109,7 +113,7 @@ pub fn flag_again(place: Size, problem: Problem) {
 }
 
 fn gist_of(place: Size, problem: Problem) -> Gist {
-  gist.of(@verdicts, @course.obstacles, place, problem)
+  gist.of(route.follow(@course), @course.obstacles, place, problem)
 }
 
 pub fn renumber(id: Int, to: Size) {

@@ -38,7 +38,12 @@ pub view Findings() {
 }
 
 view Finding(place: Size, problem: Problem) {
-  live offers = remedies.offered(editor.course, place, problem)
+  live offers = if editor.is_mendable(place, problem) {
+    remedies.offered(editor.course, place, problem)
+  } else {
+    []
+  }
+
   live bar = acceptance.bar_to(editor.course, editor.verdicts[place].stop, problem)
 
   <li class.fault={problem.is_fault()}>

@@ -79,6 +79,7 @@ view Guide() {
     <h3>"Accepting a finding"</h3>
     <p>
       "If you meant it, press Accept under it. It leaves the list, the map and the printed sheets. "
+      "Whatever it kept out of sight, such as a second squeeze, is then listed. "
       "To get it back, open the line below the list that counts them, and press Flag it again."
     </p>
     <p>

@@ -1,0 +1,67 @@
+// The problems that a finding keeps out of sight. The checks report one squeeze, one overlap and
+// one screen for a sign, and don't measure an off-course walk, since mending the finding would
+// change the rest. Accepting it leaves them there.
+import ./checks { Problem, Verdict }
+import ./course { Course }
+import ./dog_room { Pinch, Prop }
+import ./route { Stop }
+
+// A course's route, and the signs and cones along it.
+pub data Layout { stops: List<Stop>, props: List<Prop> }
+
+pub fn Layout.of(course: Course) -> Layout {
+  stops = route.follow(course)
+  Layout { props: dog_room.props(stops), stops }
+}
+
+// The faults that are behind one of a sign's findings.
+pub fn faults_behind(course: Course, layout: Layout, place: Size, cover: Problem) -> List<Problem> {
+  match cover {
+    :off_course => on_detour(course, layout, place).map(pinch => Problem.dog_squeezed(pinch))
+    :dog_squeezed(tightest) => at_sign(course, layout, place)
+      .filter(pinch => pinch.culprit != tightest.culprit)
+      .map(pinch => Problem.dog_squeezed(pinch))
+    :on_top_of(first) => checks.clashes(layout.props, place)
+      .filter(other => other != first)
+      .map(other => Problem.on_top_of(other))
+    else => []
+  }
+}
+
+fn at_sign(course: Course, layout: Layout, place: Size) -> List<Pinch> {
+  Layout { stops, props } = layout
+  dog_room.tightest_of_each(
+    dog_room.all_pinches(course.ring, course.obstacles, props, place, stops[place])
+  )
+}
+
+// A thing that leaves no more room at the sign itself has its finding there.
+fn on_detour(course: Course, layout: Layout, place: Size) -> List<Pinch> {
+  Layout { stops, props } = layout
+  pinches =
+    dog_room.detour_pinches(course.ring, course.obstacles, props, stops[place - 1], stops[place])
+  if pinches.is_empty() { return [] }
+
+  known = at_sign(course, layout, place)
+  dog_room.tightest_of_each(pinches).filter(pinch => {
+    not known.any(it => it.culprit == pinch.culprit and it.room <= pinch.room)
+  })
+}
+
+// Whether this finding keeps it from being said that the sign is hidden, or by what else.
+pub fn covers_hiding(problem: Problem) -> Bool { problem.is_fault() or problem is :hidden_by(_) }
+
+// Each way in which a sign is hidden, apart from one that the checks have `found`.
+pub fn hidings(course: Course, place: Size, found: Verdict) -> List<Problem> {
+  if place == 0 { return [] }
+  checks.screens(course.obstacles, found.stop)
+    .map(index => Problem.hidden_by(index))
+    .filter(problem => not found.problems.has(problem))
+}
+
+// A sign's findings, and all that's behind them.
+pub fn everything(course: Course, layout: Layout, place: Size, found: Verdict) -> List<Problem> {
+  found.problems
+    + found.problems.flat_map(cover => faults_behind(course, layout, place, cover))
+    + hidings(course, place, found)
+}

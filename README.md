@@ -25,7 +25,7 @@ It runs in the browser with no server, and keeps your courses there. It's writte
 1. Signs are numbered from Start to Finish without gaps. Start and Finish have no number, and can't be removed.
 2. A sign that faces away from the arriving handler is always flagged. Nobody arrives at Start, so turning that one sets the first heading.
 3. Mirroring swaps left and right turns, and the dog's room is checked again. The dog stays on the left, so a sound course can fail in the mirror.
-4. Every mending button clears the finding that it's under, and none raises the whole course's number of faults, which are the red findings, accepted or not. It may trade one fault for another, or cause milder findings. "Move aside" also puts nothing new in the dog's way at that sign, and no sign off course. A finding whose button is withheld is still listed.
+4. Every mending button clears the finding that it's under, and none raises the whole course's number of faults, which are the red findings, accepted or not. That holds both with and without those that accepting has brought out. It may trade one fault for another, or cause milder findings. "Move aside" also puts nothing new in the dog's way at that sign, and no sign off course. A finding whose button is withheld is still listed.
 5. No course is "Ready to walk" if a numbered sign's exercise takes the handler within 1 ft of a fence.
 6. A change of size moves no sign without a yes. The page says how many would move, counting Start and Finish. Declining changes nothing, and leaves the form as it was typed.
 7. No course is "Ready to walk" while any part of an obstacle takes the team's room, turns included, or a sign or a cone stands inside one.

@@ -65,6 +65,12 @@ pub fn bar_to(course: Course, stop: Stop, problem: Problem) -> Bar? {
 // marked and printed.
 pub data Review { found: List<Verdict>, listed: List<Verdict>, accepted: List<Verdict> }
 
+// How many red findings the page has for a course, whether they're listed or accepted.
+pub spec fn shown_fault_count(course: Course) -> Int {
+  seen = review(course)
+  (seen.listed + seen.accepted).sum(verdict => verdict.problems.count(it => it.is_fault()))
+}
+
 pub spec fn is_set_aside(course: Course, stops: [Stop], place: Size, problem: Problem) -> Bool {
   opaque
 
@@ -145,34 +151,20 @@ pub fn review(course: Course) -> Review {
     )
   }
 
-  (found, layout, meant) = (check(course), Layout.of(course), Set.of(course.accepted))
-  shares =
-    List.filled_by(found.size, place => share_out(course, meant, layout, place, found[place]))
+  (found, layout) = (check(course), Layout.of(course))
+  shares = List.filled_by(found.size, place => share_out(course, layout, place, found[place]))
   Review { found, listed: shares.map(it => it.0), accepted: shares.map(it => it.1) }
 }
 
-// `meant` has the course's acceptances, as a set that's quick to look in.
-fn share_out(
-  course: Course,
-  meant: Set<Gist>,
-  layout: Layout,
-  place: Size,
-  found: Verdict,
-) -> (Verdict, Verdict) {
-  proved require every any_gist: Gist { meant.has(any_gist) == course.accepted.has(any_gist) }
+fn share_out(course: Course, layout: Layout, place: Size, found: Verdict) -> (Verdict, Verdict) {
   claim is_shared_out(course, layout, place, found, result.0, result.1)
 
-  var problems = copy found.problems
-  var aside = set_aside(course, meant, layout.stops, place, problems)
-
-  faults = aside.flat_map(cover => unseen.faults_behind(course, layout, place, cover))
-  problems += faults
-  aside += set_aside(course, meant, layout.stops, place, faults)
-
+  var problems = found.problems + brought_out(course, layout, place, found)
+  var aside = problems.filter(it => is_accepted(course, layout.stops, place, it))
   if problems.all(it => aside.has(it) or not unseen.covers_hiding(it)) {
     hidings = unseen.hidings(course, place, found)
     problems += hidings
-    aside += set_aside(course, meant, layout.stops, place, hidings)
+    aside += hidings.filter(it => is_accepted(course, layout.stops, place, it))
   }
 
   (
@@ -181,24 +173,24 @@ fn share_out(
   )
 }
 
-// Those of a sign's problems that have been accepted, and that nothing bars.
-fn set_aside(
-  course: Course,
-  meant: Set<Gist>,
-  stops: [Stop],
-  place: Size,
-  problems: [Problem],
-) -> List<Problem> {
-  proved require every any_gist: Gist { meant.has(any_gist) == course.accepted.has(any_gist) }
+// The faults that are behind a sign's accepted findings.
+pub fn brought_out(course: Course, layout: Layout, place: Size, found: Verdict) -> List<Problem> {
   claim every problem: Problem {
-    result.has(problem) == (problems.has(problem) and is_set_aside(course, stops, place, problem))
+    result.has(problem) == is_brought_out(course, layout, place, found, problem)
   }
 
-  problems.filter(problem => {
-    not meant.is_empty()
-      and meant.has(gist.of(stops, course.obstacles, place, problem))
-      and bar_to(course, stops[place], problem) is none
-  })
+  found.problems
+    .filter(cover => is_accepted(course, layout.stops, place, cover))
+    .flat_map(cover => unseen.faults_behind(course, layout, place, cover))
+}
+
+// An acceptance doesn't count while something bars it.
+pub fn is_accepted(course: Course, stops: [Stop], place: Size, problem: Problem) -> Bool {
+  claim result == is_set_aside(course, stops, place, problem)
+
+  not course.accepted.is_empty()
+    and course.accepted.has(gist.of(stops, course.obstacles, place, problem))
+    and bar_to(course, stops[place], problem) is none
 }
 
 spec fn is_there(course: Course, meant: Gist) -> Bool {

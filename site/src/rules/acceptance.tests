@@ -232,7 +232,7 @@ test "the longer way round onto an off-course walk isn't measured" {
 }
 
 // What's listed under a sign, once the findings that the checks find have been accepted.
-fn brought_out(take course: Course, place: Size) -> List<Text> {
+fn newly_listed(take course: Course, place: Size) -> List<Text> {
   for row in rows(check(course)) { course.accept(gist_of(course, row)) }
   shown = review(course).listed
   shown[place].problems.map(it => wording.explain(shown, course.obstacles, place, it, :feet))
@@ -243,7 +243,7 @@ test "each other sign that a sign is on top of is brought out" {
     (:start, 20, 36), (:sit, 20, 24), (:down, 20, 23), (:stand, 20, 23), (:finish, 20, 6),
   ])
   expect listed(pile).count(it => it.starts_with("It's on top of")) == 2
-  expect brought_out(pile, 3) == ["It's on top of sign 2."]
+  expect newly_listed(pile, 3) == ["It's on top of sign 2."]
 }
 
 test "a thing that squeezes at an off-course sign is named again only if the walk is tighter" {
@@ -251,5 +251,5 @@ test "a thing that squeezes at an off-course sign is named again only if the wal
   var course = sketch(50, 40, [(:start, start, 36), (:finish, 2, 6)])
   course.face(0, :south_west)
   expect listed(course).has("The dog has only 2 ft beside the fence, and needs 3 ft.")
-  expect brought_out(course, 1).join(" ") == words
+  expect newly_listed(course, 1).join(" ") == words
 }

@@ -43,7 +43,7 @@ pub data Verdict { stop: Stop, problems: List<Problem> }
 
 pub fn Verdict.has_fault(self) -> Bool { @problems.any(problem => problem.is_fault()) }
 
-// How many red findings the page lists for a course.
+// How many red findings the page lists for a course that has nothing accepted.
 pub spec fn fault_count(course: Course) -> Int {
   check(course).sum(verdict => verdict.problems.count(problem => problem.is_fault()))
 }
@@ -259,17 +259,7 @@ pub fn check(course: Course) -> List<Verdict> {
   })
 }
 
-pub fn faults_at(
-  ring: Ring,
-  obstacles: [Obstacle],
-  stops: [Stop],
-  props: [Prop],
-  place: Size,
-) -> Int {
-  problems_at(ring, obstacles, stops, props, place).count(problem => problem.is_fault())
-}
-
-fn problems_at(
+pub fn problems_at(
   ring: Ring,
   obstacles: [Obstacle],
   stops: [Stop],

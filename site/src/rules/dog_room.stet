@@ -248,6 +248,11 @@ pub fn passes_any(props: [Prop], stop: Stop) -> Bool {
     or workings(stop).any(stretch => not pinches_at_props(props, stretch).is_empty())
 }
 
+// The same on the way to a sign that's off course.
+pub fn detour_passes_any(props: [Prop], last: Stop, stop: Stop) -> Bool {
+  detour(last, stop).any(stretch => not pinches_at_props(props, stretch).is_empty())
+}
+
 // The index of an obstacle that's in the team's lane on one of these stretches.
 pub fn obstacle_along(obstacles: [Obstacle], stretches: [Stretch]) -> Size? {
   claim if result is some(index) {

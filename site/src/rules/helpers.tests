@@ -1,5 +1,6 @@
 // Courses, obstacles and a count of faults, which the rules' tests share.
 import random
+import ./acceptance
 import ./checks
 import ./course { Course }
 import ./exercise { Exercise }
@@ -42,6 +43,12 @@ fn anywhere(edit rng: random.Rng, ring: Ring) -> Point {
 
 pub fn faults(course: Course) -> Int {
   checks.check(course).flat_map(verdict => verdict.problems).count(problem => problem.is_fault())
+}
+
+// These take in the faults that accepting has brought out.
+pub fn shown_faults(course: Course) -> Int {
+  seen = acceptance.review(course)
+  (seen.listed + seen.accepted).sum(it => it.problems.count(problem => problem.is_fault()))
 }
 
 pub fn straight() -> Course {
@@ -129,6 +136,14 @@ pub fn gists(course: Course) -> List<Gist> {
 // could.
 pub fn with_all_accepted(take course: Course) -> Course {
   for each_gist in gists(course) { course.accept(each_gist) }
+
+  course
+}
+
+pub fn partly_accepted(edit rng: random.Rng, take course: Course) -> Course {
+  for each_gist in gists(course) {
+    if rng.chance(0.6) { course.accept(each_gist) }
+  }
 
   course
 }

@@ -1,33 +1,53 @@
 // Works out what a change would do to the number of faults. Every button is tried at each step of a
 // drag, so this checks again only the signs that the change could affect.
-import ./checks { fault_count, faults_at, footprint }
+import ./acceptance { shown_fault_count }
+import ./checks { Verdict, fault_count, footprint }
 import ./course { Course }
 import ./dog_room { Prop }
-import ./route { follow }
+import ./unseen { Layout }
 
-// The result is negative if the change leaves fewer.
+// The result is negative if the change leaves fewer. The faults that accepting has brought out
+// count if there are more of them. Fewer is no gain, since they may only have gone out of sight.
 pub fn added_faults(before: Course, after: Course) -> Int {
   require after.ring == before.ring and after.obstacles == before.obstacles
   require after.signs.size == before.signs.size
-  tested claim result == fault_count(after) - fault_count(before)
+  tested claim result == max(
+    fault_count(after) - fault_count(before),
+    shown_fault_count(after) - shown_fault_count(before),
+  )
 
-  (old_stops, stops) = (follow(before), follow(after))
-  (old_props, props) = (dog_room.props(old_stops), dog_room.props(stops))
-  moved = moved_props(old_props, props)
-  jostled = props.filter(prop => moved.any(it => it.at.is_nearer_than(footprint, prop.at)))
+  (was, now) = (Layout.of(before), Layout.of(after))
+  moved = moved_props(was.props, now.props)
+  jostled = now.props.filter(prop => moved.any(it => it.at.is_nearer_than(footprint, prop.at)))
 
-  var added = 0
-  for place, stop in stops {
-    is_affected = stop != old_stops[place]
+  var added = 0, brought_out = 0
+  for place, stop in now.stops {
+    is_affected = stop != was.stops[place]
       or jostled.any(prop => prop.owner == place)
       or dog_room.passes_any(moved, stop)
+      or (not stop.is_on_course
+        and after.accepted.any(it => it.sign == stop.sign.id)
+        and (now.stops[place - 1] != was.stops[place - 1]
+          or dog_room.detour_passes_any(moved, now.stops[place - 1], stop)))
     if is_affected {
-      added += faults_at(after.ring, after.obstacles, stops, props, place)
-      added -= faults_at(before.ring, before.obstacles, old_stops, old_props, place)
+      (has, had) = (faults_at(after, now, place), faults_at(before, was, place))
+      added += has.found - had.found
+      brought_out += has.brought_out - had.brought_out
     }
   }
 
-  added
+  added + max(brought_out, 0)
+}
+
+data Faults { found: Int, brought_out: Int }
+
+fn faults_at(course: Course, layout: Layout, place: Size) -> Faults {
+  problems = checks.problems_at(course.ring, course.obstacles, layout.stops, layout.props, place)
+  verdict = Verdict { stop: layout.stops[place], problems }
+  Faults {
+    found: verdict.problems.count(problem => problem.is_fault()),
+    brought_out: acceptance.brought_out(course, layout, place, verdict).size,
+  }
 }
 
 // Each sign or cone that has moved, both where it was and where it is.

@@ -2,7 +2,7 @@ import random
 import ./course { most_signs }
 import ./exercise { Exercise }
 import ./geometry { Heading, Point }
-import ./helpers { faults, furnished, random_course }
+import ./helpers { faults, furnished, partly_accepted, random_course, shown_faults }
 import ./obstacle { most_obstacles }
 import ./ring { Ring }
 
@@ -19,6 +19,19 @@ fn spread_out(course: Course, scale: Int) -> Course {
   spread
 }
 
+fn with_one_sign_changed(edit rng: random.Rng, take course: Course) -> Course {
+  (place, heading) = (rng.below(course.signs.size), Heading.all[rng.below(8)])
+  if rng.chance(0.7) {
+    course.move(place, course.signs[place].at.moved(heading, rng.below(100)))
+  } else if course.is_numbered(place) and rng.chance(0.7) {
+    course.set_exercise(place, exercises[rng.below(exercises.size)])
+  } else {
+    course.face(place, heading)
+  }
+
+  course
+}
+
 test "a recount agrees with a check of the whole course, whatever is done to a sign" (seed: u32) {
   set_time_limit(120s)
   var rng = random.new(seed)
@@ -27,16 +40,19 @@ test "a recount agrees with a check of the whole course, whatever is done to a s
   before = furnished(edit rng, spread, each(0, most_obstacles))
   had = faults(before)
   for _ in 0..8 {
-    var after = copy before
-    (place, heading) = (rng.below(before.signs.size), Heading.all[rng.below(8)])
-    if rng.chance(0.7) {
-      after.move(place, before.signs[place].at.moved(heading, rng.below(100)))
-    } else if before.is_numbered(place) and rng.chance(0.7) {
-      after.set_exercise(place, exercises[rng.below(exercises.size)])
-    } else {
-      after.face(place, heading)
-    }
-
+    after = with_one_sign_changed(edit rng, before)
     expect added_faults(before, after) == faults(after) - had
+  }
+}
+
+test "a recount takes in the faults that accepting has brought out" (seed: u32) {
+  set_time_limit(120s)
+  var rng = random.new(seed)
+  spread = spread_out(random_course(edit rng, each(3, 10)), 1 + rng.below(4))
+  before = partly_accepted(edit rng, furnished(edit rng, spread, 2))
+  (had, had_shown) = (faults(before), shown_faults(before))
+  for _ in 0..8 {
+    after = with_one_sign_changed(edit rng, before)
+    expect added_faults(before, after) == max(faults(after) - had, shown_faults(after) - had_shown)
   }
 }

@@ -1,4 +1,5 @@
 // The changes that would mend a problem in one step.
+import ./acceptance { shown_fault_count }
 import ./checks { Problem, fault_count }
 import ./course { Course, differs_only_at, keeps_every_number }
 import ./dog_room { Culprit, Pinch }
@@ -8,6 +9,7 @@ import ./geometry { Heading, Point, foot }
 import ./placing
 import ./recount { added_faults }
 import ./route { follow }
+import ./unseen { Layout }
 
 pub type Remedy =
   | face_handler
@@ -73,7 +75,10 @@ pub fn offered(course: Course, place: Size, problem: Problem) -> List<Remedy> {
   }
 
   tested claim every remedy in result {
-    if remedy.tried(course, place) returns after { fault_count(after) <= fault_count(course) }
+    if remedy.tried(course, place) returns after {
+      fault_count(after) <= fault_count(course)
+        and shown_fault_count(after) <= shown_fault_count(course)
+    }
   }
 
   claim if problem is :faces_away | :at_an_angle { result.has(:face_handler) }
@@ -151,7 +156,9 @@ fn way_to_make_room(course: Course, place: Size, pinch: Pinch) -> Remedy? {
   moves = leftward.map(inches => Remedy.move_aside(mover, at.moved(pinch.heading.left(), inches)))
   moves.first_where(remedy => {
     trial = remedy.tried(course, place)
-    makes_room(course, trial, place, pinch.culprit) and added_faults(course, trial) <= 0
+    makes_room(course, trial, place, pinch.culprit)
+      and makes_room_on_detour(course, trial, place, pinch.culprit)
+      and added_faults(course, trial) <= 0
   })
 }
 
@@ -177,6 +184,22 @@ fn makes_room(before: Course, after: Course, place: Size, culprit: Culprit) -> B
     old_stops[place],
   )
   left.all(pinch => had.any(earlier => earlier.culprit == pinch.culprit))
+}
+
+// Once it's accepted that a sign is off course, what's in the way of the walk to it is listed too.
+fn makes_room_on_detour(before: Course, after: Course, place: Size, culprit: Culprit) -> Bool {
+  if after.accepted.is_empty() { return true }
+  now = Layout.of(after)
+  if now.stops[place].is_on_course
+      or not acceptance.is_accepted(after, now.stops, place, :off_course) {
+    return true
+  }
+
+  was = Layout.of(before)
+  had = unseen.at_sign(before, was, place) + unseen.on_detour(before, was, place)
+  unseen.on_detour(after, now, place).all(pinch => {
+    pinch.culprit != culprit and had.any(earlier => earlier.culprit == pinch.culprit)
+  })
 }
 
 pub fn Remedy.apply(self, edit course: Course, place: Size) {

@@ -1,6 +1,10 @@
 import random
+import ./acceptance { review }
 import ./dog_room { Culprit }
-import ./helpers { among, faults, furnished, pillar, random_course, straight }
+import ./gist
+import ./helpers {
+  among, faults, furnished, partly_accepted, pillar, random_course, shown_faults, straight,
+}
 import ./ring { Ring }
 import ./sketch { feet, sketch }
 
@@ -170,4 +174,36 @@ test "beside an obstacle, the team's own sign moves aside" {
 test "a move isn't offered if it takes the team from one obstacle into another" {
   expect for_squeeze(among(straight(), [pillar(16, 4), pillar(21, 3)]), 2)
     is some((:obstacle(0), []))
+}
+
+// The findings that the page shows under a sign, whether they're listed or accepted.
+fn shown(course: Course, place: Size) -> List<Problem> {
+  seen = review(course)
+  seen.listed[place].problems + seen.accepted[place].problems
+}
+
+test "no button adds to the faults that are shown, or leaves its own, whatever is accepted" (
+  seed: u32,
+) {
+  var rng = random.new(seed)
+  course = partly_accepted(edit rng, furnished(edit rng, random_course(edit rng, 6), each(0, 2)))
+  (seen, had) = (review(course), shown_faults(course))
+  for place, verdict in seen.found {
+    for problem in verdict.problems.filter(it => seen.listed[place].problems.has(it)) {
+      for remedy in offered(course, place, problem) {
+        after = remedy.tried(course, place)
+        expect shown_faults(after) <= had
+        :dog_squeezed(pinch) = problem else continue
+        expect not shown(after, place)
+          .any(it => it is :dog_squeezed(left) and left.culprit == pinch.culprit)
+      }
+    }
+  }
+}
+
+test "a sign is moved clear of an off-course walk too, once that's accepted" {
+  var course = sketch(50, 40, [(:start, 19, 26), (:sit, 30, 5), (:down, 24, 16), (:finish, 21, 28)])
+  expect for_squeeze(course, 3) is some((:sign(0), [:move_aside(0, Point { x: 262, y: 312 })]))
+  course.accept(gist.of(follow(course), [], 3, :off_course))
+  expect for_squeeze(course, 3) is some((:sign(0), [:move_aside(0, Point { x: 267, y: 312 })]))
 }

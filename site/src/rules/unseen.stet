@@ -28,15 +28,17 @@ pub fn faults_behind(course: Course, layout: Layout, place: Size, cover: Problem
   }
 }
 
-fn at_sign(course: Course, layout: Layout, place: Size) -> List<Pinch> {
+// The tightest place for each thing that's in the way, on the stretches that the checks measure.
+pub fn at_sign(course: Course, layout: Layout, place: Size) -> List<Pinch> {
   Layout { stops, props } = layout
   dog_room.tightest_of_each(
     dog_room.all_pinches(course.ring, course.obstacles, props, place, stops[place])
   )
 }
 
-// A thing that leaves no more room at the sign itself has its finding there.
-fn on_detour(course: Course, layout: Layout, place: Size) -> List<Pinch> {
+// The same on the way to an off-course sign. A thing that leaves no more room at the sign itself
+// has its finding there.
+pub fn on_detour(course: Course, layout: Layout, place: Size) -> List<Pinch> {
   Layout { stops, props } = layout
   pinches =
     dog_room.detour_pinches(course.ring, course.obstacles, props, stops[place - 1], stops[place])

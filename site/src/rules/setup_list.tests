@@ -1,7 +1,7 @@
 import random
-import ./course { most_signs }
+import ./course { Course, most_signs }
 import ./geometry { Heading, Point }
-import ./helpers { block, pillar, random_course }
+import ./helpers { among, block, pillar, random_course }
 import ./samples
 import ./sketch { sketch }
 import ./trail { Dot }
@@ -158,4 +158,23 @@ test "from a Start that's found with the tape, pacing puts each spot within ½ p
     at = obey(at, list[place].directions, pace)
     expect paces_apart(at, course.signs[place].at, pace) <= 0.5
   }
+}
+
+fn directions_for(course: Course, pace: Pace = 30) -> List<Text> {
+  steps(course.ring, course.obstacles, checks.check(course), :feet, pace)
+    .map(step => step.directions)
+}
+
+test "the sideways paces come first if the forward ones would go through a pillar" {
+  course = sketch(50, 40, [(:start, 20, 36), (:left_turn, 18, 10), (:finish, 6, 10)])
+  expect directions_for(course)[1] == "From the starting spot, 10½ paces north, then 1 pace west."
+  expect directions_for(among(course, [
+    Obstacle { ..pillar(0, 0), at: Point { x: 234, y: 168 } },
+  ]))[1] == "From the starting spot, 1 pace west, then 10½ paces north."
+}
+
+test "the paces don't go out through the fence, and if neither way is clear, it's the tape" {
+  course = sketch(50, 40, [(:start, 4, 36), (:sit, 4, 22), (:finish, 46, 4)])
+  expect directions_for(course)[2] == "From spot 1, 6½ paces south-east, then 17 paces north-east."
+  expect directions_for(among(course, [pillar(9, 28)]))[2] == "Find it with the tape."
 }

@@ -1,9 +1,9 @@
 import random
 import ./course { Course, most_signs }
 import ./geometry { Heading, Point }
-import ./helpers { among, block, pillar, random_course }
+import ./helpers { among, block, furnished, pillar, random_course }
 import ./samples
-import ./sketch { sketch }
+import ./sketch { feet, sketch }
 import ./trail { Dot }
 
 test "the list for a spiral, a drift and a weave, in paces of three feet" {
@@ -85,15 +85,32 @@ fn named_corner(ring: Ring, words: Str) -> Dot {
   })
 }
 
-// Where someone ends up who does just what a row's directions say.
-fn obey(from: Dot, words: Str, pace: Pace) -> Dot {
-  var at = from
-  for leg in words.split(',').list()[1..] {
+type Leg = (F64, Heading)
+
+// A row's walks, each as a number of paces and a heading.
+fn read_legs(words: Str) -> List<Leg> {
+  words.split(',').list()[1..].map(leg => {
     [count, _, way] = leg.replace("then", "").words().list() else panic("not a walk")
-    at = stepped(at, read_heading(way), (read_count(count) else panic("not a count")) * F64(pace))
+    (read_count(count) else panic("not a count"), read_heading(way))
+  })
+}
+
+// Where someone sets off, turns and ends up.
+fn footsteps(from: Dot, legs: [Leg], pace: Pace) -> List<Dot> {
+  var dots: List<Dot> = [from]
+  for (count, way) in legs {
+    dots.push(stepped(dots[dots.size - 1], way, count * F64(pace)))
   }
 
-  at
+  dots
+}
+
+const by_tape = "Find it with the tape."
+
+// Where someone ends up who does just what a row's directions say to get to this spot.
+fn obey(from: Dot, words: Str, spot: Point, pace: Pace) -> Dot {
+  if words == by_tape { return Dot.at(spot) }
+  footsteps(from, read_legs(words), pace).last() else panic("there's where they set off")
 }
 
 // Where they then put down the cones.
@@ -118,7 +135,7 @@ test "pacing a whole list puts each spot within ½ pace of the map's, and each c
   list = steps(course.ring, [], verdicts, :feet, pace)
   var at = named_corner(course.ring, list[0].directions)
   for place, step in list {
-    at = obey(at, step.directions, pace)
+    at = obey(at, step.directions, course.signs[place].at, pace)
     expect paces_apart(at, course.signs[place].at, pace) <= 0.5
 
     (put_down, mapped) = (cones_put_down(at, step.standing, pace), verdicts[place].stop.cones())
@@ -155,7 +172,7 @@ test "from a Start that's found with the tape, pacing puts each spot within ½ p
 
   var at = Dot.at(start)
   for place in 1..list.size {
-    at = obey(at, list[place].directions, pace)
+    at = obey(at, list[place].directions, course.signs[place].at, pace)
     expect paces_apart(at, course.signs[place].at, pace) <= 0.5
   }
 }
@@ -177,4 +194,100 @@ test "the paces don't go out through the fence, and if neither way is clear, it'
   course = sketch(50, 40, [(:start, 4, 36), (:sit, 4, 22), (:finish, 46, 4)])
   expect directions_for(course)[2] == "From spot 1, 6½ paces south-east, then 17 paces north-east."
   expect directions_for(among(course, [pillar(9, 28)]))[2] == "Find it with the tape."
+}
+
+// The sines above are out by far less than this, in inches.
+const hair = 0.000001
+
+// The shares of the way from `from` to `to` at which a number enters a range and leaves it.
+fn shares_within(from: F64, to: F64, least: Int, most: Int) -> (F64, F64) {
+  (low, high) = (F64(least) - hair, F64(most) + hair)
+  if from == to {
+    return if low <= from <= high { (0.0, 1.0) } else { (1.0, 0.0) }
+  }
+
+  (a, b) = ((low - from) / (to - from), (high - from) / (to - from))
+  (max(min(a, b), 0.0), min(max(a, b), 1.0))
+}
+
+fn bumps_into(obstacle: Obstacle, from: Dot, to: Dot) -> Bool {
+  across = shares_within(from.x, to.x, obstacle.at.x, obstacle.at.x + obstacle.width)
+  down = shares_within(from.y, to.y, obstacle.at.y, obstacle.at.y + obstacle.length)
+  max(across.0, down.0) <= min(across.1, down.1)
+}
+
+fn can_be_walked(course: Course, from: Dot, legs: [Leg], pace: Pace) -> Bool {
+  dots = footsteps(from, legs, pace)
+  for i in 1..dots.size {
+    (x, y) = (dots[i].x, dots[i].y)
+    (east, south) = (max(-x, x - F64(course.ring.width)), max(-y, y - F64(course.ring.length)))
+    if max(east, 0.0).hypot(max(south, 0.0)) > F64(pace) / 2.0 + hair { return false }
+    if course.obstacles.any(it => bumps_into(it, dots[i - 1], dots[i])) { return false }
+  }
+
+  true
+}
+
+test "no paces from spot to spot touch an obstacle, or go over ½ pace outside the fence" (
+  seed: u32,
+  pace: Pace,
+) {
+  var rng = random.new(seed)
+  course = furnished(edit rng, random_course(edit rng, each(5, most_signs)), each(0, 2, 12))
+  list = directions_for(course, pace: pace)
+  var at = named_corner(course.ring, list[0])
+  for place, words in list {
+    expect place == 0 or can_be_walked(course, at, read_legs(words), pace)
+    at = obey(at, words, course.signs[place].at, pace)
+    expect paces_apart(at, course.signs[place].at, pace) <= 0.5
+  }
+}
+
+// With these, Start is found with the tape.
+fn with_corners_blocked(take course: Course) -> Course {
+  for (east, south) in [(0, 0), (0, 150), (150, 0), (150, 150)] {
+    course.add_obstacle(Obstacle { ..pillar(0, 0), width: 6, length: 6 })
+    course.move_obstacle(course.obstacles.size - 1, feet(east, south))
+  }
+
+  course
+}
+
+// The same signs, far from any fence or obstacle.
+fn in_the_open(course: Course) -> Course {
+  var open = copy course
+  open.resize(Ring { width: 1800, length: 1800 })
+  for place, sign in course.signs {
+    open.move(place, sign.at.moved(:east, 700).moved(:south, 700))
+  }
+
+  with_corners_blocked(open)
+}
+
+test "a row is as it would be in the open, or else goes sideways first, or else is the tape" {
+  var rng = random.new(each(0..300))
+  pace = pacing.shortest_pace + rng.below(29)
+  bare = random_course(edit rng, 8)
+  course = with_corners_blocked(furnished(edit rng, bare, rng.below(4)))
+  (list, open) = (directions_for(course, pace: pace), directions_for(in_the_open(bare), pace: pace))
+
+  var at = Dot.at(course.signs[0].at)
+  for place in 1..list.size {
+    usual = read_legs(open[place])
+    var swapped = copy usual
+    if usual is [.., (_, first), (_, second)]
+        and first.angle_to(second) == 2
+        and second.angle_to(route.follow(course)[place].arrival) == 2 {
+      swapped.swap(usual.size - 2, usual.size - 1)
+    }
+
+    // After the tape, the two lists have different rounding to make up for.
+    legs = [usual, swapped].first_where(it => can_be_walked(course, at, it, pace)) else {
+      expect list[place] == by_tape
+      return
+    }
+
+    expect list[place] != by_tape and read_legs(list[place]) == legs
+    at = obey(at, list[place], course.signs[place].at, pace)
+  }
 }

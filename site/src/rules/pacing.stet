@@ -1,5 +1,6 @@
 // Turns a course into directions for setting it out on foot.
 import ./area { Area }
+import ./footsteps
 import ./geometry { Heading, Point }
 import ./obstacle { Obstacle }
 import ./ring { Ring }
@@ -27,21 +28,34 @@ fn Corner.post(self, ring: Ring) -> Point {
 }
 
 // The corner that the instructor sets off from, and for each sign, the walks that bring her to it.
-// If every corner's way is blocked, she finds Start with the tape, and sets off from there.
-pub data Tour { corner: Corner?, walks: List<List<Walk>> }
+// Where there are none that she can walk, she finds the spot with the tape, and goes on from there.
+// For Start, that's when every corner's way is blocked.
+pub data Tour { corner: Corner?, walks: List<List<Walk>?> }
 
-// Where the walks so far have really brought her. Each one is counted from there, and not from
-// where she ought to be, so that it makes up for the rounding of those before it.
-type Pacer { at: Dot, pace: Pace }
+// Where the walks so far have brought her. Each one is counted from `at`, and not from where she
+// ought to be, so that it makes up for the rounding of those before it. `underfoot` is the same
+// place with no rounding of the headings, for seeing what she'd walk into.
+type Pacer { at: Dot, underfoot: Dot, pace: Pace }
+
+fn Pacer.new(at: Point, pace: Pace) -> Pacer {
+  Pacer { at: Dot.at(at), underfoot: Dot.at(at), pace }
+}
 
 pub fn tour(ring: Ring, obstacles: [Obstacle], stops: [Stop], pace: Pace) -> Tour {
   start = stops[0].sign.at
   corner = first_corner(ring, obstacles, start)
 
-  var pacer = Pacer { at: Dot.at(corner.map(it => it.post(ring)) else start), pace }
-  var walks: List<List<Walk>> = [pacer.walks_to(start, :east)]
+  var pacer = Pacer(corner.map(it => it.post(ring)) else start, pace)
+  var walks: List<List<Walk>?> = [pacer.walks_to(start, :east)]
   for place in 1..stops.size {
-    walks.push(pacer.walks_between(stops[place - 1], stops[place]))
+    from = pacer.underfoot
+    ways = pacer.ways_between(stops[place - 1], stops[place])
+    if ways.first_where(it => footsteps.are_clear(ring, obstacles, from, it, pace)) is some(way) {
+      walks.push(way)
+    } else {
+      walks.push(none)
+      pacer = Pacer(stops[place].sign.at, pace)
+    }
   }
 
   Tour { corner, walks }
@@ -91,14 +105,16 @@ fn is_way_blocked(post: Point, start: Point, obstacles: [Obstacle]) -> Bool {
 
 fn gap_squared(a: Point, b: Point) -> Int { (a.x - b.x) * (a.x - b.x) + (a.y - b.y) * (a.y - b.y) }
 
-// If the handler turns off after some cones, she first goes along those.
-fn Pacer.walks_between(edit self, last: Stop, next: Stop) -> List<Walk> {
+// The usual way goes forward and then sideways, and the other goes sideways first, to the same
+// place. If the handler turns off after some cones, both begin by going along those.
+fn Pacer.ways_between(edit self, last: Stop, next: Stop) -> List<List<Walk>> {
   var walks = List<Walk>()
   if next.from != last.sign.at and next.arrival != last.arrival {
     @draw_level(next.from, last.arrival, edit walks)
   }
 
-  walks + @walks_to(next.sign.at, next.arrival)
+  onward = @walks_to(next.sign.at, next.arrival)
+  [walks + onward, walks + onward.reversed()]
 }
 
 // Goes along a line, and then sideways if the target is off it.
@@ -116,7 +132,9 @@ fn Pacer.draw_level(edit self, target: Point, line: Heading, edit walks: List<Wa
   if 4.0 * ahead.abs() <= F64(@pace) { return }
 
   half_paces = in_half_paces(ahead.abs().ceil().to_int_clamped(), @pace)
-  walks.push(Walk { heading: if ahead > 0.0 { line } else { line.opposite() }, half_paces })
+  walk = Walk { heading: if ahead > 0.0 { line } else { line.opposite() }, half_paces }
+  walks.push(walk)
+  @underfoot = footsteps.after(@underfoot, walk, @pace)
   walked = F64(half_paces * @pace) / if ahead > 0.0 { 2.0 } else { -2.0 }
   @at = Dot { x: @at.x + walked * dx, y: @at.y + walked * dy }
 }

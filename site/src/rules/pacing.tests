@@ -15,8 +15,8 @@ test "Start is paced from the nearest corner" {
   course.move(0, start)
   paced = tour(course.ring, [], route.follow(course), 30)
   expect paced.corner == corner
-  expect paced.walks[0]
-    == [Walk { heading: across, half_paces: 4 }, Walk { heading: along, half_paces: 8 }]
+  expect paced.walks[0] is some(walks)
+    and walks == [Walk { heading: across, half_paces: 4 }, Walk { heading: along, half_paces: 8 }]
 }
 
 test "following the paces ends within three quarters of a pace of the next spot" (
@@ -33,8 +33,8 @@ test "following the paces ends within three quarters of a pace of the next spot"
   ]
   stops = route.follow(sketch(150, 150, marks))
   var at = stops[1].sign.at
-  var pacer = Pacer { at: Dot.at(at), pace }
-  for step in pacer.walks_between(stops[1], stops[2]) {
+  var pacer = Pacer(at, pace)
+  for step in pacer.ways_between(stops[1], stops[2])[each(0, 1)] {
     at = at.moved(step.heading, step.half_paces * pace / 2)
   }
 

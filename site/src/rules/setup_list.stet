@@ -42,17 +42,19 @@ pub fn steps(
   })
 }
 
+const by_the_tape = "Find it with the tape."
+
 fn directions(tour: Tour, place: Size) -> Text {
   landmark = match place {
     0 => {
-      corner = tour.corner else return "Find it with the tape."
+      corner = tour.corner else return by_the_tape
       "the {corner.label} corner"
     }
     1 => "the starting spot"
     else => "spot {place - 1}"
   }
 
-  walks = tour.walks[place]
+  walks = tour.walks[place] else return by_the_tape
   if walks.is_empty() { return "Stay at {landmark}." }
   legs = walks.map(walk => "{pacing.show(walk.half_paces)} {walk.heading.label}")
   "From {landmark}, {legs.join(", then ")}."

@@ -291,3 +291,24 @@ test "a row is as it would be in the open, or else goes sideways first, or else 
     at = obey(at, list[place], course.signs[place].at, pace)
   }
 }
+
+test "grazing an obstacle is touching it, and the next row is paced from the true spot" {
+  course = sketch(50, 40, [(:start, 5, 35), (:sit, 5, 28), (:finish, 5, 21)])
+  expect directions_for(among(copy course, [pillar(each(2, 6), 30)]))[1..]
+    == ["From the starting spot, 3 paces north.", "From spot 1, 2½ paces north."]
+  expect directions_for(among(course, [pillar(each(3, 5), 30)]))[1..]
+    == [by_tape, "From spot 1, 3 paces north."]
+}
+
+test "the paces may go just half a pace outside the fence" {
+  // Weave Once ends beyond the north fence, and the paces go along its cones before they turn.
+  var course =
+    with_corners_blocked(sketch(50, 40, [(:start, 5, 35), (:weave_once, 5, 25), (:finish, 25, 0)]))
+  (south, words) = each(
+    (315, "From spot 1, 11 paces north, then 8 paces east, then ½ pace south."),
+    (314, by_tape),
+  )
+  course.move(0, Point { x: 60, y: south + 90 })
+  course.move(1, Point { x: 60, y: south })
+  expect directions_for(course)[2] == words
+}

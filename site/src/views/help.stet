@@ -62,7 +62,8 @@ view Guide() {
     </p>
     <p>
       "They stay put when you mirror the course or resize the ring, and a new course can keep "
-      "them. The setup list paces from a corner whose way to Start is clear of them."
+      "them. The setup list paces from a corner whose way to Start is clear of them. "
+      "Where the paces to a spot would meet one, or leave the ring, it says to use the tape."
     </p>
     <h3>"What's checked"</h3>
     <ul>

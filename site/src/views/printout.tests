@@ -1,8 +1,8 @@
 import test_tabs { BrowserTab, css, open_tab }
 import ../helpers { corner, open_with }
-import ../rules/helpers as courses { among, block }
+import ../rules/helpers as courses { among, block, pillar }
 import ../rules/samples
-import ../rules/sketch { feet }
+import ../rules/sketch { feet, sketch }
 
 with test_tabs
 
@@ -76,4 +76,13 @@ test "the setup list paces round an obstacle that leaves the course sound" {
   expect tab.is_visible("Ready to walk")
   tab.click("Print")
   expect column(tab, 3)[0] == "From the north-east corner, 1½ paces west, then 15 paces south."
+}
+
+test "a spot that can't be paced to is found with the tape" {
+  course = sketch(50, 40, [(:start, 4, 36), (:sit, 4, 22), (:finish, 46, 4)])
+  tab = open_with(among(course, [pillar(9, 28)]))
+  tab.click("Print")
+  expect column(tab, 3)[1..]
+    == ["From the starting spot, 5½ paces north.", "Find it with the tape."]
+  expect column(tab, 5)[2] == "46 ft" and column(tab, 6)[2] == "4 ft"
 }

@@ -1,6 +1,9 @@
 import test_tabs { BoundingBox, BrowserTab, css, open_tab }
 import ../helpers { number_at, open_with, saved_course }
+import ../rules/course { Course }
+import ../rules/helpers as courses { among, block }
 import ../rules/samples
+import ../rules/sketch { sketch }
 
 with test_tabs
 
@@ -39,4 +42,98 @@ test "a pinch with one finger on a number zooms, and moves no sign" {
 
   expect number_at(tab, 26, 7) == "4" and saved_course(tab) == samples.saturday_novices()
   expect floor_box(tab).width > 2.0 * width and tab.is_disabled("Undo")
+}
+
+// This has one of each thing that a finger can land on.
+fn furnished() -> Course {
+  course = sketch(50, 40, [
+    (:start, 15, 36), (:sit, 15, 28), (:about_right, 15, 8), (:left_turn, 15, 28),
+    (:spiral_right, 22, 28), (:finish, 31, 38),
+  ])
+  among(course, [block("Stage", 28, 8, width: 8, length: 6)])
+}
+
+fn middle(tab: BrowserTab, selector: Str) -> (F64, F64) {
+  (box, corner) = (tab.bounding_boxes(css(".plan {selector}"))[0], tab.bounding_box(frame))
+  (box.x + box.width / 2.0 - corner.x, box.y + box.height / 2.0 - corner.y)
+}
+
+// The first is beside the map, and the second is on bare floor.
+fn landings(tab: BrowserTab) -> List<(F64, F64)> {
+  things = [
+    "#piece-3 .stand",
+    ".numbers > g:nth-child(5) .spot",
+    ".spares .spot",
+    "#piece-5 .cone",
+    ".name-tags text",
+  ]
+  [(190.0, 3.0), pixel(tab, 6.0, 18.0), pixel(tab, 35.0, 13.0)] + things.map(it => middle(tab, it))
+}
+
+test "a pinch zooms by as much as it spreads, and changes nothing, wherever the fingers land" {
+  set_time_limit(120s)
+  tab = open_with(furnished())
+  tab.resize(390, 800)
+  tab.set_reduced_motion(true)
+  (width, places) = (floor_box(tab).width, landings(tab))
+  first = places[each(0..8)]
+  for second in places.filter(it => it != first) {
+    // The second finger goes away from the first, by a quarter of their gap.
+    to = (second.0 + (second.0 - first.0) / 4.0, second.1 + (second.1 - first.1) / 4.0)
+    tab.finger_down(frame, first.0, first.1)
+    tab.finger_down(frame, second.0, second.1, finger: 2)
+    tab.finger_move(frame, to.0, to.1, finger: 2)
+    tab.finger_up(finger: 2)
+    tab.finger_up()
+    expect saved_course(tab) == furnished() and tab.is_disabled("Undo")
+    expect (floor_box(tab).width / width - 1.25).abs() < 0.01
+    tab.click("Zoom out")
+  }
+}
+
+test "a second finger cancels a drag, and the pinch goes on from where the first has got to" {
+  set_time_limit(120s)
+  tab = open_with(furnished())
+  tab.resize(390, 800)
+  (width, drawn) = (floor_box(tab).width, tab.texts(css(".findings")))
+
+  // The first is a number's copy, which goes away once its sign has moved.
+  from = middle(tab, each(".spares .spot", "#piece-3 .stand", ".name-tags text"))
+  tab.finger_down(frame, from.0, from.1)
+  tab.finger_move(frame, 150.0, 215.0)
+  expect tab.texts(css(".findings")) != drawn
+
+  tab.finger_down(frame, 250.0, 215.0, finger: 2)
+  expect tab.texts(css(".findings")) == drawn
+  tab.finger_move(frame, 50.0, 215.0)
+  expect (floor_box(tab).width / width - 2.0).abs() < 0.01
+
+  // Nor does the finger that's left take up the drag again.
+  tab.finger_up(finger: 2)
+  tab.finger_move(frame, 80.0, 150.0)
+  tab.finger_up()
+  expect saved_course(tab) == furnished() and tab.is_disabled("Undo")
+}
+
+test "a second finger cancels a drag even if it lands off the map" {
+  tab = open_with(furnished())
+  tab.resize(390, 800)
+  from = middle(tab, "#piece-3 .stand")
+  tab.finger_down(frame, from.0, from.1)
+  tab.finger_move(frame, 150.0, 215.0)
+  tab.finger_down(css(".inspector"), 4.0, 4.0, finger: 2)
+  tab.finger_up(finger: 2)
+  tab.finger_up()
+  expect saved_course(tab) == furnished()
+}
+
+test "one finger drags a sign on a map that's zoomed in, and doesn't pan it" {
+  tab = open_with(samples.saturday_novices())
+  tab.resize(390, 800)
+  spread(tab, pixel(tab, 26.0, 7.0), pixel(tab, 15.0, 15.0))
+  (floor, from, to) = (floor_box(tab), pixel(tab, 26.0, 7.0), pixel(tab, 22.0, 12.0))
+  tab.finger_down(frame, from.0, from.1)
+  tab.finger_move(frame, to.0, to.1)
+  tab.finger_up()
+  expect number_at(tab, 22, 12) == "4" and floor_box(tab) == floor
 }

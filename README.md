@@ -16,6 +16,7 @@ It runs in the browser with no server, and keeps your courses there. It's writte
 - **Add an obstacle,** such as a pillar or a stack of chairs, from the list under the checks. Drag it or its name to move it, or choose it, in the list or on the map, to change or remove it, or to move it by the arrow keys. A press on a sign or a number takes the sign, whatever obstacle lies under it.
 - **Read the checks,** which follow every move. Many come with a button that mends them.
 - **Accept a finding** that you meant. It leaves the list, the count, the map and the printed sheets, and whatever it kept out of sight is listed. A line such as "2 accepted", below the list, opens to show them, each with "Flag it again".
+- **Zoom** by the buttons on the map, or by a pinch, wherever on the map the fingers land. A second finger cancels a drag.
 - **Mirror** flips the course from west to east, and **Walk it** sends a handler and a dog round.
 - **Print** has a course map, and a setup list in your own paces with tape measurements beside them. The list starts on a page of its own.
 - The course's name opens a menu of your courses. Try "Spot the mistakes" to see the checks at work. Help lists the keys.
@@ -35,6 +36,7 @@ It runs in the browser with no server, and keeps your courses there. It's writte
 11. A finding that hasn't been accepted is always listed, on the page and in print, unless it's behind one that is.
 12. A course is "Ready to walk" only when each of its problems has been shown and accepted.
 13. No paces from one spot to the next touch an obstacle, or go more than half a pace outside the fence.
+14. Zooming never changes the course.
 
 The brief gives no distances, so these are this page's own choices, and not any club's regulations.
 

@@ -5,6 +5,7 @@ import widgets/tooltips
 import ./rules/course { Course }
 import ./state/commands
 import ./state/library
+import ./state/pinching
 import ./state/screen
 import ./views/findings { Findings }
 import ./views/inspector { Inspector }
@@ -24,7 +25,7 @@ claim before Course.resize(resized, ring) {
 }
 
 view Page() {
-  <div class="app" on.keydown={commands.press(event)}>
+  <div class="app" on.keydown={commands.press(event)} on.pointerdown={pinching.hear(event)}>
     <TopBar/>
     <main>
       <tabs.Panel id="screens" class="screen">

@@ -7,6 +7,7 @@ import ../rules/obstacle { Obstacle }
 import ../rules/wording
 import ../state/editor
 import ../state/hand
+import ../state/pinching
 import ../state/preferences
 import ./floor { Floor }
 import ./hall { Block, NameTags }
@@ -44,10 +45,7 @@ pub view Plan() {
           verdicts={editor.verdicts}
           scale={@scale}
           on.hover={@pointed_id = value.id}
-          on.press={
-            grab(value.sign, value.pointer)
-            Window.focus("piece-{value.sign.id}")
-          }
+          on.press={if grab(value.sign, value.pointer) { Window.focus("piece-{value.sign.id}") }}
         />
       </g>
       <Team/>
@@ -55,10 +53,11 @@ pub view Plan() {
   </Zoomable>
 }
 
-fn grab(sign: Sign, event: PointerEvent) {
-  // The frame would take this press for the start of a pan.
-  event.stop_propagation()
+// Returns false if the press is part of a pinch.
+fn grab(sign: Sign, event: PointerEvent) -> ignorable Bool {
+  if not pinching.take_for_drag(event) { return false }
   hand.grab_placed(sign.id, sign.at, event)
+  true
 }
 
 // A station that can be chosen and dragged.
@@ -122,14 +121,16 @@ view Obstacles(scale: F64) {
       scale={scale}
       paws={labels.paws(editor.verdicts)}
       on.press={
-        grab_obstacle(value.obstacle, value.pointer)
-        Window.focus("obstacle-{value.obstacle.id}")
+        if grab_obstacle(value.obstacle, value.pointer) {
+          Window.focus("obstacle-{value.obstacle.id}")
+        }
       }
     />
   </g>
 }
 
-fn grab_obstacle(obstacle: Obstacle, event: PointerEvent) {
-  event.stop_propagation()
+fn grab_obstacle(obstacle: Obstacle, event: PointerEvent) -> ignorable Bool {
+  if not pinching.take_for_drag(event) { return false }
   hand.grab_obstacle(obstacle.id, obstacle.at, event)
+  true
 }

@@ -118,13 +118,17 @@ test "a second finger cancels a drag, and the pinch goes on from where the first
 test "a second finger cancels a drag even if it lands off the map" {
   tab = open_with(furnished())
   tab.resize(390, 800)
-  from = middle(tab, "#piece-3 .stand")
+  (width, from) = (floor_box(tab).width, middle(tab, ".spares .spot"))
   tab.finger_down(frame, from.0, from.1)
-  tab.finger_move(frame, 150.0, 215.0)
+  tab.finger_move(frame, 150.0, 400.0)
   tab.finger_down(css(".inspector"), 4.0, 4.0, finger: 2)
   tab.finger_up(finger: 2)
   tab.finger_up()
   expect saved_course(tab) == furnished()
+
+  // The first finger was off the map too, and the frame mustn't take it to be down still.
+  spread(tab, (135.0, 40.0), (255.0, 40.0))
+  expect (floor_box(tab).width / width - 2.0).abs() < 0.01
 }
 
 test "one finger drags a sign on a map that's zoomed in, and doesn't pan it" {

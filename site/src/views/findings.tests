@@ -2,6 +2,7 @@ import test_tabs { BrowserTab, css }
 import ../helpers {
   accept_first, accepted, corner, findings, number_at, open_with, point_to, saved_course, summary,
 }
+import ../rules/course { Course }
 import ../rules/geometry { Point }
 import ../rules/helpers as courses { among, pillar, short_walk, straight, trap, with_all_accepted }
 import ../rules/obstacle { Obstacle }
@@ -305,4 +306,25 @@ test "a second obstacle that hides a sign is listed, though the first is accepte
   expect saved_course(tab).obstacles.map(it => it.at) == [feet(21, 29), feet(22, 26)]
   expect findings(tab) == ["Chairs hides it from the handler."]
   expect summary(tab) == ["1 thing to look at", "1 accepted"]
+}
+
+test "a double click on Accept accepts one finding" {
+  tab = open_with(trap())
+  tab.point_at(css(".findings > ul > li:first-child .answers button"), 10.0, 10.0)
+  tab.double_click(css(".findings > ul > li:first-child .answers button"))
+  expect summary(tab) == ["1 thing to look at", "1 accepted"]
+}
+
+// Sit faces west, and Pillar is in the dog's way there.
+fn turned_by_a_pillar() -> Course {
+  var course = among(straight(), [pillar(16, 23)])
+  course.face(1, :west)
+  course
+}
+
+test "a double click that turns a sign doesn't also move it" {
+  tab = open_with(turned_by_a_pillar())
+  tab.point_at("Turn it to the handler", 10.0, 10.0)
+  tab.double_click("Turn it to the handler")
+  expect saved_course(tab) == among(straight(), [pillar(16, 23)])
 }

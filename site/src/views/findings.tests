@@ -328,3 +328,35 @@ test "a double click that turns a sign doesn't also move it" {
   tab.double_click("Turn it to the handler")
   expect saved_course(tab) == among(straight(), [pillar(16, 23)])
 }
+
+// Clicks or double-clicks one of the buttons in the checks' lists. Returns all that the page then
+// shows and saves, or none if there aren't that many buttons.
+fn after_pressing(course: Course, button: Size, is_double: Bool) -> (Text, Course)? {
+  tab = open_with(course)
+  tab.resize(1280, 1200)
+  if summary(tab).size > 1 { _ = accepted(tab) }
+  (list, boxes) = (tab.bounding_box(css(".review")), tab.bounding_boxes(css(".findings li button")))
+  box = try boxes.get(button)
+  tab.point_at(css(".review"), box.x + box.width - 4.0 - list.x, box.y + box.height / 2.0 - list.y)
+  if is_double {
+    tab.double_click(css(".review"))
+  } else {
+    tab.pointer_down()
+    tab.pointer_up()
+  }
+
+  outcome = (tab.screen(), saved_course(tab))
+  tab.close()
+  outcome
+}
+
+test "a double click on any button under a finding does just what one click does" {
+  set_time_limit(120s)
+  var astray = corner()
+  astray.move(2, feet(30, 16))
+  course = each(trap(), with_all_accepted(trap()), turned_by_a_pillar(), astray)
+  for button in 0..10 {
+    once = after_pressing(course, button, false) else break
+    expect after_pressing(course, button, true) == once
+  }
+}

@@ -14,7 +14,7 @@ It runs in the browser with no server, and keeps your courses there. It's writte
 - **Add a sign** by dragging it into the ring. On the handler's line it's inserted there, and anywhere else it goes last. Or click it, to add it straight after the chosen sign. If that makes it the last, a Finish that the course led to moves on ahead.
 - **Choose a sign** to move, turn, change or remove it. A press on a number, or on its copy beside the card, takes that sign whatever lies under it. Of two that overlap, it takes the one on top. Drag a row of the running order to renumber it.
 - **Add an obstacle,** such as a pillar or a stack of chairs, from the list under the checks. Drag it or its name to move it, or choose it, in the list or on the map, to change or remove it, or to move it by the arrow keys. A press on a sign or a number takes the sign, whatever obstacle lies under it.
-- **Read the checks,** which follow every move. Many come with a button that mends them.
+- **Read the checks,** which follow every move. Many come with a button that mends them. A double click on any button under a finding counts as one.
 - **Accept a finding** that you meant. It leaves the list, the count, the map and the printed sheets, and whatever it kept out of sight is listed. A line such as "2 accepted", below the list, opens to show them, each with "Flag it again".
 - **Zoom** by the buttons on the map, or by a pinch, wherever on the map the fingers land. A second finger cancels a drag.
 - **Mirror** flips the course from west to east, and **Walk it** sends a handler and a dog round.

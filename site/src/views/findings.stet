@@ -52,9 +52,9 @@ view Finding(place: Size, problem: Problem) {
       if not @offers.is_empty() {
         <div class="remedies">
           for i, remedy in @offers key i {
-            <button class="small" on.click={editor.mend(place, remedy)}>
+            <Answer on.press={editor.mend(place, remedy)}>
               {wording.offer(editor.verdicts, place, remedy)}
-            </button>
+            </Answer>
           }
         </div>
       }
@@ -63,7 +63,7 @@ view Finding(place: Size, problem: Problem) {
           {wording.refusal(editor.course.obstacles, bar, preferences.units)}
         </small>
       } else {
-        <button class="small" on.click={editor.accept(place, problem)}>"Accept"</button>
+        <Answer on.press={editor.accept(place, problem)}>"Accept"</Answer>
       }
     </div>
   </li>
@@ -78,15 +78,21 @@ view Accepted() {
           <li>
             <Words place={place} problem={problem}/>
             <div class="answers">
-              <button class="small" on.click={editor.flag_again(place, problem)}>
-                "Flag it again"
-              </button>
+              <Answer on.press={editor.flag_again(place, problem)}>"Flag it again"</Answer>
             </div>
           </li>
         }
       }
     </ul>
   </details>
+}
+
+// A sign's next finding takes over the row of one that has gone, with its buttons and its focus. So
+// the page, which drops the rest of a double click that lands on another control, can't tell here.
+view Answer(children: view(), on.press) {
+  <button class="small" on.click={if event.click_count <= 1 { on.press() }}>
+    children()
+  </button>
 }
 
 view Words(place: Size, problem: Problem) {

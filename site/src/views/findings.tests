@@ -360,3 +360,15 @@ test "a double click on any button under a finding does just what one click does
     expect after_pressing(course, button, true) == once
   }
 }
+
+test "separate clicks, or presses of a key, each accept a finding" {
+  tab = open_with(trap())
+  if each(true, false) {
+    for _ in 0..2 { accept_first(tab) }
+  } else {
+    tab.focus(css(".findings > ul > li:first-child button", text: "Accept"))
+    for _ in 0..2 { tab.press("enter") }
+  }
+
+  expect summary(tab) == ["Ready to walk", "2 accepted"]
+}

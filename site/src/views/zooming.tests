@@ -2,6 +2,7 @@ import test_tabs { BoundingBox, BrowserTab, css, open_tab }
 import ../helpers { number_at, open_with, saved_course }
 import ../rules/course { Course }
 import ../rules/helpers as courses { among, block }
+import ../rules/ring { Ring }
 import ../rules/samples
 import ../rules/sketch { sketch }
 
@@ -140,4 +141,27 @@ test "one finger drags a sign on a map that's zoomed in, and doesn't pan it" {
   tab.finger_move(frame, to.0, to.1)
   tab.finger_up()
   expect number_at(tab, 22, 12) == "4" and floor_box(tab) == floor
+}
+
+// Opens an empty course. Its sides are in feet, and the window's are in pixels.
+fn open_ring(sides: (Int, Int), window: (Int, Int)) -> BrowserTab {
+  tab = open_with(Course("Empty", Ring { width: 12 * sides.0, length: 12 * sides.1 }))
+  tab.resize(window.0, window.1)
+  tab.set_reduced_motion(true)
+  tab
+}
+
+fn is_centered(tab: BrowserTab) -> Bool {
+  (floor, box) = (floor_box(tab), tab.bounding_box(frame))
+  (floor.x + floor.width / 2.0 - box.x - box.width / 2.0).abs() < 1.0
+    and (floor.y + floor.height / 2.0 - box.y - box.height / 2.0).abs() < 1.0
+}
+
+test "Zoom in keeps a narrow ring in the middle of a wide frame" {
+  (sides, window) = each(((30, 50), (1366, 650)), ((20, 100), (1400, 900)))
+  tab = open_ring(sides, window)
+  for _ in 0..2 {
+    tab.click("Zoom in")
+    expect is_centered(tab)
+  }
 }

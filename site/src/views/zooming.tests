@@ -1,9 +1,11 @@
+import json
 import test_tabs { BoundingBox, BrowserTab, css, open_tab }
 import ../helpers { number_at, open_with, saved_course }
 import ../rules/course { Course }
 import ../rules/helpers as courses { among, block }
 import ../rules/ring { Ring }
 import ../rules/samples
+import ../rules/shelf { Shelf }
 import ../rules/sketch { sketch }
 
 with test_tabs
@@ -164,4 +166,47 @@ test "Zoom in keeps a narrow ring in the middle of a wide frame" {
     tab.click("Zoom in")
     expect is_centered(tab)
   }
+}
+
+// Whether the floor reaches over a tenth of the frame, or is wholly in it, each way.
+fn is_floor_in_sight(tab: BrowserTab) -> Bool {
+  (floor, box) = (floor_box(tab), tab.bounding_box(frame))
+  across = min(floor.x + floor.width, box.x + box.width) - max(floor.x, box.x)
+  down = min(floor.y + floor.height, box.y + box.height) - max(floor.y, box.y)
+  across >= min(box.width / 10.0, floor.width - 1.0)
+    and down >= min(box.height / 10.0, floor.height - 1.0)
+}
+
+test "any ring, in any window, zooms about its middle, and can't be panned out of sight" {
+  set_time_limit(120s)
+  sides = each((15, 15), (30, 50), (20, 100), (15, 150), (150, 15), (150, 150))
+  tab = open_ring(sides, (1280, 800))
+  for (width, height) in [(1366, 650), (390, 800), (2400, 500), (1000, 2200)] {
+    tab.resize(width, height)
+    expect is_centered(tab) and floor_box(tab).width < tab.bounding_box(frame).width
+    expect floor_box(tab).height < tab.bounding_box(frame).height
+    for _ in 0..2 {
+      tab.click("Zoom in")
+      expect is_centered(tab)
+    }
+
+    for by in [9000.0, -9000.0] {
+      tab.scroll_by(frame, by, by)
+      expect not is_centered(tab) and is_floor_in_sight(tab)
+    }
+
+    tab.press_in(css(".zoomable-frame"), "0")
+  }
+}
+
+test "a ring stays in sight if it's panned to a corner, and then the window or the ring changes" {
+  tab = open_ring((50, 40), (1280, 800))
+  for _ in 0..2 { tab.click("Zoom in") }
+  tab.scroll_by(frame, 9000.0, 9000.0)
+  tab.resize(2400, 500)
+  expect is_floor_in_sight(tab)
+
+  tall = Course("Tall", Ring { width: 180, length: 1800 })
+  tab.store(:local, "courses", json.encode(Shelf { courses: [tall], open: 0 }))
+  expect floor_box(tab).height > 9.0 * floor_box(tab).width and is_floor_in_sight(tab)
 }

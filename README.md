@@ -36,7 +36,7 @@ It runs in the browser with no server, and keeps your courses there. It's writte
 11. A finding that hasn't been accepted is always listed, on the page and in print, unless it's behind one that is.
 12. A course is "Ready to walk" only when each of its problems has been shown and accepted.
 13. No paces from one spot to the next touch an obstacle, or go more than half a pace outside the fence.
-14. Zooming never changes the course.
+14. Zooming never changes the course. From the whole view, "Zoom in" keeps the ring's middle in the frame's middle, and no zooming or panning puts the ring wholly out of sight.
 
 The brief gives no distances, so these are this page's own choices, and not any club's regulations.
 
@@ -59,7 +59,7 @@ The brief gives no distances, so these are this page's own choices, and not any 
 | What accepting brings out | Accepting a squeeze or an overlap lists each other thing that squeezes or overlaps that sign, each at its tightest. The fence counts as one thing, and so do a sign's cones. Accepting that a sign is off course lists each thing that takes the team's room on the straight walk to it, or in the shorter turn onto that, unless the same thing is as tight at the sign itself. A half turn goes round by the side that the sign is on, and both ways are measured if it's straight behind. Each obstacle that hides a sign is listed once that sign's faults, and any first such finding, are accepted. None of these has a mending button. |
 | What accepting leaves alone | An off-course leg still isn't shaded. A mending button may change an accepted finding, which is then listed again. |
 | Pacing | The list goes from a corner, along the north or south fence, and then straight to Start. It uses the nearest corner, in a straight line, from which that way touches no obstacle, and in a tie, west comes first and then north. If none is clear, Start is found with the tape. From each spot, the paces go forward and then sideways, after going along any cones that the handler turns off from. If that would break rule 13, the sideways paces come before the forward ones. If that would too, the spot is found with the tape, and the next row is paced from the true spot. Rule 13 goes by where the paces so far have really led. The checks leave no margin for setting a course out by paces, so a tight place needs the tape. |
-| The maps | Obstacles are hatched, to scale and named, under the signs and numbers. To keep clear of a red paw, a name may stand up to 3 ft off its obstacle. A leg's arrow is halfway along it, unless another arrow or a number would be too near. In a ring that's over 50 × 40 ft, the numbers, names and rulers are drawn larger, so that they stay readable. Zooming in shrinks the numbers and names again. |
+| The maps | Obstacles are hatched, to scale and named, under the signs and numbers. To keep clear of a red paw, a name may stand up to 3 ft off its obstacle. A leg's arrow is halfway along it, unless another arrow or a number would be too near. In a ring that's over 50 × 40 ft, the numbers, names and rulers are drawn larger, so that they stay readable. Zooming in shrinks the numbers and names again. A long, thin ring in a long, thin frame is drawn a little smaller than would fit, so that its margin can never fill the frame. |
 | Limits | A ring's sides are 15 to 150 ft, and a course has up to 50 signs. A smaller ring asks, and then brings its signs in to the fence, as one step for Undo. |
 
 Every tab shows the same course. Undo starts afresh when another course is opened, or another tab makes a change. So does the form for its name and size, which drops any question that it was asking. An obstacle's form closes.

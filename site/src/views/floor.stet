@@ -9,9 +9,17 @@ const usual_margin = 46.0
 // From this scale up, a ruler's numbers would run together at the usual step.
 const crowding_scale = 2.0
 
-pub fn view_box(ring: Ring) -> Text {
+// The size of the whole map, which has a margin all round the ring.
+pub data Extent { width: Int, length: Int, margin: Int }
+
+pub fn extent(ring: Ring) -> Extent {
   margin = (usual_margin * labels.scale_for(ring)).to_int_clamped()
-  "{-margin} {-margin} {ring.width + 2 * margin} {ring.length + 2 * margin}"
+  Extent { width: ring.width + 2 * margin, length: ring.length + 2 * margin, margin }
+}
+
+pub fn view_box(ring: Ring) -> Text {
+  Extent { width, length, margin } = extent(ring)
+  "{-margin} {-margin} {width} {length}"
 }
 
 data GridLine { key number: Int, at: F64, is_numbered: Bool }

@@ -16,6 +16,11 @@ import ./marks { Marks }
 import ./team { Team }
 
 const halo_radius = 32
+const most_zoom = 4.0
+
+// At the most zoom, the map's margin takes no more of the frame than this. So there's still floor in
+// sight when the map is panned to its edge.
+const most_margin_share = 0.8
 
 pub view Plan() {
   // The id of the sign whose number is under the pointer.
@@ -25,10 +30,17 @@ pub view Plan() {
   // Zooming in shrinks a large ring's numbers again, which uncovers the signs beside them.
   live scale = max(1.0, labels.scale_for(editor.course.ring) / @zoom.scale)
 
-  <Zoomable label="The ring" zoom={edit @zoom} fills={true} most={4.0} class="ring-frame">
+  // The frame centers and pans the map by its box, so that has to be just as wide as what's drawn.
+  // These limit its width, in percent of the frame's height and of its shorter side.
+  map = floor.extent(editor.course.ring)
+  to_fit = 100.0 * F64(map.width) / F64(map.length)
+  to_keep_floor = 100.0 * F64(map.width) / F64(map.margin) * most_margin_share / most_zoom
+
+  <Zoomable label="The ring" zoom={edit @zoom} fills={true} most={most_zoom} class="ring-frame">
     <svg
       class="plan"
       viewBox={floor.view_box(editor.course.ring)}
+      style.width="min(100cqw, {to_fit}cqh, {to_keep_floor}cqmin)"
       on.pointerdown={editor.deselect()}
       on.touchmove={if hand.drag.is_pressed { event.prevent_default() }}
     >

@@ -147,7 +147,11 @@ test "one finger drags a sign on a map that's zoomed in, and doesn't pan it" {
 
 // Opens an empty course. Its sides are in feet, and the window's are in pixels.
 fn open_ring(sides: (Int, Int), window: (Int, Int)) -> BrowserTab {
-  tab = open_with(Course("Empty", Ring { width: 12 * sides.0, length: 12 * sides.1 }))
+  var course = Course("Empty", Ring { width: 12 * sides.0, length: 12 * sides.1 })
+
+  // No pan begins in the south-west corner.
+  course.move(1, course.signs[0].at)
+  tab = open_with(course)
   tab.resize(window.0, window.1)
   tab.set_reduced_motion(true)
   tab
@@ -177,6 +181,23 @@ fn is_floor_in_sight(tab: BrowserTab) -> Bool {
     and down >= min(box.height / 10.0, floor.height - 1.0)
 }
 
+type Corner = north_west | south_east
+
+// Drags the map by most of the frame, often enough to get from one corner to the other.
+fn pan_to(tab: BrowserTab, corner: Corner) {
+  box = tab.bounding_box(frame)
+  near = (4.0, 4.0)
+  far = (box.width - 4.0, box.height - 4.0)
+  from = if corner == :north_west { near } else { far }
+  to = if corner == :north_west { far } else { near }
+  for _ in 0..4 {
+    tab.point_at(frame, from.0, from.1)
+    tab.pointer_down()
+    tab.point_at(frame, to.0, to.1)
+    tab.pointer_up()
+  }
+}
+
 test "any ring, in any window, zooms about its middle, and can't be panned out of sight" {
   set_time_limit(120s)
   sides = each((15, 15), (30, 50), (20, 100), (15, 150), (150, 15), (150, 150))
@@ -190,8 +211,8 @@ test "any ring, in any window, zooms about its middle, and can't be panned out o
       expect is_centered(tab)
     }
 
-    for by in [9000.0, -9000.0] {
-      tab.scroll_by(frame, by, by)
+    for corner in Corner.all {
+      pan_to(tab, corner)
       expect not is_centered(tab) and is_floor_in_sight(tab)
     }
 
@@ -202,7 +223,7 @@ test "any ring, in any window, zooms about its middle, and can't be panned out o
 test "a ring stays in sight if it's panned to a corner, and then the window or the ring changes" {
   tab = open_ring((50, 40), (1280, 800))
   for _ in 0..2 { tab.click("Zoom in") }
-  tab.scroll_by(frame, 9000.0, 9000.0)
+  pan_to(tab, :south_east)
   tab.resize(2400, 500)
   expect is_floor_in_sight(tab)
 

@@ -79,6 +79,17 @@ pub spec fn is_set_aside(course: Course, stops: [Stop], place: Size, problem: Pr
     and may_be_accepted(course, stops[place], problem)
 }
 
+// A proof can use what `faults_behind` claims only where that's known to return.
+pub spec fn is_looked_behind(course: Course, layout: Layout, place: Size, found: Verdict) -> Bool {
+  opaque
+
+  every cover in found.problems {
+    if is_set_aside(course, layout.stops, place, cover) {
+      unseen.faults_behind(course, layout, place, cover) returns _
+    }
+  }
+}
+
 pub spec fn is_brought_out(
   course: Course,
   layout: Layout,
@@ -94,6 +105,17 @@ pub spec fn is_brought_out(
   }
 }
 
+pub spec fn shows_hiding(course: Course, layout: Layout, place: Size, found: Verdict) -> Bool {
+  opaque
+
+  every other: Problem {
+    if (found.problems.has(other) or is_brought_out(course, layout, place, found, other))
+        and unseen.covers_hiding(other) {
+      is_set_aside(course, layout.stops, place, other)
+    }
+  }
+}
+
 // A sign's findings are those that the checks find, the faults behind any that's set aside, and
 // once nothing that's listed covers them, the ways in which it's hidden.
 pub spec fn is_in_sight(
@@ -105,16 +127,10 @@ pub spec fn is_in_sight(
 ) -> Bool {
   opaque
 
-  is_hiding_in_sight = every other: Problem {
-    if (found.problems.has(other) or is_brought_out(course, layout, place, found, other))
-        and unseen.covers_hiding(other) {
-      is_set_aside(course, layout.stops, place, other)
-    }
-  }
-
   found.problems.has(problem)
     or is_brought_out(course, layout, place, found, problem)
-    or (is_hiding_in_sight and unseen.hidings(course, place, found).has(problem))
+    or (shows_hiding(course, layout, place, found)
+      and unseen.hidings(course, place, found).has(problem))
 }
 
 // Each of a sign's findings is in just one of the two, and is listed unless it's been accepted and
@@ -129,12 +145,19 @@ pub spec fn is_shared_out(
 ) -> Bool {
   opaque
 
-  listed.stop == found.stop and accepted.stop == found.stop and every problem: Problem {
+  is_each_in_one = every problem: Problem {
     is_seen = is_in_sight(course, layout, place, found, problem)
     is_aside = is_seen and is_set_aside(course, layout.stops, place, problem)
     accepted.problems.has(problem) == is_aside
       and listed.problems.has(problem) == (is_seen and not is_aside)
   }
+
+  listed.stop == found.stop
+    and accepted.stop == found.stop
+    and is_each_in_one
+    and is_looked_behind(course, layout, place, found)
+    and (not shows_hiding(course, layout, place, found)
+      or unseen.hidings(course, place, found) returns _)
 }
 
 pub fn review(course: Course) -> Review {
@@ -161,7 +184,9 @@ fn share_out(course: Course, layout: Layout, place: Size, found: Verdict) -> (Ve
 
   var problems = found.problems + brought_out(course, layout, place, found)
   var aside = problems.filter(it => is_accepted(course, layout.stops, place, it))
-  if problems.all(it => aside.has(it) or not unseen.covers_hiding(it)) {
+  is_hiding_in_sight = problems.all(it => aside.has(it) or not unseen.covers_hiding(it))
+  prove is_hiding_in_sight == shows_hiding(course, layout, place, found)
+  if is_hiding_in_sight {
     hidings = unseen.hidings(course, place, found)
     problems += hidings
     aside += hidings.filter(it => is_accepted(course, layout.stops, place, it))
@@ -178,6 +203,8 @@ pub fn brought_out(course: Course, layout: Layout, place: Size, found: Verdict) 
   claim every problem: Problem {
     result.has(problem) == is_brought_out(course, layout, place, found, problem)
   }
+
+  claim is_looked_behind(course, layout, place, found)
 
   found.problems
     .filter(cover => is_accepted(course, layout.stops, place, cover))

@@ -18,6 +18,11 @@ pub proof fn sign_that_faces_away_is_listed(course: Course, place: Size) {
     stop = seen.listed[place].stop
     seen.listed[place].problems.has(:faces_away) == (stop.sign.facing.angle_to(stop.arrival) <= 2)
   }
+
+  if review(course) returns seen {
+    (found, listed, accepted) = (check(course)[place], seen.listed[place], seen.accepted[place])
+    facing_away_stays_as_found(course, Layout.of(course), place, found, listed, accepted)
+  }
 }
 
 pub proof fn sign_with_no_listed_fault_is_off_the_fence(course: Course, place: Size) {
@@ -75,6 +80,22 @@ pub proof fn no_two_findings_share_a_gist(course: Course, a: (Size, Problem), b:
       and first == second {
     a.0 == b.0 and (a.1 == b.1 or (a.1 is :dog_squeezed(_) and b.1 is :dog_squeezed(_)))
   }
+}
+
+proof fn facing_away_stays_as_found(
+  course: Course,
+  layout: Layout,
+  place: Size,
+  found: Verdict,
+  listed: Verdict,
+  accepted: Verdict,
+) {
+  require is_shared_out(course, layout, place, found, listed, accepted)
+  claim listed.stop == found.stop
+    and listed.problems.has(:faces_away) == found.problems.has(:faces_away)
+
+  prove not acceptance.is_set_aside(course, layout.stops, place, :faces_away)
+  prove not acceptance.is_brought_out(course, layout, place, found, :faces_away)
 }
 
 spec fn are_faults_acceptable(course: Course, verdict: Verdict) -> Bool {

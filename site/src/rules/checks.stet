@@ -117,7 +117,7 @@ pub spec fn covers(props: [Prop], place: Size, other: Prop) -> Bool {
     and any own in props { own.owner == place and is_gap_under(18, own.at, other.at) }
 }
 
-spec fn is_overlap_flagged(props: [Prop], place: Size, problems: [Problem]) -> Bool {
+pub spec fn is_overlap_flagged(props: [Prop], place: Size, problems: [Problem]) -> Bool {
   opaque
 
   is_flagged = any problem in problems { problem is :on_top_of(_) }
@@ -153,7 +153,8 @@ pub spec fn is_standing_flagged(obstacles: [Obstacle], stop: Stop, problems: [Pr
 pub spec fn blocks_the_view(obstacle: Obstacle, stop: Stop) -> Bool {
   opaque
 
-  obstacle.area().is_crossed(stop.from, stop.stand())
+  obstacle.area().is_crossed(stop.from, stop.stand()) returns _
+    and obstacle.area().is_crossed(stop.from, stop.stand())
 }
 
 spec fn is_hiding_flagged(

@@ -70,6 +70,7 @@ pub fn detour(last: Stop, stop: Stop) -> List<Stretch> {
 
   if stop.is_on_course { return [] }
   turn = Heading.all.filter(heading => is_in_shorter_turn(heading, last, stop))
+  prove every heading: Heading { turn.has(heading) == is_turned_to(heading, last, stop) }
   turn.map(heading => standing(stop.from, heading))
     + [Stretch { from: stop.from, to: stop.sign.at, heading: stop.arrival }]
 }
@@ -234,8 +235,11 @@ pub fn detour_pinches(
 pub fn tightest_of_each(pinches: [Pinch]) -> List<Pinch> {
   claim every culprit: Culprit { blames(result, culprit) == blames(pinches, culprit) }
 
+  sorted = pinches.sorted_by(it => it.room)
   var kept = List<Pinch>()
-  for pinch in pinches.sorted_by(it => it.room) {
+  for i, pinch in sorted {
+    invariant every culprit: Culprit { blames(kept, culprit) == blames(sorted[..i], culprit) }
+
     if not kept.any(it => it.culprit == pinch.culprit) { kept.push(pinch) }
   }
 

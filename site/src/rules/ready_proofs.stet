@@ -1,38 +1,52 @@
 // Proves that a sign with nothing listed has no problem that wasn't accepted by name. These go by
 // what's on the floor, and not by what the checks report.
-import ./acceptance { review }
-import ./checks { Problem, blocks_the_view, covers }
+import ./acceptance {
+  is_brought_out, is_in_sight, is_set_aside, is_shared_out, review, shows_hiding,
+}
+import ./checks {
+  Problem, Verdict, blocks_the_view, check, covers, is_dog_looked_after, is_overlap_flagged,
+}
 import ./course { Course }
 import ./dog_room { Culprit, Prop }
-import ./dog_room_rule { is_in_the_detour, is_in_the_way }
 import ./route { follow }
+import ./unseen { Layout, faults_behind, has_squeeze_by, takes_room_at, takes_room_on_detour }
 
-spec fn takes_room(course: Course, place: Size, culprit: Culprit) -> Bool {
-  (ring, obstacles, stops) = (course.ring, course.obstacles, follow(course))
-  floor = dog_room.props(stops)
-  is_in_the_way(culprit, ring, obstacles, floor, place, stops[place])
-    or (place > 0
-      and is_in_the_detour(culprit, ring, obstacles, floor, stops[place - 1], stops[place]))
-}
-
-spec fn has_squeeze_by(problems: [Problem], culprit: Culprit) -> Bool {
-  any problem in problems { problem is :dog_squeezed(pinch) and pinch.culprit == culprit }
+spec fn takes_room(course: Course, layout: Layout, place: Size, culprit: Culprit) -> Bool {
+  takes_room_at(course, layout, place, culprit)
+    or takes_room_on_detour(course, layout, place, culprit)
 }
 
 pub proof fn whatever_takes_room_was_accepted(course: Course, place: Size, culprit: Culprit) {
-  require place < course.signs.size and takes_room(course, place, culprit)
+  spec layout = Layout.of(course)
+
+  require place < course.signs.size and takes_room(course, layout, place, culprit)
+
   claim if review(course) returns seen and not seen.listed[place].has_fault() {
     has_squeeze_by(seen.accepted[place].problems, culprit) and culprit is not :obstacle(_)
+  }
+
+  if review(course) returns seen and not seen.listed[place].has_fault() {
+    (found, listed, accepted) = (check(course)[place], seen.listed[place], seen.accepted[place])
+    unlisted_faults_are_accepted(course, layout, place, found, listed, accepted)
+    squeeze_is_accepted(course, layout, place, found, accepted.problems, culprit)
   }
 }
 
 pub proof fn whatever_overlaps_was_accepted(course: Course, place: Size, other: Prop) {
-  spec floor = dog_room.props(follow(course))
+  spec layout = Layout.of(course)
 
-  require place < course.signs.size and floor.has(other) and covers(floor, place, other)
+  require place < course.signs.size
+    and layout.props.has(other)
+    and covers(layout.props, place, other)
 
   claim if review(course) returns seen and not seen.listed[place].has_fault() {
     seen.accepted[place].problems.has(:on_top_of(other.culprit))
+  }
+
+  if review(course) returns seen and not seen.listed[place].has_fault() {
+    (found, listed, accepted) = (check(course)[place], seen.listed[place], seen.accepted[place])
+    unlisted_faults_are_accepted(course, layout, place, found, listed, accepted)
+    overlap_is_accepted(course, layout, place, found, accepted.problems, other)
   }
 }
 
@@ -42,4 +56,128 @@ pub proof fn whatever_hides_was_accepted(course: Course, place: Size, index: Siz
   claim if review(course) returns seen and seen.listed[place].problems.is_empty() {
     seen.accepted[place].problems.has(:hidden_by(index))
   }
+
+  if review(course) returns seen and seen.listed[place].problems.is_empty() {
+    (found, listed, accepted) = (check(course)[place], seen.listed[place], seen.accepted[place])
+    hiding_is_accepted(course, Layout.of(course), place, found, listed, accepted, index)
+  }
+}
+
+// Each fault that the checks find is among these, and so is all that's behind it.
+spec fn has_every_fault(
+  course: Course,
+  layout: Layout,
+  place: Size,
+  found: Verdict,
+  accepted: [Problem],
+) -> Bool {
+  opaque
+
+  are_all_there = every cover in found.problems {
+    if cover.is_fault() {
+      accepted.has(cover)
+        and faults_behind(course, layout, place, cover) returns _
+        and every problem in faults_behind(course, layout, place, cover) { accepted.has(problem) }
+    }
+  }
+
+  are_all_there and every problem in accepted { is_set_aside(course, layout.stops, place, problem) }
+}
+
+proof fn unlisted_faults_are_accepted(
+  course: Course,
+  layout: Layout,
+  place: Size,
+  found: Verdict,
+  listed: Verdict,
+  accepted: Verdict,
+) {
+  require is_shared_out(course, layout, place, found, listed, accepted) and not listed.has_fault()
+  claim has_every_fault(course, layout, place, found, accepted.problems)
+
+  prove every cover in found.problems { is_in_sight(course, layout, place, found, cover) }
+  prove every cover in found.problems {
+    if cover.is_fault() {
+      accepted.problems.has(cover) and is_set_aside(course, layout.stops, place, cover)
+    }
+  }
+
+  prove every cover in found.problems {
+    if cover.is_fault() {
+      every problem in faults_behind(course, layout, place, cover) {
+        is_brought_out(course, layout, place, found, problem)
+          and is_in_sight(course, layout, place, found, problem)
+          and problem.is_fault()
+      }
+    }
+  }
+}
+
+proof fn squeeze_is_accepted(
+  course: Course,
+  layout: Layout,
+  place: Size,
+  found: Verdict,
+  accepted: [Problem],
+  culprit: Culprit,
+) {
+  require layout.stops.get(place) == found.stop
+    and has_every_fault(course, layout, place, found, accepted)
+  require is_dog_looked_after(
+    course.ring, course.obstacles, layout.props, place, found.stop, found.problems,
+  )
+  require found.problems.has(:off_course) == not found.stop.is_on_course
+  require takes_room(course, layout, place, culprit)
+  claim has_squeeze_by(accepted, culprit) and culprit is not :obstacle(_)
+
+  if takes_room_at(course, layout, place, culprit) {
+    prove any cover in found.problems { cover is :dog_squeezed(_) }
+    prove has_squeeze_by(accepted, culprit)
+  } else {
+    prove found.problems.has(:off_course)
+    prove has_squeeze_by(faults_behind(course, layout, place, :off_course), culprit)
+    prove has_squeeze_by(accepted, culprit)
+  }
+}
+
+proof fn overlap_is_accepted(
+  course: Course,
+  layout: Layout,
+  place: Size,
+  found: Verdict,
+  accepted: [Problem],
+  other: Prop,
+) {
+  require has_every_fault(course, layout, place, found, accepted)
+  require is_overlap_flagged(layout.props, place, found.problems)
+  require layout.props.has(other) and covers(layout.props, place, other)
+  claim accepted.has(:on_top_of(other.culprit))
+
+  prove any cover in found.problems { cover is :on_top_of(_) }
+}
+
+proof fn hiding_is_accepted(
+  course: Course,
+  layout: Layout,
+  place: Size,
+  found: Verdict,
+  listed: Verdict,
+  accepted: Verdict,
+  index: Size,
+) {
+  require is_shared_out(course, layout, place, found, listed, accepted)
+    and listed.problems.is_empty()
+  require place > 0
+    and index < course.obstacles.size
+    and blocks_the_view(course.obstacles[index], found.stop)
+  claim accepted.problems.has(:hidden_by(index))
+
+  prove every problem: Problem {
+    if is_in_sight(course, layout, place, found, problem) {
+      is_set_aside(course, layout.stops, place, problem)
+    }
+  }
+
+  prove shows_hiding(course, layout, place, found)
+  prove is_in_sight(course, layout, place, found, :hidden_by(index))
 }

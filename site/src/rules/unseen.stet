@@ -1,9 +1,10 @@
 // The problems that a finding keeps out of sight. The checks report one squeeze, one overlap and
 // one screen for a sign, and don't measure an off-course walk, since mending the finding would
 // change the rest. Accepting it leaves them there.
-import ./checks { Problem, Verdict }
+import ./checks { Problem, Verdict, blocks_the_view, covers }
 import ./course { Course }
-import ./dog_room { Pinch, Prop }
+import ./dog_room { Culprit, Pinch, Prop, blames }
+import ./dog_room_rule { is_in_the_detour, is_in_the_way }
 import ./route { Stop }
 
 // A course's route, and the signs and cones along it.
@@ -14,8 +15,53 @@ pub fn Layout.of(course: Course) -> Layout {
   Layout { props: dog_room.props(stops), stops }
 }
 
+pub spec fn has_squeeze_by(problems: [Problem], culprit: Culprit) -> Bool {
+  any problem in problems { problem is :dog_squeezed(pinch) and pinch.culprit == culprit }
+}
+
+pub spec fn takes_room_at(course: Course, layout: Layout, place: Size, culprit: Culprit) -> Bool {
+  is_in_the_way(culprit, course.ring, course.obstacles, layout.props, place, layout.stops[place])
+}
+
+pub spec fn takes_room_on_detour(
+  course: Course,
+  layout: Layout,
+  place: Size,
+  culprit: Culprit,
+) -> Bool {
+  Layout { stops, props } = layout
+  place > 0
+    and is_in_the_detour(
+      culprit,
+      course.ring,
+      course.obstacles,
+      props,
+      stops[place - 1],
+      stops[place],
+    )
+}
+
 // The faults that are behind one of a sign's findings.
 pub fn faults_behind(course: Course, layout: Layout, place: Size, cover: Problem) -> List<Problem> {
+  claim every problem in result { problem is :dog_squeezed(_) | :on_top_of(_) }
+  claim every culprit: Culprit {
+    if cover == :off_course and takes_room_on_detour(course, layout, place, culprit) {
+      has_squeeze_by(result, culprit) or takes_room_at(course, layout, place, culprit)
+    }
+  }
+
+  claim every culprit: Culprit {
+    if cover is :dog_squeezed(tightest) and takes_room_at(course, layout, place, culprit) {
+      has_squeeze_by(result, culprit) or culprit == tightest.culprit
+    }
+  }
+
+  claim every other in layout.props {
+    if cover is :on_top_of(first) and covers(layout.props, place, other) {
+      result.has(:on_top_of(other.culprit)) or other.culprit == first
+    }
+  }
+
   match cover {
     :off_course => on_detour(course, layout, place).map(pinch => Problem.dog_squeezed(pinch))
     :dog_squeezed(tightest) => at_sign(course, layout, place)
@@ -30,6 +76,10 @@ pub fn faults_behind(course: Course, layout: Layout, place: Size, cover: Problem
 
 // The tightest place for each thing that's in the way, on the stretches that the checks measure.
 pub fn at_sign(course: Course, layout: Layout, place: Size) -> List<Pinch> {
+  claim every culprit: Culprit {
+    blames(result, culprit) == takes_room_at(course, layout, place, culprit)
+  }
+
   Layout { stops, props } = layout
   dog_room.tightest_of_each(
     dog_room.all_pinches(course.ring, course.obstacles, props, place, stops[place])
@@ -39,6 +89,13 @@ pub fn at_sign(course: Course, layout: Layout, place: Size) -> List<Pinch> {
 // The same on the way to an off-course sign. A thing that leaves no more room at the sign itself
 // has its finding there.
 pub fn on_detour(course: Course, layout: Layout, place: Size) -> List<Pinch> {
+  claim every pinch in result { takes_room_on_detour(course, layout, place, pinch.culprit) }
+  claim every culprit: Culprit {
+    if takes_room_on_detour(course, layout, place, culprit) {
+      blames(result, culprit) or takes_room_at(course, layout, place, culprit)
+    }
+  }
+
   Layout { stops, props } = layout
   pinches =
     dog_room.detour_pinches(course.ring, course.obstacles, props, stops[place - 1], stops[place])
@@ -55,6 +112,13 @@ pub fn covers_hiding(problem: Problem) -> Bool { problem.is_fault() or problem i
 
 // Each way in which a sign is hidden, apart from one that the checks have `found`.
 pub fn hidings(course: Course, place: Size, found: Verdict) -> List<Problem> {
+  claim every problem: Problem {
+    is_so = problem is :hidden_by(index)
+      and course.obstacles.get(index) is some(it)
+      and blocks_the_view(it, found.stop)
+    result.has(problem) == (place > 0 and is_so and not found.problems.has(problem))
+  }
+
   if place == 0 { return [] }
   checks.screens(course.obstacles, found.stop)
     .map(index => Problem.hidden_by(index))

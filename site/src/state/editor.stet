@@ -41,7 +41,9 @@ pub live accepted = @review.accepted
 pub live accepted_count = @accepted.sum(verdict => verdict.problems.size)
 
 // A finding that accepting has brought out has no buttons.
-pub fn is_mendable(place: Size, problem: Problem) -> Bool { @review.found[place].problems.has(problem) }
+pub fn is_mendable(place: Size, problem: Problem) -> Bool {
+  @review.found[place].problems.has(problem)
+}
 
 pub fn mirror() { library.change(it => it = it.mirrored()) }
 

@@ -18,8 +18,8 @@ import ./team { Team }
 const halo_radius = 32
 const most_zoom = 4.0
 
-// At the most zoom, the map's margin takes no more of the frame than this. So there's still floor in
-// sight when the map is panned to its edge.
+// At the most zoom, the map's margin takes no more of the frame than this. So there's still floor
+// in sight when the map is panned to its edge.
 const most_margin_share = 0.8
 
 pub view Plan() {

@@ -93,9 +93,6 @@ proof fn facing_away_stays_as_found(
   require is_shared_out(course, layout, place, found, listed, accepted)
   claim listed.stop == found.stop
     and listed.problems.has(:faces_away) == found.problems.has(:faces_away)
-
-  prove not acceptance.is_set_aside(course, layout.stops, place, :faces_away)
-  prove not acceptance.is_brought_out(course, layout, place, found, :faces_away)
 }
 
 spec fn are_faults_acceptable(course: Course, verdict: Verdict) -> Bool {

@@ -95,13 +95,6 @@ proof fn unlisted_faults_are_accepted(
   require is_shared_out(course, layout, place, found, listed, accepted) and not listed.has_fault()
   claim has_every_fault(course, layout, place, found, accepted.problems)
 
-  prove every cover in found.problems { is_in_sight(course, layout, place, found, cover) }
-  prove every cover in found.problems {
-    if cover.is_fault() {
-      accepted.problems.has(cover) and is_set_aside(course, layout.stops, place, cover)
-    }
-  }
-
   prove every cover in found.problems {
     if cover.is_fault() {
       every problem in faults_behind(course, layout, place, cover) {
@@ -131,7 +124,6 @@ proof fn squeeze_is_accepted(
   claim has_squeeze_by(accepted, culprit) and culprit is not :obstacle(_)
 
   if takes_room_at(course, layout, place, culprit) {
-    prove any cover in found.problems { cover is :dog_squeezed(_) }
     prove has_squeeze_by(accepted, culprit)
   } else {
     prove found.problems.has(:off_course)
@@ -171,13 +163,4 @@ proof fn hiding_is_accepted(
     and index < course.obstacles.size
     and blocks_the_view(course.obstacles[index], found.stop)
   claim accepted.problems.has(:hidden_by(index))
-
-  prove every problem: Problem {
-    if is_in_sight(course, layout, place, found, problem) {
-      is_set_aside(course, layout.stops, place, problem)
-    }
-  }
-
-  prove shows_hiding(course, layout, place, found)
-  prove is_in_sight(course, layout, place, found, :hidden_by(index))
 }

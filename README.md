@@ -79,12 +79,12 @@ These hold for every course, unless the code crashes or hangs. Working out the h
 - Mirroring flips every sign and reverses every turn, apart from Weave Twice, which has no side. Doing it twice gives the same signs back. The same signs are flagged in the mirror as off course, and as facing away.
 - Editing, adding or deleting a course loses no other from the list, and none is deleted without a yes in a dialog. Writing the list to the browser is only tested.
 
-**The checks.** These are about what the checks find, before any accepted finding is set aside.
+**The checks.** These are about what the checks find, before any finding is set aside or brought out by accepting.
 
 - The handler reaches each sign on the heading that the last one left them on. A sign is flagged as off course exactly when that heading doesn't lead to it, and then they arrive on the heading that points at it, to within 23°. How far each exercise turns, and where one with cones ends, are only tested.
 - A sign is flagged as facing away exactly when it's 90° or more from facing that handler, and gets the milder flag exactly at 45°. If the walk to a sign begins behind its printed side, or level with it, the sign is flagged, even when the course doesn't lead there.
 - A sign is flagged for a squeeze exactly when the fence, a sign, a cone or any point of an obstacle, to the inch, is in the dog's way on a measured stretch. The finding names one of the things that are in the way. The room that it gives, and that this is the tightest place, are only tested.
-- The measured stretches take in the walk to a sign that's on course, each heading that a sign's turn goes through, and both ends of the way among the cones. That they cover the rest of that way is only tested. They leave out the walk to a sign that's off course, and the turn onto that walk.
+- The measured stretches take in the walk to a sign that's on course, each heading that a sign's turn goes through, and both ends of the way among the cones. That they cover the rest of that way is only tested. They leave out the walk to a sign that's off course, and the turn onto that walk, which come under Accepting.
 - A numbered sign has a fault if its spot, or any corner of the line that's drawn through its exercise, is within 1 ft of a fence. It gets the handler's finding exactly then, unless the dog's names the fence. That line's shape among the cones is only tested.
 - A sign or a cone is flagged exactly when it's inside an obstacle, and that one is named. So a sign with no fault has no point of any obstacle in the team's room on a measured stretch, and neither it nor its cones stand inside one.
 - A sign after Start that has no fault is flagged as hidden if its line of sight goes through an obstacle. Start never is, and nor is a sign that has a fault. That a line which misses or only grazes isn't flagged is only tested.
@@ -95,34 +95,34 @@ These hold for every course, unless the code crashes or hangs. Working out the h
 **Accepting**
 
 - Accepting a finding, or flagging it again, alters no sign, no obstacle and no other acceptance, and the checks find just what they did before.
-- Every finding is either listed or set aside. It's set aside exactly when it has been accepted and "What can't be accepted" allows that. That the page and the sheets show just the listed ones is only tested.
-- One acceptance never sets aside two findings. For the dog's room, that relies on a sign having just one such finding, which is only tested. But a finding names only one thing that squeezes, overlaps or hides a sign, so once it's accepted, a second such thing can go unreported.
-- Whatever is accepted, a sign that faces away is listed. A numbered sign with no listed fault keeps the handler 1 ft from every fence. If a sign has no listed fault, neither it nor its cones stand inside an obstacle, and no obstacle takes the team's room in its exercise or on the straight walk to it, even if that's off course.
-- That's only part of rule 7. Nothing checks the turn onto an accepted off-course walk, so a course can be "Ready to walk" with an obstacle in the dog's way there.
-- The step that ends old acceptances keeps just those whose finding is still there, and alters nothing else. That every edit takes this step, and ends no acceptance otherwise, is only tested. So is the rule for when two findings say the same thing.
+- Every finding that the checks find, or that accepting has brought out, is either listed or set aside. It's set aside exactly when it has been accepted and "What can't be accepted" allows that. That the page and the sheets show just the listed ones is only tested. So is that accepting never removes one that was brought out earlier.
+- One acceptance never sets aside two findings. For the dog's room, that relies on no two of a sign's squeezes saying the same, which is only tested.
+- Whatever is accepted, a sign that faces away is listed. A numbered sign with no listed fault keeps the handler 1 ft from every fence. If a sign has no listed fault, neither it nor its cones stand inside an obstacle, and no obstacle takes the team's room in its exercise, on the straight walk to it, or in the shorter turn onto an off-course walk.
+- If a sign has no listed fault, each other thing that takes the team's room in those places is named in an accepted finding, and so is each earlier sign or cone that it's on top of. If a sign after Start has nothing listed, so is each obstacle that hides it. The room that those findings give, and that nothing is brought out needlessly, are only tested.
+- The step that ends old acceptances keeps just those whose finding is still there, in sight or not, and alters nothing else. That every edit takes this step, and ends no acceptance otherwise, is only tested. So is the rule for when two findings say the same thing.
 - A new course has none, and a course that's added to the list keeps its own.
 
 **Mending and pacing**
 
-- Every mending button that's offered clears its finding, and alters just one sign. "Move aside" puts nothing new in the dog's way at that sign, and no sign off course. The rest of rule 4, that no button raises the number of faults, is only tested.
+- Every mending button that's offered clears its finding, and alters just one sign. "Move aside" puts nothing new in the dog's way at that sign, and no sign off course. The rest of rule 4, that no button raises the number of faults, is only tested, and so is all of it for the findings that accepting brings out.
 - "Turn it to the handler" always works, and is always offered for a sign that faces away or is at an angle. The other buttons are checked on every call: each is tried on a copy, and offered only if it worked there and a recount found no more faults. That they're offered where they'd help is only tested.
-- The setup list's corner is the nearest whose way to Start touches no obstacle, with ties as the table says, and there's none only if all four are blocked. That's the way on the map, before it's rounded to paces. The row's words are only tested. Nothing checks that the paces from one sign to the next stay inside the fence, or clear of obstacles.
+- The setup list's corner is the nearest whose way to Start touches no obstacle, with ties as the table says, and there's none only if all four are blocked. That's the way on the map, before it's rounded to paces. The row's words are only tested, and so are the paces from one spot to the next.
 - Rounding a length to half paces is never out by more than a quarter of a pace.
 
 ## What's only tested
 
-- No mending button raises the number of faults. To keep a drag smooth, the recount goes over only the signs that a button could affect, and it's compared with a check of the whole course, on random courses of up to 50 signs and 12 obstacles. "Turn it to the handler" needs no recount, and is tested in the same way. A script times drags on 50 signs with 100 buttons, among 12 obstacles of four shapes, and with 90 findings accepted.
+- No mending button raises the number of faults. To keep a drag smooth, the recount goes over only the signs that a button could affect, and it's compared with a check of the whole course, on random courses of up to 50 signs and 12 obstacles, and on shorter ones with some findings accepted. "Turn it to the handler" needs no recount, and is tested in the same way. A script times drags on 50 signs with 100 buttons, among 12 obstacles of four shapes, and with over 100 findings accepted.
 - Every exercise leaves the dog room beside its own sign and cones, on a straight walk in and out. That's tried for each exercise on each heading.
-- The stretches that are measured cover the dog's way along the curves that the map draws, round a turn, and on a walk that drifts. The last two are compared with a model that uses angles.
+- The stretches that are measured cover the dog's way along the curves that the map draws, round a turn, on a walk that drifts, and in turning and walking to an off-course sign. The last three are compared with a model that uses angles.
 - The room that's shown beside an obstacle is the least that a cone on any of its points would leave. It's compared with standing a cone on every inch.
-- Pacing the setup list just as it's worded puts every spot within half a pace of the map's, and every cone within three quarters, however long the course. A length in feet or meters is shown to the inch.
+- Pacing the setup list just as it's worded puts every spot within half a pace of the map's, and every cone within three quarters, however long the course. It also keeps rule 13, on random courses among obstacles, and a row goes sideways first, or to the tape, only where it has to. A length in feet or meters is shown to the inch.
 - Where a new sign goes, the findings' words, which of them count as faults, the rest of the setup list, reading an obstacle's form, and saving, which includes opening a course from before there were obstacles or acceptances.
-- All that the page draws or does with a pointer or a key, including that a button runs the remedy that was offered. The page tests read back the numbers, the findings, the map and the printed sheets, and see that no number is painted over on crowded courses of 15 signs, and that a press on each takes its sign. They also see that nothing is marked or printed for an accepted finding, that arrows and obstacles' names stand clear on a few courses, paws included, and that a 150 ft ring's numbers are about as large as a 50 ft ring's rulers. The print styles are tested in Chromium. A script prints "Saturday novices" on Letter and A4, with and without obstacles, and reads the map and its key from the first page and the setup list from the second.
+- All that the page draws or does with a pointer or a key, including that a button runs the remedy that was offered. The page tests read back the numbers, the findings, the map and the printed sheets, and see that no number is painted over on crowded courses of 15 signs, and that a press on each takes its sign. They also see that nothing is marked or printed for an accepted finding, that arrows and obstacles' names stand clear on a few courses, paws included, and that a 150 ft ring's numbers are about as large as a 50 ft ring's rulers. They pinch on every pair of kinds of thing on the map, compare a double click with one click on every button under a few findings, and zoom and pan rings of six shapes in windows of four. Touch is Chromium's emulation. The print styles are tested in Chromium. A script prints "Saturday novices" on Letter and A4, with and without obstacles, and reads the map and its key from the first page and the setup list from the second.
 
 A course that's read from a file or from the browser is checked at run time, and refused if it breaks the first rule under Editing.
 
 ## The code
 
-In site/src, rules/ has plain types and functions with their claims, state/ has the vars, and views/ has the markup and its styles. Start with rules/course.stet, rules/route.stet and rules/checks.stet. rules/dog_room_rule.stet says what it means to be in the dog's way, rules/obstacle_room.stet searches an obstacle for its tightest point, and rules/recount.stet counts the faults that a button would leave. rules/gist.stet says when two findings are the same, and rules/acceptance.stet sets the accepted ones aside.
+In site/src, rules/ has plain types and functions with their claims, state/ has the vars, and views/ has the markup and its styles. Start with rules/course.stet, rules/route.stet and rules/checks.stet. rules/dog_room_rule.stet says what it means to be in the dog's way, rules/obstacle_room.stet searches an obstacle for its tightest point, and rules/recount.stet counts the faults that a button would leave. rules/gist.stet says when two findings are the same, rules/acceptance.stet sets the accepted ones aside, and rules/unseen.stet finds what's behind them. rules/footsteps.stet sees whether paces can be walked, and state/pinching.stet turns a drag into a pinch.
 
 The page uses Stet's look, icons, data_table, sortable and its dragging, zoomable, undo, uploads, dialog, menus, tabs, toasts, tooltips and shortcuts. It leaves out extra/panes, since the side panels gain nothing from resizing, and have to stack into one scrolling page on a phone.

@@ -11,7 +11,7 @@ It runs in the browser with no server, and keeps your courses there. It's writte
 
 ## Using it
 
-- **Add a sign** by dragging it into the ring. On the handler's line it's inserted there, and anywhere else it goes last. Or click it, to add it straight after the chosen sign. If that makes it the last, a Finish that the course led to moves on ahead.
+- **Add a sign** by dragging it into the ring. On the straight walk to a sign that's on course it's inserted there, and away from the handler's way it goes last. Or click it, to add it straight after the chosen sign. If that makes it the last, a Finish that the course led to moves on ahead.
 - **Choose a sign** to move, turn, change or remove it. A press on a number, or on its copy beside the card, takes that sign whatever lies under it. Of two that overlap, it takes the one on top. Drag a row of the running order to renumber it.
 - **Add an obstacle,** such as a pillar or a stack of chairs, from the list under the checks. Drag it or its name to move it, or choose it, in the list or on the map, to change or remove it, or to move it by the arrow keys. A press on a sign or a number takes the sign, whatever obstacle lies under it.
 - **Read the checks,** which follow every move. Many come with a button that mends them. A double click on any button under a finding counts as one.
@@ -62,9 +62,17 @@ The brief gives no distances, so these are this page's own choices, and not any 
 | The maps | Obstacles are hatched, to scale and named, under the signs and numbers. To keep clear of a red paw, a name may stand up to 3 ft off its obstacle. A leg's arrow is halfway along it, unless another arrow or a number would be too near. In a ring that's over 50 × 40 ft, the numbers, names and rulers are drawn larger, so that they stay readable. Zooming in shrinks the numbers and names again. A long, thin ring in a long, thin frame is drawn a little smaller than would fit, so that its margin can never fill the frame. |
 | Limits | A ring's sides are 15 to 150 ft, and a course has up to 50 signs. A smaller ring asks, and then brings its signs in to the fence, as one step for Undo. |
 
-Every tab shows the same course. Undo starts afresh when another course is opened, or another tab makes a change. So does the form for its name and size, which drops any question that it was asking. An obstacle's form closes.
+Every tab shows the same course. Undo starts afresh when another course is opened, or another tab changes the courses. So does the form for its name and size, which drops any question that it was asking. An obstacle's form closes.
 
 If the saved courses can't all be read, the page says so and shows the samples. They're kept aside together, as `courses.unread` in the browser's storage, which nothing on the page reaches.
+
+## Known limits
+
+- A new sign that's dropped on the drawn line of an off-course walk, or among a Weave Once's cones, goes last.
+- If another tab changes the units while "Rename or resize…" or "New course…" is open, the form's numbers are read in the new units.
+- Space or Enter during a new sign's drag can give an error, or add an extra sign. At 49 signs, Undo can't take that back.
+- A confirmed "Delete…" does nothing, and says nothing, if another tab changed the course meanwhile.
+- The paces from the corner to Start can touch an obstacle, since that way is checked before it's rounded.
 
 ## What's proved
 

@@ -2,7 +2,8 @@ import test_tabs { BrowserTab, css, open_tab }
 import ../helpers {
   accept_first, accepted, findings, number_at, open_with, point_to, saved_course, summary,
 }
-import ../rules/helpers as courses { among, pillar, short_walk, straight, trap }
+import ../rules/helpers as courses { among, block, pillar, short_walk, straight, trap }
+import ../rules/sketch { sketch }
 
 with test_tabs
 
@@ -121,4 +122,57 @@ test "two tabs each see what the other accepts" {
   accept_first(first)
   accept_first(second)
   expect summary(first) == ["Ready to walk", "2 accepted"] and first.is_disabled("Undo")
+}
+
+test "a mirror ends the acceptances whose findings it changes, and Undo brings them back" {
+  tab = open_with(sketch(50, 40, [(:start, 20, 36), (:sit, 20, 24), (:finish, 32, 24)]))
+  for _ in 0..2 { accept_first(tab) }
+  expect summary(tab) == ["Ready to walk", "2 accepted"]
+  expect accepted(tab)[1] == "The team runs into sign 1."
+
+  tab.click("Mirror")
+  expect summary(tab) == ["1 thing to look at"]
+  expect findings(tab)
+    == ["The handler leaves sign 1 heading north, but this is 12 ft to their left."]
+  accept_first(tab)
+  expect summary(tab) == ready_with_one
+  for _ in 0..2 { tab.click("Undo") }
+  expect summary(tab) == ["Ready to walk", "2 accepted"]
+}
+
+test "an acceptance that a fault puts out of sight isn't counted, and outlasts a reload" {
+  tab = open_with(among(straight(), [pillar(21, 29)]))
+  accept_first(tab)
+  tab.focus("Sign 1, Sit")
+  tab.click("Turn clockwise")
+  expect findings(tab) == ["It's at an angle to the handler, who comes from the south."]
+  expect summary(tab) == ["1 thing to look at", "1 accepted"]
+  tab.press("r")
+  expect findings(tab) == ["It faces away from the handler, who comes from the south."]
+  expect summary(tab) == ["1 thing to look at"]
+
+  tab.reload()
+  tab.click("Turn it to the handler")
+  expect summary(tab) == ready_with_one
+}
+
+test "an acceptance that was brought out outlasts the one that it was behind" {
+  tab = open_with(among(straight(), [pillar(21, 29), block("Chairs", 22, 26)]))
+  expect findings(tab) == ["Pillar hides it from the handler."]
+  for _ in 0..2 { accept_first(tab) }
+  expect summary(tab) == ["Ready to walk", "2 accepted"]
+  tab.click("Choose Pillar")
+  tab.click("Remove the obstacle")
+  expect summary(tab) == ready_with_one and accepted(tab) == ["Chairs hides it from the handler."]
+}
+
+test "an acceptance outlasts a change of size that gives its sign another finding" {
+  tab = accepted_short_walk()
+  pick(tab, "Rename or resize…")
+  tab.type("West to east (ft)", "22")
+  tab.click("Save")
+  expect findings(tab) == List.filled(4, "The sign would stand outside the ring.")
+  expect summary(tab) == ["4 things to look at", "1 accepted"]
+  tab.click("Undo")
+  expect summary(tab) == ready_with_one
 }

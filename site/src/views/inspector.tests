@@ -1,5 +1,6 @@
 import test_tabs { css, open_tab }
 import ../helpers { corner, findings, number_at, open_with, point_to }
+import ../rules/helpers as courses { straight }
 
 with test_tabs
 
@@ -55,6 +56,17 @@ test "the arrow keys move the chosen sign a foot at a time, and don't pan the ri
   floor = tab.bounding_box(css(".plan .floor"))
   for key in ["left", "left", "down"] { tab.press(key) }
   expect number_at(tab, 34, 21) == "2" and tab.bounding_box(css(".plan .floor")) == floor
+}
+
+test "in meters, an arrow key moves a sign by 0.2 m, and Backspace removes it" {
+  tab = open_with(straight())
+  tab.click("Meters")
+  tab.press_in("Sign 1, Sit", "right")
+  expect tab.is_visible("6.2 m from west, 7.32 m from north")
+  tab.press("right")
+  expect tab.is_visible("6.4 m from west, 7.32 m from north")
+  tab.press("backspace")
+  expect tab.texts(css(".plan .sign-card text")) == ["START", "FINISH"]
 }
 
 test "keys don't change the course in the middle of a drag" {

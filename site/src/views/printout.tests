@@ -1,6 +1,8 @@
 import test_tabs { BrowserTab, css, open_tab }
 import ../helpers { corner, open_with }
+import ../rules/geometry { Point }
 import ../rules/helpers as courses { among, block, pillar }
+import ../rules/obstacle { Obstacle }
 import ../rules/samples
 import ../rules/sketch { feet, sketch }
 
@@ -85,4 +87,19 @@ test "a spot that can't be paced to is found with the tape" {
   expect column(tab, 3)[1..]
     == ["From the starting spot, 5½ paces north.", "Find it with the tape."]
   expect column(tab, 5)[2] == "46 ft" and column(tab, 6)[2] == "4 ft"
+}
+
+test "the paces go along a spiral's cones first, even if the sideways ones then come next" {
+  course = sketch(50, 40, [
+    (:start, 20, 37), (:spiral_right, 20, 29), (:left_turn, 40, 18), (:finish, 40, 6),
+  ])
+  in_the_way = Obstacle { ..pillar(0, 0), at: Point { x: 444, y: 234 } }
+  (obstacles, row): (List<Obstacle>, Str) = each(
+    ([], "From spot 1, 3½ paces north, then 8 paces east, then 1 pace north."),
+    ([in_the_way], "From spot 1, 3½ paces north, then 1 pace north, then 8 paces east."),
+  )
+  tab = open_with(among(course, obstacles))
+  expect tab.is_visible("Ready to walk")
+  tab.click("Print")
+  expect column(tab, 3)[2] == row
 }

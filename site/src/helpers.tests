@@ -3,12 +3,6 @@ import json
 import test_tabs { BoundingBox, BrowserTab, css, open_blank_tab }
 import ./rules/course { Course }
 import ./rules/shelf { Shelf }
-import ./rules/sketch { sketch }
-
-// A sound course that goes north, turns right, and finishes to the east.
-pub fn corner() -> Course {
-  sketch(50, 40, [(:start, 5, 35), (:right_turn, 5, 10), (:finish, 30, 10)])
-}
 
 // Opens the page with just this course saved.
 pub fn open_with(course: Course) -> BrowserTab {

@@ -2,37 +2,17 @@ import json
 import random
 import ./geometry { Heading, Point }
 import ./helpers {
-  among, block, edit_at_random, furnished, gists, pillar, random_course, short_walk, straight,
-  with_all_accepted,
+  among, block, edit_at_random, furnished, gists, in_words, pillar, random_course, rows, short_walk,
+  straight, with_all_accepted,
 }
 import ./placing
 import ./sketch { feet, sketch }
 import ./wording
 
-fn in_words(course: Course, verdicts: [Verdict]) -> List<Text> {
-  var words = List<Text>()
-  for place, verdict in verdicts {
-    for problem in verdict.problems {
-      words.push(wording.explain(verdicts, course.obstacles, place, problem, :feet))
-    }
-  }
-
-  words
-}
-
 fn listed(course: Course) -> List<Text> { in_words(course, review(course).listed) }
 
 // What's still listed after every finding has been accepted.
 fn unacceptable(course: Course) -> List<Text> { listed(with_all_accepted(course)) }
-
-fn rows(verdicts: [Verdict]) -> List<(Size, Problem)> {
-  var all = List<(Size, Problem)>()
-  for place, verdict in verdicts {
-    all.extend(verdict.problems.map(problem => (place, problem)))
-  }
-
-  all
-}
 
 fn gist_of(course: Course, row: (Size, Problem)) -> Gist {
   gist.of(route.follow(course), course.obstacles, row.0, row.1)
@@ -122,15 +102,17 @@ test "a new sign that takes over a removed one's id doesn't take over its accept
 test "a sign that faces away can't be accepted, but one at an angle can" {
   var course = straight()
   course.face(1, :east)
-  expect unacceptable(course) == ["It faces away from the handler, who comes from the south."]
+  expect unacceptable(course)
+    == ["Sign 1, Sit: It faces away from the handler, who comes from the south."]
   course.face(1, :south_east)
   expect listed(course).size == 1 and unacceptable(course) == []
 }
 
 test "the handler's room at the fence can't be accepted, even under the dog's finding" {
   spiral = sketch(50, 40, [(:start, 20, 37), (:spiral_left, 20, 20), (:finish, 5, 11)])
-  expect unacceptable(spiral) == ["The handler passes within 1 ft of the fence."]
-  expect unacceptable(spiral.mirrored()) == ["The team runs into the fence."]
+  expect unacceptable(spiral)
+    == ["Sign 1, Spiral Left: The handler passes within 1 ft of the fence."]
+  expect unacceptable(spiral.mirrored()) == ["Sign 1, Spiral Right: The team runs into the fence."]
 
   // Here only the dog is short of room.
   narrow = sketch(50, 40, [(:start, 1, 36), (:sit, 1, 24), (:finish, 1, 6)])
@@ -139,11 +121,13 @@ test "the handler's room at the fence can't be accepted, even under the dog's fi
 
 test "an obstacle that's in the team's room, or under a sign or a cone, can't be accepted" {
   expect unacceptable(among(straight(), [pillar(16, 29)]))
-    == ["The dog has only 2 ft beside Pillar, and needs 3 ft."]
-  expect unacceptable(among(straight(), [pillar(22, 23)])) == ["The sign would stand on Pillar."]
+    == ["Sign 1, Sit: The dog has only 2 ft beside Pillar, and needs 3 ft."]
+  expect unacceptable(among(straight(), [pillar(22, 23)]))
+    == ["Sign 1, Sit: The sign would stand on Pillar."]
 
   weave = sketch(50, 40, [(:start, 20, 39), (:weave_once, 20, 33), (:finish, 20, 0)])
-  expect unacceptable(among(weave, [pillar(19, 26)])).has("A cone would stand on Pillar.")
+  expect unacceptable(among(weave, [pillar(19, 26)]))
+    .has("Sign 1, Weave Once: A cone would stand on Pillar.")
 }
 
 test "an accepted squeeze is listed for as long as it hides an obstacle's" {
@@ -154,7 +138,7 @@ test "an accepted squeeze is listed for as long as it hides an obstacle's" {
 
   course.add_obstacle(pillar(16, 29))
   drop_lapsed(edit course)
-  expect listed(course) == ["The team runs into sign 2."]
+  expect listed(course) == ["Sign 1, About Right: The team runs into sign 2."]
 
   course.remove_obstacle(0)
   drop_lapsed(edit course)
@@ -163,7 +147,7 @@ test "an accepted squeeze is listed for as long as it hides an obstacle's" {
 
 test "an off-course sign can be accepted, unless an obstacle is beside the walk to it" {
   astray = sketch(50, 40, [(:start, 20, 36), (:sit, 20, 24), (:finish, 40, 24)])
-  words = "The handler leaves sign 1 heading north, but this is 20 ft to their right."
+  words = "Finish: The handler leaves sign 1 heading north, but this is 20 ft to their right."
   expect listed(astray) == [words] and unacceptable(astray) == []
   expect unacceptable(among(astray, [pillar(30, 19)])) == []
   expect unacceptable(among(astray, [pillar(30, 20)])) == [words]
@@ -242,7 +226,7 @@ test "each other sign that a sign is on top of is brought out" {
   pile = sketch(50, 40, [
     (:start, 20, 36), (:sit, 20, 24), (:down, 20, 23), (:stand, 20, 23), (:finish, 20, 6),
   ])
-  expect listed(pile).count(it => it.starts_with("It's on top of")) == 2
+  expect listed(pile).count(it => it.contains(": It's on top of")) == 2
   expect newly_listed(pile, 3) == ["It's on top of sign 2."]
 }
 
@@ -250,6 +234,6 @@ test "a thing that squeezes at an off-course sign is named again only if the wal
   (start, words) = each((1, "The dog has only 1 ft beside the fence, and needs 3 ft."), (2, ""))
   var course = sketch(50, 40, [(:start, start, 36), (:finish, 2, 6)])
   course.face(0, :south_west)
-  expect listed(course).has("The dog has only 2 ft beside the fence, and needs 3 ft.")
+  expect listed(course).has("Finish: The dog has only 2 ft beside the fence, and needs 3 ft.")
   expect newly_listed(course, 1).join(" ") == words
 }

@@ -1,20 +1,8 @@
 import ./geometry { Heading, Point }
-import ./helpers { among, block, pillar }
+import ./helpers { among, block, corner, pillar, rows }
 import ./sketch { sketch }
 
-// Each problem, with the place of its sign.
-fn found(course: Course) -> List<(Int, Problem)> {
-  var all = List<(Int, Problem)>()
-  for place, verdict in check(course) {
-    for problem in verdict.problems { all.push((place, problem)) }
-  }
-
-  all
-}
-
-fn corner() -> Course {
-  sketch(50, 40, [(:start, 5, 35), (:right_turn, 5, 10), (:finish, 30, 10)])
-}
+fn found(course: Course) -> List<(Size, Problem)> { rows(check(course)) }
 
 expect found(corner()) == []
 

@@ -1,5 +1,6 @@
 import ./course { Course }
 import ./exercise { Exercise }
+import ./helpers { exercises }
 import ./sketch { feet, sketch }
 import ./trail { Dot }
 
@@ -115,7 +116,7 @@ fn in_the_open(exercise: Exercise, arrival: Heading) -> Course {
 }
 
 test "every exercise is laid out to leave the dog room, on every heading" {
-  exercise = each(Exercise.all.filter(it => it.family != :ends))
+  exercise = each(exercises)
   course = in_the_open(exercise, each(Heading.all))
   expect route.follow(course).all(stop => stop.is_on_course)
   for place in 0..3 { expect squeeze(course, place) is none }

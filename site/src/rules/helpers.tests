@@ -1,7 +1,7 @@
-// Courses, obstacles and a count of faults, which the rules' tests share.
+// The courses and obstacles that the tests share, and ways to read a course's findings.
 import random
 import ./acceptance
-import ./checks
+import ./checks { Problem, Verdict }
 import ./course { Course }
 import ./exercise { Exercise }
 import ./geometry { Heading, Point, foot }
@@ -11,9 +11,12 @@ import ./placing
 import ./ring { Ring }
 import ./route { follow }
 import ./sketch { feet, sketch }
+import ./units { Units }
 import ./unseen { Layout }
+import ./wording
 
-const exercises = Exercise.all.filter(it => it.family != :ends)
+// Every exercise that a numbered sign can have.
+pub const exercises = Exercise.all.filter(it => it.family != :ends)
 
 // A crowded course in a small ring. Most signs are near the handler's line, and face them.
 pub fn random_course(edit rng: random.Rng, signs: Size) -> Course {
@@ -41,6 +44,24 @@ fn anywhere(edit rng: random.Rng, ring: Ring) -> Point {
   Point { x: rng.below(ring.width + 1), y: rng.below(ring.length + 1) }
 }
 
+// Each problem, with the place of its sign.
+pub fn rows(verdicts: [Verdict]) -> List<(Size, Problem)> {
+  var all = List<(Size, Problem)>()
+  for place, verdict in verdicts {
+    all.extend(verdict.problems.map(problem => (place, problem)))
+  }
+
+  all
+}
+
+// Each problem in words, after the title of its sign.
+pub fn in_words(course: Course, verdicts: [Verdict], units: Units = :feet) -> List<Text> {
+  rows(verdicts).map(((place, problem)) => {
+    words = wording.explain(verdicts, course.obstacles, place, problem, units)
+    "{wording.title(verdicts, place)}: {words}"
+  })
+}
+
 pub fn faults(course: Course) -> Int {
   checks.check(course).flat_map(verdict => verdict.problems).count(problem => problem.is_fault())
 }
@@ -49,6 +70,11 @@ pub fn faults(course: Course) -> Int {
 pub fn shown_faults(course: Course) -> Int {
   seen = acceptance.review(course)
   (seen.listed + seen.accepted).sum(it => it.problems.count(problem => problem.is_fault()))
+}
+
+// A sound course that goes north, turns right, and finishes to the east.
+pub fn corner() -> Course {
+  sketch(50, 40, [(:start, 5, 35), (:right_turn, 5, 10), (:finish, 30, 10)])
 }
 
 pub fn straight() -> Course {

@@ -1,9 +1,6 @@
+import ./helpers { corner }
 import ./ring { Ring }
 import ./sketch { feet, sketch }
-
-fn corner() -> Course {
-  sketch(50, 40, [(:start, 5, 35), (:right_turn, 5, 10), (:finish, 30, 10)])
-}
 
 fn is_sound(course: Course) -> Bool {
   checks.check(course).all(verdict => verdict.problems.is_empty())

@@ -1,12 +1,9 @@
 import random
 import ./course { most_signs }
-import ./exercise { Exercise }
 import ./geometry { Heading, Point }
-import ./helpers { faults, furnished, partly_accepted, random_course, shown_faults }
+import ./helpers { exercises, faults, furnished, partly_accepted, random_course, shown_faults }
 import ./obstacle { most_obstacles }
 import ./ring { Ring }
-
-const exercises = Exercise.all.filter(it => it.family != :ends)
 
 // The same course at this many times the size, which leaves more of its signs with no fault.
 fn spread_out(course: Course, scale: Int) -> Course {

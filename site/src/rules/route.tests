@@ -1,3 +1,4 @@
+import ./helpers { exercises }
 import ./sketch { feet, sketch }
 
 // The handler walks north to an exercise in the middle of an 80-foot ring.
@@ -24,7 +25,7 @@ table expected_end(exercise: Exercise) -> (Int, Point) {
 }
 
 test "each exercise leads where a handler would expect" {
-  exercise = each(Exercise.all.filter(it => it.family != :ends))
+  exercise = each(exercises)
   (south, next) = expected_end(exercise)
   stop = through(exercise, next.x / 12, next.y / 12)[2]
   expect stop.is_on_course and stop.from == feet(40, south)

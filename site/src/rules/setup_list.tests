@@ -254,7 +254,7 @@ fn with_corners_blocked(take course: Course) -> Course {
 }
 
 // The same signs, far from any fence or obstacle.
-fn in_the_open(course: Course) -> Course {
+fn far_from_everything(course: Course) -> Course {
   var open = copy course
   open.resize(Ring { width: 1800, length: 1800 })
   for place, sign in course.signs {
@@ -269,7 +269,8 @@ test "a row is as it would be in the open, or else goes sideways first, or else 
   pace = pacing.shortest_pace + rng.below(29)
   bare = random_course(edit rng, 8)
   course = with_corners_blocked(furnished(edit rng, bare, rng.below(4)))
-  (list, open) = (directions_for(course, pace: pace), directions_for(in_the_open(bare), pace: pace))
+  (list, open) =
+    (directions_for(course, pace: pace), directions_for(far_from_everything(bare), pace: pace))
 
   var at = Dot.at(course.signs[0].at)
   for place in 1..list.size {

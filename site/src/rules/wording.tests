@@ -1,6 +1,6 @@
 import random
 import ./course { Course, most_signs }
-import ./helpers { among, block, pillar, random_course, straight }
+import ./helpers { among, block, exercises, in_words, pillar, random_course, straight }
 import ./samples
 import ./sketch { sketch }
 import ./geometry { Heading, Point }
@@ -8,17 +8,7 @@ import ./exercise { Exercise }
 import ./ring { Ring }
 
 fn sentences(course: Course, units: Units = :feet) -> List<Text> {
-  verdicts = checks.check(course)
-  var all = List<Text>()
-  for place, verdict in verdicts {
-    for problem in verdict.problems {
-      all.push(
-        "{title(verdicts, place)}: {explain(verdicts, course.obstacles, place, problem, units)}"
-      )
-    }
-  }
-
-  all
+  in_words(course, checks.check(course), units: units)
 }
 
 test "the four main mistakes" {
@@ -96,7 +86,7 @@ fn beside_fence(exercise: Exercise, arrival: Heading, fence: Heading, gap: Int) 
 }
 
 test "on every heading, each exercise needs just 1 ft from each fence, and names it once" {
-  exercise = each(Exercise.all.filter(it => it.family != :ends))
+  exercise = each(exercises)
   for arrival in Heading.all {
     for fence in [Heading.north, :east, :south, :west] {
       for room in [1, 11, 12, 13] {

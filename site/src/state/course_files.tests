@@ -1,6 +1,6 @@
 import test_tabs { BrowserTab, css, open_blank_tab, open_tab }
-import ../helpers { corner, findings, number_at, open_with, saved_course, summary }
-import ../rules/helpers as courses { among, pillar, short_walk, with_all_accepted }
+import ../helpers { findings, number_at, open_with, saved_course, summary }
+import ../rules/helpers as courses { among, corner, pillar, short_walk, with_all_accepted }
 import ../rules/samples
 import ../rules/sketch { feet }
 

@@ -1,7 +1,7 @@
 import random
 import test_tabs { BrowserTab, css, open_tab, role }
-import ../helpers { corner, findings, number_at, open_with, saved_course }
-import ../rules/helpers as courses { among, block, pillar }
+import ../helpers { findings, number_at, open_with, saved_course }
+import ../rules/helpers as courses { among, block, corner, pillar }
 import ../rules/samples
 
 with test_tabs

@@ -1,10 +1,12 @@
 import test_tabs { BrowserTab, css }
 import ../helpers {
-  accept_first, accepted, corner, findings, number_at, open_with, point_to, saved_course, summary,
+  accept_first, accepted, findings, number_at, open_with, point_to, saved_course, summary,
 }
 import ../rules/course { Course }
 import ../rules/geometry { Point }
-import ../rules/helpers as courses { among, pillar, short_walk, straight, trap, with_all_accepted }
+import ../rules/helpers as courses {
+  among, corner, pillar, short_walk, straight, trap, with_all_accepted,
+}
 import ../rules/obstacle { Obstacle }
 import ../rules/samples
 import ../rules/sketch { feet, sketch }

@@ -1,6 +1,6 @@
 import test_tabs { css, open_tab }
-import ../helpers { corner, findings, number_at, open_with, point_to }
-import ../rules/helpers as courses { straight }
+import ../helpers { findings, number_at, open_with, point_to }
+import ../rules/helpers as courses { corner, straight }
 
 with test_tabs
 

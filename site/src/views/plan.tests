@@ -1,7 +1,7 @@
 import random
 import test_tabs { BoundingBox, BrowserTab, css, open_tab, wait }
-import ../helpers { corner, findings, number_at, open_with, point_to, saved_course }
-import ../rules/helpers as courses { among, block, pillar, straight }
+import ../helpers { findings, number_at, open_with, point_to, saved_course }
+import ../rules/helpers as courses { among, block, corner, pillar, straight }
 import ../rules/samples
 import ../rules/sketch { sketch }
 

@@ -1,7 +1,7 @@
 import test_tabs { BrowserTab, css, open_tab }
-import ../helpers { corner, open_with }
+import ../helpers { open_with }
 import ../rules/geometry { Point }
-import ../rules/helpers as courses { among, block, pillar }
+import ../rules/helpers as courses { among, block, corner, pillar }
 import ../rules/obstacle { Obstacle }
 import ../rules/samples
 import ../rules/sketch { feet, sketch }

@@ -1,5 +1,6 @@
 import test_tabs { BrowserTab, css, wait }
-import ../helpers { corner, findings, number_at, open_with, point_to }
+import ../helpers { findings, number_at, open_with, point_to }
+import ../rules/helpers as courses { corner }
 import ../rules/sketch { feet }
 
 with test_tabs

@@ -1,5 +1,6 @@
 import test_tabs { BrowserTab, css, wait }
-import ../helpers { corner, open_with }
+import ../helpers { open_with }
+import ../rules/helpers as courses { corner }
 import ../rules/sketch { sketch }
 
 with test_tabs

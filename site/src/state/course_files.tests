@@ -1,5 +1,5 @@
 import test_tabs { BrowserTab, css, open_blank_tab, open_tab }
-import ../helpers { findings, number_at, open_with, saved_course, summary }
+import ../helpers { findings, number_at, open_with, pick, saved_course, summary }
 import ../rules/helpers as courses { among, corner, pillar, short_walk, with_all_accepted }
 import ../rules/samples
 import ../rules/sketch { feet }
@@ -13,8 +13,7 @@ fn choose_file(tab: BrowserTab, name: Str, contents: [u8]) {
 
 test "a course that's downloaded opens in another browser, beside those already there" {
   tab = open_with(corner())
-  tab.click("Courses")
-  tab.click("Download as a file")
+  pick(tab, "Download as a file")
   file = tab.downloads()[0]
   expect file.name == "Sketch.rally.json"
 
@@ -34,8 +33,7 @@ test "a file that isn't a whole course is refused" {
 
 test "obstacles go with a downloaded course" {
   tab = open_with(among(samples.saturday_novices(), [pillar(28, 20)]))
-  tab.click("Courses")
-  tab.click("Download as a file")
+  pick(tab, "Download as a file")
   file = tab.downloads()[0]
 
   friend = open_tab("/", browser: "friend")
@@ -91,8 +89,7 @@ test "an older course opens from the browser or a file, with no obstacles and th
 test "an acceptance goes with a downloaded course" {
   tab = open_with(short_walk())
   tab.click("Accept")
-  tab.click("Courses")
-  tab.click("Download as a file")
+  pick(tab, "Download as a file")
   file = tab.downloads()[0]
 
   friend = open_tab("/", browser: "friend")

@@ -1,9 +1,10 @@
 import test_tabs { BrowserTab, css, open_tab }
 import ../helpers {
-  accept_first, accepted, findings, number_at, open_with, point_to, saved_course, summary,
+  accept_first, accepted, begin_drag, drag, drop_new, findings, number_at, open_with, pick,
+  point_to, saved_course, summary,
 }
 import ../rules/helpers as courses { among, block, pillar, short_walk, straight, trap }
-import ../rules/sketch { sketch }
+import ../rules/sketch { feet, sketch }
 
 with test_tabs
 
@@ -18,29 +19,14 @@ fn accepted_short_walk() -> BrowserTab {
 
 // Drags a sign along the line that's 20 ft from the west fence.
 fn slide(tab: BrowserTab, from: Int, to: Int) {
-  point_to(tab, 20, from)
-  tab.pointer_down()
-  point_to(tab, 20, to)
-  tab.pointer_up()
+  drag(tab, feet(20, from), feet(20, to))
   expect number_at(tab, 20, to) is not none
-}
-
-fn insert_stand(tab: BrowserTab, east: Int, south: Int) {
-  tab.hover("Add Stand")
-  tab.pointer_down()
-  point_to(tab, east, south)
-  tab.pointer_up()
-}
-
-fn pick(tab: BrowserTab, item: Str) {
-  tab.click("Courses")
-  tab.click(item)
 }
 
 test "an acceptance follows a sign to its new number" {
   tab = open_with(trap())
   accept_first(tab)
-  insert_stand(tab, 13, 8)
+  drop_new(tab, "Stand", 13, 8)
   expect number_at(tab, 13, 8) == "2" and summary(tab) == ["1 thing to look at", "1 accepted"]
   expect findings(tab) == ["On leaving it, the handler may take Finish for sign 1."]
   expect accepted(tab) == ["On leaving it, the handler may take sign 6 for sign 1."]
@@ -52,7 +38,7 @@ test "an acceptance outlasts a drag elsewhere, a new sign, a mirror and a change
   tab = accepted_short_walk()
   slide(tab, 6, 9)
   expect summary(tab) == ready_with_one
-  insert_stand(tab, 20, 30)
+  drop_new(tab, "Stand", 20, 30)
   expect summary(tab) == ready_with_one
   tab.click("Mirror")
   expect summary(tab) == ready_with_one
@@ -77,9 +63,7 @@ test "an edit that changes or clears a finding ends its acceptance, and only Und
 
 test "a drag that comes back, or is canceled, ends no acceptance" {
   tab = accepted_short_walk()
-  point_to(tab, 20, 24)
-  tab.pointer_down()
-  point_to(tab, 20, 22)
+  begin_drag(tab, feet(20, 24), feet(20, 22))
   expect summary(tab) == ["1 thing to look at"]
   if each(true, false) { point_to(tab, 20, 24) } else { tab.press("escape") }
   tab.pointer_up()

@@ -1,15 +1,10 @@
 import random
 import test_tabs { BrowserTab, css, open_tab, role }
-import ../helpers { findings, number_at, open_with, saved_course }
+import ../helpers { findings, number_at, open_with, pick, saved_course }
 import ../rules/helpers as courses { among, block, corner, pillar }
 import ../rules/samples
 
 with test_tabs
-
-fn pick(tab: BrowserTab, item: Str) {
-  tab.click("Courses")
-  tab.click(item)
-}
 
 fn open_name(tab: BrowserTab) -> Text { tab.texts(css(".course-name"))[0] }
 

@@ -1,6 +1,6 @@
 import test_tabs { BrowserTab, css }
 import ../helpers {
-  accept_first, accepted, findings, number_at, open_with, point_to, saved_course, summary,
+  accept_first, accepted, drag, findings, number_at, open_with, saved_course, summary,
 }
 import ../rules/course { Course }
 import ../rules/geometry { Point }
@@ -114,10 +114,7 @@ test "a foot from the fence is enough, and Start and Finish can be in a gateway"
 // The first sample, after one of the signs that are 36 ft from the west fence is dragged south.
 fn novices_with_a_slip(from: Int, to: Int) -> BrowserTab {
   tab = open_with(samples.saturday_novices())
-  point_to(tab, 36, from)
-  tab.pointer_down()
-  point_to(tab, 36, to)
-  tab.pointer_up()
+  drag(tab, feet(36, from), feet(36, to))
   tab
 }
 

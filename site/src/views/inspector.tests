@@ -1,6 +1,7 @@
 import test_tabs { css, open_tab }
-import ../helpers { findings, number_at, open_with, point_to }
+import ../helpers { begin_drag, findings, number_at, open_with, point_to }
 import ../rules/helpers as courses { corner, straight }
+import ../rules/sketch { feet }
 
 with test_tabs
 
@@ -71,9 +72,7 @@ test "in meters, an arrow key moves a sign by 0.2 m, and Backspace removes it" {
 
 test "keys don't change the course in the middle of a drag" {
   tab = open_with(corner())
-  point_to(tab, 5, 10)
-  tab.pointer_down()
-  point_to(tab, 5, 20)
+  begin_drag(tab, feet(5, 10), feet(5, 20))
   for key in ["delete", "m"] { tab.press(key) }
   tab.pointer_up()
   expect number_at(tab, 5, 20) == "1" and number_at(tab, 30, 10) == ""

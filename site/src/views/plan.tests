@@ -1,17 +1,18 @@
 import random
 import test_tabs { BoundingBox, BrowserTab, css, open_tab, wait }
-import ../helpers { findings, number_at, open_with, point_to, saved_course }
+import ../helpers {
+  Pointer, begin_drag, drag, findings, middle, number_at, open_with, point_to, saved_course,
+}
+import ../rules/geometry { Point }
 import ../rules/helpers as courses { among, block, corner, pillar, straight }
 import ../rules/samples
-import ../rules/sketch { sketch }
+import ../rules/sketch { feet, sketch }
 
 with test_tabs
 
 test "a drag is checked as it goes, and is one step for Undo" {
   tab = open_with(corner())
-  point_to(tab, 5, 10)
-  tab.pointer_down()
-  point_to(tab, 5, 12)
+  begin_drag(tab, feet(5, 10), feet(5, 12))
   point_to(tab, 5, 15)
   expect findings(tab)
     == ["The handler leaves sign 1 heading east, but this is 5 ft to their left."]
@@ -23,9 +24,7 @@ test "a drag is checked as it goes, and is one step for Undo" {
 
 test "a sign that's grabbed by its card moves as far as the pointer, and stops at the fence" {
   tab = open_with(corner())
-  point_to(tab, 5, 6)
-  tab.pointer_down()
-  point_to(tab, 15, 16)
+  begin_drag(tab, feet(5, 6), feet(15, 16))
   expect number_at(tab, 15, 20) == "1"
   point_to(tab, 58, 16)
   tab.pointer_up()
@@ -34,9 +33,7 @@ test "a sign that's grabbed by its card moves as far as the pointer, and stops a
 
 test "Escape puts a dragged sign back" {
   tab = open_with(corner())
-  point_to(tab, 5, 10)
-  tab.pointer_down()
-  point_to(tab, 20, 20)
+  begin_drag(tab, feet(5, 10), feet(20, 20))
   tab.press("escape")
   point_to(tab, 22, 22)
   tab.pointer_up()
@@ -45,13 +42,10 @@ test "Escape puts a dragged sign back" {
 
 test "a finger moves a sign, unless the touch is interrupted" {
   tab = open_with(corner())
-  tab.finger_down(css(".plan"), 60.0, 120.0)
-  tab.finger_move(css(".plan"), 60.0, 240.0)
-  tab.finger_up()
+  drag(tab, feet(5, 10), feet(5, 20), pointer: :finger)
   expect number_at(tab, 5, 20) == "1"
 
-  tab.finger_down(css(".plan"), 60.0, 240.0)
-  tab.finger_move(css(".plan"), 240.0, 240.0)
+  begin_drag(tab, feet(5, 20), feet(20, 20), pointer: :finger)
   expect number_at(tab, 20, 20) == "1"
   tab.cancel_touch()
   expect number_at(tab, 5, 20) == "1"
@@ -60,9 +54,7 @@ test "a finger moves a sign, unless the touch is interrupted" {
 test "a drag ends if another tab changes the course" {
   tab = open_with(corner())
   other = open_tab("/")
-  point_to(tab, 5, 10)
-  tab.pointer_down()
-  point_to(tab, 20, 20)
+  begin_drag(tab, feet(5, 10), feet(20, 20))
   other.click("Mirror")
   tab.pointer_up()
   expect number_at(tab, 45, 10) == "1"
@@ -71,10 +63,7 @@ test "a drag ends if another tab changes the course" {
 test "a sign follows the pointer while the ring is zoomed in" {
   tab = open_tab("/")
   tab.click("Zoom in")
-  point_to(tab, 36, 20)
-  tab.pointer_down()
-  point_to(tab, 25, 20)
-  tab.pointer_up()
+  drag(tab, feet(36, 20), feet(25, 20))
   expect number_at(tab, 25, 20) == "2"
 }
 
@@ -83,10 +72,7 @@ test "a press on a number takes that sign, though a later sign's card lies under
     (:start, 10, 36), (:sit, 10, 24), (:right_turn, 10, 10), (:right_turn, 16, 10),
     (:down, 14, 24), (:finish, 14, 33),
   ]))
-  point_to(tab, 10, 24)
-  tab.pointer_down()
-  point_to(tab, 10, 20)
-  tab.pointer_up()
+  drag(tab, feet(10, 24), feet(10, 20))
   expect tab.texts(css(".inspector .which strong")) == ["Sign 1"]
   expect number_at(tab, 10, 20) == "1" and number_at(tab, 14, 24) == "4"
 
@@ -94,10 +80,6 @@ test "a press on a number takes that sign, though a later sign's card lies under
   tab.press("up")
   expect number_at(tab, 10, 19) == "1"
 }
-
-type Pointer = mouse | finger
-
-fn middle(box: BoundingBox) -> (F64, F64) { (box.x + box.width / 2.0, box.y + box.height / 2.0) }
 
 // How many pixels a point is outside the circle that fills this box.
 fn outside(box: BoundingBox, x: F64, y: F64) -> F64 {
@@ -185,25 +167,11 @@ test "a number lights up its sign, and a press doesn't shift the view to show th
   expect tab.count(css(".piece.pointed-at")) == 0
 }
 
-// Presses at one place and lets go at another. Both are in inches.
-fn drag(tab: BrowserTab, pointer: Pointer, from: (F64, F64), to: (F64, F64)) {
-  if pointer == :mouse {
-    tab.point_at(css(".plan"), from.0, from.1)
-    tab.pointer_down()
-    tab.point_at(css(".plan"), to.0, to.1)
-    tab.pointer_up()
-  } else {
-    tab.finger_down(css(".plan"), from.0, from.1)
-    tab.finger_move(css(".plan"), to.0, to.1)
-    tab.finger_up()
-  }
-}
-
 test "an obstacle is dragged by itself or by its name, as one step for Undo" {
   set_time_limit(120s)
   tab = open_with(among(straight(), [pillar(16, 29)]))
-  south = each(360.0, 340.0)
-  drag(tab, each(Pointer.all), (204.0, south), (192.0, south))
+  y = each(360, 340)
+  drag(tab, Point { x: 204, y }, Point { x: 192, y }, pointer: each(Pointer.all))
   expect saved_course(tab) == among(straight(), [pillar(15, 29)])
   expect tab.is_visible("Ready to walk") and tab.is_focused("Obstacle, Pillar")
   tab.click("Undo")
@@ -213,9 +181,7 @@ test "an obstacle is dragged by itself or by its name, as one step for Undo" {
 
 test "an obstacle's drag is checked as it goes, stops at the fence, and is ended by Escape" {
   tab = open_with(among(straight(), [pillar(10, 29)]))
-  point_to(tab, 11, 30)
-  tab.pointer_down()
-  point_to(tab, 20, 30)
+  begin_drag(tab, feet(11, 30), feet(20, 30))
   expect findings(tab) == ["The team runs into Pillar."]
   point_to(tab, 53, 42)
   expect tab.attribute(css(".plan .obstacle"), "transform") == "translate(576 456)"
@@ -229,11 +195,10 @@ test "a press takes a sign or a number first, and a small obstacle before a larg
   set_time_limit(120s)
   tab = open_with(among(straight(), [pillar(14, 22), block("Stage", 12, 20, width: 18, length: 8)]))
   pointer = each(Pointer.all)
-  for (at, name) in [
-    ((240.0, 288.0), "Sign 1"), ((180.0, 276.0), "Pillar"), ((276.0, 288.0), "Sign 1"),
-    ((350.0, 250.0), "Stage"),
+  for (x, y, name) in [
+    (240, 288, "Sign 1"), (180, 276, "Pillar"), (276, 288, "Sign 1"), (350, 250, "Stage"),
   ] {
-    drag(tab, pointer, at, at)
+    drag(tab, Point { x, y }, Point { x, y }, pointer: pointer)
     expect tab.texts(css(".inspector .which strong")) == [name]
   }
 
@@ -242,10 +207,10 @@ test "a press takes a sign or a number first, and a small obstacle before a larg
 
 test "an obstacle that's close beside a sign takes a press on the part of it that shows" {
   tab = open_with(among(samples.saturday_novices(), [block("Chairs", 48, 38)]))
-  drag(tab, :mouse, (579.0, 473.0), (579.0, 473.0))
-  expect tab.texts(css(".inspector .which strong")) == ["Chairs"]
-  drag(tab, :mouse, (582.0, 459.0), (582.0, 459.0))
-  expect tab.texts(css(".inspector .which strong")) == ["Start"]
+  for (x, y, name) in [(579, 473, "Chairs"), (582, 459, "Start")] {
+    drag(tab, Point { x, y }, Point { x, y })
+    expect tab.texts(css(".inspector .which strong")) == [name]
+  }
 }
 
 test "keys move an obstacle as far as the fence, open its form, and remove it" {

@@ -1,20 +1,13 @@
 import test_tabs { BrowserTab, css, wait }
-import ../helpers { findings, number_at, open_with, point_to }
+import ../helpers { carry_new, drop_new, findings, number_at, open_with, point_to }
 import ../rules/helpers as courses { corner }
 import ../rules/sketch { feet }
 
 with test_tabs
 
-fn carry(tab: BrowserTab, button: Str, east: Int, south: Int) {
-  tab.hover(button)
-  tab.pointer_down()
-  point_to(tab, east, south)
-}
-
 test "a sign that's dropped on a leg takes its number there, and the later ones move up" {
   tab = open_with(corner())
-  carry(tab, "Add Sit", 6, 22)
-  tab.pointer_up()
+  drop_new(tab, "Sit", 6, 22)
   expect number_at(tab, 5, 22) == "1" and number_at(tab, 5, 10) == "2"
   expect tab.attribute("Sign 1, Sit", "aria-pressed") == "true"
   expect findings(tab) == [] and tab.count(css(".plan .station")) == 4
@@ -22,7 +15,7 @@ test "a sign that's dropped on a leg takes its number there, and the later ones 
 
 test "a sign that's carried back to the box isn't added, and the next click still works" {
   tab = open_with(corner())
-  carry(tab, "Add Sit", 20, 20)
+  carry_new(tab, "Sit", 20, 20)
   expect number_at(tab, 20, 20) == "2" and tab.count(css(".carried")) == 0
   tab.point_at("Add Sit", 10.0, 10.0)
   expect tab.count(css(".carried")) == 1

@@ -1,6 +1,6 @@
 import json
 import test_tabs { BoundingBox, BrowserTab, css, open_tab }
-import ../helpers { number_at, open_with, saved_course }
+import ../helpers { middle, number_at, open_with, saved_course }
 import ../rules/course { Course }
 import ../rules/helpers as courses { among, block }
 import ../rules/ring { Ring }
@@ -48,7 +48,7 @@ test "a pinch with one finger on a number zooms, and moves no sign" {
 }
 
 // This has one of each thing that a finger can land on.
-fn furnished() -> Course {
+fn one_of_each() -> Course {
   course = sketch(50, 40, [
     (:start, 15, 36), (:sit, 15, 28), (:about_right, 15, 8), (:left_turn, 15, 28),
     (:spiral_right, 22, 28), (:finish, 31, 38),
@@ -56,9 +56,11 @@ fn furnished() -> Course {
   among(course, [block("Stage", 28, 8, width: 8, length: 6)])
 }
 
-fn middle(tab: BrowserTab, selector: Str) -> (F64, F64) {
-  (box, corner) = (tab.bounding_boxes(css(".plan {selector}"))[0], tab.bounding_box(frame))
-  (box.x + box.width / 2.0 - corner.x, box.y + box.height / 2.0 - corner.y)
+// The middle of something on the map, in pixels from the frame's corner.
+fn pixel_on(tab: BrowserTab, selector: Str) -> (F64, F64) {
+  (x, y) = middle(tab.bounding_boxes(css(".plan {selector}"))[0])
+  corner = tab.bounding_box(frame)
+  (x - corner.x, y - corner.y)
 }
 
 // The first is beside the map, and the second is on bare floor.
@@ -70,12 +72,13 @@ fn landings(tab: BrowserTab) -> List<(F64, F64)> {
     "#piece-5 .cone",
     ".name-tags text",
   ]
-  [(190.0, 3.0), pixel(tab, 6.0, 18.0), pixel(tab, 35.0, 13.0)] + things.map(it => middle(tab, it))
+  [(190.0, 3.0), pixel(tab, 6.0, 18.0), pixel(tab, 35.0, 13.0)]
+    + things.map(it => pixel_on(tab, it))
 }
 
 test "a pinch zooms by as much as it spreads, and changes nothing, wherever the fingers land" {
   set_time_limit(120s)
-  tab = open_with(furnished())
+  tab = open_with(one_of_each())
   tab.resize(390, 800)
   tab.set_reduced_motion(true)
   (width, places) = (floor_box(tab).width, landings(tab))
@@ -88,7 +91,7 @@ test "a pinch zooms by as much as it spreads, and changes nothing, wherever the 
     tab.finger_move(frame, to.0, to.1, finger: 2)
     tab.finger_up(finger: 2)
     tab.finger_up()
-    expect saved_course(tab) == furnished() and tab.is_disabled("Undo")
+    expect saved_course(tab) == one_of_each() and tab.is_disabled("Undo")
     expect (floor_box(tab).width / width - 1.25).abs() < 0.01
     tab.click("Zoom out")
   }
@@ -96,12 +99,12 @@ test "a pinch zooms by as much as it spreads, and changes nothing, wherever the 
 
 test "a second finger cancels a drag, and the pinch goes on from where the first has got to" {
   set_time_limit(120s)
-  tab = open_with(furnished())
+  tab = open_with(one_of_each())
   tab.resize(390, 800)
   (width, drawn) = (floor_box(tab).width, tab.texts(css(".findings")))
 
   // The first is a number's copy, which goes away once its sign has moved.
-  from = middle(tab, each(".spares .spot", "#piece-3 .stand", ".name-tags text"))
+  from = pixel_on(tab, each(".spares .spot", "#piece-3 .stand", ".name-tags text"))
   tab.finger_down(frame, from.0, from.1)
   tab.finger_move(frame, 150.0, 215.0)
   expect tab.texts(css(".findings")) != drawn
@@ -115,19 +118,19 @@ test "a second finger cancels a drag, and the pinch goes on from where the first
   tab.finger_up(finger: 2)
   tab.finger_move(frame, 80.0, 150.0)
   tab.finger_up()
-  expect saved_course(tab) == furnished() and tab.is_disabled("Undo")
+  expect saved_course(tab) == one_of_each() and tab.is_disabled("Undo")
 }
 
 test "a second finger cancels a drag even if it lands off the map" {
-  tab = open_with(furnished())
+  tab = open_with(one_of_each())
   tab.resize(390, 800)
-  (width, from) = (floor_box(tab).width, middle(tab, ".spares .spot"))
+  (width, from) = (floor_box(tab).width, pixel_on(tab, ".spares .spot"))
   tab.finger_down(frame, from.0, from.1)
   tab.finger_move(frame, 150.0, 400.0)
   tab.finger_down(css(".inspector"), 4.0, 4.0, finger: 2)
   tab.finger_up(finger: 2)
   tab.finger_up()
-  expect saved_course(tab) == furnished()
+  expect saved_course(tab) == one_of_each()
 
   // The first finger was off the map too, and the frame mustn't take it to be down still.
   spread(tab, (135.0, 40.0), (255.0, 40.0))

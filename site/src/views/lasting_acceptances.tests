@@ -1,3 +1,4 @@
+// Which edits an acceptance outlasts, and which end it.
 import test_tabs { BrowserTab, css, open_tab }
 import ../helpers {
   accept_first, accepted, begin_drag, drag, drop_new, findings, number_at, open_with, pick,

@@ -2,11 +2,12 @@
 // The checks know nothing of this, so accepting one finding can't remove or reword another.
 import ./checks { Problem, Verdict, check }
 import ./course { Course, differs_only_in_acceptances }
-import ./dog_room { Stretch }
+import ./dog_room
 import ./dog_room_rule { obstructs }
 import ./gist { Gist }
 import ./obstacle { Obstacle }
 import ./route { Stop }
+import ./team_way { Stretch, approach, straight_walk, workings }
 import ./unseen { Layout }
 
 // What keeps a finding from being accepted. A sign that faces away is always flagged, and no course
@@ -29,8 +30,8 @@ pub spec fn may_be_accepted(course: Course, stop: Stop, problem: Problem) -> Boo
     :faces_away | :near_fence | :sign_on_obstacle(_) | :cone_on_obstacle(_) => false
     :dog_squeezed(pinch) => pinch.culprit is not :obstacle(_)
       and (pinch.culprit != :fence or is_off_the_fence)
-      and is_unobstructed(course.obstacles, dog_room.approach(stop))
-      and every stretch in dog_room.workings(stop) { is_unobstructed(course.obstacles, stretch) }
+      and is_unobstructed(course.obstacles, approach(stop))
+      and every stretch in workings(stop) { is_unobstructed(course.obstacles, stretch) }
     :off_course => is_unobstructed(course.obstacles, walk)
     else => true
   }
@@ -48,15 +49,12 @@ pub fn bar_to(course: Course, stop: Stop, problem: Problem) -> Bar? {
     :dog_squeezed(pinch) => {
       if pinch.culprit is :obstacle(index) { return :obstacle(index) }
       if pinch.culprit == :fence and checks.is_near_fence(course.ring, stop) { return :fence }
-      stretches = [dog_room.approach(stop)] + dog_room.workings(stop)
+      stretches = [approach(stop)] + workings(stop)
       :obstacle(try dog_room.obstacle_along(course.obstacles, stretches))
     }
 
     // The checks don't measure this walk, so this finding stands in for an obstacle beside it.
-    :off_course => {
-      walk = Stretch { from: stop.from, to: stop.sign.at, heading: stop.arrival }
-      :obstacle(try dog_room.obstacle_along(course.obstacles, [walk]))
-    }
+    :off_course => :obstacle(try dog_room.obstacle_along(course.obstacles, [straight_walk(stop)]))
     else => none
   }
 }

@@ -5,11 +5,12 @@ import ./checks {
   keeps_off_the_fence,
 }
 import ./course { Course, differs_only_in_acceptances }
-import ./dog_room { Prop, Stretch, approach, workings }
+import ./dog_room { Prop }
 import ./dog_room_rule { is_in_the_way, obstructs }
 import ./gist
 import ./obstacle_proofs { is_clear_of }
 import ./route { follow }
+import ./team_way { Stretch, approach, workings }
 import ./unseen { Layout }
 
 pub proof fn sign_that_faces_away_is_listed(course: Course, place: Size) {

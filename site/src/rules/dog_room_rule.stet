@@ -1,10 +1,11 @@
 // What it means for something to be in the dog's way. dog_room.stet is proved to follow this. The
 // distances are written out in inches, so that a slip in one of its constants breaks the proof.
-import ./dog_room { Culprit, Prop, Stretch, approach, workings }
+import ./dog_room { Culprit, Prop }
 import ./geometry { Heading, Point, inches_along, is_gap_under, is_height_under }
 import ./obstacle { Obstacle }
 import ./ring { Ring, is_open_for }
 import ./route { Stop }
+import ./team_way { Stretch, approach, is_turned_to, workings }
 
 // Whether this culprit takes some of the dog's room, on the way to a sign or at it. An exercise's
 // own cones don't count while it's being done.
@@ -44,18 +45,6 @@ pub spec fn is_in_the_detour(
   }
 
   not stop.is_on_course and (is_in_the_turn or squeezes(culprit, ring, obstacles, props, walk))
-}
-
-// Whether the handler comes to face this way in the shorter turn onto a walk. A half turn goes
-// round by the side that the sign is on, or by either if it's straight behind them.
-pub spec fn is_turned_to(heading: Heading, last: Stop, stop: Stop) -> Bool {
-  opaque
-
-  leaving = last.departure()
-  (step, turn) = ((Int(heading) - Int(leaving) + 8) % 8, (Int(stop.arrival) - Int(leaving) + 8) % 8)
-  left = inches_along(leaving.left(), stop.from, stop.sign.at)
-  (0 < step <= turn and (turn < 4 or (turn == 4 and left <= 0)))
-    or (turn <= step and (turn > 4 or (turn == 4 and left >= 0)))
 }
 
 pub spec fn squeezes(

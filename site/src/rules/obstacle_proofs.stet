@@ -2,10 +2,11 @@
 import ./area { Area }
 import ./checks { Verdict, check, is_dog_looked_after, is_standing_flagged }
 import ./course { Course }
-import ./dog_room { Prop, Stretch, approach, workings }
+import ./dog_room { Prop }
 import ./dog_room_rule { is_in_lane, is_in_the_way, obstructs }
 import ./geometry { Point }
 import ./route { Stop }
+import ./team_way { Stretch, workings }
 
 // No point of the area is in the team's lane, on the whole walk to a sign or in its exercise, and
 // neither the sign nor a cone stands inside it.

@@ -27,7 +27,7 @@ test "an obstacle leaves just the room that a cone on each of its points would" 
   course = random_course(edit rng, 4)
   for place, stop in route.follow(course) {
     // It's put near the end of some stretch, where the lane's shape is most awkward.
-    stretches = dog_room.workings(stop) + [dog_room.approach(stop)]
+    stretches = team_way.workings(stop) + [team_way.approach(stop)]
     stretch = stretches[rng.below(stretches.size)]
     end = if rng.chance(0.5) { stretch.from } else { stretch.to }
     obstacle = Obstacle {

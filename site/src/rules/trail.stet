@@ -1,12 +1,12 @@
 // The curve that the handler walks among the cones. The map draws it, and the handler's room from
 // the fence is measured on it.
-import ./dog_room
 import ./exercise { Exercise }
 import ./geometry { Point }
 import ./route { Stop }
+import ./team_way
 
 const spacing = F64(route.cone_spacing)
-const swing = F64(dog_room.swing)
+const swing = F64(team_way.swing)
 
 // A place on the map, which needn't be on a whole inch.
 pub data Dot { x: F64, y: F64 }

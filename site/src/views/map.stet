@@ -5,6 +5,7 @@ import ../rules/dog_room
 import ../rules/geometry { Heading, Point }
 import ../rules/labels
 import ../rules/route { Stop }
+import ../rules/team_way { Stretch }
 import ../rules/trail
 import ./card { Card }
 
@@ -25,9 +26,9 @@ fn points(corners: [Point]) -> Text { corners.map(at => "{at.x},{at.y}").join(" 
 
 // This shades the very stretches that the check measures, with a wedge wherever two of them meet.
 view DogLane(stop: Stop) {
-  stretches = dog_room.workings(stop)
+  stretches = team_way.workings(stop)
 
-  <polygon class="approach" points={strip(dog_room.approach(stop))}/>
+  <polygon class="approach" points={strip(team_way.approach(stop))}/>
   for i, stretch in stretches key i {
     if stretch.from != stretch.to { <polygon points={strip(stretch)}/> }
     if stretches.get(i + 1) is some(next) and next.from == stretch.to {
@@ -37,7 +38,7 @@ view DogLane(stop: Stop) {
   }
 }
 
-fn strip(stretch: dog_room.Stretch) -> Text {
+fn strip(stretch: Stretch) -> Text {
   (from, to, heading) = (stretch.from, stretch.to, stretch.heading)
   points([from, to, beside(to, heading), beside(from, heading)])
 }

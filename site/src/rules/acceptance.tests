@@ -2,12 +2,13 @@ import json
 import random
 import ./geometry { Heading, Point }
 import ./helpers {
-  among, block, edit_at_random, furnished, gists, in_words, pillar, random_course, rows, short_walk,
-  straight, with_all_accepted,
+  among, block, checked, edit_at_random, furnished, gists, in_words, pillar, random_course, rows,
+  short_walk, straight, with_all_accepted,
 }
 import ./placing
 import ./sketch { feet, sketch }
 import ./wording
+import ./route
 
 fn listed(course: Course) -> List<Text> { in_words(course, review(course).listed) }
 
@@ -15,13 +16,13 @@ fn listed(course: Course) -> List<Text> { in_words(course, review(course).listed
 fn unacceptable(course: Course) -> List<Text> { listed(with_all_accepted(course)) }
 
 fn gist_of(course: Course, row: (Size, Problem)) -> Gist {
-  gist.of(route.follow(course), course.obstacles, row.0, row.1)
+  gist.of(Layout.of(course), row.0, row.1)
 }
 
 test "accepting takes away just that finding, and flagging it again puts it back" {
   var rng = random.new(each(0..20))
   var course = furnished(edit rng, random_course(edit rng, 6), 2)
-  expect review(course).listed == check(course)
+  expect review(course).listed == checked(course)
 
   // Each round begins with one more accepted.
   for _ in 0..4 {
@@ -32,7 +33,7 @@ test "accepting takes away just that finding, and flagging it again puts it back
       var edited = copy course
       edited.accept(gist_of(course, row))
       after = review(edited)
-      if bar_to(course, before.listed[row.0].stop, row.1) is not none {
+      if bar_to(before.layout, row.0, row.1) is not none {
         expect after == before
       } else {
         // Anything else that's listed has been brought out, under the same sign.
@@ -156,8 +157,8 @@ test "an off-course sign can be accepted, unless an obstacle is beside the walk 
 // Accepts whatever the page offers to, until it offers nothing.
 fn accepted_by_hand(take course: Course) -> Course {
   loop {
-    shown = review(course).listed
-    offered = rows(shown).filter(row => bar_to(course, shown[row.0].stop, row.1) is none)
+    seen = review(course)
+    offered = rows(seen.listed).filter(row => bar_to(seen.layout, row.0, row.1) is none)
     if offered.is_empty() { return course }
     for row in offered { course.accept(gist_of(course, row)) }
   }
@@ -217,7 +218,7 @@ test "the longer way round onto an off-course walk isn't measured" {
 
 // What's listed under a sign, once the findings that the checks find have been accepted.
 fn newly_listed(take course: Course, place: Size) -> List<Text> {
-  for row in rows(check(course)) { course.accept(gist_of(course, row)) }
+  for row in rows(checked(course)) { course.accept(gist_of(course, row)) }
   shown = review(course).listed
   shown[place].problems.map(it => wording.explain(shown, course.obstacles, place, it, :feet))
 }

@@ -1,9 +1,10 @@
 // Finds everything that's wrong with a course.
 import ./course { Course }
 import ./decoys
-import ./dog_room { Culprit, Pinch, Prop }
+import ./dog_room { Pinch }
 import ./dog_room_rule { is_in_the_way }
 import ./geometry { Point, foot, is_gap_under }
+import ./layout { Culprit, Layout, Prop }
 import ./obstacle { Obstacle }
 import ./ring { Ring }
 import ./route { Stop }
@@ -45,28 +46,17 @@ pub fn Verdict.has_fault(self) -> Bool { @problems.any(problem => problem.is_fau
 
 // How many red findings the page lists for a course that has nothing accepted.
 pub spec fn fault_count(course: Course) -> Int {
-  check(course).sum(verdict => verdict.problems.count(problem => problem.is_fault()))
+  check(Layout.of(course)).sum(verdict => verdict.problems.count(problem => problem.is_fault()))
 }
 
-pub spec fn is_dog_looked_after(
-  ring: Ring,
-  obstacles: [Obstacle],
-  props: [Prop],
-  place: Size,
-  stop: Stop,
-  problems: [Problem],
-) -> Bool {
+pub spec fn is_dog_looked_after(layout: Layout, place: Size, problems: [Problem]) -> Bool {
   opaque
 
   is_flagged = any problem in problems { problem is :dog_squeezed(_) }
-  is_clear = every culprit: Culprit {
-    not is_in_the_way(culprit, ring, obstacles, props, place, stop)
-  }
+  is_clear = every culprit: Culprit { not is_in_the_way(layout, place, culprit) }
 
   is_blame_fair = every problem in problems {
-    if problem is :dog_squeezed(pinch) {
-      is_in_the_way(pinch.culprit, ring, obstacles, props, place, stop)
-    }
+    if problem is :dog_squeezed(pinch) { is_in_the_way(layout, place, pinch.culprit) }
   }
 
   (is_flagged or is_clear) and is_blame_fair
@@ -178,16 +168,9 @@ spec fn is_hiding_flagged(
 }
 
 // Returns a verdict for each sign, in order.
-pub fn check(course: Course) -> List<Verdict> {
-  claim result.size == course.signs.size
-  claim every place, verdict in result { verdict.stop.sign == course.signs[place] }
-  claim every place, verdict in result { verdict.stop == route.follow(course)[place] }
-
-  // The handler sets off facing Start's printed side, and each sign turns them toward the next.
-  claim result[0].stop.is_on_course and result[0].stop.arrival == course.signs[0].facing.opposite()
-  claim every place in 1..result.size {
-    route.is_reached_from(result[place].stop, result[place - 1].stop)
-  }
+pub fn check(layout: Layout) -> List<Verdict> {
+  claim result.size == layout.stops.size
+  claim every place, verdict in result { verdict.stop == layout.stops[place] }
 
   // A sign is flagged exactly when it's a right angle or more from facing the arriving handler.
   claim every verdict in result {
@@ -201,11 +184,6 @@ pub fn check(course: Course) -> List<Verdict> {
       == (verdict.stop.sign.facing.angle_to(verdict.stop.arrival) == 3)
   }
 
-  // Nobody walks up to the back or the edge of a sign that wasn't flagged.
-  claim every verdict in result {
-    if route.is_met_from_behind(verdict.stop) { verdict.problems.has(:faces_away) }
-  }
-
   // A sign is flagged as off course exactly when the last one's heading doesn't lead to it.
   claim every verdict in result {
     verdict.problems.has(:off_course) == not verdict.stop.is_on_course
@@ -213,82 +191,80 @@ pub fn check(course: Course) -> List<Verdict> {
 
   // A squeeze is flagged exactly when the fence, a sign, a cone or an obstacle is in the dog's way,
   // and it names one that is.
-  spec floor = dog_room.props(route.follow(course))
-  claim every place, verdict in result {
-    is_dog_looked_after(course.ring, course.obstacles, floor, place, verdict.stop, verdict.problems)
-  }
+  claim every place, verdict in result { is_dog_looked_after(layout, place, verdict.problems) }
 
   // No numbered sign takes the handler within 1 ft of a fence without a fault.
-  claim every place, verdict in result {
-    if course.is_numbered(place) and not keeps_off_the_fence(course.ring, verdict.stop) {
+  claim every verdict in result {
+    if verdict.stop.sign.exercise.family != :ends
+        and not keeps_off_the_fence(layout.ring, verdict.stop) {
       verdict.has_fault()
     }
   }
 
   // That has a finding of its own, unless the dog's names the fence. No other sign gets one.
   claim every verdict in result {
-    is_fence_flagged(course.ring, verdict.stop, verdict.problems)
+    is_fence_flagged(layout.ring, verdict.stop, verdict.problems)
   }
 
   // Every tempting sign is flagged, and no other is.
-  claim every place, verdict in result {
-    are_decoys_flagged(route.follow(course), place, verdict.problems)
-  }
+  claim every place, verdict in result { are_decoys_flagged(layout.stops, place, verdict.problems) }
 
   // So is every walk of under 6 ft, and everything that's outside the ring or on top of another.
   claim every place, verdict in result {
-    is_spacing_flagged(course.ring, place, verdict.stop, verdict.problems)
+    is_spacing_flagged(layout.ring, place, verdict.stop, verdict.problems)
   }
 
-  claim every place, verdict in result { is_overlap_flagged(floor, place, verdict.problems) }
+  claim every place, verdict in result { is_overlap_flagged(layout.props, place, verdict.problems) }
 
   // A sign or a cone is flagged exactly when it's inside an obstacle, and such a one is named.
   claim every verdict in result {
-    is_standing_flagged(course.obstacles, verdict.stop, verdict.problems)
+    is_standing_flagged(layout.obstacles, verdict.stop, verdict.problems)
   }
 
   // A sign after Start that has no fault is flagged exactly when an obstacle hides it.
   claim every place, verdict in result {
-    is_hiding_flagged(course.obstacles, place, verdict.stop, verdict.problems)
+    is_hiding_flagged(layout.obstacles, place, verdict.stop, verdict.problems)
   }
 
-  stops = route.follow(course)
-  props = dog_room.props(stops)
-  List.filled_by(stops.size, place => Verdict {
-    stop: stops[place],
-    problems: problems_at(course.ring, course.obstacles, stops, props, place),
+  List.filled_by(layout.stops.size, place => Verdict {
+    stop: layout.stops[place],
+    problems: problems_at(layout, place),
   })
 }
 
-pub fn problems_at(
-  ring: Ring,
-  obstacles: [Obstacle],
-  stops: [Stop],
-  props: [Prop],
-  place: Size,
-) -> List<Problem> {
-  claim is_dog_looked_after(ring, obstacles, props, place, stops[place], result)
-  claim is_fence_flagged(ring, stops[place], result)
-  claim are_decoys_flagged(stops, place, result)
-  claim is_spacing_flagged(ring, place, stops[place], result)
-  claim is_overlap_flagged(props, place, result)
-  claim if stops[place].sign.exercise.family != :ends
-      and not keeps_off_the_fence(ring, stops[place]) {
+// Nobody walks up to the back or the edge of a sign that wasn't flagged.
+pub proof fn sign_that_is_met_from_behind_is_flagged(course: Course, place: Size) {
+  require place < course.signs.size
+  claim if check(Layout.of(course)) returns verdicts
+      and route.is_met_from_behind(verdicts[place].stop) {
+    verdicts[place].problems.has(:faces_away)
+  }
+}
+
+pub fn problems_at(layout: Layout, place: Size) -> List<Problem> {
+  claim is_dog_looked_after(layout, place, result)
+  claim is_fence_flagged(layout.ring, layout.stops[place], result)
+  claim are_decoys_flagged(layout.stops, place, result)
+  claim is_spacing_flagged(layout.ring, place, layout.stops[place], result)
+  claim is_overlap_flagged(layout.props, place, result)
+  claim if layout.stops[place].sign.exercise.family != :ends
+      and not keeps_off_the_fence(layout.ring, layout.stops[place]) {
     result.any(problem => problem.is_fault())
   }
 
-  claim is_standing_flagged(obstacles, stops[place], result)
-  claim is_hiding_flagged(obstacles, place, stops[place], result)
-  claim result.has(:at_an_angle) == (stops[place].sign.facing.angle_to(stops[place].arrival) == 3)
-  claim result.has(:off_course) == not stops[place].is_on_course
-  claim result.has(:faces_away) == (stops[place].sign.facing.angle_to(stops[place].arrival) <= 2)
+  claim is_standing_flagged(layout.obstacles, layout.stops[place], result)
+  claim is_hiding_flagged(layout.obstacles, place, layout.stops[place], result)
+  claim result.has(:at_an_angle)
+    == (layout.stops[place].sign.facing.angle_to(layout.stops[place].arrival) == 3)
+  claim result.has(:off_course) == not layout.stops[place].is_on_course
+  claim result.has(:faces_away)
+    == (layout.stops[place].sign.facing.angle_to(layout.stops[place].arrival) <= 2)
 
-  stop = stops[place]
-  var problems =
-    walking_problems(ring, obstacles, stops, props, place) + standing_problems(obstacles, stop)
+  stop = layout.stops[place]
+  var problems = walking_problems(layout, place) + standing_problems(layout.obstacles, stop)
   if place > 0
       and not problems.any(problem => problem.is_fault())
-      and screens(obstacles, stop).first() is some(index) {
+      and screens(layout.obstacles, stop).first() is some(index) {
     problems.push(:hidden_by(index))
   }
 
@@ -300,27 +276,23 @@ spec fn is_about_standing(problem: Problem) -> Bool {
 }
 
 // Every problem but that of standing on an obstacle, or being hidden by one.
-fn walking_problems(
-  ring: Ring,
-  obstacles: [Obstacle],
-  stops: [Stop],
-  props: [Prop],
-  place: Size,
-) -> List<Problem> {
-  claim is_dog_looked_after(ring, obstacles, props, place, stops[place], result)
-  claim is_fence_flagged(ring, stops[place], result)
-  claim are_decoys_flagged(stops, place, result)
-  claim is_spacing_flagged(ring, place, stops[place], result)
-  claim is_overlap_flagged(props, place, result)
+fn walking_problems(layout: Layout, place: Size) -> List<Problem> {
+  claim is_dog_looked_after(layout, place, result)
+  claim is_fence_flagged(layout.ring, layout.stops[place], result)
+  claim are_decoys_flagged(layout.stops, place, result)
+  claim is_spacing_flagged(layout.ring, place, layout.stops[place], result)
+  claim is_overlap_flagged(layout.props, place, result)
   claim every problem in result {
     not is_about_standing(problem) and problem is not :hidden_by(_)
   }
 
-  claim result.has(:at_an_angle) == (stops[place].sign.facing.angle_to(stops[place].arrival) == 3)
-  claim result.has(:off_course) == not stops[place].is_on_course
-  claim result.has(:faces_away) == (stops[place].sign.facing.angle_to(stops[place].arrival) <= 2)
+  claim result.has(:at_an_angle)
+    == (layout.stops[place].sign.facing.angle_to(layout.stops[place].arrival) == 3)
+  claim result.has(:off_course) == not layout.stops[place].is_on_course
+  claim result.has(:faces_away)
+    == (layout.stops[place].sign.facing.angle_to(layout.stops[place].arrival) <= 2)
 
-  stop = stops[place]
+  stop = layout.stops[place]
   var problems = List<Problem>()
   if not stop.is_on_course { problems.push(:off_course) }
 
@@ -333,15 +305,15 @@ fn walking_problems(
     problems.push(:too_close)
   }
 
-  if not ring.holds(stop.stand()) { problems.push(:sign_outside) }
-  if stop.cones().any(cone => not ring.holds(cone)) { problems.push(:cones_outside) }
-  if clashes(props, place).first() is some(other) { problems.push(:on_top_of(other)) }
+  if not layout.ring.holds(stop.stand()) { problems.push(:sign_outside) }
+  if stop.cones().any(cone => not layout.ring.holds(cone)) { problems.push(:cones_outside) }
+  if clashes(layout.props, place).first() is some(other) { problems.push(:on_top_of(other)) }
 
-  squeeze = dog_room.tightest(ring, obstacles, props, place, stop)
+  squeeze = dog_room.tightest(layout, place)
   if squeeze is some(pinch) { problems.push(:dog_squeezed(pinch)) }
-  if squeeze?.culprit != :fence and is_near_fence(ring, stop) { problems.push(:near_fence) }
+  if squeeze?.culprit != :fence and is_near_fence(layout.ring, stop) { problems.push(:near_fence) }
 
-  for decoy in decoys.after(stops, place) { problems.push(:decoy_ahead(decoy)) }
+  for decoy in decoys.after(layout.stops, place) { problems.push(:decoy_ahead(decoy)) }
 
   problems
 }

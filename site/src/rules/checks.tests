@@ -1,8 +1,8 @@
 import ./geometry { Heading, Point }
-import ./helpers { among, block, corner, pillar, rows }
+import ./helpers { among, block, checked, corner, pillar, rows }
 import ./sketch { sketch }
 
-fn found(course: Course) -> List<(Size, Problem)> { rows(check(course)) }
+fn found(course: Course) -> List<(Size, Problem)> { rows(checked(course)) }
 
 expect found(corner()) == []
 
@@ -63,11 +63,13 @@ test "a course that's sound can leave the dog no room once it's mirrored" {
 
 test "the handler's nearness to the fence is listed if the dog's finding names something else" {
   course = sketch(50, 40, [(:start, 10, 35), (:right_turn, 10, 0), (:finish, 30, 0)])
-  expect check(course)[1].problems is [:sign_outside, :dog_squeezed(Pinch { culprit: :fence, .. })]
+  expect checked(course)[1].problems
+    is [:sign_outside, :dog_squeezed(Pinch { culprit: :fence, .. })]
 
   // The dog has 2 ft beside the west fence, but less beside Finish's sign.
   crowded = sketch(50, 40, [(:start, 2, 35), (:sit, 2, 0), (:finish, 4, 13)])
-  expect check(crowded)[1].problems is [:dog_squeezed(Pinch { culprit: :sign(2), .. }), :near_fence]
+  expect checked(crowded)[1].problems
+    is [:dog_squeezed(Pinch { culprit: :sign(2), .. }), :near_fence]
 }
 
 test "a lap that comes back to its first sign puts Finish on top of it, where each is a decoy" {

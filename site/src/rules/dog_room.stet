@@ -1,10 +1,10 @@
 // Measures the room on the handler's left, where the dog walks.
 import ./area { Area }
 import ./dog_room_rule {
-  fits, is_in_lane, is_in_the_detour, is_in_the_way, is_on_the_floor, is_room_under, obstructs,
-  squeezes,
+  fits, is_in_lane, is_in_the_detour, is_in_the_way, is_room_under, obstructs, squeezes,
 }
 import ./geometry { Heading, Point, foot, height, inches_along }
+import ./layout { Culprit, Layout, Prop }
 import ./obstacle { Obstacle }
 import ./obstacle_room
 import ./ring { Ring }
@@ -19,81 +19,42 @@ pub const needed = 3 * foot
 // The team also takes up this much ahead of the handler, behind them and on their right.
 pub const body = 1 * foot
 
-// What takes the dog's room. A sign or a cone is known by the place of its sign in the course, and
-// an obstacle by its index.
-pub type Culprit = fence | sign(Size) | cone(Size) | obstacle(Size)
-
-// Something that stands on the floor, and the place of the sign that it belongs to.
-pub data Prop { at: Point, owner: Size, culprit: Culprit }
-
 // Where the handler is when there's only `room` for the dog.
 pub data Pinch { at: Point, heading: Heading, room: Int, culprit: Culprit }
 
-pub fn props(stops: [Stop]) -> List<Prop> {
-  claim every prop: Prop { result.has(prop) == is_on_the_floor(prop, stops) }
-
-  var all = List<Prop>()
-  for owner, stop in stops {
-    all.push(Prop { at: stop.stand(), owner, culprit: :sign(owner) })
-    for at in stop.cones() { all.push(Prop { at, owner, culprit: :cone(owner) }) }
-  }
-
-  all
-}
-
 // The tightest spot on the way to a sign or at it, or none if the dog has room throughout.
-pub fn tightest(
-  ring: Ring,
-  obstacles: [Obstacle],
-  props: [Prop],
-  place: Size,
-  stop: Stop,
-) -> Pinch? {
+pub fn tightest(layout: Layout, place: Size) -> Pinch? {
   claim if result is some(pinch) {
-    is_in_the_way(pinch.culprit, ring, obstacles, props, place, stop)
+    is_in_the_way(layout, place, pinch.culprit)
   } else {
-    every culprit: Culprit {
-      not is_in_the_way(culprit, ring, obstacles, props, place, stop)
-    }
+    every culprit: Culprit { not is_in_the_way(layout, place, culprit) }
   }
 
-  all_pinches(ring, obstacles, props, place, stop).min_by(pinch => pinch.room)
+  all_pinches(layout, place).min_by(pinch => pinch.room)
 }
 
 pub spec fn blames(pinches: [Pinch], culprit: Culprit) -> Bool {
   any pinch in pinches { pinch.culprit == culprit }
 }
 
-pub fn all_pinches(
-  ring: Ring,
-  obstacles: [Obstacle],
-  props: [Prop],
-  place: Size,
-  stop: Stop,
-) -> List<Pinch> {
+pub fn all_pinches(layout: Layout, place: Size) -> List<Pinch> {
   claim every culprit: Culprit {
-    blames(result, culprit) == is_in_the_way(culprit, ring, obstacles, props, place, stop)
+    blames(result, culprit) == is_in_the_way(layout, place, culprit)
   }
 
-  on_the_way = pinches_along(ring, obstacles, props, approach(stop))
-  at_the_sign = pinches_along_each(ring, obstacles, props, workings(stop))
+  on_the_way = pinches_along(layout, approach(layout.stops[place]))
+  at_the_sign = pinches_along_each(layout, workings(layout.stops[place]))
 
   // Passing close to its own cones is the whole point of an exercise that has them.
   on_the_way + at_the_sign.filter(pinch => pinch.culprit != :cone(place))
 }
 
-pub fn detour_pinches(
-  ring: Ring,
-  obstacles: [Obstacle],
-  props: [Prop],
-  last: Stop,
-  stop: Stop,
-) -> List<Pinch> {
+pub fn detour_pinches(layout: Layout, place: Size) -> List<Pinch> {
   claim every culprit: Culprit {
-    blames(result, culprit) == is_in_the_detour(culprit, ring, obstacles, props, last, stop)
+    blames(result, culprit) == is_in_the_detour(layout, place, culprit)
   }
 
-  pinches_along_each(ring, obstacles, props, detour(last, stop))
+  pinches_along_each(layout, detour(layout.stops[place - 1], layout.stops[place]))
 }
 
 // One pinch for each culprit, where it leaves least room. The tightest comes first.
@@ -142,35 +103,23 @@ pub fn obstacle_along(obstacles: [Obstacle], stretches: [Stretch]) -> Size? {
   none
 }
 
-fn pinches_along_each(
-  ring: Ring,
-  obstacles: [Obstacle],
-  props: [Prop],
-  stretches: [Stretch],
-) -> List<Pinch> {
+fn pinches_along_each(layout: Layout, stretches: [Stretch]) -> List<Pinch> {
   claim every culprit: Culprit {
-    blames(result, culprit)
-      == any stretch in stretches { squeezes(culprit, ring, obstacles, props, stretch) }
+    blames(result, culprit) == any stretch in stretches { squeezes(culprit, layout, stretch) }
   }
 
   var pinches = List<Pinch>()
-  for stretch in stretches {
-    pinches.append(pinches_along(ring, obstacles, props, stretch))
-  }
+  for stretch in stretches { pinches.append(pinches_along(layout, stretch)) }
 
   pinches
 }
 
-fn pinches_along(
-  ring: Ring,
-  obstacles: [Obstacle],
-  props: [Prop],
-  stretch: Stretch,
-) -> List<Pinch> {
+fn pinches_along(layout: Layout, stretch: Stretch) -> List<Pinch> {
   claim every culprit: Culprit {
-    blames(result, culprit) == squeezes(culprit, ring, obstacles, props, stretch)
+    blames(result, culprit) == squeezes(culprit, layout, stretch)
   }
 
+  Layout { ring, obstacles, props, .. } = layout
   var pinches = pinches_at_props(props, stretch)
   if pinch_at_fence(ring, stretch.to, stretch) is some(pinch) { pinches.push(pinch) }
   if pinch_at_fence(ring, stretch.from, stretch) is some(pinch) { pinches.push(pinch) }

@@ -6,9 +6,13 @@ import ./trail { Dot }
 
 // The room that's left at the tightest spot for one sign, and what takes the rest.
 fn squeeze(course: Course, place: Size) -> (Int, Culprit)? {
-  stops = route.follow(course)
-  pinch = try tightest(course.ring, course.obstacles, props(stops), place, stops[place])
+  pinch = try tightest(Layout.of(course), place)
   (pinch.room, pinch.culprit)
+}
+
+// A route with nothing on the floor but these.
+fn with_only(ring: Ring, stops: [Stop], props: [Prop]) -> Layout {
+  Layout { ring, obstacles: [], stops, props }
 }
 
 fn northward(east: Int) -> Course { sketch(50, 40, [(:start, east, 35), (:finish, east, 5)]) }
@@ -80,7 +84,7 @@ test "a leg that crosses a line of cones has to leave the dog room between them"
 test "the dog needs room between a sign's spot and its first cone" {
   stops = route.follow(sketch(50, 60, [(:start, 20, 56), (:weave_once, 20, 48), (:finish, 20, 5)]))
   stray = Prop { at: Point { x: 222, y: 552 }, owner: 2, culprit: :sign(2) }
-  pinch = tightest(Ring { width: 600, length: 720 }, [], [stray], 1, stops[1])
+  pinch = tightest(with_only(Ring { width: 600, length: 720 }, stops, [stray]), 1)
   expect pinch?.room == 18
 }
 
@@ -93,7 +97,7 @@ test "a sign that stands anywhere among the cones is in the way" {
     culprit: :sign(2),
   }
 
-  pinch = tightest(Ring { width: 600, length: 720 }, [], [stray], 1, stops[1])
+  pinch = tightest(with_only(Ring { width: 600, length: 720 }, stops, [stray]), 1)
   expect pinch?.culprit == :sign(2)
 }
 
@@ -125,7 +129,7 @@ test "every exercise is laid out to leave the dog room, on every heading" {
 test "the walk out of a spiral is measured against its cones" {
   stops = route.follow(in_the_open(:spiral_right, :north))
   cone = Prop { at: stops[1].exit().moved(:north, 35), owner: 1, culprit: :cone(1) }
-  expect tightest(Ring { width: 1200, length: 1200 }, [], [cone], 2, stops[2])?.room == 35
+  expect tightest(with_only(Ring { width: 1200, length: 1200 }, stops, [cone]), 2)?.room == 35
 }
 
 test "of several things in the way, the nearest is the one that's named" {
@@ -134,14 +138,14 @@ test "of several things in the way, the nearest is the one that's named" {
     Prop { at: Point { x: 24 - room, y }, owner: room, culprit: :sign(room) }
   })
 
-  expect tightest(Ring { width: 600, length: 480 }, [], strays, 1, stops[1])
+  expect tightest(with_only(Ring { width: 600, length: 480 }, stops, strays), 1)
     == Pinch { at: Point { x: 24, y: 200 }, heading: :north, room: 6, culprit: :sign(6) }
 }
 
 test "a squeeze is marked where a drifting handler really is" {
   course = sketch(50, 40, [(:start, 20, 35), (:finish, 18, 15)])
   stray = Prop { at: feet(17, 25), owner: 9, culprit: :sign(9) }
-  expect tightest(course.ring, [], [stray], 1, route.follow(course)[1])
+  expect tightest(with_only(course.ring, route.follow(course), [stray]), 1)
     == Pinch { at: feet(19, 25), heading: :north, room: 24, culprit: :sign(9) }
 }
 
@@ -149,7 +153,7 @@ test "a squeeze is marked where a drifting handler really is" {
 fn is_flagged(stops: [Stop], place: Size, dot: Dot) -> Bool {
   at = Point { x: dot.x.round().to_int_clamped(), y: dot.y.round().to_int_clamped() }
   stray = Prop { at, owner: 9, culprit: :sign(9) }
-  tightest(Ring { width: 1200, length: 1200 }, [], [stray], place, stops[place]) is not none
+  tightest(with_only(Ring { width: 1200, length: 1200 }, stops, [stray]), place) is not none
 }
 
 // The place that's this far to the left of a handler who's halfway between two dots.
@@ -307,7 +311,7 @@ test "a fence on the dog's side is flagged exactly when a tape says that it's to
       Ring { width: 1200, length: side }
     }
 
-    is_squeezed = [setting_off, stop].any(it => tightest(ring, [], [], 1, it) is not none)
+    is_squeezed = [setting_off, stop].any(it => tightest(with_only(ring, [it], []), 0) is not none)
     if edges.any(edge => edge > F64(side) + 0.1) { expect is_squeezed }
     if edges.all(edge => edge < F64(side) - 0.1) { expect not is_squeezed }
   }

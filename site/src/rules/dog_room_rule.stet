@@ -1,64 +1,42 @@
 // What it means for something to be in the dog's way. dog_room.stet is proved to follow this. The
 // distances are written out in inches, so that a slip in one of its constants breaks the proof.
-import ./dog_room { Culprit, Prop }
 import ./geometry { Heading, Point, inches_along, is_gap_under, is_height_under }
+import ./layout { Culprit, Layout }
 import ./obstacle { Obstacle }
 import ./ring { Ring, is_open_for }
-import ./route { Stop }
 import ./team_way { Stretch, approach, is_turned_to, workings }
 
 // Whether this culprit takes some of the dog's room, on the way to a sign or at it. An exercise's
 // own cones don't count while it's being done.
-pub spec fn is_in_the_way(
-  culprit: Culprit,
-  ring: Ring,
-  obstacles: [Obstacle],
-  props: [Prop],
-  place: Size,
-  stop: Stop,
-) -> Bool {
+pub spec fn is_in_the_way(layout: Layout, place: Size, culprit: Culprit) -> Bool {
   opaque
 
-  is_in_the_exercise = any stretch in workings(stop) {
-    squeezes(culprit, ring, obstacles, props, stretch)
-  }
-
-  squeezes(culprit, ring, obstacles, props, approach(stop))
-    or (is_in_the_exercise and culprit != :cone(place))
+  stop = layout.stops[place]
+  is_in_the_exercise = any stretch in workings(stop) { squeezes(culprit, layout, stretch) }
+  squeezes(culprit, layout, approach(stop)) or (is_in_the_exercise and culprit != :cone(place))
 }
 
 // Whether it does so on the straight walk to a sign that's off course, or in the turn onto that.
-pub spec fn is_in_the_detour(
-  culprit: Culprit,
-  ring: Ring,
-  obstacles: [Obstacle],
-  props: [Prop],
-  last: Stop,
-  stop: Stop,
-) -> Bool {
+pub spec fn is_in_the_detour(layout: Layout, place: Size, culprit: Culprit) -> Bool {
   opaque
 
+  if place == 0 { return false }
+  (last, stop) = (layout.stops[place - 1], layout.stops[place])
   walk = Stretch { from: stop.from, to: stop.sign.at, heading: stop.arrival }
   is_in_the_turn = any heading: Heading {
     is_turned_to(heading, last, stop)
-      and squeezes(culprit, ring, obstacles, props, Stretch { ..walk, to: stop.from, heading })
+      and squeezes(culprit, layout, Stretch { ..walk, to: stop.from, heading })
   }
 
-  not stop.is_on_course and (is_in_the_turn or squeezes(culprit, ring, obstacles, props, walk))
+  not stop.is_on_course and (is_in_the_turn or squeezes(culprit, layout, walk))
 }
 
-pub spec fn squeezes(
-  culprit: Culprit,
-  ring: Ring,
-  obstacles: [Obstacle],
-  props: [Prop],
-  stretch: Stretch,
-) -> Bool {
+pub spec fn squeezes(culprit: Culprit, layout: Layout, stretch: Stretch) -> Bool {
   opaque
 
-  (culprit == :fence and not clears_the_fence(ring, stretch))
-    or any prop in props { prop.culprit == culprit and is_in_lane(prop.at, stretch) }
-    or obstructs(culprit, obstacles, stretch)
+  (culprit == :fence and not clears_the_fence(layout.ring, stretch))
+    or any prop in layout.props { prop.culprit == culprit and is_in_lane(prop.at, stretch) }
+    or obstructs(culprit, layout.obstacles, stretch)
 }
 
 // Every point of an obstacle, edges included, counts as a cone would there.
@@ -125,11 +103,4 @@ pub spec fn fits(ring: Ring, at: Point, stretch: Stretch) -> Bool {
   east = if is_square { heading.dy } else { to.y - from.y }
   south = if is_square { -heading.dx } else { from.x - to.x }
   is_open_for(36, ring, at, east, south)
-}
-
-// Whether this is one of the course's signs or cones, where it really stands.
-pub spec fn is_on_the_floor(prop: Prop, stops: [Stop]) -> Bool {
-  stop = stops.get(prop.owner) else return false
-  (prop.culprit == :sign(prop.owner) and prop.at == stop.stand())
-    or (prop.culprit == :cone(prop.owner) and stop.cones().has(prop.at))
 }

@@ -1,9 +1,8 @@
 // What a finding says, apart from numbers, names and units. An acceptance is of one gist, so it
 // follows its finding through every edit that leaves that the same.
 import ./checks { Problem }
-import ./dog_room { Culprit }
 import ./geometry { Heading }
-import ./obstacle { Obstacle }
+import ./layout { Culprit, Layout }
 import ./route { Stop }
 
 // Signs and obstacles are known here by their ids, and lengths are in inches.
@@ -35,7 +34,8 @@ pub fn whereabouts(last: Stop, stop: Stop) -> Whereabouts {
 }
 
 // This has to hold just what `wording.explain` puts into words.
-pub fn of(stops: [Stop], obstacles: [Obstacle], place: Size, problem: Problem) -> Gist {
+pub fn of(layout: Layout, place: Size, problem: Problem) -> Gist {
+  Layout { stops, obstacles, .. } = layout
   stop = stops[place]
   says: Saying = match problem {
     :off_course => {
@@ -47,10 +47,10 @@ pub fn of(stops: [Stop], obstacles: [Obstacle], place: Size, problem: Problem) -
     :too_close => :too_close(stop.walk_length())
     :sign_outside => :sign_outside
     :cones_outside => :cones_outside
-    :on_top_of(other) => :on_top_of(thing(stops, obstacles, other))
+    :on_top_of(other) => :on_top_of(thing(layout, other))
     :sign_on_obstacle(index) => :sign_on_obstacle(obstacles[index].id)
     :cone_on_obstacle(index) => :cone_on_obstacle(obstacles[index].id)
-    :dog_squeezed(pinch) => :dog_squeezed(thing(stops, obstacles, pinch.culprit), pinch.room)
+    :dog_squeezed(pinch) => :dog_squeezed(thing(layout, pinch.culprit), pinch.room)
     :near_fence => :near_fence
     :hidden_by(index) => :hidden_by(obstacles[index].id)
     :decoy_ahead(decoy) => :decoy_ahead(stops[decoy].sign.id, stops[place + 1].sign.id)
@@ -59,11 +59,11 @@ pub fn of(stops: [Stop], obstacles: [Obstacle], place: Size, problem: Problem) -
   Gist { sign: stop.sign.id, says }
 }
 
-fn thing(stops: [Stop], obstacles: [Obstacle], culprit: Culprit) -> Thing {
+fn thing(layout: Layout, culprit: Culprit) -> Thing {
   match culprit {
     :fence => :fence
-    :sign(place) => :sign(stops[place].sign.id)
-    :cone(place) => :cone(stops[place].sign.id)
-    :obstacle(index) => :obstacle(obstacles[index].id)
+    :sign(place) => :sign(layout.stops[place].sign.id)
+    :cone(place) => :cone(layout.stops[place].sign.id)
+    :obstacle(index) => :obstacle(layout.obstacles[index].id)
   }
 }

@@ -1,7 +1,8 @@
 import random
 import ./course { Course }
-import ./helpers { edit_at_random, furnished, random_course }
+import ./helpers { checked, edit_at_random, furnished, random_course }
 import ./wording
+import ./obstacle { Obstacle }
 
 // A finding's own words, with an id in place of each number and name.
 fn words_by_id(verdicts: [checks.Verdict], course: Course, place: Size, problem: Problem) -> Text {
@@ -19,10 +20,10 @@ test "two findings have the same gist just when they say the same about the same
   var course = furnished(edit rng, random_course(edit rng, 10), 3)
   var by_words = Map<Text, Gist>(), by_gist = Map<Gist, Text>()
   for _ in 0..12 {
-    verdicts = checks.check(course)
+    verdicts = checked(course)
     for place, verdict in verdicts {
       for problem in verdict.problems {
-        gist = of(route.follow(course), course.obstacles, place, problem)
+        gist = of(Layout.of(course), place, problem)
         words = words_by_id(verdicts, course, place, problem)
         expect by_words.get_or_insert(words, gist) == gist
         expect by_gist.get_or_insert(gist, words) == words

@@ -6,13 +6,14 @@ import ./course { Course }
 import ./exercise { Exercise }
 import ./geometry { Heading, Point, foot }
 import ./gist { Gist }
+import ./layout { Layout }
 import ./obstacle { Obstacle }
 import ./placing
 import ./ring { Ring }
 import ./route { follow }
 import ./sketch { feet, sketch }
 import ./units { Units }
-import ./unseen { Layout }
+import ./unseen
 import ./wording
 
 // Every exercise that a numbered sign can have.
@@ -44,6 +45,8 @@ fn anywhere(edit rng: random.Rng, ring: Ring) -> Point {
   Point { x: rng.below(ring.width + 1), y: rng.below(ring.length + 1) }
 }
 
+pub fn checked(course: Course) -> List<Verdict> { checks.check(Layout.of(course)) }
+
 // Each problem, with the place of its sign.
 pub fn rows(verdicts: [Verdict]) -> List<(Size, Problem)> {
   var all = List<(Size, Problem)>()
@@ -63,7 +66,7 @@ pub fn in_words(course: Course, verdicts: [Verdict], units: Units = :feet) -> Li
 }
 
 pub fn faults(course: Course) -> Int {
-  checks.check(course).flat_map(verdict => verdict.problems).count(problem => problem.is_fault())
+  checked(course).flat_map(verdict => verdict.problems).count(problem => problem.is_fault())
 }
 
 // These take in the faults that accepting has brought out.
@@ -149,9 +152,9 @@ pub fn short_walk() -> Course {
 pub fn gists(course: Course) -> List<Gist> {
   layout = Layout.of(course)
   var all = List<Gist>()
-  for place, verdict in checks.check(course) {
-    for problem in unseen.everything(course, layout, place, verdict) {
-      all.push(gist.of(layout.stops, course.obstacles, place, problem))
+  for place, verdict in checks.check(layout) {
+    for problem in unseen.everything(layout, place, verdict) {
+      all.push(gist.of(layout, place, problem))
     }
   }
 

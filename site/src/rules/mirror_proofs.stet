@@ -3,13 +3,15 @@
 import ./checks { check }
 import ./course { Course, Sign }
 import ./geometry { Heading, Point, is_within }
+import ./layout { Layout }
 import ./ring { Side }
 import ./route { Stop, follow }
 
 // The page flags the same signs in the mirror as off course, and the same ones as facing away.
 pub proof fn mirrored_course_has_the_same_flags(course: Course, place: Size) {
   require place < course.signs.size
-  claim if check(course) returns verdicts and check(course.mirrored()) returns images {
+  claim if check(Layout.of(course)) returns verdicts
+      and check(Layout.of(course.mirrored())) returns images {
     (image, original) = (images[place].problems, verdicts[place].problems)
     image.has(:off_course) == original.has(:off_course)
       and image.has(:faces_away) == original.has(:faces_away)

@@ -1,5 +1,4 @@
-import ./checks
-import ./helpers { among, block }
+import ./helpers { among, block, checked }
 import ./sketch { sketch }
 
 test "no paw covers a name, wherever the obstacle stands along a walk in the corner of the ring" {
@@ -11,7 +10,7 @@ test "no paw covers a name, wherever the obstacle stands along a walk in the cor
     for south in 0..18 {
       if east > 6 and south > 6 { continue }
       hall = among(course, [block(name, east, south, width: side, length: side)])
-      verdicts = checks.check(hall)
+      verdicts = checked(hall)
       paws = labels.paws(verdicts)
       at = places(hall.ring, hall.obstacles, verdicts.map(it => it.stop), paws, 1.0)[0]
       expect paws.all(

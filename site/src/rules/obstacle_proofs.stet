@@ -2,7 +2,7 @@
 import ./area { Area }
 import ./checks { Verdict, check, is_dog_looked_after, is_standing_flagged }
 import ./course { Course }
-import ./dog_room { Prop }
+import ./layout { Layout }
 import ./dog_room_rule { is_in_lane, is_in_the_way, obstructs }
 import ./geometry { Point }
 import ./route { Stop }
@@ -28,38 +28,27 @@ pub spec fn is_clear_of(area: Area, stop: Stop) -> Bool {
 
 pub proof fn sound_sign_is_clear_of_obstacles(course: Course, place: Size, index: Size) {
   require place < course.signs.size and index < course.obstacles.size
-  claim if check(course) returns verdicts and not verdicts[place].has_fault() {
+  claim if check(Layout.of(course)) returns verdicts and not verdicts[place].has_fault() {
     is_clear_of(course.obstacles[index].area(), verdicts[place].stop)
   }
 
-  if check(course) returns verdicts and not verdicts[place].has_fault() {
-    no_finding_means_clear(
-      course,
-      dog_room.props(route.follow(course)),
-      place,
-      verdicts[place],
-      index,
-    )
+  if check(Layout.of(course)) returns verdicts and not verdicts[place].has_fault() {
+    no_finding_means_clear(Layout.of(course), place, verdicts[place], index)
   }
 }
 
-proof fn no_finding_means_clear(
-  course: Course,
-  floor: [Prop],
-  place: Size,
-  verdict: Verdict,
-  index: Size,
-) {
-  spec obstacles = course.obstacles
+proof fn no_finding_means_clear(layout: Layout, place: Size, verdict: Verdict, index: Size) {
+  spec obstacles = layout.obstacles
   spec stop = verdict.stop
 
+  require layout.stops.get(place) == stop
   require index < obstacles.size and stop.is_on_course and not verdict.has_fault()
-  require is_dog_looked_after(course.ring, obstacles, floor, place, stop, verdict.problems)
+  require is_dog_looked_after(layout, place, verdict.problems)
   require is_standing_flagged(obstacles, stop, verdict.problems)
 
   claim is_clear_of(obstacles[index].area(), stop)
 
-  prove not is_in_the_way(:obstacle(index), course.ring, obstacles, floor, place, stop)
+  prove not is_in_the_way(layout, place, :obstacle(index))
   prove every stretch in workings(stop) { not obstructs(:obstacle(index), obstacles, stretch) }
 }
 

@@ -2,9 +2,10 @@
 // cone would be. There can be millions, so this halves the obstacle again and again, and passes
 // over every part that can't hold a tighter one.
 import ./area { Area }
-import ./dog_room { Culprit, Pinch, body, needed, pinch_at }
+import ./dog_room { Pinch, body, needed, pinch_at }
 import ./dog_room_rule { is_in_lane, is_left_of_the_end, is_room_under }
 import ./geometry { Heading, Point, height, inches_along, is_height_under }
+import ./layout { Culprit }
 import ./team_way { Stretch }
 
 part obstacle_room_proofs

@@ -1,8 +1,7 @@
 import random
-import ./dog_room { Prop }
 import ./helpers { block, random_course }
+import ./layout { Layout, Prop }
 import ./obstacle { Obstacle }
-import ./route
 
 // The slow way, which stands a cone on every inch.
 fn as_cones(obstacle: Obstacle) -> List<Prop> {
@@ -24,8 +23,8 @@ fn least_room(pinches: [Pinch]) -> Int? {
 test "an obstacle leaves just the room that a cone on each of its points would" (seed: u32) {
   set_time_limit(120s)
   var rng = random.new(seed)
-  course = random_course(edit rng, 4)
-  for place, stop in route.follow(course) {
+  bare = Layout { ..Layout.of(random_course(edit rng, 4)), props: [] }
+  for place, stop in bare.stops {
     // It's put near the end of some stretch, where the lane's shape is most awkward.
     stretches = team_way.workings(stop) + [team_way.approach(stop)]
     stretch = stretches[rng.below(stretches.size)]
@@ -37,8 +36,8 @@ test "an obstacle leaves just the room that a cone on each of its points would" 
       length: 6 + rng.below(if rng.chance(0.2) { 100 } else { 20 }),
     }
 
-    expect least_room(dog_room.all_pinches(course.ring, [obstacle], [], place, stop))
-      == least_room(dog_room.all_pinches(course.ring, [], as_cones(obstacle), place, stop))
+    expect least_room(dog_room.all_pinches(Layout { ..bare, obstacles: [obstacle] }, place))
+      == least_room(dog_room.all_pinches(Layout { ..bare, props: as_cones(obstacle) }, place))
   }
 }
 

@@ -1,10 +1,8 @@
-import ./helpers { corner }
+import ./helpers { checked, corner }
 import ./ring { Ring }
 import ./sketch { feet, sketch }
 
-fn is_sound(course: Course) -> Bool {
-  checks.check(course).all(verdict => verdict.problems.is_empty())
-}
+fn is_sound(course: Course) -> Bool { checked(course).all(verdict => verdict.problems.is_empty()) }
 
 test "a sign is pulled onto the handler's line from one foot away, and not from two" {
   var course = corner()

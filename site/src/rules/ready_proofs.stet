@@ -7,28 +7,30 @@ import ./checks {
   Problem, Verdict, blocks_the_view, check, covers, is_dog_looked_after, is_overlap_flagged,
 }
 import ./course { Course }
-import ./dog_room { Culprit, Prop }
+import ./dog_room_rule { is_in_the_detour, is_in_the_way }
+import ./gist { Gist }
+import ./layout { Culprit, Layout, Prop }
 import ./route { follow }
-import ./unseen { Layout, faults_behind, has_squeeze_by, takes_room_at, takes_room_on_detour }
+import ./unseen { faults_behind, has_squeeze_by }
 
-spec fn takes_room(course: Course, layout: Layout, place: Size, culprit: Culprit) -> Bool {
-  takes_room_at(course, layout, place, culprit)
-    or takes_room_on_detour(course, layout, place, culprit)
+spec fn takes_room(layout: Layout, place: Size, culprit: Culprit) -> Bool {
+  is_in_the_way(layout, place, culprit) or is_in_the_detour(layout, place, culprit)
 }
 
 pub proof fn whatever_takes_room_was_accepted(course: Course, place: Size, culprit: Culprit) {
   spec layout = Layout.of(course)
 
-  require place < course.signs.size and takes_room(course, layout, place, culprit)
+  require place < course.signs.size and takes_room(layout, place, culprit)
 
   claim if review(course) returns seen and not seen.listed[place].has_fault() {
     has_squeeze_by(seen.accepted[place].problems, culprit) and culprit is not :obstacle(_)
   }
 
   if review(course) returns seen and not seen.listed[place].has_fault() {
-    (found, listed, accepted) = (check(course)[place], seen.listed[place], seen.accepted[place])
-    unlisted_faults_are_accepted(course, layout, place, found, listed, accepted)
-    squeeze_is_accepted(course, layout, place, found, accepted.problems, culprit)
+    (found, listed, accepted) =
+      (check(Layout.of(course))[place], seen.listed[place], seen.accepted[place])
+    unlisted_faults_are_accepted(layout, course.accepted, place, found, listed, accepted)
+    squeeze_is_accepted(layout, course.accepted, place, found, accepted.problems, culprit)
   }
 }
 
@@ -44,9 +46,10 @@ pub proof fn whatever_overlaps_was_accepted(course: Course, place: Size, other: 
   }
 
   if review(course) returns seen and not seen.listed[place].has_fault() {
-    (found, listed, accepted) = (check(course)[place], seen.listed[place], seen.accepted[place])
-    unlisted_faults_are_accepted(course, layout, place, found, listed, accepted)
-    overlap_is_accepted(course, layout, place, found, accepted.problems, other)
+    (found, listed, accepted) =
+      (check(Layout.of(course))[place], seen.listed[place], seen.accepted[place])
+    unlisted_faults_are_accepted(layout, course.accepted, place, found, listed, accepted)
+    overlap_is_accepted(layout, course.accepted, place, found, accepted.problems, other)
   }
 }
 
@@ -58,15 +61,16 @@ pub proof fn whatever_hides_was_accepted(course: Course, place: Size, index: Siz
   }
 
   if review(course) returns seen and seen.listed[place].problems.is_empty() {
-    (found, listed, accepted) = (check(course)[place], seen.listed[place], seen.accepted[place])
-    hiding_is_accepted(course, Layout.of(course), place, found, listed, accepted, index)
+    (found, listed, accepted) =
+      (check(Layout.of(course))[place], seen.listed[place], seen.accepted[place])
+    hiding_is_accepted(Layout.of(course), course.accepted, place, found, listed, accepted, index)
   }
 }
 
 // Each fault that the checks find is among these, and so is all that's behind it.
 spec fn has_every_fault(
-  course: Course,
   layout: Layout,
+  acceptances: [Gist],
   place: Size,
   found: Verdict,
   accepted: [Problem],
@@ -76,30 +80,31 @@ spec fn has_every_fault(
   are_all_there = every cover in found.problems {
     if cover.is_fault() {
       accepted.has(cover)
-        and faults_behind(course, layout, place, cover) returns _
-        and every problem in faults_behind(course, layout, place, cover) { accepted.has(problem) }
+        and faults_behind(layout, place, cover) returns _
+        and every problem in faults_behind(layout, place, cover) { accepted.has(problem) }
     }
   }
 
-  are_all_there and every problem in accepted { is_set_aside(course, layout.stops, place, problem) }
+  are_all_there and every problem in accepted { is_set_aside(layout, acceptances, place, problem) }
 }
 
 proof fn unlisted_faults_are_accepted(
-  course: Course,
   layout: Layout,
+  acceptances: [Gist],
   place: Size,
   found: Verdict,
   listed: Verdict,
   accepted: Verdict,
 ) {
-  require is_shared_out(course, layout, place, found, listed, accepted) and not listed.has_fault()
-  claim has_every_fault(course, layout, place, found, accepted.problems)
+  require is_shared_out(layout, acceptances, place, found, listed, accepted)
+    and not listed.has_fault()
+  claim has_every_fault(layout, acceptances, place, found, accepted.problems)
 
   prove every cover in found.problems {
     if cover.is_fault() {
-      every problem in faults_behind(course, layout, place, cover) {
-        is_brought_out(course, layout, place, found, problem)
-          and is_in_sight(course, layout, place, found, problem)
+      every problem in faults_behind(layout, place, cover) {
+        is_brought_out(layout, acceptances, place, found, problem)
+          and is_in_sight(layout, acceptances, place, found, problem)
           and problem.is_fault()
       }
     }
@@ -107,40 +112,38 @@ proof fn unlisted_faults_are_accepted(
 }
 
 proof fn squeeze_is_accepted(
-  course: Course,
   layout: Layout,
+  acceptances: [Gist],
   place: Size,
   found: Verdict,
   accepted: [Problem],
   culprit: Culprit,
 ) {
   require layout.stops.get(place) == found.stop
-    and has_every_fault(course, layout, place, found, accepted)
-  require is_dog_looked_after(
-    course.ring, course.obstacles, layout.props, place, found.stop, found.problems,
-  )
+    and has_every_fault(layout, acceptances, place, found, accepted)
+  require is_dog_looked_after(layout, place, found.problems)
   require found.problems.has(:off_course) == not found.stop.is_on_course
-  require takes_room(course, layout, place, culprit)
+  require takes_room(layout, place, culprit)
   claim has_squeeze_by(accepted, culprit) and culprit is not :obstacle(_)
 
-  if takes_room_at(course, layout, place, culprit) {
+  if is_in_the_way(layout, place, culprit) {
     prove has_squeeze_by(accepted, culprit)
   } else {
     prove found.problems.has(:off_course)
-    prove has_squeeze_by(faults_behind(course, layout, place, :off_course), culprit)
+    prove has_squeeze_by(faults_behind(layout, place, :off_course), culprit)
     prove has_squeeze_by(accepted, culprit)
   }
 }
 
 proof fn overlap_is_accepted(
-  course: Course,
   layout: Layout,
+  acceptances: [Gist],
   place: Size,
   found: Verdict,
   accepted: [Problem],
   other: Prop,
 ) {
-  require has_every_fault(course, layout, place, found, accepted)
+  require has_every_fault(layout, acceptances, place, found, accepted)
   require is_overlap_flagged(layout.props, place, found.problems)
   require layout.props.has(other) and covers(layout.props, place, other)
   claim accepted.has(:on_top_of(other.culprit))
@@ -149,18 +152,18 @@ proof fn overlap_is_accepted(
 }
 
 proof fn hiding_is_accepted(
-  course: Course,
   layout: Layout,
+  acceptances: [Gist],
   place: Size,
   found: Verdict,
   listed: Verdict,
   accepted: Verdict,
   index: Size,
 ) {
-  require is_shared_out(course, layout, place, found, listed, accepted)
+  require is_shared_out(layout, acceptances, place, found, listed, accepted)
     and listed.problems.is_empty()
   require place > 0
-    and index < course.obstacles.size
-    and blocks_the_view(course.obstacles[index], found.stop)
+    and index < layout.obstacles.size
+    and blocks_the_view(layout.obstacles[index], found.stop)
   claim accepted.problems.has(:hidden_by(index))
 }

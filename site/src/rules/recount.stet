@@ -3,8 +3,9 @@
 import ./acceptance { shown_fault_count }
 import ./checks { Verdict, fault_count, footprint }
 import ./course { Course }
-import ./dog_room { Prop }
-import ./unseen { Layout }
+import ./dog_room
+import ./gist { Gist }
+import ./layout { Layout, Prop }
 
 // The result is negative if the change leaves fewer. The faults that accepting has brought out
 // count if there are more of them. Fewer is no gain, since they may only have gone out of sight.
@@ -30,7 +31,7 @@ pub fn added_faults(before: Course, after: Course) -> Int {
         and (now.stops[place - 1] != was.stops[place - 1]
           or dog_room.detour_passes_any(moved, now.stops[place - 1], stop)))
     if is_affected {
-      (has, had) = (faults_at(after, now, place), faults_at(before, was, place))
+      (has, had) = (faults_at(now, after.accepted, place), faults_at(was, before.accepted, place))
       added += has.found - had.found
       brought_out += has.brought_out - had.brought_out
     }
@@ -41,12 +42,12 @@ pub fn added_faults(before: Course, after: Course) -> Int {
 
 data Faults { found: Int, brought_out: Int }
 
-fn faults_at(course: Course, layout: Layout, place: Size) -> Faults {
-  problems = checks.problems_at(course.ring, course.obstacles, layout.stops, layout.props, place)
+fn faults_at(layout: Layout, acceptances: [Gist], place: Size) -> Faults {
+  problems = checks.problems_at(layout, place)
   verdict = Verdict { stop: layout.stops[place], problems }
   Faults {
     found: verdict.problems.count(problem => problem.is_fault()),
-    brought_out: acceptance.brought_out(course, layout, place, verdict).size,
+    brought_out: acceptance.brought_out(layout, acceptances, place, verdict).size,
   }
 }
 

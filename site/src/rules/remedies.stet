@@ -2,14 +2,15 @@
 import ./acceptance { shown_fault_count }
 import ./checks { Problem, fault_count }
 import ./course { Course, differs_only_at, keeps_every_number }
-import ./dog_room { Culprit, Pinch }
+import ./dog_room { Pinch }
 import ./dog_room_rule
 import ./exercise { Exercise }
 import ./geometry { Heading, Point, foot }
+import ./layout { Culprit, Layout }
 import ./placing
 import ./recount { added_faults }
 import ./route { follow }
-import ./unseen { Layout }
+import ./unseen
 
 pub type Remedy =
   | face_handler
@@ -19,16 +20,7 @@ pub type Remedy =
   | move_aside(place: Size, to: Point)
 
 spec fn squeezes_at(course: Course, place: Size, culprit: Culprit) -> Bool {
-  stops = follow(course)
-  place < stops.size
-    and dog_room_rule.is_in_the_way(
-      culprit,
-      course.ring,
-      course.obstacles,
-      dog_room.props(stops),
-      place,
-      stops[place],
-    )
+  place < course.signs.size and dog_room_rule.is_in_the_way(Layout.of(course), place, culprit)
 }
 
 // The culprit is out of the dog's way at this sign, nothing else has come into it, and the course
@@ -171,18 +163,11 @@ fn makes_room(before: Course, after: Course, place: Size, culprit: Culprit) -> B
   }
 
   // This looks at every squeeze, since the tightest could hide the one that's being mended.
-  left =
-    dog_room.all_pinches(after.ring, after.obstacles, dog_room.props(stops), place, stops[place])
+  left = dog_room.all_pinches(Layout.of(after), place)
   if left.is_empty() { return true }
   if left.any(pinch => pinch.culprit == culprit) { return false }
 
-  had = dog_room.all_pinches(
-    before.ring,
-    before.obstacles,
-    dog_room.props(old_stops),
-    place,
-    old_stops[place],
-  )
+  had = dog_room.all_pinches(Layout.of(before), place)
   left.all(pinch => had.any(earlier => earlier.culprit == pinch.culprit))
 }
 
@@ -191,13 +176,13 @@ fn makes_room_on_detour(before: Course, after: Course, place: Size, culprit: Cul
   if after.accepted.is_empty() { return true }
   now = Layout.of(after)
   if now.stops[place].is_on_course
-      or not acceptance.is_accepted(after, now.stops, place, :off_course) {
+      or not acceptance.is_accepted(now, after.accepted, place, :off_course) {
     return true
   }
 
   was = Layout.of(before)
-  had = unseen.at_sign(before, was, place) + unseen.on_detour(before, was, place)
-  unseen.on_detour(after, now, place).all(pinch => {
+  had = unseen.at_sign(was, place) + unseen.on_detour(was, place)
+  unseen.on_detour(now, place).all(pinch => {
     pinch.culprit != culprit and had.any(earlier => earlier.culprit == pinch.culprit)
   })
 }
@@ -242,7 +227,7 @@ pub proof fn mended_problem_is_not_flagged(
   problem: Problem,
 ) {
   require is_mended(before, after, place, problem)
-  claim if checks.check(after) returns verdicts {
+  claim if checks.check(Layout.of(after)) returns verdicts {
     every left in verdicts[place].problems { not is_same_trouble(left, problem) }
   }
 }

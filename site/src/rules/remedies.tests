@@ -1,9 +1,8 @@
 import random
 import ./acceptance { review }
-import ./dog_room { Culprit }
 import ./gist
 import ./helpers {
-  among, faults, furnished, partly_accepted, pillar, random_course, shown_faults, straight,
+  among, checked, faults, furnished, partly_accepted, pillar, random_course, shown_faults, straight,
 }
 import ./ring { Ring }
 import ./sketch { feet, sketch }
@@ -12,9 +11,8 @@ import ./sketch { feet, sketch }
 // sign or a cone is tried in the middle of a large ring, where no fence can hide it.
 fn is_squeezed_by(course: Course, place: Size, culprit: Culprit) -> Bool {
   if culprit is :obstacle(index) {
-    stop = follow(course)[place]
-    pinches = dog_room.all_pinches(course.ring, [course.obstacles[index]], [], place, stop)
-    return pinches.any(pinch => pinch.culprit != :fence)
+    alone = Layout { ..Layout.of(course), obstacles: [course.obstacles[index]], props: [] }
+    return dog_room.all_pinches(alone, place).any(pinch => pinch.culprit != :fence)
   }
 
   var trial = copy course
@@ -23,15 +21,15 @@ fn is_squeezed_by(course: Course, place: Size, culprit: Culprit) -> Bool {
     for i, sign in course.signs { trial.move(i, sign.at.moved(:east, 600).moved(:south, 600)) }
   }
 
-  stops = follow(trial)
-  props = dog_room.props(stops).filter(prop => prop.culprit == culprit)
-  dog_room.tightest(trial.ring, [], props, place, stops[place]) is not none
+  var layout = Layout { ..Layout.of(trial), obstacles: [] }
+  layout.props.retain(prop => prop.culprit == culprit)
+  dog_room.tightest(layout, place) is not none
 }
 
 fn clears(course: Course, place: Size, problem: Problem, remedy: Remedy) -> Bool {
   var after = copy course
   remedy.apply(edit after, place)
-  left = checks.check(after)[place].problems
+  left = checked(after)[place].problems
   match problem {
     :faces_away | :at_an_angle => not left.has(:faces_away) and not left.has(:at_an_angle)
     :dog_squeezed(pinch) => {
@@ -66,7 +64,7 @@ fn try_remedies(seed: u32, courses: Size, obstacles: Size = 0) -> List<Int> {
     signs = rng.below(9)
     bare = random_course(edit rng, signs)
     course = furnished(edit rng, bare, obstacles)
-    for place, verdict in checks.check(course) {
+    for place, verdict in checked(course) {
       for problem in verdict.problems {
         for remedy in offered(course, place, problem) {
           expect clears(course, place, problem, remedy)
@@ -95,7 +93,7 @@ test "the random courses are offered every kind of remedy" {
 test "a way back on course is offered exactly when it works and leaves no more faults" (seed: u32) {
   var rng = random.new(seed)
   course = random_course(edit rng, each(3, 8, 20))
-  for place, verdict in checks.check(course) {
+  for place, verdict in checked(course) {
     if verdict.stop.is_on_course { continue }
     expect offered(course, place, :off_course) == ways_back(course, place).filter(way => {
       clears(course, place, :off_course, way) and not does_harm(course, place, way)
@@ -105,7 +103,7 @@ test "a way back on course is offered exactly when it works and leaves no more f
 
 // What the squeeze at this sign is blamed on, and the remedies for it.
 fn for_squeeze(course: Course, place: Size) -> (Culprit, List<Remedy>)? {
-  for problem in checks.check(course)[place].problems {
+  for problem in checked(course)[place].problems {
     if problem is :dog_squeezed(pinch) { return (pinch.culprit, offered(course, place, problem)) }
   }
 
@@ -150,7 +148,7 @@ test "beside a walk that drifts, a sign is moved a little farther than the room 
     (:start, 20, 38), (:sit, 20, 13), (:right_turn, 20, 2), (:right_turn, 21, 2), (:down, 20, 8),
     (:finish, 22, 15),
   ])
-  expect checks.check(course)[5].problems is [:dog_squeezed(Pinch { room: 18, .. })]
+  expect checked(course)[5].problems is [:dog_squeezed(Pinch { room: 18, .. })]
   expect for_squeeze(course, 5) is some((:sign(1), [:move_aside(1, to)])) and to.x == 240 + 21
 }
 
@@ -204,6 +202,6 @@ test "no button adds to the faults that are shown, or leaves its own, whatever i
 test "a sign is moved clear of an off-course walk too, once that's accepted" {
   var course = sketch(50, 40, [(:start, 19, 26), (:sit, 30, 5), (:down, 24, 16), (:finish, 21, 28)])
   expect for_squeeze(course, 3) is some((:sign(0), [:move_aside(0, Point { x: 262, y: 312 })]))
-  course.accept(gist.of(follow(course), [], 3, :off_course))
+  course.accept(gist.of(Layout.of(course), 3, :off_course))
   expect for_squeeze(course, 3) is some((:sign(0), [:move_aside(0, Point { x: 267, y: 312 })]))
 }

@@ -122,7 +122,10 @@ pub fn follow(course: Course) -> List<Stop> {
   claim never panics
   claim result.size == course.signs.size
   claim every place, stop in result { stop.sign == course.signs[place] }
+
+  // The handler sets off facing Start's printed side, and each sign turns them toward the next.
   claim result[0] == set_off(course.signs[0])
+  claim result[0].is_on_course and result[0].arrival == course.signs[0].facing.opposite()
   claim every place in 1..result.size {
     result[place] == result[place - 1].walk_to(course.signs[place])
   }

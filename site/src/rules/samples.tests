@@ -1,7 +1,8 @@
 import ./checks { Problem }
+import ./helpers { checked }
 
 fn problems(course: Course) -> List<Problem> {
-  checks.check(course).flat_map(verdict => verdict.problems)
+  checked(course).flat_map(verdict => verdict.problems)
 }
 
 expect problems(saturday_novices()) == []

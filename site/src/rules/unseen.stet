@@ -2,56 +2,25 @@
 // one screen for a sign, and don't measure an off-course walk, since mending the finding would
 // change the rest. Accepting it leaves them there.
 import ./checks { Problem, Verdict, blocks_the_view, covers }
-import ./course { Course }
-import ./dog_room { Culprit, Pinch, Prop, blames }
+import ./dog_room { Pinch, blames }
 import ./dog_room_rule { is_in_the_detour, is_in_the_way }
-import ./route { Stop }
-
-// A course's route, and the signs and cones along it.
-pub data Layout { stops: List<Stop>, props: List<Prop> }
-
-pub fn Layout.of(course: Course) -> Layout {
-  stops = route.follow(course)
-  Layout { props: dog_room.props(stops), stops }
-}
+import ./layout { Culprit, Layout }
 
 pub spec fn has_squeeze_by(problems: [Problem], culprit: Culprit) -> Bool {
   any problem in problems { problem is :dog_squeezed(pinch) and pinch.culprit == culprit }
 }
 
-pub spec fn takes_room_at(course: Course, layout: Layout, place: Size, culprit: Culprit) -> Bool {
-  is_in_the_way(culprit, course.ring, course.obstacles, layout.props, place, layout.stops[place])
-}
-
-pub spec fn takes_room_on_detour(
-  course: Course,
-  layout: Layout,
-  place: Size,
-  culprit: Culprit,
-) -> Bool {
-  Layout { stops, props } = layout
-  place > 0
-    and is_in_the_detour(
-      culprit,
-      course.ring,
-      course.obstacles,
-      props,
-      stops[place - 1],
-      stops[place],
-    )
-}
-
 // The faults that are behind one of a sign's findings.
-pub fn faults_behind(course: Course, layout: Layout, place: Size, cover: Problem) -> List<Problem> {
+pub fn faults_behind(layout: Layout, place: Size, cover: Problem) -> List<Problem> {
   claim every problem in result { problem is :dog_squeezed(_) | :on_top_of(_) }
   claim every culprit: Culprit {
-    if cover == :off_course and takes_room_on_detour(course, layout, place, culprit) {
-      has_squeeze_by(result, culprit) or takes_room_at(course, layout, place, culprit)
+    if cover == :off_course and is_in_the_detour(layout, place, culprit) {
+      has_squeeze_by(result, culprit) or is_in_the_way(layout, place, culprit)
     }
   }
 
   claim every culprit: Culprit {
-    if cover is :dog_squeezed(tightest) and takes_room_at(course, layout, place, culprit) {
+    if cover is :dog_squeezed(tightest) and is_in_the_way(layout, place, culprit) {
       has_squeeze_by(result, culprit) or culprit == tightest.culprit
     }
   }
@@ -63,8 +32,8 @@ pub fn faults_behind(course: Course, layout: Layout, place: Size, cover: Problem
   }
 
   match cover {
-    :off_course => on_detour(course, layout, place).map(pinch => Problem.dog_squeezed(pinch))
-    :dog_squeezed(tightest) => at_sign(course, layout, place)
+    :off_course => on_detour(layout, place).map(pinch => Problem.dog_squeezed(pinch))
+    :dog_squeezed(tightest) => at_sign(layout, place)
       .filter(pinch => pinch.culprit != tightest.culprit)
       .map(pinch => Problem.dog_squeezed(pinch))
     :on_top_of(first) => checks.clashes(layout.props, place)
@@ -75,33 +44,28 @@ pub fn faults_behind(course: Course, layout: Layout, place: Size, cover: Problem
 }
 
 // The tightest place for each thing that's in the way, on the stretches that the checks measure.
-pub fn at_sign(course: Course, layout: Layout, place: Size) -> List<Pinch> {
+pub fn at_sign(layout: Layout, place: Size) -> List<Pinch> {
   claim every culprit: Culprit {
-    blames(result, culprit) == takes_room_at(course, layout, place, culprit)
+    blames(result, culprit) == is_in_the_way(layout, place, culprit)
   }
 
-  Layout { stops, props } = layout
-  dog_room.tightest_of_each(
-    dog_room.all_pinches(course.ring, course.obstacles, props, place, stops[place])
-  )
+  dog_room.tightest_of_each(dog_room.all_pinches(layout, place))
 }
 
 // The same on the way to an off-course sign. A thing that leaves no more room at the sign itself
 // has its finding there.
-pub fn on_detour(course: Course, layout: Layout, place: Size) -> List<Pinch> {
-  claim every pinch in result { takes_room_on_detour(course, layout, place, pinch.culprit) }
+pub fn on_detour(layout: Layout, place: Size) -> List<Pinch> {
+  claim every pinch in result { is_in_the_detour(layout, place, pinch.culprit) }
   claim every culprit: Culprit {
-    if takes_room_on_detour(course, layout, place, culprit) {
-      blames(result, culprit) or takes_room_at(course, layout, place, culprit)
+    if is_in_the_detour(layout, place, culprit) {
+      blames(result, culprit) or is_in_the_way(layout, place, culprit)
     }
   }
 
-  Layout { stops, props } = layout
-  pinches =
-    dog_room.detour_pinches(course.ring, course.obstacles, props, stops[place - 1], stops[place])
+  pinches = dog_room.detour_pinches(layout, place)
   if pinches.is_empty() { return [] }
 
-  known = at_sign(course, layout, place)
+  known = at_sign(layout, place)
   dog_room.tightest_of_each(pinches).filter(pinch => {
     not known.any(it => it.culprit == pinch.culprit and it.room <= pinch.room)
   })
@@ -111,23 +75,23 @@ pub fn on_detour(course: Course, layout: Layout, place: Size) -> List<Pinch> {
 pub fn covers_hiding(problem: Problem) -> Bool { problem.is_fault() or problem is :hidden_by(_) }
 
 // Each way in which a sign is hidden, apart from one that the checks have `found`.
-pub fn hidings(course: Course, place: Size, found: Verdict) -> List<Problem> {
+pub fn hidings(layout: Layout, place: Size, found: Verdict) -> List<Problem> {
   claim every problem: Problem {
     is_so = problem is :hidden_by(index)
-      and course.obstacles.get(index) is some(it)
+      and layout.obstacles.get(index) is some(it)
       and blocks_the_view(it, found.stop)
     result.has(problem) == (place > 0 and is_so and not found.problems.has(problem))
   }
 
   if place == 0 { return [] }
-  checks.screens(course.obstacles, found.stop)
+  checks.screens(layout.obstacles, found.stop)
     .map(index => Problem.hidden_by(index))
     .filter(problem => not found.problems.has(problem))
 }
 
 // A sign's findings, and all that's behind them.
-pub fn everything(course: Course, layout: Layout, place: Size, found: Verdict) -> List<Problem> {
+pub fn everything(layout: Layout, place: Size, found: Verdict) -> List<Problem> {
   found.problems
-    + found.problems.flat_map(cover => faults_behind(course, layout, place, cover))
-    + hidings(course, place, found)
+    + found.problems.flat_map(cover => faults_behind(layout, place, cover))
+    + hidings(layout, place, found)
 }

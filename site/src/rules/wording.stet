@@ -1,8 +1,9 @@
 // Puts the checks' findings into an instructor's words.
 import ./acceptance { Bar }
 import ./checks { Problem, Verdict }
-import ./dog_room { Culprit, Pinch }
+import ./dog_room { Pinch }
 import ./gist
+import ./layout { Culprit }
 import ./obstacle { Obstacle }
 import ./remedies { Remedy }
 import ./units { Units }

@@ -1,6 +1,6 @@
 import random
 import ./course { Course, most_signs }
-import ./helpers { among, block, exercises, in_words, pillar, random_course, straight }
+import ./helpers { among, block, checked, exercises, in_words, pillar, random_course, straight }
 import ./samples
 import ./sketch { sketch }
 import ./geometry { Heading, Point }
@@ -8,7 +8,7 @@ import ./exercise { Exercise }
 import ./ring { Ring }
 
 fn sentences(course: Course, units: Units = :feet) -> List<Text> {
-  in_words(course, checks.check(course), units: units)
+  in_words(course, checked(course), units: units)
 }
 
 test "the four main mistakes" {
@@ -37,7 +37,7 @@ test "a short walk along the fence" {
 }
 
 test "things that don't fit are named" {
-  verdicts = checks.check(samples.saturday_novices())
+  verdicts = checked(samples.saturday_novices())
   expect explain(verdicts, [], 5, :on_top_of(:cone(1)), :feet) == "It's on top of a cone of sign 1."
   expect explain(verdicts, [], 5, :on_top_of(:sign(0)), :feet) == "It's on top of Start."
   expect explain(verdicts, [], 1, :cones_outside, :feet) == "Its cones run out of the ring."
@@ -92,7 +92,7 @@ test "on every heading, each exercise needs just 1 ft from each fence, and names
       for room in [1, 11, 12, 13] {
         course =
           beside_fence(exercise, arrival, fence, reach(exercise, arrival.angle_to(fence)) + room)
-        expect checks.check(course)[1].stop.arrival == arrival
+        expect checked(course)[1].stop.arrival == arrival
 
         found = sentences(course).filter(it => it.starts_with("Sign 1") and it.contains("fence"))
         is_about_dog = found.any(it => not it.contains("The handler passes within 1 ft"))

@@ -3,11 +3,10 @@ import ../rules/acceptance
 import ../rules/checks { Problem }
 import ../rules/exercise { Exercise }
 import ../rules/geometry { Heading, Point, Turn }
-import ../rules/gist { Gist }
+import ../rules/gist
 import ../rules/obstacle { Obstacle }
 import ../rules/placing
 import ../rules/remedies { Remedy }
-import ../rules/route
 import ./hand
 import ./library
 import ./preferences
@@ -32,6 +31,7 @@ pub live chosen_obstacle = if @chosen is some(:obstacle(id)) {
 
 pub live is_full = library.open_course.is_full()
 live review = acceptance.review(@course)
+pub live layout = @review.layout
 
 // These leave out what's accepted, so nothing that's drawn from them can mark it.
 pub live verdicts = @review.listed
@@ -105,17 +105,13 @@ pub fn remove() {
 pub fn mend(place: Size, remedy: Remedy) { library.change(it => remedy.apply(edit it, place)) }
 
 pub fn accept(place: Size, problem: Problem) {
-  meant = gist_of(place, problem)
+  meant = gist.of(@layout, place, problem)
   library.change(it => it.accept(meant))
 }
 
 pub fn flag_again(place: Size, problem: Problem) {
-  meant = gist_of(place, problem)
+  meant = gist.of(@layout, place, problem)
   library.change(it => it.flag_again(meant))
-}
-
-fn gist_of(place: Size, problem: Problem) -> Gist {
-  gist.of(route.follow(@course), @course.obstacles, place, problem)
 }
 
 pub fn renumber(id: Int, to: Size) {

@@ -44,7 +44,7 @@ view Finding(place: Size, problem: Problem) {
     []
   }
 
-  live bar = acceptance.bar_to(editor.course, editor.verdicts[place].stop, problem)
+  live bar = acceptance.bar_to(editor.layout, place, problem)
 
   <li class.fault={problem.is_fault()}>
     <Words place={place} problem={problem}/>

@@ -3,9 +3,10 @@ import ./acceptance { shown_fault_count }
 import ./checks { Problem, fault_count }
 import ./course { Course, differs_only_at, keeps_every_number }
 import ./dog_room { Pinch }
-import ./dog_room_rule
+import ./dog_room_rule { is_in_the_way }
 import ./exercise { Exercise }
 import ./geometry { Heading, Point, foot }
+import ./gist { Gist }
 import ./layout { Culprit, Layout }
 import ./placing
 import ./recount { added_faults }
@@ -19,25 +20,23 @@ pub type Remedy =
   | swap_last(Exercise)  // Gives the sign before this one another exercise.
   | move_aside(place: Size, to: Point)
 
-spec fn squeezes_at(course: Course, place: Size, culprit: Culprit) -> Bool {
-  place < course.signs.size and dog_room_rule.is_in_the_way(Layout.of(course), place, culprit)
-}
-
 // The culprit is out of the dog's way at this sign, nothing else has come into it, and the course
 // still leads everywhere that it did.
-spec fn has_made_room(before: Course, after: Course, place: Size, culprit: Culprit) -> Bool {
+spec fn has_made_room(was: Layout, now: Layout, place: Size, culprit: Culprit) -> Bool {
   opaque
 
   is_nothing_new = every other: Culprit {
-    if squeezes_at(after, place, other) { squeezes_at(before, place, other) }
+    if is_in_the_way(now, place, other) {
+      place < was.stops.size and is_in_the_way(was, place, other)
+    }
   }
 
-  is_still_on_course = every i, stop in follow(after) {
-    if follow(before).get(i) is some(was) and was.is_on_course { stop.is_on_course }
+  is_still_on_course = every i, stop in now.stops {
+    if was.stops.get(i) is some(earlier) and earlier.is_on_course { stop.is_on_course }
   }
 
-  place < after.signs.size
-    and not squeezes_at(after, place, culprit)
+  place < now.stops.size
+    and not is_in_the_way(now, place, culprit)
     and is_nothing_new
     and is_still_on_course
 }
@@ -49,7 +48,7 @@ pub spec fn is_mended(before: Course, after: Course, place: Size, problem: Probl
   match problem {
     :faces_away | :at_an_angle => stop.sign.facing == stop.arrival.opposite()
     :off_course => stop.is_on_course
-    :dog_squeezed(pinch) => has_made_room(before, after, place, pinch.culprit)
+    :dog_squeezed(pinch) => has_made_room(Layout.of(before), Layout.of(after), place, pinch.culprit)
     else => false
   }
 }
@@ -127,7 +126,8 @@ fn Remedy.tried(self, course: Course, place: Size) -> Course {
 fn way_to_make_room(course: Course, place: Size, pinch: Pinch) -> Remedy? {
   claim if result is some(way) {
     after = way.tried(course, place)
-    has_made_room(course, after, place, pinch.culprit) and added_faults(course, after) <= 0
+    has_made_room(Layout.of(course), Layout.of(after), place, pinch.culprit)
+      and added_faults(course, after) <= 0
   }
 
   lacking = dog_room.needed - pinch.room
@@ -146,45 +146,48 @@ fn way_to_make_room(course: Course, place: Size, pinch: Pinch) -> Remedy? {
 
   at = course.signs[mover].at
   moves = leftward.map(inches => Remedy.move_aside(mover, at.moved(pinch.heading.left(), inches)))
+  was = Layout.of(course)
   moves.first_where(remedy => {
     trial = remedy.tried(course, place)
-    makes_room(course, trial, place, pinch.culprit)
-      and makes_room_on_detour(course, trial, place, pinch.culprit)
+    makes_room(was, Layout.of(trial), course.accepted, place, pinch.culprit)
       and added_faults(course, trial) <= 0
   })
 }
 
-fn makes_room(before: Course, after: Course, place: Size, culprit: Culprit) -> Bool {
-  claim if result { has_made_room(before, after, place, culprit) }
+fn makes_room(
+  was: Layout,
+  now: Layout,
+  acceptances: [Gist],
+  place: Size,
+  culprit: Culprit,
+) -> Bool {
+  claim if result { has_made_room(was, now, place, culprit) }
 
-  (old_stops, stops) = (follow(before), follow(after))
-  for i, stop in stops {
-    if old_stops[i].is_on_course and not stop.is_on_course { return false }
+  for i, stop in now.stops {
+    if was.stops[i].is_on_course and not stop.is_on_course { return false }
   }
 
   // This looks at every squeeze, since the tightest could hide the one that's being mended.
-  left = dog_room.all_pinches(Layout.of(after), place)
+  at_sign = dog_room.all_pinches(now, place)
+  if not is_eased(culprit, at_sign, () => dog_room.all_pinches(was, place)) { return false }
+
+  // The walk to an off-course sign is only measured once that's been accepted.
+  is_detour_measured = not now.stops[place].is_on_course
+    and acceptance.is_accepted(now, acceptances, place, :off_course)
+  if not is_detour_measured { return true }
+
+  on_detour = unseen.on_detour(now, place)
+  is_eased(culprit, on_detour, () => unseen.at_sign(was, place) + unseen.on_detour(was, place))
+}
+
+// Whether the pinches that are `left` after a move blame neither the culprit nor anything new.
+// Measuring is slow, so the earlier ones are only asked for if they'd decide it.
+fn is_eased(culprit: Culprit, left: [Pinch], measure_earlier: fn() -> List<Pinch>) -> Bool {
   if left.is_empty() { return true }
   if left.any(pinch => pinch.culprit == culprit) { return false }
 
-  had = dog_room.all_pinches(Layout.of(before), place)
-  left.all(pinch => had.any(earlier => earlier.culprit == pinch.culprit))
-}
-
-// Once it's accepted that a sign is off course, what's in the way of the walk to it is listed too.
-fn makes_room_on_detour(before: Course, after: Course, place: Size, culprit: Culprit) -> Bool {
-  if after.accepted.is_empty() { return true }
-  now = Layout.of(after)
-  if now.stops[place].is_on_course
-      or not acceptance.is_accepted(now, after.accepted, place, :off_course) {
-    return true
-  }
-
-  was = Layout.of(before)
-  had = unseen.at_sign(was, place) + unseen.on_detour(was, place)
-  unseen.on_detour(now, place).all(pinch => {
-    pinch.culprit != culprit and had.any(earlier => earlier.culprit == pinch.culprit)
-  })
+  earlier = measure_earlier()
+  left.all(pinch => earlier.any(it => it.culprit == pinch.culprit))
 }
 
 pub fn Remedy.apply(self, edit course: Course, place: Size) {

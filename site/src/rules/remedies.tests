@@ -1,6 +1,5 @@
 import random
 import ./acceptance { review }
-import ./gist
 import ./helpers {
   among, checked, faults, furnished, partly_accepted, pillar, random_course, shown_faults, straight,
 }

@@ -1,6 +1,7 @@
 // Sets aside the findings that the instructor has accepted, and brings out what was behind them.
 // The checks know nothing of this, so accepting one finding can't remove or reword another.
-import ./checks { Problem, Verdict, check }
+import ./checks { check }
+import ./checks_rule
 import ./course { Course, differs_only_in_acceptances }
 import ./dog_room
 import ./dog_room_rule { obstructs }
@@ -9,6 +10,7 @@ import ./layout { Layout }
 import ./obstacle { Obstacle }
 import ./team_way { Stretch, approach, straight_walk, workings }
 import ./unseen
+import ./verdict { Problem, Verdict }
 
 // What keeps a finding from being accepted. A sign that faces away is always flagged, and no course
 // is ready while the handler is too near a fence, or an obstacle is in the way.
@@ -25,7 +27,7 @@ pub spec fn may_be_accepted(layout: Layout, place: Size, problem: Problem) -> Bo
 
   stop = layout.stops[place]
   is_off_the_fence =
-    stop.sign.exercise.family == :ends or checks.keeps_off_the_fence(layout.ring, stop)
+    stop.sign.exercise.family == :ends or checks_rule.keeps_off_the_fence(layout.ring, stop)
   walk = Stretch { from: stop.from, to: stop.sign.at, heading: stop.arrival }
   match problem {
     :faces_away | :near_fence | :sign_on_obstacle(_) | :cone_on_obstacle(_) => false

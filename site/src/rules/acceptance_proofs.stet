@@ -1,8 +1,8 @@
 // Proves that accepting hides no other finding, and nothing that a course must never be ready with.
 import ./acceptance { is_shared_out, is_unobstructed, may_be_accepted, review }
-import ./checks {
-  Problem, Verdict, check, is_dog_looked_after, is_fence_flagged, is_standing_flagged,
-  keeps_off_the_fence,
+import ./checks { check }
+import ./checks_rule {
+  is_dog_looked_after, is_fence_flagged, is_standing_flagged, keeps_off_the_fence,
 }
 import ./course { Course, differs_only_in_acceptances }
 import ./layout { Layout }
@@ -10,6 +10,7 @@ import ./dog_room_rule { is_in_the_way, obstructs }
 import ./gist { Gist }
 import ./obstacle_proofs { is_clear_of }
 import ./team_way { Stretch, approach, workings }
+import ./verdict { Problem, Verdict }
 
 pub proof fn sign_that_faces_away_is_listed(course: Course, place: Size) {
   require place < course.signs.size

@@ -1,14 +1,20 @@
-// Finds everything that's wrong with a course.
+// Finds what's wrong at each sign. Of a sign's squeezes, its overlaps and the obstacles that hide
+// it, this reports one each. unseen.stet finds the rest, which accepting brings out.
+import ./checks_rule {
+  are_decoys_flagged, blocks_the_view, covers, is_dog_looked_after, is_fence_flagged,
+  is_heading_flagged, is_hiding_flagged, is_overlap_flagged, is_spacing_flagged,
+  is_standing_flagged, keeps_off_the_fence,
+}
 import ./course { Course }
 import ./decoys
-import ./dog_room { Pinch }
-import ./dog_room_rule { is_in_the_way }
-import ./geometry { Point, foot, is_gap_under }
+import ./dog_room
+import ./geometry { foot }
 import ./layout { Culprit, Layout, Prop }
 import ./obstacle { Obstacle }
 import ./ring { Ring }
 import ./route { Stop }
 import ./trail
+import ./verdict { Problem, Verdict }
 
 // A team needs this far to settle into heel between two exercises.
 pub const shortest_walk = 6 * foot
@@ -19,175 +25,13 @@ pub const fence_room = 1 * foot
 // Two things that are nearer than this can't both be put down.
 pub const footprint = 18
 
-pub type Problem =
-  | off_course
-  | faces_away
-  | at_an_angle
-  | too_close
-  | sign_outside
-  | cones_outside
-  | on_top_of(Culprit)
-  | sign_on_obstacle(index: Size)
-  | cone_on_obstacle(index: Size)
-  | dog_squeezed(Pinch)
-  | near_fence
-  | hidden_by(index: Size)
-  | decoy_ahead(place: Size)
-
-// A fault stops a team from doing the course as it's drawn. The rest only make it unfair.
-pub fn Problem.is_fault(self) -> Bool {
-  self is not (:at_an_angle | :too_close | :hidden_by(_) | :decoy_ahead(_))
-}
-
-// One stop, and what's wrong on the way to it, at it, or on looking ahead from it.
-pub data Verdict { stop: Stop, problems: List<Problem> }
-
-pub fn Verdict.has_fault(self) -> Bool { @problems.any(problem => problem.is_fault()) }
-
-// How many red findings the page lists for a course that has nothing accepted.
-pub spec fn fault_count(course: Course) -> Int {
-  check(Layout.of(course)).sum(verdict => verdict.problems.count(problem => problem.is_fault()))
-}
-
-pub spec fn is_dog_looked_after(layout: Layout, place: Size, problems: [Problem]) -> Bool {
-  opaque
-
-  is_flagged = any problem in problems { problem is :dog_squeezed(_) }
-  is_clear = every culprit: Culprit { not is_in_the_way(layout, place, culprit) }
-
-  is_blame_fair = every problem in problems {
-    if problem is :dog_squeezed(pinch) { is_in_the_way(layout, place, pinch.culprit) }
-  }
-
-  (is_flagged or is_clear) and is_blame_fair
-}
-
-// Whether the handler is at least 1 ft from every fence, at a sign's spot and all along the line
-// that the map draws through its exercise.
-pub spec fn keeps_off_the_fence(ring: Ring, stop: Stop) -> Bool {
-  opaque
-
-  every dot in trail.through(stop) {
-    12.0 <= dot.x <= F64(ring.width - 12) and 12.0 <= dot.y <= F64(ring.length - 12)
-  }
-}
-
-pub spec fn is_fence_flagged(ring: Ring, stop: Stop, problems: [Problem]) -> Bool {
-  opaque
-
-  is_named_for_dog = any problem in problems {
-    problem is :dog_squeezed(pinch) and pinch.culprit == :fence
-  }
-
-  is_too_near = stop.sign.exercise.family != :ends and not keeps_off_the_fence(ring, stop)
-  problems.has(:near_fence) == (is_too_near and not is_named_for_dog)
-}
-
-spec fn are_decoys_flagged(stops: [Stop], place: Size, problems: [Problem]) -> Bool {
-  opaque
-
-  every other: Size {
-    problems.has(:decoy_ahead(other)) == decoys.is_decoy(stops, place, other)
-  }
-}
-
-spec fn is_spacing_flagged(ring: Ring, place: Size, stop: Stop, problems: [Problem]) -> Bool {
-  opaque
-
-  problems.has(:too_close) == (place > 0 and is_gap_under(72, stop.from, stop.sign.at))
-    and problems.has(:sign_outside) == (not ring.holds(stop.stand()))
-    and problems.has(:cones_outside) == any cone in stop.cones() { not ring.holds(cone) }
-}
-
-// Whether the sign at `place`, or one of its cones, is on top of this earlier sign or cone.
-pub spec fn covers(props: [Prop], place: Size, other: Prop) -> Bool {
-  opaque
-
-  other.owner < place
-    and any own in props { own.owner == place and is_gap_under(18, own.at, other.at) }
-}
-
-pub spec fn is_overlap_flagged(props: [Prop], place: Size, problems: [Problem]) -> Bool {
-  opaque
-
-  is_flagged = any problem in problems { problem is :on_top_of(_) }
-  is_flagged == any other in props { covers(props, place, other) }
-}
-
-spec fn is_inside(point: Point, obstacle: Obstacle) -> Bool {
-  0 < point.x - obstacle.at.x < obstacle.width and 0 < point.y - obstacle.at.y < obstacle.length
-}
-
-spec fn has_cone_inside(stop: Stop, obstacle: Obstacle) -> Bool {
-  any cone in stop.cones() { is_inside(cone, obstacle) }
-}
-
-pub spec fn is_standing_flagged(obstacles: [Obstacle], stop: Stop, problems: [Problem]) -> Bool {
-  opaque
-
-  is_sign_flagged = any problem in problems { problem is :sign_on_obstacle(_) }
-  is_cone_flagged = any problem in problems { problem is :cone_on_obstacle(_) }
-  is_blame_fair = every problem in problems {
-    match problem {
-      :sign_on_obstacle(index) => obstacles.get(index) is some(it) and is_inside(stop.stand(), it)
-      :cone_on_obstacle(index) => obstacles.get(index) is some(it) and has_cone_inside(stop, it)
-      else => true
-    }
-  }
-
-  is_sign_flagged == (any obstacle in obstacles { is_inside(stop.stand(), obstacle) })
-    and is_cone_flagged == (any obstacle in obstacles { has_cone_inside(stop, obstacle) })
-    and is_blame_fair
-}
-
-pub spec fn blocks_the_view(obstacle: Obstacle, stop: Stop) -> Bool {
-  opaque
-
-  obstacle.area().is_crossed(stop.from, stop.stand()) returns _
-    and obstacle.area().is_crossed(stop.from, stop.stand())
-}
-
-spec fn is_hiding_flagged(
-  obstacles: [Obstacle],
-  place: Size,
-  stop: Stop,
-  problems: [Problem],
-) -> Bool {
-  opaque
-
-  is_flagged = any problem in problems { problem is :hidden_by(_) }
-  has_fault = any problem in problems { problem.is_fault() }
-  is_blocked = any obstacle in obstacles { blocks_the_view(obstacle, stop) }
-  is_blame_fair = every problem in problems {
-    if problem is :hidden_by(index) {
-      obstacles.get(index) is some(it) and blocks_the_view(it, stop)
-    }
-  }
-
-  is_flagged == (place > 0 and not has_fault and is_blocked) and is_blame_fair
-}
-
 // Returns a verdict for each sign, in order.
 pub fn check(layout: Layout) -> List<Verdict> {
   claim result.size == layout.stops.size
   claim every place, verdict in result { verdict.stop == layout.stops[place] }
 
-  // A sign is flagged exactly when it's a right angle or more from facing the arriving handler.
-  claim every verdict in result {
-    verdict.problems.has(:faces_away)
-      == (verdict.stop.sign.facing.angle_to(verdict.stop.arrival) <= 2)
-  }
-
-  // At 45°, it gets the milder flag.
-  claim every verdict in result {
-    verdict.problems.has(:at_an_angle)
-      == (verdict.stop.sign.facing.angle_to(verdict.stop.arrival) == 3)
-  }
-
-  // A sign is flagged as off course exactly when the last one's heading doesn't lead to it.
-  claim every verdict in result {
-    verdict.problems.has(:off_course) == not verdict.stop.is_on_course
-  }
+  // A sign is flagged exactly when it's off course, faces away or is at an angle.
+  claim every verdict in result { is_heading_flagged(verdict.stop, verdict.problems) }
 
   // A squeeze is flagged exactly when the fence, a sign, a cone or an obstacle is in the dog's way,
   // and it names one that is.
@@ -226,73 +70,40 @@ pub fn check(layout: Layout) -> List<Verdict> {
     is_hiding_flagged(layout.obstacles, place, verdict.stop, verdict.problems)
   }
 
-  List.filled_by(layout.stops.size, place => Verdict {
-    stop: layout.stops[place],
-    problems: problems_at(layout, place),
-  })
+  List.filled_by(layout.stops.size, place => verdict_at(layout, place))
 }
 
-// Nobody walks up to the back or the edge of a sign that wasn't flagged.
-pub proof fn sign_that_is_met_from_behind_is_flagged(course: Course, place: Size) {
-  require place < course.signs.size
-  claim if check(Layout.of(course)) returns verdicts
-      and route.is_met_from_behind(verdicts[place].stop) {
-    verdicts[place].problems.has(:faces_away)
-  }
-}
-
-pub fn problems_at(layout: Layout, place: Size) -> List<Problem> {
-  claim is_dog_looked_after(layout, place, result)
-  claim is_fence_flagged(layout.ring, layout.stops[place], result)
-  claim are_decoys_flagged(layout.stops, place, result)
-  claim is_spacing_flagged(layout.ring, place, layout.stops[place], result)
-  claim is_overlap_flagged(layout.props, place, result)
-  claim if layout.stops[place].sign.exercise.family != :ends
-      and not keeps_off_the_fence(layout.ring, layout.stops[place]) {
-    result.any(problem => problem.is_fault())
-  }
-
-  claim is_standing_flagged(layout.obstacles, layout.stops[place], result)
-  claim is_hiding_flagged(layout.obstacles, place, layout.stops[place], result)
-  claim result.has(:at_an_angle)
-    == (layout.stops[place].sign.facing.angle_to(layout.stops[place].arrival) == 3)
-  claim result.has(:off_course) == not layout.stops[place].is_on_course
-  claim result.has(:faces_away)
-    == (layout.stops[place].sign.facing.angle_to(layout.stops[place].arrival) <= 2)
+// The problems are in the order that the page lists them.
+pub fn verdict_at(layout: Layout, place: Size) -> Verdict {
+  claim result.stop == layout.stops[place] and is_heading_flagged(result.stop, result.problems)
+  claim is_spacing_flagged(layout.ring, place, result.stop, result.problems)
+  claim is_overlap_flagged(layout.props, place, result.problems)
+  claim is_dog_looked_after(layout, place, result.problems)
+  claim is_fence_flagged(layout.ring, result.stop, result.problems)
+  claim are_decoys_flagged(layout.stops, place, result.problems)
+  claim is_standing_flagged(layout.obstacles, result.stop, result.problems)
+  claim is_hiding_flagged(layout.obstacles, place, result.stop, result.problems)
 
   stop = layout.stops[place]
-  var problems = walking_problems(layout, place) + standing_problems(layout.obstacles, stop)
+  var problems = heading_problems(stop)
+    + spacing_problems(layout, place)
+    + room_problems(layout, place)
+    + decoy_problems(layout.stops, place)
+    + standing_problems(layout.obstacles, stop)
   if place > 0
       and not problems.any(problem => problem.is_fault())
       and screens(layout.obstacles, stop).first() is some(index) {
     problems.push(:hidden_by(index))
   }
 
-  problems
+  Verdict { stop, problems }
 }
 
-spec fn is_about_standing(problem: Problem) -> Bool {
-  problem is :sign_on_obstacle(_) | :cone_on_obstacle(_)
-}
+// Whether the course leads to a sign, and whether the sign faces the handler.
+fn heading_problems(stop: Stop) -> List<Problem> {
+  claim is_heading_flagged(stop, result)
+  claim every problem in result { problem is :off_course | :at_an_angle | :faces_away }
 
-// Every problem but that of standing on an obstacle, or being hidden by one.
-fn walking_problems(layout: Layout, place: Size) -> List<Problem> {
-  claim is_dog_looked_after(layout, place, result)
-  claim is_fence_flagged(layout.ring, layout.stops[place], result)
-  claim are_decoys_flagged(layout.stops, place, result)
-  claim is_spacing_flagged(layout.ring, place, layout.stops[place], result)
-  claim is_overlap_flagged(layout.props, place, result)
-  claim every problem in result {
-    not is_about_standing(problem) and problem is not :hidden_by(_)
-  }
-
-  claim result.has(:at_an_angle)
-    == (layout.stops[place].sign.facing.angle_to(layout.stops[place].arrival) == 3)
-  claim result.has(:off_course) == not layout.stops[place].is_on_course
-  claim result.has(:faces_away)
-    == (layout.stops[place].sign.facing.angle_to(layout.stops[place].arrival) <= 2)
-
-  stop = layout.stops[place]
   var problems = List<Problem>()
   if not stop.is_on_course { problems.push(:off_course) }
 
@@ -301,6 +112,19 @@ fn walking_problems(layout: Layout, place: Size) -> List<Problem> {
     problems.push(if askew == 1 { :at_an_angle } else { :faces_away })
   }
 
+  problems
+}
+
+// A short walk, and a sign or a cone that can't be put down where it belongs.
+fn spacing_problems(layout: Layout, place: Size) -> List<Problem> {
+  claim is_spacing_flagged(layout.ring, place, layout.stops[place], result)
+  claim is_overlap_flagged(layout.props, place, result)
+  claim every problem in result {
+    problem is :too_close | :sign_outside | :cones_outside | :on_top_of(_)
+  }
+
+  stop = layout.stops[place]
+  var problems = List<Problem>()
   if place > 0 and stop.from.is_nearer_than(shortest_walk, stop.sign.at) {
     problems.push(:too_close)
   }
@@ -308,19 +132,36 @@ fn walking_problems(layout: Layout, place: Size) -> List<Problem> {
   if not layout.ring.holds(stop.stand()) { problems.push(:sign_outside) }
   if stop.cones().any(cone => not layout.ring.holds(cone)) { problems.push(:cones_outside) }
   if clashes(layout.props, place).first() is some(other) { problems.push(:on_top_of(other)) }
+  problems
+}
 
+// The dog's room, and the handler's at the fence. The fence is named only once.
+fn room_problems(layout: Layout, place: Size) -> List<Problem> {
+  claim is_dog_looked_after(layout, place, result)
+  claim is_fence_flagged(layout.ring, layout.stops[place], result)
+  claim every problem in result { problem is :dog_squeezed(_) | :near_fence }
+
+  var problems = List<Problem>()
   squeeze = dog_room.tightest(layout, place)
   if squeeze is some(pinch) { problems.push(:dog_squeezed(pinch)) }
-  if squeeze?.culprit != :fence and is_near_fence(layout.ring, stop) { problems.push(:near_fence) }
-
-  for decoy in decoys.after(layout.stops, place) { problems.push(:decoy_ahead(decoy)) }
+  if squeeze?.culprit != :fence and is_near_fence(layout.ring, layout.stops[place]) {
+    problems.push(:near_fence)
+  }
 
   problems
 }
 
+fn decoy_problems(stops: [Stop], place: Size) -> List<Problem> {
+  claim are_decoys_flagged(stops, place, result)
+  claim every problem in result { problem is :decoy_ahead(_) }
+
+  decoys.after(stops, place).map(decoy => Problem.decoy_ahead(decoy))
+}
+
+// A sign or a cone that's inside an obstacle.
 fn standing_problems(obstacles: [Obstacle], stop: Stop) -> List<Problem> {
   claim is_standing_flagged(obstacles, stop, result)
-  claim every problem in result { is_about_standing(problem) }
+  claim every problem in result { problem is :sign_on_obstacle(_) | :cone_on_obstacle(_) }
 
   (stand, cones) = (stop.stand(), stop.cones())
   under_sign = obstacles.find_where(it => it.area().surrounds(stand))
@@ -375,4 +216,18 @@ pub fn clashes(props: [Prop], place: Size) -> List<Culprit> {
   }
 
   found
+}
+
+// How many red findings the page lists for a course that has nothing accepted.
+pub spec fn fault_count(course: Course) -> Int {
+  check(Layout.of(course)).sum(verdict => verdict.problems.count(problem => problem.is_fault()))
+}
+
+// Nobody walks up to the back or the edge of a sign that wasn't flagged.
+pub proof fn sign_that_is_met_from_behind_is_flagged(course: Course, place: Size) {
+  require place < course.signs.size
+  claim if check(Layout.of(course)) returns verdicts
+      and route.is_met_from_behind(verdicts[place].stop) {
+    verdicts[place].problems.has(:faces_away)
+  }
 }

@@ -1,3 +1,4 @@
+import ./dog_room { Pinch }
 import ./geometry { Heading, Point }
 import ./helpers { among, block, checked, corner, pillar, rows }
 import ./sketch { sketch }

@@ -1,9 +1,9 @@
 // What a finding says, apart from numbers, names and units. An acceptance is of one gist, so it
 // follows its finding through every edit that leaves that the same.
-import ./checks { Problem }
 import ./geometry { Heading }
 import ./layout { Culprit, Layout }
 import ./route { Stop }
+import ./verdict { Problem }
 
 // Signs and obstacles are known here by their ids, and lengths are in inches.
 pub data Gist { sign: Int, says: Saying }

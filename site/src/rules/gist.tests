@@ -1,11 +1,12 @@
 import random
 import ./course { Course }
 import ./helpers { checked, edit_at_random, furnished, random_course }
+import ./verdict { Verdict }
 import ./wording
 import ./obstacle { Obstacle }
 
 // A finding's own words, with an id in place of each number and name.
-fn words_by_id(verdicts: [checks.Verdict], course: Course, place: Size, problem: Problem) -> Text {
+fn words_by_id(verdicts: [Verdict], course: Course, place: Size, problem: Problem) -> Text {
   renamed = course.obstacles.map(it => Obstacle { ..it, name: "obstacle #{it.id}" })
   var words = wording.explain(verdicts, renamed, place, problem, :feet)
   for number in reverse 1..course.finish_place() {

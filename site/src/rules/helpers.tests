@@ -1,7 +1,7 @@
 // The courses and obstacles that the tests share, and ways to read a course's findings.
 import random
 import ./acceptance
-import ./checks { Problem, Verdict }
+import ./checks
 import ./course { Course }
 import ./exercise { Exercise }
 import ./geometry { Heading, Point, foot }
@@ -14,6 +14,7 @@ import ./route { follow }
 import ./sketch { feet, sketch }
 import ./units { Units }
 import ./unseen
+import ./verdict { Problem, Verdict }
 import ./wording
 
 // Every exercise that a numbered sign can have.

@@ -1,9 +1,9 @@
 // Sizes and places the map's writing and arrows, so that they can be read.
-import ./checks { Verdict }
 import ./dog_room { Pinch }
 import ./geometry { Heading, Point, foot }
 import ./ring { Ring }
 import ./route { Stop }
+import ./verdict { Verdict }
 
 // A map fills the same frame whatever its ring, so writing has to grow with the ring. It's enlarged
 // this many times, which keeps it as it is in a ring of 50 × 40 ft.

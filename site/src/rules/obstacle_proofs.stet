@@ -1,12 +1,14 @@
 // Proves that a sign with no fault is clear of the obstacles, and that no crossing is missed.
 import ./area { Area }
-import ./checks { Verdict, check, is_dog_looked_after, is_standing_flagged }
+import ./checks { check }
+import ./checks_rule { is_dog_looked_after, is_standing_flagged }
 import ./course { Course }
 import ./layout { Layout }
 import ./dog_room_rule { is_in_lane, is_in_the_way, obstructs }
 import ./geometry { Point }
 import ./route { Stop }
 import ./team_way { Stretch, workings }
+import ./verdict { Verdict }
 
 // No point of the area is in the team's lane, on the whole walk to a sign or in its exercise, and
 // neither the sign nor a cone stands inside it.

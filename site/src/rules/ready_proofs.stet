@@ -3,15 +3,15 @@
 import ./acceptance {
   is_brought_out, is_in_sight, is_set_aside, is_shared_out, review, shows_hiding,
 }
-import ./checks {
-  Problem, Verdict, blocks_the_view, check, covers, is_dog_looked_after, is_overlap_flagged,
-}
+import ./checks { check }
+import ./checks_rule { blocks_the_view, covers, is_dog_looked_after, is_overlap_flagged }
 import ./course { Course }
 import ./dog_room_rule { is_in_the_detour, is_in_the_way }
 import ./gist { Gist }
 import ./layout { Culprit, Layout, Prop }
 import ./route { follow }
 import ./unseen { faults_behind, has_squeeze_by }
+import ./verdict { Problem, Verdict }
 
 spec fn takes_room(layout: Layout, place: Size, culprit: Culprit) -> Bool {
   is_in_the_way(layout, place, culprit) or is_in_the_detour(layout, place, culprit)

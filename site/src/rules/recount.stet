@@ -1,7 +1,7 @@
 // Works out what a change would do to the number of faults. Every button is tried at each step of a
 // drag, so this checks again only the signs that the change could affect.
 import ./acceptance { shown_fault_count }
-import ./checks { Verdict, fault_count, footprint }
+import ./checks { fault_count, footprint }
 import ./course { Course }
 import ./dog_room
 import ./gist { Gist }
@@ -43,8 +43,7 @@ pub fn added_faults(before: Course, after: Course) -> Int {
 data Faults { found: Int, brought_out: Int }
 
 fn faults_at(layout: Layout, acceptances: [Gist], place: Size) -> Faults {
-  problems = checks.problems_at(layout, place)
-  verdict = Verdict { stop: layout.stops[place], problems }
+  verdict = checks.verdict_at(layout, place)
   Faults {
     found: verdict.problems.count(problem => problem.is_fault()),
     brought_out: acceptance.brought_out(layout, acceptances, place, verdict).size,

@@ -1,6 +1,6 @@
 // The changes that would mend a problem in one step.
 import ./acceptance { shown_fault_count }
-import ./checks { Problem, fault_count }
+import ./checks { fault_count }
 import ./course { Course, differs_only_at, keeps_every_number }
 import ./dog_room { Pinch }
 import ./dog_room_rule { is_in_the_way }
@@ -12,6 +12,7 @@ import ./placing
 import ./recount { added_faults }
 import ./route { follow }
 import ./unseen
+import ./verdict { Problem }
 
 pub type Remedy =
   | face_handler

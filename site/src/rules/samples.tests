@@ -1,5 +1,5 @@
-import ./checks { Problem }
 import ./helpers { checked }
+import ./verdict { Problem }
 
 fn problems(course: Course) -> List<Problem> {
   checked(course).flat_map(verdict => verdict.problems)

@@ -1,12 +1,12 @@
 // The rows of the printed setup list.
 import fields
-import ./checks { Verdict }
 import ./exercise { Exercise }
 import ./obstacle { Obstacle }
 import ./pacing { Pace, Tour }
 import ./ring { Ring }
 import ./route { Stop }
 import ./units { Units }
+import ./verdict { Verdict }
 
 pub data Step {
   id: Int,

@@ -1,10 +1,12 @@
 // The problems that a finding keeps out of sight. The checks report one squeeze, one overlap and
 // one screen for a sign, and don't measure an off-course walk, since mending the finding would
 // change the rest. Accepting it leaves them there.
-import ./checks { Problem, Verdict, blocks_the_view, covers }
+import ./checks
+import ./checks_rule { blocks_the_view, covers }
 import ./dog_room { Pinch, blames }
 import ./dog_room_rule { is_in_the_detour, is_in_the_way }
 import ./layout { Culprit, Layout }
+import ./verdict { Problem, Verdict }
 
 pub spec fn has_squeeze_by(problems: [Problem], culprit: Culprit) -> Bool {
   any problem in problems { problem is :dog_squeezed(pinch) and pinch.culprit == culprit }

@@ -1,12 +1,13 @@
 // Puts the checks' findings into an instructor's words.
 import ./acceptance { Bar }
-import ./checks { Problem, Verdict }
+import ./checks
 import ./dog_room { Pinch }
 import ./gist
 import ./layout { Culprit }
 import ./obstacle { Obstacle }
 import ./remedies { Remedy }
 import ./units { Units }
+import ./verdict { Problem, Verdict }
 
 // What to call a sign in the middle of a sentence.
 pub fn name(verdicts: [Verdict], place: Size) -> Text {

@@ -1,12 +1,12 @@
 // The course as it's being edited, and what the checks make of it.
 import ../rules/acceptance
-import ../rules/checks { Problem }
 import ../rules/exercise { Exercise }
 import ../rules/geometry { Heading, Point, Turn }
 import ../rules/gist
 import ../rules/obstacle { Obstacle }
 import ../rules/placing
 import ../rules/remedies { Remedy }
+import ../rules/verdict { Problem }
 import ./hand
 import ./library
 import ./preferences

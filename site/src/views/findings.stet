@@ -1,8 +1,8 @@
 // The list of what's wrong with the course, and of what's been accepted.
 import icons { Icon }
 import ../rules/acceptance
-import ../rules/checks { Problem }
 import ../rules/remedies
+import ../rules/verdict { Problem }
 import ../rules/wording
 import ../state/editor
 import ../state/preferences

@@ -1,10 +1,10 @@
 // The obstacles and their names, as both maps draw them.
-import ../rules/checks { Verdict }
 import ../rules/course { Course }
 import ../rules/geometry { Point }
 import ../rules/labels
 import ../rules/name_tags
 import ../rules/obstacle { Obstacle }
+import ../rules/verdict { Verdict }
 
 // It's hatched, which needs no color, and lets the handler's line show through.
 pub view Block(obstacle: Obstacle, scale: F64) {

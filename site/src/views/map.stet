@@ -1,5 +1,4 @@
 // The layers of a course map, which the editor and the printed sheet share.
-import ../rules/checks { Verdict }
 import ../rules/course { Sign }
 import ../rules/dog_room
 import ../rules/geometry { Heading, Point }
@@ -7,6 +6,7 @@ import ../rules/labels
 import ../rules/route { Stop }
 import ../rules/team_way { Stretch }
 import ../rules/trail
+import ../rules/verdict { Verdict }
 import ./card { Card }
 
 pub view Route(verdicts: [Verdict], scale: F64) {

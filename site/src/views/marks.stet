@@ -1,10 +1,10 @@
 // Shows each problem on the map, at the place where it happens.
-import ../rules/checks { Verdict }
 import ../rules/dog_room { Pinch }
 import ../rules/geometry { Point }
 import ../rules/labels
 import ../rules/ring { Ring }
 import ../rules/route { Stop }
+import ../rules/verdict { Verdict }
 
 pub view Marks(ring: Ring, verdicts: [Verdict]) {
   <g class="marks" aria-hidden="true">

@@ -1,9 +1,9 @@
 // The ring in which the course is laid out.
 import extra/zoomable { Zoom, Zoomable }
-import ../rules/checks { Verdict }
 import ../rules/course { Sign }
 import ../rules/labels
 import ../rules/obstacle { Obstacle }
+import ../rules/verdict { Verdict }
 import ../rules/wording
 import ../state/editor
 import ../state/hand

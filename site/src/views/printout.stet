@@ -1,11 +1,11 @@
 // The two sheets that are printed: a map for the class, and a setup list for the instructor.
 import extra/data_table
 import ../rules/acceptance
-import ../rules/checks { Verdict }
 import ../rules/course { Course, most_signs }
 import ../rules/labels
 import ../rules/obstacle { Obstacle }
 import ../rules/setup_list { Step }
+import ../rules/verdict { Verdict }
 import ../rules/wording
 import ../state/library
 import ../state/preferences

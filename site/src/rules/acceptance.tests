@@ -9,6 +9,7 @@ import ./placing
 import ./sketch { feet, sketch }
 import ./wording
 import ./route
+import ./obstacle { Obstacle }
 
 fn listed(course: Course) -> List<Text> { in_words(course, review(course).listed) }
 
@@ -27,9 +28,9 @@ test "accepting takes away just that finding, and flagging it again puts it back
   // Each round begins with one more accepted.
   for _ in 0..4 {
     before = review(course)
-    (shown, aside) = (rows(before.listed), rows(before.accepted))
+    (was_listed, aside) = (rows(before.listed), rows(before.accepted))
     var choices = List<Course>()
-    for row in shown {
+    for row in was_listed {
       var edited = copy course
       edited.accept(gist_of(course, row))
       after = review(edited)
@@ -37,8 +38,8 @@ test "accepting takes away just that finding, and flagging it again puts it back
         expect after == before
       } else {
         // Anything else that's listed has been brought out, under the same sign.
-        others = rows(after.listed).filter(it => it.0 != row.0 or shown.has(it))
-        expect others == shown.filter(it => it != row)
+        others = rows(after.listed).filter(it => it.0 != row.0 or was_listed.has(it))
+        expect others == was_listed.filter(it => it != row)
         expect rows(after.accepted).filter(it => it != row) == aside
         expect rows(after.accepted).size == aside.size + 1
         choices.push(edited)

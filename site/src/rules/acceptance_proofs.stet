@@ -1,5 +1,6 @@
 // Proves that accepting hides no other finding, and nothing that a course must never be ready with.
-import ./acceptance { is_shared_out, is_unobstructed, may_be_accepted, review }
+import ./acceptance { review }
+import ./acceptance_rule { is_shared_out, is_unobstructed, may_be_accepted }
 import ./checks { check }
 import ./checks_rule {
   is_dog_looked_after, is_fence_flagged, is_standing_flagged, keeps_off_the_fence,

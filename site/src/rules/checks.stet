@@ -1,9 +1,9 @@
 // Finds what's wrong at each sign. Of a sign's squeezes, its overlaps and the obstacles that hide
 // it, this reports one each. unseen.stet finds the rest, which accepting brings out.
 import ./checks_rule {
-  are_decoys_flagged, blocks_the_view, covers, is_dog_looked_after, is_fence_flagged,
-  is_heading_flagged, is_hiding_flagged, is_overlap_flagged, is_spacing_flagged,
-  is_standing_flagged, keeps_off_the_fence,
+  are_decoys_flagged, blocks_the_view, is_dog_looked_after, is_fence_flagged, is_heading_flagged,
+  is_hiding_flagged, is_on_top_of, is_overlap_flagged, is_spacing_flagged, is_standing_flagged,
+  keeps_off_the_fence,
 }
 import ./course { Course }
 import ./decoys
@@ -201,8 +201,9 @@ pub fn is_near_fence(ring: Ring, stop: Stop) -> Bool {
 // Finds the earlier signs and cones that are already where this sign or one of its cones goes.
 pub fn clashes(props: [Prop], place: Size) -> List<Culprit> {
   claim every culprit: Culprit {
-    result.has(culprit)
-      == any other in props { other.culprit == culprit and covers(props, place, other) }
+    result.has(culprit) == any other in props {
+      other.culprit == culprit and is_on_top_of(props, place, other)
+    }
   }
 
   own = props.filter(prop => prop.owner == place)
@@ -218,8 +219,8 @@ pub fn clashes(props: [Prop], place: Size) -> List<Culprit> {
   found
 }
 
-// How many red findings the page lists for a course that has nothing accepted.
-pub spec fn fault_count(course: Course) -> Int {
+// How many red findings the checks find, which leaves out those that accepting has brought out.
+pub spec fn found_fault_count(course: Course) -> Int {
   check(Layout.of(course)).sum(verdict => verdict.problems.count(problem => problem.is_fault()))
 }
 

@@ -70,7 +70,7 @@ pub spec fn is_spacing_flagged(ring: Ring, place: Size, stop: Stop, problems: [P
 }
 
 // Whether the sign at `place`, or one of its cones, is on top of this earlier sign or cone.
-pub spec fn covers(props: [Prop], place: Size, other: Prop) -> Bool {
+pub spec fn is_on_top_of(props: [Prop], place: Size, other: Prop) -> Bool {
   opaque
 
   other.owner < place
@@ -81,7 +81,7 @@ pub spec fn is_overlap_flagged(props: [Prop], place: Size, problems: [Problem]) 
   opaque
 
   is_flagged = any problem in problems { problem is :on_top_of(_) }
-  is_flagged == any other in props { covers(props, place, other) }
+  is_flagged == any other in props { is_on_top_of(props, place, other) }
 }
 
 spec fn is_inside(point: Point, obstacle: Obstacle) -> Bool {

@@ -66,12 +66,12 @@ pub fn in_words(course: Course, verdicts: [Verdict], units: Units = :feet) -> Li
   })
 }
 
-pub fn faults(course: Course) -> Int {
+pub fn found_faults(course: Course) -> Int {
   checked(course).flat_map(verdict => verdict.problems).count(problem => problem.is_fault())
 }
 
 // These take in the faults that accepting has brought out.
-pub fn shown_faults(course: Course) -> Int {
+pub fn listed_or_accepted_faults(course: Course) -> Int {
   seen = acceptance.review(course)
   (seen.listed + seen.accepted).sum(it => it.problems.count(problem => problem.is_fault()))
 }

@@ -1,10 +1,11 @@
 // Proves that a sign with nothing listed has no problem that wasn't accepted by name. These go by
 // what's on the floor, and not by what the checks report.
-import ./acceptance {
-  is_brought_out, is_in_sight, is_set_aside, is_shared_out, review, shows_hiding,
+import ./acceptance { review }
+import ./acceptance_rule {
+  are_hidings_in_sight, is_brought_out, is_in_sight, is_set_aside, is_shared_out,
 }
 import ./checks { check }
-import ./checks_rule { blocks_the_view, covers, is_dog_looked_after, is_overlap_flagged }
+import ./checks_rule { blocks_the_view, is_dog_looked_after, is_on_top_of, is_overlap_flagged }
 import ./course { Course }
 import ./dog_room_rule { is_in_the_detour, is_in_the_way }
 import ./gist { Gist }
@@ -39,7 +40,7 @@ pub proof fn whatever_overlaps_was_accepted(course: Course, place: Size, other: 
 
   require place < course.signs.size
     and layout.props.has(other)
-    and covers(layout.props, place, other)
+    and is_on_top_of(layout.props, place, other)
 
   claim if review(course) returns seen and not seen.listed[place].has_fault() {
     seen.accepted[place].problems.has(:on_top_of(other.culprit))
@@ -77,11 +78,11 @@ spec fn has_every_fault(
 ) -> Bool {
   opaque
 
-  are_all_there = every cover in found.problems {
-    if cover.is_fault() {
-      accepted.has(cover)
-        and faults_behind(layout, place, cover) returns _
-        and every problem in faults_behind(layout, place, cover) { accepted.has(problem) }
+  are_all_there = every finding in found.problems {
+    if finding.is_fault() {
+      accepted.has(finding)
+        and faults_behind(layout, place, finding) returns _
+        and every problem in faults_behind(layout, place, finding) { accepted.has(problem) }
     }
   }
 
@@ -100,9 +101,9 @@ proof fn unlisted_faults_are_accepted(
     and not listed.has_fault()
   claim has_every_fault(layout, acceptances, place, found, accepted.problems)
 
-  prove every cover in found.problems {
-    if cover.is_fault() {
-      every problem in faults_behind(layout, place, cover) {
+  prove every finding in found.problems {
+    if finding.is_fault() {
+      every problem in faults_behind(layout, place, finding) {
         is_brought_out(layout, acceptances, place, found, problem)
           and is_in_sight(layout, acceptances, place, found, problem)
           and problem.is_fault()
@@ -145,10 +146,10 @@ proof fn overlap_is_accepted(
 ) {
   require has_every_fault(layout, acceptances, place, found, accepted)
   require is_overlap_flagged(layout.props, place, found.problems)
-  require layout.props.has(other) and covers(layout.props, place, other)
+  require layout.props.has(other) and is_on_top_of(layout.props, place, other)
   claim accepted.has(:on_top_of(other.culprit))
 
-  prove any cover in found.problems { cover is :on_top_of(_) }
+  prove any finding in found.problems { finding is :on_top_of(_) }
 }
 
 proof fn hiding_is_accepted(

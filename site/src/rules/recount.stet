@@ -1,7 +1,7 @@
 // Works out what a change would do to the number of faults. Every button is tried at each step of a
 // drag, so this checks again only the signs that the change could affect.
-import ./acceptance { shown_fault_count }
-import ./checks { fault_count, footprint }
+import ./acceptance { listed_or_accepted_fault_count }
+import ./checks { footprint, found_fault_count }
 import ./course { Course }
 import ./dog_room
 import ./gist { Gist }
@@ -13,8 +13,8 @@ pub fn added_faults(before: Course, after: Course) -> Int {
   require after.ring == before.ring and after.obstacles == before.obstacles
   require after.signs.size == before.signs.size
   tested claim result == max(
-    fault_count(after) - fault_count(before),
-    shown_fault_count(after) - shown_fault_count(before),
+    found_fault_count(after) - found_fault_count(before),
+    listed_or_accepted_fault_count(after) - listed_or_accepted_fault_count(before),
   )
 
   (was, now) = (Layout.of(before), Layout.of(after))

@@ -1,7 +1,9 @@
 import random
 import ./course { most_signs }
 import ./geometry { Heading, Point }
-import ./helpers { exercises, faults, furnished, partly_accepted, random_course, shown_faults }
+import ./helpers {
+  exercises, found_faults, furnished, listed_or_accepted_faults, partly_accepted, random_course,
+}
 import ./obstacle { most_obstacles }
 import ./ring { Ring }
 
@@ -35,10 +37,10 @@ test "a recount agrees with a check of the whole course, whatever is done to a s
   crowded = random_course(edit rng, each(2, 6, 15, most_signs))
   spread = spread_out(crowded, 1 + rng.below(4))
   before = furnished(edit rng, spread, each(0, most_obstacles))
-  had = faults(before)
+  had = found_faults(before)
   for _ in 0..8 {
     after = with_one_sign_changed(edit rng, before)
-    expect added_faults(before, after) == faults(after) - had
+    expect added_faults(before, after) == found_faults(after) - had
   }
 }
 
@@ -47,9 +49,10 @@ test "a recount takes in the faults that accepting has brought out" (seed: u32) 
   var rng = random.new(seed)
   spread = spread_out(random_course(edit rng, each(3, 10)), 1 + rng.below(4))
   before = partly_accepted(edit rng, furnished(edit rng, spread, 2))
-  (had, had_shown) = (faults(before), shown_faults(before))
+  (had, had_in_all) = (found_faults(before), listed_or_accepted_faults(before))
   for _ in 0..8 {
     after = with_one_sign_changed(edit rng, before)
-    expect added_faults(before, after) == max(faults(after) - had, shown_faults(after) - had_shown)
+    expect added_faults(before, after)
+      == max(found_faults(after) - had, listed_or_accepted_faults(after) - had_in_all)
   }
 }

@@ -1,6 +1,6 @@
 // The changes that would mend a problem in one step.
-import ./acceptance { shown_fault_count }
-import ./checks { fault_count }
+import ./acceptance { listed_or_accepted_fault_count }
+import ./checks { found_fault_count }
 import ./course { Course, differs_only_at, keeps_every_number }
 import ./dog_room { Pinch }
 import ./dog_room_rule { is_in_the_way }
@@ -68,8 +68,8 @@ pub fn offered(course: Course, place: Size, problem: Problem) -> List<Remedy> {
 
   tested claim every remedy in result {
     if remedy.tried(course, place) returns after {
-      fault_count(after) <= fault_count(course)
-        and shown_fault_count(after) <= shown_fault_count(course)
+      found_fault_count(after) <= found_fault_count(course)
+        and listed_or_accepted_fault_count(after) <= listed_or_accepted_fault_count(course)
     }
   }
 

@@ -1,7 +1,8 @@
 import random
 import ./acceptance { review }
 import ./helpers {
-  among, checked, faults, furnished, partly_accepted, pillar, random_course, shown_faults, straight,
+  among, checked, found_faults, furnished, listed_or_accepted_faults, partly_accepted, pillar,
+  random_course, straight,
 }
 import ./ring { Ring }
 import ./sketch { feet, sketch }
@@ -45,7 +46,7 @@ fn clears(course: Course, place: Size, problem: Problem, remedy: Remedy) -> Bool
 fn does_harm(course: Course, place: Size, remedy: Remedy) -> Bool {
   var after = copy course
   remedy.apply(edit after, place)
-  faults(after) > faults(course)
+  found_faults(after) > found_faults(course)
 }
 
 table kind(remedy: Remedy) -> Int {
@@ -173,8 +174,7 @@ test "a move isn't offered if it takes the team from one obstacle into another" 
     is some((:obstacle(0), []))
 }
 
-// The findings that the page shows under a sign, whether they're listed or accepted.
-fn shown(course: Course, place: Size) -> List<Problem> {
+fn listed_or_accepted(course: Course, place: Size) -> List<Problem> {
   seen = review(course)
   seen.listed[place].problems + seen.accepted[place].problems
 }
@@ -184,14 +184,14 @@ test "no button adds to the faults that are shown, or leaves its own, whatever i
 ) {
   var rng = random.new(seed)
   course = partly_accepted(edit rng, furnished(edit rng, random_course(edit rng, 6), each(0, 2)))
-  (seen, had) = (review(course), shown_faults(course))
+  (seen, had) = (review(course), listed_or_accepted_faults(course))
   for place, verdict in seen.found {
     for problem in verdict.problems.filter(it => seen.listed[place].problems.has(it)) {
       for remedy in offered(course, place, problem) {
         after = remedy.tried(course, place)
-        expect shown_faults(after) <= had
+        expect listed_or_accepted_faults(after) <= had
         :dog_squeezed(pinch) = problem else continue
-        expect not shown(after, place)
+        expect not listed_or_accepted(after, place)
           .any(it => it is :dog_squeezed(left) and left.culprit == pinch.culprit)
       }
     }

@@ -1,8 +1,8 @@
 // The problems that a finding keeps out of sight. The checks report one squeeze, one overlap and
-// one screen for a sign, and don't measure an off-course walk, since mending the finding would
+// one hiding for a sign, and don't measure an off-course walk, since mending the finding would
 // change the rest. Accepting it leaves them there.
 import ./checks
-import ./checks_rule { blocks_the_view, covers }
+import ./checks_rule { blocks_the_view, is_on_top_of }
 import ./dog_room { Pinch, blames }
 import ./dog_room_rule { is_in_the_detour, is_in_the_way }
 import ./layout { Culprit, Layout }
@@ -13,27 +13,27 @@ pub spec fn has_squeeze_by(problems: [Problem], culprit: Culprit) -> Bool {
 }
 
 // The faults that are behind one of a sign's findings.
-pub fn faults_behind(layout: Layout, place: Size, cover: Problem) -> List<Problem> {
+pub fn faults_behind(layout: Layout, place: Size, finding: Problem) -> List<Problem> {
   claim every problem in result { problem is :dog_squeezed(_) | :on_top_of(_) }
   claim every culprit: Culprit {
-    if cover == :off_course and is_in_the_detour(layout, place, culprit) {
+    if finding == :off_course and is_in_the_detour(layout, place, culprit) {
       has_squeeze_by(result, culprit) or is_in_the_way(layout, place, culprit)
     }
   }
 
   claim every culprit: Culprit {
-    if cover is :dog_squeezed(tightest) and is_in_the_way(layout, place, culprit) {
+    if finding is :dog_squeezed(tightest) and is_in_the_way(layout, place, culprit) {
       has_squeeze_by(result, culprit) or culprit == tightest.culprit
     }
   }
 
   claim every other in layout.props {
-    if cover is :on_top_of(first) and covers(layout.props, place, other) {
+    if finding is :on_top_of(first) and is_on_top_of(layout.props, place, other) {
       result.has(:on_top_of(other.culprit)) or other.culprit == first
     }
   }
 
-  match cover {
+  match finding {
     :off_course => on_detour(layout, place).map(pinch => Problem.dog_squeezed(pinch))
     :dog_squeezed(tightest) => at_sign(layout, place)
       .filter(pinch => pinch.culprit != tightest.culprit)
@@ -73,8 +73,10 @@ pub fn on_detour(layout: Layout, place: Size) -> List<Pinch> {
   })
 }
 
-// Whether this finding keeps it from being said that the sign is hidden, or by what else.
-pub fn covers_hiding(problem: Problem) -> Bool { problem.is_fault() or problem is :hidden_by(_) }
+// While a sign has such a finding listed, the page names no further obstacle that hides it.
+pub fn keeps_hidings_out_of_sight(problem: Problem) -> Bool {
+  problem.is_fault() or problem is :hidden_by(_)
+}
 
 // Each way in which a sign is hidden, apart from one that the checks have `found`.
 pub fn hidings(layout: Layout, place: Size, found: Verdict) -> List<Problem> {
@@ -94,6 +96,6 @@ pub fn hidings(layout: Layout, place: Size, found: Verdict) -> List<Problem> {
 // A sign's findings, and all that's behind them.
 pub fn everything(layout: Layout, place: Size, found: Verdict) -> List<Problem> {
   found.problems
-    + found.problems.flat_map(cover => faults_behind(layout, place, cover))
+    + found.problems.flat_map(finding => faults_behind(layout, place, finding))
     + hidings(layout, place, found)
 }

@@ -33,9 +33,9 @@ pub live is_full = library.open_course.is_full()
 live review = acceptance.review(@course)
 pub live layout = @review.layout
 
-// These leave out what's accepted, so nothing that's drawn from them can mark it.
-pub live verdicts = @review.listed
-pub live problem_count = @verdicts.sum(verdict => verdict.problems.size)
+// A verdict for each sign, without what's accepted, so nothing that's drawn from it can mark that.
+pub live listed = @review.listed
+pub live problem_count = @listed.sum(verdict => verdict.problems.size)
 
 pub live accepted = @review.accepted
 pub live accepted_count = @accepted.sum(verdict => verdict.problems.size)

@@ -29,7 +29,7 @@ pub view Findings() {
       </p>
     }
     <ul tabindex="-1">
-      for place, verdict in editor.verdicts key verdict.stop.sign.id {
+      for place, verdict in editor.listed key verdict.stop.sign.id {
         for i, problem in verdict.problems key i { <Finding place={place} problem={problem}/> }
       }
     </ul>
@@ -53,7 +53,7 @@ view Finding(place: Size, problem: Problem) {
         <div class="remedies">
           for i, remedy in @offers key i {
             <Answer on.press={editor.mend(place, remedy)}>
-              {wording.offer(editor.verdicts, place, remedy)}
+              {wording.offer(editor.listed, place, remedy)}
             </Answer>
           }
         </div>
@@ -96,7 +96,7 @@ view Answer(children: view(), on.press) {
 }
 
 view Words(place: Size, problem: Problem) {
-  live title = wording.title(editor.verdicts, place)
+  live title = wording.title(editor.listed, place)
 
   <button
     class="plain title"
@@ -106,6 +106,6 @@ view Words(place: Size, problem: Problem) {
     {@title}
   </button>
   <p>
-    {wording.explain(editor.verdicts, editor.course.obstacles, place, problem, preferences.units)}
+    {wording.explain(editor.listed, editor.course.obstacles, place, problem, preferences.units)}
   </p>
 }

@@ -21,10 +21,10 @@ pub view Inspector() {
     if @walking_to is some(place) and editor.course.signs.get(place) is some(sign) {
       <div class="which caption">
         <CardIcon exercise={sign.exercise}/>
-        <strong>{wording.title(editor.verdicts, place)}</strong>
+        <strong>{wording.title(editor.listed, place)}</strong>
       </div>
     } else if editor.chosen_place is some(place) {
-      <Controls place={place} stop={editor.verdicts[place].stop}/>
+      <Controls place={place} stop={editor.listed[place].stop}/>
     } else if editor.chosen_obstacle is some(index) {
       <ObstacleControls obstacle={editor.course.obstacles[index]}/>
     } else {

@@ -45,16 +45,16 @@ pub view Plan() {
       on.touchmove={if hand.drag.is_pressed { event.prevent_default() }}
     >
       <Floor ring={editor.course.ring} units={preferences.units}/>
-      <Route verdicts={editor.verdicts} scale={@scale}/>
+      <Route verdicts={editor.listed} scale={@scale}/>
       <Obstacles scale={@scale}/>
-      for place, verdict in editor.verdicts key verdict.stop.sign.id {
+      for place, verdict in editor.listed key verdict.stop.sign.id {
         <Piece place={place} verdict={verdict} is_pointed_at={@pointed_id == verdict.stop.sign.id}/>
       }
-      <Marks ring={editor.course.ring} verdicts={editor.verdicts}/>
+      <Marks ring={editor.course.ring} verdicts={editor.listed}/>
       // A number can't take the focus, so its piece gets it, and the browser mustn't move it on.
       <g on.mousedown={event.prevent_default()} on.pointerleave={@pointed_id = none}>
         <Numbers
-          verdicts={editor.verdicts}
+          verdicts={editor.listed}
           scale={@scale}
           on.hover={@pointed_id = value.id}
           on.press={if grab(value.sign, value.pointer) { Window.focus("piece-{value.sign.id}") }}
@@ -88,7 +88,7 @@ view Piece(place: Size, verdict: Verdict, is_pointed_at: Bool) {
     class.pointed-at={is_pointed_at}
     role="button"
     tabindex="0"
-    aria-label={wording.title(editor.verdicts, place)}
+    aria-label={wording.title(editor.listed, place)}
     aria-pressed={is_chosen}
     on.focus={editor.select(sign.id)}
     on.pointerdown={grab(sign, event)}
@@ -129,9 +129,9 @@ view Obstacles(scale: F64) {
   <g class="fixture" on.mousedown={event.prevent_default()}>
     <NameTags
       course={editor.course}
-      verdicts={editor.verdicts}
+      verdicts={editor.listed}
       scale={scale}
-      paws={labels.paws(editor.verdicts)}
+      paws={labels.paws(editor.listed)}
       on.press={
         if grab_obstacle(value.obstacle, value.pointer) {
           Window.focus("obstacle-{value.obstacle.id}")

@@ -32,7 +32,7 @@ pub view RunningOrder() {
 
 view Row(sign: Sign) {
   number = editor.course.place_of(sign.id) else return
-  verdict = editor.verdicts[number]
+  verdict = editor.listed[number]
 
   <button
     class="plain entry"

@@ -17,27 +17,48 @@ pub fn added_faults(before: Course, after: Course) -> Int {
     listed_or_accepted_fault_count(after) - listed_or_accepted_fault_count(before),
   )
 
-  (was, now) = (Layout.of(before), Layout.of(after))
-  moved = moved_props(was.props, now.props)
-  jostled = now.props.filter(prop => moved.any(it => it.at.is_nearer_than(footprint, prop.at)))
-
+  change = Change.between(Layout.of(before), Layout.of(after))
   var added = 0, brought_out = 0
-  for place, stop in now.stops {
-    is_affected = stop != was.stops[place]
-      or jostled.any(prop => prop.owner == place)
-      or dog_room.passes_any(moved, stop)
-      or (not stop.is_on_course
-        and after.accepted.any(it => it.sign == stop.sign.id)
-        and (now.stops[place - 1] != was.stops[place - 1]
-          or dog_room.detour_passes_any(moved, now.stops[place - 1], stop)))
-    if is_affected {
-      (has, had) = (faults_at(now, after.accepted, place), faults_at(was, before.accepted, place))
-      added += has.found - had.found
-      brought_out += has.brought_out - had.brought_out
-    }
+  for place in 0..after.signs.size {
+    if not change.could_affect(place, after.accepted) { continue }
+    has = faults_at(change.now, after.accepted, place)
+    had = faults_at(change.was, before.accepted, place)
+    added += has.found - had.found
+    brought_out += has.brought_out - had.brought_out
   }
 
   added + max(brought_out, 0)
+}
+
+// `jostled` has the signs and cones that are on top of any of those that have `moved`.
+type Change { was: Layout, now: Layout, moved: List<Prop>, jostled: List<Prop> }
+
+fn Change.between(take was: Layout, take now: Layout) -> Change {
+  moved = moved_props(was.props, now.props)
+  jostled = now.props.filter(prop => moved.any(it => it.at.is_nearer_than(footprint, prop.at)))
+  Change { was, now, moved, jostled }
+}
+
+// The ring and the obstacles are the same, so a sign's faults can change in only these ways.
+fn Change.could_affect(self, place: Size, acceptances: [Gist]) -> Bool {
+  stop = @now.stops[place]
+
+  // Any fault may come or go if the sign has changed, or the walk to it has.
+  if stop != @was.stops[place] { return true }
+
+  // An overlap may, if something has moved onto its sign or its cones, or off them.
+  if @jostled.any(prop => prop.owner == place) { return true }
+
+  // A squeeze may, if something has moved into the team's lane, or out of it.
+  if dog_room.passes_any(@moved, stop) { return true }
+
+  // That leaves the way to an off-course sign, which is measured only once that's accepted. It's
+  // quicker to see whether anything about the sign is.
+  if stop.is_on_course or not acceptances.any(it => it.sign == stop.sign.id) { return false }
+
+  // That way begins with a turn from the last sign's heading, so it depends on that sign too.
+  last = @now.stops[place - 1]
+  last != @was.stops[place - 1] or dog_room.detour_passes_any(@moved, last, stop)
 }
 
 data Faults { found: Int, brought_out: Int }

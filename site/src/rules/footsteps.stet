@@ -1,33 +1,17 @@
-// Follows the setup list's paces across the floor, to see whether they can be walked.
+// Sees whether a straight walk across the floor meets an obstacle or leaves the ring.
 import ./area { Area }
-import ./obstacle { Obstacle }
-import ./pacing { Pace, Walk }
+import ./layout { Layout }
 import ./ring { Ring }
 import ./trail { Dot }
 
 // A float's rounding is far less than this many inches, so it can't decide what touches.
 const hair = 0.000001
 
-// `Heading` rounds a diagonal step to 0.707 each way, which over a whole list can be inches out.
-pub fn after(from: Dot, walk: Walk, pace: Pace) -> Dot {
-  (east, south) = (F64(walk.heading.dx.sign()), F64(walk.heading.dy.sign()))
-  each_way = F64(walk.half_paces * pace) / 2.0 / east.hypot(south)
-  Dot { x: from.x + east * each_way, y: from.y + south * each_way }
-}
-
-// Whether these walks touch no obstacle, and go at most half a pace outside the fence.
-pub fn are_clear(ring: Ring, obstacles: [Obstacle], start: Dot, walks: [Walk], pace: Pace) -> Bool {
-  var from = start
-  for walk in walks {
-    to = after(from, walk, pace)
-
-    // A straight walk is farthest outside at one of its ends, and the last one ended at `from`.
-    if distance_outside(ring, to) > F64(pace) / 2.0 + hair { return false }
-    if obstacles.any(obstacle => touches(obstacle.area(), from, to)) { return false }
-    from = to
-  }
-
-  true
+// Whether it touches no obstacle, and ends at most `leeway` inches outside the fence. It's farthest
+// outside at one of its ends, and its start was judged with the walk before.
+pub fn are_clear(layout: Layout, from: Dot, to: Dot, leeway: F64) -> Bool {
+  distance_outside(layout.ring, to) <= leeway + hair
+    and not layout.obstacles.any(obstacle => touches(obstacle.area(), from, to))
 }
 
 fn distance_outside(ring: Ring, at: Dot) -> F64 {

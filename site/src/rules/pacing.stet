@@ -2,9 +2,9 @@
 import ./area { Area }
 import ./footsteps
 import ./geometry { Heading, Point }
+import ./layout { Layout }
 import ./obstacle { Obstacle }
 import ./ring { Ring }
-import ./route { Stop }
 import ./trail { Dot }
 
 // The length of the instructor's step, in inches.
@@ -14,6 +14,13 @@ pub type Pace = Int where shortest_pace <= it <= longest_pace
 
 // A straight walk. It's counted in half paces, which is about as finely as anyone can step.
 pub data Walk { heading: Heading, half_paces: Int }
+
+// `Heading` rounds a diagonal step to 0.707 each way, which over a whole list can be inches out.
+fn Walk.end(self, from: Dot, pace: Pace) -> Dot {
+  (east, south) = (F64(@heading.dx.sign()), F64(@heading.dy.sign()))
+  each_way = F64(@half_paces * pace) / 2.0 / east.hypot(south)
+  Dot { x: from.x + east * each_way, y: from.y + south * each_way }
+}
 
 // In a tie, the earlier of these is used.
 pub table Corner | label: Str   | is_east: Bool | is_south: Bool {
@@ -27,10 +34,10 @@ fn Corner.post(self, ring: Ring) -> Point {
   Point { x: if @is_east { ring.width } else { 0 }, y: if @is_south { ring.length } else { 0 } }
 }
 
-// The corner that the instructor sets off from, and for each sign, the walks that bring her to it.
-// Where there are none that she can walk, she finds the spot with the tape, and goes on from there.
-// For Start, that's when every corner's way is blocked.
-pub data Tour { corner: Corner?, walks: List<List<Walk>?> }
+// The instructor sets off from a corner for Start, and from the last sign's spot for the rest.
+pub type Landmark = corner(Corner) | spot(place: Size)
+
+pub data Directions { from: Landmark, walks: List<Walk> }
 
 // Where the walks so far have brought her. Each one is counted from `at`, and not from where she
 // ought to be, so that it makes up for the rounding of those before it. `underfoot` is the same
@@ -41,24 +48,29 @@ fn Pacer.new(at: Point, pace: Pace) -> Pacer {
   Pacer { at: Dot.at(at), underfoot: Dot.at(at), pace }
 }
 
-pub fn tour(ring: Ring, obstacles: [Obstacle], stops: [Stop], pace: Pace) -> Tour {
-  start = stops[0].sign.at
-  corner = first_corner(ring, obstacles, start)
+// Some directions, and where she'd be after following them.
+data Way { directions: Directions, end: Pacer }
 
-  var pacer = Pacer(corner.map(it => it.post(ring)) else start, pace)
-  var walks: List<List<Walk>?> = [pacer.walks_to(start, :east)]
-  for place in 1..stops.size {
-    from = pacer.underfoot
-    ways = pacer.ways_between(stops[place - 1], stops[place])
-    if ways.first_where(it => footsteps.are_clear(ring, obstacles, from, it, pace)) is some(way) {
-      walks.push(way)
-    } else {
-      walks.push(none)
-      pacer = Pacer(stops[place].sign.at, pace)
-    }
+// Returns the directions to each sign's spot. Where there are none that she can walk, she finds the
+// spot with the tape, and goes on from exactly there.
+pub fn tour(layout: Layout, pace: Pace) -> List<Directions?> {
+  var pacer = Pacer(layout.stops[0].sign.at, pace), rows = List<Directions?>()
+  for place, stop in layout.stops {
+    way = if place == 0 { way_to_start(layout, pace) } else { pacer.clear_way_to(layout, place) }
+    rows.push(way?.directions)
+    pacer = way?.end else Pacer(stop.sign.at, pace)
   }
 
-  Tour { corner, walks }
+  rows
+}
+
+// This is none if every corner's way is blocked.
+fn way_to_start(layout: Layout, pace: Pace) -> Way? {
+  start = layout.stops[0].sign.at
+  corner = try first_corner(layout.ring, layout.obstacles, start)
+  var end = Pacer(corner.post(layout.ring), pace)
+  walks = end.walk_to(start, :east)
+  Way { directions: Directions { from: :corner(corner), walks }, end }
 }
 
 // The way goes along the north or south fence, and then straight to Start.
@@ -105,20 +117,40 @@ fn is_way_blocked(post: Point, start: Point, obstacles: [Obstacle]) -> Bool {
 
 fn gap_squared(a: Point, b: Point) -> Int { (a.x - b.x) * (a.x - b.x) + (a.y - b.y) * (a.y - b.y) }
 
+fn Pacer.clear_way_to(self, layout: Layout, place: Size) -> Way? {
+  @ways_to(layout, place).first_where(way => @can_walk(layout, way.directions.walks))
+}
+
 // The usual way goes forward and then sideways, and the other goes sideways first, to the same
 // place. If the handler turns off after some cones, both begin by going along those.
-fn Pacer.ways_between(edit self, last: Stop, next: Stop) -> List<List<Walk>> {
-  var walks = List<Walk>()
+fn Pacer.ways_to(self, layout: Layout, place: Size) -> List<Way> {
+  (last, next) = (layout.stops[place - 1], layout.stops[place])
+  var end = self, along_cones = List<Walk>()
   if next.from != last.sign.at and next.arrival != last.arrival {
-    @draw_level(next.from, last.arrival, edit walks)
+    end.draw_level(next.from, last.arrival, edit along_cones)
   }
 
-  onward = @walks_to(next.sign.at, next.arrival)
-  [walks + onward, walks + onward.reversed()]
+  forward_first = end.walk_to(next.sign.at, next.arrival)
+  [forward_first, forward_first.reversed()].map(onward => Way {
+    directions: Directions { from: :spot(place - 1), walks: along_cones + onward },
+    end,
+  })
+}
+
+// Whether these walks touch no obstacle, and go at most half a pace outside the fence.
+fn Pacer.can_walk(self, layout: Layout, walks: [Walk]) -> Bool {
+  var from = @underfoot
+  for walk in walks {
+    to = walk.end(from, @pace)
+    if not footsteps.are_clear(layout, from, to, F64(@pace) / 2.0) { return false }
+    from = to
+  }
+
+  true
 }
 
 // Goes along a line, and then sideways if the target is off it.
-fn Pacer.walks_to(edit self, target: Point, line: Heading) -> List<Walk> {
+fn Pacer.walk_to(edit self, target: Point, line: Heading) -> List<Walk> {
   var walks = List<Walk>()
   @draw_level(target, line, edit walks)
   @draw_level(target, line.left(), edit walks)
@@ -134,7 +166,7 @@ fn Pacer.draw_level(edit self, target: Point, line: Heading, edit walks: List<Wa
   half_paces = in_half_paces(ahead.abs().ceil().to_int_clamped(), @pace)
   walk = Walk { heading: if ahead > 0.0 { line } else { line.opposite() }, half_paces }
   walks.push(walk)
-  @underfoot = footsteps.after(@underfoot, walk, @pace)
+  @underfoot = walk.end(@underfoot, @pace)
   walked = F64(half_paces * @pace) / if ahead > 0.0 { 2.0 } else { -2.0 }
   @at = Dot { x: @at.x + walked * dx, y: @at.y + walked * dy }
 }

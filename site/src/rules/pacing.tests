@@ -13,10 +13,10 @@ test "Start is paced from the nearest corner" {
   )
   var course = sketch(50, 40, [(:start, 25, 25), (:finish, 25, 15)])
   course.move(0, start)
-  paced = tour(course.ring, [], route.follow(course), 30)
-  expect paced.corner == corner
-  expect paced.walks[0] is some(walks)
-    and walks == [Walk { heading: across, half_paces: 4 }, Walk { heading: along, half_paces: 8 }]
+  expect tour(Layout.of(course), 30)[0] == Directions {
+    from: :corner(corner),
+    walks: [Walk { heading: across, half_paces: 4 }, Walk { heading: along, half_paces: 8 }],
+  }
 }
 
 test "following the paces ends within three quarters of a pace of the next spot" (
@@ -31,14 +31,13 @@ test "following the paces ends within three quarters of a pace of the next spot"
     (exercise, Int(here.0) % 151, Int(here.1) % 151),
     (Exercise.finish, Int(there.0) % 151, Int(there.1) % 151),
   ]
-  stops = route.follow(sketch(150, 150, marks))
-  var at = stops[1].sign.at
-  var pacer = Pacer(at, pace)
-  for step in pacer.ways_between(stops[1], stops[2])[each(0, 1)] {
+  layout = Layout.of(sketch(150, 150, marks))
+  var at = layout.stops[1].sign.at
+  for step in Pacer(at, pace).ways_to(layout, 2)[each(0, 1)].directions.walks {
     at = at.moved(step.heading, step.half_paces * pace / 2)
   }
 
-  expect 4 * at.distance_to(stops[2].sign.at) <= 3 * pace
+  expect 4 * at.distance_to(layout.stops[2].sign.at) <= 3 * pace
 }
 
 const hall = Ring { width: 600, length: 480 }

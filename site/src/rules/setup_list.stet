@@ -1,12 +1,10 @@
 // The rows of the printed setup list.
 import fields
 import ./exercise { Exercise }
-import ./obstacle { Obstacle }
-import ./pacing { Pace, Tour }
-import ./ring { Ring }
+import ./layout { Layout }
+import ./pacing { Directions, Pace }
 import ./route { Stop }
 import ./units { Units }
-import ./verdict { Verdict }
 
 pub data Step {
   id: Int,
@@ -20,41 +18,30 @@ pub data Step {
 
 pub Step is fields.Fields
 
-pub fn steps(
-  ring: Ring,
-  obstacles: [Obstacle],
-  verdicts: [Verdict],
-  units: Units,
-  pace: Pace,
-) -> List<Step> {
-  tour = pacing.tour(ring, obstacles, verdicts.map(verdict => verdict.stop), pace)
-  List.filled_by(verdicts.size, place => {
-    sign = verdicts[place].stop.sign
+pub fn steps(layout: Layout, units: Units, pace: Pace) -> List<Step> {
+  tour = pacing.tour(layout, pace)
+  List.filled_by(layout.stops.size, place => {
+    sign = layout.stops[place].sign
     Step {
       id: sign.id,
       number: if sign.exercise.family == :ends { "" } else { "{place}" },
       exercise: sign.exercise,
-      directions: directions(tour, place),
-      standing: standing(verdicts[place].stop, pace),
+      directions: tour[place].map(in_words) else "Find it with the tape.",
+      standing: standing(layout.stops[place], pace),
       from_west: units.show(sign.at.x),
       from_north: units.show(sign.at.y),
     }
   })
 }
 
-const by_the_tape = "Find it with the tape."
-
-fn directions(tour: Tour, place: Size) -> Text {
-  landmark = match place {
-    0 => {
-      corner = tour.corner else return by_the_tape
-      "the {corner.label} corner"
-    }
-    1 => "the starting spot"
-    else => "spot {place - 1}"
+fn in_words(directions: Directions) -> Text {
+  Directions { from, walks } = directions
+  landmark = match from {
+    :corner(corner) => "the {corner.label} corner"
+    :spot(0) => "the starting spot"
+    :spot(place) => "spot {place}"
   }
 
-  walks = tour.walks[place] else return by_the_tape
   if walks.is_empty() { return "Stay at {landmark}." }
   legs = walks.map(walk => "{pacing.show(walk.half_paces)} {walk.heading.label}")
   "From {landmark}, {legs.join(", then ")}."
@@ -79,8 +66,8 @@ fn standing(stop: Stop, pace: Pace) -> Text {
 
 fn paces(inches: Int, pace: Pace) -> Text { pacing.show(pacing.in_half_paces(inches, pace)) }
 
-pub fn equipment(verdicts: [Verdict]) -> Text {
-  holders = "Bring {verdicts.size} sign holders"
-  cones = verdicts.sum(verdict => verdict.stop.sign.exercise.cones)
+pub fn equipment(stops: [Stop]) -> Text {
+  holders = "Bring {stops.size} sign holders"
+  cones = stops.sum(stop => stop.sign.exercise.cones)
   if cones == 0 { "{holders}." } else { "{holders} and {cones} cones." }
 }

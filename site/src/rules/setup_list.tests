@@ -1,7 +1,9 @@
 import random
 import ./course { Course, most_signs }
 import ./geometry { Heading, Point }
-import ./helpers { among, block, checked, furnished, pillar, random_course }
+import ./helpers { among, block, furnished, pillar, random_course }
+import ./obstacle { Obstacle }
+import ./ring { Ring }
 import ./samples
 import ./sketch { feet, sketch }
 import ./trail { Dot }
@@ -11,7 +13,7 @@ test "the list for a spiral, a drift and a weave, in paces of three feet" {
     (:start, 6, 37), (:spiral_right, 6, 28), (:weave_once, 18, 21), (:left_turn, 57, 21),
     (:finish, 57, 21),
   ])
-  list = steps(course.ring, [], checked(course), :feet, 36)
+  list = steps(Layout.of(course), :feet, 36)
   expect list.map(step => step.number) == ["", "1", "2", "3", ""]
   expect list.map(step => step.directions) == [
     "From the south-west corner, 2 paces east, then 1 pace north.",
@@ -31,15 +33,14 @@ test "the list for a spiral, a drift and a weave, in paces of three feet" {
 test "the list says how a sign faces on the map, even if that's wrong" {
   var course = sketch(50, 40, [(:start, 6, 37), (:finish, 6, 7)])
   course.face(1, :north_west)
-  list = steps(course.ring, [], checked(course), :feet, 36)
+  list = steps(Layout.of(course), :feet, 36)
   expect list[1].standing == "1 pace east, facing north-west."
 }
 
 test "a Bear Right's sign is paced a foot farther on than a Bear Left's" {
   course = sketch(50, 40, [(:start, 20, 36), (:bear_right, 20, 20), (:finish, 30, 10)])
-  expect steps(course.ring, [], checked(course), :feet, 24)[1].standing
-    == "2½ paces north, facing south."
-  expect steps(course.ring, [], checked(course.mirrored()), :feet, 24)[1].standing
+  expect steps(Layout.of(course), :feet, 24)[1].standing == "2½ paces north, facing south."
+  expect steps(Layout.of(course.mirrored()), :feet, 24)[1].standing
     == "2 paces north, facing south."
 }
 
@@ -47,7 +48,7 @@ test "the list for a tangled course is numbered without gaps" (seed: u32) {
   var rng = random.new(seed)
   signs = each(0, 5, most_signs)
   course = random_course(edit rng, signs)
-  numbers = steps(course.ring, [], checked(course), :feet, 30).map(step => step.number)
+  numbers = steps(Layout.of(course), :feet, 30).map(step => step.number)
   expect numbers[1..=signs] == List.filled_by(signs, i => "{i + 1}")
   expect numbers.size == signs + 2 and numbers[0] == "" and numbers[signs + 1] == ""
 }
@@ -56,7 +57,7 @@ test "five walks of 7 ft add up to 35 ft, which is 14 paces of 30 in" {
   course = sketch(50, 40, [
     (:start, 5, 35), (:sit, 5, 28), (:down, 5, 21), (:stand, 5, 14), (:sit, 5, 7), (:finish, 5, 0),
   ])
-  expect steps(course.ring, [], checked(course), :feet, 30)[1..].map(step => step.directions) == [
+  expect steps(Layout.of(course), :feet, 30)[1..].map(step => step.directions) == [
     "From the starting spot, 3 paces north.",
     "From spot 1, 2½ paces north.",
     "From spot 2, 3 paces north.",
@@ -130,24 +131,23 @@ test "pacing a whole list puts each spot within ½ pace of the map's, and each c
 ) {
   var rng = random.new(seed)
   course = random_course(edit rng, each(5, most_signs))
-  verdicts = checked(course)
-  list = steps(course.ring, [], verdicts, :feet, pace)
+  layout = Layout.of(course)
+  list = steps(layout, :feet, pace)
   var at = named_corner(course.ring, list[0].directions)
   for place, step in list {
     at = obey(at, step.directions, course.signs[place].at, pace)
     expect paces_apart(at, course.signs[place].at, pace) <= 0.5
 
-    (put_down, mapped) = (cones_put_down(at, step.standing, pace), verdicts[place].stop.cones())
+    (put_down, mapped) = (cones_put_down(at, step.standing, pace), layout.stops[place].cones())
     expect put_down.size == mapped.size
     for i, cone in mapped { expect paces_apart(put_down[i], cone, pace) <= 0.75 }
   }
 }
 
 test "Start is paced from a corner whose way is clear, or else is found with the tape" {
-  course = samples.saturday_novices()
-  verdicts = checked(course)
+  layout = Layout.of(samples.saturday_novices())
   chairs = [(48, 38), (0, 0), (48, 0), (0, 38)].map(((east, south)) => block("Chairs", east, south))
-  lists = [0, 1, 4].map(count => steps(course.ring, chairs[..count], verdicts, :feet, 30))
+  lists = [0, 1, 4].map(count => steps(Layout { ..layout, obstacles: chairs[..count] }, :feet, 30))
   expect lists.map(list => list[0].directions) == [
     "From the south-east corner, 1½ paces west, then 1 pace north.",
     "From the north-east corner, 1½ paces west, then 15 paces south.",
@@ -165,7 +165,8 @@ test "from a Start that's found with the tape, pacing puts each spot within ½ p
   var rng = random.new(seed)
   course = random_course(edit rng, 10)
   start = course.signs[0].at
-  list = steps(course.ring, [Obstacle { ..pillar(0, 0), at: start }], checked(course), :feet, pace)
+  on_start = Obstacle { ..pillar(0, 0), at: start }
+  list = steps(Layout { ..Layout.of(course), obstacles: [on_start] }, :feet, pace)
   expect list[0].directions == "Find it with the tape."
 
   var at = Dot.at(start)
@@ -176,7 +177,7 @@ test "from a Start that's found with the tape, pacing puts each spot within ½ p
 }
 
 fn directions_for(course: Course, pace: Pace = 30) -> List<Text> {
-  steps(course.ring, course.obstacles, checked(course), :feet, pace).map(step => step.directions)
+  steps(Layout.of(course), :feet, pace).map(step => step.directions)
 }
 
 test "the sideways paces come first if the forward ones would go through a pillar" {

@@ -3,6 +3,7 @@ import extra/data_table
 import ../rules/acceptance
 import ../rules/course { Course, most_signs }
 import ../rules/labels
+import ../rules/layout { Layout }
 import ../rules/obstacle { Obstacle }
 import ../rules/setup_list { Step }
 import ../rules/verdict { Verdict }
@@ -15,10 +16,10 @@ import ./hall { Block, NameTags }
 import ./map { Numbers, Route, Station }
 
 pub view Printout() {
-  live verdicts = acceptance.review(library.open_course).listed
+  live review = acceptance.review(library.open_course)
 
-  <MapSheet course={library.open_course} verdicts={@verdicts}/>
-  <SetupSheet course={library.open_course} verdicts={@verdicts}/>
+  <MapSheet course={library.open_course} verdicts={@review.listed}/>
+  <SetupSheet name={library.open_course.name} layout={@review.layout} verdicts={@review.listed}/>
 }
 
 view MapSheet(course: Course, verdicts: [Verdict]) {
@@ -63,18 +64,17 @@ const columns: List<data_table.Column> = [
   data_table.column("from_north", "Spot from north", sortable: false, numeric: true),
 ]
 
-view SetupSheet(course: Course, verdicts: [Verdict]) {
-  live steps =
-    setup_list.steps(course.ring, course.obstacles, verdicts, preferences.units, preferences.pace)
+view SetupSheet(name: Str, layout: Layout, verdicts: [Verdict]) {
+  live steps = setup_list.steps(layout, preferences.units, preferences.pace)
   live table = data_table.table(@steps, step => "{step.id}", columns, query: whole_list)
   live pace = preferences.units.show_short(preferences.pace)
 
   <article class="paper light setup">
     <header>
-      <h2>"Setting up {course.name}"</h2>
-      <p>"{setup_list.equipment(verdicts)} One pace is {@pace}."</p>
+      <h2>"Setting up {name}"</h2>
+      <p>"{setup_list.equipment(layout.stops)} One pace is {@pace}."</p>
     </header>
-    <Unmended obstacles={course.obstacles} verdicts={verdicts}/>
+    <Unmended obstacles={layout.obstacles} verdicts={verdicts}/>
     <data_table.Table table={@table} label="Setup list" class="steps">
       view cell(step, field) {
         match field {

@@ -9,13 +9,13 @@ import ../rules/remedies { Remedy }
 import ../rules/verdict { Problem }
 import ./hand
 import ./library
+import ./movable { Movable }
 import ./preferences
 import ./walkthrough
 
-type Choice = sign(id: Int) | obstacle(id: Int)
 pub type ObstacleForm = adding | changing
 
-var chosen: Choice? = none
+var chosen: Movable? = none
 
 // The form that's open. It's the chosen obstacle that's being changed.
 pub var obstacle_form: ObstacleForm? = none
@@ -47,14 +47,9 @@ pub fn is_mendable(place: Size, problem: Problem) -> Bool {
 
 pub fn mirror() { library.change(it => it = it.mirrored()) }
 
-pub fn select(id: Int) {
+pub fn select(thing: Movable) {
   walkthrough.stop()
-  @chosen = :sign(id)
-}
-
-pub fn select_obstacle(id: Int) {
-  walkthrough.stop()
-  @chosen = :obstacle(id)
+  @chosen = thing
 }
 
 pub fn deselect() { @chosen = none }
@@ -64,7 +59,7 @@ pub fn add_next(exercise: Exercise) {
   last = @course.finish_place()
   number = if @chosen_place is some(place) { min(place + 1, last) } else { last }
   library.change(it => placing.add_ahead(edit it, exercise, number))
-  @chosen = @course.signs.get(number).map(sign => Choice.sign(sign.id))
+  @chosen = @course.signs.get(number).map(sign => Movable.sign(sign.id))
 }
 
 // Moves the chosen sign or obstacle to the next grid line.
@@ -125,7 +120,7 @@ pub fn close_form() { @obstacle_form = none }
 // Adds an obstacle, and chooses it.
 pub fn add_obstacle(obstacle: Obstacle) {
   library.change(it => it.add_obstacle(obstacle))
-  if @course.obstacles.last() is some(added) { select_obstacle(added.id) }
+  if @course.obstacles.last() is some(added) { select(:obstacle(added.id)) }
 }
 
 pub fn change_obstacle(changed: Obstacle) {

@@ -7,21 +7,18 @@ import ../rules/geometry { Point, foot }
 import ../rules/placing
 import ./editor
 import ./library
+import ./movable { Movable, Press }
 import ./preferences
 
 // A new sign that's let go farther than this outside the fence goes back in the box.
 const verge = 2 * foot
 
-// `east` and `south` lead from where a thing was grabbed to a sign's spot, or to an obstacle's
-// north-west corner, so that it doesn't jump.
-pub type Held =
-  | placed(id: Int, east: Int, south: Int)
-  | obstacle(id: Int, east: Int, south: Int)
-  | new(Exercise)
+// `east` and `south` lead from where a thing was grabbed to its anchor, so that it doesn't jump.
+pub type Held = placed(Movable, east: Int, south: Int) | new(Exercise)
 
 var held: Held? = none
 
-// Where that spot or corner would go. It's none while a new sign is outside the ring.
+// Where that anchor, or a new sign's spot, would go. It's none while a new sign is outside the ring.
 var aim: Point? = none
 var was_press_dragged = false
 
@@ -45,10 +42,10 @@ fn previewed(take course: Course, holding: Held?, spot: Point?) -> Course {
   at = spot else return course
   match holding else return course {
     :new(exercise) => _ = placing.add_at(edit course, exercise, at)
-    :placed(id, _, _) => if course.place_of(id) is some(place) {
+    :placed(:sign(id), _, _) => if course.place_of(id) is some(place) {
       placing.move_near(edit course, place, at)
     }
-    :obstacle(id, _, _) => if course.obstacle_index(id) is some(index) {
+    :placed(:obstacle(id), _, _) => if course.obstacle_index(id) is some(index) {
       course.move_obstacle(index, at)
     }
   }
@@ -56,17 +53,11 @@ fn previewed(take course: Course, holding: Held?, spot: Point?) -> Course {
   course
 }
 
-pub fn grab_placed(id: Int, spot: Point, event: PointerEvent) {
-  pointer = in_ring(event.client_x, event.client_y) else return
-  editor.select(id)
-  @drag.begin(:placed(id, spot.x - pointer.x, spot.y - pointer.y), event.handle, on_handle: true)
-}
-
-pub fn grab_obstacle(id: Int, corner: Point, event: PointerEvent) {
-  pointer = in_ring(event.client_x, event.client_y) else return
-  editor.select_obstacle(id)
-  thing = Held.obstacle(id, corner.x - pointer.x, corner.y - pointer.y)
-  @drag.begin(thing, event.handle, on_handle: true)
+pub fn grab(press: Press) {
+  Press { thing, anchor, pointer } = press
+  at = in_ring(pointer.client_x, pointer.client_y) else return
+  editor.select(thing)
+  @drag.begin(:placed(thing, anchor.x - at.x, anchor.y - at.y), pointer.handle, on_handle: true)
 }
 
 pub fn grab_new(exercise: Exercise, event: PointerEvent) {
@@ -86,7 +77,7 @@ fn lift(thing: Held) {
 fn take_aim() {
   pointer = in_ring(@drag.pointer.x, @drag.pointer.y) else return
   @aim = match @held else return {
-    :placed(_, east, south) | :obstacle(_, east, south) =>
+    :placed(_, east, south) =>
       on_grid(Point { x: pointer.x + east, y: pointer.y + south })
     :new(_) => {
       outside = library.open_course.ring.nearest_inside(pointer).distance_to(pointer)
@@ -98,7 +89,7 @@ fn take_aim() {
 fn put_down() {
   dropped = @preview
   added = dropped.signs.first_where(sign => library.open_course.place_of(sign.id) is none)
-  if added is some(sign) { editor.select(sign.id) }
+  if added is some(sign) { editor.select(:sign(sign.id)) }
   let_go()
   library.change(it => it = dropped)
 }

@@ -101,7 +101,7 @@ view Words(place: Size, problem: Problem) {
   <button
     class="plain title"
     aria-label="Choose {@title}"
-    on.click={editor.select(editor.course.signs[place].id)}
+    on.click={editor.select(:sign(editor.course.signs[place].id))}
   >
     {@title}
   </button>

@@ -5,6 +5,7 @@ import ../rules/labels
 import ../rules/name_tags
 import ../rules/obstacle { Obstacle }
 import ../rules/verdict { Verdict }
+import ../state/movable { Press }
 
 // It's hatched, which needs no color, and lets the handler's line show through.
 pub view Block(obstacle: Obstacle, scale: F64) {
@@ -28,15 +29,13 @@ fn hatching(width: Int, length: Int, gap: Int) -> Text {
   lines.join("")
 }
 
-pub data NamePress { obstacle: Obstacle, pointer: PointerEvent }
-
 // These go over all the obstacles, so that none can hide another's name.
 pub view NameTags(
   course: Course,
   verdicts: [Verdict],
   scale: F64,
   paws: [Point],
-  on.press: NamePress,
+  on.press: Press,
 ) {
   stops = verdicts.map(verdict => verdict.stop)
   places = name_tags.places(course.ring, course.obstacles, stops, paws, scale)
@@ -46,7 +45,7 @@ pub view NameTags(
       <text
         x={places[index].x}
         y={places[index].y}
-        on.pointerdown={on.press(NamePress { obstacle, pointer: event })}
+        on.pointerdown={on.press(Press.on_obstacle(obstacle, event))}
       >
         {obstacle.name}
       </text>

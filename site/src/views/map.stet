@@ -7,6 +7,7 @@ import ../rules/route { Stop }
 import ../rules/team_way { Stretch }
 import ../rules/trail
 import ../rules/verdict { Verdict }
+import ../state/movable { Press }
 import ./card { Card }
 
 pub view Route(verdicts: [Verdict], scale: F64) {
@@ -83,8 +84,6 @@ pub view Station(verdict: Verdict) {
   </g>
 }
 
-pub data Press { sign: Sign, pointer: PointerEvent }
-
 // These go over all the stations, so that no card or cone can hide one, or take a press on it.
 pub view Numbers(verdicts: [Verdict], scale: F64, on.press: Press, on.hover: Sign) {
   <g class="numbers" font-size={labels.number_size(scale)} aria-hidden="true">
@@ -121,7 +120,7 @@ view Number(place: Size, verdict: Verdict, at: Point, scale: F64, on.press: Pres
     <g
       class="spot"
       transform="translate({at.x} {at.y})"
-      on.pointerdown={on.press(Press { sign: verdict.stop.sign, pointer: event })}
+      on.pointerdown={on.press(Press.on_sign(verdict.stop.sign, event))}
       on.pointerover={on.hover(verdict.stop.sign)}
     >
       <circle r={if is_numbered { radius } else { 7 * radius / 11 }}/>

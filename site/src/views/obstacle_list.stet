@@ -24,7 +24,7 @@ pub view ObstacleList() {
               class="small"
               aria-label="Choose {obstacle.name}"
               aria-pressed={editor.chosen_obstacle == index}
-              on.click={editor.select_obstacle(obstacle.id)}
+              on.click={editor.select(:obstacle(obstacle.id))}
             >
               {obstacle.name}
             </button>

@@ -1,12 +1,11 @@
 // The ring in which the course is laid out.
 import extra/zoomable { Zoom, Zoomable }
-import ../rules/course { Sign }
 import ../rules/labels
-import ../rules/obstacle { Obstacle }
 import ../rules/verdict { Verdict }
 import ../rules/wording
 import ../state/editor
 import ../state/hand
+import ../state/movable { Press }
 import ../state/pinching
 import ../state/preferences
 import ./floor { Floor }
@@ -51,25 +50,18 @@ pub view Plan() {
         <Piece place={place} verdict={verdict} is_pointed_at={@pointed_id == verdict.stop.sign.id}/>
       }
       <Marks ring={editor.course.ring} verdicts={editor.listed}/>
-      // A number can't take the focus, so its piece gets it, and the browser mustn't move it on.
+      // A press on a number puts the focus on its piece, and the browser mustn't move it on.
       <g on.mousedown={event.prevent_default()} on.pointerleave={@pointed_id = none}>
         <Numbers
           verdicts={editor.listed}
           scale={@scale}
           on.hover={@pointed_id = value.id}
-          on.press={if grab(value.sign, value.pointer) { Window.focus("piece-{value.sign.id}") }}
+          on.press={grab_by_label(value)}
         />
       </g>
       <Team/>
     </svg>
   </Zoomable>
-}
-
-// Returns false if the press is part of a pinch.
-fn grab(sign: Sign, event: PointerEvent) -> ignorable Bool {
-  if not pinching.take_for_drag(event) { return false }
-  hand.grab_placed(sign.id, sign.at, event)
-  true
 }
 
 // A station that can be chosen and dragged.
@@ -90,8 +82,8 @@ view Piece(place: Size, verdict: Verdict, is_pointed_at: Bool) {
     tabindex="0"
     aria-label={wording.title(editor.listed, place)}
     aria-pressed={is_chosen}
-    on.focus={editor.select(sign.id)}
-    on.pointerdown={grab(sign, event)}
+    on.focus={editor.select(:sign(sign.id))}
+    on.pointerdown={grab(Press.on_sign(sign, event))}
   >
     <circle
       class="halo"
@@ -118,8 +110,8 @@ view Obstacles(scale: F64) {
       tabindex="0"
       aria-label="Obstacle, {obstacle.name}"
       aria-pressed={@chosen_id == obstacle.id}
-      on.focus={editor.select_obstacle(obstacle.id)}
-      on.pointerdown={grab_obstacle(obstacle, event)}
+      on.focus={editor.select(:obstacle(obstacle.id))}
+      on.pointerdown={grab(Press.on_obstacle(obstacle, event))}
     >
       <Block obstacle={obstacle} scale={scale}/>
     </g>
@@ -132,17 +124,23 @@ view Obstacles(scale: F64) {
       verdicts={editor.listed}
       scale={scale}
       paws={labels.paws(editor.listed)}
-      on.press={
-        if grab_obstacle(value.obstacle, value.pointer) {
-          Window.focus("obstacle-{value.obstacle.id}")
-        }
-      }
+      on.press={grab_by_label(value)}
     />
   </g>
 }
 
-fn grab_obstacle(obstacle: Obstacle, event: PointerEvent) -> ignorable Bool {
-  if not pinching.take_for_drag(event) { return false }
-  hand.grab_obstacle(obstacle.id, obstacle.at, event)
+// Returns false if the press is part of a pinch.
+fn grab(press: Press) -> ignorable Bool {
+  if not pinching.take_for_drag(press.pointer) { return false }
+  hand.grab(press)
   true
+}
+
+// A number or a name can't take the focus, so the sign or the obstacle that it labels gets it.
+fn grab_by_label(press: Press) {
+  if not grab(press) { return }
+  match press.thing {
+    :sign(id) => Window.focus("piece-{id}")
+    :obstacle(id) => Window.focus("obstacle-{id}")
+  }
 }

@@ -37,7 +37,7 @@ view Row(sign: Sign) {
   <button
     class="plain entry"
     aria-pressed={editor.chosen_place == number}
-    on.click={editor.select(sign.id)}
+    on.click={editor.select(:sign(sign.id))}
   >
     <span
       class="count"

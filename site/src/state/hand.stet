@@ -18,7 +18,8 @@ pub type Held = placed(Movable, east: Int, south: Int) | new(Exercise)
 
 var held: Held? = none
 
-// Where that anchor, or a new sign's spot, would go. It's none while a new sign is outside the ring.
+// Where that anchor, or a new sign's spot, would go. It's none while a new sign is outside the
+// ring.
 var aim: Point? = none
 var was_press_dragged = false
 
@@ -77,8 +78,7 @@ fn lift(thing: Held) {
 fn take_aim() {
   pointer = in_ring(@drag.pointer.x, @drag.pointer.y) else return
   @aim = match @held else return {
-    :placed(_, east, south) =>
-      on_grid(Point { x: pointer.x + east, y: pointer.y + south })
+    :placed(_, east, south) => on_grid(Point { x: pointer.x + east, y: pointer.y + south })
     :new(_) => {
       outside = library.open_course.ring.nearest_inside(pointer).distance_to(pointer)
       if outside <= verge and is_over_frame(@drag.pointer) { on_grid(pointer) } else { none }

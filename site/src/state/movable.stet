@@ -5,7 +5,8 @@ import ../rules/obstacle { Obstacle }
 
 pub type Movable = sign(id: Int) | obstacle(id: Int)
 
-// `anchor` is the point that a drag moves, which is a sign's spot or an obstacle's north-west corner.
+// `anchor` is the point that a drag moves, which is a sign's spot or an obstacle's north-west
+// corner.
 pub data Press { thing: Movable, anchor: Point, pointer: PointerEvent }
 
 pub fn Press.on_sign(sign: Sign, pointer: PointerEvent) -> Press {

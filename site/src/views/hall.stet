@@ -30,13 +30,7 @@ fn hatching(width: Int, length: Int, gap: Int) -> Text {
 }
 
 // These go over all the obstacles, so that none can hide another's name.
-pub view NameTags(
-  course: Course,
-  verdicts: [Verdict],
-  scale: F64,
-  paws: [Point],
-  on.press: Press,
-) {
+pub view NameTags(course: Course, verdicts: [Verdict], scale: F64, paws: [Point], on.press: Press) {
   stops = verdicts.map(verdict => verdict.stop)
   places = name_tags.places(course.ring, course.obstacles, stops, paws, scale)
 

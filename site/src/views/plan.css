@@ -1,8 +1,5 @@
 .plan { user-select: none }
 
-/* The frame would otherwise take the map to be as wide as itself. */
-:global(.ring-frame .zoomable-fit) { flex: none; width: fit-content; margin-inline: auto }
-
 .piece, .fixture, .plan :global(.spot) { cursor: grab; outline: none }
 .piece:active, .fixture:active, .plan :global(.spot):active { cursor: grabbing }
 

@@ -1,5 +1,4 @@
 // The ring in which the course is laid out.
-import extra/zoomable { Zoom, Zoomable }
 import ../rules/labels
 import ../rules/verdict { Verdict }
 import ../rules/wording
@@ -12,40 +11,25 @@ import ./floor { Floor }
 import ./hall { Block, NameTags }
 import ./map { Numbers, Route, Station }
 import ./marks { Marks }
+import ./ring_frame { RingFrame }
 import ./team { Team }
 
 const halo_radius = 32
-const most_zoom = 4.0
-
-// At the most zoom, the map's margin takes no more of the frame than this. So there's still floor
-// in sight when the map is panned to its edge.
-const most_margin_share = 0.8
 
 pub view Plan() {
   // The id of the sign whose number is under the pointer.
   var pointed_id: Int? = none
-  var zoom = Zoom()
 
-  // Zooming in shrinks a large ring's numbers again, which uncovers the signs beside them.
-  live scale = max(1.0, labels.scale_for(editor.course.ring) / @zoom.scale)
-
-  // The frame centers and pans the map by its box, so that has to be just as wide as what's drawn.
-  // These limit its width, in percent of the frame's height and of its shorter side.
-  map = floor.extent(editor.course.ring)
-  to_fit = 100.0 * F64(map.width) / F64(map.length)
-  to_keep_floor = 100.0 * F64(map.width) / F64(map.margin) * most_margin_share / most_zoom
-
-  <Zoomable label="The ring" zoom={edit @zoom} fills={true} most={most_zoom} class="ring-frame">
-    <svg
-      class="plan"
-      viewBox={floor.view_box(editor.course.ring)}
-      style.width="min(100cqw, {to_fit}cqh, {to_keep_floor}cqmin)"
-      on.pointerdown={editor.deselect()}
-      on.touchmove={if hand.drag.is_pressed { event.prevent_default() }}
-    >
+  <RingFrame
+    ring={editor.course.ring}
+    class="plan"
+    on.pointerdown={editor.deselect()}
+    on.touchmove={if hand.drag.is_pressed { event.prevent_default() }}
+  >
+    view layers(scale) {
       <Floor ring={editor.course.ring} units={preferences.units}/>
-      <Route verdicts={editor.listed} scale={@scale}/>
-      <Obstacles scale={@scale}/>
+      <Route verdicts={editor.listed} scale={scale}/>
+      <Obstacles scale={scale}/>
       for place, verdict in editor.listed key verdict.stop.sign.id {
         <Piece place={place} verdict={verdict} is_pointed_at={@pointed_id == verdict.stop.sign.id}/>
       }
@@ -54,14 +38,14 @@ pub view Plan() {
       <g on.mousedown={event.prevent_default()} on.pointerleave={@pointed_id = none}>
         <Numbers
           verdicts={editor.listed}
-          scale={@scale}
+          scale={scale}
           on.hover={@pointed_id = value.id}
           on.press={grab_by_label(value)}
         />
       </g>
       <Team/>
-    </svg>
-  </Zoomable>
+    }
+  </RingFrame>
 }
 
 // A station that can be chosen and dragged.

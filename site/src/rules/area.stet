@@ -70,3 +70,16 @@ pub fn Area.halves(self) -> (Area, Area)? {
   middle = @north + length / 2
   (Area { ..self, south: middle }, Area { ..self, north: middle + 1 })
 }
+
+// If any point along a line is inside an area, the line is found to cross it. This one is `share`
+// out of `whole` of the way along.
+pub proof fn no_crossing_is_missed(area: Area, from: Point, to: Point, share: Int, whole: Int) {
+  spec east = to.x - from.x
+  spec south = to.y - from.y
+
+  require 0 <= share <= whole and whole > 0
+  require (area.west - from.x) * whole < share * east < (area.east - from.x) * whole
+  require (area.north - from.y) * whole < share * south < (area.south - from.y) * whole
+
+  claim if area.is_crossed(from, to) returns is_found { is_found }
+}

@@ -86,10 +86,10 @@ pub fn verdict_at(layout: Layout, place: Size) -> Verdict {
 
   stop = layout.stops[place]
   var problems = heading_problems(stop)
-    + spacing_problems(layout, place)
-    + room_problems(layout, place)
-    + decoy_problems(layout.stops, place)
-    + standing_problems(layout.obstacles, stop)
+  problems += spacing_problems(layout, place)
+  problems += room_problems(layout, place)
+  problems += decoy_problems(layout.stops, place)
+  problems += standing_problems(layout.obstacles, stop)
   if place > 0
       and not problems.any(problem => problem.is_fault())
       and screens(layout.obstacles, stop).first() is some(index) {

@@ -1,22 +1,99 @@
-// Proves that a sign with nothing listed has no problem that wasn't accepted by name. These go by
-// what's on the floor, and not by what the checks report.
+// Proves what "Ready to walk" promises, whatever has been accepted. These are the claims to rely
+// on. They go by what's on the floor and what the page lists, and not by what the checks report.
 import ./acceptance { review }
 import ./acceptance_rule {
   are_hidings_in_sight, is_brought_out, is_in_sight, is_set_aside, is_shared_out,
 }
-import ./checks { check }
-import ./checks_rule { blocks_the_view, is_dog_looked_after, is_on_top_of, is_overlap_flagged }
+import ./area { Area }
+import ./checks_rule {
+  blocks_the_view, is_dog_looked_after, is_fence_flagged, is_on_top_of, is_overlap_flagged,
+  is_standing_flagged, keeps_off_the_fence,
+}
 import ./course { Course }
-import ./dog_room_rule { is_in_the_detour, is_in_the_way }
+import ./dog_room_rule { is_in_lane, is_in_the_detour, is_in_the_way, obstructs }
+import ./geometry { Point }
 import ./gist { Gist }
 import ./layout { Culprit, Layout, Prop }
-import ./route { follow }
+import ./route { Stop, follow }
+import ./team_way { Stretch, workings }
 import ./unseen { faults_behind, has_squeeze_by }
 import ./verdict { Problem, Verdict }
 
+part ready_lemmas
+
+// At a sign, or on the way to it, which for one that's off course takes in the turn onto the walk.
 spec fn takes_room(layout: Layout, place: Size, culprit: Culprit) -> Bool {
   is_in_the_way(layout, place, culprit) or is_in_the_detour(layout, place, culprit)
 }
+
+// No point of the area is in the team's lane, on the whole walk to a sign or in its exercise, and
+// neither the sign nor a cone stands inside it.
+spec fn is_clear_of(area: Area, stop: Stop) -> Bool {
+  opaque
+
+  walk = Stretch { from: stop.from, to: stop.sign.at, heading: stop.arrival }
+  is_out_of_lane = every point: Point {
+    if area.holds(point) {
+      not is_in_lane(point, walk)
+        and every stretch in workings(stop) { not is_in_lane(point, stretch) }
+    }
+  }
+
+  is_out_of_lane
+    and not area.surrounds(stop.stand())
+    and every cone in stop.cones() { not area.surrounds(cone) }
+}
+
+// No acceptance excuses a sign that faces away, a handler at the fence or an obstacle in the way.
+
+pub proof fn sign_that_faces_away_is_listed(course: Course, place: Size) {
+  require place < course.signs.size
+  claim if review(course) returns seen {
+    stop = seen.listed[place].stop
+    seen.listed[place].problems.has(:faces_away) == (stop.sign.facing.angle_to(stop.arrival) <= 2)
+  }
+
+  if review(course) returns seen {
+    (found, listed, accepted) = (seen.found[place], seen.listed[place], seen.accepted[place])
+    facing_away_stays_as_found(seen.layout, course.accepted, place, found, listed, accepted)
+  }
+}
+
+pub proof fn sign_with_no_listed_fault_is_off_the_fence(course: Course, place: Size) {
+  require course.is_numbered(place)
+  claim if review(course) returns seen and not seen.listed[place].has_fault() {
+    keeps_off_the_fence(course.ring, seen.listed[place].stop)
+  }
+
+  if review(course) returns seen and not seen.listed[place].has_fault() {
+    (found, listed, accepted) = (seen.found[place], seen.listed[place], seen.accepted[place])
+    unlisted_faults_are_accepted(seen.layout, course.accepted, place, found, listed, accepted)
+    fence_is_kept_off(seen.layout, course.accepted, place, found, accepted.problems)
+  }
+}
+
+pub proof fn sign_with_no_listed_fault_is_clear_of_obstacles(
+  course: Course,
+  place: Size,
+  index: Size,
+) {
+  spec layout = Layout.of(course)
+
+  require place < course.signs.size and index < course.obstacles.size
+
+  claim if review(course) returns seen and not seen.listed[place].has_fault() {
+    is_clear_of(course.obstacles[index].area(), seen.listed[place].stop)
+      and not takes_room(layout, place, :obstacle(index))
+  }
+
+  if review(course) returns seen and not seen.listed[place].has_fault() {
+    (found, listed, accepted) = (seen.found[place], seen.listed[place], seen.accepted[place])
+    unlisted_faults_are_accepted(layout, course.accepted, place, found, listed, accepted)
+    obstacle_is_clear(layout, course.accepted, place, found, accepted.problems, index)
+  }
+}
+
+// Any other squeeze, overlap or hiding has to have been accepted by name.
 
 pub proof fn whatever_takes_room_was_accepted(course: Course, place: Size, culprit: Culprit) {
   spec layout = Layout.of(course)
@@ -24,12 +101,11 @@ pub proof fn whatever_takes_room_was_accepted(course: Course, place: Size, culpr
   require place < course.signs.size and takes_room(layout, place, culprit)
 
   claim if review(course) returns seen and not seen.listed[place].has_fault() {
-    has_squeeze_by(seen.accepted[place].problems, culprit) and culprit is not :obstacle(_)
+    has_squeeze_by(seen.accepted[place].problems, culprit)
   }
 
   if review(course) returns seen and not seen.listed[place].has_fault() {
-    (found, listed, accepted) =
-      (check(Layout.of(course))[place], seen.listed[place], seen.accepted[place])
+    (found, listed, accepted) = (seen.found[place], seen.listed[place], seen.accepted[place])
     unlisted_faults_are_accepted(layout, course.accepted, place, found, listed, accepted)
     squeeze_is_accepted(layout, course.accepted, place, found, accepted.problems, culprit)
   }
@@ -47,8 +123,7 @@ pub proof fn whatever_overlaps_was_accepted(course: Course, place: Size, other: 
   }
 
   if review(course) returns seen and not seen.listed[place].has_fault() {
-    (found, listed, accepted) =
-      (check(Layout.of(course))[place], seen.listed[place], seen.accepted[place])
+    (found, listed, accepted) = (seen.found[place], seen.listed[place], seen.accepted[place])
     unlisted_faults_are_accepted(layout, course.accepted, place, found, listed, accepted)
     overlap_is_accepted(layout, course.accepted, place, found, accepted.problems, other)
   }
@@ -62,109 +137,7 @@ pub proof fn whatever_hides_was_accepted(course: Course, place: Size, index: Siz
   }
 
   if review(course) returns seen and seen.listed[place].problems.is_empty() {
-    (found, listed, accepted) =
-      (check(Layout.of(course))[place], seen.listed[place], seen.accepted[place])
-    hiding_is_accepted(Layout.of(course), course.accepted, place, found, listed, accepted, index)
+    (found, listed, accepted) = (seen.found[place], seen.listed[place], seen.accepted[place])
+    hiding_is_accepted(seen.layout, course.accepted, place, found, listed, accepted, index)
   }
-}
-
-// Each fault that the checks find is among these, and so is all that's behind it.
-spec fn has_every_fault(
-  layout: Layout,
-  acceptances: [Gist],
-  place: Size,
-  found: Verdict,
-  accepted: [Problem],
-) -> Bool {
-  opaque
-
-  are_all_there = every finding in found.problems {
-    if finding.is_fault() {
-      accepted.has(finding)
-        and faults_behind(layout, place, finding) returns _
-        and every problem in faults_behind(layout, place, finding) { accepted.has(problem) }
-    }
-  }
-
-  are_all_there and every problem in accepted { is_set_aside(layout, acceptances, place, problem) }
-}
-
-proof fn unlisted_faults_are_accepted(
-  layout: Layout,
-  acceptances: [Gist],
-  place: Size,
-  found: Verdict,
-  listed: Verdict,
-  accepted: Verdict,
-) {
-  require is_shared_out(layout, acceptances, place, found, listed, accepted)
-    and not listed.has_fault()
-  claim has_every_fault(layout, acceptances, place, found, accepted.problems)
-
-  prove every finding in found.problems {
-    if finding.is_fault() {
-      every problem in faults_behind(layout, place, finding) {
-        is_brought_out(layout, acceptances, place, found, problem)
-          and is_in_sight(layout, acceptances, place, found, problem)
-          and problem.is_fault()
-      }
-    }
-  }
-}
-
-proof fn squeeze_is_accepted(
-  layout: Layout,
-  acceptances: [Gist],
-  place: Size,
-  found: Verdict,
-  accepted: [Problem],
-  culprit: Culprit,
-) {
-  require layout.stops.get(place) == found.stop
-    and has_every_fault(layout, acceptances, place, found, accepted)
-  require is_dog_looked_after(layout, place, found.problems)
-  require found.problems.has(:off_course) == not found.stop.is_on_course
-  require takes_room(layout, place, culprit)
-  claim has_squeeze_by(accepted, culprit) and culprit is not :obstacle(_)
-
-  if is_in_the_way(layout, place, culprit) {
-    prove has_squeeze_by(accepted, culprit)
-  } else {
-    prove found.problems.has(:off_course)
-    prove has_squeeze_by(faults_behind(layout, place, :off_course), culprit)
-    prove has_squeeze_by(accepted, culprit)
-  }
-}
-
-proof fn overlap_is_accepted(
-  layout: Layout,
-  acceptances: [Gist],
-  place: Size,
-  found: Verdict,
-  accepted: [Problem],
-  other: Prop,
-) {
-  require has_every_fault(layout, acceptances, place, found, accepted)
-  require is_overlap_flagged(layout.props, place, found.problems)
-  require layout.props.has(other) and is_on_top_of(layout.props, place, other)
-  claim accepted.has(:on_top_of(other.culprit))
-
-  prove any finding in found.problems { finding is :on_top_of(_) }
-}
-
-proof fn hiding_is_accepted(
-  layout: Layout,
-  acceptances: [Gist],
-  place: Size,
-  found: Verdict,
-  listed: Verdict,
-  accepted: Verdict,
-  index: Size,
-) {
-  require is_shared_out(layout, acceptances, place, found, listed, accepted)
-    and listed.problems.is_empty()
-  require place > 0
-    and index < layout.obstacles.size
-    and blocks_the_view(layout.obstacles[index], found.stop)
-  claim accepted.problems.has(:hidden_by(index))
 }

@@ -117,12 +117,9 @@ proof fn squeeze_is_accepted(
   require takes_room(layout, place, culprit)
   claim has_squeeze_by(accepted, culprit)
 
-  if is_in_the_way(layout, place, culprit) {
-    prove has_squeeze_by(accepted, culprit)
-  } else {
+  if not is_in_the_way(layout, place, culprit) {
     prove found.problems.has(:off_course)
     prove has_squeeze_by(faults_behind(layout, place, :off_course), culprit)
-    prove has_squeeze_by(accepted, culprit)
   }
 }
 

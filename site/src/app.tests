@@ -1,11 +1,43 @@
 import json
 import test_tabs { css, open_blank_tab, open_tab }
-import ./helpers { findings, number_at, open_with }
+import ./helpers { findings, number_at, open_with, summary }
 import ./rules/helpers as courses { among, block, straight }
 import ./rules/samples
 import ./rules/shelf { Shelf }
 
 with test_tabs
+
+test "the README's example runs as shown" {
+  tab = open_tab("/")
+  expect tab.is_visible("Saturday novices") and tab.is_visible("50 × 40 ft")
+  expect tab.is_visible("10 signs") and summary(tab) == ["Ready to walk"]
+
+  tab.click("Mirror")
+  expect tab.texts(css(".findings .title")) == ["Sign 1, Spiral Right"]
+  expect findings(tab) == ["The dog has only 2 ft beside the fence, and needs 3 ft."]
+  tab.click("Move sign 1 aside")
+  expect number_at(tab, 5, 29) == "1" and summary(tab) == ["Ready to walk"]
+
+  tab.click("Add an obstacle…")
+  tab.type("Name", "Pillar")
+  tab.type("From the west fence (ft)", "29")
+  tab.type("From the north fence (ft)", "8")
+  tab.click("Add")
+  expect tab.texts(css(".findings .title")) == ["Sign 5, Normal"]
+  expect findings(tab) == ["Pillar hides it from the handler."]
+  tab.click("Accept")
+  expect summary(tab) == ["Ready to walk", "1 accepted"]
+
+  tab.click("Walk it")
+  expect tab.count(css(".team")) == 1
+  tab.click("Print")
+  expect tab.has_text(css(".setup header"), "Bring 12 sign holders and 3 cones. One pace is 30 in.")
+  expect tab.texts(css(".setup td:nth-child(3)"))[..2] == [
+    "From the south-west corner, 1½ paces east, then 1 pace north.",
+    "From the starting spot, 3½ paces north, then ½ pace east.",
+  ]
+  expect tab.is_visible("Print the sheets")
+}
 
 test "mirroring flips the course and rechecks the dog's room" {
   tab = open_tab("/")
